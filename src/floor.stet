@@ -1,0 +1,22 @@
+// The floor is ruled into squares, which the cursor moves by.
+import ./vector { Vector, mm }
+
+// The side of a square, which is also the usual distance from one tile to the next.
+pub const square = 30 * mm
+
+// The floor is 30 meters across, which is the length of a sports hall.
+const edge = 500
+
+pub type Coordinate = Int where -edge <= it <= edge
+
+// A square of the floor.
+pub data Spot { x: Coordinate, y: Coordinate }
+
+pub fn Spot.center(self) -> Vector { Vector { x: @x * square, y: @y * square } }
+
+// A move stops at the wall.
+pub fn Spot.shifted(self, right: Int, down: Int) -> Spot {
+  Spot { x: (@x + right).clamp(-edge, edge), y: (@y + down).clamp(-edge, edge) }
+}
+
+expect Spot { x: 498, y: 0 }.shifted(5, -1) == Spot { x: 500, y: -1 }
