@@ -1,0 +1,86 @@
+// Tiles standing on the floor, and which of them each would strike.
+import ./color { Color }
+import ./pose { Pose, Way }
+import ./vector { Vector, mm }
+
+pub data Tile {
+  pose: Pose,
+  color: Color,
+  // The tile that's meant to knock this one over. Only the starter has none.
+  feeder: Size?,
+  // The tile that left no room for this one. Then this one is only wished for, and isn't on the
+  // floor.
+  crowded_by: Size? = none,
+}
+
+pub fn Tile.is_on_floor(self) -> Bool { @crowded_by is none }
+
+// Two tiles can only touch if their centers are closer than this.
+const patch_size = 60 * mm
+
+// A falling tile strikes two at once if neither is more than this much farther than the other.
+const slack = 6 * mm
+
+// A tile is known by its position in `tiles`, and the first is the starter. `patches` lists the
+// tiles on the floor by where they are, so that finding a tile's neighbors takes the same time in a
+// design of any size.
+pub type Setup { pub readonly tiles: List<Tile> = [], patches: Map<(Int, Int), List<Size>> = Map() }
+  // Following feeders always leads back to the starter.
+  claim every index, tile in @tiles {
+    if tile.feeder is some(feeder) { feeder < index } else { index == 0 }
+  }
+
+pub fn Setup.new() -> Setup { Setup {} }
+
+// Stands a tile if there's room for it, and otherwise records what's in its way. Returns its
+// number.
+pub fn Setup.add(edit self, pose: Pose, color: Color, feeder: Size?) -> Size {
+  require if feeder is some(earlier) { earlier < @tiles.size } else { @tiles.is_empty() }
+
+  index = @tiles.size
+  crowded_by = @near(pose.at).filter(other => @tiles[other].pose.crowds(pose)).min()
+  @tiles.push(Tile { pose, color, feeder, crowded_by })
+  if crowded_by is none { @patches.get_or_insert(patch_of(pose.at), []).push(index) }
+  index
+}
+
+fn patch_of(point: Vector) -> (Int, Int) {
+  (point.x.floor_div(patch_size), point.y.floor_div(patch_size))
+}
+
+// Returns all the tiles on the floor that are within `patch_size` of a point, and some that aren't.
+fn Setup.near(self, point: Vector) -> List<Size> {
+  (x, y) = patch_of(point)
+  var found = List<Size>()
+  for down in -1..=1 {
+    for right in -1..=1 {
+      if @patches.get((x + right, y + down)) is some(patch) { found.extend(patch) }
+    }
+  }
+
+  found
+}
+
+// Returns the tiles that this one lands on when it falls. Those shield any that are behind them.
+pub fn Setup.struck_by(self, index: Size, way: Way) -> List<Size> {
+  claim every other in result { @can_hit(index, way, other) }
+
+  pose = @tiles[index].pose
+  near = @near(pose.at)
+  nearest =
+    near.filter_map(other => pose.distance_to_hit(way, @tiles[other].pose)).min() else return []
+  var struck = List<Size>()
+  for other in near {
+    distance = pose.distance_to_hit(way, @tiles[other].pose) else continue
+    if distance <= nearest + slack { struck.push(other) }
+  }
+
+  struck
+}
+
+// Says that the tile `other` is in the lane that the tile `index` sweeps as it falls.
+pub spec fn Setup.can_hit(self, index: Size, way: Way, other: Size) -> Bool {
+  index < @tiles.size
+    and other < @tiles.size
+    and @tiles[index].pose.distance_to_hit(way, @tiles[other].pose) is not none
+}
