@@ -1,4 +1,6 @@
 // Shorthand that several modules' tests share.
+import ./design { Design, Peg }
+import ./floor { Coordinate, Spot }
 import ./pose { Pose }
 import ./setup { Setup }
 import ./vector { Vector, mm, unit }
@@ -32,4 +34,10 @@ pub fn scatter(tiles: [Scattered]) -> Setup {
   chain(tiles.map(tile => {
     pose_at(tile.x * 19, tile.y * 11, tile.turn * 22 + if tile.is_reversed { 180 } else { 0 })
   }))
+}
+
+// A design from (x, y, from) for each peg after the starter, which is at (0, 0).
+pub fn sketch(pegs: [(Coordinate, Coordinate, Size)]) -> Design {
+  starter = Peg { at: Spot { x: 0, y: 0 }, from: none }
+  Design.of([starter] + pegs.map(((x, y, from)) => Peg { at: Spot { x, y }, from }))
 }

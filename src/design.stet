@@ -1,0 +1,109 @@
+// What the player has drawn: a tree of pegs, with the starter at its root. The stretch from one peg
+// to the next is a *leg*, and belongs to the later peg. A peg that two legs leave from is a fork.
+//
+// A design never changes. Each edit returns a new one, or fails with a Refusal.
+import ./color { Color }
+import ./floor { Spot }
+
+// `from` is the peg before this one, which the starter doesn't have.
+pub data Peg { at: Spot, from: Size?, color: Color = :white }
+
+pub table Refusal | message: LogLine {
+  not_a_tree      | "Each peg has to come after the one that it follows."
+  spot_taken      | "There's already a peg there."
+  three_ways      | "A fork has only two branches. Fork one of them again."
+  starter_fork    | "The starter can't be a fork. Lead a line away from it first."
+}
+
+// A peg is known by its position in `pegs`.
+pub type Design { pub readonly pegs: List<Peg> }
+  claim every index, peg in @pegs { follows_in_order(index, peg) }
+
+fn follows_in_order(index: Int, peg: Peg) -> Bool {
+  if peg.from is some(from) { from < index } else { index == 0 }
+}
+
+pub fn Design.empty() -> Design { Design { pegs: [] } }
+
+// Every design but the empty one is made here, so that no edit can forget a rule.
+pub fn Design.of(take pegs: List<Peg>) -> Design {
+  claim if succeeds { result.pegs == old pegs }
+
+  var spots = Set<Spot>(), branch_counts = List.filled(pegs.size, 0)
+  for index, peg in pegs {
+    if not follows_in_order(index, peg) { fail Refusal.not_a_tree }
+    if spots.has(peg.at) { fail Refusal.spot_taken }
+    spots.add(peg.at)
+
+    from = peg.from else continue
+    branch_counts[from] += 1
+    if branch_counts[from] > 2 { fail Refusal.three_ways }
+    if branch_counts[0] > 1 { fail Refusal.starter_fork }
+  }
+
+  Design { pegs }
+}
+
+pub fn Design.peg_at(self, spot: Spot) -> Size? { @pegs.find_where(peg => peg.at == spot) }
+
+// Returns, for each peg, the pegs that come right after it.
+pub fn Design.branches(self) -> List<List<Size>> {
+  var branches = List.filled(@pegs.size, List<Size>())
+  for index, peg in @pegs {
+    if peg.from is some(from) { branches[from].push(index) }
+  }
+
+  branches
+}
+
+// The new peg is the last one.
+pub fn Design.with_peg(self, peg: Peg) -> Design { Design.of(@pegs + [peg]) }
+
+pub fn Design.with_change(self, index: Size, change: fn(edit Peg)) -> Design {
+  var pegs = @pegs
+  change(edit pegs[index])
+  Design.of(pegs)
+}
+
+// Splits a leg in two. The new peg takes the number `leg`, and the later ones move up.
+pub fn Design.with_peg_inside(self, leg: Size, at: Spot) -> Design {
+  var pegs = @pegs
+  for edit peg in pegs {
+    if peg.from is some(from) and from >= leg { peg.from = from + 1 }
+  }
+
+  pegs.insert(leg, Peg { at, from: @pegs[leg].from, color: @pegs[leg].color })
+  pegs[leg + 1].from = leg
+  Design.of(pegs)
+}
+
+// What followed the peg now follows the one before it.
+pub fn Design.without_peg(self, index: Size) -> Design {
+  @without(List.filled_by(@pegs.size, other => other == index))
+}
+
+// Removes the peg and all that follows it.
+pub fn Design.without_branch(self, index: Size) -> Design {
+  var is_removed = List<Bool>()
+  for other, peg in @pegs {
+    is_removed.push(other == index or (peg.from is some(from) and is_removed[from]))
+  }
+
+  @without(is_removed)
+}
+
+fn Design.without(self, is_removed: [Bool]) -> Design {
+  // For each old peg, this has the new number of the nearest one at or before it that's kept.
+  var survivors = List<Size?>(), kept = List<Peg>()
+  for index, peg in @pegs {
+    from = if peg.from is some(earlier) { survivors[earlier] } else { none }
+    if is_removed[index] {
+      survivors.push(from)
+    } else {
+      survivors.push(kept.size)
+      kept.push(Peg { ..peg, from })
+    }
+  }
+
+  Design.of(kept)
+}

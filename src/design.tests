@@ -1,0 +1,29 @@
+import ./helpers { sketch }
+
+// A trunk, a fork at peg 1, and a branch of two legs beside a branch of one.
+fn forked() -> Design { sketch([(8, 0, 0), (14, -5, 1), (14, 5, 1), (22, -5, 2)]) }
+
+test "a design is refused if it isn't a tree with two ways at each fork" {
+  expect sketch([(8, 0, 1)]) fails :not_a_tree
+  expect forked().with_peg(Peg { at: Spot { x: 1, y: 1 }, from: none }) fails :not_a_tree
+  expect sketch([(8, 0, 0), (0, 0, 1)]) fails :spot_taken
+  expect sketch([(8, 0, 0), (0, 8, 0)]) fails :starter_fork
+  expect sketch([(8, 0, 0), (9, 1, 1), (9, 2, 1), (9, 3, 1)]) fails :three_ways
+}
+
+test "a peg inside a leg leaves the other legs as they were" {
+  split = forked().with_peg_inside(2, Spot { x: 11, y: -2 })
+  expect split == sketch([(8, 0, 0), (11, -2, 1), (14, -5, 2), (14, 5, 1), (22, -5, 3)])
+  expect split.without_peg(2) == forked()
+}
+
+test "removing a peg joins its neighbors, and removing a branch takes all that follows" {
+  expect forked().without_peg(2) == sketch([(8, 0, 0), (14, 5, 1), (22, -5, 1)])
+  expect forked().without_branch(2) == sketch([(8, 0, 0), (14, 5, 1)])
+  expect forked().without_branch(0) == Design.empty()
+  expect forked().without_peg(1) fails :starter_fork
+}
+
+test "when the starter is removed, the next peg starts the run" {
+  expect sketch([(8, 0, 0)]).without_peg(0).pegs == [Peg { at: Spot { x: 8, y: 0 }, from: none }]
+}
