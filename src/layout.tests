@@ -1,0 +1,60 @@
+import ./floor { Coordinate }
+import ./helpers { sketch }
+import ./topple { topple }
+
+fn all_fall(design: Design) -> Bool {
+  setup = Layout.of(design).setup
+  topple(setup).falls.size == setup.tiles.size
+}
+
+test "a straight line has a tile on each square, in its leg's color" {
+  layout = Layout.of(sketch([(2, 0, 0), (4, 0, 1)]).with_change(2, peg => peg.color = :red))
+  expect layout.setup.tiles.map(tile => tile.pose.at.x / mm) == [0, 30, 60, 90, 120]
+  expect layout.setup.tiles.map(tile => tile.color) == [:white, :white, :white, :red, :red]
+  expect layout.legs == [0, 1, 1, 2, 2]
+    and layout.lines == [Line { first: 0, last: 4, ending: :stop }]
+}
+
+test "an empty design has no tiles, and a lone starter has one" {
+  expect Layout.of(Design.empty()).setup.tiles.is_empty()
+  expect Layout.of(sketch([])).setup.tiles.size == 1
+}
+
+test "a straight line of any length and slope falls to its end" {
+  for x in -12..=12 {
+    for y in 1..=12 { expect all_fall(sketch([(x, y, 0)])) }
+  }
+}
+
+test "a U-turn works if it's four squares wide, and not if it's two" {
+  expect all_fall(sketch([(8, 0, 0), (8, 4, 1), (0, 4, 2)]))
+  expect not all_fall(sketch([(8, 0, 0), (8, 2, 1), (0, 2, 2)]))
+}
+
+test "a fork sets off both branches, whichever was drawn first" {
+  (one, other) =
+    each(((16, 0), (14, 6)), ((8, -8), (8, 8)), ((14, -5), (14, 5)), ((16, 3), (10, 8)))
+  (first, second) = each((one, other), (other, one))
+  design = sketch([(8, 0, 0), (first.0, first.1, 1), (second.0, second.1, 1)])
+  expect all_fall(design)
+  expect Layout.of(design).lines.map(line => line.ending) == [:fork, :stop, :stop]
+}
+
+type Advance = Int where 5 <= it <= 12
+type Swerve = Int where -5 <= it <= 5
+
+test "a gentle line falls in order, at gaps of 15 to 37 mm" (legs: List<(Advance, Swerve)>) {
+  var pegs = List<(Coordinate, Coordinate, Size)>(), x = 0, y = 0
+  for from, (advance, swerve) in legs.first_items(40) {
+    (x, y) = (x + advance, y + swerve)
+    pegs.push((x, y, from))
+  }
+
+  setup = Layout.of(sketch(pegs)).setup
+  expect topple(setup).falls.map(fall => fall.tick)
+    == List.filled_by(setup.tiles.size, tile => tile)
+  for tile in 1..setup.tiles.size {
+    gap = setup.tiles[tile].pose.at.minus(setup.tiles[tile - 1].pose.at).length() - pose.thickness
+    expect 15 * mm <= gap <= 37 * mm
+  }
+}
