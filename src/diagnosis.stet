@@ -1,0 +1,140 @@
+// Explains each tile that didn't fall. A tile's *chain* is its feeder, its feeder's feeder and so
+// on back to the starter.
+import ./setup { Setup }
+import ./topple { Toppling }
+
+// The cases that hold a tile are the ways of being cut off by it.
+pub type Reason =
+  | too_tight
+  | no_room(Size)      // It stands where this tile should.
+  | pinned(Size)       // It fell against this tile's edge first.
+  | turned_back(Size)  // It knocked this tile's feeder over backward.
+  | shielded(Size)     // It took the blow that was meant for this tile.
+  | missed             // The feeder fell on nothing.
+
+// A place where a chain failed. `tile` didn't fall, though its feeder did.
+pub data Failure { tile: Size, reason: Reason }
+
+// `blame` has, for each tile that didn't fall, a position in `failures`.
+pub data Diagnosis { failures: List<Failure>, blame: List<Size?> }
+
+// A tile that gets in the way of one this few places along its own chain is a sign of a hairpin,
+// and not of another branch.
+const hairpin_tiles = 6
+
+// Goes back along a chain for as long as its tiles didn't fall.
+spec fn first_unfallen(setup: Setup, run: Toppling, tile: Int) -> Int {
+  require 0 <= tile < setup.tiles.size and run.fates.size == setup.tiles.size
+  decreases tile
+
+  if setup.tiles[tile].feeder is some(feeder) and not run.has_fallen(feeder) {
+    first_unfallen(setup, run, feeder)
+  } else {
+    tile
+  }
+}
+
+// Says that a tile has no blame if it fell, and otherwise that of the place where its chain failed.
+spec fn is_explained(setup: Setup, run: Toppling, diagnosis: Diagnosis, tile: Int) -> Bool {
+  if diagnosis.blame[tile] is some(failure) {
+    not run.has_fallen(tile)
+      and failure < diagnosis.failures.size
+      and diagnosis.failures[failure].tile == first_unfallen(setup, run, tile)
+  } else {
+    run.has_fallen(tile)
+  }
+}
+
+// Says that the run got as far as the tile before this one, and no farther.
+spec fn stops_at(setup: Setup, run: Toppling, tile: Int) -> Bool {
+  tile < setup.tiles.size
+    and not run.has_fallen(tile)
+    and setup.tiles[tile].feeder is some(feeder)
+    and run.has_fallen(feeder)
+}
+
+pub fn diagnose(setup: Setup, run: Toppling) -> Diagnosis {
+  require run.fates.size == setup.tiles.size
+  require setup.tiles.is_empty() or run.has_fallen(0)
+
+  claim result.blame.size == setup.tiles.size
+
+  // Every tile left standing has a place where its chain failed.
+  claim every tile in 0..setup.tiles.size { is_explained(setup, run, result, tile) }
+
+  // The player is never sent to a place that worked, or that the run never reached.
+  claim every failure in result.failures { stops_at(setup, run, failure.tile) }
+
+  var diagnosis = Diagnosis { failures: [], blame: [] }
+  for index, tile in setup.tiles {
+    if run.has_fallen(index) {
+      diagnosis.blame.push(none)
+      continue
+    }
+
+    feeder = tile.feeder else panic("the starter always falls")
+    if run.has_fallen(feeder) {
+      diagnosis.blame.push(diagnosis.failures.size)
+      diagnosis.failures.push(Failure {
+        tile: index,
+        reason: reason_for(setup, run, index, feeder),
+      })
+    } else {
+      diagnosis.blame.push(diagnosis.blame[feeder])
+    }
+  }
+
+  diagnosis
+}
+
+fn reason_for(setup: Setup, run: Toppling, tile: Size, feeder: Size) -> Reason {
+  if turns_too_tightly(setup, tile) { return :too_tight }
+  reason = obstacle(setup, run, tile, feeder)
+  if reason is :no_room(other) | :pinned(other) | :turned_back(other) | :shielded(other) {
+    if is_just_before(setup, other, tile) or is_just_before(setup, tile, other) {
+      return :too_tight
+    }
+  }
+
+  reason
+}
+
+fn obstacle(setup: Setup, run: Toppling, tile: Size, feeder: Size) -> Reason {
+  if setup.tiles[tile].crowded_by is some(other) { return :no_room(other) }
+  if run.fates[tile] is :pinned(fall) { return :pinned(run.falls[fall].tile) }
+
+  fall = run.fall_of(feeder) else panic("the chain failed here, so the feeder fell")
+  if fall.way is :backward and fall.cause is some(cause) {
+    return :turned_back(run.falls[cause].tile)
+  }
+
+  if setup.struck_by(feeder, fall.way).first() is some(other) { :shielded(other) } else { :missed }
+}
+
+fn is_just_before(setup: Setup, earlier: Size, later: Size) -> Bool {
+  var tile = later
+  for _ in 0..hairpin_tiles {
+    tile = setup.tiles[tile].feeder else return false
+    if tile == earlier { return true }
+  }
+
+  false
+}
+
+fn turns_too_tightly(setup: Setup, tile: Size) -> Bool {
+  feeder = setup.tiles[tile].feeder else return false
+  setup.tiles[tile].pose.blow_from(setup.tiles[feeder].pose.heading) != :face(:forward)
+}
+
+// Returns the first tile of each turn that's too tight, even where the run doesn't get that far.
+pub fn tight_turns(setup: Setup) -> List<Size> {
+  var turns = List<Size>()
+  for index, tile in setup.tiles {
+    feeder = tile.feeder else continue
+    if turns_too_tightly(setup, index) and not turns_too_tightly(setup, feeder) {
+      turns.push(index)
+    }
+  }
+
+  turns
+}
