@@ -8,7 +8,7 @@ import ./floor { Spot }
 // `from` is the peg before this one, which the starter doesn't have.
 pub data Peg { at: Spot, from: Size?, color: Color = :white }
 
-pub table Refusal | message: LogLine {
+pub table Refusal | message: Str {
   not_a_tree      | "Each peg has to come after the one that it follows."
   spot_taken      | "There's already a peg there."
   three_ways      | "A fork has only two branches. Fork one of them again."

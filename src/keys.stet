@@ -1,7 +1,8 @@
 // What each key does.
 import extra/term_ui as ui
-import extra/tui { Event, Key }
-import ./app { App }
+import extra/tui { Event, Key, Mods }
+import ./app { App, Hint }
+import ./design { Refusal }
 
 // How many steps the cursor takes with Shift.
 const leap = 5
@@ -11,20 +12,33 @@ pub fn handle(edit app: App, event: Event) -> Bool {
   :key(key, mods) = event else return false
   if mods is not :plain | :shift { return false }
 
-  if cursor_move(key) is some((right, down)) {
-    steps = if mods is :shift { leap } else { 1 }
-    app.move_cursor(right * steps, down * steps)
-    return true
-  }
-
-  match key {
-    :char('z') => app.zoom_to(app.camera.zoom.farther())
-    :char('Z') => app.zoom_to(app.camera.zoom.closer())
-    :char('q') => ui.quit()
-    else => return false
+  app.notice = ""
+  command(edit app, key, mods) catch e {
+    app.notice = match e {
+      Hint(hint) => hint.message
+      Refusal(refusal) => refusal.message
+    }
   }
 
   true
+}
+
+fn command(edit app: App, key: Key, mods: Mods) {
+  if cursor_move(key) is some((right, down)) {
+    steps = if mods is :shift { leap } else { 1 }
+    return app.move_cursor(right * steps, down * steps)
+  }
+
+  match key {
+    :char(' ') | :enter => app.place_peg()
+    :escape => app.lift_pen()
+    :char('u') => app.undo()
+    :char('U') => app.redo()
+    :char('z') => app.zoom_to(app.camera.zoom.farther())
+    :char('Z') => app.zoom_to(app.camera.zoom.closer())
+    :char('q') => ui.quit()
+    else => {}
+  }
 }
 
 fn cursor_move(key: Key) -> (Int, Int)? {

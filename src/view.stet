@@ -1,22 +1,29 @@
 // What the screen shows.
 import extra/term_ui as ui
-import extra/tui { Frame, Style }
+import extra/tui { Style }
 import ./app { App }
 import ./keys
+import ./scene
+import ./status
 
 // This runs again after every key or timer.
 pub fn show(edit app: App) {
   ui.intercept_keys(event => keys.handle(edit app, event))
-  ui.label(" Domino Run Designer", style: Style { bold: true, reverse: true })
-  ui.with_size((columns, rows) => {
-    app.fit_screen(columns, rows)
-    ui.canvas((edit frame) => draw_floor(edit frame, app))
+  ui.row(gap: 2, () => {
+    ui.label(" Domino Run Designer ", style: Style { bold: true, reverse: true })
+    ui.label(status.summary(app))
   })
 
-  ui.label("arrows move  z Z zoom  q quit", style: Style { dim: true })
+  ui.with_size((columns, rows) => {
+    app.fit_screen(columns, rows)
+    ui.canvas((edit frame) => scene.draw(edit frame, app))
+  })
+
+  status_line(app)
+  ui.label("Space draw  u undo  z Z zoom  q quit", style: Style { dim: true })
 }
 
-fn draw_floor(edit frame: Frame, app: App) {
-  (column, row) = app.camera.character_at(app.cursor.center())
-  frame.put(column - 1, row, "  ", Style { reverse: true })
+fn status_line(app: App) {
+  if app.notice.is_empty() { return ui.label(status.at_cursor(app)) }
+  ui.label(app.notice, style: Style { color: :yellow, bold: true })
 }

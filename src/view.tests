@@ -1,7 +1,10 @@
 // A Session runs the view with no terminal.
+import extra/tui { Frame }
+import ./design { Design }
 import ./floor { Spot }
+import ./helpers { sketch }
 
-type Screen { app: App = App {}, session: ui.Session = ui.Session.new((80, 24)) }
+type Screen { app: App = App.new(Design.empty()), session: ui.Session = ui.Session.new((80, 24)) }
 
 fn Screen.frame(edit self) -> Frame {
   @session.render((edit provider) => with ui.View = edit provider { show(edit @app) })
@@ -28,4 +31,29 @@ test "letters and arrows move the cursor, and leap with Shift" {
 test "the cursor takes longer steps from far away" {
   expect after_typing("zzzzzl").cursor == Spot { x: 8, y: 0 }
   expect after_typing("zZZZl").cursor == Spot { x: 1, y: 0 }
+}
+
+test "Space draws a line, and tiles are stood along it" {
+  var screen = Screen {}
+  expect screen.press("").contains("Press Space to stand the starter.")
+  text = screen.press(" L ")
+  expect text.contains("►⡆ ⡆ ⡆ ⡆ ⡆●⡆") and text.contains("6 tiles")
+  expect text.contains("This white tile falls at tick 5.")
+}
+
+test "a second leg from a peg makes a fork" {
+  expect after_typing(" LL LK HJ LJ ").run.design == sketch([(10, 0, 0), (15, -5, 1), (15, 5, 1)])
+}
+
+test "a key that's refused says why, until the next key" {
+  var screen = Screen {}
+  expect screen.press(" L \x1bJ ").contains("First press Space on the peg")
+  expect screen.press("KH J ").contains("The starter can't be a fork.")
+  expect not screen.press("l").contains("can't") and screen.app.run.design == sketch([(5, 0, 0)])
+}
+
+test "undo takes the pen back too, and a new edit ends redo" {
+  expect after_typing(" L L uJ ").run.design == sketch([(5, 0, 0), (10, 5, 1)])
+  expect after_typing(" L L uuuUU").run.design == sketch([(5, 0, 0)])
+  expect after_typing(" L uJ U").notice == "There's nothing to redo."
 }

@@ -1,0 +1,65 @@
+// Draws tiles as seen from above. A standing tile is a stroke of Braille dots.
+import extra/tui { Frame, Style }
+import ./camera { Camera }
+import ./pose { Pose, width }
+import ./vector { Vector, unit }
+
+// Braille numbers its dots in this order, by row and then by column.
+const dot_bits: [[u8; 2]; 4] = [[0x01, 0x08], [0x02, 0x10], [0x04, 0x20], [0x40, 0x80]]
+const blank_braille = 0x2800
+
+// A character has one color, which is that of the last thing drawn in it.
+data Cell { dots: u8 = 0, shade: u8 = 0 }
+
+pub type Canvas { camera: Camera, cells: List<Cell> }
+
+pub fn Canvas.new(camera: Camera) -> Canvas {
+  Canvas { camera, cells: List.filled(camera.columns * camera.rows, Cell {}) }
+}
+
+pub fn Canvas.draw_dot(edit self, point: Vector, shade: u8) {
+  @set_dot(@camera.dot_at(point), shade)
+}
+
+pub fn Canvas.draw_standing(edit self, pose: Pose, shade: u8) {
+  (x, y) = @camera.dot_at(pose.at)
+  across = pose.heading.right()
+  half = width / 2 / @camera.zoom.dot
+  for step in -half..=half {
+    @set_dot((x + rounded(step * across.x), y + rounded(step * across.y)), shade)
+  }
+}
+
+// Rounding is the same on both sides of 0, so that a stroke is symmetrical.
+fn rounded(scaled: Int) -> Int { (scaled + scaled.sign() * unit / 2) / unit }
+
+// Returns the position in `cells` of the character that holds a dot, if that's on the screen.
+fn Canvas.cell_of(self, dot: (Int, Int)) -> Size? {
+  (x, y) = dot
+  if not (0 <= x < @camera.columns * 2 and 0 <= y < @camera.rows * 4) { return none }
+  y / 4 * @camera.columns + x / 2
+}
+
+fn Canvas.set_dot(edit self, dot: (Int, Int), shade: u8) {
+  edit cell = @cells[@cell_of(dot) else return]
+  cell.dots |= dot_bits[dot.1 % 4][dot.0 % 2]
+  cell.shade = shade
+}
+
+// Returns how a character of the screen looks, or none if it's off the screen.
+pub fn Canvas.look_at(self, column: Int, row: Int) -> (Char, Style)? {
+  cell = @cells[try @cell_of((column * 2, row * 4))]
+  if cell.dots == 0 { return (' ', Style {}) }
+  braille = Char.of(blank_braille + u32(cell.dots)) else panic("Braille has all 256 patterns")
+  (braille, Style { color: :numbered(cell.shade), bold: true })
+}
+
+pub fn Canvas.paint(self, edit frame: Frame) {
+  for row in 0..@camera.rows {
+    for column in 0..@camera.columns {
+      if @look_at(column, row) is some((glyph, style)) and glyph != ' ' {
+        frame.put(column, row, "{glyph}", style)
+      }
+    }
+  }
+}

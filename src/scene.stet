@@ -1,0 +1,53 @@
+// Draws the floor: the tiles, the marks on them and the cursor.
+import extra/tui { Frame, Style }
+import ./app { App }
+import ./camera { Camera }
+import ./canvas { Canvas }
+import ./floor { Spot }
+
+const guide_shade: u8 = 244
+
+pub fn draw(edit frame: Frame, app: App) {
+  var canvas = Canvas.new(app.camera)
+  draw_guide(edit canvas, app)
+  for tile in app.run.tiles() {
+    if tile.is_on_floor() { canvas.draw_standing(tile.pose, tile.color.shade) }
+  }
+
+  canvas.paint(edit frame)
+  draw_cursor(edit frame, canvas, app)
+  draw_pegs(edit frame, app)
+}
+
+// Dots the way from the pen to the cursor, where the next leg would go.
+fn draw_guide(edit canvas: Canvas, app: App) {
+  from = app.run.design.pegs[app.pen else return].at.center()
+  to = app.cursor.center()
+  dots = to.minus(from).length() / (app.camera.zoom.dot * 4)
+  for step in 1..dots { canvas.draw_dot(from.toward(to, step, dots), guide_shade) }
+}
+
+// A square's center is in the second of its two characters, so a mark in the first seldom hides a
+// tile.
+fn first_character(camera: Camera, spot: Spot) -> (Int, Int) {
+  (column, row) = camera.character_at(spot.center())
+  (column - 1, row)
+}
+
+fn draw_cursor(edit frame: Frame, canvas: Canvas, app: App) {
+  (first, row) = first_character(app.camera, app.cursor)
+  for column in first..first + 2 {
+    (glyph, style) = canvas.look_at(column, row) else continue
+    frame.put(column, row, "{glyph}", Style { ..style, reverse: true })
+  }
+}
+
+fn draw_pegs(edit frame: Frame, app: App) {
+  for index, peg in app.run.design.pegs {
+    has_pen = app.pen == index
+    (column, row) = first_character(app.camera, peg.at)
+    glyph = if index == 0 { "►" } else if has_pen { "●" } else { "○" }
+    color: tui.Color = if has_pen { :cyan } else { :numbered(guide_shade) }
+    frame.put(column, row, glyph, Style { color, reverse: peg.at == app.cursor })
+  }
+}
