@@ -7,6 +7,9 @@ import ./run { Run }
 
 data Version { design: Frozen<Design>, pen: Size? }
 
+// A peg that moves with the cursor. All of its moves are undone together.
+data Carry { peg: Size, has_moved: Bool = false }
+
 // The whole state is copied for each key, so its large parts are Frozen.
 pub type App {
   pub readonly run: Frozen<Run>,
@@ -18,6 +21,7 @@ pub type App {
   pub readonly brush: Color = :white,
   // The answer to the last key, if it needs one.
   pub notice: Text = "",
+  carry: Carry? = none,
   past: List<Version> = [],
   future: List<Version> = [],
 }
@@ -30,6 +34,7 @@ pub fn App.new(take design: Design) -> App { App { run: Frozen.of(Run.of(design)
 pub fn App.move_cursor(edit self, right: Int, down: Int) {
   stride = @camera.zoom.stride
   @cursor = @cursor.shifted(right * stride, down * stride)
+  if @carry is some(carry) { @drag(carry) }
 }
 
 pub fn App.zoom_to(edit self, zoom: Zoom) {
@@ -53,11 +58,13 @@ fn App.restore(edit self, version: Version) {
   @pen = version.pen
 }
 
-// Every edit goes through here, so that it can be undone.
+// Every edit goes through here, so that it can be undone. An edit may renumber the pegs, so the pen
+// stays with its spot.
 fn App.commit(edit self, take design: Design) {
   if design == @run.design { return }
   @past.push(@version())
   @future.clear()
+  if @pen is some(pen) { @pen = design.peg_at(@run.design.pegs[pen].at) }
   @run = Frozen.of(Run.of(design))
 }
 
@@ -89,3 +96,58 @@ pub fn App.place_peg(edit self) {
 }
 
 pub fn App.lift_pen(edit self) { @pen = none }
+
+// Returns the leg under the cursor. At a peg, that's the leg that leads to it.
+fn App.leg_at_cursor(self) -> Size? {
+  @run.design.peg_at(@cursor) else @run.layout.legs[try @run.tile_at(@cursor)]
+}
+
+// Returns the peg under the cursor. In the middle of a leg, this adds one.
+fn App.peg_here(edit self) -> Size {
+  if @run.design.peg_at(@cursor) is some(peg) { return peg }
+  leg = @leg_at_cursor() else fail Hint { message: "Put the cursor on a line first." }
+
+  // The starter's own tile is at the start of the first real leg.
+  split = max(leg, 1)
+  if split >= @run.design.pegs.size { fail Hint { message: "Draw a line from the starter first." } }
+  @commit(@run.design.with_peg_inside(split, @cursor))
+  split
+}
+
+pub fn App.start_fork(edit self) { @pen = @peg_here() }
+
+pub fn App.pick_up(edit self) { @carry = Carry { peg: @peg_here() } }
+
+pub fn App.put_down(edit self) { @carry = none }
+
+pub fn App.is_carrying(self) -> Bool { @carry is not none }
+
+// While the cursor passes over another peg, this one waits where it was.
+fn App.drag(edit self, carry: Carry) {
+  if @run.design.peg_at(@cursor) is not none { return }
+  moved = @run.design.with_change(carry.peg, peg => peg.at = @cursor)
+  pen = @pen
+  if carry.has_moved { @run = Frozen.of(Run.of(moved)) } else { @commit(moved) }
+  @pen = pen
+  @carry = Carry { ..carry, has_moved: true }
+}
+
+// If the pen is on the peg, it steps back to the one before.
+pub fn App.remove_peg(edit self) {
+  peg = @run.design.peg_at(@cursor) else fail Hint { message: "Put the cursor on a peg first." }
+  pen = if @pen == peg { @run.design.pegs[peg].from } else { none }
+  @commit(@run.design.without_peg(peg))
+  if pen is not none { @pen = pen }
+}
+
+pub fn App.remove_branch(edit self) {
+  leg = @leg_at_cursor() else fail Hint { message: "Put the cursor on a line first." }
+  @commit(@run.design.without_branch(leg))
+}
+
+// Takes up a color, and paints what's under the cursor with it.
+pub fn App.paint(edit self, color: Color) {
+  @brush = color
+  leg = @leg_at_cursor() else return
+  @commit(@run.design.with_change(leg, peg => peg.color = color))
+}

@@ -2,6 +2,7 @@
 import extra/term_ui as ui
 import extra/tui { Event, Key, Mods }
 import ./app { App, Hint }
+import ./color { Color }
 import ./design { Refusal }
 
 // How many steps the cursor takes with Shift.
@@ -29,8 +30,18 @@ fn command(edit app: App, key: Key, mods: Mods) {
     return app.move_cursor(right * steps, down * steps)
   }
 
+  // Any other key puts a carried peg down, and these do nothing more.
+  was_carrying = app.is_carrying()
+  app.put_down()
+  if was_carrying and key is :char(' ') | :enter | :escape | :char('m') { return }
+
   match key {
     :char(' ') | :enter => app.place_peg()
+    :char('f') => app.start_fork()
+    :char('m') => app.pick_up()
+    :char('x') | :backspace | :delete => app.remove_peg()
+    :char('X') => app.remove_branch()
+    :char(digit) if digit is '1'..='8' => app.paint(Color.all[Int(digit) - Int('1')])
     :escape => app.lift_pen()
     :char('u') => app.undo()
     :char('U') => app.redo()

@@ -6,6 +6,10 @@ pub fn summary(app: App) -> Text { app.run.tile_count().with_noun("tile", "tiles
 // Describes what's under the cursor, or else says what to do next.
 pub fn at_cursor(app: App) -> Text {
   if app.run.design.pegs.is_empty() { return "Press Space to stand the starter." }
+  if app.is_carrying() {
+    return "The peg moves with the cursor. Press Space to put it down."
+  }
+
   tile = app.run.tile_at(app.cursor) else return advice(app)
   color = app.run.tiles()[tile].color.name
   if app.run.toppling.fall_of(tile) is some(fall) {

@@ -1,7 +1,8 @@
 // What the screen shows.
 import extra/term_ui as ui
-import extra/tui { Style }
+import extra/tui { Run, Style }
 import ./app { App }
+import ./color { Color }
 import ./keys
 import ./scene
 import ./status
@@ -11,7 +12,8 @@ pub fn show(edit app: App) {
   ui.intercept_keys(event => keys.handle(edit app, event))
   ui.row(gap: 2, () => {
     ui.label(" Domino Run Designer ", style: Style { bold: true, reverse: true })
-    ui.label(status.summary(app))
+    ui.label(status.summary(app), width: :fill)
+    ui.styled_text(palette(app), wraps: false)
   })
 
   ui.with_size((columns, rows) => {
@@ -20,10 +22,20 @@ pub fn show(edit app: App) {
   })
 
   status_line(app)
-  ui.label("Space draw  u undo  z Z zoom  q quit", style: Style { dim: true })
+  ui.label("Space draw  f fork  m move  x remove  u undo  z Z zoom  q quit", style: Style {
+    dim: true,
+  })
 }
 
 fn status_line(app: App) {
   if app.notice.is_empty() { return ui.label(status.at_cursor(app)) }
   ui.label(app.notice, style: Style { color: :yellow, bold: true })
+}
+
+// Shows each color's key, with the brush's picked out.
+fn palette(app: App) -> List<Run> {
+  Color.all.map(color => Run {
+    text: if color == app.brush { "[{Int(color) + 1}]" } else { "{Int(color) + 1}" },
+    style: Style { color: :numbered(color.shade), reverse: true },
+  })
 }

@@ -57,3 +57,30 @@ test "undo takes the pen back too, and a new edit ends redo" {
   expect after_typing(" L L uuuUU").run.design == sketch([(5, 0, 0)])
   expect after_typing(" L uJ U").notice == "There's nothing to redo."
 }
+
+test "f forks a line in the middle of a leg" {
+  expect after_typing(" LLL HfLJ ").run.design == sketch([(10, 0, 0), (15, 0, 1), (15, 5, 1)])
+  expect after_typing(" L Jf").notice == "Put the cursor on a line first."
+}
+
+test "m carries a peg, even over another, and one undo puts it back" {
+  expect after_typing(" L L mHjj j").run.design == sketch([(5, 0, 0), (5, 2, 1)])
+  expect after_typing(" L L mHjj u").run.design == sketch([(5, 0, 0), (10, 0, 1)])
+  expect after_typing(" L mjj L ").run.design == sketch([(5, 2, 0), (10, 2, 1)])
+}
+
+test "m bends a leg where there was no peg" {
+  expect after_typing(" LL Hmkk ").run.design == sketch([(5, -2, 0), (10, 0, 1)])
+}
+
+test "x removes a peg and X a branch, and drawing goes on from the right peg" {
+  expect after_typing(" L L xJ ").run.design == sketch([(5, 0, 0), (10, 5, 1)])
+  expect after_typing(" L L HxLL ").run.design == sketch([(10, 0, 0), (15, 0, 1)])
+  cut = after_typing(" L L L HhhX")
+  expect cut.run.design == sketch([(5, 0, 0)]) and cut.pen is none
+}
+
+test "a digit paints the leg under the cursor, and the legs that are drawn next" {
+  expect after_typing("6 L L 2L ").run.design.pegs.map(peg => peg.color)
+    == [:blue, :blue, :red, :red]
+}
