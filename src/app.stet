@@ -22,6 +22,9 @@ pub type App {
   // The answer to the last key, if it needs one.
   pub notice: Text = "",
   carry: Carry? = none,
+  // The trouble spot that the cursor last jumped to, until it moves on.
+  pub readonly visited: Size? = none,
+  next_visit: Size = 0,
   past: List<Version> = [],
   future: List<Version> = [],
 }
@@ -34,7 +37,30 @@ pub fn App.new(take design: Design) -> App { App { run: Frozen.of(Run.of(design)
 pub fn App.move_cursor(edit self, right: Int, down: Int) {
   stride = @camera.zoom.stride
   @cursor = @cursor.shifted(right * stride, down * stride)
+  @visited = none
   if @carry is some(carry) { @drag(carry) }
+}
+
+// Returns the tile under the cursor. After a jump that's the tile that was meant, even if another
+// is nearer.
+pub fn App.tile_at_cursor(self) -> Size? { @visited else @run.tile_at(@cursor) }
+
+// From a tile that's left standing, jumps to where its chain failed. Otherwise this goes round the
+// trouble spots in turn.
+pub fn App.visit_trouble(edit self) {
+  spots = @run.trouble_spots()
+  if spots.is_empty() { fail Hint { message: "Nothing is wrong." } }
+
+  blame = if @visited is none and @run.tile_at(@cursor) is some(tile) {
+    @run.diagnosis.blame[tile]
+  } else {
+    none
+  }
+
+  position = blame else (@next_visit % spots.size)
+  @visited = spots[position]
+  @next_visit = position + 1
+  @cursor = Spot.under(@run.tiles()[spots[position]].pose.at)
 }
 
 pub fn App.zoom_to(edit self, zoom: Zoom) {
@@ -53,8 +79,13 @@ pub fn App.fit_screen(edit self, columns: Size, rows: Size) {
 
 fn App.version(self) -> Version { Version { design: Frozen.of(@run.design), pen: @pen } }
 
+fn App.show(edit self, take design: Design) {
+  @run = Frozen.of(Run.of(design))
+  @visited = none
+}
+
 fn App.restore(edit self, version: Version) {
-  @run = Frozen.of(Run.of(version.design.value))
+  @show(version.design.value)
   @pen = version.pen
 }
 
@@ -65,7 +96,7 @@ fn App.commit(edit self, take design: Design) {
   @past.push(@version())
   @future.clear()
   if @pen is some(pen) { @pen = design.peg_at(@run.design.pegs[pen].at) }
-  @run = Frozen.of(Run.of(design))
+  @show(design)
 }
 
 pub fn App.undo(edit self) {
@@ -99,7 +130,7 @@ pub fn App.lift_pen(edit self) { @pen = none }
 
 // Returns the leg under the cursor. At a peg, that's the leg that leads to it.
 fn App.leg_at_cursor(self) -> Size? {
-  @run.design.peg_at(@cursor) else @run.layout.legs[try @run.tile_at(@cursor)]
+  @run.design.peg_at(@cursor) else @run.layout.legs[try @tile_at_cursor()]
 }
 
 // Returns the peg under the cursor. In the middle of a leg, this adds one.
@@ -127,7 +158,7 @@ fn App.drag(edit self, carry: Carry) {
   if @run.design.peg_at(@cursor) is not none { return }
   moved = @run.design.with_change(carry.peg, peg => peg.at = @cursor)
   pen = @pen
-  if carry.has_moved { @run = Frozen.of(Run.of(moved)) } else { @commit(moved) }
+  if carry.has_moved { @show(moved) } else { @commit(moved) }
   @pen = pen
   @carry = Carry { ..carry, has_moved: true }
 }

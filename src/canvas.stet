@@ -8,8 +8,10 @@ import ./vector { Vector, unit }
 const dot_bits: [[u8; 2]; 4] = [[0x01, 0x08], [0x02, 0x10], [0x04, 0x20], [0x40, 0x80]]
 const blank_braille = 0x2800
 
+const alarm_shade: u8 = 52
+
 // A character has one color, which is that of the last thing drawn in it.
-data Cell { dots: u8 = 0, shade: u8 = 0 }
+data Cell { dots: u8 = 0, shade: u8 = 0, is_flagged: Bool = false }
 
 pub type Canvas { camera: Camera, cells: List<Cell> }
 
@@ -28,6 +30,11 @@ pub fn Canvas.draw_standing(edit self, pose: Pose, shade: u8) {
   for step in -half..=half {
     @set_dot((x + rounded(step * across.x), y + rounded(step * across.y)), shade)
   }
+}
+
+// Makes the character at a point stand out, even on a terminal that has no colors.
+pub fn Canvas.flag(edit self, point: Vector) {
+  @cells[@cell_of(@camera.dot_at(point)) else return].is_flagged = true
 }
 
 // Rounding is the same on both sides of 0, so that a stroke is symmetrical.
@@ -51,7 +58,9 @@ pub fn Canvas.look_at(self, column: Int, row: Int) -> (Char, Style)? {
   cell = @cells[try @cell_of((column * 2, row * 4))]
   if cell.dots == 0 { return (' ', Style {}) }
   braille = Char.of(blank_braille + u32(cell.dots)) else panic("Braille has all 256 patterns")
-  (braille, Style { color: :numbered(cell.shade), bold: true })
+  style = Style { color: :numbered(cell.shade), bold: true }
+  if not cell.is_flagged { return (braille, style) }
+  (braille, Style { ..style, background: :numbered(alarm_shade), underline: true })
 }
 
 pub fn Canvas.paint(self, edit frame: Frame) {

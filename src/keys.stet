@@ -43,6 +43,7 @@ fn command(edit app: App, key: Key, mods: Mods) {
     :char('X') => app.remove_branch()
     :char(digit) if digit is '1'..='8' => app.paint(Color.all[Int(digit) - Int('1')])
     :escape => app.lift_pen()
+    :char('n') | :tab => app.visit_trouble()
     :char('u') => app.undo()
     :char('U') => app.redo()
     :char('z') => app.zoom_to(app.camera.zoom.farther())

@@ -37,3 +37,35 @@ pub fn Run.tile_at(self, spot: Spot) -> Size? {
 
   if @tiles()[nearest].pose.at.minus(spot.center()).length() < square { nearest } else { none }
 }
+
+// Returns, for each failure, how many tiles it leaves standing.
+pub fn Run.stranded_counts(self) -> List<Size> {
+  var counts = List.filled(@diagnosis.failures.size, Size(0))
+  for index, tile in @tiles() {
+    if @diagnosis.blame[index] is some(failure) and tile.is_on_floor() { counts[failure] += 1 }
+  }
+
+  counts
+}
+
+// Says why a chain failed, in words for the player.
+pub fn Run.explain(self, failure: Size) -> Text {
+  match @diagnosis.failures[failure].reason {
+    :too_tight => "the turn is too tight"
+    :no_room(other) => "cut off by the {@color_name(other)} line, which is in the way"
+    :pinned(other) => "cut off by the {@color_name(other)} line, which falls on it first"
+    :turned_back(other) => "cut off by the {@color_name(other)} line, which topples it backward"
+    :shielded(other) => "cut off by the {@color_name(other)} line, which takes the blow"
+    :missed => "the tile before it falls wide"
+  }
+}
+
+fn Run.color_name(self, tile: Size) -> Str { @tiles()[tile].color.name }
+
+// Returns the tiles that need the player's attention: the failures in their order, and then the
+// other turns that are too tight.
+pub fn Run.trouble_spots(self) -> List<Size> {
+  failed = @diagnosis.failures.map(failure => failure.tile)
+  already_listed = Set.of(failed)
+  failed + @tight_turns.filter(tile => not already_listed.has(tile))
+}

@@ -10,13 +10,16 @@ const guide_shade: u8 = 244
 pub fn draw(edit frame: Frame, app: App) {
   var canvas = Canvas.new(app.camera)
   draw_guide(edit canvas, app)
-  for tile in app.run.tiles() {
-    if tile.is_on_floor() { canvas.draw_standing(tile.pose, tile.color.shade) }
+  for index, tile in app.run.tiles() {
+    if not tile.is_on_floor() { continue }
+    canvas.draw_standing(tile.pose, tile.color.shade)
+    if not app.run.toppling.has_fallen(index) { canvas.flag(tile.pose.at) }
   }
 
   canvas.paint(edit frame)
   draw_cursor(edit frame, canvas, app)
   draw_pegs(edit frame, app)
+  draw_trouble(edit frame, app)
 }
 
 // Dots the way from the pen to the cursor, where the next leg would go.
@@ -49,5 +52,15 @@ fn draw_pegs(edit frame: Frame, app: App) {
     glyph = if index == 0 { "►" } else if has_pen { "●" } else { "○" }
     color: tui.Color = if has_pen { :cyan } else { :numbered(guide_shade) }
     frame.put(column, row, glyph, Style { color, reverse: peg.at == app.cursor })
+  }
+}
+
+// A failure shows its number, and any other tight turn shows as !. The first is drawn last, on top.
+fn draw_trouble(edit frame: Frame, app: App) {
+  for position, tile in reverse app.run.trouble_spots() {
+    (column, row) = app.camera.character_at(app.run.tiles()[tile].pose.at)
+    is_failure = position < app.run.diagnosis.failures.size
+    style = Style { color: if is_failure { :red } else { :yellow }, bold: true, reverse: true }
+    frame.put(column, row, if is_failure { "{position + 1}" } else { "!" }, style)
   }
 }

@@ -1,7 +1,13 @@
 // The words around the floor.
 import ./app { App }
+import ./run { Run }
 
-pub fn summary(app: App) -> Text { app.run.tile_count().with_noun("tile", "tiles") }
+pub fn summary(run: Run) -> Text {
+  tiles = run.tile_count().with_noun("tile", "tiles")
+  if run.diagnosis.failures.is_empty() { return tiles }
+  breaks = run.diagnosis.failures.size.with_noun("break", "breaks")
+  "{tiles}, {run.stranded_counts().sum()} left standing, {breaks}"
+}
 
 // Describes what's under the cursor, or else says what to do next.
 pub fn at_cursor(app: App) -> Text {
@@ -10,13 +16,29 @@ pub fn at_cursor(app: App) -> Text {
     return "The peg moves with the cursor. Press Space to put it down."
   }
 
-  tile = app.run.tile_at(app.cursor) else return advice(app)
-  color = app.run.tiles()[tile].color.name
-  if app.run.toppling.fall_of(tile) is some(fall) {
-    "This {color} tile falls at tick {fall.tick}."
-  } else {
-    "This {color} tile is left standing."
+  describe(app.run, app.tile_at_cursor() else return advice(app))
+}
+
+fn describe(run: Run, tile: Size) -> Text {
+  color = run.tiles()[tile].color.name
+  if run.diagnosis.blame[tile] is some(failure) {
+    if run.diagnosis.failures[failure].tile == tile {
+      return "Break {failure + 1}: {run.explain(failure)}."
+    }
+
+    if run.tight_turns.has(tile) {
+      return "This turn is too tight, though the run stops before it."
+    }
+
+    return "Never falls, because of break {failure + 1}: {run.explain(failure)}."
   }
+
+  if run.tight_turns.has(tile) {
+    return "This turn is too tight, though the tile falls anyway."
+  }
+
+  fall = run.toppling.fall_of(tile) else panic("a tile with no blame has fallen")
+  "This {color} tile falls at tick {fall.tick}."
 }
 
 fn advice(app: App) -> Text {

@@ -12,7 +12,7 @@ pub fn show(edit app: App) {
   ui.intercept_keys(event => keys.handle(edit app, event))
   ui.row(gap: 2, () => {
     ui.label(" Domino Run Designer ", style: Style { bold: true, reverse: true })
-    ui.label(status.summary(app), width: :fill)
+    ui.label(status.summary(app.run), width: :fill)
     ui.styled_text(palette(app), wraps: false)
   })
 
@@ -22,9 +22,10 @@ pub fn show(edit app: App) {
   })
 
   status_line(app)
-  ui.label("Space draw  f fork  m move  x remove  u undo  z Z zoom  q quit", style: Style {
-    dim: true,
-  })
+  ui.label(
+    "Space draw  f fork  m move  x remove  n next break  u undo  z Z zoom  q quit",
+    style: Style { dim: true },
+  )
 }
 
 fn status_line(app: App) {

@@ -84,3 +84,41 @@ test "a digit paints the leg under the cursor, and the legs that are drawn next"
   expect after_typing("6 L L 2L ").run.design.pegs.map(peg => peg.color)
     == [:blue, :blue, :red, :red]
 }
+
+// A line with two hairpins.
+const zigzag = " LL HHjjj LLjjj \x1b"
+
+fn is_flagged(frame: Frame, at: (Int, Int)) -> Bool {
+  var column = 0
+  for run in frame.runs()[at.1 + 1] {
+    column += run.text.char_count()
+    if column > at.0 { return run.style.underline }
+  }
+
+  false
+}
+
+test "the tiles left standing are flagged, and the place where they failed is numbered" {
+  var screen = Screen {}
+  expect screen.press(zigzag + "J").contains("20 tiles, 14 left standing, 1 break")
+  frame = screen.frame()
+  run = screen.app.run
+  for index, tile in run.tiles() {
+    at = screen.app.camera.character_at(tile.pose.at)
+    glyph = frame.text().lines()[at.1 + 1].char_list()[at.0]
+    if index == run.diagnosis.failures[0].tile {
+      expect glyph == '1'
+    } else if glyph is not '1' | '!' and tile.is_on_floor() {
+      expect is_flagged(frame, at) == not run.toppling.has_fallen(index)
+    }
+  }
+}
+
+test "n goes from a standing tile to its break, and then round the other trouble" {
+  var screen = Screen {}
+  expect screen.press(zigzag).contains("Never falls, because of break 1: the turn is too tight.")
+  expect screen.press("n").contains("Break 1: the turn is too tight.")
+  expect screen.press("n").contains("This turn is too tight, though the run stops before it.")
+  expect screen.press("n").contains("Break 1")
+  expect after_typing(" L n").notice == "Nothing is wrong."
+}
