@@ -3,6 +3,7 @@ import ./camera { Camera, Zoom }
 import ./color { Color }
 import ./design { Design, Peg }
 import ./floor { Spot }
+import ./playback { Playback }
 import ./run { Run }
 
 data Version { design: Frozen<Design>, pen: Size? }
@@ -21,6 +22,7 @@ pub type App {
   pub readonly brush: Color = :white,
   // The answer to the last key, if it needs one.
   pub notice: Text = "",
+  pub readonly playback: Playback? = none,
   carry: Carry? = none,
   // The trouble spot that the cursor last jumped to, until it moves on.
   pub readonly visited: Size? = none,
@@ -73,15 +75,32 @@ pub fn App.fit_screen(edit self, columns: Size, rows: Size) {
   is_first = @camera.columns == 0
   @camera.columns = columns
   @camera.rows = rows
-  if is_first { @camera.center_on(@cursor.center()) }
+  if is_first { @view_all() }
   @camera.follow(@cursor)
 }
+
+// The cursor goes to the middle, so that following it doesn't scroll any of the design away.
+pub fn App.view_all(edit self) {
+  (low, high) = @run.bounds() else (@cursor.center(), @cursor.center())
+  @camera.frame(low, high)
+  @cursor = Spot.under(low.toward(high, 1, 2))
+  @visited = none
+}
+
+pub fn App.play_or_pause(edit self) { @playback = playback.toggled(@playback, @run.last_tick()) }
+
+pub fn App.step_playback(edit self, by_ticks: Int) {
+  @playback = playback.stepped(@playback, by_ticks, @run.last_tick())
+}
+
+pub fn App.advance_playback(edit self) { @playback = @playback?.advanced(@run.last_tick()) }
 
 fn App.version(self) -> Version { Version { design: Frozen.of(@run.design), pen: @pen } }
 
 fn App.show(edit self, take design: Design) {
   @run = Frozen.of(Run.of(design))
   @visited = none
+  @playback = none
 }
 
 fn App.restore(edit self, version: Version) {
@@ -126,7 +145,10 @@ pub fn App.place_peg(edit self) {
   @pen = @run.design.pegs.size - 1
 }
 
-pub fn App.lift_pen(edit self) { @pen = none }
+// Stands the tiles up again if they're down, and otherwise lifts the pen.
+pub fn App.cancel(edit self) {
+  if @playback is not none { @playback = none } else { @pen = none }
+}
 
 // Returns the leg under the cursor. At a peg, that's the leg that leads to it.
 fn App.leg_at_cursor(self) -> Size? {

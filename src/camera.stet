@@ -55,6 +55,15 @@ pub fn Camera.center_on(edit self, point: Vector) {
   @top += row - @rows / 2
 }
 
+// Shows all of a box, from no closer than the normal zoom, or else as much of it as fits.
+pub fn Camera.frame(edit self, low: Vector, high: Vector) {
+  for zoom in Zoom.all[Int(Zoom.normal)..] {
+    @zoom = zoom
+    @center_on(low.toward(high, 1, 2))
+    if @shows(low) and @shows(high) { return }
+  }
+}
+
 // Scrolls as little as it takes to show the cursor, with a margin if there's room for one.
 pub fn Camera.follow(edit self, cursor: Spot) {
   (column, row) = @character_at(cursor.center())

@@ -1,8 +1,9 @@
-// Draws tiles as seen from above. A standing tile is a stroke of Braille dots.
+// Draws tiles as seen from above. A standing tile is a stroke of Braille dots, and a fallen one is
+// a patch of solid half blocks.
 import extra/tui { Frame, Style }
 import ./camera { Camera }
 import ./pose { Pose, width }
-import ./vector { Vector, unit }
+import ./vector { Vector, mm, unit }
 
 // Braille numbers its dots in this order, by row and then by column.
 const dot_bits: [[u8; 2]; 4] = [[0x01, 0x08], [0x02, 0x10], [0x04, 0x20], [0x40, 0x80]]
@@ -10,8 +11,9 @@ const blank_braille = 0x2800
 
 const alarm_shade: u8 = 52
 
-// A character has one color, which is that of the last thing drawn in it.
-data Cell { dots: u8 = 0, shade: u8 = 0, is_flagged: Bool = false }
+// A character's dots have one color, which is that of the last ones drawn. Dots hide `halves`, so a
+// standing tile is never lost among fallen ones.
+data Cell { dots: u8 = 0, shade: u8 = 0, is_flagged: Bool = false, halves: [u8?; 2] = [none, none] }
 
 pub type Canvas { camera: Camera, cells: List<Cell> }
 
@@ -29,6 +31,19 @@ pub fn Canvas.draw_standing(edit self, pose: Pose, shade: u8) {
   half = width / 2 / @camera.zoom.dot
   for step in -half..=half {
     @set_dot((x + rounded(step * across.x), y + rounded(step * across.y)), shade)
+  }
+}
+
+// A fallen tile is mostly under the next one, so it shows about a square of its color.
+pub fn Canvas.draw_fallen(edit self, pose: Pose, shade: u8) {
+  samples = if @camera.zoom is :close | :normal { 2 } else { 0 }
+  for along in -samples..=samples {
+    for across in -samples..=samples {
+      point =
+        pose.at.moved(pose.heading, along * 6 * mm).moved(pose.heading.right(), across * 5 * mm)
+      dot = @camera.dot_at(point)
+      @cells[@cell_of(dot) else continue].halves[dot.1 % 4 / 2] = shade
+    }
   }
 }
 
@@ -56,11 +71,22 @@ fn Canvas.set_dot(edit self, dot: (Int, Int), shade: u8) {
 // Returns how a character of the screen looks, or none if it's off the screen.
 pub fn Canvas.look_at(self, column: Int, row: Int) -> (Char, Style)? {
   cell = @cells[try @cell_of((column * 2, row * 4))]
-  if cell.dots == 0 { return (' ', Style {}) }
+  if cell.dots == 0 { return blocks(cell.halves) }
   braille = Char.of(blank_braille + u32(cell.dots)) else panic("Braille has all 256 patterns")
   style = Style { color: :numbered(cell.shade), bold: true }
   if not cell.is_flagged { return (braille, style) }
   (braille, Style { ..style, background: :numbered(alarm_shade), underline: true })
+}
+
+fn blocks(halves: [u8?; 2]) -> (Char, Style) {
+  match (halves[0], halves[1]) {
+    (none, none) => (' ', Style {})
+    (some(upper), none) => ('▀', Style { color: :numbered(upper) })
+    (none, some(lower)) => ('▄', Style { color: :numbered(lower) })
+    (some(upper), some(lower)) if upper == lower => ('█', Style { color: :numbered(upper) })
+    (some(upper), some(lower)) =>
+      ('▀', Style { color: :numbered(upper), background: :numbered(lower) })
+  }
 }
 
 pub fn Canvas.paint(self, edit frame: Frame) {

@@ -42,8 +42,12 @@ fn command(edit app: App, key: Key, mods: Mods) {
     :char('x') | :backspace | :delete => app.remove_peg()
     :char('X') => app.remove_branch()
     :char(digit) if digit is '1'..='8' => app.paint(Color.all[Int(digit) - Int('1')])
-    :escape => app.lift_pen()
+    :escape => app.cancel()
     :char('n') | :tab => app.visit_trouble()
+    :char('r') => app.play_or_pause()
+    :char('.') => app.step_playback(1)
+    :char(',') => app.step_playback(-1)
+    :char('v') => app.view_all()
     :char('u') => app.undo()
     :char('U') => app.redo()
     :char('z') => app.zoom_to(app.camera.zoom.farther())

@@ -4,7 +4,8 @@ import ./diagnosis { Diagnosis, diagnose, tight_turns }
 import ./floor { Spot, square }
 import ./layout { Layout }
 import ./setup { Tile }
-import ./topple { Toppling, topple }
+import ./topple { Fall, Toppling, topple }
+import ./vector { Vector }
 
 pub type Run {
   pub readonly design: Design,
@@ -68,4 +69,22 @@ pub fn Run.trouble_spots(self) -> List<Size> {
   failed = @diagnosis.failures.map(failure => failure.tile)
   already_listed = Set.of(failed)
   failed + @tight_turns.filter(tile => not already_listed.has(tile))
+}
+
+// Returns the tick of the last fall.
+pub fn Run.last_tick(self) -> Size { @toppling.falls.last()?.tick else 0 }
+
+pub fn Run.fallen_by(self, tick: Size) -> Size {
+  @toppling.falls.partition_point(fall => fall.tick <= tick)
+}
+
+// Returns the top left and bottom right corners of a box around the tiles' centers.
+pub fn Run.bounds(self) -> (Vector, Vector)? {
+  var low = (try @tiles().first()).pose.at, high = low
+  for tile in @tiles() {
+    low = Vector { x: min(low.x, tile.pose.at.x), y: min(low.y, tile.pose.at.y) }
+    high = Vector { x: max(high.x, tile.pose.at.x), y: max(high.y, tile.pose.at.y) }
+  }
+
+  (low, high)
 }

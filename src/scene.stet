@@ -4,22 +4,33 @@ import ./app { App }
 import ./camera { Camera }
 import ./canvas { Canvas }
 import ./floor { Spot }
+import ./run { Run }
 
 const guide_shade: u8 = 244
 
 pub fn draw(edit frame: Frame, app: App) {
   var canvas = Canvas.new(app.camera)
-  draw_guide(edit canvas, app)
-  for index, tile in app.run.tiles() {
-    if not tile.is_on_floor() { continue }
-    canvas.draw_standing(tile.pose, tile.color.shade)
-    if not app.run.toppling.has_fallen(index) { canvas.flag(tile.pose.at) }
-  }
-
+  if app.playback is none { draw_guide(edit canvas, app) }
+  draw_tiles(edit canvas, app.run, app.playback?.tick)
   canvas.paint(edit frame)
   draw_cursor(edit frame, canvas, app)
-  draw_pegs(edit frame, app)
+  if app.playback is none { draw_pegs(edit frame, app) }
   draw_trouble(edit frame, app)
+}
+
+// Draws the tiles as they are at a tick, or with no tick, before the starter is pushed.
+fn draw_tiles(edit canvas: Canvas, run: Run, tick: Size?) {
+  for index, tile in run.tiles() {
+    if not tile.is_on_floor() { continue }
+    fall = run.toppling.fall_of(index)
+    if fall?.tick is some(fell_at) and tick is some(now) and fell_at <= now {
+      canvas.draw_fallen(tile.pose, tile.color.shade)
+    } else {
+      canvas.draw_standing(tile.pose, tile.color.shade)
+    }
+
+    if fall is none { canvas.flag(tile.pose.at) }
+  }
 }
 
 // Dots the way from the pen to the cursor, where the next leg would go.

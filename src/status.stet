@@ -16,6 +16,11 @@ pub fn at_cursor(app: App) -> Text {
     return "The peg moves with the cursor. Press Space to put it down."
   }
 
+  if app.playback is some(playback) and app.visited is none {
+    fallen = app.run.fallen_by(playback.tick)
+    return "Tick {playback.tick} of {app.run.last_tick()}: {fallen} down.  , . step  Esc stand them up"
+  }
+
   describe(app.run, app.tile_at_cursor() else return advice(app))
 }
 

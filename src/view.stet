@@ -4,12 +4,17 @@ import extra/tui { Run, Style }
 import ./app { App }
 import ./color { Color }
 import ./keys
+import ./playback
 import ./scene
 import ./status
 
 // This runs again after every key or timer.
 pub fn show(edit app: App) {
   ui.intercept_keys(event => keys.handle(edit app, event))
+  if app.playback?.is_playing == true and ui.every("tick", playback.tick_time) {
+    app.advance_playback()
+  }
+
   ui.row(gap: 2, () => {
     ui.label(" Domino Run Designer ", style: Style { bold: true, reverse: true })
     ui.label(status.summary(app.run), width: :fill)
@@ -23,7 +28,7 @@ pub fn show(edit app: App) {
 
   status_line(app)
   ui.label(
-    "Space draw  f fork  m move  x remove  n next break  u undo  z Z zoom  q quit",
+    "Space draw  f fork  m move  x remove  r run  n next break  u undo  q quit",
     style: Style { dim: true },
   )
 }

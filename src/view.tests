@@ -122,3 +122,35 @@ test "n goes from a standing tile to its break, and then round the other trouble
   expect screen.press("n").contains("Break 1")
   expect after_typing(" L n").notice == "Nothing is wrong."
 }
+
+fn Screen.wait(edit self, ticks: Int) -> Text {
+  for _ in 0..ticks {
+    @session.advance(playback.tick_time)
+    _ = @frame()
+  }
+
+  @frame().text()
+}
+
+test "r plays the run a tick at a time, and stops at its end" {
+  var screen = Screen {}
+  expect screen.press(" L r").contains("██ ⡆ ⡆ ⡆ ⡆ ⡆")
+  expect screen.wait(2).contains("██████ ⡆ ⡆ ⡆")
+  _ = screen.press("r")
+  expect screen.wait(9).contains("Tick 2 of 5: 3 down.")
+  _ = screen.press("r")
+  expect screen.wait(9).contains("Tick 5 of 5: 6 down.")
+    and screen.app.playback?.is_playing == false
+  expect screen.press("\x1b").contains("►⡆ ⡆ ⡆ ⡆ ⡆●⡆")
+}
+
+test "the comma and the period step through the ticks, and an edit stands the tiles up" {
+  expect after_typing(" L ...,").playback?.tick == 1
+  expect after_typing(" L ,..").playback?.tick == 5
+  expect after_typing(" L .L ").playback is none
+}
+
+test "v shows the whole design" {
+  app = after_typing(" LLLLLLLLLLLL JJJJJ v")
+  expect app.camera.zoom is :room and app.run.tiles().all(tile => app.camera.shows(tile.pose.at))
+}
