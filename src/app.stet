@@ -152,7 +152,7 @@ pub fn App.cancel(edit self) {
 
 // Returns the leg under the cursor. At a peg, that's the leg that leads to it.
 fn App.leg_at_cursor(self) -> Size? {
-  @run.design.peg_at(@cursor) else @run.layout.legs[try @tile_at_cursor()]
+  @run.design.peg_at(@cursor) else @run.layout.origins[try @tile_at_cursor()].leg
 }
 
 // Returns the peg under the cursor. In the middle of a leg, this adds one.

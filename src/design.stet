@@ -4,14 +4,17 @@
 // A design never changes. Each edit returns a new one, or fails with a Refusal.
 import ./color { Color }
 import ./floor { Spot }
+import ./picture { Picture }
 
-// `from` is the peg before this one, which the starter doesn't have.
-pub data Peg { at: Spot, from: Size?, color: Color = :white }
+// `from` is the peg before this one, which the starter doesn't have. A peg at the end of a branch
+// may begin a field, which shows `picture`.
+pub data Peg { at: Spot, from: Size?, color: Color = :white, picture: Picture? = none }
 
 pub table Refusal | message: Str {
   not_a_tree      | "Each peg has to come after the one that it follows."
   spot_taken      | "There's already a peg there."
   three_ways      | "A fork has only two branches. Fork one of them again."
+  after_field     | "A picture field has to be at the end of its branch."
   starter_fork    | "The starter can't be a fork. Lead a line away from it first."
 }
 
@@ -36,6 +39,7 @@ pub fn Design.of(take pegs: List<Peg>) -> Design {
     spots.add(peg.at)
 
     from = peg.from else continue
+    if pegs[from].picture is not none { fail Refusal.after_field }
     branch_counts[from] += 1
     if branch_counts[from] > 2 { fail Refusal.three_ways }
     if branch_counts[0] > 1 { fail Refusal.starter_fork }

@@ -1,4 +1,5 @@
 import ./helpers { sketch }
+import ./picture
 
 // A trunk, a fork at peg 1, and a branch of two legs beside a branch of one.
 fn forked() -> Design { sketch([(8, 0, 0), (14, -5, 1), (14, 5, 1), (22, -5, 2)]) }
@@ -26,4 +27,9 @@ test "removing a peg joins its neighbors, and removing a branch takes all that f
 
 test "when the starter is removed, the next peg starts the run" {
   expect sketch([(8, 0, 0)]).without_peg(0).pegs == [Peg { at: Spot { x: 8, y: 0 }, from: none }]
+}
+
+test "nothing follows a field" {
+  expect forked().with_change(2, peg => peg.picture = picture.samples[0]) fails :after_field
+  expect forked().with_change(3, peg => peg.picture = picture.samples[0]).pegs.size == 5
 }

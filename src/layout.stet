@@ -1,7 +1,9 @@
 // Stands tiles along a design. A *line* runs from the starter or a fork to the next fork or an end.
+import ./color { Color }
 import ./curve { Curve }
-import ./design { Design }
+import ./design { Design, Peg }
 import ./floor { square }
+import ./picture { Picture }
 import ./pose { Pose }
 import ./setup { Setup }
 import ./vector { Vector, east, mm, unit }
@@ -12,15 +14,24 @@ const fork_setback = 120 * mm
 // A branch goes straight on for at least this far, so that its first tile faces the fork squarely.
 const least_lead = 15 * mm
 
-pub type Ending = stop | fork
+// A line runs square on to its field for up to this far.
+const field_approach = 60 * mm
+
+// A field's tiles come right after its line's, and the case holds the last of them.
+pub type Ending = stop | fork | field(Size)
 
 // A line's tiles are numbered from `first` to `last`.
 pub data Line { first: Size, last: Size, ending: Ending }
 
-// `legs` has, for each tile, the leg of the design that it stands on.
+// The part of the design that a tile comes from. A field belongs to the leg that feeds it, and its
+// spreader is the triangle of tiles that widens that line to the picture.
+pub data Origin { leg: Size, part: Part }
+pub type Part = line | spreader | pixel(Size)
+
+// `origins` has an entry for each tile.
 pub type Layout {
   pub readonly setup: Setup = Setup.new(),
-  pub readonly legs: List<Size> = [],
+  pub readonly origins: List<Origin> = [],
   pub readonly lines: List<Line> = [],
 }
 
@@ -41,14 +52,22 @@ pub fn Layout.of(design: Design) -> Layout uses nothing {
 
     var waypoints = route(design, branches, first_peg, departure)
     end_peg = waypoints[waypoints.size - 1].leg
+    first = layout.setup.tiles.size
     if branches[end_peg] is [one, other] {
       (fork, lead) = stop_short(edit waypoints)
-      feeder = layout.add_line(design, waypoints, departure?.feeder, :fork)
+      feeder = layout.add_line(design, waypoints, departure?.feeder)
       (left, right) = left_and_right(design, fork, one, other)
       departures[left] = depart(feeder, fork, lead, aside: -square / 2)
       departures[right] = depart(feeder, fork, lead, aside: square / 2)
+      layout.lines.push(Line { first, last: feeder, ending: :fork })
+    } else if design.pegs[end_peg].picture is some(picture) {
+      tip = square_up(edit waypoints)
+      last = layout.add_line(design, waypoints, departure?.feeder)
+      layout.add_field(tip, picture, end_peg, design.pegs[end_peg].color)
+      layout.lines.push(Line { first, last, ending: :field(layout.setup.tiles.size - 1) })
     } else {
-      _ = layout.add_line(design, waypoints, departure?.feeder, :stop)
+      last = layout.add_line(design, waypoints, departure?.feeder)
+      layout.lines.push(Line { first, last, ending: :stop })
     }
   }
 
@@ -85,6 +104,25 @@ fn stop_short(edit waypoints: List<Waypoint>) -> (Pose, Int) {
   (Pose { at: waypoints[last].at, heading }, max(setback - square, least_lead))
 }
 
+// A field falls along the floor's squares, so this bends the end of its line to the nearest of the
+// four ways. Returns where the line's last tile will stand.
+fn square_up(edit waypoints: List<Waypoint>) -> Pose {
+  last = waypoints.size - 1
+  tip = waypoints[last]
+  if last == 0 { return Pose { at: tip.at, heading: east } }
+
+  approach = tip.at.minus(waypoints[last - 1].at)
+  heading = if approach.y.abs() > approach.x.abs() {
+    Vector { x: 0, y: approach.y.sign() * unit }
+  } else {
+    Vector { x: if approach.x < 0 { -unit } else { unit }, y: 0 }
+  }
+
+  lead = min(approach.length() / 3, field_approach)
+  waypoints.insert(last, Waypoint { ..tip, at: tip.at.moved(heading, -lead) })
+  Pose { at: tip.at, heading }
+}
+
 // Sorts a fork's two branches so that they don't cross.
 fn left_and_right(design: Design, fork: Pose, one: Size, other: Size) -> (Size, Size) {
   first = bearing(fork, design.pegs[one].at.center())
@@ -109,13 +147,7 @@ fn depart(feeder: Size, fork: Pose, lead: Int, aside: Int) -> Departure {
 fn gap_count(curve: Curve) -> Int { (curve.length() + square / 2) / square }
 
 // Returns the line's last tile.
-fn Layout.add_line(
-  edit self,
-  design: Design,
-  waypoints: [Waypoint],
-  feeder: Size?,
-  ending: Ending,
-) -> Size {
+fn Layout.add_line(edit self, design: Design, waypoints: [Waypoint], feeder: Size?) -> Size {
   curve = Curve.through(waypoints.map(waypoint => waypoint.at))
   gaps = gap_count(curve)
   first = @setup.tiles.size
@@ -124,9 +156,39 @@ fn Layout.add_line(
     distance = if step == 0 { 0 } else { curve.length() * step / gaps }
     leg = waypoints[curve.waypoint_ahead(distance)].leg
     previous = @setup.add(curve.pose_at(distance), design.pegs[leg].color, previous)
-    @legs.push(leg)
+    @origins.push(Origin { leg, part: :line })
   }
 
-  @lines.push(Line { first, last: first + gaps, ending })
   first + gaps
+}
+
+// The tile that was added last is the field's tip. Each row has one more tile than the one before,
+// until they're as wide as the picture.
+fn Layout.add_field(edit self, tip: Pose, picture: Picture, leg: Size, spreader_color: Color) {
+  (across, depth) = if tip.heading.y == 0 {
+    (picture.rows, picture.columns)
+  } else {
+    (picture.columns, picture.rows)
+  }
+
+  middle = tip.at.moved(tip.heading, (across - 1 + depth / 2) * square)
+  for row in 1..across - 1 + depth {
+    previous_count = min(row, across)
+    previous_first = @setup.tiles.size - previous_count
+    count = min(row + 1, across)
+    for place in 0..count {
+      aside = (2 * place - (count - 1)) * square / 2
+      at = tip.at.moved(tip.heading, row * square).moved(tip.heading.right(), aside)
+      pixel = picture.pixel_at((at.x - middle.x) / square, (at.y - middle.y) / square)
+      (color, part) = if pixel is some(index) {
+        (picture.pixels[index], Part.pixel(index))
+      } else {
+        (spreader_color, Part.spreader)
+      }
+
+      feeder = previous_first + min(place, previous_count - 1)
+      _ = @setup.add(Pose { at, heading: tip.heading }, color, feeder)
+      @origins.push(Origin { leg, part })
+    }
+  }
 }

@@ -1,5 +1,6 @@
 import ./floor { Coordinate }
 import ./helpers { sketch }
+import ./picture { samples }
 import ./topple { topple }
 
 fn all_fall(design: Design) -> Bool {
@@ -11,7 +12,7 @@ test "a straight line has a tile on each square, in its leg's color" {
   layout = Layout.of(sketch([(2, 0, 0), (4, 0, 1)]).with_change(2, peg => peg.color = :red))
   expect layout.setup.tiles.map(tile => tile.pose.at.x / mm) == [0, 30, 60, 90, 120]
   expect layout.setup.tiles.map(tile => tile.color) == [:white, :white, :white, :red, :red]
-  expect layout.legs == [0, 1, 1, 2, 2]
+  expect layout.origins.map(origin => origin.leg) == [0, 1, 1, 2, 2]
     and layout.lines == [Line { first: 0, last: 4, ending: :stop }]
 }
 
@@ -57,4 +58,36 @@ test "a gentle line falls in order, at gaps of 15 to 37 mm" (legs: List<(Advance
     gap = setup.tiles[tile].pose.at.minus(setup.tiles[tile - 1].pose.at).length() - pose.thickness
     expect 15 * mm <= gap <= 37 * mm
   }
+}
+
+fn with_field(design: Design, shown: Picture) -> Design {
+  design.with_change(design.pegs.size - 1, peg => peg.picture = shown)
+}
+
+test "a field shows its picture upright, whichever way it falls" {
+  (x, y) = each((8, 1), (-8, 3), (2, 8), (0, -8))
+  tulip = samples[2].resized(7, 9)
+  layout = Layout.of(with_field(sketch([(x, y, 0)]), tulip))
+  var shown = List<(Int, Int, Color)>()
+  for index, tile in layout.setup.tiles {
+    if layout.origins[index].part is :pixel(_) {
+      shown.push((tile.pose.at.y, tile.pose.at.x, tile.color))
+    }
+  }
+
+  expect shown.sorted_by(pixel => (pixel.0, pixel.1)).map(pixel => pixel.2) == tulip.pixels
+}
+
+test "a field falls completely, however its line comes in" {
+  for x in -6..=6 {
+    for y in [-6, -3, 3, 4] { expect all_fall(with_field(sketch([(x, y, 0)]), samples[3])) }
+  }
+
+  expect all_fall(with_field(sketch([]), samples[0].resized(99, 99)))
+}
+
+test "a field falls a row at each tick" {
+  // The tip falls at 4, the spreader's three rows follow, and then the picture's seven.
+  run = topple(Layout.of(with_field(sketch([(4, 0, 0)]), samples[3])).setup)
+  expect run.falls.size == 5 + (2 + 3 + 4) + 35 and run.falls.last()?.tick == 14
 }
