@@ -3,6 +3,8 @@ import ./camera { Camera, Zoom }
 import ./color { Color }
 import ./design { Design, Peg }
 import ./floor { Spot }
+import ./layout { Part }
+import ./picture { Picture, Side }
 import ./playback { Playback }
 import ./run { Run }
 
@@ -155,10 +157,23 @@ fn App.leg_at_cursor(self) -> Size? {
   @run.design.peg_at(@cursor) else @run.layout.origins[try @tile_at_cursor()].leg
 }
 
-// Returns the peg under the cursor. In the middle of a leg, this adds one.
+// A peg that stands among a field's tiles counts as part of its own line.
+fn App.part_at_cursor(self) -> Part? {
+  if @run.design.peg_at(@cursor) is not none { return :line }
+  @run.layout.origins[try @tile_at_cursor()].part
+}
+
+fn App.is_on_field(self) -> Bool { @part_at_cursor() is some(:spreader | :pixel(_)) }
+
+// Returns the peg under the cursor. In the middle of a leg this adds one, and in a field it goes to
+// the field's.
 fn App.peg_here(edit self) -> Size {
   if @run.design.peg_at(@cursor) is some(peg) { return peg }
   leg = @leg_at_cursor() else fail Hint { message: "Put the cursor on a line first." }
+  if @is_on_field() {
+    @cursor = @run.design.pegs[leg].at
+    return leg
+  }
 
   // The starter's own tile is at the start of the first real leg.
   split = max(leg, 1)
@@ -185,8 +200,10 @@ fn App.drag(edit self, carry: Carry) {
   @carry = Carry { ..carry, has_moved: true }
 }
 
-// If the pen is on the peg, it steps back to the one before.
-pub fn App.remove_peg(edit self) {
+// Removes the field or the peg under the cursor. If the pen is on the peg, it steps back to the one
+// before.
+pub fn App.remove(edit self) {
+  if @is_on_field() { return @set_picture(@field_at_cursor().0, none) }
   peg = @run.design.peg_at(@cursor) else fail Hint { message: "Put the cursor on a peg first." }
   pen = if @pen == peg { @run.design.pegs[peg].from } else { none }
   @commit(@run.design.without_peg(peg))
@@ -202,5 +219,44 @@ pub fn App.remove_branch(edit self) {
 pub fn App.paint(edit self, color: Color) {
   @brush = color
   leg = @leg_at_cursor() else return
-  @commit(@run.design.with_change(leg, peg => peg.color = color))
+  part = @part_at_cursor()
+  @commit(@run.design.with_change(leg, peg => {
+    if part is some(:pixel(index)) and edit peg.picture is some(shown) {
+      shown.pixels[index] = color
+    } else {
+      peg.color = color
+    }
+  }))
+}
+
+// Returns the field that the cursor is on or in the last leg of, and its peg.
+fn App.field_at_cursor(self) -> (Size, Picture) {
+  if @leg_at_cursor() is some(leg) and @run.design.pegs[leg].picture is some(shown) {
+    return (leg, shown)
+  }
+
+  fail Hint { message: "Put the cursor on a picture field first." }
+}
+
+// Nothing can be drawn on from a field, so this lifts the pen.
+fn App.set_picture(edit self, leg: Size, shown: Picture?) {
+  @commit(@run.design.with_change(leg, peg => peg.picture = shown))
+  @pen = none
+}
+
+// Ends the branch with a field, or changes its field to the next sample.
+pub fn App.add_field(edit self) {
+  leg = @leg_at_cursor() else fail Hint { message: "Put the cursor on the end of a branch first." }
+  @set_picture(leg, @run.design.pegs[leg].picture?.next_sample() else picture.samples[0])
+}
+
+// The field moves as it grows, so the cursor goes to its peg, where the next key will find it.
+pub fn App.resize_field(edit self, wider: Int, taller: Int) {
+  (leg, shown) = @field_at_cursor()
+  (some(columns), some(rows)) = (Side.of(shown.columns + wider), Side.of(shown.rows + taller))
+    else fail Hint { message: "Each side of a picture has from 3 to 99 tiles." }
+
+  @set_picture(leg, shown.resized(columns, rows))
+  @cursor = @run.design.pegs[leg].at
+  @notice = "The picture is {columns} by {rows}."
 }

@@ -39,10 +39,15 @@ fn command(edit app: App, key: Key, mods: Mods) {
     :char(' ') | :enter => app.place_peg()
     :char('f') => app.start_fork()
     :char('m') => app.pick_up()
-    :char('x') | :backspace | :delete => app.remove_peg()
+    :char('x') | :backspace | :delete => app.remove()
     :char('X') => app.remove_branch()
     :char(digit) if digit is '1'..='8' => app.paint(Color.all[Int(digit) - Int('1')])
     :escape => app.cancel()
+    :char('p') => app.add_field()
+    :char(']') => app.resize_field(wider: 2, taller: 0)
+    :char('[') => app.resize_field(wider: -2, taller: 0)
+    :char('}') => app.resize_field(wider: 0, taller: 2)
+    :char('{') => app.resize_field(wider: 0, taller: -2)
     :char('n') | :tab => app.visit_trouble()
     :char('r') => app.play_or_pause()
     :char('.') => app.step_playback(1)

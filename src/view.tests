@@ -154,3 +154,28 @@ test "v shows the whole design" {
   app = after_typing(" LLLLLLLLLLLL JJJJJ v")
   expect app.camera.zoom is :room and app.run.tiles().all(tile => app.camera.shows(tile.pose.at))
 }
+
+fn picture_after(typed: Str) -> List<Text> {
+  after_typing(typed).run.design.pegs.last()?.picture?.lines() else []
+}
+
+test "p ends a branch with a field, and then goes through the samples" {
+  expect picture_after(" L p")[0] == "WRRWRRW"
+    and picture_after(" L ppppp") == ["WWW", "WWW", "WWW"]
+  expect after_typing(" L L Hp").notice == "A picture field has to be at the end of its branch."
+  expect after_typing(" L p J ").notice == "A picture field has to be at the end of its branch."
+}
+
+test "a digit paints one tile of a picture" {
+  expect picture_after(" L pppppllk2ljj6") == ["RWW", "WWW", "WBW"]
+}
+
+test "brackets and braces resize a picture, within its limits" {
+  expect picture_after(" L ppppp]]}}\{") == List.filled(5, Text("WWWWWWW"))
+  expect after_typing(" L ppppp[").notice == "Each side of a picture has from 3 to 99 tiles."
+}
+
+test "on a field, x removes just the field and m carries it" {
+  expect after_typing(" L pLx").run.design == sketch([(5, 0, 0)])
+  expect after_typing(" L pLmjj ").run.design.pegs.map(peg => peg.at.y) == [0, 2]
+}
