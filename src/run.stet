@@ -1,6 +1,7 @@
 // A design, with all that follows from it.
 import ./design { Design }
 import ./diagnosis { Diagnosis, diagnose, tight_turns }
+import ./finale { Finale, common_finish, find_finales }
 import ./floor { Spot, square }
 import ./layout { Layout }
 import ./setup { Tile }
@@ -13,6 +14,7 @@ pub type Run {
   pub readonly toppling: Toppling,
   pub readonly diagnosis: Diagnosis,
   pub readonly tight_turns: List<Size>,
+  pub readonly finales: List<Finale>,
 }
 
 // The same design always gives the same timings: this can't read a clock, a random number or
@@ -21,7 +23,13 @@ pub fn Run.of(take design: Design) -> Run uses nothing {
   layout = Layout.of(design)
   toppling = topple(layout.setup)
   diagnosis = diagnose(layout.setup, toppling)
-  Run { tight_turns: tight_turns(layout.setup), design, layout, toppling, diagnosis }
+  finales = find_finales(layout, toppling)
+  Run { tight_turns: tight_turns(layout.setup), design, layout, toppling, diagnosis, finales }
+}
+
+// Returns the tick of the grand ending, if every tile falls and the finales finish together.
+pub fn Run.grand_ending(self) -> Size? {
+  if @diagnosis.failures.is_empty() { common_finish(@finales) } else { none }
 }
 
 pub fn Run.tiles(self) -> [Tile] { @layout.setup.tiles }

@@ -12,6 +12,9 @@ pub fn draw(edit frame: Frame, app: App) {
   var canvas = Canvas.new(app.camera)
   if app.playback is none { draw_guide(edit canvas, app) }
   draw_tiles(edit canvas, app.run, app.playback?.tick)
+
+  // The tiles go over the names, so that a name never hides one.
+  draw_finale_names(edit frame, app.camera, app.run)
   canvas.paint(edit frame)
   draw_cursor(edit frame, canvas, app)
   if app.playback is none { draw_pegs(edit frame, app) }
@@ -30,6 +33,14 @@ fn draw_tiles(edit canvas: Canvas, run: Run, tick: Size?) {
     }
 
     if fall is none { canvas.flag(tile.pose.at) }
+  }
+}
+
+fn draw_finale_names(edit frame: Frame, camera: Camera, run: Run) {
+  for finale in run.finales {
+    pose = run.tiles()[finale.last_tile].pose
+    (column, row) = camera.character_at(pose.at.moved(pose.heading, camera.zoom.dot * 5))
+    frame.put(column, row, finale.name, Style { color: :green, bold: true })
   }
 }
 

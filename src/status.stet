@@ -1,5 +1,6 @@
 // The words around the floor.
 import ./app { App }
+import ./finale { latest_finish }
 import ./run { Run }
 
 pub fn summary(run: Run) -> Text {
@@ -7,6 +8,16 @@ pub fn summary(run: Run) -> Text {
   if run.diagnosis.failures.is_empty() { return tiles }
   breaks = run.diagnosis.failures.size.with_noun("break", "breaks")
   "{tiles}, {run.stranded_counts().sum()} left standing, {breaks}"
+}
+
+pub fn finales(run: Run) -> Text {
+  if run.finales.is_empty() { return "" }
+  if run.grand_ending() is some(tick) {
+    return "★ A grand ending! All {run.finales.size} finales finish together at tick {tick}."
+  }
+
+  latest = latest_finish(run.finales)
+  "Finales: " + run.finales.map(finale => "{finale.name} {finale.timing(latest)}").join(", ")
 }
 
 // Describes what's under the cursor, or else says what to do next.

@@ -26,6 +26,12 @@ pub fn show(edit app: App) {
     ui.canvas((edit frame) => scene.draw(edit frame, app))
   })
 
+  is_grand = app.run.grand_ending() is not none
+  ui.label(status.finales(app.run), style: Style {
+    color: if is_grand { :green } else { :usual },
+    bold: true,
+  })
+
   status_line(app)
   ui.label(
     "Space draw  f fork  p picture  m move  x remove  r run  n next break  u undo  q quit",

@@ -179,3 +179,13 @@ test "on a field, x removes just the field and m carries it" {
   expect after_typing(" L pLx").run.design == sketch([(5, 0, 0)])
   expect after_typing(" L pLmjj ").run.design.pegs.map(peg => peg.at.y) == [0, 2]
 }
+
+test "the finales say when they finish, and whether that's together" {
+  var screen = Screen {}
+  expect screen.press(" LL LK HJ LJ ").contains("All 2 finales finish together at tick 16.")
+  expect screen.press("L ").contains("Finales: A 16 (5 early), B 21")
+  expect screen.press("p").contains("Finales: A 16 (17 early), B 33")
+  expect screen.press("uHj ").contains("Finales: A 16, B never")
+}
+
+test "one finale isn't a grand ending" { expect after_typing(" L ").run.grand_ending() is none }
