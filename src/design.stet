@@ -6,9 +6,19 @@ import ./color { Color }
 import ./floor { Spot }
 import ./picture { Picture }
 
+// How many tiles a leg gains by bowing out: to its right if this is positive, and otherwise to its
+// left. The longest would reach halfway across the floor.
+pub type Detour = Int where -999 <= it <= 999
+
 // `from` is the peg before this one, which the starter doesn't have. A peg at the end of a branch
 // may begin a field, which shows `picture`.
-pub data Peg { at: Spot, from: Size?, color: Color = :white, picture: Picture? = none }
+pub data Peg {
+  at: Spot,
+  from: Size?,
+  color: Color = :white,
+  detour: Detour = 0,
+  picture: Picture? = none,
+}
 
 pub table Refusal | message: Str {
   not_a_tree      | "Each peg has to come after the one that it follows."

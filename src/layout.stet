@@ -2,6 +2,7 @@
 import ./color { Color }
 import ./curve { Curve }
 import ./design { Design, Peg }
+import ./detour { Waypoint, with_detours }
 import ./floor { square }
 import ./picture { Picture }
 import ./pose { Pose }
@@ -35,9 +36,6 @@ pub type Layout {
   pub readonly lines: List<Line> = [],
 }
 
-// A point that a line's curve follows, and the leg that leads to it.
-data Waypoint { at: Vector, leg: Size }
-
 // How a branch leaves its fork: the tile that strikes it, and the two points that it starts along.
 data Departure { feeder: Size, start: Vector, corner: Vector }
 
@@ -55,7 +53,7 @@ pub fn Layout.of(design: Design) -> Layout uses nothing {
     first = layout.setup.tiles.size
     if branches[end_peg] is [one, other] {
       (fork, lead) = stop_short(edit waypoints)
-      feeder = layout.add_line(design, waypoints, departure?.feeder)
+      feeder = layout.add_line(design, waypoints, departure?.feeder, keeps_last_heading: true)
       (left, right) = left_and_right(design, fork, one, other)
       departures[left] = depart(feeder, fork, lead, aside: -square / 2)
       departures[right] = depart(feeder, fork, lead, aside: square / 2)
@@ -87,7 +85,15 @@ fn route(
   }
 
   loop {
-    waypoints.push(Waypoint { at: design.pegs[leg].at.center(), leg })
+    peg = design.pegs[leg]
+
+    // The starter has no leg, though it may have a detour from before it became the starter.
+    waypoints.push(Waypoint {
+      at: peg.at.center(),
+      leg,
+      detour: if leg == 0 { 0 } else { peg.detour },
+    })
+
     [next] = branches[leg] else return waypoints
     leg = next
   }
@@ -119,7 +125,8 @@ fn square_up(edit waypoints: List<Waypoint>) -> Pose {
   }
 
   lead = min(approach.length() / 3, field_approach)
-  waypoints.insert(last, Waypoint { ..tip, at: tip.at.moved(heading, -lead) })
+  waypoints[last].at = tip.at.moved(heading, -lead)
+  waypoints.push(Waypoint { ..tip, detour: 0 })
   Pose { at: tip.at, heading }
 }
 
@@ -143,13 +150,28 @@ fn depart(feeder: Size, fork: Pose, lead: Int, aside: Int) -> Departure {
   Departure { feeder, start, corner: start.moved(fork.heading, lead) }
 }
 
-// Returns how many even gaps along a curve come closest to a square each.
-fn gap_count(curve: Curve) -> Int { (curve.length() + square / 2) / square }
+fn curve_through(waypoints: [Waypoint]) -> Curve {
+  Curve.through(waypoints.map(waypoint => waypoint.at))
+}
+
+// Returns how many even gaps come closest to a square each. Detours are counted and not measured,
+// so that each delays its branch by exactly the ticks that it says.
+fn gap_count(waypoints: [Waypoint]) -> Int {
+  (curve_through(waypoints).length() + square / 2) / square
+    + waypoints.sum(waypoint => waypoint.detour.abs())
+}
 
 // Returns the line's last tile.
-fn Layout.add_line(edit self, design: Design, waypoints: [Waypoint], feeder: Size?) -> Size {
-  curve = Curve.through(waypoints.map(waypoint => waypoint.at))
-  gaps = gap_count(curve)
+fn Layout.add_line(
+  edit self,
+  design: Design,
+  direct: [Waypoint],
+  feeder: Size?,
+  keeps_last_heading: Bool = false,
+) -> Size {
+  waypoints = with_detours(direct, keeps_last_heading)
+  curve = curve_through(waypoints)
+  gaps = gap_count(direct)
   first = @setup.tiles.size
   var previous = feeder
   for step in 0..=gaps {

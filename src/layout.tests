@@ -91,3 +91,35 @@ test "a field falls a row at each tick" {
   run = topple(Layout.of(with_field(sketch([(4, 0, 0)]), samples[3])).setup)
   expect run.falls.size == 5 + (2 + 3 + 4) + 35 and run.falls.last()?.tick == 14
 }
+
+fn last_tick(design: Design) -> Size? { topple(Layout.of(design).setup).falls.last()?.tick }
+
+test "a detour delays a stop, a bend, a fork or a field by exactly its ticks" {
+  direct = each(
+    sketch([(12, 0, 0)]),
+    sketch([(12, 0, 0), (22, 4, 1)]),
+    sketch([(20, 0, 0), (26, -5, 1), (26, 5, 1)]),
+    with_field(sketch([(16, 0, 0)]), samples[4]),
+  )
+
+  before = last_tick(direct) else panic("the starter falls")
+  for ticks in -40..=40 {
+    delayed = direct.with_change(1, peg => peg.detour = ticks)
+    expect all_fall(delayed) and last_tick(delayed) == before + ticks.abs()
+  }
+}
+
+test "a detour bows to its own side, keeps the gaps even and moves nothing after it" {
+  direct = sketch([(20, 0, 0), (26, -5, 1), (26, 5, 1)])
+  ticks = each(-999, -7, 1, 30)
+  layout = Layout.of(direct.with_change(1, peg => peg.detour = ticks))
+  poses = layout.setup.tiles.map(tile => tile.pose)
+  fork = layout.lines[0].last
+  expect poses[fork / 2].at.y.sign() == ticks.sign()
+  for tile in 0..fork {
+    expect 28 * mm < poses[tile + 1].at.minus(poses[tile].at).length() < 31 * mm
+  }
+
+  expect poses[fork + 1..]
+    == Layout.of(direct).setup.tiles[fork + 1 - ticks.abs()..].map(tile => tile.pose)
+}
