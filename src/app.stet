@@ -7,6 +7,7 @@ import ./layout { Part }
 import ./picture { Picture, Side }
 import ./playback { Playback }
 import ./run { Run }
+import ./tuning
 
 data Version { design: Frozen<Design>, pen: Size? }
 
@@ -28,20 +29,28 @@ pub type App {
   carry: Carry? = none,
   // The trouble spot that the cursor last jumped to, until it moves on.
   pub readonly visited: Size? = none,
+  // The leg whose detour was changed last. It bows away from the cursor, so it's remembered until
+  // the cursor moves.
+  tuned_leg: Size? = none,
   next_visit: Size = 0,
   past: List<Version> = [],
   future: List<Version> = [],
 }
 
-// A command that fails with this, or with a Refusal of the design's, has changed nothing.
+// A command that fails with this, or with a Refusal or an Untunable, has changed nothing.
 pub data Hint { message: Text }
 
 pub fn App.new(take design: Design) -> App { App { run: Frozen.of(Run.of(design)) } }
 
+fn App.go_to(edit self, spot: Spot) {
+  @cursor = spot
+  @visited = none
+  @tuned_leg = none
+}
+
 pub fn App.move_cursor(edit self, right: Int, down: Int) {
   stride = @camera.zoom.stride
-  @cursor = @cursor.shifted(right * stride, down * stride)
-  @visited = none
+  @go_to(@cursor.shifted(right * stride, down * stride))
   if @carry is some(carry) { @drag(carry) }
 }
 
@@ -62,9 +71,9 @@ pub fn App.visit_trouble(edit self) {
   }
 
   position = blame else (@next_visit % spots.size)
+  @go_to(Spot.under(@run.tiles()[spots[position]].pose.at))
   @visited = spots[position]
   @next_visit = position + 1
-  @cursor = Spot.under(@run.tiles()[spots[position]].pose.at)
 }
 
 pub fn App.zoom_to(edit self, zoom: Zoom) {
@@ -85,8 +94,7 @@ pub fn App.fit_screen(edit self, columns: Size, rows: Size) {
 pub fn App.view_all(edit self) {
   (low, high) = @run.bounds() else (@cursor.center(), @cursor.center())
   @camera.frame(low, high)
-  @cursor = Spot.under(low.toward(high, 1, 2))
-  @visited = none
+  @go_to(Spot.under(low.toward(high, 1, 2)))
 }
 
 pub fn App.play_or_pause(edit self) { @playback = playback.toggled(@playback, @run.last_tick()) }
@@ -102,6 +110,7 @@ fn App.version(self) -> Version { Version { design: Frozen.of(@run.design), pen:
 fn App.show(edit self, take design: Design) {
   @run = Frozen.of(Run.of(design))
   @visited = none
+  @tuned_leg = none
   @playback = none
 }
 
@@ -171,7 +180,7 @@ fn App.peg_here(edit self) -> Size {
   if @run.design.peg_at(@cursor) is some(peg) { return peg }
   leg = @leg_at_cursor() else fail Hint { message: "Put the cursor on a line first." }
   if @is_on_field() {
-    @cursor = @run.design.pegs[leg].at
+    @go_to(@run.design.pegs[leg].at)
     return leg
   }
 
@@ -257,6 +266,38 @@ pub fn App.resize_field(edit self, wider: Int, taller: Int) {
     else fail Hint { message: "Each side of a picture has from 3 to 99 tiles." }
 
   @set_picture(leg, shown.resized(columns, rows))
-  @cursor = @run.design.pegs[leg].at
+  @go_to(@run.design.pegs[leg].at)
   @notice = "The picture is {columns} by {rows}."
+}
+
+fn App.leg_to_tune(self) -> Size {
+  if (@tuned_leg else @leg_at_cursor()) is some(leg) and leg > 0 { return leg }
+  fail Hint { message: "Put the cursor on the leg that should have the detour." }
+}
+
+fn App.commit_detour(edit self, leg: Size, take design: Design) {
+  ticks = design.pegs[leg].detour.abs()
+  @commit(design)
+  @tuned_leg = leg
+  @notice = if ticks == 0 {
+    "This leg has no detour."
+  } else {
+    "This detour adds {ticks.with_noun("tick", "ticks")}."
+  }
+}
+
+pub fn App.lengthen_detour(edit self, by_ticks: Int) {
+  leg = @leg_to_tune()
+  ticks = max(@run.design.pegs[leg].detour.abs() + by_ticks, 0)
+  @commit_detour(leg, tuning.with_detour(@run.design, leg, ticks))
+}
+
+pub fn App.flip_detour(edit self) {
+  leg = @leg_to_tune()
+  @commit_detour(leg, @run.design.with_change(leg, peg => peg.detour = -peg.detour))
+}
+
+pub fn App.match_finales(edit self) {
+  leg = @leg_to_tune()
+  @commit_detour(leg, tuning.with_detour(@run.design, leg, tuning.ticks_to_match(@run, leg)))
 }

@@ -96,15 +96,17 @@ pub fn Design.without_peg(self, index: Size) -> Design {
   @without(List.filled_by(@pegs.size, other => other == index))
 }
 
-// Removes the peg and all that follows it.
-pub fn Design.without_branch(self, index: Size) -> Design {
-  var is_removed = List<Bool>()
+// Returns, for each peg, whether it's this one or follows from it.
+pub fn Design.branch_members(self, index: Size) -> List<Bool> {
+  var is_member = List<Bool>()
   for other, peg in @pegs {
-    is_removed.push(other == index or (peg.from is some(from) and is_removed[from]))
+    is_member.push(other == index or (peg.from is some(from) and is_member[from]))
   }
 
-  @without(is_removed)
+  is_member
 }
+
+pub fn Design.without_branch(self, index: Size) -> Design { @without(@branch_members(index)) }
 
 fn Design.without(self, is_removed: [Bool]) -> Design {
   // For each old peg, this has the new number of the nearest one at or before it that's kept.

@@ -4,6 +4,7 @@ import extra/tui { Event, Key, Mods }
 import ./app { App, Hint }
 import ./color { Color }
 import ./design { Refusal }
+import ./tuning { Untunable }
 
 // How many steps the cursor takes with Shift.
 const leap = 5
@@ -18,6 +19,7 @@ pub fn handle(edit app: App, event: Event) -> Bool {
     app.notice = match e {
       Hint(hint) => hint.message
       Refusal(refusal) => refusal.message
+      Untunable(reason) => reason.message
     }
   }
 
@@ -48,6 +50,10 @@ fn command(edit app: App, key: Key, mods: Mods) {
     :char('[') => app.resize_field(wider: -2, taller: 0)
     :char('}') => app.resize_field(wider: 0, taller: 2)
     :char('{') => app.resize_field(wider: 0, taller: -2)
+    :char('+') | :char('=') => app.lengthen_detour(1)
+    :char('-') => app.lengthen_detour(-1)
+    :char('d') => app.flip_detour()
+    :char('t') => app.match_finales()
     :char('n') | :tab => app.visit_trouble()
     :char('r') => app.play_or_pause()
     :char('.') => app.step_playback(1)

@@ -34,7 +34,7 @@ pub fn show(edit app: App) {
 
   status_line(app)
   ui.label(
-    "Space draw  f fork  p picture  m move  x remove  r run  n next break  u undo  q quit",
+    "Space draw  f fork  p picture  + - detour  t tune  r run  n next break  u undo  q quit",
     style: Style { dim: true },
   )
 }

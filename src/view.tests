@@ -189,3 +189,35 @@ test "the finales say when they finish, and whether that's together" {
 }
 
 test "one finale isn't a grand ending" { expect after_typing(" L ").run.grand_ending() is none }
+
+// A fork whose upper branch is 10 ticks longer. The cursor ends in the lower one's last leg.
+const uneven = " LL LK LLLL HHHHHJ LJ LL \x1bH"
+
+test "+ and - change a detour by a tick, though it bows away from the cursor" {
+  var screen = Screen {}
+  expect screen.press(uneven).contains("A 36, B 26 (10 early)")
+  text = screen.press("+++++++")
+  expect text.contains("B 33 (3 early)") and text.contains("This detour adds 7 ticks.")
+  expect screen.press("---------").contains("B 26 (10 early)")
+}
+
+test "t sizes a detour so that the finales coincide, and d flips it" {
+  var screen = Screen {}
+  expect screen.press(uneven + "t").contains("All 2 finales finish together at tick 36.")
+  expect screen.app.run.design.pegs[5].detour == 10
+  _ = screen.press("d")
+  expect screen.app.run.design.pegs[5].detour == -10
+}
+
+test "a detour takes the side that has room" {
+  // The upper branch's right is toward the lower branch.
+  app = after_typing(" LL LK LL HHHJ LJ LLLLLLL \x1bHHHHHHKKt")
+  expect app.run.design.pegs[3].detour == -25 and app.run.grand_ending() is not none
+}
+
+test "t says why it can't help" {
+  expect after_typing(uneven + "KKt").notice.starts_with("This branch finishes last")
+  expect after_typing(uneven + "HHHKt").notice.starts_with("This leg delays every finale alike.")
+  expect after_typing(zigzag + "t").notice.starts_with("Mend the breaks first.")
+  expect after_typing(" t").notice.starts_with("Put the cursor on the leg")
+}
