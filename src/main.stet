@@ -1,44 +1,83 @@
-// dominoes
+// dominoes FILE
 //
-// Shows a screen on the terminal until the user quits.
+// Edits the domino run in FILE, and saves it there as it changes.
 import cli
 import io
 import screen_io { ScreenIo }
 import terminal
 import extra/term_ui as ui
+import extra/tui { Style }
 import ./app { App }
-import ./design { Design }
+import ./storage { Stored, Unreadable }
 import ./view
 
-// Designs a domino run.
-data Options is cli.Cli {}
+// Designs a domino run. FILE is made if it's missing, and is saved as you work.
+data Options { file: cli.File }
+
+Options is cli.Cli { file as "FILE" }
 
 // How long the program has to finish after a signal such as SIGTERM.
 const time_to_stop = 5s
+const save_interval = 250ms
 
-// Takes over the terminal, runs the view until it ends, and then puts the terminal back.
-fn run_on_screen(edit app: App) -> ui.Ending {
+type Failure { message: LogLine }
+
+type State { app: App, stored: Stored, save_problem: Text? = none }
+
+fn load(path: Path) -> Stored {
+  storage.load(path) catch e {
+    fail Failure {
+      message: match e {
+        io.Error(problem) => "can't read the design: {problem}"
+        Unreadable(problem) => "that file doesn't hold a design: {problem.reason}"
+      },
+    }
+  }
+}
+
+// After a failure the player can work on, and the save is tried again.
+fn autosave(path: Path, edit state: State) {
+  if state.app.run.design != state.stored.design and ui.every("save", save_interval) {
+    state.save_problem = none
+    state.stored.save(path, state.app.run.design) catch e { state.save_problem = "Not saved: {e}" }
+  }
+
+  if state.app.run.design != state.stored.design and state.save_problem is some(problem) {
+    ui.label(problem, style: Style { color: :red, bold: true })
+  }
+}
+
+fn edit_design(path: Path) -> u8 {
+  stored = load(path)
+  var state = State { app: App.new(stored.design), stored }
+
+  // There's no use for the mouse, or for Alt, which would swallow a key that's typed just after
+  // Esc.
+  options = ui.Options { uses_mouse: false, uses_alt: false }
   (ending, received) = terminal.full_screen(time_to_stop, screen => with ScreenIo = screen.io() {
-    ui.run(edit app, (edit draft, edit provider) => with ui.View = edit provider {
-      view.show(edit draft)
+    ui.run(edit state, options, (edit draft, edit provider) => with ui.View = edit provider {
+      view.show(edit draft.app)
+      autosave(path, edit draft)
     })
-  })
+  }) catch e {
+    fail Failure { message: "can't use the terminal: {e}" }
+  }
 
   // If a signal stopped the program, it exits by that signal once main has returned.
   if received is some(signal) { Signals.exit_with_signal(signal) }
-  ending
-}
 
-fn main() -> u8 {
-  _ = cli.read<Options>("dominoes") catch e { return cli.report(e) }
-  var app = App.new(Design.empty())
-  ending = run_on_screen(edit app) catch e {
-    return io.report(1, "dominoes: can't use the terminal: {e}")
+  state.stored.save(path, state.app.run.design) catch e {
+    Console.print(storage.encode(state.app.run.design).trim_end())
+    fail Failure { message: "can't save the design, so it's printed above: {e}" }
   }
 
-  // Save the user's work however it ended, but act on what they chose only after a quit.
   match ending {
     :quit => 0
     :interrupted => 130  // as a shell reports Ctrl-C
   }
+}
+
+fn main() -> u8 {
+  options = cli.read<Options>("dominoes") catch e { return cli.report(e) }
+  edit_design(options.file.path()) catch failure { io.report(1, "dominoes: {failure.message}") }
 }

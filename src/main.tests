@@ -1,38 +1,112 @@
-// These tests run the real main on a fake terminal. Time is simulated, so waiting takes no time.
-import sockets { FakeSignals }
-import system { FakeEnv, FakeLog, FakeStdin, FakeStdout }
-import unix { FakeTerminal }
+// These tests run the real main on a simulated machine, where waiting takes no time.
+import tasks
+import extra/tui
+import server/scenarios {
+  HostProcess, becomes_true, main_host, read_file, run_command, start_command, write_file,
+}
+import ./design { Design }
+import ./helpers { sketch }
 
-with Env = FakeEnv.new(),
-  Log = FakeLog.new(),
-  Signals = FakeSignals.new(),
-  Stdin = FakeStdin { input: [], stays_open: true },
-  Stdout, Console = FakeStdout.new(),
-  Terminal = FakeTerminal.new()
-
-test "q quits, and the terminal is put back" {
-  // If the q were lost, the program would rightly keep running.
-  run_as_written()
-  Stdin.after(1s, "l")
-  Stdin.after(2s, "q")
-  expect main() == 0 and Terminal.mode is :normal
-  expect Stdout.out.contains("Domino Run Designer")
+fn screen(editor: HostProcess) -> Text {
+  var pane = tui.Pane.new(80, 24, 0)
+  _ = pane.push(editor.terminal_output().bytes)
+  pane.frame(0).text()
 }
 
-test "Ctrl-C isn't a success" {
-  run_as_written()
-  Stdin.after(1s, "\x03")
-  expect main() == 130
+// Types the keys, and waits for the screen to show the text.
+fn press(editor: HostProcess, keys: Str, expected: Str) {
+  editor.type_text(keys)
+  expect becomes_true(2s, () => screen(editor).contains(expected))
 }
 
-test "the terminal is put back after SIGTERM" {
-  run_as_written()  // If the signal were lost, the program would rightly keep running.
-  Signals.after(1s, :term)
-  _ = main()
-  expect Terminal.mode is :normal and Signals.exit_signal == :term
+fn open_editor() -> HostProcess {
+  editor = start_command("run.json", has_terminal: true)
+  press(editor, "", "Domino Run Designer")
+  editor
 }
 
-test "it says so if there's no terminal" {
-  Terminal.attached = false
-  expect main() == 1 and Log.lines.any(line => line.contains("can't use the terminal"))
+fn saved() -> Design? { storage.decode(try read_file("run.json")) }
+
+test "a design is saved on quitting, and is there next time" with scenarios {
+  scenarios.run(main, autostart: false, () => {
+    first = open_editor()
+    first.type_text(" LL q")
+    expect first.wait_for_exit(1s) == 0 and saved() == sketch([(10, 0, 0)])
+    press(open_editor(), "", "11 tiles")
+  })
+}
+
+test "Ctrl-C isn't a success, but it saves" with scenarios {
+  scenarios.run(main, autostart: false, () => {
+    editor = open_editor()
+    editor.type_text(" L \x03")
+    expect editor.wait_for_exit(1s) == 130 and saved() == sketch([(5, 0, 0)])
+  })
+}
+
+test "SIGTERM and a hangup save the last edit" with scenarios {
+  signal = each(true, false)
+  scenarios.run(main, autostart: false, () => {
+    editor = open_editor()
+    press(editor, " L ", "6 tiles")
+    editor.signal(if signal { :term } else { :hup })
+    _ = editor.wait_for_exit(6s)
+    expect saved() == sketch([(5, 0, 0)])
+  })
+}
+
+test "a kill loses only the last moment's work" with scenarios {
+  scenarios.run(main, autostart: false, () => {
+    editor = open_editor()
+    press(editor, " L ", "6 tiles")
+    _ = tasks.sleep(1s)
+    press(editor, "L ", "11 tiles")
+    _ = tasks.sleep(50ms * each(0..8))
+    editor.signal(:kill)
+    expect saved() == sketch([(5, 0, 0)]) or saved() == sketch([(5, 0, 0), (10, 0, 1)])
+  })
+}
+
+test "two editors of one file don't erase each other's work" with scenarios {
+  scenarios.run(main, autostart: false, () => {
+    (first, second) = (open_editor(), open_editor())
+    first.type_text(" L ")
+    second.type_text(" J ")
+    _ = tasks.sleep(1s)
+    (winner, loser) = if saved() == sketch([(5, 0, 0)]) { (first, second) } else { (second, first) }
+    kept = saved()
+    expect kept is not none and screen(loser).contains("Not saved")
+
+    loser.type_text("q")
+    winner.type_text("q")
+    expect loser.wait_for_exit(1s) == 1 and winner.wait_for_exit(1s) == 0 and saved() == kept
+    expect loser.terminal_output().contains(`{"pegs":`)
+  })
+}
+
+test "a save that fails is tried again" with scenarios {
+  scenarios.run(main, autostart: false, () => {
+    editor = open_editor()
+    main_host().edit_disk(disk => disk.free_bytes = 0)
+    press(editor, " L ", "Not saved")
+    main_host().edit_disk(disk => disk.free_bytes = 1 << 20)
+    expect becomes_true(1s, () => not screen(editor).contains("Not saved"))
+    expect saved() == sketch([(5, 0, 0)])
+  })
+}
+
+test "a file that isn't a design is left alone" with scenarios {
+  scenarios.run(main, autostart: false, () => {
+    write_file("run.json", "shopping list")
+    result = run_command("run.json")
+    expect result.exit_code == 1 and result.stderr.contains("that file doesn't hold a design")
+    expect read_file("run.json") == "shopping list"
+  })
+}
+
+test "it says so if there's no terminal" with scenarios {
+  scenarios.run(main, autostart: false, () => {
+    result = run_command("run.json")
+    expect result.exit_code == 1 and result.stderr.contains("can't use the terminal")
+  })
 }
