@@ -1,0 +1,58 @@
+import ./design { Design }
+import ./floor { Coordinate }
+import ./helpers { Scattered, scatter, sketch }
+import ./picture
+import ./pose { Pose }
+import ./topple { topple }
+
+fn gaps_of(design: Design) -> List<(Size, Size)> {
+  safety_gaps(Layout.of(design)).map(gap => (gap.first, gap.last))
+}
+
+fn worst_of(design: Design) -> Size {
+  layout = Layout.of(design)
+  worst_accident(layout.setup, safety_gaps(layout))
+}
+
+test "a line of up to 40 tiles needs no gap, and a longer one is split evenly" {
+  expect gaps_of(sketch([(39, 0, 0)])) == [] and gaps_of(sketch([(42, 0, 0)])) == [(20, 22)]
+}
+
+test "no slip on a line of any length topples more than 40 tiles" {
+  for length in 1..=180 { expect 1 < worst_of(sketch([(length, 0, 0)])) <= 40 }
+}
+
+test "a slip doesn't pass a fork or get into a field" {
+  forked = sketch([(20, 0, 0), (40, -8, 1), (40, 8, 1)])
+  expect gaps_of(forked) == [(14, 16)] and worst_of(forked) == 25
+
+  // The field has 49 tiles, and its spreader 20.
+  expect worst_of(forked.with_change(3, peg => peg.picture = picture.samples[0])) == 69
+}
+
+test "two branches that can reach each other count as one section" {
+  // The short branch ends beside the long one's second section, or else well clear of it.
+  long: List<(Coordinate, Coordinate, Size)> = [(6, 0, 0), (12, -12, 1), (18, -12, 2), (18, 10, 3)]
+  expect worst_of(sketch(long + [(17, 0, 1)])) == 19 + 14
+  expect worst_of(sketch(long + [(14, 0, 1)])) == 19
+}
+
+// Pushes one tile, by standing it first and facing it the way of the push.
+fn accident(setup: Setup, pushed: Size, way: Way) -> Size {
+  var rest = Setup.new()
+  pose = setup.tiles[pushed].pose
+  _ = rest.add(Pose { at: pose.at, heading: pose.direction(way) }, :white, none)
+  for index, tile in setup.tiles {
+    if index != pushed { _ = rest.add(tile.pose, :white, 0) }
+  }
+
+  topple(rest).falls.size
+}
+
+test "no slip topples more than the worst accident" (scattered: List<Scattered>, way: Way) {
+  setup = scatter(scattered.first_items(30))
+  gaps: List<Gap> = if setup.tiles.size > 4 { [Gap { line: 0, first: 2, last: 4 }] } else { [] }
+  open = with_gaps_open(setup, gaps)
+  worst = worst_accident(setup, gaps)
+  for pushed in 0..open.tiles.size { expect accident(open, pushed, way) <= worst }
+}
