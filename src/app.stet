@@ -5,6 +5,7 @@ import ./design { Design, Peg }
 import ./floor { Spot }
 import ./layout { Part }
 import ./picture { Picture, Side }
+import ./plan { plan_lines }
 import ./playback { Playback }
 import ./run { Run }
 import ./tuning
@@ -13,6 +14,9 @@ data Version { design: Frozen<Design>, pen: Size? }
 
 // A peg that moves with the cursor. All of its moves are undone together.
 data Carry { peg: Size, has_moved: Bool = false }
+
+// What fills the screen.
+pub type Page = floor | plan(Frozen<List<Text>>)
 
 // The whole state is copied for each key, so its large parts are Frozen.
 pub type App {
@@ -33,6 +37,9 @@ pub type App {
   // the cursor moves.
   tuned_leg: Size? = none,
   next_visit: Size = 0,
+  pub page: Page = :floor,
+  // The player has asked for the plan to be printed once the screen closes.
+  pub wants_printout: Bool = false,
   past: List<Version> = [],
   future: List<Version> = [],
 }
@@ -96,6 +103,8 @@ pub fn App.view_all(edit self) {
   @camera.frame(low, high)
   @go_to(Spot.under(low.toward(high, 1, 2)))
 }
+
+pub fn App.open_plan(edit self) { @page = :plan(Frozen.of(plan_lines(@run))) }
 
 pub fn App.play_or_pause(edit self) { @playback = playback.toggled(@playback, @run.last_tick()) }
 

@@ -59,6 +59,7 @@ fn command(edit app: App, key: Key, mods: Mods) {
     :char('.') => app.step_playback(1)
     :char(',') => app.step_playback(-1)
     :char('v') => app.view_all()
+    :char('s') => app.open_plan()
     :char('u') => app.undo()
     :char('U') => app.redo()
     :char('z') => app.zoom_to(app.camera.zoom.farther())

@@ -1,6 +1,6 @@
-// dominoes FILE
+// dominoes FILE [--plan]
 //
-// Edits the domino run in FILE, and saves it there as it changes.
+// Edits the domino run in FILE and saves it there as it changes, or prints its setup plan.
 import cli
 import io
 import screen_io { ScreenIo }
@@ -8,11 +8,16 @@ import terminal
 import extra/term_ui as ui
 import extra/tui { Style }
 import ./app { App }
+import ./plan { plan_lines }
+import ./run { Run }
 import ./storage { Stored, Unreadable }
 import ./view
 
 // Designs a domino run. FILE is made if it's missing, and is saved as you work.
-data Options { file: cli.File }
+data Options {
+  file: cli.File,
+  plan: Bool,  // print the setup plan, instead of editing
+}
 
 Options is cli.Cli { file as "FILE" }
 
@@ -71,13 +76,31 @@ fn edit_design(path: Path) -> u8 {
     fail Failure { message: "can't save the design, so it's printed above: {e}" }
   }
 
+  if state.app.wants_printout { print_plan(state.app.run) }
   match ending {
     :quit => 0
     :interrupted => 130  // as a shell reports Ctrl-C
   }
 }
 
+fn print_plan(run: Run) {
+  for line in plan_lines(run) { Console.print(line) }
+}
+
+fn print_saved_plan(path: Path) -> u8 {
+  stored = load(path)
+  if not stored.exists() {
+    fail Failure { message: "can't read the design: {io.error(path, :missing)}" }
+  }
+
+  print_plan(Run.of(stored.design))
+  0
+}
+
 fn main() -> u8 {
   options = cli.read<Options>("dominoes") catch e { return cli.report(e) }
-  edit_design(options.file.path()) catch failure { io.report(1, "dominoes: {failure.message}") }
+  path = options.file.path()
+  (if options.plan { print_saved_plan(path) } else { edit_design(path) }) catch failure {
+    io.report(1, "dominoes: {failure.message}")
+  }
 }

@@ -25,6 +25,9 @@ fn open_editor() -> HostProcess {
   editor
 }
 
+// Returns whether the editor has given the terminal's usual screen back.
+fn has_left_screen(editor: HostProcess) -> Bool { editor.terminal_output().contains("\x1b[?1049l") }
+
 fn saved() -> Design? { storage.decode(try read_file("run.json")) }
 
 test "a design is saved on quitting, and is there next time" with scenarios {
@@ -32,6 +35,7 @@ test "a design is saved on quitting, and is there next time" with scenarios {
     first = open_editor()
     first.type_text(" LL q")
     expect first.wait_for_exit(1s) == 0 and saved() == sketch([(10, 0, 0)])
+    expect has_left_screen(first)
     press(open_editor(), "", "11 tiles")
   })
 }
@@ -51,7 +55,7 @@ test "SIGTERM and a hangup save the last edit" with scenarios {
     press(editor, " L ", "6 tiles")
     editor.signal(if signal { :term } else { :hup })
     _ = editor.wait_for_exit(6s)
-    expect saved() == sketch([(5, 0, 0)])
+    expect saved() == sketch([(5, 0, 0)]) and has_left_screen(editor)
   })
 }
 
@@ -108,5 +112,25 @@ test "it says so if there's no terminal" with scenarios {
   scenarios.run(main, autostart: false, () => {
     result = run_command("run.json")
     expect result.exit_code == 1 and result.stderr.contains("can't use the terminal")
+  })
+}
+
+test "the plan is printed by Enter on its page, or later by --plan" with scenarios {
+  scenarios.run(main, autostart: false, () => {
+    editor = open_editor()
+    press(editor, "2 LL s", "SETUP PLAN")
+    editor.type_text("\r")
+    expect editor.wait_for_exit(1s) == 0
+    expect (editor.terminal_output().cut_text("\x1b[?1049l").1 else "").contains("11 red (R)")
+
+    result = run_command("run.json --plan")
+    expect result.exit_code == 0 and result.stdout.contains("11 red (R)")
+  })
+}
+
+test "a missing file has no plan" with scenarios {
+  scenarios.run(main, autostart: false, () => {
+    result = run_command("run.json --plan")
+    expect result.exit_code == 1 and result.stderr.contains("no such file")
   })
 }

@@ -10,6 +10,27 @@ import ./status
 
 // This runs again after every key or timer.
 pub fn show(edit app: App) {
+  page = copy app.page
+  match page {
+    :floor => floor_page(edit app)
+    :plan(lines) => plan_page(edit app, lines.value)
+  }
+}
+
+fn plan_page(edit app: App, lines: [Text]) {
+  ui.scroll_list("plan", lines.size, row => ui.text(lines[row]))
+  ui.label("↑ ↓ PgUp PgDn scroll  Enter quit and print  Esc back", style: Style { dim: true })
+  if ui.is_pressed(:escape) or ui.is_pressed(:char('s')) or ui.is_pressed(:char('q')) {
+    app.page = :floor
+  }
+
+  if ui.is_pressed(:enter) {
+    app.wants_printout = true
+    ui.quit()
+  }
+}
+
+fn floor_page(edit app: App) {
   ui.intercept_keys(event => keys.handle(edit app, event))
   if app.playback?.is_playing == true and ui.every("tick", playback.tick_time) {
     app.advance_playback()
@@ -34,7 +55,7 @@ pub fn show(edit app: App) {
 
   status_line(app)
   ui.label(
-    "Space draw  f fork  p picture  + - detour  t tune  r run  n next break  u undo  q quit",
+    "Space draw  f fork  p picture  + - detour  t tune  r run  s plan  q quit",
     style: Style { dim: true },
   )
 }

@@ -221,3 +221,10 @@ test "t says why it can't help" {
   expect after_typing(zigzag + "t").notice.starts_with("Mend the breaks first.")
   expect after_typing(" t").notice.starts_with("Put the cursor on the leg")
 }
+
+test "s shows the plan, which scrolls, and no key edits the design behind it" {
+  var screen = Screen {}
+  expect screen.press(uneven + "s").contains("TILES TO BRING")
+  expect screen.press(" xX\x1b[F").contains("Line 3, from the fork of line 1 to finale B")
+  expect screen.press("q").contains("A 36, B 26 (10 early)") and not screen.session.has_quit()
+}
