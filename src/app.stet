@@ -2,6 +2,7 @@
 import ./camera { Camera, Zoom }
 import ./color { Color }
 import ./design { Design, Peg }
+import ./example { example }
 import ./floor { Spot }
 import ./layout { Part }
 import ./picture { Picture, Side }
@@ -16,7 +17,7 @@ data Version { design: Frozen<Design>, pen: Size? }
 data Carry { peg: Size, has_moved: Bool = false }
 
 // What fills the screen.
-pub type Page = floor | plan(Frozen<List<Text>>)
+pub type Page = floor | help | plan(Frozen<List<Text>>)
 
 // The whole state is copied for each key, so its large parts are Frozen.
 pub type App {
@@ -102,6 +103,13 @@ pub fn App.view_all(edit self) {
   (low, high) = @run.bounds() else (@cursor.center(), @cursor.center())
   @camera.frame(low, high)
   @go_to(Spot.under(low.toward(high, 1, 2)))
+}
+
+pub fn App.load_example(edit self) {
+  if not @run.design.pegs.is_empty() { fail Hint { message: "The example needs an empty floor." } }
+  @commit(example())
+  @view_all()
+  @notice = "Press r to run it. Then put the cursor on the long green leg, and press + or t."
 }
 
 pub fn App.open_plan(edit self) { @page = :plan(Frozen.of(plan_lines(@run))) }

@@ -9,6 +9,27 @@ import ./tuning { Untunable }
 // How many steps the cursor takes with Shift.
 const leap = 5
 
+pub const help: List<(Text, Text)> = [
+  ("arrows h j k l", "Move the cursor. With Shift it leaps."),
+  ("Space Enter", "Draw to here. On a peg, put the pen down or lift it."),
+  ("f", "Put the pen down in the middle of a line, to fork it."),
+  ("m", "Move a peg or a field, or bend a line, until Space."),
+  ("x X", "Remove a peg or a field. Remove a whole branch."),
+  ("1 to 8", "Choose a color, and paint the leg or picture tile here."),
+  ("p", "End a branch with a picture field. Again for another."),
+  ("[ ] \{ }", "Make a picture narrower, wider, shorter or taller."),
+  ("+ - d", "Lengthen or shorten this leg's detour by a tick. Flip it."),
+  ("t", "Size this leg's detour so that the finales coincide."),
+  ("n Tab", "Go to this tile's break, or to the next trouble."),
+  ("r , .", "Run or pause. Step a tick back or on."),
+  ("Esc", "Stand the tiles up again, or lift the pen."),
+  ("z Z v", "Zoom out. Zoom in. View the whole design."),
+  ("u U", "Undo. Redo."),
+  ("s", "Show the setup plan, and print it."),
+  ("e", "Load an example onto an empty floor."),
+  ("q", "Quit. The design is saved as you go."),
+]
+
 // Returns false for an event that means nothing here, such as Ctrl-C, which the library handles.
 pub fn handle(edit app: App, event: Event) -> Bool {
   :key(key, mods) = event else return false
@@ -60,6 +81,8 @@ fn command(edit app: App, key: Key, mods: Mods) {
     :char(',') => app.step_playback(-1)
     :char('v') => app.view_all()
     :char('s') => app.open_plan()
+    :char('e') => app.load_example()
+    :char('?') => app.page = :help
     :char('u') => app.undo()
     :char('U') => app.redo()
     :char('z') => app.zoom_to(app.camera.zoom.farther())

@@ -22,7 +22,10 @@ pub fn finales(run: Run) -> Text {
 
 // Describes what's under the cursor, or else says what to do next.
 pub fn at_cursor(app: App) -> Text {
-  if app.run.design.pegs.is_empty() { return "Press Space to stand the starter." }
+  if app.run.design.pegs.is_empty() {
+    return "Press Space to stand the starter, or e for an example."
+  }
+
   if app.is_carrying() {
     return "The peg moves with the cursor. Press Space to put it down."
   }

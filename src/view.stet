@@ -13,16 +13,41 @@ pub fn show(edit app: App) {
   page = copy app.page
   match page {
     :floor => floor_page(edit app)
+    :help => help_page(edit app)
     :plan(lines) => plan_page(edit app, lines.value)
   }
+}
+
+const legend = "A tile on dark red is left standing. A red number is a break, where a chain "
+  + "fails. ! is a turn that's too tight, and a letter is a finale. Turns of up to 40 degrees a tile "
+  + "work, and lines can't cross."
+
+fn help_page(edit app: App) {
+  ui.scroll("help", () => {
+    for (names, effect) in keys.help {
+      ui.row(() => {
+        ui.label(names, style: Style { bold: true }, width: :fixed(16))
+        ui.text(effect, width: :fill)
+      })
+    }
+
+    ui.label("")
+    ui.text(legend)
+  })
+
+  ui.label("Esc back", style: Style { dim: true })
+  if is_closed_by('?') { app.page = :floor }
+}
+
+// A page is closed by Esc, q or the key that opened it.
+fn is_closed_by(opener: Char) -> Bool {
+  ui.is_pressed(:escape) or ui.is_pressed(:char('q')) or ui.is_pressed(:char(opener))
 }
 
 fn plan_page(edit app: App, lines: [Text]) {
   ui.scroll_list("plan", lines.size, row => ui.text(lines[row]))
   ui.label("↑ ↓ PgUp PgDn scroll  Enter quit and print  Esc back", style: Style { dim: true })
-  if ui.is_pressed(:escape) or ui.is_pressed(:char('s')) or ui.is_pressed(:char('q')) {
-    app.page = :floor
-  }
+  if is_closed_by('s') { app.page = :floor }
 
   if ui.is_pressed(:enter) {
     app.wants_printout = true
@@ -55,7 +80,7 @@ fn floor_page(edit app: App) {
 
   status_line(app)
   ui.label(
-    "Space draw  f fork  p picture  + - detour  t tune  r run  s plan  q quit",
+    "Space draw  f fork  p picture  + - detour  t tune  r run  s plan  ? help  q quit",
     style: Style { dim: true },
   )
 }

@@ -35,7 +35,7 @@ test "the cursor takes longer steps from far away" {
 
 test "Space draws a line, and tiles are stood along it" {
   var screen = Screen {}
-  expect screen.press("").contains("Press Space to stand the starter.")
+  expect screen.press("").contains("Press Space to stand the starter,")
   text = screen.press(" L ")
   expect text.contains("►⡆ ⡆ ⡆ ⡆ ⡆●⡆") and text.contains("6 tiles")
   expect text.contains("This white tile falls at tick 5.")
@@ -227,4 +227,20 @@ test "s shows the plan, which scrolls, and no key edits the design behind it" {
   expect screen.press(uneven + "s").contains("TILES TO BRING")
   expect screen.press(" xX\x1b[F").contains("Line 3, from the fork of line 1 to finale B")
   expect screen.press("q").contains("A 36, B 26 (10 early)") and not screen.session.has_quit()
+}
+
+test "the example fits the screen, and can be tuned as its hint says" {
+  var screen = Screen {}
+  expect screen.press("e").contains("Finales: A 48, B 43 (5 early)")
+  expect screen.app.camera.zoom is :normal
+  expect screen.app.run.tiles().all(tile => screen.app.camera.shows(tile.pose.at))
+  expect screen.press("Jt").contains("A grand ending!")
+  expect screen.press("e").contains("The example needs an empty floor.")
+}
+
+test "? lists the keys, on one screen" {
+  var screen = Screen {}
+  text = screen.press("?")
+  expect text.contains("Move the cursor.") and text.contains("lines can't cross.")
+  expect screen.press("?").contains("Press Space")
 }
