@@ -126,15 +126,25 @@ fn turns_too_tightly(setup: Setup, tile: Size) -> Bool {
   setup.tiles[tile].pose.blow_from(setup.tiles[feeder].pose.heading) != :face(:forward)
 }
 
-// Returns the first tile of each turn that's too tight, even where the run doesn't get that far.
-pub fn tight_turns(setup: Setup) -> List<Size> {
-  var turns = List<Size>()
+// A fault that's plain from the floor alone, whether or not the run gets that far.
+pub table Snag | message: Str {
+  tight_turn   | "this turn is too tight"
+  crossing     | "another line is in the way"
+}
+
+pub fn snag_at(setup: Setup, tile: Size) -> Snag? {
+  if turns_too_tightly(setup, tile) { return :tight_turn }
+  other = try setup.tiles[tile].crowded_by
+  if is_just_before(setup, other, tile) { :tight_turn } else { :crossing }
+}
+
+// Returns the first tile of each stretch that has a snag.
+pub fn find_snags(setup: Setup) -> List<Size> {
+  var firsts = List<Size>()
   for index, tile in setup.tiles {
     feeder = tile.feeder else continue
-    if turns_too_tightly(setup, index) and not turns_too_tightly(setup, feeder) {
-      turns.push(index)
-    }
+    if snag_at(setup, index) is not none and snag_at(setup, feeder) is none { firsts.push(index) }
   }
 
-  turns
+  firsts
 }

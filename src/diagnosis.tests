@@ -22,12 +22,26 @@ test "a hairpin is too tight, however it goes wrong" {
 
 test "a second tight turn is found though the run stops at the first" {
   setup = Layout.of(sketch([(10, 0, 0), (0, 3, 1), (10, 6, 2)])).setup
-  expect diagnosis_of(setup).failures.size == 1 and tight_turns(setup).size == 2
+  expect diagnosis_of(setup).failures.size == 1
+    and find_snags(setup).map(tile => snag_at(setup, tile)) == [:tight_turn, :tight_turn]
 }
 
 test "a line that crosses an older one has no room" {
   crossing = sketch([(6, 0, 0), (40, 0, 1), (12, 6, 1), (20, 6, 3), (20, -8, 4)])
   expect reasons(crossing) is [:no_room(_)]
+}
+
+test "a crossing is found though the run stops before it" {
+  setup = Layout.of(sketch([
+    (10, 0, 0),
+    (0, 3, 1),
+    (-8, 3, 2),
+    (-8, 12, 3),
+    (2, 12, 4),
+    (2, -8, 5),
+  ])).setup
+  expect diagnosis_of(setup).failures.size == 1
+  expect find_snags(setup).map(tile => snag_at(setup, tile)) == [:tight_turn, :crossing, :crossing]
 }
 
 test "a branch that gets to another's side first pins it" {

@@ -3,6 +3,7 @@ import extra/tui { Frame, Style }
 import ./camera { Camera, Zoom }
 import ./canvas { Canvas }
 import ./color { Color }
+import ./diagnosis { snag_at }
 import ./finale { latest_finish }
 import ./floor { square }
 import ./layout { Line }
@@ -129,7 +130,8 @@ fn Plan.trouble(self) -> List<Text> {
       )
       lines.push("  {@run.explain(position)}.")
     } else {
-      lines.push("The turn at {@place(tile)} is too tight.")
+      snag = snag_at(@run.layout.setup, tile) else panic("the other trouble spots are snags")
+      lines.push("At {@place(tile)}, {snag.message}.")
     }
   }
 

@@ -1,6 +1,6 @@
 // A design, with all that follows from it.
 import ./design { Design }
-import ./diagnosis { Diagnosis, diagnose, tight_turns }
+import ./diagnosis { Diagnosis, diagnose, find_snags }
 import ./finale { Finale, common_finish, find_finales }
 import ./floor { Spot, square }
 import ./layout { Layout }
@@ -13,7 +13,7 @@ pub type Run {
   pub readonly layout: Layout,
   pub readonly toppling: Toppling,
   pub readonly diagnosis: Diagnosis,
-  pub readonly tight_turns: List<Size>,
+  pub readonly snags: List<Size>,
   pub readonly finales: List<Finale>,
 }
 
@@ -24,7 +24,7 @@ pub fn Run.of(take design: Design) -> Run uses nothing {
   toppling = topple(layout.setup)
   diagnosis = diagnose(layout.setup, toppling)
   finales = find_finales(layout, toppling)
-  Run { tight_turns: tight_turns(layout.setup), design, layout, toppling, diagnosis, finales }
+  Run { snags: find_snags(layout.setup), design, layout, toppling, diagnosis, finales }
 }
 
 // Returns the tick of the grand ending, if every tile falls and the finales finish together.
@@ -72,11 +72,11 @@ pub fn Run.explain(self, failure: Size) -> Text {
 fn Run.color_name(self, tile: Size) -> Str { @tiles()[tile].color.name }
 
 // Returns the tiles that need the player's attention: the failures in their order, and then the
-// other turns that are too tight.
+// other snags.
 pub fn Run.trouble_spots(self) -> List<Size> {
   failed = @diagnosis.failures.map(failure => failure.tile)
   already_listed = Set.of(failed)
-  failed + @tight_turns.filter(tile => not already_listed.has(tile))
+  failed + @snags.filter(tile => not already_listed.has(tile))
 }
 
 // Returns the tick of the last fall.

@@ -77,7 +77,7 @@ fn draw_pegs(edit frame: Frame, app: App) {
   }
 }
 
-// A failure shows its number, and any other tight turn shows as !. The first is drawn last, on top.
+// A failure shows its number, and any other snag shows as !. The first is drawn last, on top.
 fn draw_trouble(edit frame: Frame, app: App) {
   for position, tile in reverse app.run.trouble_spots() {
     (column, row) = app.camera.character_at(app.run.tiles()[tile].pose.at)

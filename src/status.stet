@@ -1,5 +1,6 @@
 // The words around the floor.
 import ./app { App }
+import ./diagnosis { snag_at }
 import ./finale { latest_finish }
 import ./run { Run }
 
@@ -40,20 +41,23 @@ pub fn at_cursor(app: App) -> Text {
 
 fn describe(run: Run, tile: Size) -> Text {
   color = run.tiles()[tile].color.name
-  if run.diagnosis.blame[tile] is some(failure) {
-    if run.diagnosis.failures[failure].tile == tile {
-      return "Break {failure + 1}: {run.explain(failure)}."
-    }
-
-    if run.tight_turns.has(tile) {
-      return "This turn is too tight, though the run stops before it."
-    }
-
-    return "Never falls, because of break {failure + 1}: {run.explain(failure)}."
+  blame = run.diagnosis.blame[tile]
+  if blame is some(failure) and run.diagnosis.failures[failure].tile == tile {
+    return "Break {failure + 1}: {run.explain(failure)}."
   }
 
-  if run.tight_turns.has(tile) {
-    return "This turn is too tight, though the tile falls anyway."
+  if snag_at(run.layout.setup, tile) is some(snag) {
+    stop = if blame is some(failure) {
+      ", though the run stops before it, at break {failure + 1}"
+    } else {
+      ""
+    }
+
+    return "Careful: {snag.message}{stop}."
+  }
+
+  if blame is some(failure) {
+    return "Never falls. Break {failure + 1}: {run.explain(failure)}."
   }
 
   fall = run.toppling.fall_of(tile) else panic("a tile with no blame has fallen")

@@ -19,7 +19,7 @@ pub fn show(edit app: App) {
 }
 
 const legend = "A tile on dark red is left standing. A red number is a break, where a chain "
-  + "fails. ! is a turn that's too tight, and a letter is a finale. Turns of up to 40 degrees a tile "
+  + "fails. ! is another tight turn or crossing, and a letter is a finale. Turns of up to 40 degrees a tile "
   + "work, and lines can't cross."
 
 fn help_page(edit app: App) {

@@ -116,9 +116,9 @@ test "the tiles left standing are flagged, and the place where they failed is nu
 
 test "n goes from a standing tile to its break, and then round the other trouble" {
   var screen = Screen {}
-  expect screen.press(zigzag).contains("Never falls, because of break 1: the turn is too tight.")
+  expect screen.press(zigzag).contains("Never falls. Break 1: the turn is too tight.")
   expect screen.press("n").contains("Break 1: the turn is too tight.")
-  expect screen.press("n").contains("This turn is too tight, though the run stops before it.")
+  expect screen.press("n").contains("this turn is too tight, though the run stops before it")
   expect screen.press("n").contains("Break 1")
   expect after_typing(" L n").notice == "Nothing is wrong."
 }
