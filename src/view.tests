@@ -1,8 +1,13 @@
 // A Session runs the view with no terminal.
+import random
 import extra/tui { Frame }
 import ./design { Design }
 import ./floor { Spot }
 import ./helpers { sketch }
+import ./plan { plan_lines }
+import ./pose
+import ./run as runs
+import ./storage
 
 type Screen { app: App = App.new(Design.empty()), session: ui.Session = ui.Session.new((80, 24)) }
 
@@ -243,4 +248,95 @@ test "? lists the keys, on one screen" {
   text = screen.press("?")
   expect text.contains("Move the cursor.") and text.contains("lines can't cross.")
   expect screen.press("?").contains("Press Space")
+}
+
+// Several of these draw a leg, so that generated designs grow and tangle.
+const strokes: List<Text> = [
+  "L ",
+  "H ",
+  "K ",
+  "J ",
+  "LLj ",
+  "JJl ",
+  "l ",
+  "HfK ",
+  "H",
+  "K",
+  "h",
+  "j",
+  " ",
+  "f",
+  "m",
+  "x",
+  "X",
+  "2",
+  "p",
+  "]",
+  "\{",
+  "+++",
+  "-",
+  "d",
+  "t",
+  "n",
+  ".",
+  "r",
+  "v",
+  "z",
+  "Z",
+  "u",
+  "U",
+]
+
+fn after_strokes(begins_with_example: Bool, choices: [u8]) -> Screen {
+  var screen = Screen {}
+  _ = screen.press(if begins_with_example { "eJ" } else { " " })
+  for choice in choices.first_items(40) { _ = screen.press(strokes[choice % strokes.size]) }
+  screen
+}
+
+test "whatever is drawn can be set up, and has the same timings after it's saved" (
+  begins_with_example: Bool,
+  choices: List<u8>,
+) {
+  run = after_strokes(begins_with_example, choices).app.run
+  standing = run.tiles().filter(tile => tile.is_on_floor())
+  for index, tile in standing {
+    expect not standing[..index].any(
+      other => other.pose.at.minus(tile.pose.at).length() < pose.thickness
+    )
+  }
+
+  reopened = runs.Run.of(storage.decode(storage.encode(run.design)))
+  expect reopened.design == run.design and reopened.toppling.falls == run.toppling.falls
+  expect plan_lines(reopened) == plan_lines(run)
+}
+
+test "every edit can be undone" (begins_with_example: Bool, choices: List<u8>) {
+  var screen = Screen {}
+
+  // The last two strokes are undo and redo themselves.
+  typed = (if begins_with_example { "eJ" } else { " " })
+    + choices.first_items(15).map(choice => strokes[choice % (strokes.size - 2)]).join("")
+  _ = screen.press(typed)
+  drawn = screen.app.run.design
+  _ = screen.press("u".repeat(typed.size))
+  expect screen.app.run.design == Design.empty()
+  _ = screen.press("U".repeat(typed.size))
+  expect screen.app.run.design == drawn
+}
+
+test "a screen of any size can be drawn" (columns: u8, rows: u8) {
+  var screen = Screen { session: ui.Session.new((Int(columns), Int(rows) / 4)) }
+  for typed in ["e", "zz.", "?", "?s"] { _ = screen.press(typed) }
+  expect screen.app.page is :plan(_)
+}
+
+// Generated lists are mostly short, so this plays a few long games too.
+test "a long game of random keys never goes wrong" {
+  var rng = random.new(u64(each(0..8))), screen = Screen {}
+  _ = screen.press("eJ")
+  for _ in 0..300 { _ = screen.press(strokes[rng.below(strokes.size)]) }
+  run = screen.app.run
+  expect run.toppling.falls.size + run.stranded_counts().sum() == run.tile_count()
+  expect not plan_lines(run).is_empty()
 }
