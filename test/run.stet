@@ -29,6 +29,12 @@ fn main() {
   terminal = Exec.stream(child, :input) else panic("it has no terminal")
   var screen = tui.Pane.new(80, 24, 0)
   wait_for(terminal, edit screen, "Domino Run Designer")
+  terminal.add("e".bytes)
+  wait_for(terminal, edit screen, "(5 early)")
+  terminal.add("Jt".bytes)
+  wait_for(terminal, edit screen, "A grand ending!")
+  terminal.add("r".bytes)
+  wait_for(terminal, edit screen, "Tick 48 of 48: 156 down.")
   terminal.add("q".bytes)
 
   // Read to the end, since it can't end while the terminal's buffer is full.
