@@ -63,7 +63,10 @@ fn draw_cursor(edit frame: Frame, canvas: Canvas, app: App) {
   (first, row) = first_character(app.camera, app.cursor)
   for column in first..first + 2 {
     (glyph, style) = canvas.look_at(column, row) else continue
-    frame.put(column, row, "{glyph}", Style { ..style, reverse: true })
+
+    // Reversing a solid block would look like a hole in the line.
+    shown = if glyph is '█' | '▀' | '▄' { '▒' } else { glyph }
+    frame.put(column, row, "{shown}", Style { ..style, reverse: true })
   }
 }
 

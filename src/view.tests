@@ -146,6 +146,7 @@ test "r plays the run a tick at a time, and stops at its end" {
   _ = screen.press("r")
   expect screen.wait(9).contains("Tick 5 of 5: 6 down.")
     and screen.app.playback?.is_playing == false
+  expect screen.press("").contains("██████████▒▒")
   expect screen.press("\x1b").contains("►⡆ ⡆ ⡆ ⡆ ⡆●⡆")
 }
 
