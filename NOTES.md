@@ -13,3 +13,15 @@
 5. I can really set up what I'm shown: no two tiles stand in the same place, and a gentle line falls to its end.
 6. The plan counts every tile once, under its own color, and an accident stops at its safety gaps.
 7. I never lose a design to a wrong key, a crash or a file that the program can't read.
+
+## Other rules that a user would notice
+- There's one starter, and every line leads from it. The starter can't be a fork, a fork has two branches, and nothing follows a field.
+- The floor is 30 m square. A picture's sides are odd, from 3 to 99 tiles, and one leg's detour adds at most 999 ticks.
+- Where two tiles want the same place, the line that was begun first gets it. The other tile isn't stood or counted, and is a break if the run gets there.
+- If a tile is struck on a face and on an edge at the same tick, it falls.
+- A field falls up, down, left or right, whichever is nearest to the way that its line comes in. Its picture stays upright, and the triangle that feeds it has its leg's color.
+- A grand ending needs every tile to fall, and at least two finales.
+- Changing a detour's length moves it to the other side of its leg if there's less trouble there.
+- A safety gap is 3 tiles, or all of a shorter line. There's one before each fork and each field, and at least one after every 40 tiles of a line. A field has none inside it, so the plan says how many tiles the worst slip could topple.
+- A change is saved within a quarter of a second, and on any exit that the program can see. Undo lasts until it exits.
+- A file that can't be read, or that something else has changed since it was opened, is never overwritten. If the design can't be saved on exit, it's printed as JSON, and the exit code is 1.
