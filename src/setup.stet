@@ -29,6 +29,17 @@ pub type Setup { pub readonly tiles: List<Tile> = [], patches: Map<(Int, Int), L
   claim every index, tile in @tiles {
     if tile.feeder is some(feeder) { feeder < index } else { index == 0 }
   }
+  // There's always room for the starter.
+  claim @tiles.size == 0 or @stands(0)
+  // The patches list only tiles that are on the floor.
+  claim every _, patch in @patches {
+    every index in patch { @stands(index) }
+  }
+
+// Says that there's a tile with this number, and that there was room for it.
+pub spec fn Setup.stands(self, index: Int) -> Bool {
+  0 <= index < @tiles.size and @tiles[index].crowded_by is none
+}
 
 pub fn Setup.new() -> Setup { Setup {} }
 
@@ -50,6 +61,8 @@ fn patch_of(point: Vector) -> (Int, Int) {
 
 // Returns all the tiles on the floor that are within `patch_size` of a point, and some that aren't.
 fn Setup.near(self, point: Vector) -> List<Size> {
+  claim every index in result { @stands(index) }
+
   (x, y) = patch_of(point)
   var found = List<Size>()
   for down in -1..=1 {
@@ -63,7 +76,9 @@ fn Setup.near(self, point: Vector) -> List<Size> {
 
 // Returns the tiles that this one lands on when it falls. Those shield any that are behind them.
 pub fn Setup.struck_by(self, index: Size, way: Way) -> List<Size> {
-  claim every other in result { @can_hit(index, way, other) }
+  claim if @stands(index) {
+    every other in result { @can_hit(index, way, other) }
+  }
 
   pose = @tiles[index].pose
   near = @near(pose.at)
@@ -78,9 +93,10 @@ pub fn Setup.struck_by(self, index: Size, way: Way) -> List<Size> {
   struck
 }
 
-// Says that the tile `other` is in the lane that the tile `index` sweeps as it falls.
+// Says that both tiles are on the floor, and `other` is in the lane that `index` sweeps as it
+// falls.
 pub spec fn Setup.can_hit(self, index: Size, way: Way, other: Size) -> Bool {
-  index < @tiles.size
-    and other < @tiles.size
+  @stands(index)
+    and @stands(other)
     and @tiles[index].pose.distance_to_hit(way, @tiles[other].pose) is not none
 }

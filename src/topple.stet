@@ -57,6 +57,9 @@ pub fn topple(setup: Setup) -> Toppling uses nothing {
   // A domino falls only when it's the starter, or a falling neighbor strikes its face.
   claim every position in 0..result.falls.size { has_cause(setup, result.falls, position) }
 
+  // A tile that had no room isn't there, so it never falls and never strikes another.
+  claim every fall in result.falls { setup.stands(fall.tile) }
+
   var run = Toppling { falls: [], fates: List.filled(setup.tiles.size, Fate.untouched) }
   if setup.tiles.is_empty() { return run }
   run.record(Fall { tile: 0, tick: 0, way: :forward, cause: none })
