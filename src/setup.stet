@@ -31,10 +31,30 @@ pub type Setup { pub readonly tiles: List<Tile> = [], patches: Map<(Int, Int), L
   }
   // There's always room for the starter.
   claim @tiles.size == 0 or @stands(0)
-  // The patches list only tiles that are on the floor.
+  // The patches list all the tiles that are on the floor, and no others.
   claim every _, patch in @patches {
     every index in patch { @stands(index) }
   }
+  claim every index, tile in @tiles {
+    if @stands(index) {
+      @patches.get(patch_of(tile.pose.at)) is some(patch) and patch.has(index)
+    }
+  }
+  // No tile on the floor crowds a neighbor.
+  claim every later in 0..@tiles.size {
+    every earlier in 0..later {
+      if @stands(earlier) and @stands(later) { not clash(@tiles[earlier].pose, @tiles[later].pose) }
+    }
+  }
+
+spec fn are_near(a: Vector, b: Vector) -> Bool {
+  (a.x - b.x).abs() <= patch_size and (a.y - b.y).abs() <= patch_size
+}
+
+// Tiles that aren't near each other can't touch, which a test checks.
+spec fn clash(earlier: Pose, later: Pose) -> Bool {
+  are_near(earlier.at, later.at) and earlier.crowds(later)
+}
 
 // Says that there's a tile with this number, and that there was room for it.
 pub spec fn Setup.stands(self, index: Int) -> Bool {
@@ -62,6 +82,9 @@ fn patch_of(point: Vector) -> (Int, Int) {
 // Returns all the tiles on the floor that are within `patch_size` of a point, and some that aren't.
 fn Setup.near(self, point: Vector) -> List<Size> {
   claim every index in result { @stands(index) }
+  claim every index, tile in @tiles {
+    if @stands(index) and are_near(tile.pose.at, point) { result.has(index) }
+  }
 
   (x, y) = patch_of(point)
   var found = List<Size>()

@@ -22,6 +22,20 @@ test "a tile is stood just when no earlier one on the floor crowds it" (
   }
 }
 
+test "tiles that are more than a patch apart can't crowd or hit each other" {
+  center = pose_at(0, 0, 10 * each(0..9))
+  for degrees in 0..180 by 5 {
+    for aside in -60..=60 by 3 {
+      other = pose_at(patch_size / mm + 1, aside, degrees)
+      expect not center.crowds(other) and not other.crowds(center)
+      for way in Way.all {
+        expect center.distance_to_hit(way, other) is none
+        expect other.distance_to_hit(way, center) is none
+      }
+    }
+  }
+}
+
 test "the patches find what a search of every tile does" (scattered: List<Scattered>, way: Way) {
   setup = scatter(scattered)
   for index, tile in setup.tiles {
