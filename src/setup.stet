@@ -103,12 +103,21 @@ pub fn Setup.struck_by(self, index: Size, way: Way) -> List<Size> {
     every other in result { @can_hit(index, way, other) }
   }
 
+  claim every other in 0..@tiles.size {
+    if @lands_on(index, way, other) { result.has(other) }
+  }
+
   pose = @tiles[index].pose
   near = @near(pose.at)
   nearest =
     near.filter_map(other => pose.distance_to_hit(way, @tiles[other].pose)).min() else return []
   var struck = List<Size>()
-  for other in near {
+  prove any rival in near { pose.distance_to_hit(way, @tiles[rival].pose) == nearest }
+  for seen, other in near {
+    invariant every earlier in near[..seen] {
+      if @lands_on(index, way, earlier) { struck.has(earlier) }
+    }
+
     distance = pose.distance_to_hit(way, @tiles[other].pose) else continue
     if distance <= nearest + slack { struck.push(other) }
   }
@@ -122,4 +131,19 @@ pub spec fn Setup.can_hit(self, index: Size, way: Way, other: Size) -> Bool {
   @stands(index)
     and @stands(other)
     and @tiles[index].pose.distance_to_hit(way, @tiles[other].pose) is not none
+}
+
+// Says that `other` is a neighbor in the lane that `index` sweeps, and that no tile shields it.
+pub spec fn Setup.lands_on(self, index: Size, way: Way, other: Size) -> Bool {
+  @can_hit(index, way, other)
+    and are_near(@tiles[other].pose.at, @tiles[index].pose.at)
+    and every rival in 0..@tiles.size { not @shields(index, way, rival, other) }
+}
+
+spec fn Setup.shields(self, index: Size, way: Way, rival: Size, other: Size) -> Bool {
+  @can_hit(index, way, rival)
+    and @can_hit(index, way, other)
+    and @tiles[index].pose.distance_to_hit(way, @tiles[rival].pose) is some(to_rival)
+    and @tiles[index].pose.distance_to_hit(way, @tiles[other].pose) is some(to_other)
+    and to_rival + slack < to_other
 }
