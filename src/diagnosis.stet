@@ -53,17 +53,20 @@ spec fn stops_at(setup: Setup, run: Toppling, tile: Int) -> Bool {
     and run.has_fallen(feeder)
 }
 
+pub spec fn explains(setup: Setup, run: Toppling, diagnosis: Diagnosis) -> Bool {
+  run.fates.size == setup.tiles.size
+    and diagnosis.blame.size == setup.tiles.size
+    // Every tile left standing has a place where its chain failed.
+    and (every tile in 0..setup.tiles.size { is_explained(setup, run, diagnosis, tile) })
+    // The player is never sent to a place that worked, or that the run never reached.
+    and (every failure in diagnosis.failures { stops_at(setup, run, failure.tile) })
+}
+
 pub fn diagnose(setup: Setup, run: Toppling) -> Diagnosis {
   require run.fates.size == setup.tiles.size
   require setup.tiles.is_empty() or run.has_fallen(0)
 
-  claim result.blame.size == setup.tiles.size
-
-  // Every tile left standing has a place where its chain failed.
-  claim every tile in 0..setup.tiles.size { is_explained(setup, run, result, tile) }
-
-  // The player is never sent to a place that worked, or that the run never reached.
-  claim every failure in result.failures { stops_at(setup, run, failure.tile) }
+  claim explains(setup, run, result)
 
   var diagnosis = Diagnosis { failures: [], blame: [] }
   for index, tile in setup.tiles {

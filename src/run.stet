@@ -1,11 +1,11 @@
 // A design, with all that follows from it.
 import ./design { Design }
-import ./diagnosis { Diagnosis, diagnose, find_snags }
+import ./diagnosis { Diagnosis, diagnose, explains, find_snags }
 import ./finale { Finale, common_finish, find_finales }
 import ./floor { Spot, square }
 import ./layout { Layout }
 import ./setup { Tile }
-import ./topple { Fall, Toppling, topple }
+import ./topple { Fall, Toppling, follows_model, topple }
 import ./vector { Vector }
 
 pub type Run {
@@ -16,10 +16,17 @@ pub type Run {
   pub readonly snags: List<Size>,
   pub readonly finales: List<Finale>,
 }
+  // What the screen and the plan read is never out of date, and follows from the design alone.
+  claim identical(@layout, Layout.of(@design))
+  claim identical(@toppling, topple(@layout.setup))
+  claim follows_model(@layout.setup, @toppling)
+  claim explains(@layout.setup, @toppling, @diagnosis)
 
 // The same design always gives the same timings: this can't read a clock, a random number or
 // anything else but the design, and it counts only in whole numbers.
 pub fn Run.of(take design: Design) -> Run uses nothing {
+  claim result.design == old design
+
   layout = Layout.of(design)
   toppling = topple(layout.setup)
   diagnosis = diagnose(layout.setup, toppling)

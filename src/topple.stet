@@ -92,20 +92,23 @@ spec fn pins_have_causes(setup: Setup, run: Toppling, count: Int) -> Bool {
   }
 }
 
+// The rules of the model, which every Run keeps.
+pub spec fn follows_model(setup: Setup, run: Toppling) -> Bool {
+  run.fates.size == setup.tiles.size
+    and (setup.tiles.size == 0 or run.fates[0] == :fell(0))
+    // A tile that had no room isn't there, so it never falls and never strikes another.
+    and (every fall in run.falls { setup.stands(fall.tile) })
+    // A domino falls only when it's the starter, or a falling neighbor strikes its face.
+    and (every position in 0..run.falls.size { has_cause(setup, run.falls, position) })
+    // A run never stops for no reason: a tile that's struck on its face falls, unless it was
+    // pinned.
+    and blows_are_felt(setup, run, run.falls.size, [])
+    and pins_have_causes(setup, run, run.falls.size)
+}
+
 // Pushes the starter, and works out all that follows.
 pub fn topple(setup: Setup) -> Toppling uses nothing {
-  claim result.fates.size == setup.tiles.size
-  claim if setup.tiles.size > 0 { result.fates[0] == :fell(0) }
-
-  // A domino falls only when it's the starter, or a falling neighbor strikes its face.
-  claim every position in 0..result.falls.size { has_cause(setup, result.falls, position) }
-
-  // A tile that had no room isn't there, so it never falls and never strikes another.
-  claim every fall in result.falls { setup.stands(fall.tile) }
-
-  // A run never stops for no reason: a tile that's struck on its face falls, unless it was pinned.
-  claim blows_are_felt(setup, result, result.falls.size, [])
-  claim pins_have_causes(setup, result, result.falls.size)
+  claim follows_model(setup, result)
 
   var run = Toppling { falls: [], fates: List.filled(setup.tiles.size, Fate.untouched) }
   if setup.tiles.is_empty() { return run }
