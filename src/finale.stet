@@ -1,13 +1,43 @@
 // A finale is the end of a branch: its last tile, or its whole field.
-import ./layout { Layout }
+import ./layout { Layout, Line }
 import ./topple { Toppling }
 
 // `finish` is the tick at which the last of its tiles falls, or none if any doesn't.
 pub data Finale { name: Text, last_tile: Size, finish: Size? }
 
+spec fn tick_of(run: Toppling, tile: Int) -> Size? {
+  if run.fates.get(tile) is some(:fell(position)) { run.falls.get(position)?.tick } else { none }
+}
+
+// Says that the last of these tiles falls at `finish`, or if that's none, that one never falls.
+spec fn finishes_at(run: Toppling, first: Int, last: Int, finish: Size?) -> Bool {
+  if finish is some(latest) {
+    (every tile in first..=last { tick_of(run, tile) is some(tick) and tick <= latest })
+      and (last < first or any tile in first..=last { tick_of(run, tile) == latest })
+  } else {
+    any tile in first..=last { tick_of(run, tile) is none }
+  }
+}
+
+spec fn is_finale_of(line: Line, run: Toppling, finale: Finale) -> Bool {
+  finale.last_tile == (if line.ending is :field(last) { last } else { line.last })
+    and finishes_at(run, line.last, finale.last_tile, finale.finish)
+}
+
+// Says that there's a finale for each line that doesn't fork, in order, and with its true finish.
+pub spec fn are_finales_of(lines: [Line], run: Toppling, finales: [Finale]) -> Bool {
+  ends = lines.filter(line => line.ending is not :fork)
+  finales.size == ends.size
+    and every index, line in ends { is_finale_of(line, run, finales[index]) }
+}
+
 pub fn find_finales(layout: Layout, run: Toppling) -> List<Finale> {
+  claim are_finales_of(layout.lines, run, result)
+
   var finales = List<Finale>()
-  for line in layout.lines {
+  for seen, line in layout.lines {
+    invariant are_finales_of(layout.lines[..seen], run, finales)
+
     last_tile = match line.ending {
       :fork => continue
       :stop => line.last
@@ -25,8 +55,16 @@ pub fn find_finales(layout: Layout, run: Toppling) -> List<Finale> {
 }
 
 fn finish_of(run: Toppling, first: Size, last: Size) -> Size? {
+  claim finishes_at(run, first, last, result)
+
   var latest: Size = 0
-  for tile in first..=last { latest = max(latest, (try run.fall_of(tile)).tick) }
+  for tile in first..last + 1 {
+    invariant finishes_at(run, first, tile - 1, latest)
+    invariant tile > first or latest == 0
+
+    latest = max(latest, (try run.fall_of(tile)).tick)
+  }
+
   latest
 }
 

@@ -103,7 +103,12 @@ fn Plan.colors(self) -> List<Text> {
   lines + ["{"{counts.sum()}".pad_start(5)} in all"]
 }
 
+const together = "They finish together, in a grand ending."
+
 fn Plan.finales(self) -> List<Text> {
+  claim result.size == @run.finales.size + if @run.grand_ending() is none { 0 } else { 1 }
+  claim if @run.grand_ending() is not none { result[@run.finales.size] == together }
+
   latest = latest_finish(@run.finales)
   lines = @run.finales.map(finale => {
     if finale.finish is none {
@@ -113,11 +118,7 @@ fn Plan.finales(self) -> List<Text> {
     }
   })
 
-  if @run.grand_ending() is none {
-    lines
-  } else {
-    lines + ["They finish together, in a grand ending."]
-  }
+  if @run.grand_ending() is none { lines } else { lines + [together] }
 }
 
 fn Plan.trouble(self) -> List<Text> {

@@ -1,7 +1,7 @@
 // A design, with all that follows from it.
 import ./design { Design }
 import ./diagnosis { Diagnosis, diagnose, explains, find_snags }
-import ./finale { Finale, common_finish, find_finales }
+import ./finale { Finale, are_finales_of, common_finish, find_finales }
 import ./floor { Spot, square }
 import ./layout { Layout }
 import ./setup { Tile }
@@ -21,6 +21,7 @@ pub type Run {
   claim identical(@toppling, topple(@layout.setup))
   claim follows_model(@layout.setup, @toppling)
   claim explains(@layout.setup, @toppling, @diagnosis)
+  claim are_finales_of(@layout.lines, @toppling, @finales)
 
 // The same design always gives the same timings: this can't read a clock, a random number or
 // anything else but the design, and it counts only in whole numbers.
@@ -36,7 +37,24 @@ pub fn Run.of(take design: Design) -> Run uses nothing {
 
 // Returns the tick of the grand ending, if every tile falls and the finales finish together.
 pub fn Run.grand_ending(self) -> Size? {
+  claim if result is not none {
+    @finales.size >= 2 and @all_fall() and @all_finish_at(result)
+  }
+
+  claim if @finales.size >= 2 and @all_fall() and @all_finish_at(@finales[0].finish) {
+    result == @finales[0].finish
+  }
+
   if @diagnosis.failures.is_empty() { common_finish(@finales) } else { none }
+}
+
+// This includes the tiles that had no room, which never fall.
+spec fn Run.all_fall(self) -> Bool {
+  every fate in @toppling.fates { fate is :fell(_) }
+}
+
+spec fn Run.all_finish_at(self, tick: Size?) -> Bool {
+  every finale in @finales { finale.finish == tick }
 }
 
 pub fn Run.tiles(self) -> [Tile] { @layout.setup.tiles }

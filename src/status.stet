@@ -12,6 +12,8 @@ pub fn summary(run: Run) -> Text {
 }
 
 pub fn finales(run: Run) -> Text {
+  claim result.starts_with("★") == (run.grand_ending() is not none)
+
   if run.finales.is_empty() { return "" }
   if run.grand_ending() is some(tick) {
     return "★ A grand ending! All {run.finales.size} finales finish together at tick {tick}."
