@@ -1,3 +1,4 @@
+import ./drawings { tangled }
 import ./floor { Coordinate }
 import ./helpers { sketch }
 import ./picture { samples }
@@ -122,4 +123,22 @@ test "a detour bows to its own side, keeps the gaps even and moves nothing after
 
   expect poses[fork + 1..]
     == Layout.of(direct).setup.tiles[fork + 1 - ticks.abs()..].map(tile => tile.pose)
+}
+
+test "no two tiles of a drawn design touch, and each tile is in just one line or field" (
+  seed: u64,
+) {
+  layout = Layout.of(tangled(seed))
+  standing = layout.setup.tiles.filter(tile => tile.is_on_floor()).map(tile => tile.pose)
+  for index, tile in standing {
+    expect not standing[..index].any(other => other.crowds(tile))
+  }
+
+  var next = 0
+  for line in layout.lines {
+    expect line.first == next and line.first <= line.last
+    next = 1 + if line.ending is :field(last) { last } else { line.last }
+  }
+
+  expect next == layout.setup.tiles.size and next == layout.origins.size
 }
