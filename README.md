@@ -14,7 +14,7 @@ It's best on a terminal of at least 80 by 24, with 256 colors and a font that ha
 
 To draw your own, start with a new file. Space stands the starter, and then each Space puts down a peg and draws a *leg* to it. Corners are rounded for you. A second leg from one peg makes a fork, `p` ends a branch with a picture field, and `1` to `8` paint. `u` undoes, and `?` lists all the keys.
 
-Tiles that are left standing are on dark red, and a red number marks the *break* where their chain failed. From any of them, `n` goes to that break and says what's wrong.
+Tiles that are left standing are on dark red, and a red number marks the *break* where their chain failed. Where breaks are crowded, a red `*` marks the place, with its number close by. From any of them, `n` goes to that break and says what's wrong.
 
 ## The toppling model
 Tiles are 48 by 24 by 8 mm, and stand about 30 mm apart. The starter falls at tick 0. A tick later, a falling tile strikes the nearest ones in its path, up to 45 mm ahead. A blow within 40 degrees of square is on the face, and topples the tile away from it. Any other is on the edge, and pins the tile upright for good. So a turn is too tight at over 40 degrees a tile, and one branch cuts off another by standing in its way, or by falling on it first.

@@ -73,9 +73,22 @@ pub fn Canvas.look_at(self, column: Int, row: Int) -> (Char, Style)? {
   cell = @cells[try @cell_of((column * 2, row * 4))]
   if cell.dots == 0 { return blocks(cell.halves) }
   braille = Char.of(blank_braille + u32(cell.dots)) else panic("Braille has all 256 patterns")
-  style = Style { color: :numbered(cell.shade), bold: true }
-  if not cell.is_flagged { return (braille, style) }
-  (braille, Style { ..style, background: :numbered(alarm_shade), underline: true })
+  (braille, @with_flag(column, row, Style { color: :numbered(cell.shade), bold: true }))
+}
+
+pub fn Canvas.shows(self, column: Int, row: Int) -> Bool {
+  @cell_of((column * 2, row * 4)) is not none
+}
+
+pub fn Canvas.is_flagged(self, column: Int, row: Int) -> Bool {
+  @cells[@cell_of((column * 2, row * 4)) else return false].is_flagged
+}
+
+// Returns the style with the character's flag, if it has one, so that a sign that's drawn over a
+// tile doesn't hide that it's left standing.
+pub fn Canvas.with_flag(self, column: Int, row: Int, style: Style) -> Style {
+  if not @is_flagged(column, row) { return style }
+  Style { ..style, background: :numbered(alarm_shade), underline: true }
 }
 
 fn blocks(halves: [u8?; 2]) -> (Char, Style) {

@@ -4,6 +4,7 @@ import ./app { App }
 import ./camera { Camera }
 import ./canvas { Canvas }
 import ./floor { Spot }
+import ./numbering { label_breaks }
 import ./run { Run }
 
 const guide_shade: u8 = 244
@@ -17,8 +18,8 @@ pub fn draw(edit frame: Frame, app: App) {
   draw_finale_names(edit frame, app.camera, app.run)
   canvas.paint(edit frame)
   draw_cursor(edit frame, canvas, app)
-  if app.playback is none { draw_pegs(edit frame, app) }
-  draw_trouble(edit frame, app)
+  if app.playback is none { draw_pegs(edit frame, canvas, app) }
+  draw_trouble(edit frame, canvas, app)
 }
 
 // Draws the tiles as they are at a tick, or with no tick, before the starter is pushed.
@@ -70,22 +71,33 @@ fn draw_cursor(edit frame: Frame, canvas: Canvas, app: App) {
   }
 }
 
-fn draw_pegs(edit frame: Frame, app: App) {
+fn draw_pegs(edit frame: Frame, canvas: Canvas, app: App) {
   for index, peg in app.run.design.pegs {
     has_pen = app.pen == index
     (column, row) = first_character(app.camera, peg.at)
     glyph = if index == 0 { "►" } else if has_pen { "●" } else { "○" }
     color: tui.Color = if has_pen { :cyan } else { :numbered(guide_shade) }
-    frame.put(column, row, glyph, Style { color, reverse: peg.at == app.cursor })
+    style = Style { color, reverse: peg.at == app.cursor }
+    frame.put(column, row, glyph, canvas.with_flag(column, row, style))
   }
 }
 
-// A failure shows its number, and any other snag shows as !. The first is drawn last, on top.
-fn draw_trouble(edit frame: Frame, app: App) {
-  for position, tile in reverse app.run.trouble_spots() {
-    (column, row) = app.camera.character_at(app.run.tiles()[tile].pose.at)
-    is_failure = position < app.run.diagnosis.failures.size
-    style = Style { color: if is_failure { :red } else { :yellow }, bold: true, reverse: true }
-    frame.put(column, row, if is_failure { "{position + 1}" } else { "!" }, style)
+// A break shows its number, or a * if that has to go beside it. Any other snag shows as !.
+fn draw_trouble(edit frame: Frame, canvas: Canvas, app: App) {
+  marks =
+    app.run.trouble_spots().map(tile => app.camera.character_at(app.run.tiles()[tile].pose.at))
+  break_count = app.run.diagnosis.failures.size
+  for (column, row) in marks[break_count..] {
+    style = Style { color: :yellow, bold: true, reverse: true }
+    frame.put(column, row, "!", canvas.with_flag(column, row, style))
+  }
+
+  style = Style { color: :red, bold: true, reverse: true }
+  for (column, row) in marks[..break_count] { frame.put(column, row, "*", style) }
+  for label in label_breaks(canvas, marks[..break_count], marks) {
+    frame.put(label.start.0, label.start.1, label.text, Style {
+      ..style,
+      reverse: label.is_on_break,
+    })
   }
 }

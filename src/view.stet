@@ -18,7 +18,7 @@ pub fn show(edit app: App) {
   }
 }
 
-const legend = "A tile on dark red is left standing. A red number is a break, where a chain "
+const legend = "A tile on dark red is left standing. A red number or * is a break, where a chain "
   + "fails. ! is another tight turn or crossing, and a letter is a finale. Turns of up to 40 degrees a tile "
   + "work, and lines can't cross."
 

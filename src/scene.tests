@@ -1,0 +1,174 @@
+// Rule 4 on the screen: every tile left standing is shown, and so is the place where it failed.
+import ./camera { Zoom }
+import ./design { Design }
+import ./drawings { tangled }
+import ./helpers { sketch }
+import ./picture { samples }
+import ./status
+
+// What the floor's part of the screen shows, a character at a time.
+type Shot { cells: List<List<(Char, Style)>> }
+
+fn Shot.of(app: App) -> Shot {
+  var frame = Frame.new((app.camera.columns, app.camera.rows))
+  draw(edit frame, app)
+  Shot {
+    cells: frame.runs().map(row => {
+      cells = row.flat_map(run => run.text.char_list().map(glyph => (glyph, run.style)))
+      cells + List.filled(app.camera.columns - cells.size, (' ', Style {}))
+    }),
+  }
+}
+
+// A break's mark is reversed, and is red by name, where a red tile's color has a number.
+fn Shot.has_mark(self, at: (Int, Int)) -> Bool {
+  style = @cells[at.1][at.0].1
+  style.color == :red and style.reverse
+}
+
+// Reads each red number as a player would, with the place of its first digit.
+fn Shot.numbers(self) -> List<(Text, (Int, Int))> {
+  var numbers = List<(Text, (Int, Int))>()
+  for row, cells in @cells {
+    var is_inside = false
+    for column, (glyph, style) in cells {
+      is_digit = glyph.is_digit() and style.color == :red
+      if is_digit and not is_inside { numbers.push(("", (column, row))) }
+      if is_digit { numbers[numbers.size - 1].0.push_char(glyph) }
+      is_inside = is_digit
+    }
+  }
+
+  numbers
+}
+
+fn opened(design: Design) -> App {
+  var app = App.new(design)
+  app.fit_screen(80, 20)
+  app
+}
+
+fn place_of(app: App, tile: Size) -> (Int, Int)? {
+  at = app.run.tiles()[tile].pose.at
+  if app.camera.shows(at) { app.camera.character_at(at) } else { none }
+}
+
+fn breaks(app: App) -> List<Size> { app.run.diagnosis.failures.map(failure => failure.tile) }
+
+// A character is flagged just when it holds a tile that's left standing, unless a break is there.
+fn expect_flags(app: App) {
+  shot = Shot.of(app)
+  var stranded = Set<(Int, Int)>()
+  for index, tile in app.run.tiles() {
+    if tile.is_on_floor() and not app.run.toppling.has_fallen(index) {
+      stranded.add(place_of(app, index) else continue)
+    }
+  }
+
+  broken = Set.of(breaks(app).filter_map(tile => place_of(app, tile)))
+  for row, cells in shot.cells {
+    for column, (glyph, style) in cells {
+      if broken.has((column, row)) { continue }
+      expect (style.underline and glyph != ' ') == stranded.has((column, row))
+    }
+  }
+}
+
+// Calls `check` on the opening screen, and then at each zoom: before the run, partway through it
+// and at its end.
+fn at_each_zoom(design: Design, check: fn(App)) {
+  var app = opened(design)
+  check(app)
+  for zoom in Zoom.all {
+    if not breaks(app).is_empty() {
+      app.visit_trouble() catch _ { panic("there's a break") }
+    }
+
+    app.zoom_to(zoom)
+    check(app)
+    app.step_playback(1)
+    for _ in 0..2 {
+      app.step_playback(app.run.last_tick() / 2 + 1)
+      check(app)
+    }
+
+    app.cancel()
+  }
+}
+
+test "every tile left standing is flagged at each zoom, and no other is" (seed: u64) {
+  at_each_zoom(tangled(seed), app => expect_flags(app))
+}
+
+test "a peg doesn't hide that the tile under it is left standing" {
+  var app = opened(sketch([(10, 0, 0), (0, 3, 1), (-9, 3, 2), (-20, 3, 3)]))
+  app.zoom_to(:house)
+  expect_flags(app)
+}
+
+// Each break on the screen is marked in its place, and its number can be read once, close by.
+fn expect_numbers(app: App) {
+  shot = Shot.of(app)
+  numbers = shot.numbers()
+  var shown = 0
+  for position, tile in breaks(app) {
+    (column, row) = place_of(app, tile) else continue
+    shown += 1
+    expect shot.has_mark((column, row))
+    [(_, start)] = numbers.filter(number => number.0 == "{position + 1}") else {
+      panic("break {position + 1} isn't numbered just once")
+    }
+
+    expect (start.0 - column).abs() <= 8 and (start.1 - row).abs() <= 4
+  }
+
+  expect numbers.size == shown
+}
+
+test "every break is marked and numbered at each zoom" (seed: u64) {
+  at_each_zoom(tangled(seed), app => expect_numbers(app))
+}
+
+test "the opening screen has every break, and n goes to each in turn" (seed: u64, zoom: Zoom) {
+  var app = opened(tangled(seed))
+  expect breaks(app).all(tile => place_of(app, tile) is not none)
+
+  app.zoom_to(zoom)
+  var visited = Set<Size>()
+  for _ in app.run.trouble_spots() {
+    app.visit_trouble()
+    app.fit_screen(80, 20)
+    tile = app.visited else panic("n goes to a trouble spot")
+    visited.add(tile)
+    position = breaks(app).find(tile) else continue
+    expect place_of(app, tile) is some(place) and Shot.of(app).has_mark(place)
+    expect status.at_cursor(app).starts_with("Break {position + 1}: ")
+  }
+
+  expect breaks(app).all(tile => visited.has(tile))
+}
+
+// An older line runs across a field, and so breaks each of its columns.
+fn cut_field(side: picture.Side) -> Design {
+  sketch([(8, 0, 0), (16, -60, 1), (14, 0, 1), (10 + side + 6, -60, 2), (10 + side + 6, 60, 4)])
+    .with_change(3, peg => peg.picture = samples[4].resized(side, side))
+}
+
+test "breaks that are side by side keep their numbers apart" {
+  design = cut_field(13)
+  expect breaks(opened(design)).size >= 13
+  at_each_zoom(design, app => {
+    expect_flags(app)
+    expect_numbers(app)
+  })
+}
+
+test "a break is marked even if there's no room for its number" {
+  design = cut_field(99)
+  expect breaks(opened(design)).size >= 99
+  at_each_zoom(design, app => {
+    expect_flags(app)
+    shot = Shot.of(app)
+    expect breaks(app).filter_map(tile => place_of(app, tile)).all(place => shot.has_mark(place))
+  })
+}
