@@ -3,7 +3,7 @@ import ./layout { Layout, Line }
 import ./topple { Toppling }
 
 // `finish` is the tick at which the last of its tiles falls, or none if any doesn't.
-pub data Finale { name: Text, last_tile: Size, finish: Size? }
+pub data Finale { name: Text, peg: Size, last_tile: Size, finish: Size? }
 
 spec fn tick_of(run: Toppling, tile: Int) -> Size? {
   if run.fates.get(tile) is some(:fell(position)) { run.falls.get(position)?.tick } else { none }
@@ -20,7 +20,8 @@ spec fn finishes_at(run: Toppling, first: Int, last: Int, finish: Size?) -> Bool
 }
 
 spec fn is_finale_of(line: Line, run: Toppling, finale: Finale) -> Bool {
-  finale.last_tile == (if line.ending is :field(last) { last } else { line.last })
+  finale.peg == line.end_peg
+    and finale.last_tile == (if line.ending is :field(last) { last } else { line.last })
     and finishes_at(run, line.last, finale.last_tile, finale.finish)
 }
 
@@ -46,6 +47,7 @@ pub fn find_finales(layout: Layout, run: Toppling) -> List<Finale> {
 
     finales.push(Finale {
       name: letters(finales.size),
+      peg: line.end_peg,
       last_tile,
       finish: finish_of(run, line.last, last_tile),
     })

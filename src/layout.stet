@@ -21,8 +21,9 @@ const field_approach = 60 * mm
 // A field's tiles come right after its line's, and the case holds the last of them.
 pub type Ending = stop | fork | field(Size)
 
-// A line's tiles are numbered from `first` to `last`.
-pub data Line { first: Size, last: Size, ending: Ending }
+// A line's tiles are numbered from `first` to `last`. The last needn't come from `end_peg`, since a
+// leg that doubles straight back is rounded away.
+pub data Line { first: Size, last: Size, end_peg: Size, ending: Ending }
 
 // The part of the design that a tile comes from. A field belongs to the leg that feeds it, and its
 // spreader is the triangle of tiles that widens that line to the picture.
@@ -57,15 +58,15 @@ pub fn Layout.of(design: Design) -> Layout uses nothing {
       (left, right) = left_and_right(design, fork, one, other)
       departures[left] = depart(feeder, fork, lead, aside: -square / 2)
       departures[right] = depart(feeder, fork, lead, aside: square / 2)
-      layout.lines.push(Line { first, last: feeder, ending: :fork })
+      layout.lines.push(Line { first, last: feeder, end_peg, ending: :fork })
     } else if design.pegs[end_peg].picture is some(picture) {
       tip = square_up(edit waypoints)
       last = layout.add_line(design, waypoints, departure?.feeder)
       layout.add_field(tip, picture, end_peg, design.pegs[end_peg].color)
-      layout.lines.push(Line { first, last, ending: :field(layout.setup.tiles.size - 1) })
+      layout.lines.push(Line { first, last, end_peg, ending: :field(layout.setup.tiles.size - 1) })
     } else {
       last = layout.add_line(design, waypoints, departure?.feeder)
-      layout.lines.push(Line { first, last, ending: :stop })
+      layout.lines.push(Line { first, last, end_peg, ending: :stop })
     }
   }
 

@@ -14,7 +14,7 @@ test "a straight line has a tile on each square, in its leg's color" {
   expect layout.setup.tiles.map(tile => tile.pose.at.x / mm) == [0, 30, 60, 90, 120]
   expect layout.setup.tiles.map(tile => tile.color) == [:white, :white, :white, :red, :red]
   expect layout.origins.map(origin => origin.leg) == [0, 1, 1, 2, 2]
-    and layout.lines == [Line { first: 0, last: 4, ending: :stop }]
+    and layout.lines == [Line { first: 0, last: 4, end_peg: 2, ending: :stop }]
 }
 
 test "an empty design has no tiles, and a lone starter has one" {

@@ -17,11 +17,7 @@ pub fn ticks_to_match(run: Run, leg: Size) -> Int {
   is_beyond = run.design.branch_members(leg)
   var own = List<Finale>(), others = List<Finale>()
   for finale in run.finales {
-    if is_beyond[run.layout.origins[finale.last_tile].leg] {
-      own.push(finale)
-    } else {
-      others.push(finale)
-    }
+    if is_beyond[finale.peg] { own.push(finale) } else { others.push(finale) }
   }
 
   own_finish = latest_finish(own) else panic("every leg leads to a finale, and none is broken")
