@@ -298,6 +298,8 @@ fn App.commit_detour(edit self, leg: Size, take design: Design) {
   @tuned_leg = leg
   @notice = if ticks == 0 {
     "This leg has no detour."
+  } else if @run.has_fall_out_of_turn() {
+    "This detour adds {ticks.with_noun("tile", "tiles")}. Some fall out of turn, so check the finales."
   } else {
     "This detour adds {ticks.with_noun("tick", "ticks")}."
   }
@@ -316,5 +318,5 @@ pub fn App.flip_detour(edit self) {
 
 pub fn App.match_finales(edit self) {
   leg = @leg_to_tune()
-  @commit_detour(leg, tuning.with_detour(@run.design, leg, tuning.ticks_to_match(@run, leg)))
+  @commit_detour(leg, tuning.with_matching_detour(@run, leg))
 }

@@ -2,6 +2,7 @@
 import random { Rng }
 import ./color { Color }
 import ./design { Design, Peg }
+import ./floor { Spot }
 import ./helpers { sketch }
 import ./picture { samples }
 import ./run { Run }
@@ -38,6 +39,40 @@ fn with_leg(design: Design, edit rng: Rng) -> Design? {
   }
 
   design.with_peg(peg) catch _ { none }
+}
+
+// Returns a trunk with one to five forks, and curves, detours and fields. Its branches are far
+// apart, end in long legs and take roughly as long as each other, so there's room to tune their
+// last legs.
+pub fn roomy(seed: u64) -> Design {
+  var rng = random.new(seed), design = sketch([]), trunk: Size = 0, side = 1
+  forks = rng.between(1, 5)
+  for fork in 1..=forks {
+    // A detour on a leg that leaves a fork could run into the other branch.
+    design = design.with_peg(Peg { ..peg_near(edit rng, 0, fork * 80 - 40, trunk), detour: 0 })
+    design = design.with_peg(peg_near(edit rng, 0, fork * 80, design.pegs.size - 1))
+    trunk = design.pegs.size - 1
+    design = with_arm(design, edit rng, trunk, side * 80 * (1 + forks - fork))
+    side = -side
+  }
+
+  with_arm(design, edit rng, trunk, side * 80)
+}
+
+fn with_arm(design: Design, edit rng: Rng, fork: Size, end_x: Int) -> Design {
+  y = design.pegs[fork].at.y + 25
+  elbow = Peg { ..peg_near(edit rng, end_x.sign() * 30, y, fork), detour: 0 }
+  picture = if rng.chance(0.3) { samples[rng.between(3, 4)] } else { none }
+  end = Peg { ..peg_near(edit rng, end_x, y, design.pegs.size), picture }
+  design.with_peg(elbow).with_peg(end)
+}
+
+fn peg_near(edit rng: Rng, x: Int, y: Int, from: Size) -> Peg {
+  Peg {
+    at: Spot { x: x + rng.between(-5, 5), y: y + rng.between(-5, 5) },
+    from,
+    detour: if rng.chance(0.3) { rng.between(-12, 12) } else { 0 },
+  }
 }
 
 // The tests that use these designs would pass on dull ones too.

@@ -57,6 +57,14 @@ spec fn Run.all_finish_at(self, tick: Size?) -> Bool {
   every finale in @finales { finale.finish == tick }
 }
 
+// Returns whether a tile falls at another tick than the one after its feeder, as when one branch
+// sets off another. Then a branch's time is no longer its number of tiles.
+pub fn Run.has_fall_out_of_turn(self) -> Bool {
+  @toppling.falls.any(fall => {
+    @tiles()[fall.tile].feeder is some(feeder) and @toppling.fall_of(feeder)?.tick != fall.tick - 1
+  })
+}
+
 pub fn Run.tiles(self) -> [Tile] { @layout.setup.tiles }
 
 // Counts the tiles that there's room for.

@@ -8,12 +8,30 @@ pub table Untunable | message: Str {
   broken            | "Mend the breaks first. Press n to find them."
   too_late          | "This branch finishes last, even with no detour here. Tune the others."
   too_long          | "A detour can add at most 999 ticks. Put the rest on another leg."
+  out_of_turn       | "Tiles fall out of turn, so a detour can't time this. Spread the lines out."
 }
 
-// Returns how many ticks a detour on this leg needs, for the last of the finales beyond it to
-// finish with the last of the others.
-pub fn ticks_to_match(run: Run, leg: Size) -> Int {
+// Returns the design with a detour on this leg that makes the last of the finales beyond it finish
+// with the last of the others. If the detour has no room, the player is left to mend its breaks.
+pub fn with_matching_detour(run: Run, leg: Size) -> Design {
+  design = with_detour(run.design, leg, ticks_to_match(run, leg))
+  tuned = Run.of(design)
+  if tuned.diagnosis.failures.is_empty() and ticks_early(tuned, leg) != 0 {
+    fail Untunable.out_of_turn
+  }
+
+  design
+}
+
+fn ticks_to_match(run: Run, leg: Size) -> Int {
   if not run.diagnosis.failures.is_empty() { fail Untunable.broken }
+  ticks = run.design.pegs[leg].detour.abs() + ticks_early(run, leg)
+  if ticks < 0 { fail Untunable.too_late }
+  ticks
+}
+
+// Returns how long before the last of the other finales the last of those beyond this leg finishes.
+fn ticks_early(run: Run, leg: Size) -> Int {
   is_beyond = run.design.branch_members(leg)
   var own = List<Finale>(), others = List<Finale>()
   for finale in run.finales {
@@ -22,9 +40,7 @@ pub fn ticks_to_match(run: Run, leg: Size) -> Int {
 
   own_finish = latest_finish(own) else panic("every leg leads to a finale, and none is broken")
   target = latest_finish(others) else fail Untunable.shared_leg
-  ticks = run.design.pegs[leg].detour.abs() + target - own_finish
-  if ticks < 0 { fail Untunable.too_late }
-  ticks
+  target - own_finish
 }
 
 // Returns the design with a detour of this many ticks on a leg. It stays on its side, unless
@@ -35,11 +51,15 @@ pub fn with_detour(design: Design, leg: Size, ticks: Int) -> Design {
   side = if design.pegs[leg].detour < 0 { -1 } else { 1 }
   detour = Detour.of(ticks * side) else fail Untunable.too_long
   same_side = design.with_change(leg, peg => peg.detour = detour)
-  trouble = trouble_count(same_side)
-  if trouble == 0 { return same_side }
+  trouble = trouble_in(same_side)
+  if trouble == (0, false) { return same_side }
 
   other_side = design.with_change(leg, peg => peg.detour = -detour)
-  if trouble_count(other_side) < trouble { other_side } else { same_side }
+  if trouble_in(other_side) < trouble { other_side } else { same_side }
 }
 
-fn trouble_count(design: Design) -> Size { Run.of(design).trouble_spots().size }
+// Falls that are out of turn only decide between sides that have as many trouble spots.
+fn trouble_in(design: Design) -> (Size, Bool) {
+  run = Run.of(design)
+  (run.trouble_spots().size, run.has_fall_out_of_turn())
+}
