@@ -69,12 +69,13 @@ fn with_gaps_open(setup: Setup, gaps: [Gap]) -> Setup {
   rest
 }
 
-// Returns, for each tile, those that it could strike or be struck by.
+// Returns, for each tile, those that it could strike or be struck by. No tile counts as a shield,
+// since it may not have been stood yet.
 fn contacts(setup: Setup) -> List<List<Size>> {
   var touching = List.filled(setup.tiles.size, List<Size>())
   for tile in 0..setup.tiles.size {
     for way in Way.all {
-      for other in setup.struck_by(tile, way) {
+      for other in setup.in_path_of(tile, way) {
         touching[tile].push(other)
         touching[other].push(tile)
       }

@@ -1,6 +1,6 @@
 import ./design { Design }
 import ./floor { Coordinate }
-import ./helpers { Scattered, scatter, sketch }
+import ./helpers { Scattered, chain, pose_at, scatter, sketch }
 import ./picture
 import ./pose { Pose }
 import ./topple { topple }
@@ -55,4 +55,25 @@ test "no slip topples more than the worst accident" (scattered: List<Scattered>,
   open = with_gaps_open(setup, gaps)
   worst = worst_accident(setup, gaps)
   for pushed in 0..open.tiles.size { expect accident(open, pushed, way) <= worst }
+}
+
+test "no slip topples more while only some of the tiles are up" (
+  scattered: List<(Scattered, Bool)>,
+  way: Way,
+) {
+  setup = scatter(scattered.first_items(30).map(each => each.0))
+  var up = List<Pose>()
+  for index, tile in setup.tiles {
+    if tile.is_on_floor() and scattered[index].1 { up.push(tile.pose) }
+  }
+
+  for pushed in 0..up.size {
+    expect accident(chain(up), pushed, way) <= worst_accident(setup, [])
+  }
+}
+
+test "a tile that would be shielded counts, since its shield may not be up yet" {
+  up = [pose_at(19, 11, 202), pose_at(57, 11, 44), pose_at(57, 33, 22)]
+  worst = worst_accident(chain(up + [pose_at(19, 33, 44)]), [])
+  expect accident(chain(up), each(0..3), :backward) <= worst
 }

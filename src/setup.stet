@@ -97,6 +97,12 @@ fn Setup.near(self, point: Vector) -> List<Size> {
   found
 }
 
+// Returns the tiles that this one could land on, if those in front of them weren't there.
+pub fn Setup.in_path_of(self, index: Size, way: Way) -> List<Size> {
+  pose = @tiles[index].pose
+  @near(pose.at).filter(other => pose.distance_to_hit(way, @tiles[other].pose) is not none)
+}
+
 // Returns the tiles that this one lands on when it falls. Those shield any that are behind them.
 pub fn Setup.struck_by(self, index: Size, way: Way) -> List<Size> {
   claim if @stands(index) {
