@@ -1,8 +1,9 @@
 // Shorthand that several modules' tests share.
 import ./design { Design, Peg }
 import ./floor { Coordinate, Spot }
-import ./pose { Pose }
+import ./pose { Pose, Way }
 import ./setup { Setup }
+import ./topple { topple }
 import ./vector { Vector, mm, unit }
 
 // A tile at (x, y) in millimeters. Its heading is in degrees, clockwise from the east.
@@ -40,4 +41,24 @@ pub fn scatter(tiles: [Scattered]) -> Setup {
 pub fn sketch(pegs: [(Coordinate, Coordinate, Size)]) -> Design {
   starter = Peg { at: Spot { x: 0, y: 0 }, from: none }
   Design.of([starter] + pegs.map(((x, y, from)) => Peg { at: Spot { x, y }, from }))
+}
+
+// Returns, for each tile, the first tile of its section, or none if it's in a safety gap.
+pub fn sections_of(setup: Setup, is_in_gap: fn(Size) -> Bool) -> List<Size?> {
+  var sections = List<Size?>()
+  for index, tile in setup.tiles {
+    inherited = if tile.feeder is some(feeder) { sections[feeder] } else { none }
+    sections.push(if is_in_gap(index) { none } else { inherited else index })
+  }
+
+  sections
+}
+
+// Stands just the tiles in `up`, pushes one of them, and returns those that fall.
+pub fn slip(setup: Setup, up: [Size], pushed: Size, way: Way) -> List<Size> {
+  others = up.filter(tile => tile != pushed)
+  pose = setup.tiles[pushed].pose
+  first = Pose { at: pose.at, heading: pose.direction(way) }
+  run = topple(chain([first] + others.map(tile => setup.tiles[tile].pose)))
+  run.falls.map(fall => if fall.tile == 0 { pushed } else { others[fall.tile - 1] })
 }

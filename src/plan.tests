@@ -1,5 +1,6 @@
 import ./design { Design }
-import ./helpers { sketch }
+import ./drawings { tangled, working }
+import ./helpers { sections_of, sketch, slip }
 import ./picture
 
 fn plan_of(design: Design) -> Text { plan_lines(Run.of(design)).join("\n") }
@@ -38,4 +39,67 @@ test "a plan warns of breaks, and doesn't count tiles that have no room" {
 test "an empty design and a lone starter have plans" {
   expect plan_of(Design.empty()) == "There's nothing to set up yet."
   expect plan_of(sketch([])).contains("The run is too short to need any.")
+}
+
+// Returns the lines under a heading of the plan.
+fn section_of(plan: [Text], title: Str) -> List<Text> {
+  body = plan[1 + (plan.find(title) else return [])..]
+  body[..body.find_where(line => not line.starts_with("  ") and not line.is_empty()) else body.size]
+    .filter(line => not line.is_empty())
+    .map(line => Text(line.trim()))
+}
+
+fn numbers_in(text: Str) -> List<Int> {
+  text.split_in(separators).filter_map(word => word.to_int())
+}
+
+const separators = ascii_set(" ,.")
+
+test "the printed counts are those of the tiles on the floor" (seed: u64) {
+  run = Run.of(tangled(seed))
+  standing = run.tiles().filter(tile => tile.crowded_by is none)
+  var expected = List<Text>()
+  for color in Color.all {
+    count = standing.count(tile => tile.color == color)
+    if count > 0 { expected.push("{count} {color.name} ({color.letter})") }
+  }
+
+  expect section_of(plan_lines(run), "TILES TO BRING") == expected + ["{standing.size} in all"]
+}
+
+test "the plan lists each break, and the tiles that they leave standing add up" (seed: u64) {
+  run = Run.of(tangled(seed))
+  breaks = section_of(plan_lines(run), "MEND THESE FIRST").filter(line => line.starts_with("Break"))
+  expect breaks.map(line => numbers_in(line)[0])
+    == List.filled_by(run.diagnosis.failures.size, position => position + 1)
+  expect breaks.sum(line => numbers_in(line).last() else panic("it ends with a count"))
+    == run.tile_count() - run.toppling.falls.size
+}
+
+test "with the printed gaps left open, no slip topples more than the plan says" (seed: u64) {
+  run = Run.of(working(seed))
+  printed = section_of(plan_lines(run), "SAFETY GAPS")
+  [_, limit, ..] = printed else {
+    expect run.layout.lines.size == 1 and run.tiles().size <= 40
+    return
+  }
+
+  var left_out = Set<Size>()
+  for gap in printed[2..] {
+    [_, line, first, last, ..] = numbers_in(gap) else panic("a gap names a line and two tiles")
+    for number in first..=last { left_out.add(run.layout.lines[line - 1].first + number - 1) }
+  }
+
+  // The longest slips begin at one end of a section.
+  sections = sections_of(run.layout.setup, tile => left_out.has(tile))
+  up = List.filled_by(sections.size, tile => Size(tile)).filter(tile => not left_out.has(tile))
+  for pushed in up {
+    if sections[pushed] == pushed {
+      expect slip(run.layout.setup, up, pushed, :forward).size <= numbers_in(limit)[0]
+    }
+
+    if pushed + 1 == sections.size or sections[pushed + 1] != sections[pushed] {
+      expect slip(run.layout.setup, up, pushed, :backward).size <= numbers_in(limit)[0]
+    }
+  }
 }

@@ -1,6 +1,7 @@
 import ./design { Design }
+import ./drawings { roomy, tangled }
 import ./floor { Coordinate }
-import ./helpers { Scattered, chain, pose_at, scatter, sketch }
+import ./helpers { Scattered, chain, pose_at, scatter, sections_of, sketch, slip }
 import ./picture
 import ./pose { Pose }
 import ./topple { topple }
@@ -76,4 +77,44 @@ test "a tile that would be shielded counts, since its shield may not be up yet" 
   up = [pose_at(19, 11, 202), pose_at(57, 11, 44), pose_at(57, 33, 22)]
   worst = worst_accident(chain(up + [pose_at(19, 33, 44)]), [])
   expect accident(chain(up), each(0..3), :backward) <= worst
+}
+
+fn sections_between(layout: Layout, gaps: [Gap]) -> List<Size?> {
+  sections_of(layout.setup, tile => gaps.any(gap => gap.first <= tile <= gap.last))
+}
+
+test "a drawn design has a gap before each fork and field, and after every 40 tiles" (seed: u64) {
+  layout = Layout.of(each(tangled(seed), roomy(seed)))
+  gaps = safety_gaps(layout)
+  sections = sections_between(layout, gaps)
+  for gap in gaps {
+    line = layout.lines[gap.line]
+    expect line.first <= gap.first and gap.last <= line.last
+    expect gap.last - gap.first == min(2, line.last - line.first)
+  }
+
+  for line in layout.lines {
+    expect line.ending is :stop or sections[line.last] is none
+    for tile in line.first..=line.last { expect tile - (sections[tile] else tile) < 40 }
+  }
+}
+
+test "where lines keep apart, a slip stays in its section, or in the two that leave one fork" (
+  seed: u64,
+  choice: u16,
+) {
+  layout = Layout.of(roomy(seed))
+  tiles = layout.setup.tiles
+  sections = sections_between(layout, safety_gaps(layout))
+  up = List.filled_by(tiles.size, tile => Size(tile)).filter(tile => sections[tile] is not none)
+
+  // Each fork's branches stand side by side at first, so those are the likeliest places.
+  for pushed in [up[choice % up.size]] + layout.lines.map(line => line.first) {
+    own = sections[pushed] else panic("these lines are too long to begin with a gap")
+    for way in Way.all {
+      for fallen in slip(layout.setup, up, pushed, way) {
+        expect sections[fallen] is some(section) and tiles[section].feeder == tiles[own].feeder
+      }
+    }
+  }
 }
