@@ -9,7 +9,7 @@ import ./floor { square }
 import ./layout { Line }
 import ./pose { thickness }
 import ./run { Run }
-import ./safety { Gap, safety_gaps, worst_accident }
+import ./safety { Gap, assess, safety_gaps }
 import ./setup { Tile }
 import ./vector { Vector, mm }
 
@@ -179,7 +179,8 @@ fn label(edit frame: Frame, camera: Camera, point: Vector, text: Str) {
 
 fn Plan.safety(self) -> List<Text> {
   if @gaps.is_empty() { return ["The run is too short to need any."] }
-  worst = worst_accident(@run.layout.setup, @gaps).with_noun("tile", "tiles")
+  risk = assess(@run.layout.setup, @gaps)
+  worst = risk.worst.with_noun("tile", "tiles")
   var lines: List<Text> = [
     "Leave these tiles out until all the others stand. Till then a slip can",
     "topple at most {worst}. Fill the gap that's nearest the starter last.",
@@ -191,6 +192,10 @@ fn Plan.safety(self) -> List<Text> {
     lines.push(
       "{number + 1}. Line {gap.line + 1}, {tiles}, from {@place(gap.first)}: {@color_runs(gap.first, gap.last)}"
     )
+  }
+
+  for (tile, _) in risk.jumps {
+    lines.push("Take care at {@place(tile)}, where a slip can jump to another section.")
   }
 
   lines

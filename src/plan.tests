@@ -1,5 +1,6 @@
 import ./design { Design }
 import ./drawings { tangled, working }
+import ./floor { Coordinate }
 import ./helpers { sections_of, sketch, slip }
 import ./picture
 
@@ -85,7 +86,7 @@ test "with the printed gaps left open, no slip topples more than the plan says" 
   }
 
   var left_out = Set<Size>()
-  for gap in printed[2..] {
+  for gap in printed[2..].filter(line => not line.starts_with("Take care")) {
     [_, line, first, last, ..] = numbers_in(gap) else panic("a gap names a line and two tiles")
     for number in first..=last { left_out.add(run.layout.lines[line - 1].first + number - 1) }
   }
@@ -102,4 +103,12 @@ test "with the printed gaps left open, no slip topples more than the plan says" 
       expect slip(run.layout.setup, up, pushed, :backward).size <= numbers_in(limit)[0]
     }
   }
+}
+
+test "a plan warns where a slip can get past the gaps" {
+  // The short branch ends beside the long one's second section, or else well clear of it.
+  long: List<(Coordinate, Coordinate, Size)> = [(6, 0, 0), (12, -12, 1), (18, -12, 2), (18, 10, 3)]
+  expect plan_of(sketch(long + [(17, 0, 1)]))
+    .contains("Take care at (57.0, 38.6), where a slip can jump to another section.")
+  expect not plan_of(sketch(long + [(14, 0, 1)])).contains("Take care")
 }

@@ -33,11 +33,42 @@ pub fn safety_gaps(layout: Layout) -> List<Gap> {
   gaps
 }
 
-// Returns the most tiles that one slip could topple while the gaps are open. This goes by where
-// the tiles really stand, since one branch may be within reach of another.
-pub fn worst_accident(setup: Setup, gaps: [Gap]) -> Size {
-  touching = contacts(with_gaps_open(setup, gaps))
-  var is_seen = List.filled(touching.size, false), worst: Size = 0
+// What can go wrong while the gaps are open. `worst` is the most tiles that one slip could topple.
+// `jumps` has a pair of tiles for each two sections that can reach each other, in spite of the
+// gaps.
+pub data Risk { worst: Size, jumps: List<(Size, Size)> }
+
+// This goes by where the tiles really stand, since one branch may be within reach of another.
+pub fn assess(setup: Setup, gaps: [Gap]) -> Risk {
+  var is_left_out = List.filled(setup.tiles.size, false)
+  for gap in gaps {
+    for tile in gap.first..=gap.last { is_left_out[tile] = true }
+  }
+
+  touching = contacts(setup, is_left_out)
+  Risk { worst: largest_group(touching), jumps: jumps(touching, sections(setup, is_left_out)) }
+}
+
+// Returns, for each tile, those that it could strike or be struck by. No tile counts as a shield,
+// since it may not have been stood yet.
+fn contacts(setup: Setup, is_left_out: [Bool]) -> List<List<Size>> {
+  var touching = List.filled(setup.tiles.size, List<Size>())
+  for index, tile in setup.tiles {
+    if is_left_out[index] or not tile.is_on_floor() { continue }
+    for way in Way.all {
+      for other in setup.in_path_of(index, way) {
+        if is_left_out[other] { continue }
+        touching[index].push(other)
+        touching[other].push(index)
+      }
+    }
+  }
+
+  touching
+}
+
+fn largest_group(touching: [List<Size>]) -> Size {
+  var is_seen = List.filled(touching.size, false), largest: Size = 0
   for start in 0..touching.size {
     var group_size: Size = 0, waiting: List<Size> = [start]
     while waiting.pop() is some(tile) {
@@ -47,40 +78,38 @@ pub fn worst_accident(setup: Setup, gaps: [Gap]) -> Size {
       waiting.extend(touching[tile])
     }
 
-    worst = max(worst, group_size)
+    largest = max(largest, group_size)
   }
 
-  worst
+  largest
 }
 
-fn with_gaps_open(setup: Setup, gaps: [Gap]) -> Setup {
-  var is_left_out = List.filled(setup.tiles.size, false)
-  for gap in gaps {
-    for tile in gap.first..=gap.last { is_left_out[tile] = true }
+// Returns each tile's section, which is known by the last tile of the gap before it. So the two
+// branches of a fork, which begin side by side, begin in one section.
+fn sections(setup: Setup, is_left_out: [Bool]) -> List<Size?> {
+  var found = List<Size?>()
+  for tile in setup.tiles {
+    found.push(match tile.feeder {
+      some(feeder) if is_left_out[feeder] => feeder
+      some(feeder) => found[feeder]
+      none => none
+    })
   }
 
-  var rest = Setup.new(), previous: Size? = none
-  for index, tile in setup.tiles {
-    if tile.is_on_floor() and not is_left_out[index] {
-      previous = rest.add(tile.pose, tile.color, previous)
+  found
+}
+
+fn jumps(touching: [List<Size>], section_of: [Size?]) -> List<(Size, Size)> {
+  var found = List<(Size, Size)>(), listed = Set<(Size?, Size?)>()
+  for tile, others in touching {
+    for other in others {
+      (from, to) = (section_of[tile], section_of[other])
+      if from == to or listed.has((from, to)) { continue }
+      listed.add((from, to))
+      listed.add((to, from))
+      found.push((tile, other))
     }
   }
 
-  rest
-}
-
-// Returns, for each tile, those that it could strike or be struck by. No tile counts as a shield,
-// since it may not have been stood yet.
-fn contacts(setup: Setup) -> List<List<Size>> {
-  var touching = List.filled(setup.tiles.size, List<Size>())
-  for tile in 0..setup.tiles.size {
-    for way in Way.all {
-      for other in setup.in_path_of(tile, way) {
-        touching[tile].push(other)
-        touching[other].push(tile)
-      }
-    }
-  }
-
-  touching
+  found
 }

@@ -10,6 +10,8 @@ fn gaps_of(design: Design) -> List<(Size, Size)> {
   safety_gaps(Layout.of(design)).map(gap => (gap.first, gap.last))
 }
 
+fn worst_accident(setup: Setup, gaps: [Gap]) -> Size { assess(setup, gaps).worst }
+
 fn worst_of(design: Design) -> Size {
   layout = Layout.of(design)
   worst_accident(layout.setup, safety_gaps(layout))
@@ -36,6 +38,17 @@ test "two branches that can reach each other count as one section" {
   long: List<(Coordinate, Coordinate, Size)> = [(6, 0, 0), (12, -12, 1), (18, -12, 2), (18, 10, 3)]
   expect worst_of(sketch(long + [(17, 0, 1)])) == 19 + 14
   expect worst_of(sketch(long + [(14, 0, 1)])) == 19
+}
+
+fn with_gaps_open(setup: Setup, gaps: [Gap]) -> Setup {
+  var up = List<Pose>()
+  for index, tile in setup.tiles {
+    if tile.is_on_floor() and not gaps.any(gap => gap.first <= index <= gap.last) {
+      up.push(tile.pose)
+    }
+  }
+
+  chain(up)
 }
 
 // Pushes one tile, by standing it first and facing it the way of the push.
@@ -108,6 +121,8 @@ test "where lines keep apart, a slip stays in its section, or in the two that le
   sections = sections_between(layout, safety_gaps(layout))
   up = List.filled_by(tiles.size, tile => Size(tile)).filter(tile => sections[tile] is not none)
 
+  expect assess(layout.setup, safety_gaps(layout)).jumps.is_empty()
+
   // Each fork's branches stand side by side at first, so those are the likeliest places.
   for pushed in [up[choice % up.size]] + layout.lines.map(line => line.first) {
     own = sections[pushed] else panic("these lines are too long to begin with a gap")
@@ -117,4 +132,31 @@ test "where lines keep apart, a slip stays in its section, or in the two that le
       }
     }
   }
+}
+
+test "each two sections that can reach each other are warned of once, and no others" (seed: u64) {
+  layout = Layout.of(tangled(seed))
+  tiles = layout.setup.tiles
+  gaps = safety_gaps(layout)
+
+  // A section is named here by what feeds it, which a fork's two branches share.
+  names = sections_between(layout, gaps).map(first => tiles[first else return none].feeder else -1)
+  var reached = Set<(Int, Int)>()
+  for index, tile in tiles {
+    for number, other in tiles {
+      (some(from), some(to)) = (names[index], names[number]) else continue
+      if from == to or not tile.is_on_floor() or not other.is_on_floor() { continue }
+      if (tile.pose.at.x - other.pose.at.x).abs() > 100_000 { continue }
+      if Way.all.any(way => tile.pose.distance_to_hit(way, other.pose) is not none) {
+        reached.add((min(from, to), max(from, to)))
+      }
+    }
+  }
+
+  warned = assess(layout.setup, gaps).jumps.map(((one, other)) => {
+    (some(from), some(to)) = (names[one], names[other]) else panic("a tile in a gap isn't there")
+    (min(from, to), max(from, to))
+  })
+
+  expect warned.sorted() == reached.keys().sorted()
 }
