@@ -99,6 +99,27 @@ test "a save that fails is tried again" with scenarios {
   })
 }
 
+test "a crash or a failing disk leaves the old design or the new, and an exit loses neither"
+    with scenarios {
+  scenarios.run(main, autostart: false, () => {
+    (before, after) = (sketch([]), sketch([(5, 0, 0)]))
+    write_file("run.json", storage.encode(before))
+    editor = open_editor()
+    simulate(() => {
+      editor.type_text(" L ")
+      _ = tasks.sleep(each(0s, 1s))
+      if editor.exit_code() is none { editor.type_text("q") }
+      _ = editor.wait_for_exit(60s)
+    })
+
+    expect saved() == before or saved() == after
+    if editor.exit_code() == 0 { expect saved() == after }
+    if editor.exit_code() == 1 {
+      expect editor.terminal_output().contains(storage.encode(after).trim_end())
+    }
+  })
+}
+
 test "a file that isn't a design is left alone" with scenarios {
   scenarios.run(main, autostart: false, () => {
     write_file("run.json", "shopping list")
