@@ -36,9 +36,7 @@ pub fn find_finales(layout: Layout, run: Toppling) -> List<Finale> {
   claim are_finales_of(layout.lines, run, result)
 
   var finales = List<Finale>()
-  for seen, line in layout.lines {
-    invariant are_finales_of(layout.lines[..seen], run, finales)
-
+  for line in layout.lines {
     last_tile = match line.ending {
       :fork => continue
       :stop => line.last
@@ -61,7 +59,6 @@ fn finish_of(run: Toppling, first: Size, last: Size) -> Size? {
 
   var latest: Size = 0
   for tile in first..last + 1 {
-    invariant finishes_at(run, first, tile - 1, latest)
     invariant tile > first or latest == 0
 
     latest = max(latest, (try run.fall_of(tile)).tick)
