@@ -20,15 +20,31 @@ Tiles that are left standing are on dark red, and a red number marks the *break*
 Tiles are 48 by 24 by 8 mm, and stand about 30 mm apart. The starter falls at tick 0. A tick later, a falling tile strikes the nearest ones in its path, up to 45 mm ahead. A blow within 40 degrees of square is on the face, and topples the tile away from it. Any other is on the edge, and pins the tile upright for good. So a turn is too tight at over 40 degrees a tile, and one branch cuts off another by standing in its way, or by falling on it first.
 
 ## What's proved
-- A domino falls at most once.
-- The starter falls at tick 0. Any other domino falls only when a falling neighbor strikes its face, exactly one tick after that neighbor. The geometry that says what's in a tile's path, and which side is hit, is only tested. So is that a tile that's struck on its face does fall.
-- Every tile that doesn't fall is traced back along its chain to a break, which is a tile that didn't fall though the one before it did. Drawing those, and the reason that's given, are only tested.
-- Finales are said to finish together just when there are at least two, and all have the same finishing tick. Working out those ticks is only tested.
-- The color counts take in each tile on the floor once, under its own color. Printing them is only tested.
+These hold of every `Run`, which is what the screen and the plan read.
+- A domino falls at most once. A tile that had no room never falls, and never strikes another.
+- The starter falls at tick 0. Any other domino falls only when a falling neighbor strikes its face, exactly one tick after that neighbor.
+- If a neighbor falls on a tile's face, with nothing shielding it, that tile is down by the next tick, unless it was pinned earlier. A tile is pinned only by a blow on its edge.
+- No tile on the floor crowds a neighbor, which is any tile within 60 mm each way.
+- Every tile that doesn't fall is traced back along its chain to a break, which is a tile that didn't fall though the one before it did.
+- Each line that doesn't fork has a finale. Its finishing tick is when its last tile falls, or the last of its field, and it has none if one of those doesn't fall.
+- The screen shows its ★, and the plan adds its line about a grand ending, just when every tile falls, there are at least two finales, and all have the same finishing tick.
+- The color counts take in each tile on the floor once, under its own color.
+- The tiles and their timings follow from the run's design alone, so the same design always gives the same timings. They're whole numbers, and can't depend on a clock, a random number or a file.
 
-The same design always gives the same timings: the compiler checks that they can't depend on a clock, a random number or a file, and they're worked out in whole numbers. A design's own rules, such as that a fork has two branches, are checked at each edit and when a file is read.
+The proofs cover calls that return, and don't rule out a panic. They stop at the geometry: what's in a tile's path, which side is hit, what counts as crowding, and that tiles farther apart than neighbors can't touch are only tested. So are that a shielded tile is spared, where the tiles are stood and how they're grouped into lines, the reason that's given for a break, and drawing or printing any of it.
 
-Only tested: the gaps between tiles, that tiles don't overlap, the ticks that a detour adds, safety gaps, the keys, undo and saving. The model hasn't been compared with real dominoes.
+## What's checked as it runs
+- A design's own rules, such as that a fork has two branches, are checked at each edit and when a file is read.
+- `t` checks its own answer. Unless its detour makes a break, the last finale beyond that leg finishes with the last of the others, or else it refuses.
+
+## What's only tested
+These are tried on random designs with curves, detours, fields and several forks.
+- At each zoom, before and during the run, every tile on the screen that's left standing is flagged, and every break on it is marked and numbered. `n` reaches every break.
+- A detour adds exactly its tiles, and as many ticks unless it makes a break or tiles fall out of turn. Where there's room, `t` on each branch gives a grand ending.
+- With the printed gaps left open, no slip topples more tiles than the plan says. Where lines keep apart a slip stays in its section, and the plan warns of any two sections that can reach each other.
+- The printed color counts and breaks agree with the tiles.
+
+Also only tested: the gaps between tiles, that a gentle line falls to its end, the keys, undo, and saving through kills, power cuts and a failing disk. The model hasn't been compared with real dominoes.
 
 ## Where things are
 | In src/ | What it does |
@@ -39,5 +55,7 @@ Only tested: the gaps between tiles, that tiles don't overlap, the ticks that a 
 | diagnosis, finale, run, tuning | Breaks, finishing ticks and the detour that evens them |
 | plan, safety | The setup plan |
 | app, keys, playback, example | The editor's state and commands |
-| view, scene, status, canvas, camera | The screen |
+| view, scene, numbering, status, canvas, camera | The screen |
 | main, storage | The command line and the file |
+| proofs/topple | The invariant behind the model's proof |
+| drawings.tests | Random designs for the tests |
