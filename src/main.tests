@@ -99,6 +99,25 @@ test "a save that fails is tried again" with scenarios {
   })
 }
 
+test "a save that fails once the file is replaced doesn't block the next one, or hide an undo"
+    with scenarios {
+  (keys, expected) = each(("L q", sketch([(5, 0, 0), (10, 0, 1)])), ("uq", sketch([])))
+  scenarios.run(main, autostart: false, () => {
+    editor = open_editor()
+    editor.type_text(" ")
+    expect becomes_true(1s, () => saved() == sketch([]))
+
+    // The new file is synced and renamed, and then syncing its folder fails.
+    main_host().edit_disk(disk => disk.syncs_before_failure = 1)
+    press(editor, "L ", "Not saved")
+    main_host().edit_disk(disk => disk.syncs_before_failure = none)
+    expect saved() == sketch([(5, 0, 0)])
+
+    editor.type_text(keys)
+    expect editor.wait_for_exit(1s) == 0 and saved() == expected
+  })
+}
+
 test "a crash or a failing disk leaves the old design or the new, and an exit loses neither"
     with scenarios {
   scenarios.run(main, autostart: false, () => {
