@@ -1,3 +1,5 @@
+import io
+import system { FakeDisk }
 import ./helpers { sketch }
 import ./picture
 
@@ -26,4 +28,41 @@ test "a file that breaks a design's rules is refused" {
   )
 
   expect decode(Text(`{"pegs":[{"at":{"x":0,"y":0}},{`) + second + "}]}") fails Unreadable { .. }
+}
+
+type Few = Int where 0 <= it <= 2
+
+// A save of one of a few designs, on a disk that may fail after some calls or some syncs.
+data Attempt { design: Few, fault: Fault }
+type Fault = no_fault | after_calls(u8) | after_syncs(Few)
+
+test "whatever failed before, a save works if the disk does, and stores just its design" (
+  attempts: List<Attempt>,
+) with Fs, Disk, FileInfo, FileControl = FakeDisk.new() {
+  designs = [Design.empty(), sketch([]), sketch([(5, 0, 0)])]
+  var stored = load("run.json")
+  for attempt in attempts {
+    match attempt.fault {
+      :no_fault => {}
+      :after_calls(count) => Fs.failing_calls = [Int(count % 32)]
+      :after_syncs(count) => Fs.syncs_before_failure = count
+    }
+
+    is_saved = {
+      stored.save("run.json", designs[attempt.design])
+      true
+    } catch _ {
+      false
+    }
+
+    Fs.failing_calls = []
+    Fs.syncs_before_failure = none
+    expect is_saved or attempt.fault is not :no_fault
+    if is_saved { expect load("run.json").design == designs[attempt.design] }
+  }
+
+  // Nor does an earlier failure let it erase what someone else wrote.
+  io.save("run.json", "shopping list")
+  expect stored.save("run.json", sketch([(9, 0, 0)])) fails io.Error { reason: :changed, .. }
+  expect io.read_text("run.json") == "shopping list"
 }
