@@ -42,12 +42,12 @@ fn load(path: Path) -> Stored {
 
 // After a failure the player can work on, and the save is tried again.
 fn autosave(path: Path, edit state: State) {
-  if state.app.run.design != state.stored.design and ui.every("save", save_interval) {
+  if not state.stored.holds(state.app.run.design) and ui.every("save", save_interval) {
     state.save_problem = none
     state.stored.save(path, state.app.run.design) catch e { state.save_problem = "Not saved: {e}" }
   }
 
-  if state.app.run.design != state.stored.design and state.save_problem is some(problem) {
+  if not state.stored.holds(state.app.run.design) and state.save_problem is some(problem) {
     ui.label(problem, style: Style { color: :red, bold: true })
   }
 }

@@ -22,8 +22,13 @@ pub fn decode(bytes: [u8]) -> Design {
   }
 }
 
-// What the file held when this program last read or wrote it.
-pub type Stored { pub readonly design: Design, snapshot: Snapshot }
+// What the file held when this program last read or wrote it. A save that fails may still have
+// replaced the file, so it may now hold one of the `unconfirmed` contents instead.
+pub type Stored {
+  pub readonly design: Design,
+  snapshot: Snapshot,
+  unconfirmed: List<List<u8>> = [],
+}
 
 // A missing file holds an empty design.
 pub fn load(path: Path) -> Stored {
@@ -36,11 +41,24 @@ pub fn load(path: Path) -> Stored {
 
 pub fn Stored.exists(self) -> Bool { @snapshot.bytes is not none }
 
+pub fn Stored.holds(self, design: Design) -> Bool { @unconfirmed.is_empty() and design == @design }
+
 // This fails if someone else has changed the file, such as a second copy of this program, since
 // saving would erase their work.
 pub fn Stored.save(edit self, path: Path, design: Design) {
-  if design == @design { return }
+  replaceable = @last_written(path)
+  if @holds(design) { return }
   bytes = encode(design).into_bytes()
-  @snapshot.replace_if_unchanged(path, bytes)
+  @unconfirmed.push_unique(bytes)
+  replaceable.replace_if_unchanged(path, bytes)
   self = Stored { design, snapshot: Snapshot { bytes } }
+}
+
+// Returns what the file holds, unless someone else has changed it. This forgets the failed saves
+// that turn out to have had no effect.
+fn Stored.last_written(edit self, path: Path) -> Snapshot {
+  if @unconfirmed.is_empty() { return @snapshot }
+  found = file_changes.snapshot(path)
+  @unconfirmed.retain(bytes => found.bytes == bytes)
+  if @unconfirmed.is_empty() { @snapshot } else { found }
 }
