@@ -172,3 +172,17 @@ test "a break is marked even if there's no room for its number" {
     expect breaks(app).filter_map(tile => place_of(app, tile)).all(place => shot.has_mark(place))
   })
 }
+
+test "n shows a break that's beyond the wall" {
+  // The two fields begin at the wall, and overlap behind it.
+  var design = sketch([(470, 0, 0), (480, -10, 1), (500, -10, 2), (480, 10, 1), (500, 8, 4)])
+  for leg in [3, 5] {
+    design = design.with_change(leg, peg => peg.picture = samples[4].resized(21, 21))
+  }
+
+  var app = opened(design)
+  app.zoom_to(:normal)
+  app.visit_trouble()
+  app.fit_screen(80, 20)
+  expect place_of(app, breaks(app)[0]) is some(place) and Shot.of(app).has_mark(place)
+}
