@@ -2,7 +2,7 @@
 import random { Rng }
 import ./color { Color }
 import ./design { Design, Peg }
-import ./floor { Spot }
+import ./floor { Spot, square }
 import ./helpers { sketch }
 import ./picture { samples }
 import ./run { Run }
@@ -23,6 +23,24 @@ pub fn tangled(seed: u64) -> Design {
   var rng = random.new(~seed), design = working(seed)
   for _ in 0..rng.between(1, 40) { design = with_leg(design, edit rng) else design }
   design
+}
+
+// Returns a tangled design in a corner of the floor, with long detours that bow out past the walls.
+pub fn cornered(seed: u64) -> Design {
+  var rng = random.new(seed), pegs = tangled(seed).pegs
+  right = distance_to_wall(edit rng, pegs.map(peg => peg.at.x))
+  down = distance_to_wall(edit rng, pegs.map(peg => peg.at.y))
+  for edit peg in pegs {
+    peg.at = Spot { x: peg.at.x + right, y: peg.at.y + down }
+    if rng.chance(0.2) { peg.detour = rng.between(-150, 150) }
+  }
+
+  Design.of(pegs)
+}
+
+fn distance_to_wall(edit rng: Rng, coordinates: [Int]) -> Int {
+  (some(least), some(most)) = (coordinates.min(), coordinates.max()) else panic("it has a starter")
+  if rng.chance(0.5) { -500 - least } else { 500 - most }
 }
 
 // Draws a leg from any peg, more often away from the starter than toward it. Returns none if the
@@ -83,4 +101,10 @@ test "the drawings have several forks, detours and fields, and the tangled ones 
   expect runs.count(run => run.design.pegs.count(peg => peg.detour != 0) >= 2) >= 10
   expect runs.count(run => run.design.pegs.any(peg => peg.picture is not none)) >= 10
   expect seeds.count(seed => Run.of(tangled(seed)).diagnosis.failures.size >= 3) >= 10
+}
+
+test "the cornered drawings have tiles well beyond the wall" {
+  runs = List.filled_by(20, seed => Run.of(cornered(u64(seed))))
+  expect runs.count(run => run.tiles().any(tile => tile.pose.at.x.abs() > 510 * square)) >= 5
+  expect runs.count(run => run.tiles().any(tile => tile.pose.at.y.abs() > 510 * square)) >= 5
 }

@@ -1,7 +1,8 @@
 // Rule 4 on the screen: every tile left standing is shown, and so is the place where it failed.
 import ./camera { Zoom }
 import ./design { Design }
-import ./drawings { tangled }
+import ./drawings { cornered, tangled }
+import ./floor { square }
 import ./helpers { sketch }
 import ./picture { samples }
 import ./status
@@ -130,7 +131,7 @@ test "every break is marked and numbered at each zoom" (seed: u64) {
 }
 
 test "the opening screen has every break, and n goes to each in turn" (seed: u64, zoom: Zoom) {
-  var app = opened(tangled(seed))
+  var app = opened(each(tangled(seed), cornered(seed)))
   expect breaks(app).all(tile => place_of(app, tile) is not none)
 
   app.zoom_to(zoom)
@@ -186,3 +187,17 @@ test "n shows a break that's beyond the wall" {
   app.fit_screen(80, 20)
   expect place_of(app, breaks(app)[0]) is some(place) and Shot.of(app).has_mark(place)
 }
+
+test "the cursor can be walked to any tile, and the screen follows it" (seed: u64) {
+  var app = opened(cornered(seed))
+  app.zoom_to(:normal)
+  for index, tile in copy app.run.tiles() {
+    apart = tile.pose.at.minus(app.cursor.center())
+    app.move_cursor(squares_in(apart.x), squares_in(apart.y))
+    app.fit_screen(80, 20)
+    expect tile.pose.at.minus(app.cursor.center()).length() < square
+    expect place_of(app, index) is not none
+  }
+}
+
+fn squares_in(length: Int) -> Int { (length + square / 2).floor_div(square) }
