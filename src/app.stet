@@ -3,13 +3,14 @@ import ./camera { Camera, Zoom }
 import ./color { Color }
 import ./design { Design, Peg }
 import ./example { example }
-import ./floor { Spot }
+import ./floor { Spot, Square }
 import ./layout { Part }
 import ./picture { Picture, Side }
 import ./plan { plan_lines }
 import ./playback { Playback }
 import ./run { Run }
 import ./tuning
+import ./vector { Vector }
 
 data Version { design: Frozen<Design>, pen: Size? }
 
@@ -22,7 +23,7 @@ pub type Page = floor | help | plan(Frozen<List<Text>>)
 // The whole state is copied for each key, so its large parts are Frozen.
 pub type App {
   pub readonly run: Frozen<Run>,
-  pub readonly cursor: Spot = Spot { x: 0, y: 0 },
+  pub readonly cursor: Square = Square { x: 0, y: 0 },
   pub readonly camera: Camera = Camera {},
   // The peg that the next leg will leave from.
   pub readonly pen: Size? = none,
@@ -50,21 +51,25 @@ pub data Hint { message: Text }
 
 pub fn App.new(take design: Design) -> App { App { run: Frozen.of(Run.of(design)) } }
 
-fn App.go_to(edit self, spot: Spot) {
-  @cursor = spot
+fn App.go_to(edit self, target: Square) {
+  @cursor = target
   @visited = none
   @tuned_leg = none
 }
 
+fn App.bounds(self) -> (Vector, Vector) { @run.bounds() else (@cursor.center(), @cursor.center()) }
+
+// The cursor goes beyond the wall only as far as the tiles do.
 pub fn App.move_cursor(edit self, right: Int, down: Int) {
   stride = @camera.zoom.stride
-  @go_to(@cursor.shifted(right * stride, down * stride))
+  (low, high) = @bounds()
+  @go_to(@cursor.shifted(right * stride, down * stride, Square.under(low), Square.under(high)))
   if @carry is some(carry) { @drag(carry) }
 }
 
 // Returns the tile under the cursor. After a jump that's the tile that was meant, even if another
 // is nearer.
-pub fn App.tile_at_cursor(self) -> Size? { @visited else @run.tile_at(@cursor) }
+pub fn App.tile_at_cursor(self) -> Size? { @visited else @run.tile_at(@cursor.center()) }
 
 // From a tile that's left standing, jumps to where its chain failed. Otherwise this goes round the
 // trouble spots in turn.
@@ -72,14 +77,14 @@ pub fn App.visit_trouble(edit self) {
   spots = @run.trouble_spots()
   if spots.is_empty() { fail Hint { message: "Nothing is wrong." } }
 
-  blame = if @visited is none and @run.tile_at(@cursor) is some(tile) {
+  blame = if @visited is none and @run.tile_at(@cursor.center()) is some(tile) {
     @run.diagnosis.blame[tile]
   } else {
     none
   }
 
   position = blame else (@next_visit % spots.size)
-  @go_to(Spot.under(@run.tiles()[spots[position]].pose.at))
+  @go_to(Square.under(@run.tiles()[spots[position]].pose.at))
   @visited = spots[position]
   @next_visit = position + 1
 }
@@ -95,14 +100,14 @@ pub fn App.fit_screen(edit self, columns: Size, rows: Size) {
   @camera.columns = columns
   @camera.rows = rows
   if is_first { @view_all() }
-  @camera.follow(@cursor)
+  @camera.follow(@cursor.center())
 }
 
 // The cursor goes to the middle, so that following it doesn't scroll any of the design away.
 pub fn App.view_all(edit self) {
-  (low, high) = @run.bounds() else (@cursor.center(), @cursor.center())
+  (low, high) = @bounds()
   @camera.frame(low, high)
-  @go_to(Spot.under(low.toward(high, 1, 2)))
+  @go_to(Square.under(low.toward(high, 1, 2)))
 }
 
 pub fn App.load_example(edit self) {
@@ -158,9 +163,15 @@ pub fn App.redo(edit self) {
   @restore(later)
 }
 
+fn App.peg_at_cursor(self) -> Size? { @run.design.peg_at(try @cursor.spot()) }
+
+fn App.spot_for_peg(self) -> Spot {
+  @cursor.spot() else fail Hint { message: "That's beyond the wall, where a peg can't go." }
+}
+
 // Draws a leg from the pen to the cursor. On a peg, this puts the pen down or lifts it instead.
 pub fn App.place_peg(edit self) {
-  if @run.design.peg_at(@cursor) is some(peg) {
+  if @peg_at_cursor() is some(peg) {
     @pen = if @pen == peg { none } else { peg }
     return
   }
@@ -169,7 +180,7 @@ pub fn App.place_peg(edit self) {
     fail Hint { message: "First press Space on the peg that you want to draw from." }
   }
 
-  @commit(@run.design.with_peg(Peg { at: @cursor, from: @pen, color: @brush }))
+  @commit(@run.design.with_peg(Peg { at: @spot_for_peg(), from: @pen, color: @brush }))
   @pen = @run.design.pegs.size - 1
 }
 
@@ -180,12 +191,12 @@ pub fn App.cancel(edit self) {
 
 // Returns the leg under the cursor. At a peg, that's the leg that leads to it.
 fn App.leg_at_cursor(self) -> Size? {
-  @run.design.peg_at(@cursor) else @run.layout.origins[try @tile_at_cursor()].leg
+  @peg_at_cursor() else @run.layout.origins[try @tile_at_cursor()].leg
 }
 
 // A peg that stands among a field's tiles counts as part of its own line.
 fn App.part_at_cursor(self) -> Part? {
-  if @run.design.peg_at(@cursor) is not none { return :line }
+  if @peg_at_cursor() is not none { return :line }
   @run.layout.origins[try @tile_at_cursor()].part
 }
 
@@ -194,17 +205,17 @@ fn App.is_on_field(self) -> Bool { @part_at_cursor() is some(:spreader | :pixel(
 // Returns the peg under the cursor. In the middle of a leg this adds one, and in a field it goes to
 // the field's.
 fn App.peg_here(edit self) -> Size {
-  if @run.design.peg_at(@cursor) is some(peg) { return peg }
+  if @peg_at_cursor() is some(peg) { return peg }
   leg = @leg_at_cursor() else fail Hint { message: "Put the cursor on a line first." }
   if @is_on_field() {
-    @go_to(@run.design.pegs[leg].at)
+    @go_to(@run.design.pegs[leg].at.square())
     return leg
   }
 
   // The starter's own tile is at the start of the first real leg.
   split = max(leg, 1)
   if split >= @run.design.pegs.size { fail Hint { message: "Draw a line from the starter first." } }
-  @commit(@run.design.with_peg_inside(split, @cursor))
+  @commit(@run.design.with_peg_inside(split, @spot_for_peg()))
   split
 }
 
@@ -216,10 +227,11 @@ pub fn App.put_down(edit self) { @carry = none }
 
 pub fn App.is_carrying(self) -> Bool { @carry is not none }
 
-// While the cursor passes over another peg, this one waits where it was.
+// While the cursor passes over another peg, or is beyond the wall, this one waits where it was.
 fn App.drag(edit self, carry: Carry) {
-  if @run.design.peg_at(@cursor) is not none { return }
-  moved = @run.design.with_change(carry.peg, peg => peg.at = @cursor)
+  if @peg_at_cursor() is not none { return }
+  spot = @cursor.spot() else return
+  moved = @run.design.with_change(carry.peg, peg => peg.at = spot)
   pen = @pen
   if carry.has_moved { @show(moved) } else { @commit(moved) }
   @pen = pen
@@ -230,7 +242,7 @@ fn App.drag(edit self, carry: Carry) {
 // before.
 pub fn App.remove(edit self) {
   if @is_on_field() { return @set_picture(@field_at_cursor().0, none) }
-  peg = @run.design.peg_at(@cursor) else fail Hint { message: "Put the cursor on a peg first." }
+  peg = @peg_at_cursor() else fail Hint { message: "Put the cursor on a peg first." }
   pen = if @pen == peg { @run.design.pegs[peg].from } else { none }
   @commit(@run.design.without_peg(peg))
   if pen is not none { @pen = pen }
@@ -283,7 +295,7 @@ pub fn App.resize_field(edit self, wider: Int, taller: Int) {
     else fail Hint { message: "Each side of a picture has from 3 to 99 tiles." }
 
   @set_picture(leg, shown.resized(columns, rows))
-  @go_to(@run.design.pegs[leg].at)
+  @go_to(@run.design.pegs[leg].at.square())
   @notice = "The picture is {columns} by {rows}."
 }
 

@@ -65,8 +65,8 @@ pub fn Camera.frame(edit self, low: Vector, high: Vector) {
 }
 
 // Scrolls as little as it takes to show the cursor, with a margin if there's room for one.
-pub fn Camera.follow(edit self, cursor: Spot) {
-  (column, row) = @character_at(cursor.center())
+pub fn Camera.follow(edit self, cursor: Vector) {
+  (column, row) = @character_at(cursor)
   @left += overshoot(column, @columns, margin: 4)
   @top += overshoot(row, @rows, margin: 1)
 }
@@ -78,12 +78,12 @@ fn overshoot(position: Int, size: Size, margin: Int) -> Int {
 
 test "the cursor is always on the screen" (cursor: Spot, zoom: Zoom, columns: u8, rows: u8) {
   var camera = Camera { zoom, columns: Int(columns) + 1, rows: Int(rows) + 1 }
-  camera.follow(cursor)
+  camera.follow(cursor.center())
   expect camera.shows(cursor.center())
 }
 
 test "the screen stays still while the cursor is inside it" {
   var camera = Camera { columns: 80, rows: 20 }
-  camera.follow(Spot { x: 10, y: 10 })
+  camera.follow(Spot { x: 10, y: 10 }.center())
   expect camera.left == 0 and camera.top == 0
 }

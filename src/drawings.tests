@@ -48,8 +48,12 @@ fn distance_to_wall(edit rng: Rng, coordinates: [Int]) -> Int {
 fn with_leg(design: Design, edit rng: Rng) -> Design? {
   from = if rng.chance(0.4) { design.pegs.size - 1 } else { rng.below(design.pegs.size) }
   reach = rng.between(1, 14)
+  start = design.pegs[from].at
   peg = Peg {
-    at: design.pegs[from].at.shifted(rng.between(-reach / 2, reach), rng.between(-reach, reach)),
+    at: Spot {
+      x: start.x + rng.between(-reach / 2, reach),
+      y: start.y + rng.between(-reach, reach),
+    },
     from,
     color: Color.all[rng.below(Color.all.size)],
     detour: if rng.chance(0.3) { rng.between(-12, 12) } else { 0 },

@@ -2,7 +2,7 @@
 import ./design { Design }
 import ./diagnosis { Diagnosis, diagnose, explains, find_snags }
 import ./finale { Finale, are_finales_of, common_finish, find_finales }
-import ./floor { Spot, square }
+import ./floor { square }
 import ./layout { Layout }
 import ./setup { Tile }
 import ./topple { Fall, Toppling, follows_model, topple }
@@ -70,14 +70,14 @@ pub fn Run.tiles(self) -> [Tile] { @layout.setup.tiles }
 // Counts the tiles that there's room for.
 pub fn Run.tile_count(self) -> Size { @tiles().count(tile => tile.is_on_floor()) }
 
-// Returns the tile that's nearest to a spot, if one is within a square of it.
-pub fn Run.tile_at(self, spot: Spot) -> Size? {
+// Returns the tile that's nearest to a point, if one is within a square of it.
+pub fn Run.tile_at(self, point: Vector) -> Size? {
   nearest = try @tiles().find_min_by(tile => {
-    apart = tile.pose.at.minus(spot.center())
+    apart = tile.pose.at.minus(point)
     apart.dot(apart)
   })
 
-  if @tiles()[nearest].pose.at.minus(spot.center()).length() < square { nearest } else { none }
+  if @tiles()[nearest].pose.at.minus(point).length() < square { nearest } else { none }
 }
 
 // Returns, for each failure, how many tiles it leaves standing.

@@ -3,7 +3,7 @@ import extra/tui { Frame, Style }
 import ./app { App }
 import ./camera { Camera }
 import ./canvas { Canvas }
-import ./floor { Spot }
+import ./floor { Square }
 import ./numbering { label_breaks }
 import ./run { Run }
 
@@ -55,8 +55,8 @@ fn draw_guide(edit canvas: Canvas, app: App) {
 
 // A square's center is in the second of its two characters, so a mark in the first seldom hides a
 // tile.
-fn first_character(camera: Camera, spot: Spot) -> (Int, Int) {
-  (column, row) = camera.character_at(spot.center())
+fn first_character(camera: Camera, at: Square) -> (Int, Int) {
+  (column, row) = camera.character_at(at.center())
   (column - 1, row)
 }
 
@@ -74,10 +74,10 @@ fn draw_cursor(edit frame: Frame, canvas: Canvas, app: App) {
 fn draw_pegs(edit frame: Frame, canvas: Canvas, app: App) {
   for index, peg in app.run.design.pegs {
     has_pen = app.pen == index
-    (column, row) = first_character(app.camera, peg.at)
+    (column, row) = first_character(app.camera, peg.at.square())
     glyph = if index == 0 { "►" } else if has_pen { "●" } else { "○" }
     color: tui.Color = if has_pen { :cyan } else { :numbered(guide_shade) }
-    style = Style { color, reverse: peg.at == app.cursor }
+    style = Style { color, reverse: peg.at.square() == app.cursor }
     frame.put(column, row, glyph, canvas.with_flag(column, row, style))
   }
 }

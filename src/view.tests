@@ -2,7 +2,7 @@
 import random
 import extra/tui { Frame }
 import ./design { Design }
-import ./floor { Spot }
+import ./floor { Square }
 import ./helpers { sketch }
 import ./plan { plan_lines }
 import ./pose
@@ -29,13 +29,27 @@ fn after_typing(typed: Str) -> App {
 }
 
 test "letters and arrows move the cursor, and leap with Shift" {
-  expect after_typing("llj\x1b[A\x1b[A").cursor == Spot { x: 2, y: -1 }
-  expect after_typing("H\x1b[1;2B").cursor == Spot { x: -5, y: 5 }
+  expect after_typing("llj\x1b[A\x1b[A").cursor == Square { x: 2, y: -1 }
+  expect after_typing("H\x1b[1;2B").cursor == Square { x: -5, y: 5 }
 }
 
 test "the cursor takes longer steps from far away" {
-  expect after_typing("zzzzzl").cursor == Spot { x: 8, y: 0 }
-  expect after_typing("zZZZl").cursor == Spot { x: 1, y: 0 }
+  expect after_typing("zzzzzl").cursor == Square { x: 8, y: 0 }
+  expect after_typing("zZZZl").cursor == Square { x: 1, y: 0 }
+}
+
+// Takes the cursor from the middle of the floor to the east wall.
+const to_wall = "zzz" + "L".repeat(13) + "ZZZ"
+
+test "the cursor stops at the wall, or at the last tile beyond it, where no peg can go" {
+  expect after_typing(to_wall + "l").cursor == Square { x: 500, y: 0 }
+
+  // The field has a row of 2, and then three rows of 3.
+  field = to_wall + "H L ppppp"
+  expect after_typing(field + "LL").cursor == Square { x: 504, y: 0 }
+  expect picture_after(field + "Lk2") == ["WWR", "WWW", "WWW"]
+  expect after_typing(field + "HfLLJ ").notice == "That's beyond the wall, where a peg can't go."
+  expect after_typing(field + "mll ").run.design == after_typing(field).run.design
 }
 
 test "Space draws a line, and tiles are stood along it" {
