@@ -175,6 +175,13 @@ test "v shows the whole design" {
   expect app.camera.zoom is :room and app.run.tiles().all(tile => app.camera.shows(tile.pose.at))
 }
 
+test "v shows the break at the far end of a long run" {
+  var screen = Screen { app: App.new(sketch([(0, 400, 0), (3, 0, 1)])) }
+  _ = screen.press("v")
+  [failure] = screen.app.run.diagnosis.failures else panic("the hairpin is too tight")
+  expect screen.app.camera.shows(screen.app.run.tiles()[failure.tile].pose.at)
+}
+
 fn picture_after(typed: Str) -> List<Text> {
   after_typing(typed).run.design.pegs.last()?.picture?.lines() else []
 }
