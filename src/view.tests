@@ -1,8 +1,8 @@
 // A Session runs the view with no terminal.
 import random
 import extra/tui { Frame }
-import ./design { Design }
-import ./floor { Square }
+import ./design { Design, Peg }
+import ./floor { Spot, Square }
 import ./helpers { sketch }
 import ./plan { plan_lines }
 import ./pose
@@ -173,6 +173,34 @@ test "the comma and the period step through the ticks, and an edit stands the ti
 test "v shows the whole design" {
   app = after_typing(" LLLLLLLLLLLL JJJJJ v")
   expect app.camera.zoom is :room and app.run.tiles().all(tile => app.camera.shows(tile.pose.at))
+}
+
+type Bow = Int where -1 <= it <= 1
+
+// The longest legs with the longest detours reach farthest, so each detour is all or nothing.
+test "every tile of any design is on the screen when it's opened, and after v" (
+  corners: List<(Spot, Bow)>,
+) {
+  var design = Design.empty()
+  for (at, bow) in corners.first_items(4) {
+    peg = Peg { at, from: Size.of(design.pegs.size - 1), detour: bow * 999 }
+    design = design.with_peg(peg) catch :spot_taken { design }
+  }
+
+  expect_all_shown(design)
+}
+
+test "the widest design that can be drawn fits on the screen" {
+  around = sketch([(-500, -500, 0), (500, -500, 1), (500, 500, 2), (-500, 500, 3), (-500, -499, 4)])
+  expect_all_shown(Design.of(around.pegs.map(peg => Peg { ..peg, detour: -999 })))
+}
+
+fn expect_all_shown(design: Design) {
+  var screen = Screen { app: App.new(design) }
+  for typed in ["", "ZZLv"] {
+    _ = screen.press(typed)
+    expect screen.app.run.tiles().all(tile => screen.app.camera.shows(tile.pose.at))
+  }
 }
 
 test "v shows the break at the far end of a long run" {
