@@ -17,9 +17,9 @@
 
 ## Other rules that a user would notice
 - There's one starter, and every line leads from it. The starter can't be a fork, a fork has two branches, and nothing follows a field.
-- The floor is 30 m square. A picture's sides are odd, from 3 to 99 tiles, and one leg's detour adds at most 999 ticks.
+- Pegs stay on a floor that's 30 m square. A field or a detour may go beyond its walls, and the cursor can follow. A picture's sides are odd, from 3 to 99 tiles, and one leg's detour adds at most 999 ticks.
 - Where two tiles want the same place, the line that was begun first gets it. The other tile isn't stood or counted, and is a break if the run gets there.
-- The farthest zoom shows about 19 by 9 m on a terminal of 80 by 24. In a larger design some breaks may be off the screen, but the top line counts them and `n` goes to each.
+- On a terminal of at least 80 by 24, `v` shows the whole of any design.
 - A break's number never hides another mark or another tile that's left standing, and never touches another number. If it doesn't fit on its break, a red `*` marks the break and the number goes within 4 rows and 8 columns. If there's no room there either, `n` gives the number.
 - If a tile is struck on a face and on an edge at the same tick, it falls.
 - A field falls up, down, left or right, whichever is nearest to the way that its line comes in. Its picture stays upright, and the triangle that feeds it has its leg's color.

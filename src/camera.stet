@@ -4,13 +4,17 @@ import ./floor { Spot, square }
 import ./vector { Vector, mm }
 
 // `dot` is the length of floor that one dot stands for, and `stride` is how many squares the cursor
-// moves at a time.
-pub table Zoom | dot: Int   | stride: Int {
-  close        | square / 8 | 1
-  normal       | square / 4 | 1
-  room         | square / 2 | 1
-  house        | square     | 2
-  hall         | square * 4 | 8
+// moves at a time. In 20 rows the farthest shows the floor, and the longest detours beyond its
+// walls.
+pub table Zoom | dot: Int    | stride: Int {
+  close        | square / 8  | 1
+  normal       | square / 4  | 1
+  room         | square / 2  | 1
+  house        | square      | 2
+  hall         | square * 4  | 8
+  arena        | square * 8  | 16
+  street       | square * 16 | 32
+  park         | square * 32 | 64
 }
 
 pub fn Zoom.closer(self) -> Zoom { Zoom.all.get(Int(self) - 1) else self }

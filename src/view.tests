@@ -34,7 +34,8 @@ test "letters and arrows move the cursor, and leap with Shift" {
 }
 
 test "the cursor takes longer steps from far away" {
-  expect after_typing("zzzzzl").cursor == Square { x: 8, y: 0 }
+  expect after_typing("zzzl").cursor == Square { x: 8, y: 0 }
+  expect after_typing("zzzzzzzzl").cursor == Square { x: 64, y: 0 }
   expect after_typing("zZZZl").cursor == Square { x: 1, y: 0 }
 }
 
