@@ -142,3 +142,9 @@ test "no two tiles of a drawn design touch, and each tile is in just one line or
 
   expect next == layout.setup.tiles.size and next == layout.origins.size
 }
+
+test "a short detour beside a sharp turn doesn't spread its line's tiles out of reach" {
+  direct = sketch([(7, 0, 0), (3, 0, 1)])
+  delayed = direct.with_change(2, peg => peg.detour = 1)
+  expect last_tick(direct) == 3 and all_fall(delayed) and last_tick(delayed) == 4
+}
