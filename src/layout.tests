@@ -1,5 +1,5 @@
 import ./drawings { tangled }
-import ./floor { Coordinate }
+import ./floor { Coordinate, Spot }
 import ./helpers { sketch }
 import ./picture { samples }
 import ./topple { topple }
@@ -141,6 +141,35 @@ test "no two tiles of a drawn design touch, and each tile is in just one line or
   }
 
   expect next == layout.setup.tiles.size and next == layout.origins.size
+}
+
+type Slight = Int where -4 <= it <= 4
+
+fn expect_within_reach(design: Design) {
+  layout = Layout.of(design)
+  poses = layout.setup.tiles.map(tile => tile.pose)
+  for line in layout.lines {
+    for tile in line.first..line.last {
+      expect poses[tile + 1].at.minus(poses[tile].at).length() <= pose.reach
+    }
+  }
+}
+
+test "however a line turns and bows, each tile is within reach of the next" (
+  legs: List<(Swerve, Swerve, Slight)>,
+  has_field: Bool,
+) {
+  var design = sketch([])
+  for (x, y, detour) in legs.first_items(6) {
+    peg = Peg { at: Spot { x, y }, from: design.pegs.size - 1, detour }
+    design = design.with_peg(peg) catch :spot_taken { design }
+  }
+
+  expect_within_reach(if has_field { with_field(design, samples[4]) } else { design })
+}
+
+test "on every branch of a drawn design, each tile is within reach of the next" (seed: u64) {
+  expect_within_reach(tangled(seed))
 }
 
 test "a short detour beside a sharp turn doesn't spread its line's tiles out of reach" {
