@@ -5,7 +5,7 @@ import ./design { Design, Peg }
 import ./detour { Waypoint, with_detours }
 import ./floor { square }
 import ./picture { Picture }
-import ./pose { Pose }
+import ./pose { Pose, reach }
 import ./setup { Setup }
 import ./vector { Vector, east, mm, unit }
 
@@ -17,6 +17,9 @@ const least_lead = 15 * mm
 
 // A line runs square on to its field for up to this far.
 const field_approach = 60 * mm
+
+// From center to center. It leaves a little of the reach spare, since lengths are rounded down.
+const widest_spacing = reach - mm / 10
 
 // A field's tiles come right after its line's, and the case holds the last of them.
 pub type Ending = stop | fork | field(Size)
@@ -162,6 +165,19 @@ fn gap_count(waypoints: [Waypoint]) -> Int {
     + waypoints.sum(waypoint => waypoint.detour.abs())
 }
 
+// Returns the waypoints that a line's tiles follow, and the curve through them. Beside a sharp turn
+// even a flat bow is long, since it leaves less room to round the corner. If that would put the
+// tiles out of each other's reach, the line goes without its bows, and they stand closer instead.
+fn course(direct: [Waypoint], gaps: Int, keeps_last_heading: Bool) -> (List<Waypoint>, Curve) {
+  bowed = with_detours(direct, keeps_last_heading)
+  curve = curve_through(bowed)
+  if curve.length() < gaps * widest_spacing {
+    (bowed, curve)
+  } else {
+    (direct, curve_through(direct))
+  }
+}
+
 // Returns the line's last tile.
 fn Layout.add_line(
   edit self,
@@ -170,9 +186,8 @@ fn Layout.add_line(
   feeder: Size?,
   keeps_last_heading: Bool = false,
 ) -> Size {
-  waypoints = with_detours(direct, keeps_last_heading)
-  curve = curve_through(waypoints)
   gaps = gap_count(direct)
+  (waypoints, curve) = course(direct, gaps, keeps_last_heading)
   first = @setup.tiles.size
   var previous = feeder
   for step in 0..=gaps {

@@ -150,7 +150,7 @@ fn expect_within_reach(design: Design) {
   poses = layout.setup.tiles.map(tile => tile.pose)
   for line in layout.lines {
     for tile in line.first..line.last {
-      expect poses[tile + 1].at.minus(poses[tile].at).length() <= pose.reach
+      expect poses[tile + 1].at.minus(poses[tile].at).length() <= reach
     }
   }
 }
@@ -176,4 +176,13 @@ test "a short detour beside a sharp turn doesn't spread its line's tiles out of 
   direct = sketch([(7, 0, 0), (3, 0, 1)])
   delayed = direct.with_change(2, peg => peg.detour = 1)
   expect last_tick(direct) == 3 and all_fall(delayed) and last_tick(delayed) == 4
+}
+
+test "a bow that only just fits doesn't put a tile out of reach by a rounding error" {
+  var design = sketch([(5, -4, 0), (-1, 4, 1), (4, 3, 2)])
+  for index, detour in [1, -4, 1] {
+    design = design.with_change(index + 1, peg => peg.detour = detour)
+  }
+
+  expect_within_reach(design)
 }
