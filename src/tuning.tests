@@ -154,3 +154,11 @@ test "a detour takes the side on which no tile falls out of turn" {
   app.flip_detour()
   expect app.notice == "This detour adds 1 tile. Some fall out of turn, so check the finales."
 }
+
+test "t says so if its detour breaks the run" {
+  var app = on_leg(sketch([(8, 0, 0), (40, -8, 1), (12, 4, 1), (14, 4, 3)]), 4)
+  expect is_in_order(app.run)
+  app.match_finales()
+  expect app.run.finales[1].finish is none
+  expect app.notice == "This detour adds 26 tiles, but the run has a break. Press n to find it."
+}
