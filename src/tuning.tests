@@ -162,3 +162,30 @@ test "t says so if its detour breaks the run" {
   expect app.run.finales[1].finish is none
   expect app.notice == "This detour adds 26 tiles, but the run has a break. Press n to find it."
 }
+
+type Command = lengthen(Ticks) | flip | match_finales
+
+test "a notice promises ticks only if the finales got them, and else says to look" (
+  seed: u64,
+  choice: u8,
+  command: Command,
+) {
+  design = working(seed)
+  leg = 1 + choice % (design.pegs.size - 1)
+  var app = on_leg(design, leg)
+  match command {
+    :lengthen(ticks) => app.lengthen_detour(ticks)
+    :flip => app.flip_detour()
+    :match_finales => app.match_finales() catch _ { return }
+  }
+
+  ticks = app.run.design.pegs[leg].detour.abs()
+  plain = without_detour(design, leg)
+  if ticks == 0 or not is_in_order(plain) { return }
+  if app.notice == "This detour adds {ticks.with_noun("tick", "ticks")}." {
+    expect is_delayed(plain, app.run, leg, ticks)
+  } else {
+    expect not is_in_order(app.run)
+    expect app.notice.ends_with("check the finales.") or app.notice.ends_with("n to find it.")
+  }
+}
