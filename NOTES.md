@@ -27,7 +27,7 @@
 - Changing a detour's length moves it to the other side of its leg if there's less trouble there, or as much but with no tile falling *out of turn*, which is at any tick but the one after the tile before it.
 - A short detour beside a sharp turn isn't bowed if that would put its tiles out of each other's reach. They stand closer together instead.
 - A detour always adds exactly its tiles. Where one branch sets off another out of turn, that may not be as many ticks. Then the detour's notice says so, and `t` refuses if the finales wouldn't coincide.
-- If the detour that `+` or `t` needs has no room, it's still drawn, and its breaks are shown.
+- If the detour that `+` or `t` needs has no room, it's still drawn. Its breaks are shown, and its notice says to look.
 - A safety gap is 3 tiles, or all of a shorter line. There's one before each fork and each field, and at least one after every 40 tiles of a line. A field has none inside it, so the plan says how many tiles the worst slip could topple. It also warns of each place where two sections can reach each other. The two branches of a fork begin in one section.
 - A change is saved within a quarter of a second, and on any exit that the program can see. Undo lasts until it exits.
 - A file that can't be read, or that something else has changed since it was opened, is never overwritten. If the design can't be saved on exit, it's printed as JSON, and the exit code is 1.

@@ -308,10 +308,13 @@ fn App.commit_detour(edit self, leg: Size, take design: Design) {
   ticks = design.pegs[leg].detour.abs()
   @commit(design)
   @tuned_leg = leg
+  tiles = ticks.with_noun("tile", "tiles")
   @notice = if ticks == 0 {
     "This leg has no detour."
   } else if @run.has_fall_out_of_turn() {
-    "This detour adds {ticks.with_noun("tile", "tiles")}. Some fall out of turn, so check the finales."
+    "This detour adds {tiles}. Some fall out of turn, so check the finales."
+  } else if not @run.diagnosis.failures.is_empty() {
+    "This detour adds {tiles}, but the run has a break. Press n to find it."
   } else {
     "This detour adds {ticks.with_noun("tick", "ticks")}."
   }
