@@ -112,3 +112,18 @@ test "a plan warns where a slip can get past the gaps" {
     .contains("Take care at (57.0, 38.6), where a slip can jump to another section.")
   expect not plan_of(sketch(long + [(14, 0, 1)])).contains("Take care")
 }
+
+// Returns the numbers and the names on a plan's map, as a player would read them.
+fn map_labels(plan: [Text]) -> List<Text> {
+  drawing = section_of(plan, "MAP").filter(line => not line.ends_with(".")).join(" ")
+  drawing.char_list()
+    .map(glyph => if glyph is '0'..='9' | 'A'..='Z' | '►' { "{glyph}" } else { " " })
+    .join("")
+    .words()
+    .map(word => Text(word))
+}
+
+test "the map shows a gap that's right beside the starter" {
+  plan = plan_lines(Run.of(sketch([(4, 0, 0), (12, -6, 1), (120, 6, 1)])))
+  expect map_labels(plan).sorted() == ["1", "2", "3", "A", "B", "►"]
+}

@@ -27,20 +27,28 @@ fn Shot.has_mark(self, at: (Int, Int)) -> Bool {
   style.color == :red and style.reverse
 }
 
-// Reads each red number as a player would, with the place of its first digit.
 fn Shot.numbers(self) -> List<(Text, (Int, Int))> {
-  var numbers = List<(Text, (Int, Int))>()
+  @words((glyph, style) => glyph.is_digit() and style.color == :red)
+}
+
+fn Shot.names(self) -> List<(Text, (Int, Int))> {
+  @words((glyph, style) => glyph is 'A'..='Z' and style.color == :green)
+}
+
+// Reads each number or name as a player would, with the place of its first character.
+fn Shot.words(self, is_in_word: fn(Char, Style) -> Bool) -> List<(Text, (Int, Int))> {
+  var words = List<(Text, (Int, Int))>()
   for row, cells in @cells {
-    var is_inside = false
+    var was_inside = false
     for column, (glyph, style) in cells {
-      is_digit = glyph.is_digit() and style.color == :red
-      if is_digit and not is_inside { numbers.push(("", (column, row))) }
-      if is_digit { numbers[numbers.size - 1].0.push_char(glyph) }
-      is_inside = is_digit
+      is_inside = is_in_word(glyph, style)
+      if is_inside and not was_inside { words.push(("", (column, row))) }
+      if is_inside { words[words.size - 1].0.push_char(glyph) }
+      was_inside = is_inside
     }
   }
 
-  numbers
+  words
 }
 
 fn opened(design: Design) -> App {
@@ -201,3 +209,8 @@ test "the cursor can be walked to any tile, and the screen follows it" (seed: u6
 }
 
 fn squares_in(length: Int) -> Int { (length + square / 2).floor_div(square) }
+
+test "a finale has its letter on the screen, though its line ends at the screen's edge" {
+  app = opened(sketch([(8, 0, 0), (14, -8, 1), (22, -8, 2), (22, 10, 3), (20, 0, 1)]))
+  expect Shot.of(app).names().map(name => name.0).sorted() == ["A", "B"]
+}
