@@ -1,6 +1,6 @@
-import ./design { Design }
+import ./design { Design, Peg }
 import ./drawings { tangled, working }
-import ./floor { Coordinate }
+import ./floor { Coordinate, Spot }
 import ./helpers { sections_of, sketch, slip }
 import ./picture
 
@@ -126,4 +126,30 @@ fn map_labels(plan: [Text]) -> List<Text> {
 test "the map shows a gap that's right beside the starter" {
   plan = plan_lines(Run.of(sketch([(4, 0, 0), (12, -6, 1), (120, 6, 1)])))
   expect map_labels(plan).sorted() == ["1", "2", "3", "A", "B", "►"]
+}
+
+type Tail = Int where 40 <= it <= 400
+
+// Adds a long line, so that the map shows the rest from farther away.
+fn with_tail(design: Design, length: Tail) -> Design {
+  branches = design.branches()
+  from = List
+    .filled_by(design.pegs.size, peg => Size(peg))
+    .last_where(peg => design.pegs[peg].picture is none and branches[peg].size < 2)
+  design.with_peg(Peg { at: Spot { x: -length, y: length }, from }) catch _ { design }
+}
+
+test "each label on the map can be read once, and all are there unless it's crowded" (
+  seed: u64,
+  length: Tail,
+) {
+  is_crowded = each(false, true)
+  run = Run.of(with_tail(working(seed), if is_crowded { length } else { 40 }))
+  expected = List.filled_by(safety_gaps(run.layout).size, gap => "{gap + 1}")
+    + run.finales.map(finale => finale.name)
+    + ["►"]
+  labels = map_labels(plan_lines(run))
+  expect labels.has("►") and Set.of(labels).size == labels.size
+  expect labels.all(label => expected.has(label))
+  expect is_crowded or labels.size == expected.size
 }

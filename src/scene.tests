@@ -1,7 +1,7 @@
 // Rule 4 on the screen: every tile left standing is shown, and so is the place where it failed.
 import ./camera { Zoom }
 import ./design { Design }
-import ./drawings { cornered, tangled }
+import ./drawings { cornered, tangled, working }
 import ./floor { square }
 import ./helpers { sketch }
 import ./picture { samples }
@@ -213,4 +213,25 @@ fn squares_in(length: Int) -> Int { (length + square / 2).floor_div(square) }
 test "a finale has its letter on the screen, though its line ends at the screen's edge" {
   app = opened(sketch([(8, 0, 0), (14, -8, 1), (22, -8, 2), (22, 10, 3), (20, 0, 1)]))
   expect Shot.of(app).names().map(name => name.0).sorted() == ["A", "B"]
+}
+
+// Each finale on the screen has its name once, close by.
+fn expect_names(app: App) {
+  names = Shot.of(app).names()
+  var shown = 0
+  for finale in app.run.finales {
+    (column, row) = place_of(app, finale.last_tile) else continue
+    shown += 1
+    [(_, start)] = names.filter(name => name.0 == finale.name) else {
+      panic("finale {finale.name} isn't named just once")
+    }
+
+    expect (start.0 - column).abs() <= 11 and (start.1 - row).abs() <= 6
+  }
+
+  expect names.size == shown
+}
+
+test "every finale is named at each zoom" (seed: u64) {
+  at_each_zoom(working(seed), app => expect_names(app))
 }
