@@ -21,6 +21,7 @@
 - Where two tiles want the same place, the line that was begun first gets it. The other tile isn't stood or counted, and is a break if the run gets there.
 - On a terminal of at least 80 by 24, `v` shows the whole of any design.
 - A break's number never hides another mark or another tile that's left standing, and never touches another number. If it doesn't fit on its break, a red `*` marks the break and the number goes within 4 rows and 8 columns. If there's no room there either, `n` gives the number.
+- A finale's letter goes on the nearest bare floor beyond its last tile, and touches no other label. The plan's map places its letters and its gaps' numbers in the same ways, and leaves out one that has no room nearby.
 - If a tile is struck on a face and on an edge at the same tick, it falls.
 - A field falls up, down, left or right, whichever is nearest to the way that its line comes in. Its picture stays upright, and the triangle that feeds it has its leg's color.
 - A grand ending needs every tile to fall, and at least two finales.

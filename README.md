@@ -55,7 +55,7 @@ Also only tested: the gaps between tiles, that a gentle line falls to its end, t
 | diagnosis, finale, run, tuning | Breaks, finishing ticks and the detour that evens them |
 | plan, safety | The setup plan |
 | app, keys, playback, example | The editor's state and commands |
-| view, scene, numbering, status, canvas, camera | The screen |
+| view, scene, labels, status, canvas, camera | The screen |
 | main, storage | The command line and the file |
 | proofs/topple | The invariant behind the model's proof |
 | drawings.tests | Random designs for the tests |

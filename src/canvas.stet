@@ -15,14 +15,17 @@ const alarm_shade: u8 = 52
 // standing tile is never lost among fallen ones.
 data Cell { dots: u8 = 0, shade: u8 = 0, is_flagged: Bool = false, halves: [u8?; 2] = [none, none] }
 
-pub type Canvas { camera: Camera, cells: List<Cell> }
+pub type Canvas { pub readonly camera: Camera, cells: List<Cell> }
 
 pub fn Canvas.new(camera: Camera) -> Canvas {
   Canvas { camera, cells: List.filled(camera.columns * camera.rows, Cell {}) }
 }
 
+// A tile in the same character keeps its color.
 pub fn Canvas.draw_dot(edit self, point: Vector, shade: u8) {
-  @set_dot(@camera.dot_at(point), shade)
+  dot = @camera.dot_at(point)
+  cell = @cells[@cell_of(dot) else return]
+  @set_dot(dot, if cell.dots == 0 { shade } else { cell.shade })
 }
 
 pub fn Canvas.draw_standing(edit self, pose: Pose, shade: u8) {
@@ -79,6 +82,8 @@ pub fn Canvas.look_at(self, column: Int, row: Int) -> (Char, Style)? {
 pub fn Canvas.shows(self, column: Int, row: Int) -> Bool {
   @cell_of((column * 2, row * 4)) is not none
 }
+
+pub fn Canvas.is_bare(self, column: Int, row: Int) -> Bool { @look_at(column, row)?.0 == ' ' }
 
 pub fn Canvas.is_flagged(self, column: Int, row: Int) -> Bool {
   @cells[@cell_of((column * 2, row * 4)) else return false].is_flagged

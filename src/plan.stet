@@ -6,6 +6,7 @@ import ./color { Color }
 import ./diagnosis { snag_at }
 import ./finale { latest_finish }
 import ./floor { square }
+import ./labels { Sheet }
 import ./layout { Line }
 import ./pose { thickness }
 import ./run { Run }
@@ -158,23 +159,22 @@ fn Plan.map(self) -> List<Text> {
   }
 
   canvas.paint(edit frame)
-  for number, gap in @gaps {
-    label(edit frame, camera, @run.tiles()[(gap.first + gap.last) / 2].pose.at, "{number + 1}")
+  starter = camera.character_at(@run.tiles()[0].pose.at)
+  gaps = @gaps.map(gap => camera.character_at(@run.tiles()[(gap.first + gap.last) / 2].pose.at))
+  for (column, row) in gaps { frame.put(column, row, "*", Style {}) }
+  frame.put(starter.0, starter.1, "►", Style {})
+
+  var sheet = Sheet.new(canvas, gaps)
+  sheet.reserve(starter)
+  for label in sheet.number(gaps) + sheet.name_finales(@run) { label.put(edit frame, Style {}) }
+
+  drawing = frame.text().trim_end()
+  var legend: List<Text> = ["► is the starter, numbers are safety gaps, and letters are finales."]
+  if drawing.contains("*") {
+    legend.push("A * is a gap too, with its number close by if there's room.")
   }
 
-  for finale in @run.finales {
-    pose = @run.tiles()[finale.last_tile].pose
-    label(edit frame, camera, pose.at.moved(pose.heading, camera.zoom.dot * 4), finale.name)
-  }
-
-  label(edit frame, camera, @run.tiles()[0].pose.at, "►")
-  drawing = frame.text().trim_end().lines().map(line => Text(line))
-  ["► is the starter, numbers are safety gaps, and letters are finales."] + drawing
-}
-
-fn label(edit frame: Frame, camera: Camera, point: Vector, text: Str) {
-  (column, row) = camera.character_at(point)
-  frame.put(column, row, text, Style {})
+  legend + drawing.lines().map(line => Text(line))
 }
 
 fn Plan.safety(self) -> List<Text> {

@@ -4,22 +4,45 @@ import ./app { App }
 import ./camera { Camera }
 import ./canvas { Canvas }
 import ./floor { Square }
-import ./numbering { label_breaks }
+import ./labels { Label, Place, Sheet }
 import ./run { Run }
 
 const guide_shade: u8 = 244
 
 pub fn draw(edit frame: Frame, app: App) {
   var canvas = Canvas.new(app.camera)
-  if app.playback is none { draw_guide(edit canvas, app) }
   draw_tiles(edit canvas, app.run, app.playback?.tick)
+  marks =
+    app.run.trouble_spots().map(tile => app.camera.character_at(app.run.tiles()[tile].pose.at))
+  break_count = app.run.diagnosis.failures.size
+  (breaks, snags) = (marks[..break_count], marks[break_count..])
 
-  // The tiles go over the names, so that a name never hides one.
-  draw_finale_names(edit frame, app.camera, app.run)
+  // The guide is drawn afterward, so that it doesn't push a name aside.
+  (numbers, names) = find_labels(canvas, app, breaks, marks)
+  if app.playback is none { draw_guide(edit canvas, app) }
+
   canvas.paint(edit frame)
   draw_cursor(edit frame, canvas, app)
   if app.playback is none { draw_pegs(edit frame, canvas, app) }
-  draw_trouble(edit frame, canvas, app)
+  draw_snags(edit frame, canvas, snags)
+  draw_breaks(edit frame, breaks, numbers)
+  for name in names { name.put(edit frame, Style { color: :green, bold: true }) }
+}
+
+// Returns the breaks' numbers, which come first and may hide a peg or the cursor, and then the
+// finales' names.
+fn find_labels(
+  canvas: Canvas,
+  app: App,
+  breaks: [Place],
+  marks: [Place],
+) -> (List<Label>, List<Label>) {
+  var sheet = Sheet.new(canvas, marks)
+  numbers = sheet.number(breaks)
+  (column, row) = first_character(app.camera, app.cursor)
+  sheet.mark([(column, row), (column + 1, row)])
+  sheet.mark(app.run.design.pegs.map(peg => first_character(app.camera, peg.at.square())))
+  (numbers, sheet.name_finales(app.run))
 }
 
 // Draws the tiles as they are at a tick, or with no tick, before the starter is pushed.
@@ -34,14 +57,6 @@ fn draw_tiles(edit canvas: Canvas, run: Run, tick: Size?) {
     }
 
     if fall is none { canvas.flag(tile.pose.at) }
-  }
-}
-
-fn draw_finale_names(edit frame: Frame, camera: Camera, run: Run) {
-  for finale in run.finales {
-    pose = run.tiles()[finale.last_tile].pose
-    (column, row) = camera.character_at(pose.at.moved(pose.heading, camera.zoom.dot * 5))
-    frame.put(column, row, finale.name, Style { color: :green, bold: true })
   }
 }
 
@@ -82,22 +97,18 @@ fn draw_pegs(edit frame: Frame, canvas: Canvas, app: App) {
   }
 }
 
-// A break shows its number, or a * if that has to go beside it. Any other snag shows as !.
-fn draw_trouble(edit frame: Frame, canvas: Canvas, app: App) {
-  marks =
-    app.run.trouble_spots().map(tile => app.camera.character_at(app.run.tiles()[tile].pose.at))
-  break_count = app.run.diagnosis.failures.size
-  for (column, row) in marks[break_count..] {
-    style = Style { color: :yellow, bold: true, reverse: true }
+fn draw_snags(edit frame: Frame, canvas: Canvas, snags: [Place]) {
+  style = Style { color: :yellow, bold: true, reverse: true }
+  for (column, row) in snags {
     frame.put(column, row, "!", canvas.with_flag(column, row, style))
   }
+}
 
+// A break shows its number, or a * if that has to go beside it.
+fn draw_breaks(edit frame: Frame, breaks: [Place], numbers: [Label]) {
   style = Style { color: :red, bold: true, reverse: true }
-  for (column, row) in marks[..break_count] { frame.put(column, row, "*", style) }
-  for label in label_breaks(canvas, marks[..break_count], marks) {
-    frame.put(label.start.0, label.start.1, label.text, Style {
-      ..style,
-      reverse: label.is_on_break,
-    })
+  for (column, row) in breaks { frame.put(column, row, "*", style) }
+  for number in numbers {
+    number.put(edit frame, Style { ..style, reverse: number.is_at_home })
   }
 }
