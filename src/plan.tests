@@ -153,3 +153,10 @@ test "each label on the map can be read once, and all are there unless it's crow
   expect labels.all(label => expected.has(label))
   expect is_crowded or labels.size == expected.size
 }
+
+test "a field's tiles that have no room aren't listed as tiles to stand" {
+  // The older line runs down through the middle column of the picture.
+  design = sketch([(8, 0, 0), (12, -12, 1), (14, 0, 1), (17, -12, 2), (17, 10, 4)])
+    .with_change(3, peg => peg.picture = picture.samples[4])
+  expect plan_of(design).contains("      W - W\n      W - W\n      W - W")
+}
