@@ -160,3 +160,29 @@ test "a field's tiles that have no room aren't listed as tiles to stand" {
     .with_change(3, peg => peg.picture = picture.samples[4])
   expect plan_of(design).contains("      W - W\n      W - W\n      W - W")
 }
+
+// Returns the color of each tile that a line of the instructions says to stand.
+fn colors_to_stand(instruction: Str) -> List<Color> {
+  words = instruction.split_in(ascii_set(" ,:")).filter(word => not word.is_empty())
+  if words.all(word => word.size == 1) {
+    return words.filter_map(word => Color.all.first_where(color => "{color.letter}" == word))
+  }
+
+  var colors = List<Color>()
+  for index in 1..words.size {
+    (some(count), some(color)) =
+      (words[index - 1].to_int(), Color.from_name(words[index])) else continue
+    colors.grow_by(count, color)
+  }
+
+  colors
+}
+
+test "following the instructions for the lines uses just the tiles on the floor" (seed: u64) {
+  run = Run.of(tangled(seed))
+  used = section_of(plan_lines(run), "LINES").flat_map(line => colors_to_stand(line))
+  for color in Color.all {
+    expect used.count(other => other == color)
+      == run.tiles().count(tile => tile.crowded_by is none and tile.color == color)
+  }
+}
