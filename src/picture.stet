@@ -47,9 +47,13 @@ pub fn Picture.resized(self, columns: Side, rows: Side) -> Picture {
   Picture { columns, rows, pixels }
 }
 
-// Returns a line of letters for each row.
-pub fn Picture.lines(self) -> List<Text> {
-  @pixels.chunks(@columns).map(row => row.map(color => "{color.letter}").join(""))
+// Returns a line of letters for each row, with a - for each pixel whose position is in `holes`.
+pub fn Picture.lines(self, holes: Set<Size> = Set()) -> List<Text> {
+  letters = List.filled_by(@pixels.size, index => {
+    if holes.has(index) { "-" } else { "{@pixels[index].letter}" }
+  })
+
+  letters.chunks(@columns).map(row => row.join(""))
 }
 
 test "resizing keeps the middle" {

@@ -256,13 +256,31 @@ fn Plan.field(self, line: Line) -> List<Text> {
   :field(last) = line.ending else return []
   peg = @run.design.pegs[@run.layout.origins[last].leg]
   shown = peg.picture else panic("a field's peg has a picture")
-  spreader = last - line.last - shown.pixels.size
   top_left = @run.layout.origins[line.last..].find_where(origin => origin.part == :pixel(0))
     else panic("a field has every pixel of its picture")
 
-  [
-    "Then a triangle of {spreader} {peg.color.name}: a row of 2, and one more in each row.",
+  var spreader_holes = 0, picture_holes = Set<Size>()
+  for tile in line.last + 1..=last {
+    if @run.tiles()[tile].is_on_floor() { continue }
+    if @run.layout.origins[tile].part is :pixel(index) {
+      picture_holes.add(index)
+    } else {
+      spreader_holes += 1
+    }
+  }
+
+  standing = last - line.last - shown.pixels.size - spreader_holes
+  missing = if spreader_holes > 0 { ", {spreader_holes} with no room" } else { "" }
+  var lines: List<Text> = [
+    "Then a triangle of {standing} {peg.color.name}{missing}: a row of 2, and one more in each row.",
     "Then the picture, as on the map, with its top left at {@place(line.last + top_left)}.",
     "In both, centers are {centimeters(square)} cm apart each way.",
-  ] + shown.lines().map(row => "  " + row.char_list().map(letter => "{letter}").join(" "))
+  ]
+
+  if not picture_holes.is_empty() { lines.push("A - is a tile with no room.") }
+  for row in shown.lines(picture_holes) {
+    lines.push("  " + row.char_list().map(letter => "{letter}").join(" "))
+  }
+
+  lines
 }
