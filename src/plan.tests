@@ -77,23 +77,38 @@ test "the plan lists each break, and the tiles that they leave standing add up" 
     == run.tile_count() - run.toppling.falls.size
 }
 
+// The floor as the plan says to set it up: the tiles that stand while the gaps are open, and the
+// first tile of each one's section.
+data Unfinished { up: List<Size>, sections: List<Size?> }
+
+fn Unfinished.of(run: Run) -> Unfinished {
+  printed = section_of(plan_lines(run), "SAFETY GAPS")
+  var in_gaps = Set<Size>()
+  for gap in printed.filter(line => line.contains(". Line ")) {
+    [_, line, first, last, ..] = numbers_in(gap) else panic("a gap names a line and two tiles")
+    for number in first..=last { in_gaps.add(run.layout.lines[line - 1].first + number - 1) }
+  }
+
+  (low, _) = run.bounds() else panic("there's a starter")
+  var up = List<Size>()
+  for index, tile in run.tiles() {
+    at = tile.pose.at.minus(low)
+    entry = "({centimeters(at.x + square)}, {centimeters(at.y + square)}) {tile.color.name}"
+    if tile.is_on_floor() and not in_gaps.has(index) and not printed.has(entry) { up.push(index) }
+  }
+
+  Unfinished { up, sections: sections_of(run.layout.setup, tile => in_gaps.has(tile)) }
+}
+
 test "with the printed gaps left open, no slip topples more than the plan says" (seed: u64) {
   run = Run.of(working(seed))
-  printed = section_of(plan_lines(run), "SAFETY GAPS")
-  [_, limit, ..] = printed else {
+  [_, limit, ..] = section_of(plan_lines(run), "SAFETY GAPS") else {
     expect run.layout.lines.size == 1 and run.tiles().size <= 40
     return
   }
 
-  var left_out = Set<Size>()
-  for gap in printed[2..].filter(line => not line.starts_with("Take care")) {
-    [_, line, first, last, ..] = numbers_in(gap) else panic("a gap names a line and two tiles")
-    for number in first..=last { left_out.add(run.layout.lines[line - 1].first + number - 1) }
-  }
-
   // The longest slips begin at one end of a section.
-  sections = sections_of(run.layout.setup, tile => left_out.has(tile))
-  up = List.filled_by(sections.size, tile => Size(tile)).filter(tile => not left_out.has(tile))
+  Unfinished { up, sections } = Unfinished.of(run)
   for pushed in up {
     if sections[pushed] == pushed {
       expect slip(run.layout.setup, up, pushed, :forward).size <= numbers_in(limit)[0]
@@ -103,6 +118,18 @@ test "with the printed gaps left open, no slip topples more than the plan says" 
       expect slip(run.layout.setup, up, pushed, :backward).size <= numbers_in(limit)[0]
     }
   }
+}
+
+// The two branches bend round, and end face to face.
+fn head_on() -> Design {
+  sketch([(8, 0, 0), (16, -12, 1), (50, -12, 2), (50, -1, 3), (16, 12, 1), (50, 12, 5), (50, 0, 6)])
+}
+
+test "a slip at the end of one branch doesn't topple the end of another" {
+  run = Run.of(head_on())
+  line = run.layout.lines[1]
+  fallen = slip(run.layout.setup, Unfinished.of(run).up, line.last - 5, :forward)
+  expect fallen.all(tile => tile <= line.last)
 }
 
 test "a plan warns where a slip can get past the gaps" {
