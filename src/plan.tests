@@ -3,6 +3,7 @@ import ./drawings { tangled, working }
 import ./floor { Coordinate, Spot }
 import ./helpers { sections_of, sketch, slip }
 import ./picture
+import ./pose { Way }
 
 fn plan_of(design: Design) -> Text { plan_lines(Run.of(design)).join("\n") }
 
@@ -116,6 +117,24 @@ test "with the printed gaps left open, no slip topples more than the plan says" 
 
     if pushed + 1 == sections.size or sections[pushed + 1] != sections[pushed] {
       expect slip(run.layout.setup, up, pushed, :backward).size <= numbers_in(limit)[0]
+    }
+  }
+}
+
+test "on a floor that's set up as the plan says, no tile can hit one in another section" (
+  seed: u64,
+) {
+  run = Run.of(tangled(seed))
+  tiles = run.tiles()
+  Unfinished { up, sections } = Unfinished.of(run)
+
+  // A section is named here by what feeds it, which a fork's two branches share.
+  names = sections.map(first => tiles[try first].feeder)
+  for one in up {
+    for other in up {
+      (from, to) = (tiles[one].pose, tiles[other].pose)
+      if names[one] == names[other] or (from.at.x - to.at.x).abs() > 100 * mm { continue }
+      expect Way.all.all(way => from.distance_to_hit(way, to) is none)
     }
   }
 }
