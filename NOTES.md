@@ -4,7 +4,6 @@
 - The spec doesn't say how long a tile takes to fall. Here every strike takes one tick, whatever the gap, so a branch's time is its number of tiles. That's fair while gaps are nearly even, but it hasn't been measured against real dominoes.
 - The spec doesn't say what a finale is. Here it's the end of every branch, and it finishes when its last tile falls.
 - The spec doesn't mention bridges, so there are none, and one line can't cross another.
-- Should the plan add gaps where lines come within reach of each other, or a hairpin doubles back beside a gap? A slip can get past the gaps there, in spite of rule 6. Today the plan names each such place, and its worst slip allows for them.
 
 ## Rules that must always hold
 1. A domino falls at most once.
@@ -29,6 +28,6 @@
 - A short detour beside a sharp turn isn't bowed if that would put its tiles out of each other's reach. They stand closer together instead.
 - A detour always adds exactly its tiles. Where one branch sets off another out of turn, that may not be as many ticks. Then the detour's notice says so, and `t` refuses if the finales wouldn't coincide.
 - If the detour that `+` or `t` needs has no room, it's still drawn. Its breaks are shown, and its notice says to look.
-- A safety gap is 3 tiles, or all of a shorter line. There's one before each fork and each field, and at least one after every 40 tiles of a line. A field has none inside it, so the plan says how many tiles the worst slip could topple. It also warns of each place where two sections can reach each other. The two branches of a fork begin in one section.
+- A safety gap is 3 tiles, or all of a shorter line. There's one before each fork and each field, and at least one after every 40 tiles of a line. A field has none inside it, so the plan says how many tiles the worst slip could topple. Where two sections can reach each other, it also lists the tiles to leave out there, from the later one. The two branches of a fork begin in one section.
 - A change is saved within a quarter of a second, and on any exit that the program can see. Undo lasts until it exits.
 - A file that can't be read, or that something else has changed since it was opened, is never overwritten. If the design can't be saved on exit, it's printed as JSON, and the exit code is 1.

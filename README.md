@@ -41,7 +41,7 @@ The proofs cover calls that return, and don't rule out a panic. They stop at the
 These are tried on random designs with curves, detours, fields and several forks.
 - At each zoom, before and during the run, every tile on the screen that's left standing is flagged, and every break on it is marked and numbered. `n` reaches every break.
 - A detour adds exactly its tiles, and as many ticks unless it makes a break or tiles fall out of turn. Where there's room, `t` on each branch gives a grand ending.
-- With the printed gaps left open, no slip topples more tiles than the plan says. Where lines keep apart a slip stays in its section, and the plan warns of any two sections that can reach each other.
+- While the tiles that the plan leaves out are missing, no slip topples more tiles than the plan says. No tile that's standing then can hit one in another section.
 - The printed color counts and breaks agree with the tiles.
 
 Also only tested: the gaps between tiles, that a gentle line falls to its end, the keys, undo, and saving through kills, power cuts and a failing disk. The model hasn't been compared with real dominoes.

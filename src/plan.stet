@@ -194,8 +194,12 @@ fn Plan.safety(self) -> List<Text> {
     )
   }
 
-  for (tile, _) in risk.jumps {
-    lines.push("Take care at {@place(tile)}, where a slip can jump to another section.")
+  if not risk.bridges.is_empty() {
+    lines.push("Leave these out too, or a slip could jump from one section to another:")
+  }
+
+  for tile in risk.bridges {
+    lines.push("  {@place(tile)} {@run.tiles()[tile].color.name}")
   }
 
   lines

@@ -151,12 +151,12 @@ test "a slip at the end of one branch doesn't topple the end of another" {
   expect fallen.all(tile => tile <= line.last)
 }
 
-test "a plan warns where a slip can get past the gaps" {
+test "a plan leaves out a tile that would carry a slip past the gaps" {
   // The short branch ends beside the long one's second section, or else well clear of it.
   long: List<(Coordinate, Coordinate, Size)> = [(6, 0, 0), (12, -12, 1), (18, -12, 2), (18, 10, 3)]
   expect plan_of(sketch(long + [(17, 0, 1)]))
-    .contains("Take care at (57.0, 38.6), where a slip can jump to another section.")
-  expect not plan_of(sketch(long + [(14, 0, 1)])).contains("Take care")
+    .contains("a slip could jump from one section to another:\n    (54.0, 39.0) white\n\n")
+  expect not plan_of(sketch(long + [(14, 0, 1)])).contains("could jump")
 }
 
 // Returns the numbers and the names on a plan's map, as a player would read them.

@@ -33,10 +33,9 @@ pub fn safety_gaps(layout: Layout) -> List<Gap> {
   gaps
 }
 
-// What can go wrong while the gaps are open. `worst` is the most tiles that one slip could topple.
-// `jumps` has a pair of tiles for each two sections that can reach each other, in spite of the
-// gaps.
-pub data Risk { worst: Size, jumps: List<(Size, Size)> }
+// `bridges` are the tiles that could carry a slip from one section to another, in spite of the
+// gaps, and so have to be left out too. `worst` is the most tiles that one slip could topple then.
+pub data Risk { bridges: List<Size>, worst: Size }
 
 // This goes by where the tiles really stand, since one branch may be within reach of another.
 pub fn assess(setup: Setup, gaps: [Gap]) -> Risk {
@@ -46,7 +45,8 @@ pub fn assess(setup: Setup, gaps: [Gap]) -> Risk {
   }
 
   touching = contacts(setup, is_left_out)
-  Risk { worst: largest_group(touching), jumps: jumps(touching, sections(setup, is_left_out)) }
+  bridges = find_bridges(touching, sections(setup, is_left_out))
+  Risk { bridges, worst: largest_group(touching, without: bridges) }
 }
 
 // Returns, for each tile, those that it could strike or be struck by. No tile counts as a shield,
@@ -67,8 +67,9 @@ fn contacts(setup: Setup, is_left_out: [Bool]) -> List<List<Size>> {
   touching
 }
 
-fn largest_group(touching: [List<Size>]) -> Size {
+fn largest_group(touching: [List<Size>], without: [Size]) -> Size {
   var is_seen = List.filled(touching.size, false), largest: Size = 0
+  for tile in without { is_seen[tile] = true }
   for start in 0..touching.size {
     var group_size: Size = 0, waiting: List<Size> = [start]
     while waiting.pop() is some(tile) {
@@ -99,17 +100,16 @@ fn sections(setup: Setup, is_left_out: [Bool]) -> List<Size?> {
   found
 }
 
-fn jumps(touching: [List<Size>], section_of: [Size?]) -> List<(Size, Size)> {
-  var found = List<(Size, Size)>(), listed = Set<(Size?, Size?)>()
+// Wherever two sections touch, this picks the later of the two tiles, unless the earlier is picked.
+fn find_bridges(touching: [List<Size>], section_of: [Size?]) -> List<Size> {
+  var bridges = Set<Size>()
   for tile, others in touching {
-    for other in others {
-      (from, to) = (section_of[tile], section_of[other])
-      if from == to or listed.has((from, to)) { continue }
-      listed.add((from, to))
-      listed.add((to, from))
-      found.push((tile, other))
-    }
+    is_bridge = others.any(other => {
+      other < tile and section_of[other] != section_of[tile] and not bridges.has(other)
+    })
+
+    if is_bridge { bridges.add(tile) }
   }
 
-  found
+  bridges.keys()
 }

@@ -33,19 +33,19 @@ test "a slip doesn't pass a fork or get into a field" {
   expect worst_of(forked.with_change(3, peg => peg.picture = picture.samples[0])) == 69
 }
 
-test "two branches that can reach each other count as one section" {
+test "two branches that can reach each other are still two sections" {
   // The short branch ends beside the long one's second section, or else well clear of it.
   long: List<(Coordinate, Coordinate, Size)> = [(6, 0, 0), (12, -12, 1), (18, -12, 2), (18, 10, 3)]
-  expect worst_of(sketch(long + [(17, 0, 1)])) == 19 + 14
+  expect worst_of(sketch(long + [(17, 0, 1)])) == 19
   expect worst_of(sketch(long + [(14, 0, 1)])) == 19
 }
 
 fn with_gaps_open(setup: Setup, gaps: [Gap]) -> Setup {
+  bridges = assess(setup, gaps).bridges
   var up = List<Pose>()
   for index, tile in setup.tiles {
-    if tile.is_on_floor() and not gaps.any(gap => gap.first <= index <= gap.last) {
-      up.push(tile.pose)
-    }
+    is_left_out = bridges.has(index) or gaps.any(gap => gap.first <= index <= gap.last)
+    if tile.is_on_floor() and not is_left_out { up.push(tile.pose) }
   }
 
   chain(up)
@@ -121,7 +121,7 @@ test "where lines keep apart, a slip stays in its section, or in the two that le
   sections = sections_between(layout, safety_gaps(layout))
   up = List.filled_by(tiles.size, tile => Size(tile)).filter(tile => sections[tile] is not none)
 
-  expect assess(layout.setup, safety_gaps(layout)).jumps.is_empty()
+  expect assess(layout.setup, safety_gaps(layout)).bridges.is_empty()
 
   // Each fork's branches stand side by side at first, so those are the likeliest places.
   for pushed in [up[choice % up.size]] + layout.lines.map(line => line.first) {
@@ -134,29 +134,30 @@ test "where lines keep apart, a slip stays in its section, or in the two that le
   }
 }
 
-test "each two sections that can reach each other are warned of once, and no others" (seed: u64) {
+test "a tile is left out as a bridge only if it touches one that stands in another section" (
+  seed: u64,
+) {
   layout = Layout.of(tangled(seed))
   tiles = layout.setup.tiles
   gaps = safety_gaps(layout)
+  bridges = assess(layout.setup, gaps).bridges
 
   // A section is named here by what feeds it, which a fork's two branches share.
   names = sections_between(layout, gaps).map(first => tiles[first else return none].feeder else -1)
-  var reached = Set<(Int, Int)>()
-  for index, tile in tiles {
-    for number, other in tiles {
-      (some(from), some(to)) = (names[index], names[number]) else continue
-      if from == to or not tile.is_on_floor() or not other.is_on_floor() { continue }
-      if (tile.pose.at.x - other.pose.at.x).abs() > 100_000 { continue }
-      if Way.all.any(way => tile.pose.distance_to_hit(way, other.pose) is not none) {
-        reached.add((min(from, to), max(from, to)))
-      }
-    }
-  }
-
-  warned = assess(layout.setup, gaps).jumps.map(((one, other)) => {
-    (some(from), some(to)) = (names[one], names[other]) else panic("a tile in a gap isn't there")
-    (min(from, to), max(from, to))
+  up = List.filled_by(tiles.size, tile => Size(tile)).filter(tile => {
+    names[tile] is not none and tiles[tile].is_on_floor() and not bridges.has(tile)
   })
 
-  expect warned.sorted() == reached.keys().sorted()
+  for bridge in bridges {
+    expect names[bridge] is not none and tiles[bridge].is_on_floor()
+    expect up.any(other => {
+      names[other] != names[bridge] and can_meet(tiles[bridge].pose, tiles[other].pose)
+    })
+  }
+}
+
+fn can_meet(one: Pose, other: Pose) -> Bool {
+  Way.all.any(
+    way => (one.distance_to_hit(way, other) else other.distance_to_hit(way, one)) is not none
+  )
 }
