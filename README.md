@@ -24,7 +24,7 @@ These hold of every `Run`, which is what the screen and the plan read.
 - A domino falls at most once. A tile that had no room never falls, and never strikes another.
 - The starter falls at tick 0. Any other domino falls only when a falling neighbor strikes its face, exactly one tick after that neighbor.
 - If a neighbor falls on a tile's face, with nothing shielding it, that tile is down by the next tick, unless it was pinned earlier. A tile is pinned only by a blow on its edge.
-- No tile on the floor crowds a neighbor, which is any tile within 60 mm each way.
+- No tile on the floor crowds a neighbor, which is any tile within 60 mm each way. A tile is left off the floor only if an earlier one on the floor crowds it.
 - Every tile that doesn't fall is traced back along its chain to a break, which is a tile that didn't fall though the one before it did.
 - Each line that doesn't fork has a finale. Its finishing tick is when its last tile falls, or the last of its field, and it has none if one of those doesn't fall.
 - The screen shows its ★, and the plan adds its line about a grand ending, just when every tile falls, there are at least two finales, and all have the same finishing tick.

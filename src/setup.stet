@@ -46,6 +46,12 @@ pub type Setup { pub readonly tiles: List<Tile> = [], patches: Map<(Int, Int), L
       if @stands(earlier) and @stands(later) { not clash(@tiles[earlier].pose, @tiles[later].pose) }
     }
   }
+  // A tile is left off the floor only for an earlier one that's really in its way.
+  claim every index, tile in @tiles {
+    if tile.crowded_by is some(other) {
+      other < index and @stands(other) and @tiles[other].pose.crowds(tile.pose)
+    }
+  }
 
 spec fn are_near(a: Vector, b: Vector) -> Bool {
   (a.x - b.x).abs() <= patch_size and (a.y - b.y).abs() <= patch_size
