@@ -22,7 +22,7 @@ Tiles are 48 by 24 by 8 mm, and stand about 30 mm apart. The starter falls at ti
 ## What's proved
 These hold of every `Run`, which is what the screen and the plan read.
 - A domino falls at most once. A tile that had no room never falls, and never strikes another.
-- The starter falls at tick 0. Any other domino falls only when a falling neighbor strikes its face, exactly one tick after that neighbor.
+- The starter falls at tick 0. Any other domino falls only when a falling neighbor strikes its face, with no other neighbor shielding it, and exactly one tick after that neighbor.
 - If a neighbor falls on a tile's face, with nothing shielding it, that tile is down by the next tick, unless it was pinned earlier. A tile is pinned only by a blow on its edge.
 - No tile on the floor crowds a neighbor, which is any tile within 60 mm each way. A tile is left off the floor only if an earlier one on the floor crowds it.
 - Every tile that doesn't fall is traced back along its chain to a break, which is a tile that didn't fall though the one before it did.
@@ -31,7 +31,7 @@ These hold of every `Run`, which is what the screen and the plan read.
 - The color counts take in each tile on the floor once, under its own color.
 - The tiles and their timings follow from the run's design alone, so the same design always gives the same timings. They're whole numbers, and can't depend on a clock, a random number or a file.
 
-The proofs cover calls that return, and don't rule out a panic. They stop at the geometry: what's in a tile's path, which side is hit, what counts as crowding, and that tiles farther apart than neighbors can't touch are only tested. So are that a shielded tile is spared, where the tiles are stood and how they're grouped into lines, the reason that's given for a break, and drawing or printing any of it.
+The proofs cover calls that return, and don't rule out a panic. They stop at the geometry: what's in a tile's path, which side is hit, what counts as crowding, and that tiles farther apart than neighbors can't touch are only tested. So are where the tiles are stood and how they're grouped into lines, the reason that's given for a break, and drawing or printing any of it.
 
 ## What's checked as it runs
 - A design's own rules, such as that a fork has two branches, are checked at each edit and when a file is read.

@@ -112,7 +112,9 @@ pub fn Setup.in_path_of(self, index: Size, way: Way) -> List<Size> {
 // Returns the tiles that this one lands on when it falls. Those shield any that are behind them.
 pub fn Setup.struck_by(self, index: Size, way: Way) -> List<Size> {
   claim if @stands(index) {
-    every other in result { @can_hit(index, way, other) }
+    every other in result {
+      @can_hit(index, way, other) and @is_unshielded(index, way, other)
+    }
   }
 
   claim every other in 0..@tiles.size {
@@ -143,6 +145,13 @@ pub spec fn Setup.can_hit(self, index: Size, way: Way, other: Size) -> Bool {
   @stands(index)
     and @stands(other)
     and @tiles[index].pose.distance_to_hit(way, @tiles[other].pose) is not none
+}
+
+// Says that no neighbor of `index` takes the blow that would have hit `other`.
+pub spec fn Setup.is_unshielded(self, index: Size, way: Way, other: Size) -> Bool {
+  every rival, tile in @tiles {
+    not (@shields(index, way, rival, other) and are_near(tile.pose.at, @tiles[index].pose.at))
+  }
 }
 
 // Says that `other` is a neighbor in the lane that `index` sweeps, and that no tile shields it.

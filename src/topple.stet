@@ -39,6 +39,7 @@ spec fn blow(setup: Setup, striker: Fall, tile: Size) -> Blow {
 // Says that `striker`, as it falls, hits the face of the tile that `fall` is about.
 spec fn strikes_face(setup: Setup, striker: Fall, fall: Fall) -> Bool {
   setup.can_hit(striker.tile, striker.way, fall.tile)
+    and setup.is_unshielded(striker.tile, striker.way, fall.tile)
     and blow(setup, striker, fall.tile) == :face(fall.way)
 }
 
@@ -69,6 +70,7 @@ spec fn feels_blow(setup: Setup, run: Toppling, striker: Fall, tile: Size) -> Bo
 spec fn is_pinned_by(setup: Setup, falls: [Fall], position: Size, tile: Size) -> Bool {
   position < falls.size
     and setup.can_hit(falls[position].tile, falls[position].way, tile)
+    and setup.is_unshielded(falls[position].tile, falls[position].way, tile)
     and blow(setup, falls[position], tile) is :edge
 }
 
