@@ -244,6 +244,13 @@ test "the finales say when they finish, and whether that's together" {
   expect screen.press("uHj ").contains("Finales: A 16, B never")
 }
 
+test "it isn't a grand ending if a branch goes on falling after its finale" {
+  // The long branch doubles back beside itself, so its end is set off halfway.
+  design = sketch([(-3, 6, 0), (-7, 17, 1), (-4, 9, 2), (-3, 9, 1)])
+  var screen = Screen { app: App.new(design.with_change(2, peg => peg.detour = -1)) }
+  expect screen.app.run.last_tick() == 18 and screen.press("").contains("Finales: A 9, B 9")
+}
+
 test "one finale isn't a grand ending" { expect after_typing(" L ").run.grand_ending() is none }
 
 // A fork whose upper branch is 10 ticks longer. The cursor ends in the lower one's last leg.
