@@ -41,6 +41,9 @@ pub fn Run.grand_ending(self) -> Size? {
     @finales.size >= 2 and @all_fall() and @all_finish_at(result)
   }
 
+  // It's the end of the run.
+  claim if result is some(tick) { @is_over_by(tick) }
+
   claim if @finales.size >= 2 and @all_fall() and @all_finish_at(@finales[0].finish) {
     result == @finales[0].finish
   }
@@ -55,6 +58,10 @@ spec fn Run.all_fall(self) -> Bool {
 
 spec fn Run.all_finish_at(self, tick: Size?) -> Bool {
   every finale in @finales { finale.finish == tick }
+}
+
+spec fn Run.is_over_by(self, tick: Size) -> Bool {
+  every fall in @toppling.falls { fall.tick <= tick }
 }
 
 // Returns whether a tile falls at another tick than the one after its feeder, as when one branch
