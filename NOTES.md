@@ -23,7 +23,7 @@
 - A finale's letter goes on the nearest bare floor beyond its last tile, and touches no other label. The plan's map places its letters and its gaps' numbers in the same ways, and leaves out one that has no room nearby.
 - If a tile is struck on a face and on an edge at the same tick, it falls.
 - A field falls up, down, left or right, whichever is nearest to the way that its line comes in. Its picture stays upright, and the triangle that feeds it has its leg's color.
-- A grand ending needs every tile to fall, and at least two finales.
+- A grand ending needs at least two finales, and every tile to be down when they finish.
 - Changing a detour's length moves it to the other side of its leg if there's less trouble there, or as much but with no tile falling *out of turn*, which is at any tick but the one after the tile before it.
 - A short detour beside a sharp turn isn't bowed if that would put its tiles out of each other's reach. They stand closer together instead.
 - A detour always adds exactly its tiles. Where one branch sets off another out of turn, that may not be as many ticks. Then the detour's notice says so, and `t` refuses if the finales wouldn't coincide.

@@ -27,7 +27,7 @@ These hold of every `Run`, which is what the screen and the plan read.
 - No tile on the floor crowds a neighbor, which is any tile within 60 mm each way. A tile is left off the floor only if an earlier one on the floor crowds it.
 - Every tile that doesn't fall is traced back along its chain to a break, which is a tile that didn't fall though the one before it did.
 - Each line that doesn't fork has a finale. Its finishing tick is when its last tile falls, or the last of its field, and it has none if one of those doesn't fall.
-- The screen shows its ★, and the plan adds its line about a grand ending, just when every tile falls, there are at least two finales, and all have the same finishing tick.
+- The screen shows its ★, and the plan adds its line about a grand ending, just when every tile falls, there are at least two finales, all have the same finishing tick, and no tile falls after it.
 - The color counts take in each tile on the floor once, under its own color.
 - The tiles and their timings follow from the run's design alone, so the same design always gives the same timings. They're whole numbers, and can't depend on a clock, a random number or a file.
 

@@ -35,7 +35,8 @@ pub fn Run.of(take design: Design) -> Run uses nothing {
   Run { snags: find_snags(layout.setup), design, layout, toppling, diagnosis, finales }
 }
 
-// Returns the tick of the grand ending, if every tile falls and the finales finish together.
+// Returns the tick of the grand ending, if every tile falls and the finales finish together, with
+// nothing left to fall.
 pub fn Run.grand_ending(self) -> Size? {
   claim if result is not none {
     @finales.size >= 2 and @all_fall() and @all_finish_at(result)
@@ -45,10 +46,12 @@ pub fn Run.grand_ending(self) -> Size? {
   claim if result is some(tick) { @is_over_by(tick) }
 
   claim if @finales.size >= 2 and @all_fall() and @all_finish_at(@finales[0].finish) {
-    result == @finales[0].finish
+    if @finales[0].finish is some(tick) and @is_over_by(tick) { result == tick }
   }
 
-  if @diagnosis.failures.is_empty() { common_finish(@finales) } else { none }
+  if not @diagnosis.failures.is_empty() { return none }
+  finish = try common_finish(@finales)
+  if @toppling.falls.all(fall => fall.tick <= finish) { finish } else { none }
 }
 
 // This includes the tiles that had no room, which never fall.
