@@ -64,3 +64,8 @@ test "a feeder may fall backward, or on something nearer" {
   shielded = setup_of([(44, 0, 0, 0), (22, 8, 90, 0)])
   expect obstacle(shielded, topple(shielded), tile: 1, feeder: 0) == :shielded(2)
 }
+
+test "a tile that its feeder would have missed anyway isn't cut off by what the feeder hit" {
+  design = sketch([(8, -3, 0), (9, -4, 1), (7, -3, 2), (11, -5, 3), (18, -1, 4), (23, 7, 4)])
+  expect reasons(design).has(:missed) and not reasons(design).any(reason => reason is :shielded(_))
+}
