@@ -1,5 +1,5 @@
 import ./design { Design }
-import ./helpers { chain, pose_at, sketch }
+import ./helpers { Scattered, chain, pose_at, scatter, sketch }
 import ./layout { Layout }
 import ./topple { topple }
 
@@ -68,4 +68,28 @@ test "a feeder may fall backward, or on something nearer" {
 test "a tile that its feeder would have missed anyway isn't cut off by what the feeder hit" {
   design = sketch([(8, -3, 0), (9, -4, 1), (7, -3, 2), (11, -5, 3), (18, -1, 4), (23, 7, 4)])
   expect reasons(design).has(:missed) and not reasons(design).any(reason => reason is :shielded(_))
+}
+
+test "the obstacle that's named for a break is really there" (scattered: List<Scattered>) {
+  setup = scatter(scattered)
+  run = topple(setup)
+  for failure in diagnose(setup, run).failures {
+    tile = setup.tiles[failure.tile]
+    feeder = tile.feeder else panic("the starter always falls")
+    fall = run.fall_of(feeder) else panic("a break's feeder fell")
+    striker = setup.tiles[feeder].pose
+    distance = striker.distance_to_hit(fall.way, tile.pose)
+    match obstacle(setup, run, failure.tile, feeder) {
+      :too_tight => panic("a turn isn't an obstacle")
+      :no_room(other) => expect setup.tiles[other].pose.crowds(tile.pose)
+      :pinned(other) => expect run.fall_of(other) is some(pin)
+        and tile.pose.blow_from(setup.tiles[other].pose.direction(pin.way)) is :edge
+      :turned_back(other) =>
+        expect fall.way is :backward and run.fall_of(other)?.tick == fall.tick - 1
+      :shielded(other) => expect distance is some(far)
+        and striker.distance_to_hit(fall.way, setup.tiles[other].pose) is some(near)
+        and near < far
+      :missed => expect distance is none
+    }
+  }
 }
