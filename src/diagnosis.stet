@@ -10,7 +10,7 @@ pub type Reason =
   | pinned(Size)       // It fell against this tile's edge first.
   | turned_back(Size)  // It knocked this tile's feeder over backward.
   | shielded(Size)     // It took the blow that was meant for this tile.
-  | missed             // The feeder fell on nothing.
+  | missed             // This tile wasn't in the feeder's path.
 
 // A place where a chain failed. `tile` didn't fall, though its feeder did.
 pub data Failure { tile: Size, reason: Reason }
@@ -111,7 +111,8 @@ fn obstacle(setup: Setup, run: Toppling, tile: Size, feeder: Size) -> Reason {
     return :turned_back(run.falls[cause].tile)
   }
 
-  if setup.struck_by(feeder, fall.way).first() is some(other) { :shielded(other) } else { :missed }
+  if not setup.in_path_of(feeder, fall.way).has(tile) { return :missed }
+  :shielded(setup.struck_by(feeder, fall.way).first() else panic("a tile is in the feeder's path"))
 }
 
 fn is_just_before(setup: Setup, earlier: Size, later: Size) -> Bool {
