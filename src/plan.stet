@@ -194,11 +194,11 @@ fn Plan.safety(self) -> List<Text> {
     )
   }
 
-  if not risk.bridges.is_empty() {
+  if not risk.carriers.is_empty() {
     lines.push("Leave these out too, or a slip could jump from one section to another:")
   }
 
-  for tile in risk.bridges {
+  for tile in risk.carriers {
     lines.push("  {@place(tile)} {@run.tiles()[tile].color.name}")
   }
 

@@ -33,9 +33,9 @@ pub fn safety_gaps(layout: Layout) -> List<Gap> {
   gaps
 }
 
-// `bridges` are the tiles that could carry a slip from one section to another, in spite of the
+// `carriers` are the tiles that could carry a slip from one section to another, in spite of the
 // gaps, and so have to be left out too. `worst` is the most tiles that one slip could topple then.
-pub data Risk { bridges: List<Size>, worst: Size }
+pub data Risk { carriers: List<Size>, worst: Size }
 
 // This goes by where the tiles really stand, since one branch may be within reach of another.
 pub fn assess(setup: Setup, gaps: [Gap]) -> Risk {
@@ -45,8 +45,8 @@ pub fn assess(setup: Setup, gaps: [Gap]) -> Risk {
   }
 
   touching = contacts(setup, is_left_out)
-  bridges = find_bridges(touching, sections(setup, is_left_out))
-  Risk { bridges, worst: largest_group(touching, without: bridges) }
+  carriers = find_carriers(touching, sections(setup, is_left_out))
+  Risk { carriers, worst: largest_group(touching, without: carriers) }
 }
 
 // Returns, for each tile, those that it could strike or be struck by. No tile counts as a shield,
@@ -101,15 +101,15 @@ fn sections(setup: Setup, is_left_out: [Bool]) -> List<Size?> {
 }
 
 // Wherever two sections touch, this picks the later of the two tiles, unless the earlier is picked.
-fn find_bridges(touching: [List<Size>], section_of: [Size?]) -> List<Size> {
-  var bridges = Set<Size>()
+fn find_carriers(touching: [List<Size>], section_of: [Size?]) -> List<Size> {
+  var carriers = Set<Size>()
   for tile, others in touching {
-    is_bridge = others.any(other => {
-      other < tile and section_of[other] != section_of[tile] and not bridges.has(other)
+    is_carrier = others.any(other => {
+      other < tile and section_of[other] != section_of[tile] and not carriers.has(other)
     })
 
-    if is_bridge { bridges.add(tile) }
+    if is_carrier { carriers.add(tile) }
   }
 
-  bridges.keys()
+  carriers.keys()
 }

@@ -41,10 +41,10 @@ test "two branches that can reach each other are still two sections" {
 }
 
 fn with_gaps_open(setup: Setup, gaps: [Gap]) -> Setup {
-  bridges = assess(setup, gaps).bridges
+  carriers = assess(setup, gaps).carriers
   var up = List<Pose>()
   for index, tile in setup.tiles {
-    is_left_out = bridges.has(index) or gaps.any(gap => gap.first <= index <= gap.last)
+    is_left_out = carriers.has(index) or gaps.any(gap => gap.first <= index <= gap.last)
     if tile.is_on_floor() and not is_left_out { up.push(tile.pose) }
   }
 
@@ -121,7 +121,7 @@ test "where lines keep apart, a slip stays in its section, or in the two that le
   sections = sections_between(layout, safety_gaps(layout))
   up = List.filled_by(tiles.size, tile => Size(tile)).filter(tile => sections[tile] is not none)
 
-  expect assess(layout.setup, safety_gaps(layout)).bridges.is_empty()
+  expect assess(layout.setup, safety_gaps(layout)).carriers.is_empty()
 
   // Each fork's branches stand side by side at first, so those are the likeliest places.
   for pushed in [up[choice % up.size]] + layout.lines.map(line => line.first) {
@@ -134,24 +134,24 @@ test "where lines keep apart, a slip stays in its section, or in the two that le
   }
 }
 
-test "a tile is left out as a bridge only if it touches one that stands in another section" (
+test "a tile is left out as a carrier only if it touches one that stands in another section" (
   seed: u64,
 ) {
   layout = Layout.of(tangled(seed))
   tiles = layout.setup.tiles
   gaps = safety_gaps(layout)
-  bridges = assess(layout.setup, gaps).bridges
+  carriers = assess(layout.setup, gaps).carriers
 
   // A section is named here by what feeds it, which a fork's two branches share.
   names = sections_between(layout, gaps).map(first => tiles[first else return none].feeder else -1)
   up = List.filled_by(tiles.size, tile => Size(tile)).filter(tile => {
-    names[tile] is not none and tiles[tile].is_on_floor() and not bridges.has(tile)
+    names[tile] is not none and tiles[tile].is_on_floor() and not carriers.has(tile)
   })
 
-  for bridge in bridges {
-    expect names[bridge] is not none and tiles[bridge].is_on_floor()
+  for carrier in carriers {
+    expect names[carrier] is not none and tiles[carrier].is_on_floor()
     expect up.any(other => {
-      names[other] != names[bridge] and can_meet(tiles[bridge].pose, tiles[other].pose)
+      names[other] != names[carrier] and can_meet(tiles[carrier].pose, tiles[other].pose)
     })
   }
 }
