@@ -4,6 +4,11 @@
 - The spec doesn't say how long a tile takes to fall. Here every strike takes one tick, whatever the gap, so a branch's time is its number of tiles. That's fair while gaps are nearly even, but it hasn't been measured against real dominoes.
 - The spec doesn't say what a finale is. Here it's the end of every branch, and it finishes when its last tile falls.
 - The spec doesn't mention bridges, so there are none, and one line can't cross another.
+- Should there be a backup? Undo ends when the program does, so `X` on the starter and then `q` loses the design for good, which strains rule 7. So does closing the terminal while it says "Not saved". A backup would need leave to write a second file.
+- Should the walls stop tiles too? Today only pegs have to stay on the floor, and the plan asks for as much floor as the tiles cover. The alternative is to show a tile beyond the wall as a break.
+- What should `f` or `m` do in the middle of a detour? Today the new peg goes at the cursor, and the part after it keeps the whole detour, so the line changes shape and gets longer. The alternative is to shorten the detour by what the bend adds.
+- Should the finales have more than one row of the screen? At 80 columns it holds about four that are early, and the rest are only in the plan. More rows would leave less for the floor.
+- Should the plan allow room for the tiles to fall? Today the floor to clear ends 3 cm beyond the outermost tiles' centers, and a tile that falls outward needs about 5.
 
 ## Rules that must always hold
 1. A domino falls at most once.
@@ -20,7 +25,7 @@
 - Where two tiles want the same place, the line that was begun first gets it. The other tile isn't stood or counted, and is a break if the run gets there.
 - On a terminal of at least 80 by 24, `v` shows the whole of any design.
 - A break's number never hides another mark or another tile that's left standing, and never touches another number. If it doesn't fit on its break, a red `*` marks the break and the number goes within 4 rows and 8 columns. If there's no room there either, `n` gives the number.
-- A finale's letter goes on the nearest bare floor beyond its last tile, and touches no other label. The plan's map places its letters and its gaps' numbers in the same ways, and leaves out one that has no room nearby.
+- A finale's letter goes on the nearest bare floor beyond its last tile, and touches no other label. The plan's map places its letters and its gaps' numbers in the same ways. A label with no room nearby is left out.
 - If a tile is struck on a face and on an edge at the same tick, it falls.
 - A field falls up, down, left or right, whichever is nearest to the way that its line comes in. Its picture stays upright, and the triangle that feeds it has its leg's color.
 - A grand ending needs at least two finales, and every tile to be down when they finish.
@@ -28,6 +33,6 @@
 - A short detour beside a sharp turn isn't bowed if that would put its tiles out of each other's reach. They stand closer together instead.
 - A detour always adds exactly its tiles. Where one branch sets off another out of turn, that may not be as many ticks. Then the detour's notice says so, and `t` refuses if the finales wouldn't coincide.
 - If the detour that `+` or `t` needs has no room, it's still drawn. Its breaks are shown, and its notice says to look.
-- A safety gap is 3 tiles, or all of a shorter line. There's one before each fork and each field, and at least one after every 40 tiles of a line. A field has none inside it, so the plan says how many tiles the worst slip could topple. Where two sections can reach each other, it also lists the tiles to leave out there, from the later one. The two branches of a fork begin in one section.
+- A safety gap is 3 tiles, or all of a shorter line. There's one before each fork and each field, and at least one after every 40 tiles of a line. A field has none inside it, so the plan says how many tiles the worst slip could topple. Where two sections can reach each other, it also lists single tiles to leave out, which may be in a field. The two branches of a fork begin in one section.
 - A change is saved within a quarter of a second, and on any exit that the program can see. Undo lasts until it exits.
 - A file that can't be read, or that something else has changed since it was opened, is never overwritten. If the design can't be saved on exit, it's printed as JSON, and the exit code is 1.

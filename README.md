@@ -39,12 +39,14 @@ The proofs cover calls that return, and don't rule out a panic. They stop at the
 
 ## What's only tested
 These are tried on random designs with curves, detours, fields and several forks.
-- At each zoom, before and during the run, every tile on the screen that's left standing is flagged, and every break on it is marked and numbered. `n` reaches every break.
+- At each zoom, before and during the run, every tile on the screen that's left standing is flagged, and every break on it is marked and numbered. `n` reaches every break, even beyond the wall.
+- `v` shows the whole design. Each finale's letter, and each label on the plan's map, can be read once, unless there's no room for it.
+- Each tile of a line is within reach of the next.
 - A detour adds exactly its tiles, and as many ticks unless it makes a break or tiles fall out of turn. Where there's room, `t` on each branch gives a grand ending.
 - While the tiles that the plan leaves out are missing, no slip topples more tiles than the plan says. No tile that's standing then can hit one in another section.
-- The printed color counts and breaks agree with the tiles.
+- The printed color counts, breaks and instructions agree with the tiles.
 
-Also only tested: the gaps between tiles, that a gentle line falls to its end, the keys, undo, and saving through kills, power cuts and a failing disk. The model hasn't been compared with real dominoes.
+Also only tested: that a gentle line has even gaps and falls to its end, the keys, undo, and saving through kills, power cuts and a failing disk, and after them. The model hasn't been compared with real dominoes.
 
 ## Where things are
 | In src/ | What it does |
