@@ -4,7 +4,7 @@ import extra/tui
 import server/scenarios {
   HostProcess, becomes_true, main_host, read_file, run_command, start_command, write_file,
 }
-import ./design { Design }
+import ./design { Design, Detour }
 import ./helpers { sketch }
 
 fn screen(editor: HostProcess) -> Text {
@@ -29,6 +29,16 @@ fn open_editor() -> HostProcess {
 fn has_left_screen(editor: HostProcess) -> Bool { editor.terminal_output().contains("\x1b[?1049l") }
 
 fn saved() -> Design? { storage.decode(try read_file("run.json")) }
+
+fn plain_line(detour: Detour = 0) -> Design {
+  sketch([(20, 0, 0)]).with_change(1, peg => peg.detour = detour)
+}
+
+// The cursor begins in the middle of the line.
+fn open_plain_line() -> HostProcess {
+  write_file("run.json", storage.encode(plain_line()))
+  open_editor()
+}
 
 test "a design is saved on quitting, and is there next time" with scenarios {
   scenarios.run(main, autostart: false, () => {
@@ -68,6 +78,16 @@ test "a kill loses only the last moment's work" with scenarios {
     _ = tasks.sleep(50ms * each(0..8))
     editor.signal(:kill)
     expect saved() == sketch([(5, 0, 0)]) or saved() == sketch([(5, 0, 0), (10, 0, 1)])
+  })
+}
+
+test "an edit outlasts a kill that comes 300 ms later" with scenarios {
+  scenarios.run(main, autostart: false, () => {
+    editor = open_plain_line()
+    editor.type_text("+")
+    _ = tasks.sleep(300ms)
+    editor.signal(:kill)
+    expect saved() == plain_line(detour: 1)
   })
 }
 
