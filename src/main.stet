@@ -23,7 +23,9 @@ Options is cli.Cli { file as "FILE" }
 
 // How long the program has to finish after a signal such as SIGTERM.
 const time_to_stop = 5s
-const save_interval = 250ms
+
+// A change has to be saved within a quarter of a second, and writing it takes some of that.
+const save_interval = 200ms
 
 type Failure { message: LogLine }
 

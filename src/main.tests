@@ -91,6 +91,19 @@ test "an edit outlasts a kill that comes 300 ms later" with scenarios {
   })
 }
 
+test "each edit is saved within a quarter of a second, however fast they come" with scenarios {
+  pause = each(10ms, 50ms, 125ms, 250ms)
+  scenarios.run(main, autostart: false, () => {
+    editor = open_plain_line()
+    for typed in 1..=30 {
+      editor.type_text("+")
+      _ = tasks.sleep(pause)
+      due = typed + 1 - 250 / pause.ms()
+      expect saved() is some(design) and design.pegs[1].detour >= due
+    }
+  })
+}
+
 test "two editors of one file don't erase each other's work" with scenarios {
   scenarios.run(main, autostart: false, () => {
     (first, second) = (open_editor(), open_editor())
