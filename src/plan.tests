@@ -29,6 +29,11 @@ test "a plan has the counts, the timings, the gaps and the places" {
   expect plan_of(design).contains(part)
 }
 
+test "the floor to clear ends 6 cm beyond the tiles, and places are measured from its corner" {
+  part = each("Clear 42.0 by 12.0 cm of floor", "#1 (6.0, 6.0)", "#11 (36.0, 6.0)")
+  expect plan_of(sketch([(10, 0, 0)])).contains(part)
+}
+
 test "a plan warns of breaks, and doesn't count tiles that have no room" {
   crossing = sketch([(6, 0, 0), (40, 0, 1), (12, 6, 1), (20, 6, 3), (20, -8, 4)])
   text = plan_of(crossing)
