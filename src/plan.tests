@@ -1,9 +1,9 @@
 import ./design { Design, Peg }
-import ./drawings { tangled, working }
+import ./drawings { cornered, tangled, working }
 import ./floor { Coordinate, Spot }
 import ./helpers { sections_of, sketch, slip }
 import ./picture
-import ./pose { Way }
+import ./pose { Way, height, width }
 
 fn plan_of(design: Design) -> Text { plan_lines(Run.of(design)).join("\n") }
 
@@ -81,6 +81,34 @@ test "the plan lists each break, and the tiles that they leave standing add up" 
     == List.filled_by(run.diagnosis.failures.size, position => position + 1)
   expect breaks.sum(line => numbers_in(line).last() else panic("it ends with a count"))
     == run.tile_count() - run.toppling.falls.size
+}
+
+// Reads the first two lengths in a line of the plan.
+fn lengths_in(line: Str) -> Vector {
+  lengths = line.split_in(ascii_set(" ,()"))
+    .filter(word => word.contains("."))
+    .filter_map(word => word.replace(".", "").to_int())
+  Vector { x: lengths[0] * mm, y: lengths[1] * mm }
+}
+
+test "whichever way a tile falls, it lands on the floor that the plan says to clear" (seed: u64) {
+  run = Run.of(if each(true, false) { tangled(seed) } else { cornered(seed) })
+  plan = plan_lines(run)
+  size = lengths_in(plan[1])
+  starter = section_of(plan, "LINES").first_where(line => line.starts_with("#1 "))
+    else panic("the first line gives the starter's place")
+  corner = run.tiles()[0].pose.at.minus(lengths_in(starter))
+
+  // It pivots on a bottom edge, and its two top corners land farthest away.
+  for tile in run.tiles() {
+    for way in Way.all {
+      top = tile.pose.at.minus(corner).moved(tile.pose.direction(way), thickness / 2 + height)
+      for aside in [-width / 2, width / 2] {
+        landed = top.moved(tile.pose.heading.right(), aside)
+        expect 0 <= landed.x <= size.x and 0 <= landed.y <= size.y
+      }
+    }
+  }
 }
 
 // The floor as the plan says to set it up: the tiles that stand while the gaps are open, and the
