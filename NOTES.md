@@ -8,7 +8,6 @@
 - Should the walls stop tiles too? Today only pegs have to stay on the floor, and the plan asks for as much floor as the tiles cover. The alternative is to show a tile beyond the wall as a break.
 - What should `f` or `m` do in the middle of a detour? Today the new peg goes at the cursor, and the part after it keeps the whole detour, so the line changes shape and gets longer. The alternative is to shorten the detour by what the bend adds.
 - Should the finales have more than one row of the screen? At 80 columns it holds about four that are early, and the rest are only in the plan. More rows would leave less for the floor.
-- Should the plan allow room for the tiles to fall? Today the floor to clear ends 3 cm beyond the outermost tiles' centers, and a tile that falls outward needs about 5.
 
 ## Rules that must always hold
 1. A domino falls at most once.
@@ -18,6 +17,7 @@
 5. I can really set up what I'm shown: no two tiles stand in the same place, and a gentle line falls to its end.
 6. The plan counts every tile once, under its own color, and an accident stops at its safety gaps.
 7. I never lose a design to a wrong key, a crash or a file that the program can't read.
+8. Every tile lands inside the floor that the plan has me clear.
 
 ## Other rules that a user would notice
 - There's one starter, and every line leads from it. The starter can't be a fork, a fork has two branches, and nothing follows a field.
@@ -33,6 +33,7 @@
 - A short detour beside a sharp turn isn't bowed if that would put its tiles out of each other's reach. They stand closer together instead.
 - A detour always adds exactly its tiles. Where one branch sets off another out of turn, that may not be as many ticks. Then the detour's notice says so, and `t` refuses if the finales wouldn't coincide.
 - If the detour that `+` or `t` needs has no room, it's still drawn. Its breaks are shown, and its notice says to look.
+- The floor to clear ends 6 cm beyond the outermost tiles' centers on every side, and places are measured from its corner.
 - A safety gap is 3 tiles, or all of a shorter line. There's one before each fork and each field, and at least one after every 40 tiles of a line. A field has none inside it, so the plan says how many tiles the worst slip could topple. Where two sections can reach each other, it also lists single tiles to leave out, which may be in a field. The two branches of a fork begin in one section.
 - A change is saved within a quarter of a second, and on any exit that the program can see. Undo lasts until it exits.
 - A file that can't be read, or that something else has changed since it was opened, is never overwritten. If the design can't be saved on exit, it's printed as JSON, and the exit code is 1.

@@ -45,6 +45,7 @@ These are tried on random designs with curves, detours, fields and several forks
 - A detour adds exactly its tiles, and as many ticks unless it makes a break or tiles fall out of turn. Where there's room, `t` on each branch gives a grand ending.
 - While the tiles that the plan leaves out are missing, no slip topples more tiles than the plan says. No tile that's standing then can hit one in another section.
 - The printed color counts, breaks and instructions agree with the tiles.
+- Whichever way a tile falls, it lands on the floor that the plan says to clear.
 
 Also only tested: that a gentle line has even gaps and falls to its end, the keys, undo, and saving through kills, power cuts and a failing disk, and after them. The model hasn't been compared with real dominoes.
 

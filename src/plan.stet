@@ -18,6 +18,9 @@ import ./vector { Vector, mm }
 const tiles_per_mark = 4
 const marks_per_row = 4
 
+// How far the floor to clear goes beyond the tiles' centers, so that they have room to fall.
+const floor_margin = 60 * mm
+
 // The map is drawn at the closest zoom at which it fits on a page of this many characters.
 const page_columns = 78
 const page_rows = 60
@@ -40,19 +43,12 @@ pub fn color_counts(tiles: [Tile]) -> List<Size> {
   counts
 }
 
-// Places are measured from `corner`, which is a square above and to the left of every tile.
-type Plan { run: read Run, gaps: List<Gap>, corner: Vector, far_corner: Vector }
+// `low` and `high` are the corners of a box around the tiles' centers.
+type Plan { run: read Run, gaps: List<Gap>, low: Vector, high: Vector }
 
 pub fn plan_lines(run: Run) -> List<Text> {
   (low, high) = run.bounds() else return ["There's nothing to set up yet."]
-  margin = Vector { x: square, y: square }
-  plan = Plan {
-    run,
-    gaps: safety_gaps(run.layout),
-    corner: low.minus(margin),
-    far_corner: high.plus(margin),
-  }
-
+  plan = Plan { run, gaps: safety_gaps(run.layout), low, high }
   sections = [
     plan.overview(),
     section("TILES TO BRING", plan.colors()),
@@ -78,13 +74,21 @@ fn centimeters(length: Int) -> Text {
   "{millimeters / 10}.{millimeters % 10}"
 }
 
+// Returns the top left and bottom right corners of the tiles' box, with this margin on every side.
+fn Plan.corners(self, margin: Int) -> (Vector, Vector) {
+  outward = Vector { x: margin, y: margin }
+  (@low.minus(outward), @high.plus(outward))
+}
+
 fn Plan.place(self, tile: Size) -> Text {
-  at = @run.tiles()[tile].pose.at.minus(@corner)
+  (corner, _) = @corners(floor_margin)
+  at = @run.tiles()[tile].pose.at.minus(corner)
   "({centimeters(at.x)}, {centimeters(at.y)})"
 }
 
 fn Plan.overview(self) -> List<Text> {
-  size = @far_corner.minus(@corner)
+  (corner, far_corner) = @corners(floor_margin)
+  size = far_corner.minus(corner)
   [
     "DOMINO RUN SETUP PLAN",
     "Clear {centimeters(size.x)} by {centimeters(size.y)} cm of floor, for tiles of 48 by 24 by 8 mm.",
@@ -141,8 +145,9 @@ fn Plan.trouble(self) -> List<Text> {
 }
 
 fn Plan.camera(self, zoom: Zoom) -> Camera {
-  (left, top) = Camera { zoom }.character_at(@corner)
-  (columns, rows) = Camera { zoom, left, top }.character_at(@far_corner)
+  (corner, far_corner) = @corners(margin: square)
+  (left, top) = Camera { zoom }.character_at(corner)
+  (columns, rows) = Camera { zoom, left, top }.character_at(far_corner)
 
   // There's room around the edge for the labels.
   Camera { zoom, left: left - 1, top: top - 1, columns: columns + 5, rows: rows + 3 }

@@ -11,17 +11,17 @@ test "a plan has the counts, the timings, the gaps and the places" {
   design = sketch([(10, 0, 0), (16, -3, 1), (16, 3, 1)])
     .with_change(2, peg => (peg.color, peg.picture) = (:green, picture.samples[3].resized(3, 3)))
   part = each(
-    "Clear 66.0 by 27.0 cm of floor",
+    "Clear 72.0 by 33.0 cm of floor",
     "17 white (W)\n      3 orange (O)\n      3 yellow (Y)\n     15 green (G)\n     38 in all",
     "A finishes at tick 20\n  B finishes at tick 16 (4 early)\n\nMAP",
     "► ⡆ ⡆ ⡆ ⡆ 1 ⡆",
     "topple at most 11 tiles.",
-    "1. Line 1, tiles 5 to 7, from (15.0, 15.0): 3 white",
+    "1. Line 1, tiles 5 to 7, from (18.0, 18.0): 3 white",
     "Line 1, from the starter to a fork: 7 white\n    Leave about 22 mm between tiles.",
-    "#1 (3.0, 15.0)    #5 (15.0, 15.0)   #7 (21.0, 15.0)",
+    "#1 (6.0, 18.0)    #5 (18.0, 18.0)   #7 (24.0, 18.0)",
     "Line 2, from the fork of line 1 to finale A: 10 green",
     "Then a triangle of 2 green",
-    "with its top left at (57.0, 3.0)",
+    "with its top left at (60.0, 6.0)",
     "      O O O\n      Y Y Y\n      G G G",
     "Line 3, from the fork of line 1 to finale B: 10 white",
   )
@@ -127,7 +127,7 @@ fn Unfinished.of(run: Run) -> Unfinished {
   var up = List<Size>()
   for index, tile in run.tiles() {
     at = tile.pose.at.minus(low)
-    entry = "({centimeters(at.x + square)}, {centimeters(at.y + square)}) {tile.color.name}"
+    entry = "({centimeters(at.x + 60 * mm)}, {centimeters(at.y + 60 * mm)}) {tile.color.name}"
     if tile.is_on_floor() and not in_gaps.has(index) and not printed.has(entry) { up.push(index) }
   }
 
@@ -188,7 +188,7 @@ test "a plan leaves out a tile that would carry a slip past the gaps" {
   // The short branch ends beside the long one's second section, or else well clear of it.
   long: List<(Coordinate, Coordinate, Size)> = [(6, 0, 0), (12, -12, 1), (18, -12, 2), (18, 10, 3)]
   expect plan_of(sketch(long + [(17, 0, 1)]))
-    .contains("a slip could jump from one section to another:\n    (54.0, 39.0) white\n\n")
+    .contains("a slip could jump from one section to another:\n    (57.0, 42.0) white\n\n")
   expect not plan_of(sketch(long + [(14, 0, 1)])).contains("could jump")
 }
 
