@@ -278,6 +278,18 @@ test "a detour takes the side that has room" {
   expect app.run.design.pegs[3].detour == -25 and app.run.grand_ending() is not none
 }
 
+test "f or m in a detour resizes it to keep the timing, and one undo takes back both" {
+  var screen = Screen {}
+  expect screen.press(" LLLL HH" + "+".repeat(12) + "JJj").contains("A 32")
+  text = screen.press(each("f", "m"))
+  expect screen.app.run.design
+    == sketch([(10, 11, 0), (20, 0, 1)]).with_change(2, peg => peg.detour = 5)
+  expect text.contains("33 tiles") and text.contains("A 32")
+
+  _ = screen.press("u")
+  expect screen.app.run.design == sketch([(20, 0, 0)]).with_change(1, peg => peg.detour = 12)
+}
+
 test "t says why it can't help" {
   expect after_typing(uneven + "KKt").notice.starts_with("This branch finishes last")
   expect after_typing(uneven + "HHHKt").notice.starts_with("This leg delays every finale alike.")
