@@ -1,5 +1,6 @@
 import ./app { App }
 import ./drawings { roomy, tangled, working }
+import ./floor { Square }
 import ./helpers { sketch }
 
 test "a last leg that doubles back, and so has no tiles, can be tuned" {
@@ -187,5 +188,39 @@ test "a notice promises ticks only if the finales got them, and else says to loo
   } else {
     expect not is_in_order(app.run)
     expect app.notice.ends_with("check the finales.") or app.notice.ends_with("n to find it.")
+  }
+}
+
+fn tiles_in_line(run: Run, leg: Size) -> Size {
+  line = run.layout.lines.first_where(line => leads_to(run.design, leg, line.end_peg))
+    else panic("every leg is in a line")
+  line.last - line.first + 1
+}
+
+test "a peg that's added anywhere in a detour leaves its line as long, if any detour could" (
+  seed: u64,
+) {
+  before = Run.of(tangled(seed))
+  opened = App.new(before.design)
+  for tile in 0..before.tiles().size by 7 {
+    var app = copy opened
+    at = Square.under(before.tiles()[tile].pose.at)
+    app.move_cursor(at.x, at.y)
+    leg = before.layout.origins[app.tile_at_cursor() else panic("it's on a tile")].leg
+    detour = before.design.pegs[leg].detour
+    if detour == 0 { continue }
+    if tile % 2 == 0 { app.start_fork() } else { app.pick_up() }
+
+    // On a peg or a field, these keys add nothing.
+    if app.run.design == before.design { continue }
+    resized = app.run.design.pegs[leg + 1].detour
+    expect app.run.design.with_change(leg + 1, peg => peg.detour = detour)
+      == before.design.with_peg_inside(leg, at.spot() else panic("it's far from the wall"))
+    expect resized * detour >= 0
+
+    gained = tiles_in_line(app.run, leg) - tiles_in_line(before, leg)
+    expect gained == 0 or (gained > 0 and resized == 0)
+    app.undo()
+    expect app.run.design == before.design
   }
 }
