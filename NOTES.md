@@ -6,7 +6,6 @@
 - The spec doesn't mention bridges, so there are none, and one line can't cross another.
 - Should there be a backup? Undo ends when the program does, so `X` on the starter and then `q` loses the design for good, which strains rule 7. So does closing the terminal while it says "Not saved". A backup would need leave to write a second file.
 - Should the walls stop tiles too? Today only pegs have to stay on the floor, and the plan asks for as much floor as the tiles cover. The alternative is to show a tile beyond the wall as a break.
-- What should `f` or `m` do in the middle of a detour? Today the new peg goes at the cursor, and the part after it keeps the whole detour, so the line changes shape and gets longer. The alternative is to shorten the detour by what the bend adds.
 - Should the finales have more than one row of the screen? At 80 columns it holds about four that are early, and the rest are only in the plan. More rows would leave less for the floor.
 
 ## Rules that must always hold
@@ -32,6 +31,7 @@
 - Changing a detour's length moves it to the other side of its leg if there's less trouble there, or as much but with no tile falling *out of turn*, which is at any tick but the one after the tile before it.
 - A short detour beside a sharp turn isn't bowed if that would put its tiles out of each other's reach. They stand closer together instead.
 - A detour always adds exactly its tiles. Where one branch sets off another out of turn, that may not be as many ticks. Then the detour's notice says so, and `t` refuses if the finales wouldn't coincide.
+- When `f` or `m` adds a peg to a leg that has a detour, the detour stays on the later part and on its side, and is resized so that the line keeps its number of tiles. If that would take less than none or more than 999, it gets none or 999. One `u` undoes both. Moving the peg afterwards changes the length.
 - If the detour that `+` or `t` needs has no room, it's still drawn. Its breaks are shown, and its notice says to look.
 - The floor to clear ends 6 cm beyond the outermost tiles' centers on every side, and places are measured from its corner.
 - A safety gap is 3 tiles, or all of a shorter line. There's one before each fork and each field, and at least one after every 40 tiles of a line. A field has none inside it, so the plan says how many tiles the worst slip could topple. Where two sections can reach each other, it also lists single tiles to leave out, which may be in a field. The two branches of a fork begin in one section.

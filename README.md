@@ -43,6 +43,7 @@ These are tried on random designs with curves, detours, fields and several forks
 - `v` shows the whole design. Each finale's letter, and each label on the plan's map, can be read once, unless there's no room for it.
 - Each tile of a line is within reach of the next.
 - A detour adds exactly its tiles, and as many ticks unless it makes a break or tiles fall out of turn. Where there's room, `t` on each branch gives a grand ending.
+- A peg that `f` or `m` adds in a detour leaves its line with as many tiles, unless it's too long even with no detour.
 - While the tiles that the plan leaves out are missing, no slip topples more tiles than the plan says. No tile that's standing then can hit one in another section.
 - The printed color counts, breaks and instructions agree with the tiles.
 - Whichever way a tile falls, it lands on the floor that the plan says to clear.

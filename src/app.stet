@@ -215,7 +215,7 @@ fn App.peg_here(edit self) -> Size {
   // The starter's own tile is at the start of the first real leg.
   split = max(leg, 1)
   if split >= @run.design.pegs.size { fail Hint { message: "Draw a line from the starter first." } }
-  @commit(@run.design.with_peg_inside(split, @spot_for_peg()))
+  @commit(tuning.with_peg_in_time(@run, split, @spot_for_peg()))
   split
 }
 

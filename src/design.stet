@@ -6,9 +6,12 @@ import ./color { Color }
 import ./floor { Spot }
 import ./picture { Picture }
 
+// This would reach halfway across the floor.
+pub const longest_detour = 999
+
 // How many tiles a leg gains by bowing out: to its right if this is positive, and otherwise to its
-// left. The longest would reach halfway across the floor.
-pub type Detour = Int where -999 <= it <= 999
+// left.
+pub type Detour = Int where -longest_detour <= it <= longest_detour
 
 // `from` is the peg before this one, which the starter doesn't have. A peg at the end of a branch
 // may begin a field, which shows `picture`.

@@ -1,6 +1,8 @@
-// Works out the detour that makes a branch finish with the others.
-import ./design { Design, Detour }
+// Works out the detour that makes a branch finish with the others, or keeps it to its time.
+import ./design { Design, Detour, longest_detour }
 import ./finale { Finale, latest_finish }
+import ./floor { Spot }
+import ./layout { Layout }
 import ./run { Run }
 
 pub table Untunable | message: Str {
@@ -62,4 +64,24 @@ pub fn with_detour(design: Design, leg: Size, ticks: Int) -> Design {
 fn trouble_in(design: Design) -> (Size, Bool) {
   run = Run.of(design)
   (run.trouble_spots().size, run.has_fall_out_of_turn())
+}
+
+// Returns the design with a peg added inside a leg. If that has a detour, it's resized so that the
+// line keeps its number of tiles, or comes as close as a detour can.
+pub fn with_peg_in_time(run: Run, leg: Size, at: Spot) -> Design {
+  bent = run.design.with_peg_inside(leg, at)
+  detour = run.design.pegs[leg].detour
+  if detour == 0 { return bent }
+
+  gained = line_length(bent, Layout.of(bent), leg) - line_length(run.design, run.layout, leg)
+  ticks = (detour.abs() - gained).clamp(0, longest_detour)
+  bent.with_change(leg + 1, peg => peg.detour = ticks * detour.sign())
+}
+
+// Counts the tiles of the line that has this leg, which is begun before any that follow from it.
+fn line_length(design: Design, layout: Layout, leg: Size) -> Int {
+  is_beyond = design.branch_members(leg)
+  line =
+    layout.lines.first_where(line => is_beyond[line.end_peg]) else panic("every leg is in a line")
+  line.last - line.first + 1
 }

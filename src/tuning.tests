@@ -224,3 +224,14 @@ test "a peg that's added anywhere in a detour leaves its line as long, if any de
     expect app.run.design == before.design
   }
 }
+
+test "a peg that leaves a line too long takes away its detour, and none is ever over 999" {
+  slight = sketch([(20, 0, 0)]).with_change(1, peg => peg.detour = -1)
+  expect with_peg_in_time(Run.of(slight), 1, Spot { x: 10, y: -8 })
+    == sketch([(10, -8, 0), (20, 0, 1)])
+
+  // This peg sharpens a hairpin, so more is rounded away and the line loses a tile.
+  (detour, resized) = each((5, 6), (999, 999))
+  hairpin = sketch([(20, 0, 0), (18, 1, 1)]).with_change(1, peg => peg.detour = detour)
+  expect with_peg_in_time(Run.of(hairpin), 1, Spot { x: 17, y: 1 }).pegs[2].detour == resized
+}
