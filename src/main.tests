@@ -104,6 +104,18 @@ test "each edit is saved within a quarter of a second, however fast they come" w
   })
 }
 
+test "an edit is saved while the program is suspended" with scenarios {
+  scenarios.run(main, autostart: false, () => {
+    editor = open_plain_line()
+    editor.type_text("+\x1a")
+    _ = tasks.sleep(1s)
+    expect has_left_screen(editor) and saved() == plain_line(detour: 1)
+
+    editor.signal(:cont)
+    press(editor, "+", "A 22")
+  })
+}
+
 test "two editors of one file don't erase each other's work" with scenarios {
   scenarios.run(main, autostart: false, () => {
     (first, second) = (open_editor(), open_editor())
