@@ -1,5 +1,6 @@
 // These tests run the real main on a simulated machine, where waiting takes no time.
 import tasks
+import unix
 import extra/tui
 import server/scenarios {
   HostProcess, becomes_true, main_host, read_file, run_command, start_command, write_file,
@@ -113,6 +114,38 @@ test "an edit is saved while the program is suspended" with scenarios {
 
     editor.signal(:cont)
     press(editor, "+", "A 22")
+  })
+}
+
+type Departure = keys(Text) | signal(unix.SignalKind) | end_of_input
+
+test "however the player gets back to her shell, from any page, the last edit is saved"
+    with scenarios {
+  page = each("", "?", "s", "r")
+  pause = each(1ms, 100ms)
+  departure = each(
+    Departure.keys("qq"),
+    Departure.keys("\x03"),
+    Departure.keys("\x1a"),
+    Departure.signal(:term),
+    Departure.signal(:hup),
+    Departure.signal(:int),
+    Departure.signal(:quit),
+    Departure.end_of_input,
+  )
+
+  scenarios.run(main, autostart: false, () => {
+    editor = open_plain_line()
+    editor.type_text("+{page}")
+    _ = tasks.sleep(pause)
+    match departure {
+      :keys(keys) => editor.type_text(keys)
+      :signal(kind) => editor.signal(kind)
+      :end_of_input => editor.close_input()
+    }
+
+    _ = tasks.sleep(50ms)
+    expect has_left_screen(editor) and saved() == plain_line(detour: 1)
   })
 }
 
