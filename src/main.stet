@@ -42,11 +42,21 @@ fn load(path: Path) -> Stored {
   }
 }
 
+fn State.save(edit self, path: Path) {
+  @save_problem = none
+  @stored.save(path, @app.run.design) catch e { @save_problem = "Not saved: {e}" }
+}
+
 // After a failure the player can work on, and the save is tried again.
 fn autosave(path: Path, edit state: State) {
+  // No timer runs while the program is suspended. The key goes on to the library, which does that.
+  ui.intercept_keys(event => {
+    if event is :key(:char('z'), :ctrl) { state.save(path) }
+    false
+  })
+
   if not state.stored.holds(state.app.run.design) and ui.every("save", save_interval) {
-    state.save_problem = none
-    state.stored.save(path, state.app.run.design) catch e { state.save_problem = "Not saved: {e}" }
+    state.save(path)
   }
 
   if not state.stored.holds(state.app.run.design) and state.save_problem is some(problem) {
