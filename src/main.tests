@@ -166,6 +166,16 @@ test "two editors of one file don't erase each other's work" with scenarios {
   })
 }
 
+test "a file that's deleted while it's open is made again at the next edit" with scenarios {
+  scenarios.run(main, autostart: false, () => {
+    editor = open_plain_line()
+    io.remove("run.json")
+    editor.type_text("+q")
+    expect editor.wait_for_exit(1s) == 0 and read_file("run.json.rescued") is none
+    expect run_command("run.json --plan").stdout.contains("A finishes at tick 21")
+  })
+}
+
 test "a save that fails is tried again" with scenarios {
   scenarios.run(main, autostart: false, () => {
     editor = open_editor()
