@@ -32,8 +32,9 @@ test "a file that breaks a design's rules is refused" {
 
 type Few = Int where 0 <= it <= 2
 
-// A save of one of a few designs, on a disk that may fail after some calls or some syncs.
-data Attempt { design: Few, fault: Fault }
+// A save of one of a few designs, on a disk that may fail after some calls or some syncs. If it
+// follows an edit, the file may have been deleted first.
+data Attempt { design: Few, fault: Fault, is_deleted: Bool }
 type Fault = no_fault | after_calls(u8) | after_syncs(Few)
 
 test "whatever failed before, a save works if the disk does, and stores just its design" (
@@ -42,6 +43,7 @@ test "whatever failed before, a save works if the disk does, and stores just its
   designs = [Design.empty(), sketch([]), sketch([(5, 0, 0)])]
   var stored = load("run.json")
   for attempt in attempts {
+    if attempt.is_deleted and not stored.holds(designs[attempt.design]) { io.remove("run.json") }
     match attempt.fault {
       :no_fault => {}
       :after_calls(count) => Fs.failing_calls = [Int(count % 32)]
