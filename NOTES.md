@@ -36,4 +36,5 @@
 - The floor to clear ends 6 cm beyond the outermost tiles' centers on every side, and places are measured from its corner.
 - A safety gap is 3 tiles, or all of a shorter line. There's one before each fork and each field, and at least one after every 40 tiles of a line. A field has none inside it, so the plan says how many tiles the worst slip could topple. Where two sections can reach each other, it also lists single tiles to leave out, which may be in a field. The two branches of a fork begin in one section.
 - A change is saved within a quarter of a second, before Ctrl-Z suspends the program, and on any exit that the program can see. Undo lasts until it exits.
+- A file that's deleted while it's open is made again at the next edit.
 - A file that can't be read, or that something else has changed since it was opened, is never overwritten. If the design can't be saved on exit, it's printed as JSON, and the exit code is 1.

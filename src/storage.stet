@@ -1,5 +1,6 @@
 // Keeps a design in a JSON file.
 import file_changes { Snapshot }
+import io
 import json { Json }
 import ./design { Design, Peg, Refusal }
 
@@ -28,6 +29,7 @@ pub type Stored {
   pub readonly design: Design,
   snapshot: Snapshot,
   unconfirmed: List<List<u8>> = [],
+  has_failed: Bool = false,
 }
 
 // A missing file holds an empty design.
@@ -41,24 +43,33 @@ pub fn load(path: Path) -> Stored {
 
 pub fn Stored.exists(self) -> Bool { @snapshot.bytes is not none }
 
-pub fn Stored.holds(self, design: Design) -> Bool { @unconfirmed.is_empty() and design == @design }
+pub fn Stored.holds(self, design: Design) -> Bool { not @has_failed and design == @design }
 
 // This fails if someone else has changed the file, such as a second copy of this program, since
-// saving would erase their work.
+// saving would erase their work. A file that was deleted is made again.
 pub fn Stored.save(edit self, path: Path, design: Design) {
-  replaceable = @last_written(path)
   if @holds(design) { return }
+  @has_failed = true  // until it has succeeded
+  replaceable = @last_written(path)
+  if design == @design and replaceable.bytes == @snapshot.bytes and @unconfirmed.is_empty() {
+    @has_failed = false
+    return
+  }
+
   bytes = encode(design).into_bytes()
   @unconfirmed.push_unique(bytes)
   replaceable.replace_if_unchanged(path, bytes)
   self = Stored { design, snapshot: Snapshot { bytes } }
 }
 
-// Returns what the file holds, unless someone else has changed it. This forgets the failed saves
+// Returns what the file holds, or fails if that's someone else's. This forgets the failed saves
 // that turn out to have had no effect.
 fn Stored.last_written(edit self, path: Path) -> Snapshot {
-  if @unconfirmed.is_empty() { return @snapshot }
   found = file_changes.snapshot(path)
   @unconfirmed.retain(bytes => found.bytes == bytes)
-  if @unconfirmed.is_empty() { @snapshot } else { found }
+  if found.bytes is not none and found.bytes != @snapshot.bytes and @unconfirmed.is_empty() {
+    fail io.error(path, :changed)
+  }
+
+  found
 }
