@@ -166,6 +166,26 @@ test "two editors of one file don't erase each other's work" with scenarios {
   })
 }
 
+test "once something else has changed the file, my work goes to the first free rescue file"
+    with scenarios {
+  scenarios.run(main, autostart: false, () => {
+    (theirs, earlier) = (storage.encode(plain_line()) + "\n", storage.encode(sketch([])))
+    write_file("run.json.rescued", earlier)
+    editor = open_plain_line()
+    write_file("run.json", theirs)
+    for pause in [1s, 500ms] {
+      editor.type_text("+")
+      _ = tasks.sleep(pause)
+    }
+
+    editor.signal(:hup)
+    _ = editor.wait_for_exit(6s)
+    expect read_file("run.json") == theirs and read_file("run.json.rescued") == earlier
+    expect read_file("run.json.rescued-3") is none
+    expect run_command("run.json.rescued-2 --plan").stdout.contains("A finishes at tick 22")
+  })
+}
+
 test "a file that's deleted while it's open is made again at the next edit" with scenarios {
   scenarios.run(main, autostart: false, () => {
     editor = open_plain_line()
