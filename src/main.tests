@@ -1,4 +1,5 @@
 // These tests run the real main on a simulated machine, where waiting takes no time.
+import file_details
 import tasks
 import unix
 import extra/tui
@@ -183,6 +184,45 @@ test "once something else has changed the file, my work goes to the first free r
     expect read_file("run.json") == theirs and read_file("run.json.rescued") == earlier
     expect read_file("run.json.rescued-3") is none
     expect run_command("run.json.rescued-2 --plan").stdout.contains("A finishes at tick 22")
+  })
+}
+
+const rescue_names: List<Text> = List.filled_by(20, index => {
+  if index == 0 { "run.json.rescued" } else { "run.json.rescued-{index + 1}" }
+})
+
+// Something else may write, lock or delete the design's file (0), or one of the first rescue files.
+type Target = Int where 0 <= it <= 3
+type Meddling = write(Target) | write_protect | delete(Target)
+
+test "whatever else happens to the files, each edit is where the screen says, and no other is lost" (
+  rounds: List<Meddling?>,
+) with scenarios {
+  scenarios.run(main, autostart: false, () => {
+    editor = open_plain_line()
+    names = [Text("run.json")] + rescue_names
+    var theirs = Map<Text, Text>()
+    for round, meddling in rounds.first_items(8) {
+      match meddling {
+        none => {}
+        some(:write(target)) => {
+          theirs[names[target]] = storage.encode(sketch([(0, round + 1, 0)]))
+          write_file(names[target], storage.encode(sketch([(0, round + 1, 0)])))
+        }
+        some(:write_protect) => if io.exists("run.json") { file_details.chmod("run.json", 0o444) }
+        some(:delete(target)) => {
+          _ = theirs.swap_remove(names[target])
+          io.remove("./{names[target]}")
+        }
+      }
+
+      editor.type_text("+")
+      _ = tasks.sleep(250ms)
+      shown = screen(editor)
+      mine = rescue_names.last_where(name => shown.contains(name)) else names[0]
+      expect read_file(mine) == storage.encode(plain_line(detour: round + 1))
+      expect theirs.all((name, contents) => read_file(name) == contents)
+    }
   })
 }
 
