@@ -4,7 +4,7 @@
 - The spec doesn't say how long a tile takes to fall. Here every strike takes one tick, whatever the gap, so a branch's time is its number of tiles. That's fair while gaps are nearly even, but it hasn't been measured against real dominoes.
 - The spec doesn't say what a finale is. Here it's the end of every branch, and it finishes when its last tile falls.
 - The spec doesn't mention bridges, so there are none, and one line can't cross another.
-- Should there be a backup? Undo ends when the program does, so `X` on the starter and then `q` loses the design for good, which strains rule 7. So does closing the terminal while it says "Not saved". A backup would need leave to write a second file.
+- Should there be a backup? Undo ends when the program does, so `X` on the starter and then `q` loses the design for good, which strains rule 7.
 - Should the walls stop tiles too? Today only pegs have to stay on the floor, and the plan asks for as much floor as the tiles cover. The alternative is to show a tile beyond the wall as a break.
 - Should the finales have more than one row of the screen? At 80 columns it holds about four that are early, and the rest are only in the plan. More rows would leave less for the floor.
 
@@ -17,6 +17,7 @@
 6. The plan counts every tile once, under its own color, and an accident stops at its safety gaps.
 7. I never lose a design to a wrong key, a crash or a file that the program can't read.
 8. Every tile lands inside the floor that the plan has me clear.
+9. A design that something else wrote is never overwritten.
 
 ## Other rules that a user would notice
 - There's one starter, and every line leads from it. The starter can't be a fork, a fork has two branches, and nothing follows a field.
@@ -37,4 +38,7 @@
 - A safety gap is 3 tiles, or all of a shorter line. There's one before each fork and each field, and at least one after every 40 tiles of a line. A field has none inside it, so the plan says how many tiles the worst slip could topple. Where two sections can reach each other, it also lists single tiles to leave out, which may be in a field. The two branches of a fork begin in one section.
 - A change is saved within a quarter of a second, before Ctrl-Z suspends the program, and on any exit that the program can see. Undo lasts until it exits.
 - A file that's deleted while it's open is made again at the next edit.
-- A file that can't be read, or that something else has changed since it was opened, is never overwritten. If the design can't be saved on exit, it's printed as JSON, and the exit code is 1.
+- A file that can't be read, or that something else has changed since it was opened, is never overwritten.
+- Whenever the design can't be saved in FILE, it's saved as promptly in the first free name of FILE.rescued, FILE.rescued-2 and so on, which the screen names. That one file is used until exit, unless something else writes to it too. Then rule 9 wins, and the next free name is taken.
+- Once something else has changed FILE, it's left alone until exit, even if it's put back or deleted. After any other failure FILE is tried again, and when that works, the rescue file is left as it was.
+- If the design isn't in FILE on exit, the exit code is 1, and the message names the rescue file. If the rescue failed too, the design is printed as JSON.

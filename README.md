@@ -16,6 +16,9 @@ To draw your own, start with a new file. Space stands the starter, and then each
 
 Tiles that are left standing are on dark red, and a red number marks the *break* where their chain failed. Where breaks are crowded, a red `*` marks the place, with its number close by. From any of them, `n` goes to that break and says what's wrong.
 
+## Your files
+If run.json can't be saved, as when something else has changed it, your work goes to run.json.rescued instead. The screen says so, and it opens like any design.
+
 ## The toppling model
 Tiles are 48 by 24 by 8 mm, and stand about 30 mm apart. The starter falls at tick 0. A tick later, a falling tile strikes the nearest ones in its path, up to 45 mm ahead. A blow within 40 degrees of square is on the face, and topples the tile away from it. Any other is on the edge, and pins the tile upright for good. So a turn is too tight at over 40 degrees a tile, and one branch cuts off another by standing in its way, or by falling on it first.
 
@@ -60,6 +63,7 @@ Also only tested: that a gentle line has even gaps and falls to its end, the key
 | plan, safety | The setup plan |
 | app, keys, playback, example | The editor's state and commands |
 | view, scene, labels, status, canvas, camera | The screen |
-| main, storage | The command line and the file |
+| main | The command line, and when to save |
+| storage, keeper | The design's file and its rescue |
 | proofs/topple | The invariant behind the model's proof |
 | drawings.tests | Random designs for the tests |

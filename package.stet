@@ -3,4 +3,8 @@ stet 55 sha384:26ddffcae810c9e652173bd82c143449b901fbec22662ef3d37be99e9c436ea6b
 // All that this program may access. If its code needs more, stet check says what to add.
 limits src/main.stet
   may run nothing
-  may edit $1
+
+  // It edits only $1, and files whose names begin with that. A limit can't name those, or their
+  // folder, so these two modules are trusted to.
+  may edit anything
+  only src/storage, src/keeper may use files

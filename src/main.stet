@@ -8,6 +8,7 @@ import terminal
 import extra/term_ui as ui
 import extra/tui { Style }
 import ./app { App }
+import ./keeper { Keeper }
 import ./plan { plan_lines }
 import ./run { Run }
 import ./storage { Stored, Unreadable }
@@ -29,7 +30,7 @@ const save_interval = 200ms
 
 type Failure { message: LogLine }
 
-type State { app: App, stored: Stored, save_problem: Text? = none }
+type State { app: App, keeper: Keeper }
 
 fn load(path: Path) -> Stored {
   storage.load(path) catch e {
@@ -42,10 +43,7 @@ fn load(path: Path) -> Stored {
   }
 }
 
-fn State.save(edit self, path: Path) {
-  @save_problem = none
-  @stored.save(path, @app.run.design) catch e { @save_problem = "Not saved: {e}" }
-}
+fn State.save(edit self, path: Path) { @keeper.save(path, @app.run.design) }
 
 // After a failure the player can work on, and the save is tried again.
 fn autosave(path: Path, edit state: State) {
@@ -55,18 +53,22 @@ fn autosave(path: Path, edit state: State) {
     false
   })
 
-  if not state.stored.holds(state.app.run.design) and ui.every("save", save_interval) {
+  if not state.keeper.holds(state.app.run.design) and ui.every("save", save_interval) {
     state.save(path)
   }
 
-  if not state.stored.holds(state.app.run.design) and state.save_problem is some(problem) {
-    ui.label(problem, style: Style { color: :red, bold: true })
+  if state.keeper.problem is some(problem) {
+    style = Style { color: :red, bold: true }
+    ui.label("Not saved: {problem.cause}", style)
+
+    // The whole path might not fit.
+    if problem.rescued_to?.name() is some(name) { ui.text("Your work is rescued in {name}", style) }
   }
 }
 
 fn edit_design(path: Path) -> u8 {
   stored = load(path)
-  var state = State { app: App.new(stored.design), stored }
+  var state = State { app: App.new(stored.design), keeper: Keeper.new(stored) }
 
   // There's no use for the mouse, or for Alt, which would swallow a key that's typed just after
   // Esc.
@@ -83,9 +85,14 @@ fn edit_design(path: Path) -> u8 {
   // If a signal stopped the program, it exits by that signal once main has returned.
   if received is some(signal) { Signals.exit_with_signal(signal) }
 
-  state.stored.save(path, state.app.run.design) catch e {
+  state.save(path)
+  if state.keeper.problem is some(problem) {
+    if problem.rescued_to is some(rescue) {
+      fail Failure { message: "can't save the design, so it's in {rescue}: {problem.cause}" }
+    }
+
     Console.print(storage.encode(state.app.run.design).trim_end())
-    fail Failure { message: "can't save the design, so it's printed above: {e}" }
+    fail Failure { message: "can't save the design, so it's printed above: {problem.cause}" }
   }
 
   if state.app.wants_printout { print_plan(state.app.run) }

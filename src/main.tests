@@ -30,7 +30,12 @@ fn open_editor() -> HostProcess {
 // Returns whether the editor has given the terminal's usual screen back.
 fn has_left_screen(editor: HostProcess) -> Bool { editor.terminal_output().contains("\x1b[?1049l") }
 
-fn saved() -> Design? { storage.decode(try read_file("run.json")) }
+fn saved(name: Str = "run.json") -> Design? { storage.decode(try read_file(name)) }
+
+// Returns what the editor printed once it had given the screen back.
+fn last_words(editor: HostProcess) -> Text {
+  editor.terminal_output().cut_text("\x1b[?1049l").1 else ""
+}
 
 fn plain_line(detour: Detour = 0) -> Design {
   sketch([(20, 0, 0)]).with_change(1, peg => peg.detour = detour)
@@ -163,7 +168,8 @@ test "two editors of one file don't erase each other's work" with scenarios {
     loser.type_text("q")
     winner.type_text("q")
     expect loser.wait_for_exit(1s) == 1 and winner.wait_for_exit(1s) == 0 and saved() == kept
-    expect loser.terminal_output().contains(`{"pegs":`)
+    expect [kept, saved("run.json.rescued")].has(sketch([(5, 0, 0)]))
+    expect [kept, saved("run.json.rescued")].has(sketch([(0, 5, 0)]))
   })
 }
 
@@ -184,6 +190,48 @@ test "once something else has changed the file, my work goes to the first free r
     expect read_file("run.json") == theirs and read_file("run.json.rescued") == earlier
     expect read_file("run.json.rescued-3") is none
     expect run_command("run.json.rescued-2 --plan").stdout.contains("A finishes at tick 22")
+  })
+}
+
+test "the exit names the rescue file, and prints the design only if that has failed too"
+    with scenarios {
+  is_full = each(false, true)
+  scenarios.run(main, autostart: false, () => {
+    editor = open_plain_line()
+    write_file("run.json", "shopping list")
+    if is_full { main_host().edit_disk(disk => disk.free_bytes = 0) }
+    editor.type_text("+q")
+    expect editor.wait_for_exit(1s) == 1 and read_file("run.json") == "shopping list"
+    expect last_words(editor).contains("run.json.rescued") == not is_full
+    expect last_words(editor).contains(storage.encode(plain_line(detour: 1)).trim_end()) == is_full
+    expect saved("run.json.rescued") == if is_full { none } else { plain_line(detour: 1) }
+  })
+}
+
+test "a rescue goes on until exit, even if the file is put back or the floor is emptied"
+    with scenarios {
+  scenarios.run(main, autostart: false, () => {
+    editor = open_plain_line()
+    write_file("run.json", "shopping list")
+    press(editor, "HHX", "Your work is rescued in run.json.rescued")
+    expect saved("run.json.rescued") == Design.empty()
+
+    write_file("run.json", storage.encode(plain_line()))
+    editor.type_text("uq")
+    expect editor.wait_for_exit(1s) == 1 and saved("run.json.rescued") == plain_line()
+  })
+}
+
+test "a folder or a broken link takes up a rescue file's name, in the design's own folder"
+    with scenarios {
+  scenarios.run(main, autostart: false, () => {
+    io.make_folders("/tmp/runs/run.json.rescued")
+    file_details.make_symlink("nowhere", "/tmp/runs/run.json.rescued-2")
+    editor = start_command("/tmp/runs/run.json", has_terminal: true)
+    press(editor, "", "Domino Run Designer")
+    write_file("/tmp/runs/run.json", "shopping list")
+    press(editor, " ", "rescued in run.json.rescued-3")
+    expect saved("/tmp/runs/run.json.rescued-3") == sketch([])
   })
 }
 
@@ -281,7 +329,9 @@ test "a crash or a failing disk leaves the old design or the new, and an exit lo
 
     expect saved() == before or saved() == after
     if editor.exit_code() == 0 { expect saved() == after }
-    if editor.exit_code() == 1 {
+    if editor.exit_code() == 1 and last_words(editor).contains("run.json.rescued") {
+      expect saved("run.json.rescued") == after
+    } else if editor.exit_code() == 1 {
       expect editor.terminal_output().contains(storage.encode(after).trim_end())
     }
   })
@@ -309,7 +359,7 @@ test "the plan is printed by Enter on its page, or later by --plan" with scenari
     press(editor, "2 LL s", "SETUP PLAN")
     editor.type_text("\r")
     expect editor.wait_for_exit(1s) == 0
-    expect (editor.terminal_output().cut_text("\x1b[?1049l").1 else "").contains("11 red (R)")
+    expect last_words(editor).contains("11 red (R)")
 
     result = run_command("run.json --plan")
     expect result.exit_code == 0 and result.stdout.contains("11 red (R)")

@@ -29,7 +29,7 @@ pub type Stored {
   pub readonly design: Design,
   snapshot: Snapshot,
   unconfirmed: List<List<u8>> = [],
-  has_failed: Bool = false,
+  is_behind: Bool = false,
 }
 
 // A missing file holds an empty design.
@@ -41,18 +41,23 @@ pub fn load(path: Path) -> Stored {
   }
 }
 
+// For a file that's yet to be made, even if the design is empty.
+pub fn Stored.new() -> Stored {
+  Stored { design: Design.empty(), snapshot: Snapshot { bytes: none }, is_behind: true }
+}
+
 pub fn Stored.exists(self) -> Bool { @snapshot.bytes is not none }
 
-pub fn Stored.holds(self, design: Design) -> Bool { not @has_failed and design == @design }
+pub fn Stored.holds(self, design: Design) -> Bool { not @is_behind and design == @design }
 
 // This fails if someone else has changed the file, such as a second copy of this program, since
 // saving would erase their work. A file that was deleted is made again.
 pub fn Stored.save(edit self, path: Path, design: Design) {
   if @holds(design) { return }
-  @has_failed = true  // until it has succeeded
+  @is_behind = true  // until this has succeeded
   replaceable = @last_written(path)
-  if design == @design and replaceable.bytes == @snapshot.bytes and @unconfirmed.is_empty() {
-    @has_failed = false
+  if design == @design and replaceable.bytes is not none and @unconfirmed.is_empty() {
+    @is_behind = false
     return
   }
 

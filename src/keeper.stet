@@ -1,0 +1,57 @@
+// Keeps the player's work on disk: in the design's own file, or else in a rescue file beside it.
+import file_details
+import io
+import ./design { Design }
+import ./storage { Stored }
+
+// Why the design isn't in its own file, and where it is instead, unless the rescue failed too.
+pub data Problem { cause: io.Error, rescued_to: Path? }
+
+type Rescue { path: Path, stored: Stored }
+
+// `problem` is that of the last save.
+pub type Keeper { own: Stored, rescue: Rescue? = none, pub readonly problem: Problem? = none }
+
+pub fn Keeper.new(take own: Stored) -> Keeper { Keeper { own } }
+
+// Returns whether the design is in its own file.
+pub fn Keeper.holds(self, design: Design) -> Bool { @own.holds(design) }
+
+// The design's own file is tried first each time, until something else has changed it.
+pub fn Keeper.save(edit self, path: Path, design: Design) {
+  if @problem?.cause.reason is not :changed {
+    @problem = none
+    @own.save(path, design) catch cause { @problem = Problem { cause, rescued_to: none } }
+  }
+
+  cause = copy (@problem else return).cause
+  @problem = Problem { cause, rescued_to: @save_rescue(path, design) catch _ { none } }
+}
+
+// This keeps to one file, unless something else writes to that too.
+fn Keeper.save_rescue(edit self, path: Path, design: Design) -> Path? {
+  loop {
+    if @rescue is none {
+      @rescue = Rescue { path: free_rescue_path(path), stored: Stored.new() }
+    }
+
+    edit rescue = @rescue else panic("one was just begun")
+    rescue.stored.save(rescue.path, design) catch io.Error { reason: :changed, .. } {
+      @rescue = none
+      continue
+    }
+
+    return rescue.path
+  }
+}
+
+// Anything takes up a name, even a link that leads nowhere.
+fn free_rescue_path(path: Path) -> Path {
+  var candidate: Path = "{path}.rescued", number = 1
+  while file_details.metadata(candidate, follow: false) is not none {
+    number += 1
+    candidate = "{path}.rescued-{number}"
+  }
+
+  candidate
+}
