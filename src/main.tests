@@ -7,6 +7,7 @@ import server/scenarios {
   HostProcess, becomes_true, main_host, read_file, run_command, start_command, write_file,
 }
 import ./design { Design, Detour }
+import ./example { example }
 import ./helpers { sketch }
 
 fn screen(editor: HostProcess) -> Text {
@@ -370,5 +371,43 @@ test "a missing file has no plan" with scenarios {
   scenarios.run(main, autostart: false, () => {
     result = run_command("run.json --plan")
     expect result.exit_code == 1 and result.stderr.contains("no such file")
+  })
+}
+
+fn quit(editor: HostProcess) {
+  editor.type_text("q")
+  expect editor.wait_for_exit(1s) == 0
+}
+
+test "a wrong key can be undone after quitting or a kill, even two sessions later" with scenarios {
+  is_killed = each(false, true)
+  scenarios.run(main, autostart: false, () => {
+    first = open_plain_line()
+    first.type_text("HHX")
+    _ = tasks.sleep(500ms)
+    if is_killed { first.signal(:kill) } else { quit(first) }
+    expect saved() == Design.empty()
+    quit(open_editor())
+
+    third = open_editor()
+    press(third, "u", "21 tiles")
+    expect screen(third).contains("A 20")
+    press(third, "U", "Press Space to stand the starter")
+  })
+}
+
+test "ten edits can be undone after reopening, unless the file has another design" with scenarios {
+  scenarios.run(main, autostart: false, () => {
+    first = open_plain_line()
+    press(first, "+".repeat(12), "A 32")
+    quit(first)
+    second = open_editor()
+    press(second, "u".repeat(10), "A 22")
+    quit(second)
+
+    write_file("run.json", storage.encode(example()))
+    third = open_editor()
+    press(third, "u", "There's nothing to undo.")
+    expect screen(third).contains("151 tiles")
   })
 }
