@@ -411,3 +411,87 @@ test "ten edits can be undone after reopening, unless the file has another desig
     expect screen(third).contains("151 tiles")
   })
 }
+
+// Types the keys, and returns what the file holds once they're saved.
+fn saved_after(editor: HostProcess, keys: Str) -> Design {
+  editor.type_text(keys)
+  _ = tasks.sleep(250ms)
+  saved() else panic("the file is missing")
+}
+
+// Each of these makes one edit at most.
+const strokes: List<Text> = ["+", "+", "X", "x", "2", "f", "p", " ", "e", "H", "Lj", "u", "u", "U"]
+
+type Stop = quit | hang_up | kill | power_cut
+
+fn stop(editor: HostProcess, how: Stop) {
+  match how {
+    :quit => quit(editor)
+    :hang_up => editor.signal(:hup)
+    :kill => editor.signal(:kill)
+    :power_cut => {
+      main_host().power_loss()
+      main_host().start()
+    }
+  }
+
+  _ = editor.wait_for_exit(6s)
+}
+
+test "whatever was typed, and however each session ended, u and U go through the saved designs" (
+  sessions: List<(List<u8>, Stop)>,
+) with scenarios {
+  scenarios.run(main, autostart: false, () => {
+    var editor = open_plain_line()
+
+    // The designs that u and U have to reach, and the position of the one in the file.
+    var designs: List<Design> = [plain_line()], at = 0
+    for (choices, how) in sessions.first_items(3) {
+      for choice in choices.first_items(20) {
+        keys = strokes[choice % strokes.size]
+        if keys == "u" and at == 0 { continue }
+        design = saved_after(editor, keys)
+        if keys == "u" {
+          at -= 1
+        } else if keys == "U" {
+          at = min(at + 1, designs.size - 1)
+        } else if design != designs[at] {
+          designs = designs[..at + 1] + [design]
+          at += 1
+        }
+
+        expect design == designs[at]
+      }
+
+      stop(editor, how)
+      editor = open_editor()
+      designs.remove_range(0, max(at - 10, 0))
+      at = min(at, 10)
+    }
+
+    for earlier in reverse designs[..at] { expect saved_after(editor, "u") == earlier }
+    for later in designs[1..] { expect saved_after(editor, "U") == later }
+  })
+}
+
+test "a kill or a power cut at any point of a save leaves the file with its own history"
+    with scenarios {
+  scenarios.run(main, autostart: false, () => {
+    first = open_plain_line()
+    _ = saved_after(first, "+")
+    simulate(only: [:crash, :power_loss], () => {
+      for _ in 0..2 {
+        if first.exit_code() is none { first.type_text("+") }
+        _ = tasks.sleep(1s)
+      }
+    })
+
+    stop(first, :kill)
+    second = open_editor()
+    some(design) = saved() else panic("the file is missing")
+    expect design.pegs[1].detour >= 1
+    for detour in reverse 0..design.pegs[1].detour {
+      expect saved_after(second, "u") == plain_line(detour)
+    }
+  })
+}
