@@ -4,7 +4,6 @@
 - The spec doesn't say how long a tile takes to fall. Here every strike takes one tick, whatever the gap, so a branch's time is its number of tiles. That's fair while gaps are nearly even, but it hasn't been measured against real dominoes.
 - The spec doesn't say what a finale is. Here it's the end of every branch, and it finishes when its last tile falls.
 - The spec doesn't mention bridges, so there are none, and one line can't cross another.
-- Should there be a backup? Undo ends when the program does, so `X` on the starter and then `q` loses the design for good, which strains rule 7.
 - Should the walls stop tiles too? Today only pegs have to stay on the floor, and the plan asks for as much floor as the tiles cover. The alternative is to show a tile beyond the wall as a break.
 - Should the finales have more than one row of the screen? At 80 columns it holds about four that are early, and the rest are only in the plan. More rows would leave less for the floor.
 
@@ -15,7 +14,7 @@
 4. Every tile left standing is shown, along with the place where its chain failed.
 5. I can really set up what I'm shown: no two tiles stand in the same place, and a gentle line falls to its end.
 6. The plan counts every tile once, under its own color, and an accident stops at its safety gaps.
-7. I never lose a design to a wrong key, a crash or a file that the program can't read.
+7. I never lose a design to a wrong key, even if I then quit, or to a crash or a file that the program can't read.
 8. Every tile lands inside the floor that the plan has me clear.
 9. A design that something else wrote is never overwritten.
 
@@ -36,7 +35,9 @@
 - If the detour that `+` or `t` needs has no room, it's still drawn. Its breaks are shown, and its notice says to look.
 - The floor to clear ends 6 cm beyond the outermost tiles' centers on every side, and places are measured from its corner.
 - A safety gap is 3 tiles, or all of a shorter line. There's one before each fork and each field, and at least one after every 40 tiles of a line. A field has none inside it, so the plan says how many tiles the worst slip could topple. Where two sections can reach each other, it also lists single tiles to leave out, which may be in a field. The two branches of a fork begin in one section.
-- A change is saved within a quarter of a second, before Ctrl-Z suspends the program, and on any exit that the program can see. Undo lasts until it exits.
+- A change is saved within a quarter of a second, before Ctrl-Z suspends the program, and on any exit that the program can see.
+- After reopening, `u` steps back through the last ten edits that were saved, however the program ended, and `U` goes forward through all that was undone. The pen isn't kept. This history is in FILE.history, and a rescue file has its own.
+- If the history is missing or damaged, or something else has put another design in the file, it opens with nothing to undo. Trouble with the history never stops a design from being opened or saved.
 - A file that's deleted while it's open is made again at the next edit.
 - A file that can't be read, or that something else has changed since it was opened, is never overwritten.
 - Whenever the design can't be saved in FILE, it's saved as promptly in the first free name of FILE.rescued, FILE.rescued-2 and so on, which the screen names. That one file is used until exit, unless something else writes to it too. Then rule 9 wins, and the next free name is taken.

@@ -17,6 +17,8 @@ To draw your own, start with a new file. Space stands the starter, and then each
 Tiles that are left standing are on dark red, and a red number marks the *break* where their chain failed. Where breaks are crowded, a red `*` marks the place, with its number close by. From any of them, `n` goes to that break and says what's wrong.
 
 ## Your files
+Your last ten edits are kept in run.json.history, so `u` still works after you quit, or after a crash.
+
 If run.json can't be saved, as when something else has changed it, your work goes to run.json.rescued instead. The screen says so, and it opens like any design.
 
 ## The toppling model
@@ -64,6 +66,6 @@ Also only tested: that a gentle line has even gaps and falls to its end, the key
 | app, keys, playback, example | The editor's state and commands |
 | view, scene, labels, status, canvas, camera | The screen |
 | main | The command line, and when to save |
-| storage, keeper | The design's file and its rescue |
+| storage, history, keeper | The design's file, its history and its rescue |
 | proofs/topple | The invariant behind the model's proof |
 | drawings.tests | Random designs for the tests |

@@ -4,6 +4,7 @@ import ./color { Color }
 import ./design { Design, Peg }
 import ./example { example }
 import ./floor { Spot, Square }
+import ./history { Timeline, undo_depth }
 import ./layout { Part }
 import ./picture { Picture, Side }
 import ./plan { plan_lines }
@@ -44,12 +45,31 @@ pub type App {
   pub wants_printout: Bool = false,
   past: List<Version> = [],
   future: List<Version> = [],
+  // Counts the changes to the design, including undo and redo.
+  pub readonly revision: Size = 0,
 }
 
 // A command that fails with this, or with a Refusal or an Untunable, has changed nothing.
 pub data Hint { message: Text }
 
 pub fn App.new(take design: Design) -> App { App { run: Frozen.of(Run.of(design)) } }
+
+pub fn App.resume(timeline: Timeline) -> App {
+  App {
+    ..App.new(timeline.present.value),
+    past: timeline.past.map(design => Version { design, pen: none }),
+    future: timeline.future.map(design => Version { design, pen: none }),
+  }
+}
+
+// All that can be redone is kept, or holding down u and quitting would lose the latest design.
+pub fn App.timeline(self) -> Timeline {
+  Timeline {
+    present: Frozen.of(@run.design),
+    past: @past.last_items(undo_depth).map(version => version.design),
+    future: @future.map(version => version.design),
+  }
+}
 
 fn App.go_to(edit self, target: Square) {
   @cursor = target
@@ -131,6 +151,7 @@ fn App.version(self) -> Version { Version { design: Frozen.of(@run.design), pen:
 
 fn App.show(edit self, take design: Design) {
   @run = Frozen.of(Run.of(design))
+  @revision += 1
   @visited = none
   @tuned_leg = none
   @playback = none

@@ -1,7 +1,7 @@
 // Keeps the player's work on disk: in the design's own file, or else in a rescue file beside it.
 import file_details
 import io
-import ./design { Design }
+import ./history { Timeline }
 import ./storage { Stored }
 
 // Why the design isn't in its own file, and where it is instead, unless the rescue failed too.
@@ -14,29 +14,26 @@ pub type Keeper { own: Stored, rescue: Rescue? = none, pub readonly problem: Pro
 
 pub fn Keeper.new(take own: Stored) -> Keeper { Keeper { own } }
 
-// Returns whether the design is in its own file.
-pub fn Keeper.holds(self, design: Design) -> Bool { @own.holds(design) }
-
 // The design's own file is tried first each time, until something else has changed it.
-pub fn Keeper.save(edit self, path: Path, design: Design) {
+pub fn Keeper.save(edit self, path: Path, timeline: Timeline) {
   if @problem?.cause.reason is not :changed {
     @problem = none
-    @own.save(path, design) catch cause { @problem = Problem { cause, rescued_to: none } }
+    @own.save(path, timeline) catch cause { @problem = Problem { cause, rescued_to: none } }
   }
 
   cause = copy (@problem else return).cause
-  @problem = Problem { cause, rescued_to: @save_rescue(path, design) catch _ { none } }
+  @problem = Problem { cause, rescued_to: @save_rescue(path, timeline) catch _ { none } }
 }
 
 // This keeps to one file, unless something else writes to that too.
-fn Keeper.save_rescue(edit self, path: Path, design: Design) -> Path? {
+fn Keeper.save_rescue(edit self, path: Path, timeline: Timeline) -> Path? {
   loop {
     if @rescue is none {
       @rescue = Rescue { path: free_rescue_path(path), stored: Stored.new() }
     }
 
     edit rescue = @rescue else panic("one was just begun")
-    rescue.stored.save(rescue.path, design) catch io.Error { reason: :changed, .. } {
+    rescue.stored.save(rescue.path, timeline) catch io.Error { reason: :changed, .. } {
       @rescue = none
       continue
     }

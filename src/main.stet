@@ -26,11 +26,11 @@ Options is cli.Cli { file as "FILE" }
 const time_to_stop = 5s
 
 // A change has to be saved within a quarter of a second, and writing it takes some of that.
-const save_interval = 200ms
+const save_interval = 150ms
 
 type Failure { message: LogLine }
 
-type State { app: App, keeper: Keeper }
+type State { app: App, keeper: Keeper, saved_revision: Size = 0 }
 
 fn load(path: Path) -> Stored {
   storage.load(path) catch e {
@@ -43,7 +43,14 @@ fn load(path: Path) -> Stored {
   }
 }
 
-fn State.save(edit self, path: Path) { @keeper.save(path, @app.run.design) }
+fn State.save(edit self, path: Path) {
+  @keeper.save(path, @app.timeline())
+  @saved_revision = @app.revision
+}
+
+fn State.needs_saving(self) -> Bool {
+  @app.revision != @saved_revision or @keeper.problem is not none
+}
 
 // After a failure the player can work on, and the save is tried again.
 fn autosave(path: Path, edit state: State) {
@@ -53,9 +60,7 @@ fn autosave(path: Path, edit state: State) {
     false
   })
 
-  if not state.keeper.holds(state.app.run.design) and ui.every("save", save_interval) {
-    state.save(path)
-  }
+  if state.needs_saving() and ui.every("save", save_interval) { state.save(path) }
 
   if state.keeper.problem is some(problem) {
     style = Style { color: :red, bold: true }
@@ -67,8 +72,9 @@ fn autosave(path: Path, edit state: State) {
 }
 
 fn edit_design(path: Path) -> u8 {
-  stored = load(path)
-  var state = State { app: App.new(stored.design), keeper: Keeper.new(stored) }
+  var stored = load(path)
+  stored.load_history(path)
+  var state = State { app: App.resume(stored.timeline()), keeper: Keeper.new(stored) }
 
   // There's no use for the mouse, or for Alt, which would swallow a key that's typed just after
   // Esc.
@@ -112,7 +118,7 @@ fn print_saved_plan(path: Path) -> u8 {
     fail Failure { message: "can't read the design: {io.error(path, :missing)}" }
   }
 
-  print_plan(Run.of(stored.design))
+  print_plan(Run.of(stored.timeline().present.value))
   0
 }
 

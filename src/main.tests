@@ -22,8 +22,8 @@ fn press(editor: HostProcess, keys: Str, expected: Str) {
   expect becomes_true(2s, () => screen(editor).contains(expected))
 }
 
-fn open_editor() -> HostProcess {
-  editor = start_command("run.json", has_terminal: true)
+fn open_editor(name: Str = "run.json") -> HostProcess {
+  editor = start_command(name, has_terminal: true)
   press(editor, "", "Domino Run Designer")
   editor
 }
@@ -151,7 +151,7 @@ test "however the player gets back to her shell, from any page, the last edit is
       :end_of_input => editor.close_input()
     }
 
-    _ = tasks.sleep(50ms)
+    _ = tasks.sleep(1s)
     expect has_left_screen(editor) and saved() == plain_line(detour: 1)
   })
 }
@@ -171,6 +171,16 @@ test "two editors of one file don't erase each other's work" with scenarios {
     expect loser.wait_for_exit(1s) == 1 and winner.wait_for_exit(1s) == 0 and saved() == kept
     expect [kept, saved("run.json.rescued")].has(sketch([(5, 0, 0)]))
     expect [kept, saved("run.json.rescued")].has(sketch([(0, 5, 0)]))
+
+    // Each file has its own editor's history.
+    for name in ["run.json", "run.json.rescued"] {
+      drawn = saved(name)
+      editor = open_editor(name)
+      press(editor, "u", "1 tile ")
+      editor.type_text("U")
+      quit(editor)
+      expect saved(name) == drawn
+    }
   })
 }
 
@@ -228,8 +238,7 @@ test "a folder or a broken link takes up a rescue file's name, in the design's o
   scenarios.run(main, autostart: false, () => {
     io.make_folders("/tmp/runs/run.json.rescued")
     file_details.make_symlink("nowhere", "/tmp/runs/run.json.rescued-2")
-    editor = start_command("/tmp/runs/run.json", has_terminal: true)
-    press(editor, "", "Domino Run Designer")
+    editor = open_editor("/tmp/runs/run.json")
     write_file("/tmp/runs/run.json", "shopping list")
     press(editor, " ", "rescued in run.json.rescued-3")
     expect saved("/tmp/runs/run.json.rescued-3") == sketch([])
@@ -304,8 +313,9 @@ test "a save that fails once the file is replaced doesn't block the next one, or
     editor.type_text(" ")
     expect becomes_true(1s, () => saved() == sketch([]))
 
-    // The new file is synced and renamed, and then syncing its folder fails.
-    main_host().edit_disk(disk => disk.syncs_before_failure = 1)
+    // The history takes two syncs. Then the new file is synced and renamed, and syncing its folder
+    // fails.
+    main_host().edit_disk(disk => disk.syncs_before_failure = 3)
     press(editor, "L ", "Not saved")
     main_host().edit_disk(disk => disk.syncs_before_failure = none)
     expect saved() == sketch([(5, 0, 0)])
@@ -409,6 +419,31 @@ test "ten edits can be undone after reopening, unless the file has another desig
     third = open_editor()
     press(third, "u", "There's nothing to undo.")
     expect screen(third).contains("151 tiles")
+  })
+}
+
+test "an earlier save that's put back has nothing to undo, but a blank line changes nothing"
+    with scenarios {
+  (contents, after_undo) = each(
+    (storage.encode(plain_line(detour: 1)), "There's nothing to undo."),
+    (storage.encode(plain_line(detour: 2)) + "\n", "A 21"),
+  )
+
+  scenarios.run(main, autostart: false, () => {
+    editor = open_plain_line()
+    for _ in 0..2 { _ = saved_after(editor, "+") }
+    quit(editor)
+    write_file("run.json", contents)
+    press(open_editor(), "u", after_undo)
+  })
+}
+
+test "holding down u and quitting loses nothing" with scenarios {
+  scenarios.run(main, autostart: false, () => {
+    editor = open_plain_line()
+    editor.type_text("+".repeat(25) + "u".repeat(30))
+    quit(editor)
+    press(open_editor(), "U".repeat(25), "A 45")
   })
 }
 

@@ -43,15 +43,16 @@ test "whatever failed before, a save works if the disk does, and stores just its
   designs = [Design.empty(), sketch([]), sketch([(5, 0, 0)])]
   var stored = load("run.json")
   for attempt in attempts {
-    if attempt.is_deleted and not stored.holds(designs[attempt.design]) { io.remove("run.json") }
+    timeline = Timeline.of(designs[attempt.design])
+    if attempt.is_deleted and not stored.holds(timeline) { io.remove("run.json") }
     match attempt.fault {
       :no_fault => {}
-      :after_calls(count) => Fs.failing_calls = [Int(count % 32)]
+      :after_calls(count) => Fs.failing_calls = [Int(count)]
       :after_syncs(count) => Fs.syncs_before_failure = count
     }
 
     is_saved = {
-      stored.save("run.json", designs[attempt.design])
+      stored.save("run.json", timeline)
       true
     } catch _ {
       false
@@ -60,11 +61,15 @@ test "whatever failed before, a save works if the disk does, and stores just its
     Fs.failing_calls = []
     Fs.syncs_before_failure = none
     expect is_saved or attempt.fault is not :no_fault
-    if is_saved { expect load("run.json").design == designs[attempt.design] }
+    if is_saved { expect load("run.json").timeline() == timeline }
   }
 
   // Nor does an earlier failure let it erase what someone else wrote.
   io.save("run.json", "shopping list")
-  expect stored.save("run.json", sketch([(9, 0, 0)])) fails io.Error { reason: :changed, .. }
+  expect stored.save("run.json", Timeline.of(sketch([(9, 0, 0)]))) fails io.Error {
+    reason: :changed,
+    ..,
+  }
+
   expect io.read_text("run.json") == "shopping list"
 }
