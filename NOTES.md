@@ -37,7 +37,7 @@
 - A safety gap is 3 tiles, or all of a shorter line. There's one before each fork and each field, and at least one after every 40 tiles of a line. A field has none inside it, so the plan says how many tiles the worst slip could topple. Where two sections can reach each other, it also lists single tiles to leave out, which may be in a field. The two branches of a fork begin in one section.
 - A change is saved within a quarter of a second, before Ctrl-Z suspends the program, and on any exit that the program can see.
 - After reopening, `u` steps back through the last ten edits that were saved, however the program ended, and `U` goes forward through all that was undone. The pen isn't kept. This history is in FILE.history, and a rescue file has its own.
-- If the history is missing or damaged, or something else has put another design in the file, it opens with nothing to undo. Trouble with the history never stops a design from being opened or saved.
+- If the history is missing or damaged, or something else has put another design in the file, it opens with nothing to undo. Trouble with the history never stops a design from being opened or saved. While it can't be written, the screen says so and it's tried again. It isn't written over a design, through a link, or where it would leave the disk too full for one.
 - A file that's deleted while it's open is made again at the next edit.
 - A file that can't be read, or that something else has changed since it was opened, is never overwritten.
 - Whenever the design can't be saved in FILE, it's saved as promptly in the first free name of FILE.rescued, FILE.rescued-2 and so on, which the screen names. That one file is used until exit, unless something else writes to it too. Then rule 9 wins, and the next free name is taken.

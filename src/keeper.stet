@@ -14,6 +14,11 @@ pub type Keeper { own: Stored, rescue: Rescue? = none, pub readonly problem: Pro
 
 pub fn Keeper.new(take own: Stored) -> Keeper { Keeper { own } }
 
+// Returns why the file that has the design has no history.
+pub fn Keeper.history_problem(self) -> io.Error? {
+  if @problem is none { @own.history_problem } else { @rescue?.stored.history_problem }
+}
+
 // The design's own file is tried first each time, until something else has changed it.
 pub fn Keeper.save(edit self, path: Path, timeline: Timeline) {
   if @problem?.cause.reason is not :changed {

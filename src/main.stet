@@ -49,7 +49,9 @@ fn State.save(edit self, path: Path) {
 }
 
 fn State.needs_saving(self) -> Bool {
-  @app.revision != @saved_revision or @keeper.problem is not none
+  @app.revision != @saved_revision
+    or @keeper.problem is not none
+    or @keeper.history_problem() is not none
 }
 
 // After a failure the player can work on, and the save is tried again.
@@ -62,8 +64,16 @@ fn autosave(path: Path, edit state: State) {
 
   if state.needs_saving() and ui.every("save", save_interval) { state.save(path) }
 
-  if state.keeper.problem is some(problem) {
-    style = Style { color: :red, bold: true }
+  show_problems(state.keeper)
+}
+
+fn show_problems(keeper: Keeper) {
+  style = Style { color: :red, bold: true }
+  if keeper.history_problem() is some(cause) {
+    ui.label("Undo won't outlast quitting: {cause}", style)
+  }
+
+  if keeper.problem is some(problem) {
     ui.label("Not saved: {problem.cause}", style)
 
     // The whole path might not fit.

@@ -530,3 +530,51 @@ test "a kill or a power cut at any point of a save leaves the file with its own 
     }
   })
 }
+
+type HistoryTrouble = garbage | emptied | folder | unreadable | link | no_room | other_design
+
+test "whatever is wrong with the history, the design opens and is saved on time" with scenarios {
+  trouble = each(HistoryTrouble.all)
+  scenarios.run(main, autostart: false, () => {
+    first = open_plain_line()
+    first.type_text("+".repeat(10))
+    quit(first)
+
+    (name, theirs) = ("run.json.history", storage.encode(example()))
+    io.remove("run.json.history")
+    match trouble {
+      :garbage => write_file(name, "shopping list")
+      :emptied => write_file(name, "")
+      :folder => io.make_folders("run.json.history")
+      :unreadable => {
+        write_file(name, "")
+        file_details.chmod("run.json.history", 0)
+      }
+      :link => file_details.make_symlink("elsewhere", "run.json.history")
+      :no_room => main_host().edit_disk(disk => disk.free_bytes = 150)
+      :other_design => write_file(name, theirs)
+    }
+
+    second = open_editor()
+    press(second, "u", "There's nothing to undo.")
+    expect saved_after(second, "KLL+") == plain_line(detour: 11)
+    _ = tasks.sleep(1s)
+    expect screen(second).contains("Undo won't outlast") == (trouble is not :garbage | :emptied)
+    expect not screen(second).contains("Not saved")
+    quit(second)
+    expect read_file("elsewhere") is none
+    if trouble is :other_design { expect read_file(name) == theirs }
+  })
+}
+
+test "a history that couldn't be saved is tried again" with scenarios {
+  scenarios.run(main, autostart: false, () => {
+    io.make_folders("run.json.history")
+    editor = open_plain_line()
+    press(editor, "HHX", "Undo won't outlast quitting")
+    io.remove("run.json.history")
+    expect becomes_true(1s, () => not screen(editor).contains("Undo won't"))
+    stop(editor, :kill)
+    press(open_editor(), "u", "21 tiles")
+  })
+}

@@ -1,7 +1,9 @@
 // Keeps a design in a JSON file, and its history in a file beside that.
 import file_changes { Snapshot }
+import file_details
 import io
 import json { Json }
+import system { Disk }
 import ./design { Design, Peg, Refusal }
 import ./history { Timeline }
 
@@ -29,7 +31,14 @@ data Contents { bytes: List<u8>?, timeline: Timeline }
 
 // What the file held when this program last read or wrote it. A save that fails may still have
 // replaced the file, so it may now hold one of the `unconfirmed` contents instead.
-pub type Stored { known: Contents, unconfirmed: List<Contents> = [], is_behind: Bool = false }
+pub type Stored {
+  known: Contents,
+  unconfirmed: List<Contents> = [],
+  // A save is owed, even if the timeline is the known one.
+  is_behind: Bool = false,
+  // Why the design was last saved without its history.
+  pub readonly history_problem: io.Error? = none,
+}
 
 // A missing file holds an empty design.
 pub fn load(path: Path) -> Stored {
@@ -43,7 +52,15 @@ pub fn Stored.new() -> Stored {
   Stored { known: Contents { bytes: none, timeline: Timeline.of(Design.empty()) }, is_behind: true }
 }
 
-fn history_path(path: Path) -> Path { "{path}.history" }
+// The player didn't name this file, so a link there isn't trusted, and a pipe could hang.
+fn history_path(path: Path) -> Path {
+  file: Path = "{path}.history"
+  if file_details.metadata(file, follow: false) is some(found) and found.kind is not :file {
+    fail io.error(file, :not_file)
+  }
+
+  file
+}
 
 // If anything is wrong with the history, there's just nothing to undo.
 pub fn Stored.load_history(edit self, path: Path) {
@@ -62,9 +79,12 @@ pub fn Stored.holds(self, timeline: Timeline) -> Bool {
 // This fails if someone else has changed the file, such as a second copy of this program, since
 // saving would erase their work. A file that was deleted is made again.
 pub fn Stored.save(edit self, path: Path, timeline: Timeline) {
-  if @holds(timeline) { return }
-  @save_design(path, timeline)
-  save_history(path, @known, [timeline]) catch _ {}
+  if @holds(timeline) and @history_problem is none { return }
+  if not @holds(timeline) { @save_design(path, timeline) }
+  @history_problem = none
+  save_history(path, @known, [timeline], room_to_leave: @known.bytes?.size else 0) catch e {
+    if e.reason is not :changed { @history_problem = e }
+  }
 }
 
 fn Stored.save_design(edit self, path: Path, timeline: Timeline) {
@@ -77,10 +97,10 @@ fn Stored.save_design(edit self, path: Path, timeline: Timeline) {
   }
 
   // The two files can't be replaced at once. So first the history is made to suit both designs,
-  // since a crash could leave either.
-  save_history(path, found, [timeline, found.timeline]) catch _ {}
-
+  // since a crash could leave either. If that fails, the design is saved all the same.
   bytes = encode(timeline.present.value).into_bytes()
+  save_history(path, found, [timeline, found.timeline], room_to_leave: bytes.size) catch _ {}
+
   @unconfirmed.push_unique(Contents { bytes, timeline })
   Snapshot { bytes: found.bytes }.replace_if_unchanged(path, bytes)
   self = Stored { known: Contents { bytes, timeline } }
@@ -96,11 +116,36 @@ fn Stored.last_written(edit self, path: Path) -> Contents {
   Contents { ..@known, bytes }
 }
 
+// The history mustn't take the time or the room that the design needs. A disk rounds each file up
+// to whole blocks, so some more is left spare.
+const history_wait = 50ms
+const spare_bytes = 64 * 1024
+
 // Another editor may have saved its design by now, and then the history is that editor's too. They
 // take turns at an update, so the design's file is looked at inside it.
-fn save_history(path: Path, expected: Contents, timelines: [Timeline]) {
-  io.update(history_path(path), _ => {
+fn save_history(path: Path, expected: Contents, timelines: [Timeline], room_to_leave: Size) {
+  file = history_path(path)
+  free = free_bytes(path)
+  io.update(file, wait: history_wait, had => {
     if file_changes.snapshot(path).bytes != expected.bytes { fail io.error(path, :changed) }
-    history.encode(timelines)
+    if had is some(bytes) and is_design(bytes) { fail io.error(file, :exists) }
+    encoded = history.encode(timelines)
+    if free is some(room) and room < encoded.size + room_to_leave + spare_bytes {
+      fail io.error(file, :full)
+    }
+
+    encoded
+  })
+}
+
+fn is_design(bytes: [u8]) -> Bool {
+  _ = decode(bytes) catch _ { return false }
+  true
+}
+
+// Some disks don't say.
+fn free_bytes(path: Path) -> Int? {
+  file_details.with_parent(path, (folder, _) => {
+    if Disk.free_space(folder.handle) is :ok(free) { free } else { none }
   })
 }

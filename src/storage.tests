@@ -73,3 +73,13 @@ test "whatever failed before, a save works if the disk does, and stores just its
 
   expect io.read_text("run.json") == "shopping list"
 }
+
+test "a design that fits on the disk is saved, though its history would take that room" (spare: u16)
+    with Fs, Disk, FileInfo, FileControl = FakeDisk.new() {
+  design =
+    sketch([(5, 0, 0)]).with_change(1, peg => peg.picture = picture.samples[0].resized(99, 99))
+  var stored = load("run.json")
+  Fs.free_bytes = encode(design).size + spare
+  stored.save("run.json", Timeline { ..Timeline.of(design), past: [Frozen.of(design)] })
+  expect load("run.json").timeline().present.value == design
+}
