@@ -1,9 +1,12 @@
 #!/usr/bin/env python3
-"""Prints the plans of designs that fill the whole floor, and checks that every tile falls."""
+"""Prints the plans of designs that fill the whole floor, and checks that every tile falls.
+Then removes the largest by a wrong key, and gets it back in the next session."""
 import json
 import os
 import re
 import subprocess
+
+from editor import Editor
 
 
 def add(pegs, x, y, after, **rest):
@@ -39,6 +42,10 @@ def gallery():
 def plan_of(pegs):
     with open("large.json", "w") as file:
         json.dump({"pegs": pegs}, file)
+    return saved_plan()
+
+
+def saved_plan():
     command = [os.environ["PROGRAM"], "large.json", "--plan"]
     plan = subprocess.run(command, check=True, capture_output=True, encoding="utf-8").stdout
     assert "MEND THESE FIRST" not in plan, "a chain failed"
@@ -50,4 +57,11 @@ tiles = int(re.search(r"(\d+) in all", plan)[1])
 assert tiles > 200_000 and f"A finishes at tick {tiles - 1}\n" in plan
 assert "topple at most 40 tiles" in plan
 
-assert f"{36 * 99 * 99} blue" in plan_of(gallery())
+plan = plan_of(gallery())
+assert f"{36 * 99 * 99} blue" in plan
+
+# The starter is in the top left corner, where the cursor can go one square beyond it.
+assert Editor("large.json").quit("zzHHKK" + "Z" * 5 + "lX") == 0
+assert "nothing to set up" in saved_plan()
+assert Editor("large.json").quit("u") == 0
+assert saved_plan() == plan

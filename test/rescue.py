@@ -1,0 +1,23 @@
+#!/usr/bin/env python3
+"""Closes a real terminal on work that can't be saved, in a file outside the working folder."""
+import json
+import os
+from pathlib import Path
+
+from editor import Editor
+
+plain_line = json.dumps({"pegs": [{"at": {"x": 0, "y": 0}}, {"at": {"x": 20, "y": 0}, "from": 0}]})
+os.mkdir("runs")
+os.mkdir("elsewhere")
+os.chdir("elsewhere")
+design = Path("../runs/run.json")
+design.write_text(plain_line)
+
+editor = Editor(str(design))
+design.write_text(plain_line + "\n")
+editor.press("+", "adds")
+editor.close_terminal()
+
+assert design.read_text() == plain_line + "\n"
+assert json.loads(Path("../runs/run.json.rescued").read_text())["pegs"][1]["detour"] == 1
+assert all(name.startswith("run.json") for name in os.listdir("../runs")) and not os.listdir(".")
