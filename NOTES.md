@@ -1,11 +1,7 @@
 # Notes
 
 ## Open questions
-- The spec doesn't say how long a tile takes to fall. Here every strike takes one tick, whatever the gap, so a branch's time is its number of tiles. That's fair while gaps are nearly even, but it hasn't been measured against real dominoes.
-- The spec doesn't say what a finale is. Here it's the end of every branch, and it finishes when its last tile falls.
-- The spec doesn't mention bridges, so there are none, and one line can't cross another.
-- Should the walls stop tiles too? Today only pegs have to stay on the floor, and the plan asks for as much floor as the tiles cover. The alternative is to show a tile beyond the wall as a break.
-- Should the finales have more than one row of the screen? At 80 columns it holds about four that are early, and the rest are only in the plan. More rows would leave less for the floor.
+- Should a design be rescued even with no edit to save? Today, if something else replaces the file after my last edit was saved, and I quit without another, nothing is rescued and the exit code is 0.
 
 ## Rules that must always hold
 1. A domino falls at most once.
@@ -19,10 +15,14 @@
 9. A design that something else wrote is never overwritten.
 
 ## Other rules that a user would notice
+- Every strike takes one tick, whatever the gap, so a branch's time is its number of tiles.
+- Every branch's end is a finale, which finishes when its last tile falls.
+- There are no bridges, so lines can't cross.
 - There's one starter, and every line leads from it. The starter can't be a fork, a fork has two branches, and nothing follows a field.
-- Pegs stay on a floor that's 30 m square. A field or a detour may go beyond its walls, and the cursor can follow. A picture's sides are odd, from 3 to 99 tiles, and one leg's detour adds at most 999 ticks.
+- Pegs stay on a floor that's 30 m square. Its walls stop only pegs. A field or a detour may go beyond them, the cursor can follow, and the plan asks for as much floor as the tiles need. A picture's sides are odd, from 3 to 99 tiles, and one leg's detour adds at most 999 ticks.
 - Where two tiles want the same place, the line that was begun first gets it. The other tile isn't stood or counted, and is a break if the run gets there.
 - On a terminal of at least 80 by 24, `v` shows the whole of any design.
+- The finales have one row of the screen. Those that don't fit are only in the plan.
 - A break's number never hides another mark or another tile that's left standing, and never touches another number. If it doesn't fit on its break, a red `*` marks the break and the number goes within 4 rows and 8 columns. If there's no room there either, `n` gives the number.
 - A finale's letter goes on the nearest bare floor beyond its last tile, and touches no other label. The plan's map places its letters and its gaps' numbers in the same ways. A label with no room nearby is left out.
 - If a tile is struck on a face and on an edge at the same tick, it falls.
@@ -34,7 +34,7 @@
 - When `f` or `m` adds a peg to a leg that has a detour, the detour stays on the later part and on its side, and is resized so that the line keeps its number of tiles. If that would take less than none or more than 999, it gets none or 999. One `u` undoes both. Moving the peg afterwards changes the length.
 - If the detour that `+` or `t` needs has no room, it's still drawn. Its breaks are shown, and its notice says to look.
 - The floor to clear ends 6 cm beyond the outermost tiles' centers on every side, and places are measured from its corner.
-- A safety gap is 3 tiles, or all of a shorter line. There's one before each fork and each field, and at least one after every 40 tiles of a line. A field has none inside it, so the plan says how many tiles the worst slip could topple. Where two sections can reach each other, it also lists single tiles to leave out, which may be in a field. The two branches of a fork begin in one section.
+- A safety gap is 3 tiles, or all of a shorter line. There's one before each fork and each field, and at least one after every 40 tiles of a line. A field has none inside it, so the plan says how many tiles the worst slip could topple. Where two sections can reach each other, it stops a slip from jumping between them by listing single tiles to leave out, which may be in a field. The two branches of a fork begin in one section.
 - A change is saved within a quarter of a second, before Ctrl-Z suspends the program, and on any exit that the program can see.
 - After reopening, `u` steps back through the last ten edits that were saved, however the program ended, and `U` goes forward through all that was undone. The pen isn't kept. This history is in FILE.history, and a rescue file has its own.
 - If the history is missing or damaged, or something else has put another design in the file, it opens with nothing to undo. Trouble with the history never stops a design from being opened or saved. While it can't be written, the screen says so and it's tried again. It isn't written over a design, through a link, or where it would leave the disk too full for one.
