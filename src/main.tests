@@ -157,9 +157,11 @@ test "however the player gets back to her shell, from any page, the last edit is
 }
 
 test "two editors of one file don't erase each other's work" with scenarios {
+  lag = 8ms * each(0..16)
   scenarios.run(main, autostart: false, () => {
     (first, second) = (open_editor(), open_editor())
     first.type_text(" L ")
+    _ = tasks.sleep(lag)
     second.type_text(" J ")
     _ = tasks.sleep(1s)
     (winner, loser) = if saved() == sketch([(5, 0, 0)]) { (first, second) } else { (second, first) }

@@ -83,3 +83,19 @@ test "a design that fits on the disk is saved, though its history would take tha
   stored.save("run.json", Timeline { ..Timeline.of(design), past: [Frozen.of(design)] })
   expect load("run.json").timeline().present.value == design
 }
+
+test "an editor that's overtaken in the middle of a save leaves the other's history alone"
+    with Fs, Disk, FileInfo, FileControl = FakeDisk.new() {
+  var (slow, quick) = (load("run.json"), load("run.json"))
+  found = slow.last_written("run.json")
+  theirs = Timeline { ..Timeline.of(sketch([])), past: [Frozen.of(Design.empty())] }
+  quick.save("run.json", theirs)
+  expect save_history("run.json", found, [found.timeline], room_to_leave: 0) fails io.Error {
+    reason: :changed,
+    ..,
+  }
+
+  var reopened = load("run.json")
+  reopened.load_history("run.json")
+  expect reopened.timeline() == theirs
+}
