@@ -1,7 +1,7 @@
 # Notes
 
 ## Open questions
-- Should a design be rescued even with no edit to save? Today, if something else replaces the file after my last edit was saved, and I quit without another, nothing is rescued and the exit code is 0.
+None.
 
 ## Rules that must always hold
 1. A domino falls at most once.
@@ -13,6 +13,11 @@
 7. I never lose a design to a wrong key, even if I then quit, or to a crash or a file that the program can't read.
 8. Every tile lands inside the floor that the plan has me clear.
 9. A design that something else wrote is never overwritten.
+10. `T` either leaves a sound run with a grand ending at the target, or changes nothing.
+11. `T` never moves or removes my pegs, moves a field, or changes a locked leg's detour.
+12. The same design always tunes the same way.
+
+A run is *sound* if it has no break and no tile falls out of turn. The *bare run* is my design with no detour on any unlocked leg, and the *target* is the tick of its last finale.
 
 ## Other rules that a user would notice
 - Every strike takes one tick, whatever the gap, so a branch's time is its number of tiles.
@@ -33,6 +38,13 @@
 - A detour always adds exactly its tiles. Where one branch sets off another out of turn, that may not be as many ticks. Then the detour's notice says so, and `t` refuses if the finales wouldn't coincide.
 - When `f` or `m` adds a peg to a leg that has a detour, the detour stays on the later part and on its side, and is resized so that the line keeps its number of tiles. If that would take less than none or more than 999, it gets none or 999. One `u` undoes both. Moving the peg afterwards changes the length.
 - If the detour that `+` or `t` needs has no room, it's still drawn. Its breaks are shown, and its notice says to look.
+- `T` starts afresh from the bare run, wherever the cursor is, and is one edit. It may use either side of any unlocked leg, share a delay among several detours, and add ordinary pegs within a square of a leg's straight course, in its color.
+- `T` prefers a shared leg, where one tile delays several finales, and a whole leg to an added peg. It may miss a tuning, but never one that `t` on each early finale's last leg would give the bare run, in letter order. Eight finales and 2,000 tiles take under two seconds, even when it fails.
+- `T` makes no edit if the run is already sound, with a grand ending at the target. Otherwise it refuses if there are fewer than two finales, then if the bare run isn't sound, and then if it finds no room. That names a finale that it couldn't delay, and how early it is in the bare run.
+- `o` locks or unlocks the leg that `+` would act on, as one edit. `T` keeps a locked leg's detour, or its lack of one, and adds no peg to it. `+`, `-`, `d` and `t` refuse it.
+- A locked leg can still be painted or removed, and its pegs moved. When `f` or `m` splits it, both parts are locked. When `x` joins two legs, the result has the later one's lock.
+- A locked leg's peg is ■, unless the pen is on it, and the description of its tiles says "locked", as does that of the field that it feeds. A lock changes no tile, timing or plan. The starter has no leg, so it's never locked.
+- A locked leg's peg has `"locked": true` in the file. A file or a history from before there were locks opens with nothing locked.
 - The floor to clear ends 6 cm beyond the outermost tiles' centers on every side, and places are measured from its corner.
 - A safety gap is 3 tiles, or all of a shorter line. There's one before each fork and each field, and at least one after every 40 tiles of a line. A field has none inside it, so the plan says how many tiles the worst slip could topple. Where two sections can reach each other, it stops a slip from jumping between them by listing single tiles to leave out, which may be in a field. The two branches of a fork begin in one section.
 - A change is saved within a quarter of a second, before Ctrl-Z suspends the program, and on any exit that the program can see.
@@ -41,5 +53,6 @@
 - A file that's deleted while it's open is made again at the next edit.
 - A file that can't be read, or that something else has changed since it was opened, is never overwritten.
 - Whenever the design can't be saved in FILE, it's saved as promptly in the first free name of FILE.rescued, FILE.rescued-2 and so on, which the screen names. That one file is used until exit, unless something else writes to it too. Then rule 9 wins, and the next free name is taken.
+- With no edit to save, nothing is rescued, even if something else has replaced FILE.
 - Once something else has changed FILE, it's left alone until exit, even if it's put back or deleted. After any other failure FILE is tried again, and when that works, the rescue file is left as it was.
 - If the design isn't in FILE on exit, the exit code is 1, and the message names the rescue file. If the rescue failed too, the design is printed as JSON.
