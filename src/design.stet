@@ -14,13 +14,14 @@ pub const longest_detour = 999
 pub type Detour = Int where -longest_detour <= it <= longest_detour
 
 // `from` is the peg before this one, which the starter doesn't have. A peg at the end of a branch
-// may begin a field, which shows `picture`.
+// may begin a field, which shows `picture`. A leg that's `locked` isn't tuned.
 pub data Peg {
   at: Spot,
   from: Size?,
   color: Color = :white,
   detour: Detour = 0,
   picture: Picture? = none,
+  locked: Bool = false,
 }
 
 pub table Refusal | message: Str {
@@ -63,6 +64,9 @@ pub fn Design.of(take pegs: List<Peg>) -> Design {
 
 pub fn Design.peg_at(self, spot: Spot) -> Size? { @pegs.find_where(peg => peg.at == spot) }
 
+// The starter has no leg, though it may have a lock from before it became the starter.
+pub fn Design.is_locked(self, leg: Size) -> Bool { leg > 0 and @pegs[leg].locked }
+
 // Returns, for each peg, the pegs that come right after it.
 pub fn Design.branches(self) -> List<List<Size>> {
   var branches = List.filled(@pegs.size, List<Size>())
@@ -89,7 +93,8 @@ pub fn Design.with_peg_inside(self, leg: Size, at: Spot) -> Design {
     if peg.from is some(from) and from >= leg { peg.from = from + 1 }
   }
 
-  pegs.insert(leg, Peg { at, from: @pegs[leg].from, color: @pegs[leg].color })
+  whole = @pegs[leg]
+  pegs.insert(leg, Peg { at, from: whole.from, color: whole.color, locked: whole.locked })
   pegs[leg + 1].from = leg
   Design.of(pegs)
 }

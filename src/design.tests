@@ -1,4 +1,4 @@
-import ./helpers { sketch }
+import ./helpers { sketch, with_locks }
 import ./picture
 
 // A trunk, a fork at peg 1, and a branch of two legs beside a branch of one.
@@ -32,4 +32,17 @@ test "when the starter is removed, the next peg starts the run" {
 test "nothing follows a field" {
   expect forked().with_change(2, peg => peg.picture = picture.samples[0]) fails :after_field
   expect forked().with_change(3, peg => peg.picture = picture.samples[0]).pegs.size == 5
+}
+
+test "both parts of a locked leg are locked, and joined legs have the later one's lock" {
+  at = Spot { x: 11, y: -2 }
+  expect with_locks(forked(), [2]).with_peg_inside(2, at)
+    == with_locks(forked().with_peg_inside(2, at), [2, 3])
+  expect with_locks(forked(), [2]).without_peg(2) == forked().without_peg(2)
+  expect with_locks(forked(), [4]).without_peg(2) == with_locks(forked().without_peg(2), [3])
+}
+
+test "a locked leg's peg that becomes the starter isn't locked" {
+  line = with_locks(sketch([(8, 0, 0)]), [1])
+  expect line.is_locked(1) and not line.without_peg(0).is_locked(0)
 }

@@ -43,6 +43,12 @@ pub fn sketch(pegs: [(Coordinate, Coordinate, Size)]) -> Design {
   Design.of([starter] + pegs.map(((x, y, from)) => Peg { at: Spot { x, y }, from }))
 }
 
+pub fn with_locks(design: Design, legs: [Size]) -> Design {
+  var pegs = design.pegs
+  for leg in legs { pegs[leg].locked = true }
+  Design.of(pegs)
+}
+
 // Returns, for each tile, the first tile of its section, or none if it's in a safety gap.
 pub fn sections_of(setup: Setup, is_in_gap: fn(Size) -> Bool) -> List<Size?> {
   var sections = List<Size?>()

@@ -1,3 +1,4 @@
+import codec
 import ./drawings { tangled }
 import ./helpers { sketch }
 
@@ -23,5 +24,22 @@ test "a history with any bit wrong, or cut short anywhere, has no timeline" {
       damaged[at] ^= u8(1 << bit)
       expect timeline_at(design, damaged) is none
     }
+  }
+}
+
+// The program wrote this before there were locks. A line was drawn, and + + u were pressed.
+const old_history =
+  "81534ea1036c02c06367fca205b815ad42265f61b9a6e2e0828badf8b20000c064d900e000828bad"
+    + "f8b20a00c064d901e061a205b815ad42265f61b9a6e2e0828badf8b20000c064d900e000828badf8"
+    + "b20a00c064d902e06360a105b815ad42265f61b9a6e2e0828badf8b20000c064d900e0a205b815ad"
+    + "42265f61b9a6e2e0828badf8b20000c064d900e000828badf8b20a00c064d900e0cc8e0c53"
+
+test "a history from before there were locks can be read, with nothing locked" {
+  lines = [0, 1, 2].map(ticks => sketch([(10, 0, 0)]).with_change(1, peg => peg.detour = ticks))
+  present = Frozen.of(lines[1])
+  expect timeline_at(present, codec.from_hex(old_history) else panic("it's in hex")) == Timeline {
+    present,
+    past: frozen([Design.empty(), sketch([]), lines[0]]),
+    future: frozen([lines[2]]),
   }
 }

@@ -1,12 +1,18 @@
 import io
 import system { FakeDisk }
-import ./helpers { sketch }
+import ./helpers { sketch, with_locks }
 import ./picture
 
 test "a design reads back as it was saved" {
   design = sketch([(8, 0, 0), (14, -5, 1), (14, 5, 1)])
     .with_change(2, peg => peg.detour = -4)
     .with_change(3, peg => (peg.color, peg.picture) = (:blue, picture.samples[2]))
+  expect decode(encode(design)) == design
+}
+
+test "a lock is saved on its leg's peg" {
+  design = with_locks(sketch([(8, 0, 0)]), [1])
+  expect encode(design).contains(`"from":0,"color":"white","detour":0,"locked":true}`)
   expect decode(encode(design)) == design
 }
 
