@@ -36,8 +36,8 @@ pub type App {
   carry: Carry? = none,
   // The trouble spot that the cursor last jumped to, until it moves on.
   pub readonly visited: Size? = none,
-  // The leg whose detour was changed last. It bows away from the cursor, so it's remembered until
-  // the cursor moves.
+  // The leg whose detour or lock was changed last. It may bow away from the cursor, so it's
+  // remembered until the cursor moves.
   tuned_leg: Size? = none,
   next_visit: Size = 0,
   pub page: Page = :floor,
@@ -320,9 +320,28 @@ pub fn App.resize_field(edit self, wider: Int, taller: Int) {
   @notice = "The picture is {columns} by {rows}."
 }
 
+fn App.chosen_leg(self) -> Size? {
+  if (@tuned_leg else @leg_at_cursor()) is some(leg) and leg > 0 { leg } else { none }
+}
+
+pub fn App.toggle_lock(edit self) {
+  leg = @chosen_leg() else fail Hint { message: "Put the cursor on a leg first." }
+  locked = not @run.design.is_locked(leg)
+  @commit(@run.design.with_change(leg, peg => peg.locked = locked))
+  @tuned_leg = leg
+  @notice = if locked { "This leg is now locked." } else { "This leg can be tuned again." }
+}
+
 fn App.leg_to_tune(self) -> Size {
-  if (@tuned_leg else @leg_at_cursor()) is some(leg) and leg > 0 { return leg }
-  fail Hint { message: "Put the cursor on the leg that should have the detour." }
+  claim if succeeds { not @run.design.is_locked(result) }
+
+  leg = @chosen_leg()
+    else fail Hint { message: "Put the cursor on the leg that should have the detour." }
+  if @run.design.is_locked(leg) {
+    fail Hint { message: "This leg is locked. Press o to unlock it." }
+  }
+
+  leg
 }
 
 fn App.commit_detour(edit self, leg: Size, take design: Design) {

@@ -20,6 +20,7 @@ pub const help: List<(Text, Text)> = [
   ("[ ] \{ }", "Make a picture narrower, wider, shorter or taller."),
   ("+ - d", "Lengthen or shorten this leg's detour by a tick. Flip it."),
   ("t", "Size this leg's detour so that the finales coincide."),
+  ("o", "Lock or unlock this leg. A locked one (■) isn't tuned."),
   ("n Tab", "Go to this tile's break, or to the next trouble."),
   ("r , .", "Run or pause. Step a tick back or on."),
   ("Esc", "Stand the tiles up again, or lift the pen."),
@@ -75,6 +76,7 @@ fn command(edit app: App, key: Key, mods: Mods) {
     :char('-') => app.lengthen_detour(-1)
     :char('d') => app.flip_detour()
     :char('t') => app.match_finales()
+    :char('o') => app.toggle_lock()
     :char('n') | :tab => app.visit_trouble()
     :char('r') => app.play_or_pause()
     :char('.') => app.step_playback(1)

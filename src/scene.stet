@@ -90,11 +90,18 @@ fn draw_pegs(edit frame: Frame, canvas: Canvas, app: App) {
   for index, peg in app.run.design.pegs {
     has_pen = app.pen == index
     (column, row) = first_character(app.camera, peg.at.square())
-    glyph = if index == 0 { "►" } else if has_pen { "●" } else { "○" }
+    glyph = peg_glyph(index == 0, has_pen, app.run.design.is_locked(index))
     color: tui.Color = if has_pen { :cyan } else { :numbered(guide_shade) }
     style = Style { color, reverse: peg.at.square() == app.cursor }
     frame.put(column, row, glyph, canvas.with_flag(column, row, style))
   }
+}
+
+table peg_glyph(is_starter: Bool, has_pen: Bool, is_locked: Bool) -> Str {
+  true  | _     | _     => "►"
+  false | true  | _     => "●"
+  false | false | true  => "■"
+  false | false | false => "○"
 }
 
 fn draw_snags(edit frame: Frame, canvas: Canvas, snags: [Place]) {

@@ -41,7 +41,23 @@ pub fn at_cursor(app: App) -> Text {
   describe(app.run, app.tile_at_cursor() else return advice(app))
 }
 
+// The width of the smallest screen that the program is meant for.
+const columns = 80
+
 fn describe(run: Run, tile: Size) -> Text {
+  fate = describe_fate(run, tile)
+  if not run.design.is_locked(run.layout.origins[tile].leg) { return fate }
+
+  // Neither the lock nor the break's number may be cut off.
+  full = "{fate} (locked)"
+  if full.size > columns and run.diagnosis.blame[tile] is some(failure) {
+    return "Never falls. Press n for break {failure + 1}. (locked)"
+  }
+
+  full
+}
+
+fn describe_fate(run: Run, tile: Size) -> Text {
   color = run.tiles()[tile].color.name
   blame = run.diagnosis.blame[tile]
   if blame is some(failure) and run.diagnosis.failures[failure].tile == tile {
