@@ -1,4 +1,5 @@
 // The state of the editor, and what the player can do to it.
+import ./autotune
 import ./camera { Camera, Zoom }
 import ./color { Color }
 import ./design { Design, Peg }
@@ -49,7 +50,7 @@ pub type App {
   pub readonly revision: Size = 0,
 }
 
-// A command that fails with this, or with a Refusal or an Untunable, has changed nothing.
+// A command that fails with this, a Refusal, an Untunable or an Obstacle has changed nothing.
 pub data Hint { message: Text }
 
 pub fn App.new(take design: Design) -> App { App { run: Frozen.of(Run.of(design)) } }
@@ -374,4 +375,11 @@ pub fn App.flip_detour(edit self) {
 pub fn App.match_finales(edit self) {
   leg = @leg_to_tune()
   @commit_detour(leg, tuning.with_matching_detour(@run, leg))
+}
+
+pub fn App.tune_all(edit self) {
+  tuned = autotune.tune(@run)
+  if tuned.design == @run.design { fail Hint { message: "Already tuned." } }
+  @commit(tuned.design)
+  @notice = "Tuned {@run.finales.size} finales to tick {@run.last_tick()}."
 }

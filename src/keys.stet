@@ -2,6 +2,7 @@
 import extra/term_ui as ui
 import extra/tui { Event, Key, Mods }
 import ./app { App, Hint }
+import ./autotune { Obstacle }
 import ./color { Color }
 import ./design { Refusal }
 import ./tuning { Untunable }
@@ -19,7 +20,7 @@ pub const help: List<(Text, Text)> = [
   ("p", "End a branch with a picture field. Again for another."),
   ("[ ] \{ }", "Make a picture narrower, wider, shorter or taller."),
   ("+ - d", "Lengthen or shorten this leg's detour by a tick. Flip it."),
-  ("t", "Size this leg's detour so that the finales coincide."),
+  ("t T", "Tune this leg so that the finales coincide. Tune the whole run."),
   ("o", "Lock or unlock this leg. A locked one (■) isn't tuned."),
   ("n Tab", "Go to this tile's break, or to the next trouble."),
   ("r , .", "Run or pause. Step a tick back or on."),
@@ -42,6 +43,7 @@ pub fn handle(edit app: App, event: Event) -> Bool {
       Hint(hint) => hint.message
       Refusal(refusal) => refusal.message
       Untunable(reason) => reason.message
+      Obstacle(obstacle) => obstacle.message()
     }
   }
 
@@ -76,6 +78,7 @@ fn command(edit app: App, key: Key, mods: Mods) {
     :char('-') => app.lengthen_detour(-1)
     :char('d') => app.flip_detour()
     :char('t') => app.match_finales()
+    :char('T') => app.tune_all()
     :char('o') => app.toggle_lock()
     :char('n') | :tab => app.visit_trouble()
     :char('r') => app.play_or_pause()

@@ -8,7 +8,7 @@ import server/scenarios {
 }
 import ./design { Design, Detour }
 import ./example { example }
-import ./helpers { sketch }
+import ./helpers { sketch, with_locks }
 
 fn screen(editor: HostProcess) -> Text {
   var pane = tui.Pane.new(80, 24, 0)
@@ -578,5 +578,34 @@ test "a history that couldn't be saved is tried again" with scenarios {
     expect becomes_true(1s, () => not screen(editor).contains("Undo won't"))
     stop(editor, :kill)
     press(open_editor(), "u", "21 tiles")
+  })
+}
+
+test "locks outlast quitting, and keep T and + from a leg until they're undone" with scenarios {
+  scenarios.run(main, autostart: false, () => {
+    the_y = sketch([(10, 0, 0), (20, -10, 1), (60, -10, 2), (20, 10, 1), (40, 10, 4)])
+    write_file("run.json", storage.encode(the_y))
+    plan = run_command("run.json --plan").stdout
+
+    // The cursor begins at (30, 0), and these keys take it to (20, 10) and on to (40, 10).
+    (to_elbow, to_end) = ("ZZHHJJ", "LLLL")
+    first = open_editor()
+    press(first, "", "A 63, B 43 (20 early)")
+    first.type_text("{to_elbow}o{to_end}o")
+    quit(first)
+    expect saved() == with_locks(the_y, [4, 5])
+    locked = read_file("run.json")
+
+    second = open_editor()
+    expect screen(second).count("■") == 2
+    for moves in [to_elbow, to_end] {
+      press(second, "T", "No room to delay B by 20 ticks. Move or unlock its legs.")
+      press(second, "{moves}+", "This leg is locked. Press o to unlock it.")
+    }
+
+    _ = tasks.sleep(1s)
+    expect read_file("run.json") == locked and run_command("run.json --plan").stdout == plan
+    expect saved_after(second, "u") == with_locks(the_y, [4])
+    press(second, "T", "★ A grand ending! All 2 finales finish together at tick 63.")
   })
 }

@@ -75,6 +75,10 @@ pub fn Run.has_fall_out_of_turn(self) -> Bool {
   })
 }
 
+pub fn Run.is_sound(self) -> Bool {
+  @diagnosis.failures.is_empty() and not @has_fall_out_of_turn()
+}
+
 pub fn Run.tiles(self) -> [Tile] { @layout.setup.tiles }
 
 // Counts the tiles that there's room for.

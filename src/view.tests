@@ -380,6 +380,7 @@ test "? lists the keys, on one screen" {
   var screen = Screen {}
   text = screen.press("?")
   expect text.contains("Move the cursor.") and text.contains("lines can't cross.")
+  expect text.contains("t T") and text.contains("Tune the whole run.")
   expect text.contains("Lock or unlock this leg.") and text.contains("Esc back")
   expect screen.press("?").contains("Press Space")
 }
@@ -411,6 +412,7 @@ const strokes: List<Text> = [
   "-",
   "d",
   "t",
+  "T",
   "o",
   "n",
   ".",

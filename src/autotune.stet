@@ -1,0 +1,64 @@
+// Tunes a whole run at once. The *bare run* has no detour on any unlocked leg, and the *target* is
+// the tick of its last finale.
+import ./design { Design, Peg }
+import ./finale { latest_finish }
+import ./run { Run }
+import ./tuning { with_matching_detour }
+
+// `no_room` has a finale that couldn't be delayed, and how early it is in the bare run.
+pub type Obstacle = too_few_finales | unsound | no_room(finale: Text, ticks: Int)
+
+pub fn Obstacle.message(self) -> Text {
+  match self {
+    :too_few_finales => "Tuning needs at least two finales."
+    :unsound => "Mend the run first, or lock the detours that it needs."
+    :no_room(finale, ticks) =>
+      "No room to delay {finale} by {ticks.with_noun("tick", "ticks")}. Move or unlock its legs."
+  }
+}
+
+// Returns the run with a grand ending at the target, which is the same run if it has one already.
+// This can read nothing but the run, so the same design always tunes the same way.
+pub fn tune(run: Run) -> Run uses nothing {
+  if run.finales.size < 2 { fail Obstacle.too_few_finales }
+  bare = Run.of(without_detours(run.design))
+  target = latest_finish(bare.finales) else fail Obstacle.unsound
+  if is_tuned(run, target) { return run }
+  if not bare.is_sound() { fail Obstacle.unsound }
+
+  attempt = by_last_legs(bare, target)
+  if is_tuned(attempt, target) { return attempt }
+  stuck = bare.finales[early_finales(attempt, target)[0]]
+  fail Obstacle.no_room(stuck.name, target - (stuck.finish else panic("the bare run is sound")))
+}
+
+fn without_detours(design: Design) -> Design {
+  var pegs = design.pegs
+  for edit peg in pegs {
+    if not peg.locked { peg.detour = 0 }
+  }
+
+  Design.of(pegs)
+}
+
+fn is_tuned(run: Run, target: Size) -> Bool { run.is_sound() and run.grand_ending() == target }
+
+fn early_finales(run: Run, target: Size) -> List<Int> {
+  List
+    .filled_by(run.finales.size, index => index)
+    .filter(index => run.finales[index].finish != target)
+}
+
+// Does just what `t` on each early finale's last leg would, in letter order, until one breaks the
+// run. Returns the last run that was sound. One that isn't may be mended by the next detour.
+fn by_last_legs(bare: Run, target: Size) -> Run {
+  var run = bare, sound = bare
+  for finale in bare.finales {
+    if finale.finish == target or bare.design.is_locked(finale.peg) { continue }
+    design = with_matching_detour(run, finale.peg) catch _ { continue }
+    run = Run.of(design)
+    if run.is_sound() { sound = run }
+  }
+
+  sound
+}

@@ -1,0 +1,178 @@
+import random
+import ./app { App }
+import ./drawings { roomy, tangled, working }
+import ./example { example }
+import ./helpers { sketch, with_locks }
+import ./keys
+import ./status
+
+fn App.press(edit self, typed: Str) {
+  for key in typed.chars { _ = keys.handle(edit self, :key(:char(key), :plain)) }
+}
+
+fn App.go_to_peg(edit self, peg: Size) {
+  at = @run.design.pegs[peg].at
+  @move_cursor(at.x - @cursor.x, at.y - @cursor.y)
+}
+
+// Presses T, and expects a grand ending.
+fn App.expect_tuning(edit self, tick: Size, tiles: Size) {
+  @press("T")
+  expect @notice == "Tuned {@run.finales.size} finales to tick {tick}."
+  expect status.finales(@run).starts_with("★") and @run.grand_ending() == tick
+  expect @run.tile_count() == tiles
+}
+
+fn expect_no_edit(design: Design, notice: Str) {
+  var app = App.new(design)
+  app.press("T")
+  expect app.notice == notice and app.run.design == design and app.revision == 0
+}
+
+// A is legs 2 and 3, and B is legs 4 and 5.
+fn the_y() -> Design {
+  sketch([(10, 0, 0), (20, -10, 1), (60, -10, 2), (20, 10, 1), (40, 10, 4)])
+}
+
+test "the example is tuned as one edit, and only once" {
+  var app = App.new(example())
+  app.expect_tuning(tick: 48, tiles: 156)
+  app.press("T")
+  expect app.notice == "Already tuned."
+  app.press("u")
+  expect app.run.design == example() and app.run.tile_count() == 151
+  expect status.finales(app.run).contains("B 43")
+}
+
+test "a detour on the longest branch is removed, unless it's locked" {
+  detour = each(7, -7)
+  var app = App.new(the_y().with_change(3, peg => peg.detour = detour))
+  expect status.finales(app.run).contains("A 70")
+  app.expect_tuning(tick: 63, tiles: 121)
+  expect app.run.design.pegs[3].detour == 0
+
+  app.go_to_peg(3)
+  app.press("uo")
+  app.expect_tuning(tick: 70, tiles: 135)
+  expect app.run.design.pegs[3].detour == detour
+}
+
+test "a grand ending is left as it is at the target, and brought forward if it's later" {
+  expect_no_edit(the_y().with_change(5, peg => peg.detour = 20), "Already tuned.")
+
+  late = the_y().with_change(3, peg => peg.detour = -5).with_change(5, peg => peg.detour = 25)
+  var app = App.new(late)
+  expect app.run.grand_ending() == 68
+  app.expect_tuning(tick: 63, tiles: 121)
+}
+
+test "a finale whose legs are all locked is named, with how early it is in the bare run" {
+  locked = with_locks(the_y(), [4, 5])
+  expect_no_edit(
+    locked.with_change(3, peg => peg.detour = each(0, -7)),
+    "No room to delay B by 20 ticks. Move or unlock its legs.",
+  )
+  expect_no_edit(
+    locked.with_change(5, peg => peg.detour = 19),
+    "No room to delay B by 1 tick. Move or unlock its legs.",
+  )
+}
+
+test "a run has to be sound, and have two finales" {
+  crossed = the_y().with_change(5, peg => (peg.at.x, peg.at.y) = (40, -20))
+  expect_no_edit(crossed, "Mend the run first, or lock the detours that it needs.")
+
+  // One of these branches sets off the other, though nothing breaks.
+  out_of_turn = sketch([(-3, 6, 0), (-7, 17, 1), (-4, 9, 2), (-3, 9, 1)])
+    .with_change(2, peg => (peg.detour, peg.locked) = (-1, true))
+  expect Run.of(out_of_turn).diagnosis.failures.is_empty()
+  expect_no_edit(out_of_turn, "Mend the run first, or lock the detours that it needs.")
+
+  hairpin = sketch([(10, 0, 0), (0, 1, 1)])
+  for design in [Design.empty(), sketch([]), sketch([(20, 0, 0)]), hairpin] {
+    expect_no_edit(design, "Tuning needs at least two finales.")
+  }
+}
+
+// Returns a design of one of the random kinds, with some of its legs locked.
+fn drawn(seed: u64) -> Design {
+  design = if seed % 8 == 0 {
+    tangled(seed)
+  } else if seed % 8 == 1 {
+    roomy(seed)
+  } else {
+    working(seed)
+  }
+
+  var rng = random.new(seed)
+  Design.of(design.pegs.map(peg => Peg { ..peg, locked: rng.chance(0.15) }))
+}
+
+// These two say again what the bare run and a sound run are, without the code's help.
+fn bare_run(design: Design) -> Run {
+  Run.of(Design.of(design.pegs.map(peg => if peg.locked { peg } else { Peg { ..peg, detour: 0 } })))
+}
+
+fn falls_in_turn(run: Run) -> Bool {
+  var ticks = List<Size>()
+  for index, tile in run.tiles() {
+    ticks.push(if tile.feeder is some(feeder) { ticks[feeder] + 1 } else { 0 })
+    if run.toppling.fall_of(index)?.tick != ticks[index] { return false }
+  }
+
+  true
+}
+
+fn expect_honest_tuning(design: Design) {
+  bare = bare_run(design)
+  target = latest_finish(bare.finales)
+  var app = App.new(design)
+  app.press("T")
+  if app.revision == 0 {
+    expect app.run.design == design
+    if bare.finales.size < 2 {
+      expect app.notice == "Tuning needs at least two finales."
+    } else if falls_in_turn(app.run) and app.run.finales.all(finale => finale.finish == target) {
+      expect app.notice == "Already tuned."
+    } else if not falls_in_turn(bare) {
+      expect app.notice == "Mend the run first, or lock the detours that it needs."
+    } else {
+      expect bare.finales.any(finale => {
+        early = (target else 0) - (finale.finish else 0)
+        early > 0 and app.notice.starts_with("No room to delay {finale.name} by {early} tick")
+      })
+    }
+
+    return
+  }
+
+  tuned = copy app.run
+  expect falls_in_turn(tuned) and target is not none and tuned.grand_ending() == target
+  expect bare_run(tuned.design).design == bare.design
+  app.press("T")
+  expect app.notice == "Already tuned."
+  app.press("u")
+  expect app.run.design == design
+  app.press("T")
+  expect app.run.design == tuned.design
+}
+
+test "T gives a sound grand ending at the target, or changes nothing and says why" (seed: u64) {
+  expect_honest_tuning(drawn(seed))
+}
+
+test "T succeeds wherever t on each early finale's last leg would" (seed: u64) {
+  design = drawn(seed)
+  bare = bare_run(design)
+  target = latest_finish(bare.finales)
+  var by_hand = App.new(bare.design)
+  for finale in bare.finales {
+    if finale.finish == target { continue }
+    by_hand.go_to_peg(finale.peg)
+    by_hand.press("t")
+  }
+
+  if falls_in_turn(bare) and falls_in_turn(by_hand.run) and by_hand.run.grand_ending() == target {
+    expect tune(Run.of(design)).grand_ending() == target
+  }
+}
