@@ -3,6 +3,7 @@
 import ./design { Design, Peg }
 import ./finale { latest_finish }
 import ./run { Run }
+import ./search
 import ./tuning { with_matching_detour }
 
 // `no_room` has a finale that couldn't be delayed, and how early it is in the bare run.
@@ -17,6 +18,9 @@ pub fn Obstacle.message(self) -> Text {
   }
 }
 
+// The ways to tune a run, in the order that they're preferred.
+type Method = whole_legs | last_legs
+
 // Returns the run with a grand ending at the target, which is the same run if it has one already.
 // This can read nothing but the run, so the same design always tunes the same way.
 pub fn tune(run: Run) -> Run uses nothing {
@@ -26,9 +30,20 @@ pub fn tune(run: Run) -> Run uses nothing {
   if is_tuned(run, target) { return run }
   if not bare.is_sound() { fail Obstacle.unsound }
 
-  attempt = by_last_legs(bare, target)
-  if is_tuned(attempt, target) { return attempt }
-  stuck = bare.finales[early_finales(attempt, target)[0]]
+  // The finale to blame is the one that stopped the attempt that got farthest.
+  var farthest = 0
+  for method in Method.all {
+    attempt = match method {
+      :whole_legs => search.with_delays(bare, target)
+      :last_legs => by_last_legs(bare, target)
+    }
+
+    if is_tuned(attempt, target) { return attempt }
+    early = attempt.finales.find_where(finale => finale.finish != target)
+    farthest = max(farthest, early else panic("a sound run is tuned unless a finale is early"))
+  }
+
+  stuck = bare.finales[farthest]
   fail Obstacle.no_room(stuck.name, target - (stuck.finish else panic("the bare run is sound")))
 }
 
@@ -42,12 +57,6 @@ fn without_detours(design: Design) -> Design {
 }
 
 fn is_tuned(run: Run, target: Size) -> Bool { run.is_sound() and run.grand_ending() == target }
-
-fn early_finales(run: Run, target: Size) -> List<Int> {
-  List
-    .filled_by(run.finales.size, index => index)
-    .filter(index => run.finales[index].finish != target)
-}
 
 // Does just what `t` on each early finale's last leg would, in letter order, until one breaks the
 // run. Returns the last run that was sound. One that isn't may be mended by the next detour.

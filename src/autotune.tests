@@ -2,6 +2,7 @@ import random
 import ./app { App }
 import ./drawings { roomy, tangled, working }
 import ./example { example }
+import ./floor { Coordinate, Spot }
 import ./helpers { sketch, with_locks }
 import ./keys
 import ./status
@@ -76,6 +77,66 @@ test "a finale whose legs are all locked is named, with how early it is in the b
     locked.with_change(5, peg => peg.detour = 19),
     "No room to delay B by 1 tick. Move or unlock its legs.",
   )
+}
+
+// Legs 4 to 6 lead to a second fork, and on to B and C.
+fn two_forks(c_end: Coordinate) -> Design {
+  sketch([
+    (10, 0, 0),
+    (20, -10, 1),
+    (90, -10, 2),
+    (20, 10, 1),
+    (40, 10, 4),
+    (50, 10, 5),
+    (60, 5, 6),
+    (c_end, 15, 6),
+  ])
+}
+
+fn detours(design: Design, legs: [Size]) -> Int { legs.sum(leg => design.pegs[leg].detour.abs()) }
+
+test "a shared leg delays several finales with the same tiles" {
+  var app = App.new(two_forks(60))
+  expect app.run.tile_count() == 167
+    and status.finales(app.run).contains("A 93, B 64 (29 early), C 64")
+  app.expect_tuning(tick: 93, tiles: 196)
+  expect app.run.design.pegs.size == 9 and detours(app.run.design, [4, 5, 6]) == 29
+}
+
+test "a shared leg takes all that the later finale can bear, and the other makes up the rest" {
+  run = Run.of(two_forks(65))
+  expect run.finales.map(finale => finale.finish) == [93, 64, 69]
+  tuned = tune(run).design
+  expect detours(tuned, [4, 5, 6]) == 24 and detours(tuned, [7]) == 5 and detours(tuned, [8]) == 0
+}
+
+test "a delay that's too long for one detour is shared among several" {
+  starter = Peg { at: Spot { x: -400, y: 0 }, from: none }
+  design = sketch([
+    (-390, 0, 0),
+    (-380, -10, 1),
+    (400, -10, 2),
+    (400, -400, 3),
+    (-380, 10, 1),
+    (-350, 10, 5),
+    (-340, 10, 6),
+    (-310, 10, 7),
+  ])
+
+  var app = App.new(design.with_change(0, peg => peg = starter))
+  expect status.finales(app.run).contains("A 1191, B 93")
+  app.expect_tuning(tick: 1191, tiles: 2377)
+  expect app.run.design.pegs.size == design.pegs.size
+}
+
+test "the finale that's named is the one with no room, though others are early too" {
+  longer = two_forks(60)
+    .with_peg(Peg { at: Spot { x: 75, y: 5 }, from: 7 })
+    .with_peg(Peg { at: Spot { x: 75, y: 15 }, from: 8 })
+  for (name, legs) in [("B", [Size(7), 9]), ("C", [Size(8), 10])] {
+    design = with_locks(with_locks(longer, [4, 5, 6]), legs)
+    expect_no_edit(design, "No room to delay {name} by 14 ticks. Move or unlock its legs.")
+  }
 }
 
 test "a run has to be sound, and have two finales" {

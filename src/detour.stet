@@ -51,6 +51,14 @@ fn fitted_bow(
   bow(from, to, deep * detour.sign(), straightens)
 }
 
+// Returns how long a bow of this depth would be, in the middle of a straight line.
+pub fn bow_length(from: Vector, to: Vector, depth: Int) -> Int {
+  leg = to.minus(from)
+  waypoints =
+    [from.minus(leg), from] + bow(from, to, depth, straightens: false) + [to, to.plus(leg)]
+  Curve.through(waypoints).length() - 2 * leg.length()
+}
+
 // The top of the bow is half as long as the leg, which leaves room to turn however deep it is.
 fn bow(from: Vector, to: Vector, depth: Int, straightens: Bool) -> List<Vector> {
   right = (to.minus(from).direction() else east).right()
