@@ -1,6 +1,5 @@
 // Tunes a whole run at once. The *bare run* has no detour on any unlocked leg, and the *target* is
 // the tick of its last finale.
-import ./design { Design, Peg }
 import ./finale { latest_finish }
 import ./run { Run }
 import ./search
@@ -19,13 +18,13 @@ pub fn Obstacle.message(self) -> Text {
 }
 
 // The ways to tune a run, in the order that they're preferred.
-type Method = whole_legs | last_legs
+type Method = whole_legs | last_legs | added_pegs
 
 // Returns the run with a grand ending at the target, which is the same run if it has one already.
 // This can read nothing but the run, so the same design always tunes the same way.
 pub fn tune(run: Run) -> Run uses nothing {
   if run.finales.size < 2 { fail Obstacle.too_few_finales }
-  bare = Run.of(without_detours(run.design))
+  bare = Run.of(run.design.bare())
   target = latest_finish(bare.finales) else fail Obstacle.unsound
   if is_tuned(run, target) { return run }
   if not bare.is_sound() { fail Obstacle.unsound }
@@ -34,8 +33,9 @@ pub fn tune(run: Run) -> Run uses nothing {
   var farthest = 0
   for method in Method.all {
     attempt = match method {
-      :whole_legs => search.with_delays(bare, target)
+      :whole_legs => search.with_delays(bare, target, may_add_pegs: false)
       :last_legs => by_last_legs(bare, target)
+      :added_pegs => search.with_delays(bare, target, may_add_pegs: true)
     }
 
     if is_tuned(attempt, target) { return attempt }
@@ -45,15 +45,6 @@ pub fn tune(run: Run) -> Run uses nothing {
 
   stuck = bare.finales[farthest]
   fail Obstacle.no_room(stuck.name, target - (stuck.finish else panic("the bare run is sound")))
-}
-
-fn without_detours(design: Design) -> Design {
-  var pegs = design.pegs
-  for edit peg in pegs {
-    if not peg.locked { peg.detour = 0 }
-  }
-
-  Design.of(pegs)
 }
 
 fn is_tuned(run: Run, target: Size) -> Bool { run.is_sound() and run.grand_ending() == target }

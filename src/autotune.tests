@@ -1,10 +1,13 @@
 import random
 import ./app { App }
-import ./drawings { roomy, tangled, working }
+import ./design { Design, Peg }
+import ./drawings { roomy, sprawling, tangled, working }
 import ./example { example }
 import ./floor { Coordinate, Spot }
 import ./helpers { sketch, with_locks }
 import ./keys
+import ./picture
+import ./pose { Pose }
 import ./status
 
 fn App.press(edit self, typed: Str) {
@@ -139,6 +142,65 @@ test "the finale that's named is the one with no room, though others are early t
   }
 }
 
+test "a leg that leaves a fork gets a peg, where t would break the run" {
+  design = sketch([(10, 0, 0), (60, 0, 1), (20, 15, 1)]).with_change(3, peg => peg.color = :red)
+  var app = App.new(design)
+  expect app.run.tile_count() == 82 and status.finales(app.run).contains("A 60, B 27 (33 early)")
+  if each(false, true) {
+    app.go_to_peg(3)
+    app.press("t")
+    expect not app.run.diagnosis.failures.is_empty()
+  }
+
+  before = copy app.run.design
+  app.expect_tuning(tick: 60, tiles: 115)
+  expect app.run.design.pegs.size == 5
+  expect_drawing_kept(design, app.run.design)
+  app.press("u")
+  expect app.run.design == before
+}
+
+test "a branch that's hemmed in on both sides winds along its leg" {
+  // B runs between A and C, which is locked, and 8 squares from each.
+  design = with_locks(
+    sketch([
+      (10, 0, 0),
+      (18, -8, 1),
+      (140, -8, 2),
+      (16, 4, 1),
+      (24, 0, 4),
+      (100, 0, 5),
+      (24, 8, 4),
+      (141, 8, 7),
+    ]),
+    [4, 7, 8],
+  )
+  tuned = tune(Run.of(design))
+  expect tuned.design.pegs.count(peg => peg.detour != 0) >= 4
+  expect_honest_tuning(design)
+}
+
+test "a delay that's too long for its only leg is split at a peg" {
+  design = sketch([
+    (10, 0, 0),
+    (20, -10, 1),
+    (500, -10, 2),
+    (500, -500, 3),
+    (-100, -500, 4),
+    (20, 10, 1),
+    (80, 10, 6),
+  ])
+  locked = with_locks(design, [6])
+  expect tune(Run.of(locked)).design.pegs.any(peg => peg.detour.abs() == 999)
+  expect_honest_tuning(locked)
+}
+
+test "no peg is added where it would turn a field" {
+  // B's leg is on the diagonal or near it, so a slight bend could change which way its field falls.
+  design = sketch([(10, 0, 0), (70, -5, 1), (each(22..28), each(12..18), 1)])
+  expect_honest_tuning(design.with_change(3, peg => peg.picture = picture.samples[4]))
+}
+
 test "a run has to be sound, and have two finales" {
   crossed = the_y().with_change(5, peg => (peg.at.x, peg.at.y) = (40, -20))
   expect_no_edit(crossed, "Mend the run first, or lock the detours that it needs.")
@@ -157,12 +219,11 @@ test "a run has to be sound, and have two finales" {
 
 // Returns a design of one of the random kinds, with some of its legs locked.
 fn drawn(seed: u64) -> Design {
-  design = if seed % 8 == 0 {
-    tangled(seed)
-  } else if seed % 8 == 1 {
-    roomy(seed)
-  } else {
-    working(seed)
+  design = match seed % 8 {
+    0 => tangled(seed)
+    1 => working(seed)
+    2 => roomy(seed)
+    else => sprawling(seed)
   }
 
   var rng = random.new(seed)
@@ -182,6 +243,43 @@ fn falls_in_turn(run: Run) -> Bool {
   }
 
   true
+}
+
+fn field_poses(run: Run) -> List<Pose> {
+  var poses = List<Pose>()
+  for index, origin in run.layout.origins {
+    if origin.part is not :line { poses.push(run.tiles()[index].pose) }
+  }
+
+  poses
+}
+
+// Says that a spot is beside a leg's straight course, and no more than a square from it.
+fn is_on_course(spot: Spot, start: Spot, end: Spot) -> Bool {
+  (x, y, right, down) = (spot.x - start.x, spot.y - start.y, end.x - start.x, end.y - start.y)
+  (along, aside, length_squared) =
+    (x * right + y * down, x * down - y * right, right * right + down * down)
+  0 < along < length_squared and aside * aside <= length_squared
+}
+
+// Taking the added pegs out again has to leave the player's design, apart from unlocked detours.
+fn expect_drawing_kept(design: Design, tuned: Design) {
+  var rest = tuned
+  for index, peg in reverse tuned.pegs {
+    if design.peg_at(peg.at) is not none { continue }
+    expect rest.branches()[index] == [index + 1]
+    rest = rest.without_peg(index)
+    leg = design.pegs[design.peg_at(rest.pegs[index].at) else panic("it's the player's peg")]
+    start = design.pegs[leg.from else panic("it's in a leg")].at
+    expect not leg.locked and is_on_course(peg.at, start, leg.at)
+    expect peg.color == leg.color and not peg.locked and peg.picture is none
+  }
+
+  expect bare_run(rest).design == bare_run(design).design
+  expect field_poses(Run.of(tuned)) == field_poses(Run.of(design))
+
+  // The next tuning starts from as good a run as this one did.
+  expect falls_in_turn(bare_run(tuned))
 }
 
 fn expect_honest_tuning(design: Design) {
@@ -209,7 +307,7 @@ fn expect_honest_tuning(design: Design) {
 
   tuned = copy app.run
   expect falls_in_turn(tuned) and target is not none and tuned.grand_ending() == target
-  expect bare_run(tuned.design).design == bare.design
+  expect_drawing_kept(design, tuned.design)
   app.press("T")
   expect app.notice == "Already tuned."
   app.press("u")
@@ -236,4 +334,21 @@ test "T succeeds wherever t on each early finale's last leg would" (seed: u64) {
   if falls_in_turn(bare) and falls_in_turn(by_hand.run) and by_hand.run.grand_ending() == target {
     expect tune(Run.of(design)).grand_ending() == target
   }
+}
+
+// The two tests above would pass on dull designs too.
+test "many of the random designs are tuned, with pegs or without, and many have no room" {
+  var outcomes = Map<Text, Int>()
+  for seed in 0..200 {
+    design = drawn(u64(seed))
+    outcomes.increment(
+      {
+        if tune(Run.of(design)).design.pegs.size > design.pegs.size { "pegs" } else { "no pegs" }
+      } catch Obstacle(obstacle) {
+        if obstacle is :no_room(_, _) { "no room" } else { "refused" }
+      }
+    )
+  }
+
+  expect outcomes.size == 4 and outcomes.all((_, count) => count >= 10)
 }

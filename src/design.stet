@@ -86,6 +86,11 @@ pub fn Design.with_change(self, index: Size, change: fn(edit Peg)) -> Design {
   Design.of(pegs)
 }
 
+// Returns the design with no detour on any unlocked leg.
+pub fn Design.bare(self) -> Design {
+  Design { pegs: @pegs.map(peg => if peg.locked { peg } else { Peg { ..peg, detour: 0 } }) }
+}
+
 // Splits a leg in two. The new peg takes the number `leg`, and the later ones move up.
 pub fn Design.with_peg_inside(self, leg: Size, at: Spot) -> Design {
   var pegs = @pegs

@@ -45,9 +45,9 @@ fn distance_to_wall(edit rng: Rng, coordinates: [Int]) -> Int {
 
 // Draws a leg from any peg, more often away from the starter than toward it. Returns none if the
 // editor would refuse it.
-fn with_leg(design: Design, edit rng: Rng) -> Design? {
+fn with_leg(design: Design, edit rng: Rng, longest: Int = 14) -> Design? {
   from = if rng.chance(0.4) { design.pegs.size - 1 } else { rng.below(design.pegs.size) }
-  reach = rng.between(1, 14)
+  reach = rng.between(1, longest)
   start = design.pegs[from].at
   peg = Peg {
     at: Spot {
@@ -61,6 +61,19 @@ fn with_leg(design: Design, edit rng: Rng) -> Design? {
   }
 
   design.with_peg(peg) catch _ { none }
+}
+
+// Returns a sound design with long legs, a few forks and no detours. It often takes a peg to tune.
+pub fn sprawling(seed: u64) -> Design {
+  var rng = random.new(seed), design = sketch([(10, 0, 0)])
+  peg_count = rng.between(4, 9)
+  for _ in 0..60 {
+    longer = with_leg(design, edit rng, longest: 60)?.bare() else continue
+    if Run.of(longer).is_sound() { design = longer }
+    if design.pegs.size == peg_count { break }
+  }
+
+  design
 }
 
 // Returns a trunk with one to five forks, and curves, detours and fields. Its branches are far
