@@ -113,6 +113,37 @@ test "a shared leg takes all that the later finale can bear, and the other makes
   expect detours(tuned, [4, 5, 6]) == 24 and detours(tuned, [7]) == 5 and detours(tuned, [8]) == 0
 }
 
+test "a shared leg takes the whole delay, though the fork makes it seem too tight" {
+  run = Run.of(sketch([
+    (10, 0, 0),
+    (29, -4, 1),
+    (37, 14, 2),
+    (39, 32, 3),
+    (32, -25, 2),
+    (62, 27, 4),
+    (50, -44, 5),
+    (51, -6, 5),
+  ]))
+
+  expect run.finales.map(finale => finale.finish) == [86, 75, 73]
+  expect tune(run).tile_count() == run.tile_count() + 11 + 2
+}
+
+test "where the search finds nothing, t on each last leg is still tried" {
+  run = Run.of(sketch([
+    (10, 0, 0),
+    (29, 7, 1),
+    (34, 17, 1),
+    (29, 35, 3),
+    (40, -12, 2),
+    (45, 23, 4),
+    (29, -4, 2),
+  ]))
+
+  expect not is_tuned(search.with_delays(run, 71, may_add_pegs: each(false, true)), 71)
+  expect tune(run).grand_ending() == 71
+}
+
 test "a delay that's too long for one detour is shared among several" {
   starter = Peg { at: Spot { x: -400, y: 0 }, from: none }
   design = sketch([

@@ -1,7 +1,7 @@
 // Estimates how long a detour would fit. That's only a guide to what's worth trying, and takes a
 // hundredth of the time of a trial.
 import arrays
-import ./design { Detour, longest_detour }
+import ./design { longest_detour }
 import ./detour { bow_length }
 import ./floor { square }
 import ./setup { Tile }
@@ -16,16 +16,14 @@ const corner = square * 7 / 2
 // A narrower bow than this is too tight a turn, unless it's very flat.
 const deep_bow_width = 6 * square
 
-// Returns the longest detours that seem to fit between two points, to the right and to the left.
-pub fn longest_detours(tiles: [Tile], from: Vector, to: Vector) -> [Detour; 2] {
+// Returns the most ticks that seem to fit between two points, to the right and to the left.
+pub fn longest_detours(tiles: [Tile], from: Vector, to: Vector) -> [Int; 2] {
   width = to.minus(from).length()
   most = if width < deep_bow_width { max(width / square - 2, 0) } else { longest_detour }
   (right, left) = free_depths(tiles, from, to)
-  ticks = arrays.map([right, left], depth => {
+  arrays.map([right, left], depth => {
     ((bow_length(from, to, depth) - width) / square).clamp(0, most)
   })
-
-  [ticks[0], -ticks[1]]
 }
 
 // Returns how deep a bow could be on each side, without coming too near to a tile.

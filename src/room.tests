@@ -11,7 +11,7 @@ test "the room on each side of a leg is about as much as really fits" {
     Spot { x: 0, y: 0 }.center(),
     Spot { x: 60, y: 0 }.center(),
   )
-  expect left == -999
+  expect left == 999
   expect Run.of(design.with_change(1, peg => peg.detour = right)).is_sound()
   expect not Run.of(design.with_change(1, peg => peg.detour = right + 3)).is_sound()
 }
@@ -19,5 +19,5 @@ test "the room on each side of a leg is about as much as really fits" {
 test "a short leg has room for little or nothing, even on an empty floor" {
   (width, ticks) = each((1, 0), (4, 2), (6, 999))
   expect longest_detours([], Vector { x: 0, y: 0 }, Vector { x: 0, y: width * square })
-    == [ticks, -ticks]
+    == [ticks, ticks]
 }

@@ -1,8 +1,7 @@
 // Looks for detours that delay each finale to a target. It works outward from the starter, so each
 // shared line takes as much as it can, and the lines after it take what's left.
-import ./design { Design, Detour }
+import ./design { Design, longest_detour }
 import ./finale { latest_finish }
-import ./layout { Line }
 import ./pose { Pose }
 import ./room { longest_detours }
 import ./run { Run }
@@ -19,14 +18,13 @@ const least_trials = 3
 // Shaping a detour takes about as long as standing and toppling this many tiles.
 const detour_effort = 150
 
-// One side of a stretch, with the longest detour that may fit there.
-data Site { stretch: Stretch, room: Detour }
+// One side of a stretch, with the most ticks that may fit there.
+data Site { stretch: Stretch, is_on_right: Bool, room: Int }
 
 // Of the sites that could take all that's owed, the best needs the fewest pegs. Of the others, it
 // takes the most.
 fn Site.merit(self, owed: Int) -> (Int, Int, Int) {
-  room = @room.abs()
-  if room >= owed { (owed, -@stretch.new_pegs, room) } else { (room, 0, 0) }
+  if @room >= owed { (owed, -@stretch.new_pegs, @room) } else { (@room, 0, 0) }
 }
 
 // `run` is always sound.
@@ -60,7 +58,12 @@ pub fn with_delays(bare: Run, target: Size, may_add_pegs: Bool) -> Run {
     // The lines after a fork can make up for a shared one, so it leaves them most of the effort.
     is_shared = line.ending is :fork
     effort = search.effort_left / if is_shared { 4 } else { 1 }
-    if may_add_pegs { search.delay_with_pegs(index, effort) } else { search.delay(index, effort) }
+    if may_add_pegs {
+      search.delay_with_pegs(index, effort)
+    } else {
+      search.delay_on_whole_legs(index, effort)
+    }
+
     if not is_shared and search.ticks_owed(index) != 0 { break }
   }
 
@@ -74,67 +77,68 @@ fn Search.ticks_owed(self, line: Size) -> Int {
   @target - (finish else panic("every line leads to a finale, and none is broken"))
 }
 
+// Beside a fork or a corner there can be more room than there seems, so this first tries all that's
+// owed on each side of each leg.
+fn Search.delay_on_whole_legs(edit self, line: Size, effort: Int) {
+  owed = @ticks_owed(line)
+  sites = @unlocked_legs(line).flat_map(leg => @sites_on(stretch.whole(@run.design, leg)))
+  at_start = @effort_left
+  for site in sites.sorted_by(site => -site.room) {
+    if owed > longest_detour or at_start - @effort_left >= effort / 4 { break }
+    if @try_detour(site, owed) is :kept { return }
+  }
+
+  @spread_delay(line, sites, effort - (at_start - @effort_left))
+}
+
 // If whole legs aren't enough, this starts the line again, since their detours are in the way.
 fn Search.delay_with_pegs(edit self, line: Size, effort: Int) {
   before = @run
-  @delay(line, effort / 4)
+  @delay_on_whole_legs(line, effort / 4)
   (on_whole_legs, owed) = (@run, @ticks_owed(line))
   if owed == 0 { return }
 
   @run = before
-  @delay(line, effort * 3 / 4, may_add_pegs: true)
+  parts = @unlocked_legs(line).flat_map(leg => stretch.whole_and_parts(@run.design, leg))
+  @spread_delay(line, parts.flat_map(part => @sites_on(part)), effort * 3 / 4)
   if @ticks_owed(line) >= owed { @run = on_whole_legs }
 }
 
-// Adds detours to a line until it owes nothing, or has no more room or effort.
-fn Search.delay(edit self, line: Size, effort: Int, may_add_pegs: Bool = false) {
-  stretches = unlocked_legs(@run.design, @run.layout.lines[line]).flat_map(leg => {
-    if may_add_pegs {
-      stretch.whole_and_parts(@run.design, leg)
-    } else {
-      [stretch.whole(@run.design, leg)]
-    }
-  })
-
+// Adds detours at the best of the sites, until the line owes nothing or has no more room or effort.
+fn Search.spread_delay(edit self, line: Size, take sites: List<Site>, effort: Int) {
   reserve = @effort_left - effort
-  var sites = stretches.flat_map(part => @sites_on(part)), owed = @ticks_owed(line), tried = 0
+  var owed = @ticks_owed(line), tried = 0
   while owed > 0 and (@effort_left > reserve or tried < least_trials) {
-    sites.retain(site => site.room != 0)
+    sites.retain(site => site.room > 0)
     best = sites.find_max_by(site => site.merit(owed)) else return
     site = sites[best]
 
     // A detour that was added since may have taken some of the room.
-    room = @sites_on(site.stretch)[if site.room > 0 { 0 } else { 1 }].room
-    if room.abs() < site.room.abs() {
+    room = @sites_on(site.stretch)[if site.is_on_right { 0 } else { 1 }].room
+    if room < site.room {
       sites[best].room = room
       continue
     }
 
-    tried += 1
-    (design, leg) = @design_with_pegs(site.stretch) else {
-      sites.retain(other => other.stretch != site.stretch)
-      continue
+    ticks = min(site.room, owed)
+    match @try_detour(site, ticks) {
+      :kept => sites.retain(other => not other.stretch.overlaps(site.stretch))
+      :unsound => sites[best].room = ticks * 2 / 3
+      :harmful_pegs => sites.retain(other => other.stretch != site.stretch)
     }
 
-    detour = min(site.room.abs(), owed) * site.room.sign()
-    run = @work_out(design.with_change(leg, peg => peg.detour = detour))
-    if run.is_sound() {
-      @run = run
-      sites.retain(other => not other.stretch.overlaps(site.stretch))
-      owed = @ticks_owed(line)
-    } else {
-      sites[best].room = detour * 2 / 3
-    }
+    owed = @ticks_owed(line)
+    tried += 1
   }
 }
 
 // Returns them from the end of the line back to its start, which is the order for sites of equal
 // merit. A deep detour in the middle would leave no room on the legs at either side.
-fn unlocked_legs(design: Design, line: Line) -> List<Size> {
-  branches = design.branches()
-  var legs = List<Size>(), leg = line.end_peg
-  while design.pegs[leg].from is some(from) {
-    if not design.is_locked(leg) { legs.push(leg) }
+fn Search.unlocked_legs(self, line: Size) -> List<Size> {
+  branches = @run.design.branches()
+  var legs = List<Size>(), leg = @run.layout.lines[line].end_peg
+  while @run.design.pegs[leg].from is some(from) {
+    if not @run.design.is_locked(leg) { legs.push(leg) }
     if branches[from].size > 1 { break }
     leg = from
   }
@@ -143,20 +147,28 @@ fn unlocked_legs(design: Design, line: Line) -> List<Size> {
 }
 
 fn Search.sites_on(self, part: Stretch) -> List<Site> {
-  rooms = longest_detours(@run.tiles(), part.start.center(), part.end.center())
-  rooms.map(room => Site { stretch: part, room })
+  [right, left] = longest_detours(@run.tiles(), part.start.center(), part.end.center())
+  [
+    Site { stretch: part, is_on_right: true, room: right },
+    Site { stretch: part, is_on_right: false, room: left },
+  ]
 }
 
-// Makes a stretch into a leg, unless its pegs would do harm. They stay when the run is next tuned,
-// so they mustn't spoil the bare run either.
-fn Search.design_with_pegs(edit self, part: Stretch) -> (Design, Size)? {
-  (design, leg) = part.cut_from(@run.design) catch _ { return none }
+type Trial = kept | unsound | harmful_pegs
+
+// Added pegs stay when the run is next tuned, so they mustn't spoil the bare run either.
+fn Search.try_detour(edit self, site: Site, ticks: Int) -> Trial {
+  (design, leg) = site.stretch.cut_from(@run.design) catch _ { return :harmful_pegs }
   if design.pegs.size > @run.design.pegs.size {
     bare = @work_out(design.bare())
-    if not bare.is_sound() or Landmarks.of(bare) != @landmarks { return none }
+    if not bare.is_sound() or Landmarks.of(bare) != @landmarks { return :harmful_pegs }
   }
 
-  (design, leg)
+  detour = if site.is_on_right { ticks } else { -ticks }
+  run = @work_out(design.with_change(leg, peg => peg.detour = detour))
+  if not run.is_sound() { return :unsound }
+  @run = run
+  :kept
 }
 
 fn Search.work_out(edit self, take design: Design) -> Run {
