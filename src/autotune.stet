@@ -12,8 +12,7 @@ pub fn Obstacle.message(self) -> Text {
   match self {
     :too_few_finales => "Tuning needs at least two finales."
     :unsound => "Mend the run first, or lock the detours that it needs."
-    :no_room(finale, ticks) =>
-      "No room to delay {finale} by {ticks.with_noun("tick", "ticks")}. Move or unlock its legs."
+    :no_room(finale, ticks) => "No room to delay {finale} by {ticks} {if ticks == 1 { "tick" } else { "ticks" }}. Move or unlock its legs."
   }
 }
 

@@ -159,6 +159,10 @@ test "a delay that's too long for one detour is shared among several" {
 
   var app = App.new(design.with_change(0, peg => peg = starter))
   expect status.finales(app.run).contains("A 1191, B 93")
+  expect_no_edit(
+    with_locks(app.run.design, [5, 6, 7, 8]),
+    "No room to delay B by 1098 ticks. Move or unlock its legs.",
+  )
   app.expect_tuning(tick: 1191, tiles: 2377)
   expect app.run.design.pegs.size == design.pegs.size
 }
