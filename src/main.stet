@@ -54,14 +54,17 @@ fn State.needs_saving(self) -> Bool {
     or @keeper.history_problem() is not none
 }
 
-// After a failure the player can work on, and the save is tried again.
-fn autosave(path: Path, edit state: State) {
-  // No timer runs while the program is suspended. The key goes on to the library, which does that.
+// No timer runs while the program is suspended, or while T searches. This has to see those keys
+// before the view does, and passes them on.
+fn save_before_waits(path: Path, edit state: State) {
   ui.intercept_keys(event => {
-    if event is :key(:char('z'), :ctrl) { state.save(path) }
+    if event is :key(:char('z'), :ctrl) | :key(:char('T'), _) { state.save(path) }
     false
   })
+}
 
+// After a failure the player can work on, and the save is tried again.
+fn autosave(path: Path, edit state: State) {
   if state.needs_saving() and ui.every("save", save_interval) { state.save(path) }
 
   show_problems(state.keeper)
@@ -91,6 +94,7 @@ fn edit_design(path: Path) -> u8 {
   options = ui.Options { uses_mouse: false, uses_alt: false }
   (ending, received) = terminal.full_screen(time_to_stop, screen => with ScreenIo = screen.io() {
     ui.run(edit state, options, (edit draft, edit provider) => with ui.View = edit provider {
+      save_before_waits(path, edit draft)
       view.show(edit draft.app)
       autosave(path, edit draft)
     })

@@ -609,3 +609,13 @@ test "locks outlast quitting, and keep T and + from a leg until they're undone" 
     press(second, "T", "★ A grand ending! All 2 finales finish together at tick 63.")
   })
 }
+
+// Time stands still here while T works, so this looks before the timer would have saved.
+test "an edit is saved before T begins, since that can take longer than a save may" with scenarios {
+  scenarios.run(main, autostart: false, () => {
+    editor = open_plain_line()
+    editor.type_text("+T")
+    _ = tasks.sleep(save_interval / 2)
+    expect saved() == plain_line(detour: 1)
+  })
+}
