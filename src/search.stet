@@ -9,13 +9,14 @@ import ./stretch { Stretch }
 
 // A search's effort is counted and not timed, so that it always ends the same way. It may work out
 // a run this many times, or more often if it has fewer tiles than `usual_tiles`.
-const trials = 200
+const trials = 180
 const usual_tiles = 2000
 
 // Each line gets this many, even after the others have used up the effort.
 const least_trials = 3
 
-// Shaping a detour takes about as long as standing and toppling this many tiles.
+// Rounding a corner and shaping a detour take about as long as this many tiles do.
+const corner_effort = 3
 const detour_effort = 150
 
 // One side of a stretch, with the most ticks that may fit there.
@@ -156,23 +157,25 @@ fn Search.sites_on(self, part: Stretch) -> List<Site> {
 
 type Trial = kept | unsound | harmful_pegs
 
-// Added pegs stay when the run is next tuned, so they mustn't spoil the bare run either.
 fn Search.try_detour(edit self, site: Site, ticks: Int) -> Trial {
   (design, leg) = site.stretch.cut_from(@run.design) catch _ { return :harmful_pegs }
+  detour = if site.is_on_right { ticks } else { -ticks }
+  run = @work_out(design.with_change(leg, peg => peg.detour = detour))
+  if not run.is_sound() { return :unsound }
+
+  // Added pegs stay when the run is next tuned, so they mustn't spoil the bare run either.
   if design.pegs.size > @run.design.pegs.size {
     bare = @work_out(design.bare())
     if not bare.is_sound() or Landmarks.of(bare) != @landmarks { return :harmful_pegs }
   }
 
-  detour = if site.is_on_right { ticks } else { -ticks }
-  run = @work_out(design.with_change(leg, peg => peg.detour = detour))
-  if not run.is_sound() { return :unsound }
   @run = run
   :kept
 }
 
 fn Search.work_out(edit self, take design: Design) -> Run {
   run = Run.of(design)
-  @effort_left -= run.tiles().size + detour_effort * run.design.pegs.count(peg => peg.detour != 0)
+  @effort_left -= run.tiles().size
+    + run.design.pegs.sum(peg => if peg.detour == 0 { corner_effort } else { detour_effort })
   run
 }
