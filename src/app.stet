@@ -150,8 +150,8 @@ pub fn App.advance_playback(edit self) { @playback = @playback?.advanced(@run.la
 
 fn App.version(self) -> Version { Version { design: Frozen.of(@run.design), pen: @pen } }
 
-fn App.show(edit self, take design: Design) {
-  @run = Frozen.of(Run.of(design))
+fn App.show(edit self, take run: Run) {
+  @run = Frozen.of(run)
   @revision += 1
   @visited = none
   @tuned_leg = none
@@ -159,18 +159,21 @@ fn App.show(edit self, take design: Design) {
 }
 
 fn App.restore(edit self, version: Version) {
-  @show(version.design.value)
+  @show(Run.of(version.design.value))
   @pen = version.pen
+}
+
+fn App.commit(edit self, take design: Design) {
+  if design != @run.design { @commit_run(Run.of(design)) }
 }
 
 // Every edit goes through here, so that it can be undone. An edit may renumber the pegs, so the pen
 // stays with its spot.
-fn App.commit(edit self, take design: Design) {
-  if design == @run.design { return }
+fn App.commit_run(edit self, take run: Run) {
   @past.push(@version())
   @future.clear()
-  if @pen is some(pen) { @pen = design.peg_at(@run.design.pegs[pen].at) }
-  @show(design)
+  if @pen is some(pen) { @pen = run.design.peg_at(@run.design.pegs[pen].at) }
+  @show(run)
 }
 
 pub fn App.undo(edit self) {
@@ -255,7 +258,7 @@ fn App.drag(edit self, carry: Carry) {
   spot = @cursor.spot() else return
   moved = @run.design.with_change(carry.peg, peg => peg.at = spot)
   pen = @pen
-  if carry.has_moved { @show(moved) } else { @commit(moved) }
+  if carry.has_moved { @show(Run.of(moved)) } else { @commit(moved) }
   @pen = pen
   @carry = Carry { ..carry, has_moved: true }
 }
@@ -378,8 +381,11 @@ pub fn App.match_finales(edit self) {
 }
 
 pub fn App.tune_all(edit self) {
+  claim if fails { identical(self, old self) }
+  claim if succeeds { autotune.is_tuning_of((old self).run.design, @run.value) }
+
   tuned = autotune.tune(@run)
   if tuned.design == @run.design { fail Hint { message: "Already tuned." } }
-  @commit(tuned.design)
+  @commit_run(tuned)
   @notice = "Tuned {@run.finales.size} finales to tick {@run.last_tick()}."
 }

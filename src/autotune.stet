@@ -1,5 +1,6 @@
 // Tunes a whole run at once. The *bare run* has no detour on any unlocked leg, and the *target* is
 // the tick of its last finale.
+import ./design { Design }
 import ./finale { latest_finish }
 import ./run { Run }
 import ./search
@@ -12,16 +13,31 @@ pub fn Obstacle.message(self) -> Text {
   match self {
     :too_few_finales => "Tuning needs at least two finales."
     :unsound => "Mend the run first, or lock the detours that it needs."
-    :no_room(finale, ticks) => "No room to delay {finale} by {ticks} {if ticks == 1 { "tick" } else { "ticks" }}. Move or unlock its legs."
+    :no_room(finale, ticks) => {
+      noun = if ticks == 1 { "tick" } else { "ticks" }
+      "No room to delay {finale} by {ticks} {noun}. Move or unlock its legs."
+    }
   }
 }
 
 // The ways to tune a run, in the order that they're preferred.
 type Method = whole_legs | last_legs | added_pegs
 
+// Says that a run is sound, and has a grand ending at the design's target.
+pub spec fn is_tuning_of(design: Design, run: Run) -> Bool {
+  run.is_sound()
+    and run.grand_ending() is some(tick)
+    and latest_finish(Run.of(design.bare()).finales) == tick
+}
+
 // Returns the run with a grand ending at the target, which is the same run if it has one already.
 // This can read nothing but the run, so the same design always tunes the same way.
 pub fn tune(run: Run) -> Run uses nothing {
+  claim if succeeds { is_tuning_of(run.design, result) }
+
+  // It doesn't refuse a run that needs nothing, or disturb it.
+  claim if is_tuning_of(run.design, run) { succeeds and result.design == run.design }
+
   if run.finales.size < 2 { fail Obstacle.too_few_finales }
   bare = Run.of(run.design.bare())
   target = latest_finish(bare.finales) else fail Obstacle.unsound

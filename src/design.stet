@@ -88,6 +88,11 @@ pub fn Design.with_change(self, index: Size, change: fn(edit Peg)) -> Design {
 
 // Returns the design with no detour on any unlocked leg.
 pub fn Design.bare(self) -> Design {
+  claim result.pegs.size == @pegs.size
+  claim every index, peg in @pegs {
+    result.pegs[index] == Peg { ..peg, detour: if peg.locked { peg.detour } else { 0 } }
+  }
+
   Design { pegs: @pegs.map(peg => if peg.locked { peg } else { Peg { ..peg, detour: 0 } }) }
 }
 

@@ -76,6 +76,15 @@ pub fn Run.has_fall_out_of_turn(self) -> Bool {
 }
 
 pub fn Run.is_sound(self) -> Bool {
+  // Every tile falls, and each but the starter a tick after the one before it.
+  claim if result {
+    @all_fall() and every fall in @toppling.falls {
+      if @tiles()[fall.tile].feeder is some(feeder) {
+        @toppling.fall_of(feeder)?.tick == fall.tick - 1
+      }
+    }
+  }
+
   @diagnosis.failures.is_empty() and not @has_fall_out_of_turn()
 }
 
