@@ -236,6 +236,15 @@ test "no peg is added where it would turn a field" {
   expect_honest_tuning(design.with_change(3, peg => peg.picture = picture.samples[4]))
 }
 
+test "a detour that the run needs has to be locked first" {
+  // B's last leg bows round the tip of A, which it would otherwise cross.
+  design = sketch([(10, 0, 0), (20, -10, 1), (45, -10, 2), (45, 12, 3), (20, 10, 1), (70, 10, 5)])
+    .with_change(6, peg => peg.detour = 3)
+  expect Run.of(design).is_sound()
+  expect_no_edit(design, "Mend the run first, or lock the detours that it needs.")
+  expect tune(Run.of(with_locks(design, [6]))).grand_ending() == 76
+}
+
 test "a run has to be sound, and have two finales" {
   crossed = the_y().with_change(5, peg => (peg.at.x, peg.at.y) = (40, -20))
   expect_no_edit(crossed, "Mend the run first, or lock the detours that it needs.")

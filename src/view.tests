@@ -376,6 +376,12 @@ test "the example fits the screen, and can be tuned as its hint says" {
   expect screen.press("e").contains("The example needs an empty floor.")
 }
 
+test "T tunes the example, with the cursor on a leg or off it, or a peg in hand" {
+  var screen = Screen {}
+  text = screen.press("e" + each("", "J", "KKKK", "Jm", "r") + "T")
+  expect text.contains("Tuned 2 finales to tick 48.") and text.contains("★ A grand ending!")
+}
+
 test "? lists the keys, on one screen" {
   var screen = Screen {}
   text = screen.press("?")
