@@ -40,10 +40,11 @@ A run is *sound* if it has no break and no tile falls out of turn. The *bare run
 - If the detour that `+` or `t` needs has no room, it's still drawn. Its breaks are shown, and its notice says to look.
 - `T` starts afresh from the bare run, wherever the cursor is, and is one edit. It may use either side of any unlocked leg, share a delay among several detours, and add ordinary pegs within a square of a leg's straight course, in its color.
 - `T` prefers a shared leg, where one tile delays several finales, and a whole leg to an added peg. It may miss a tuning, but never one that `t` on each early finale's last leg would give the bare run, in letter order. Eight finales and 2,000 tiles take under two seconds, even when it fails.
-- `T` makes no edit if the run is already sound, with a grand ending at the target. Otherwise it refuses if there are fewer than two finales, then if the bare run isn't sound, and then if it finds no room. That names a finale that it couldn't delay, and how early it is in the bare run.
+- `T` adds pegs only if it finds no tuning without any, even if that leaves a shared leg unused. They stay when the run is tuned again, so it adds none that would make the bare run unsound or change when its finales finish.
+- `T` makes no edit if the run is already sound, with a grand ending at the target. That holds even if the bare run has a break, when the target is the last of the finales that do finish. Otherwise it refuses if there are fewer than two finales, then if the bare run isn't sound, and then if it finds no room. That names a finale that it couldn't delay, and how early it is in the bare run.
 - `o` locks or unlocks the leg that `+` would act on, as one edit. `T` keeps a locked leg's detour, or its lack of one, and adds no peg to it. `+`, `-`, `d` and `t` refuse it.
 - A locked leg can still be painted or removed, and its pegs moved. When `f` or `m` splits it, both parts are locked. When `x` joins two legs, the result has the later one's lock.
-- A locked leg's peg is ■, unless the pen is on it, and the description of its tiles says "locked", as does that of the field that it feeds. A lock changes no tile, timing or plan. The starter has no leg, so it's never locked.
+- A locked leg's peg is ■, unless the pen is on it, and the description of its tiles says "locked", as does that of the field that it feeds. If that wouldn't fit in 80 columns, it gives a break's number without the reason. A lock changes no tile, timing or plan. The starter has no leg, so it's never locked.
 - A locked leg's peg has `"locked": true` in the file. A file or a history from before there were locks opens with nothing locked.
 - The floor to clear ends 6 cm beyond the outermost tiles' centers on every side, and places are measured from its corner.
 - A safety gap is 3 tiles, or all of a shorter line. There's one before each fork and each field, and at least one after every 40 tiles of a line. A field has none inside it, so the plan says how many tiles the worst slip could topple. Where two sections can reach each other, it stops a slip from jumping between them by listing single tiles to leave out, which may be in a field. The two branches of a fork begin in one section.

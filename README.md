@@ -9,12 +9,19 @@ It's best on a terminal of at least 80 by 24, with 256 colors and a font that ha
 
 ## A first run
 1. Press `e` for an example, and `r` to watch it fall. The rainbow finishes 5 ticks before the heart.
-2. Press `J` to move onto the long green leg. Each `+` bows it into a detour that's one tick longer, and `t` sizes the detour for you.
+2. Press `T` to tune the whole run. It bows the rainbow's line into a *detour*, and both finish at tick 48.
 3. Press `s` for the plan, which has color counts, a map, safety gaps and the tiles' places. Enter quits and prints it.
 
 To draw your own, start with a new file. Space stands the starter, and then each Space puts down a peg and draws a *leg* to it. Corners are rounded for you. A second leg from one peg makes a fork, `p` ends a branch with a picture field, and `1` to `8` paint. `u` undoes, and `?` lists all the keys.
 
 Tiles that are left standing are on dark red, and a red number marks the *break* where their chain failed. Where breaks are crowded, a red `*` marks the place, with its number close by. From any of them, `n` goes to that break and says what's wrong.
+
+## Tuning
+`T` starts afresh from the *bare run*, which has no detour on any unlocked leg. Its *target* is the tick of that run's last finale. It adds detours, and pegs if it finds no other way, until the run has a grand ending at the target and is *sound*, with no break and no tile that falls out of turn. If it can't, it changes nothing and says why. One `u` undoes all that it did.
+
+To tune one leg by hand, put the cursor on it. Each `+` makes its detour a tick longer, and `t` sizes it for you. `o` locks a leg, so that it keeps its detour, or its lack of one. Its peg is then ■.
+
+`T` takes under two seconds for eight finales and 2,000 tiles, and longer for more. On half a million tiles it took 25 seconds to find that there was no room, and no key works until it's done.
 
 ## Your files
 Your last ten edits are kept in run.json.history, so `u` still works after you quit, or after a crash.
@@ -36,9 +43,13 @@ These hold of every `Run`, which is what the screen and the plan read.
 - The color counts take in each tile on the floor once, under its own color.
 - The tiles and their timings follow from the run's design alone, so the same design always gives the same timings. They're whole numbers, and can't depend on a clock, a random number or a file.
 
+`T` can read nothing but the run, so the same design always tunes the same way. The bare run that it starts from differs from the design only in its unlocked detours.
+
 The proofs cover calls that return, and don't rule out a panic. They stop at the geometry: what's in a tile's path, which side is hit, what counts as crowding, and that tiles farther apart than neighbors can't touch are only tested. So are where the tiles are stood and how they're grouped into lines, the reason that's given for a break, and drawing or printing any of it.
 
 ## What's checked as it runs
+- `T` checks each run that it tries, and it's proved that no other answer gets out. So it either leaves a sound run with a grand ending at the target, or changes nothing. A run that's already so is never changed. That it finds a tuning is only tested.
+- `T` keeps a peg that it adds only if no field moves, and the bare run is still sound and finishes at the same ticks.
 - A design's own rules, such as that a fork has two branches, are checked at each edit and when a file is read.
 - `t` checks its own answer. Unless its detour makes a break, the last finale beyond that leg finishes with the last of the others, or else it refuses.
 
@@ -48,17 +59,20 @@ These are tried on random designs with curves, detours, fields and several forks
 - `v` shows the whole design. Each finale's letter, and each label on the plan's map, can be read once, unless there's no room for it.
 - Each tile of a line is within reach of the next.
 - A detour adds exactly its tiles, and as many ticks unless it makes a break or tiles fall out of turn. Where there's room, `t` on each branch gives a grand ending.
+- `T` succeeds wherever `t` on each early finale's last leg would tune the bare run soundly. When it refuses, it gives the first reason that applies.
+- `T` never moves or removes your pegs, moves a field or changes a locked leg's detour. The pegs that it adds are on unlocked legs, within a square of their straight course and in their color.
+- A lock changes no tile, timing or plan.
 - A peg that `f` or `m` adds in a detour leaves its line with as many tiles, unless it's too long even with no detour.
 - While the tiles that the plan leaves out are missing, no slip topples more tiles than the plan says. No tile that's standing then can hit one in another section.
 - The printed color counts, breaks and instructions agree with the tiles.
 - Whichever way a tile falls, it lands on the floor that the plan says to clear.
 
 So is all that keeps your work, which is tried with random keys, kills, power cuts, a failing disk and other programs changing the files.
-- An edit is saved within a quarter of a second, and before an exit or Ctrl-Z. If it can't go in its own file, it's in the one that the screen names. A very large design or a slow disk can take longer.
+- An edit is saved within a quarter of a second, and before an exit, Ctrl-Z or `T`. If it can't go in its own file, it's in the one that the screen names. A very large design or a slow disk can take longer.
 - After reopening, `u` and `U` go through the last ten edits, however the program ended. A damaged history, or another design's, gives nothing to undo, and stops no save.
 - A design that something else wrote isn't overwritten. Another program's write can be missed only in the instant between the last look at the file and its replacement.
 
-Also only tested: that a gentle line has even gaps and falls to its end, and the keys. The model hasn't been compared with real dominoes.
+Also only tested: that a gentle line has even gaps and falls to its end, which legs `T` prefers and how long it takes, that older files and histories open, and the keys. The model hasn't been compared with real dominoes.
 
 ## Where things are
 | In src/ | What it does |
@@ -67,6 +81,7 @@ Also only tested: that a gentle line has even gaps and falls to its end, and the
 | layout, curve, detour, vector | Where its tiles stand |
 | pose, setup, topple | What strikes what, and when |
 | diagnosis, finale, run, tuning | Breaks, finishing ticks and the detour that evens them |
+| autotune, search, stretch, room | Tuning the whole run, and where its detours can go |
 | plan, safety | The setup plan |
 | app, keys, playback, example | The editor's state and commands |
 | view, scene, labels, status, canvas, camera | The screen |
