@@ -1,6 +1,5 @@
 // Estimates how long a detour would fit. That's only a guide to what's worth trying, and takes a
 // hundredth of the time of a trial.
-import arrays
 import ./design { longest_detour }
 import ./detour { bow_length }
 import ./floor { square }
@@ -21,9 +20,11 @@ pub fn longest_detours(tiles: [Tile], from: Vector, to: Vector) -> [Int; 2] {
   width = to.minus(from).length()
   most = if width < deep_bow_width { max(width / square - 2, 0) } else { longest_detour }
   (right, left) = free_depths(tiles, from, to)
-  arrays.map([right, left], depth => {
-    ((bow_length(from, to, depth) - width) / square).clamp(0, most)
-  })
+  [min(ticks_in_bow(from, to, right), most), min(ticks_in_bow(from, to, left), most)]
+}
+
+fn ticks_in_bow(from: Vector, to: Vector, depth: Int) -> Int {
+  max(bow_length(from, to, depth) - to.minus(from).length(), 0) / square
 }
 
 // Returns how deep a bow could be on each side, without coming too near to a tile.

@@ -6,7 +6,7 @@ import subprocess
 
 from editor import Editor
 
-# Scripts are given a development build, which is this much slower than `stet build`'s.
+# Without --thorough, scripts get a development build, which is this much slower than a real one.
 SLOWDOWN = 3
 
 
