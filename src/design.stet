@@ -14,7 +14,8 @@ pub const longest_detour = 999
 pub type Detour = Int where -longest_detour <= it <= longest_detour
 
 // `from` is the peg before this one, which the starter doesn't have. A peg at the end of a branch
-// may begin a field, which shows `picture`. A leg that's `locked` isn't tuned.
+// may begin a field, which shows `picture`, and may make that branch a `side_show` in place of a
+// finale. A leg that's `locked` isn't tuned.
 pub data Peg {
   at: Spot,
   from: Size?,
@@ -22,6 +23,7 @@ pub data Peg {
   detour: Detour = 0,
   picture: Picture? = none,
   locked: Bool = false,
+  side_show: Bool = false,
 }
 
 pub table Refusal | message: Str {
@@ -29,6 +31,7 @@ pub table Refusal | message: Str {
   spot_taken      | "There's already a peg there."
   three_ways      | "A fork has only two branches. Fork one of them again."
   after_field     | "A picture field has to be at the end of its branch."
+  after_side_show | "Only the last peg of a branch can mark a side show."
   starter_fork    | "The starter can't be a fork. Lead a line away from it first."
 }
 
@@ -54,6 +57,7 @@ pub fn Design.of(take pegs: List<Peg>) -> Design {
 
     from = peg.from else continue
     if pegs[from].picture is not none { fail Refusal.after_field }
+    if pegs[from].side_show { fail Refusal.after_side_show }
     branch_counts[from] += 1
     if branch_counts[from] > 2 { fail Refusal.three_ways }
     if branch_counts[0] > 1 { fail Refusal.starter_fork }
@@ -77,8 +81,12 @@ pub fn Design.branches(self) -> List<List<Size>> {
   branches
 }
 
-// The new peg is the last one.
-pub fn Design.with_peg(self, peg: Peg) -> Design { Design.of(@pegs + [peg]) }
+// The new peg is the last one. A side show that's drawn on from is no longer one.
+pub fn Design.with_peg(self, peg: Peg) -> Design {
+  var pegs = @pegs + [peg]
+  if peg.from is some(from) and edit pegs.get(from) is some(before) { before.side_show = false }
+  Design.of(pegs)
+}
 
 pub fn Design.with_change(self, index: Size, change: fn(edit Peg)) -> Design {
   var pegs = @pegs
@@ -104,7 +112,8 @@ pub fn Design.with_peg_inside(self, leg: Size, at: Spot) -> Design {
   }
 
   whole = @pegs[leg]
-  pegs.insert(leg, Peg { at, from: whole.from, color: whole.color, locked: whole.locked })
+  added = Peg { at, from: whole.from, color: whole.color, locked: whole.locked, side_show: false }
+  pegs.insert(leg, added)
   pegs[leg + 1].from = leg
   Design.of(pegs)
 }

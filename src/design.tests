@@ -1,4 +1,4 @@
-import ./helpers { sketch, with_locks }
+import ./helpers { sketch, with_locks, with_side_shows }
 import ./picture
 
 // A trunk, a fork at peg 1, and a branch of two legs beside a branch of one.
@@ -45,4 +45,24 @@ test "both parts of a locked leg are locked, and joined legs have the later one'
 test "a locked leg's peg that becomes the starter isn't locked" {
   line = with_locks(sketch([(8, 0, 0)]), [1])
   expect line.is_locked(1) and not line.without_peg(0).is_locked(0)
+}
+
+test "only a branch's last peg can mark a side show" {
+  expect with_side_shows(forked(), [each(0, 1, 2)]) fails :after_side_show
+  expect with_side_shows(forked(), [3, 4]).pegs.count(peg => peg.side_show) == 2
+}
+
+test "a side show's mark stays on its peg when the line before it changes" {
+  (marked, at) = (with_side_shows(forked(), [4]), Spot { x: 18, y: -5 })
+  expect marked.with_peg_inside(4, at) == with_side_shows(forked().with_peg_inside(4, at), [5])
+  expect marked.without_peg(2) == with_side_shows(forked().without_peg(2), [3])
+  expect marked.without_branch(3) == with_side_shows(forked().without_branch(3), [3])
+  expect marked.with_peg(Peg { at, from: 2 }).pegs[4].side_show
+  expect with_side_shows(sketch([(8, 0, 0)]), [1]).without_peg(0).pegs[0].side_show
+}
+
+test "a side show's mark goes when its peg is removed or drawn on from" {
+  (marked, next) = (with_side_shows(forked(), [4]), Peg { at: Spot { x: 30, y: -5 }, from: 4 })
+  expect marked.without_peg(4) == forked().without_peg(4)
+  expect marked.with_peg(next) == forked().with_peg(next)
 }

@@ -49,6 +49,12 @@ pub fn with_locks(design: Design, legs: [Size]) -> Design {
   Design.of(pegs)
 }
 
+pub fn with_side_shows(design: Design, ends: [Size]) -> Design {
+  var pegs = design.pegs
+  for end in ends { pegs[end].side_show = true }
+  Design.of(pegs)
+}
+
 // Returns, for each tile, the first tile of its section, or none if it's in a safety gap.
 pub fn sections_of(setup: Setup, is_in_gap: fn(Size) -> Bool) -> List<Size?> {
   var sections = List<Size?>()

@@ -1,4 +1,5 @@
 // These tests run the real main on a simulated machine, where waiting takes no time.
+import codec
 import file_details
 import tasks
 import unix
@@ -543,6 +544,7 @@ test "whatever is wrong with the history, the design opens and is saved on time"
     quit(first)
 
     (name, theirs) = ("run.json.history", storage.encode(example()))
+    design_size = storage.encode(plain_line(detour: 11)).size
     io.remove("run.json.history")
     match trouble {
       :garbage => write_file(name, "shopping list")
@@ -553,7 +555,7 @@ test "whatever is wrong with the history, the design opens and is saved on time"
         file_details.chmod("run.json.history", 0)
       }
       :link => file_details.make_symlink("elsewhere", "run.json.history")
-      :no_room => main_host().edit_disk(disk => disk.free_bytes = 150)
+      :no_room => main_host().edit_disk(disk => disk.free_bytes = design_size + 2)
       :other_design => write_file(name, theirs)
     }
 
@@ -617,5 +619,33 @@ test "an edit is saved before T begins, since that can take longer than a save m
     editor.type_text("+T")
     _ = tasks.sleep(save_interval / 2)
     expect saved() == plain_line(detour: 1)
+  })
+}
+
+// The program wrote these two before there were side shows. + and o were pressed on the last leg.
+const old_file = Text(`{"pegs":[{"at":{"x":0,"y":0},"color":"white","detour":0,"locked":false},`)
+  + `{"at":{"x":10,"y":0},"from":0,"color":"white","detour":0,"locked":false},`
+  + `{"at":{"x":30,"y":-5},"from":1,"color":"white","detour":0,"locked":false},`
+  + `{"at":{"x":20,"y":5},"from":1,"color":"white","detour":1,"locked":true}]}`
+
+const old_history =
+  "81534ea1036c02c06367fca406b815ad42265f858e61b9a6e2e0828badf8b20000c064d90000e000"
+    + "828badf8b20a00c064d90000e001828badf8b2181e24c064d90000e001828badf8b21405c064d901"
+    + "01e06062a406b815ad42265f858e61b9a6e2e0828badf8b20000c064d90000e000828badf8b20a00"
+    + "c064d90000e001828badf8b2181e24c064d90000e001828badf8b21405c064d90000e0a406b815ad"
+    + "42265f858e61b9a6e2e0828badf8b20000c064d90000e000828badf8b20a00c064d90000e001828b"
+    + "adf8b2181e24c064d90000e001828badf8b21405c064d90001e05e551378"
+
+test "a file and a history from before there were side shows open with none, and can be undone"
+    with scenarios {
+  scenarios.run(main, autostart: false, () => {
+    write_file("run.json", old_file)
+    write_file("run.json.history", codec.from_hex(old_history) else panic("it's in hex"))
+    editor = open_editor()
+    press(editor, "", "Finales: A 30, B 22 (8 early)")
+
+    drawn = sketch([(10, 0, 0), (30, -5, 1), (20, 5, 1)])
+    expect saved_after(editor, "u") == drawn.with_change(3, peg => peg.detour = 1)
+    expect saved_after(editor, "u") == drawn
   })
 }

@@ -1,6 +1,6 @@
 import io
 import system { FakeDisk }
-import ./helpers { sketch, with_locks }
+import ./helpers { sketch, with_locks, with_side_shows }
 import ./picture
 
 test "a design reads back as it was saved" {
@@ -12,7 +12,13 @@ test "a design reads back as it was saved" {
 
 test "a lock is saved on its leg's peg" {
   design = with_locks(sketch([(8, 0, 0)]), [1])
-  expect encode(design).contains(`"from":0,"color":"white","detour":0,"locked":true}`)
+  expect encode(design).contains(`"from":0,"color":"white","detour":0,"locked":true,`)
+  expect decode(encode(design)) == design
+}
+
+test "a side show is saved on its last peg" {
+  design = with_side_shows(sketch([(8, 0, 0)]), [1])
+  expect encode(design).ends_with(`"side_show":true}]}` + "\n")
   expect decode(encode(design)) == design
 }
 
@@ -30,6 +36,7 @@ test "a file that breaks a design's rules is refused" {
     `"at":{"x":1,"y":0}`,
     `"at":{"x":1,"y":0},"from":0,"detour":1000`,
     `"at":{"x":1,"y":0},"from":0,"bridge":true`,
+    `"at":{"x":1,"y":0},"from":0,"side_show":true},{"at":{"x":2,"y":0},"from":1`,
     `"at":{"x":1,"y":0},"from":0,"picture":{"columns":3,"rows":3,"pixels":["red"]}`,
   )
 
