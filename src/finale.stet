@@ -3,7 +3,7 @@ import ./layout { Layout, Line }
 import ./topple { Toppling }
 
 // `finish` is the tick at which the last of its tiles falls, or none if any doesn't.
-pub data Finale { name: Text, peg: Size, last_tile: Size, finish: Size? }
+pub data BranchEnd { name: Text, peg: Size, last_tile: Size, finish: Size? }
 
 spec fn tick_of(run: Toppling, tile: Int) -> Size? {
   if run.fates.get(tile) is some(:fell(position)) { run.falls.get(position)?.tick } else { none }
@@ -19,23 +19,22 @@ spec fn finishes_at(run: Toppling, first: Int, last: Int, finish: Size?) -> Bool
   }
 }
 
-spec fn is_finale_of(line: Line, run: Toppling, finale: Finale) -> Bool {
-  finale.peg == line.end_peg
-    and finale.last_tile == (if line.ending is :field(last) { last } else { line.last })
-    and finishes_at(run, line.last, finale.last_tile, finale.finish)
+spec fn is_end_of(line: Line, run: Toppling, end: BranchEnd) -> Bool {
+  end.peg == line.end_peg
+    and end.last_tile == (if line.ending is :field(last) { last } else { line.last })
+    and finishes_at(run, line.last, end.last_tile, end.finish)
 }
 
-// Says that there's a finale for each line that doesn't fork, in order, and with its true finish.
-pub spec fn are_finales_of(lines: [Line], run: Toppling, finales: [Finale]) -> Bool {
-  ends = lines.filter(line => line.ending is not :fork)
-  finales.size == ends.size
-    and every index, line in ends { is_finale_of(line, run, finales[index]) }
+// Says that there's an end for each line that doesn't fork, in order, and with its true finish.
+pub spec fn are_ends_of(lines: [Line], run: Toppling, ends: [BranchEnd]) -> Bool {
+  unforked = lines.filter(line => line.ending is not :fork)
+  ends.size == unforked.size and every index, line in unforked { is_end_of(line, run, ends[index]) }
 }
 
-pub fn find_finales(layout: Layout, run: Toppling) -> List<Finale> {
-  claim are_finales_of(layout.lines, run, result)
+pub fn find_ends(layout: Layout, run: Toppling) -> List<BranchEnd> {
+  claim are_ends_of(layout.lines, run, result)
 
-  var finales = List<Finale>()
+  var ends = List<BranchEnd>()
   for line in layout.lines {
     last_tile = match line.ending {
       :fork => continue
@@ -43,15 +42,15 @@ pub fn find_finales(layout: Layout, run: Toppling) -> List<Finale> {
       :field(last) => last
     }
 
-    finales.push(Finale {
-      name: letters(finales.size),
+    ends.push(BranchEnd {
+      name: letters(ends.size),
       peg: line.end_peg,
       last_tile,
       finish: finish_of(run, line.last, last_tile),
     })
   }
 
-  finales
+  ends
 }
 
 fn finish_of(run: Toppling, first: Size, last: Size) -> Size? {
@@ -73,12 +72,12 @@ fn letters(number: Size) -> Text {
   if number < 26 { "{last}" } else { "{letters(number / 26 - 1)}{last}" }
 }
 
-pub fn latest_finish(finales: [Finale]) -> Size? {
+pub fn latest_finish(finales: [BranchEnd]) -> Size? {
   finales.filter_map(finale => finale.finish).max()
 }
 
 // Returns the tick at which two or more finales all finish, if they do.
-pub fn common_finish(finales: [Finale]) -> Size? {
+pub fn common_finish(finales: [BranchEnd]) -> Size? {
   claim if result is not none {
     finales.size >= 2 and every finale in finales { finale.finish == result }
   }
@@ -92,7 +91,7 @@ pub fn common_finish(finales: [Finale]) -> Size? {
 }
 
 // Says when a finale finishes, compared with the latest of them.
-pub fn Finale.timing(self, latest: Size?) -> Text {
+pub fn BranchEnd.timing(self, latest: Size?) -> Text {
   finish = @finish else return "never"
   if latest is some(last) and last > finish {
     "{finish} ({last - finish} early)"

@@ -69,7 +69,7 @@ pub fn Sheet.number(edit self, places: [Place]) -> List<Label> {
 }
 
 // Names each finale that's on the screen, if there's room anywhere near it.
-pub fn Sheet.name_finales(edit self, run: Run) -> List<Label> {
+pub fn Sheet.name_ends(edit self, run: Run) -> List<Label> {
   camera = @canvas.camera
   var labels = List<Label>()
   for finale in run.finales {

@@ -171,7 +171,7 @@ fn Plan.map(self) -> List<Text> {
 
   var sheet = Sheet.new(canvas, gaps)
   sheet.reserve(starter)
-  for label in sheet.number(gaps) + sheet.name_finales(@run) { label.put(edit frame, Style {}) }
+  for label in sheet.number(gaps) + sheet.name_ends(@run) { label.put(edit frame, Style {}) }
 
   drawing = frame.text().trim_end()
   var legend: List<Text> = ["► is the starter, numbers are safety gaps, and letters are finales."]

@@ -1,7 +1,7 @@
 // A design, with all that follows from it.
 import ./design { Design }
 import ./diagnosis { Diagnosis, diagnose, explains, find_snags }
-import ./finale { Finale, are_finales_of, common_finish, find_finales }
+import ./finale { BranchEnd, are_ends_of, common_finish, find_ends }
 import ./floor { square }
 import ./layout { Layout }
 import ./setup { Tile }
@@ -14,14 +14,14 @@ pub type Run {
   pub readonly toppling: Toppling,
   pub readonly diagnosis: Diagnosis,
   pub readonly snags: List<Size>,
-  pub readonly finales: List<Finale>,
+  pub readonly finales: List<BranchEnd>,
 }
   // What the screen and the plan read is never out of date, and follows from the design alone.
   claim identical(@layout, Layout.of(@design))
   claim identical(@toppling, topple(@layout.setup))
   claim follows_model(@layout.setup, @toppling)
   claim explains(@layout.setup, @toppling, @diagnosis)
-  claim are_finales_of(@layout.lines, @toppling, @finales)
+  claim are_ends_of(@layout.lines, @toppling, @finales)
 
 // The same design always gives the same timings: this can't read a clock, a random number or
 // anything else but the design, and it counts only in whole numbers.
@@ -31,7 +31,7 @@ pub fn Run.of(take design: Design) -> Run uses nothing {
   layout = Layout.of(design)
   toppling = topple(layout.setup)
   diagnosis = diagnose(layout.setup, toppling)
-  finales = find_finales(layout, toppling)
+  finales = find_ends(layout, toppling)
   Run { snags: find_snags(layout.setup), design, layout, toppling, diagnosis, finales }
 }
 

@@ -42,7 +42,7 @@ fn find_labels(
   (column, row) = first_character(app.camera, app.cursor)
   sheet.mark([(column, row), (column + 1, row)])
   sheet.mark(app.run.design.pegs.map(peg => first_character(app.camera, peg.at.square())))
-  (numbers, sheet.name_finales(app.run))
+  (numbers, sheet.name_ends(app.run))
 }
 
 // Draws the tiles as they are at a tick, or with no tick, before the starter is pushed.

@@ -1,6 +1,6 @@
 // Works out the detour that makes a branch finish with the others, or keeps it to its time.
 import ./design { Design, Detour, longest_detour }
-import ./finale { Finale, latest_finish }
+import ./finale { BranchEnd, latest_finish }
 import ./floor { Spot }
 import ./layout { Layout }
 import ./run { Run }
@@ -35,7 +35,7 @@ fn ticks_to_match(run: Run, leg: Size) -> Int {
 // Returns how long before the last of the other finales the last of those beyond this leg finishes.
 fn ticks_early(run: Run, leg: Size) -> Int {
   is_beyond = run.design.branch_members(leg)
-  var own = List<Finale>(), others = List<Finale>()
+  var own = List<BranchEnd>(), others = List<BranchEnd>()
   for finale in run.finales {
     if is_beyond[finale.peg] { own.push(finale) } else { others.push(finale) }
   }
