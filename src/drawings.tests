@@ -110,6 +110,16 @@ fn peg_near(edit rng: Rng, x: Int, y: Int, from: Size) -> Peg {
   }
 }
 
+// Marks about a third of a design's branches as side shows.
+pub fn with_some_side_shows(design: Design, seed: u64) -> Design {
+  var rng = random.new(~seed), pegs = design.pegs
+  for index, next in design.branches() {
+    pegs[index].side_show = next.is_empty() and rng.chance(0.35)
+  }
+
+  Design.of(pegs)
+}
+
 // The tests that use these designs would pass on dull ones too.
 test "the drawings have several forks, detours and fields, and the tangled ones several breaks" {
   seeds = List.filled_by(20, seed => u64(seed))

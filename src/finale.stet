@@ -1,9 +1,14 @@
-// A finale is the end of a branch: its last tile, or its whole field.
+// The end of a branch is its last tile, or its whole field. It's a *finale*, unless the player has
+// marked it as a *side show*.
+import ./design { Design }
 import ./layout { Layout, Line }
 import ./topple { Toppling }
 
+// What a side show has in place of a finale's letter.
+pub const side_show_sign = "~"
+
 // `finish` is the tick at which the last of its tiles falls, or none if any doesn't.
-pub data BranchEnd { name: Text, peg: Size, last_tile: Size, finish: Size? }
+pub data BranchEnd { name: Text, peg: Size, last_tile: Size, finish: Size?, is_side_show: Bool }
 
 spec fn tick_of(run: Toppling, tile: Int) -> Size? {
   if run.fates.get(tile) is some(:fell(position)) { run.falls.get(position)?.tick } else { none }
@@ -31,10 +36,16 @@ pub spec fn are_ends_of(lines: [Line], run: Toppling, ends: [BranchEnd]) -> Bool
   ends.size == unforked.size and every index, line in unforked { is_end_of(line, run, ends[index]) }
 }
 
-pub fn find_ends(layout: Layout, run: Toppling) -> List<BranchEnd> {
-  claim are_ends_of(layout.lines, run, result)
+// Says that the side shows are just the ends whose pegs are marked.
+pub spec fn follow_marks(design: Design, ends: [BranchEnd]) -> Bool {
+  every end in ends { design.pegs.get(end.peg)?.side_show == end.is_side_show }
+}
 
-  var ends = List<BranchEnd>()
+pub fn find_ends(design: Design, layout: Layout, run: Toppling) -> List<BranchEnd> {
+  claim are_ends_of(layout.lines, run, result)
+  claim follow_marks(design, result)
+
+  var ends = List<BranchEnd>(), finale_count: Size = 0
   for line in layout.lines {
     last_tile = match line.ending {
       :fork => continue
@@ -42,12 +53,16 @@ pub fn find_ends(layout: Layout, run: Toppling) -> List<BranchEnd> {
       :field(last) => last
     }
 
+    is_side_show = design.pegs[line.end_peg].side_show
     ends.push(BranchEnd {
-      name: letters(ends.size),
+      name: if is_side_show { side_show_sign } else { letters(finale_count) },
       peg: line.end_peg,
       last_tile,
       finish: finish_of(run, line.last, last_tile),
+      is_side_show,
     })
+
+    if not is_side_show { finale_count += 1 }
   }
 
   ends
@@ -72,9 +87,7 @@ fn letters(number: Size) -> Text {
   if number < 26 { "{last}" } else { "{letters(number / 26 - 1)}{last}" }
 }
 
-pub fn latest_finish(finales: [BranchEnd]) -> Size? {
-  finales.filter_map(finale => finale.finish).max()
-}
+pub fn latest_finish(ends: [BranchEnd]) -> Size? { ends.filter_map(end => end.finish).max() }
 
 // Returns the tick at which two or more finales all finish, if they do.
 pub fn common_finish(finales: [BranchEnd]) -> Size? {

@@ -55,6 +55,23 @@ pub fn with_side_shows(design: Design, ends: [Size]) -> Design {
   Design.of(pegs)
 }
 
+// Peg 3 ends a short branch, at tick 33. Legs 4 to 6 lead to a second fork, whose branches end at
+// pegs 8 and 10, at ticks 96 and 86.
+pub fn three_branches() -> Design {
+  sketch([
+    (10, 0, 0),
+    (20, -10, 1),
+    (30, -10, 2),
+    (20, 10, 1),
+    (40, 10, 4),
+    (50, 10, 5),
+    (60, 0, 6),
+    (90, 0, 7),
+    (60, 20, 6),
+    (80, 20, 9),
+  ])
+}
+
 // Returns, for each tile, the first tile of its section, or none if it's in a safety gap.
 pub fn sections_of(setup: Setup, is_in_gap: fn(Size) -> Bool) -> List<Size?> {
   var sections = List<Size?>()

@@ -17,7 +17,7 @@ pub fn Label.put(self, edit frame: Frame, style: Style) {
 // A label may be this many rows from its home, or twice as many columns.
 const farthest = 4
 
-// A finale's name belongs this many dots beyond its last tile.
+// The name of a branch's end belongs this many dots beyond its last tile.
 const name_distance = 5
 
 const steps_aside: List<Place> = nearest_first()
@@ -68,15 +68,15 @@ pub fn Sheet.number(edit self, places: [Place]) -> List<Label> {
   labels
 }
 
-// Names each finale that's on the screen, if there's room anywhere near it.
+// Names each finale or side show that's on the screen, if there's room anywhere near it.
 pub fn Sheet.name_ends(edit self, run: Run) -> List<Label> {
   camera = @canvas.camera
   var labels = List<Label>()
-  for finale in run.finales {
-    pose = run.tiles()[finale.last_tile].pose
+  for end in run.ends {
+    pose = run.tiles()[end.last_tile].pose
     if not camera.shows(pose.at) { continue }
     home = camera.character_at(pose.at.moved(pose.heading, camera.zoom.dot * name_distance))
-    labels.push(@write(:name, finale.name, home, steps_aside) else continue)
+    labels.push(@write(:name, end.name, home, steps_aside) else continue)
   }
 
   labels

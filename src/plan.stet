@@ -4,7 +4,7 @@ import ./camera { Camera, Zoom }
 import ./canvas { Canvas }
 import ./color { Color }
 import ./diagnosis { snag_at }
-import ./finale { latest_finish }
+import ./finale { BranchEnd, latest_finish, side_show_sign }
 import ./floor { square }
 import ./labels { Sheet }
 import ./layout { Line }
@@ -52,7 +52,7 @@ pub fn plan_lines(run: Run) -> List<Text> {
   sections = [
     plan.overview(),
     section("TILES TO BRING", plan.colors()),
-    section("FINALES", plan.finales()),
+    section("FINALES", plan.finales() + plan.side_shows()),
     section("MEND THESE FIRST", plan.trouble()),
     section("MAP", plan.map()),
     section("SAFETY GAPS", plan.safety()),
@@ -126,6 +126,14 @@ fn Plan.finales(self) -> List<Text> {
   if @run.grand_ending() is none { lines } else { lines + [together] }
 }
 
+fn Plan.side_shows(self) -> List<Text> {
+  @run.ends.filter(end => end.is_side_show).map(end => {
+    number = @run.layout.lines.partition_point(line => line.first <= end.last_tile)
+    timing = if end.finish is some(tick) { "finishes at tick {tick}" } else { "never finishes" }
+    "The side show on line {number} {timing}"
+  })
+}
+
 fn Plan.trouble(self) -> List<Text> {
   stranded = @run.stranded_counts()
   var lines = List<Text>()
@@ -175,6 +183,7 @@ fn Plan.map(self) -> List<Text> {
 
   drawing = frame.text().trim_end()
   var legend: List<Text> = ["► is the starter, numbers are safety gaps, and letters are finales."]
+  if drawing.contains(side_show_sign) { legend.push("A {side_show_sign} is a side show.") }
   if drawing.contains("*") {
     legend.push("A * is a gap too, with its number close by if there's room.")
   }
@@ -221,7 +230,7 @@ fn Plan.color_runs(self, first: Size, last: Size) -> Text {
 }
 
 fn Plan.lines(self) -> List<Text> {
-  var lines = List<Text>(), finales_seen = 0
+  var lines = List<Text>(), ends_seen = 0
   for number, line in @run.layout.lines {
     from = if @run.tiles()[line.first].feeder is some(feeder) {
       "the fork of line {@run.layout.lines.partition_point(earlier => earlier.last < feeder) + 1}"
@@ -229,8 +238,8 @@ fn Plan.lines(self) -> List<Text> {
       "the starter"
     }
 
-    to = if line.ending is :fork { "a fork" } else { "finale {@run.finales[finales_seen].name}" }
-    if line.ending is not :fork { finales_seen += 1 }
+    to = if line.ending is :fork { "a fork" } else { destination(@run.ends[ends_seen]) }
+    if line.ending is not :fork { ends_seen += 1 }
 
     if number > 0 { lines.push("") }
     lines.push("Line {number + 1}, from {from} to {to}: {@color_runs(line.first, line.last)}")
@@ -238,6 +247,10 @@ fn Plan.lines(self) -> List<Text> {
   }
 
   lines
+}
+
+fn destination(end: BranchEnd) -> Text {
+  if end.is_side_show { "a side show" } else { "finale {end.name}" }
 }
 
 fn Plan.marks(self, line: Line) -> List<Text> {

@@ -1,7 +1,7 @@
 import ./design { Design, Peg }
-import ./drawings { cornered, tangled, working }
+import ./drawings { cornered, tangled, with_some_side_shows, working }
 import ./floor { Coordinate, Spot }
-import ./helpers { sections_of, sketch, slip }
+import ./helpers { sections_of, sketch, slip, three_branches, with_side_shows }
 import ./picture
 import ./pose { Way, height, width }
 
@@ -196,7 +196,7 @@ test "a plan leaves out a tile that would carry a slip past the gaps" {
 fn map_labels(plan: [Text]) -> List<Text> {
   drawing = section_of(plan, "MAP").filter(line => not line.ends_with(".")).join(" ")
   drawing.char_list()
-    .map(glyph => if glyph is '0'..='9' | 'A'..='Z' | '►' { "{glyph}" } else { " " })
+    .map(glyph => if glyph is '0'..='9' | 'A'..='Z' | '►' | '~' { "{glyph}" } else { " " })
     .join("")
     .words()
     .map(word => Text(word))
@@ -264,4 +264,75 @@ test "following the instructions for the lines uses just the tiles on the floor"
     expect used.count(other => other == color)
       == run.tiles().count(tile => tile.crowded_by is none and tile.color == color)
   }
+}
+
+test "a side show is listed after the finales, and has a ~ on the map" {
+  plan = plan_lines(Run.of(with_side_shows(three_branches(), [3])))
+  expect section_of(plan, "FINALES") == [
+    "A finishes at tick 96",
+    "B finishes at tick 86 (10 early)",
+    "The side show on line 2 finishes at tick 33",
+  ]
+
+  lines = section_of(plan, "LINES")
+  expect lines.has("Line 2, from the fork of line 1 to a side show: 27 white")
+  expect lines.any(line => line.starts_with("Line 5, from the fork of line 3 to finale B:"))
+  expect map_labels(plan).filter(label => label.to_int() is none).sorted() == ["A", "B", "~", "►"]
+  expect section_of(plan, "MAP").has("A ~ is a side show.")
+}
+
+test "a side show comes after the grand ending, and may never finish or be all that there is" {
+  tuned = with_side_shows(three_branches(), [3]).with_change(10, peg => peg.detour = 10)
+  expect plan_of(tuned)
+    .contains("in a grand ending.\n  The side show on line 2 finishes at tick 33")
+
+  hairpin = with_side_shows(sketch([(10, 0, 0), (0, 1, 1)]), [2])
+  expect plan_of(hairpin).contains("FINALES\n  The side show on line 1 never finishes\n\n")
+}
+
+// Returns the lines of a plan, without the map or anything else that names a branch's end.
+fn without_names(plan: [Text]) -> List<Text> {
+  titles = ["TILES TO BRING", "MEND THESE FIRST", "SAFETY GAPS"]
+  plan[..3]
+    + titles.flat_map(title => section_of(plan, title))
+    + section_of(plan, "LINES").map(line => {
+      if line.starts_with("Line ") {
+        "{line.cut_text(" to ").0}{line.cut(':').1 else ""}"
+      } else {
+        line
+      }
+    })
+}
+
+test "side shows change no tile or tick, and nothing in the plan but the ends' names" (seed: u64) {
+  plain = Run.of(tangled(seed))
+  marked = Run.of(with_some_side_shows(plain.design, seed))
+  expect marked.tiles() == plain.tiles() and marked.toppling.falls == plain.toppling.falls
+  expect without_names(plan_lines(marked)) == without_names(plan_lines(plain))
+  expect not plan_lines(plain).any(line => line.contains("side show") or line.contains("~"))
+}
+
+test "the plan letters the finales without the side shows, and gives each of those its line" (
+  seed: u64,
+) {
+  plain = Run.of(tangled(seed))
+  design = with_some_side_shows(plain.design, seed)
+  plan = plan_lines(Run.of(design))
+  headings = section_of(plan, "LINES").filter(line => line.starts_with("Line "))
+  var finales = List<Text>(), side_shows = List<Text>()
+  for index, line in plain.layout.lines {
+    end = plain.finales.first_where(finale => finale.peg == line.end_peg) else continue
+    timing = if end.finish is some(tick) { "finishes at tick {tick}" } else { "never finishes" }
+    if design.pegs[end.peg].side_show {
+      expect headings[index].contains(" to a side show: ")
+      side_shows.push("The side show on line {index + 1} {timing}")
+    } else {
+      letter = plain.finales[finales.size].name
+      expect headings[index].contains(" to finale {letter}: ")
+      finales.push("{letter} {timing}")
+    }
+  }
+
+  listed = section_of(plan, "FINALES").filter(line => line != together)
+  expect listed.map(line => Text(line.cut_text(" (").0)) == finales + side_shows
 }

@@ -1,7 +1,7 @@
 // A design, with all that follows from it.
 import ./design { Design }
 import ./diagnosis { Diagnosis, diagnose, explains, find_snags }
-import ./finale { BranchEnd, are_ends_of, common_finish, find_ends }
+import ./finale { BranchEnd, are_ends_of, common_finish, find_ends, follow_marks }
 import ./floor { square }
 import ./layout { Layout }
 import ./setup { Tile }
@@ -14,6 +14,8 @@ pub type Run {
   pub readonly toppling: Toppling,
   pub readonly diagnosis: Diagnosis,
   pub readonly snags: List<Size>,
+  // The finales and the side shows, in the order of their lines.
+  pub readonly ends: List<BranchEnd>,
   pub readonly finales: List<BranchEnd>,
 }
   // What the screen and the plan read is never out of date, and follows from the design alone.
@@ -21,7 +23,9 @@ pub type Run {
   claim identical(@toppling, topple(@layout.setup))
   claim follows_model(@layout.setup, @toppling)
   claim explains(@layout.setup, @toppling, @diagnosis)
-  claim are_ends_of(@layout.lines, @toppling, @finales)
+  claim are_ends_of(@layout.lines, @toppling, @ends)
+  claim follow_marks(@design, @ends)
+  claim @finales == @ends.filter(end => not end.is_side_show)
 
 // The same design always gives the same timings: this can't read a clock, a random number or
 // anything else but the design, and it counts only in whole numbers.
@@ -31,8 +35,9 @@ pub fn Run.of(take design: Design) -> Run uses nothing {
   layout = Layout.of(design)
   toppling = topple(layout.setup)
   diagnosis = diagnose(layout.setup, toppling)
-  finales = find_ends(layout, toppling)
-  Run { snags: find_snags(layout.setup), design, layout, toppling, diagnosis, finales }
+  ends = find_ends(design, layout, toppling)
+  finales = ends.filter(end => not end.is_side_show)
+  Run { snags: find_snags(layout.setup), design, layout, toppling, diagnosis, ends, finales }
 }
 
 // Returns the tick of the grand ending, if every tile falls and the finales finish together, with

@@ -30,7 +30,7 @@ pub fn draw(edit frame: Frame, app: App) {
 }
 
 // Returns the breaks' numbers, which come first and may hide a peg or the cursor, and then the
-// finales' names.
+// names of the branches' ends.
 fn find_labels(
   canvas: Canvas,
   app: App,

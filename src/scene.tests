@@ -1,7 +1,7 @@
 // Rule 4 on the screen: every tile left standing is shown, and so is the place where it failed.
 import ./camera { Zoom }
 import ./design { Design }
-import ./drawings { cornered, tangled, working }
+import ./drawings { cornered, tangled, with_some_side_shows, working }
 import ./floor { square }
 import ./helpers { sketch }
 import ./picture { samples }
@@ -32,7 +32,7 @@ fn Shot.numbers(self) -> List<(Text, (Int, Int))> {
 }
 
 fn Shot.names(self) -> List<(Text, (Int, Int))> {
-  @words((glyph, style) => glyph is 'A'..='Z' and style.color == :green)
+  @words((glyph, style) => glyph is 'A'..='Z' | '~' and style.color == :green)
 }
 
 // Reads each number or name as a player would, with the place of its first character.
@@ -234,4 +234,21 @@ fn expect_names(app: App) {
 
 test "every finale is named at each zoom" (seed: u64) {
   at_each_zoom(working(seed), app => expect_names(app))
+}
+
+test "at each zoom, a side show has a ~ just where its letter would be" (seed: u64) {
+  plain = working(seed)
+  design = with_some_side_shows(plain, seed)
+  var (lettered, app) = (opened(plain), opened(design))
+  for zoom in Zoom.all {
+    lettered.zoom_to(zoom)
+    app.zoom_to(zoom)
+    expected = Shot.of(lettered).names().map(((letter, place)) => {
+      end = lettered.run.finales.first_where(finale => finale.name == letter)
+        else panic("it's named")
+      (design.pegs[end.peg].side_show, place)
+    })
+
+    expect Shot.of(app).names().map(((name, place)) => (name == "~", place)) == expected
+  }
 }

@@ -4,7 +4,7 @@ import extra/tui { Frame }
 import ./design { Design, Peg }
 import ./drawings { tangled }
 import ./floor { Spot, Square }
-import ./helpers { sketch, with_locks }
+import ./helpers { sketch, three_branches, with_locks, with_side_shows }
 import ./plan { plan_lines }
 import ./pose
 import ./run as runs
@@ -250,6 +250,15 @@ test "it isn't a grand ending if a branch goes on falling after its finale" {
   design = sketch([(-3, 6, 0), (-7, 17, 1), (-4, 9, 2), (-3, 9, 1)])
   var screen = Screen { app: App.new(design.with_change(2, peg => peg.detour = -1)) }
   expect screen.app.run.last_tick() == 18 and screen.press("").contains("Finales: A 9, B 9")
+}
+
+test "it isn't a grand ending if a side show goes on falling after it, or never falls" {
+  tuned = with_side_shows(three_branches(), [3]).with_change(10, peg => peg.detour = 10)
+  (x, y, is_grand) = each((93, -10, true), (94, -10, false), (10, -1, false))
+  var screen = Screen { app: App.new(tuned.with_change(3, peg => peg.at = Spot { x, y })) }
+  expect screen.press("").contains(
+    if is_grand { "All 2 finales finish together at tick 96." } else { "Finales: A 96, B 96" }
+  )
 }
 
 test "one finale isn't a grand ending" { expect after_typing(" L ").run.grand_ending() is none }
