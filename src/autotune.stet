@@ -7,12 +7,14 @@ import ./search
 import ./tuning { with_matching_detour }
 
 // `no_room` has a finale that couldn't be delayed, and how early it is in the bare run.
-pub type Obstacle = too_few_finales | unsound | no_room(finale: Text, ticks: Int)
+pub type Obstacle = too_few_finales | unsound | late_side_show | no_room(finale: Text, ticks: Int)
 
 pub fn Obstacle.message(self) -> Text {
   match self {
     :too_few_finales => "Tuning needs at least two finales."
     :unsound => "Mend the run first, or lock the detours that it needs."
+    :late_side_show =>
+      "A side show would finish after the finales. Shorten it, or make it a finale."
     :no_room(finale, ticks) => {
       noun = if ticks == 1 { "tick" } else { "ticks" }
       "No room to delay {finale} by {ticks} {noun}. Move or unlock its legs."
@@ -43,6 +45,7 @@ pub fn tune(run: Run) -> Run uses nothing {
   target = latest_finish(bare.finales) else fail Obstacle.unsound
   if is_tuned(run, target) { return run }
   if not bare.is_sound() { fail Obstacle.unsound }
+  if bare.last_tick() > target { fail Obstacle.late_side_show }
 
   // The finale to blame is the one that stopped the attempt that got farthest.
   var farthest = 0

@@ -1,10 +1,10 @@
 import random
 import ./app { App }
 import ./design { Design, Peg }
-import ./drawings { roomy, sprawling, tangled, working }
+import ./drawings { roomy, sprawling, tangled, with_some_side_shows, working }
 import ./example { example }
 import ./floor { Coordinate, Spot }
-import ./helpers { sketch, with_locks }
+import ./helpers { sketch, three_branches, with_locks, with_side_shows }
 import ./keys
 import ./picture
 import ./pose { Pose }
@@ -261,6 +261,64 @@ test "a run has to be sound, and have two finales" {
   }
 }
 
+test "T or t lines up the finales, and leaves a side show as it was" {
+  App.new(three_branches()).expect_tuning(tick: 96, tiles: 234)
+
+  design = with_side_shows(three_branches(), [3])
+  var app = App.new(design)
+  if each(true, false) {
+    app.press("T")
+    expect app.notice == "Tuned 2 finales to tick 96."
+  } else {
+    app.go_to_peg(10)
+    app.press("t")
+  }
+
+  expect status.finales(app.run) == "★ A grand ending! All 2 finales finish together at tick 96."
+  expect app.run.tile_count() == 171 and app.run.design.pegs[..4] == design.pegs[..4]
+  short = app.run.layout.lines[1]
+  expect app.run.tiles()[..=short.last] == Run.of(design).tiles()[..=short.last]
+}
+
+test "a side show doesn't count toward the two finales that T needs" {
+  one_left = with_side_shows(three_branches(), [3, 10])
+  expect_no_edit(
+    each(one_left, with_side_shows(one_left, [8])),
+    "Tuning needs at least two finales.",
+  )
+}
+
+test "T removes a side show's detour like any other, unless it's locked" {
+  design = with_side_shows(three_branches(), [3]).with_change(3, peg => peg.detour = -1)
+  App.new(design).expect_tuning(tick: 96, tiles: 171)
+  App.new(with_locks(design, [3])).expect_tuning(tick: 96, tiles: 172)
+}
+
+const late_side_show =
+  "A side show would finish after the finales. Shorten it, or make it a finale."
+
+test "a side show may finish with the finales, but T refuses if it would outlast them" {
+  design = with_side_shows(three_branches(), [3])
+  tied = Run.of(design.with_change(3, peg => peg.at.x = 93))
+  expect tied.ends[0].finish == 96 and tune(tied).grand_ending() == 96
+
+  late = design.with_change(3, peg => peg.at.x = 94)
+  expect_no_edit(late.with_change(10, peg => peg.detour = each(0, 10)), late_side_show)
+}
+
+test "a shared leg takes no more than its side show can bear" {
+  // The side show is 8 ticks early, and the finale that shares its line is 24.
+  design = with_side_shows(two_forks(82).with_peg(Peg { at: Spot { x: 62, y: 0 }, from: 7 }), [8])
+  run = Run.of(design)
+  expect run.ends.map(end => end.finish) == [93, 69, 85]
+  tuned = tune(run)
+  expect tuned.ends.map(end => end.finish) == [93, 93, 93] and detours(tuned.design, [8]) == 0
+  expect_no_edit(
+    with_locks(design, [7, 9]),
+    "No room to delay B by 24 ticks. Move or unlock its legs.",
+  )
+}
+
 // Returns a design of one of the random kinds, with some of its legs locked.
 fn drawn(seed: u64) -> Design {
   design = match seed % 8 {
@@ -306,6 +364,15 @@ fn is_on_course(spot: Spot, start: Spot, end: Spot) -> Bool {
   0 < along < length_squared and aside * aside <= length_squared
 }
 
+fn leads_to_finale(design: Design, leg: Size) -> Bool {
+  next = design.branches()[leg]
+  if next.is_empty() {
+    not design.pegs[leg].side_show
+  } else {
+    next.any(peg => leads_to_finale(design, peg))
+  }
+}
+
 // Taking the added pegs out again has to leave the player's design, apart from unlocked detours.
 fn expect_drawing_kept(design: Design, tuned: Design) {
   var rest = tuned
@@ -316,7 +383,12 @@ fn expect_drawing_kept(design: Design, tuned: Design) {
     leg = design.pegs[design.peg_at(rest.pegs[index].at) else panic("it's the player's peg")]
     start = design.pegs[leg.from else panic("it's in a leg")].at
     expect not leg.locked and is_on_course(peg.at, start, leg.at)
+    expect leads_to_finale(rest, index) and not peg.side_show
     expect peg.color == leg.color and not peg.locked and peg.picture is none
+  }
+
+  for index, peg in tuned.pegs {
+    expect peg.detour == 0 or peg.locked or leads_to_finale(tuned, index)
   }
 
   expect bare_run(rest).design == bare_run(design).design
@@ -324,7 +396,10 @@ fn expect_drawing_kept(design: Design, tuned: Design) {
 
   // The next tuning starts from as good a run as this one did.
   expect falls_in_turn(bare_run(tuned))
+  expect bare_run(tuned).ends.map(end => end.finish) == bare_run(design).ends.map(end => end.finish)
 }
+
+fn has_late_side_show(run: Run) -> Bool { latest_finish(run.ends) != latest_finish(run.finales) }
 
 fn expect_honest_tuning(design: Design) {
   bare = bare_run(design)
@@ -335,10 +410,14 @@ fn expect_honest_tuning(design: Design) {
     expect app.run.design == design
     if bare.finales.size < 2 {
       expect app.notice == "Tuning needs at least two finales."
-    } else if falls_in_turn(app.run) and app.run.finales.all(finale => finale.finish == target) {
+    } else if falls_in_turn(app.run)
+        and app.run.finales.all(finale => finale.finish == target)
+        and not has_late_side_show(app.run) {
       expect app.notice == "Already tuned."
     } else if not falls_in_turn(bare) {
       expect app.notice == "Mend the run first, or lock the detours that it needs."
+    } else if has_late_side_show(bare) {
+      expect app.notice == late_side_show
     } else {
       expect bare.finales.any(finale => {
         early = (target else 0) - (finale.finish else 0)
@@ -364,8 +443,12 @@ test "T gives a sound grand ending at the target, or changes nothing and says wh
   expect_honest_tuning(drawn(seed))
 }
 
+test "so it does with side shows, and it adds nothing to their own legs" (seed: u64) {
+  expect_honest_tuning(with_some_side_shows(drawn(seed), seed))
+}
+
 test "T succeeds wherever t on each early finale's last leg would" (seed: u64) {
-  design = drawn(seed)
+  design = if each(false, true) { with_some_side_shows(drawn(seed), seed) } else { drawn(seed) }
   bare = bare_run(design)
   target = latest_finish(bare.finales)
   var by_hand = App.new(bare.design)
@@ -380,7 +463,7 @@ test "T succeeds wherever t on each early finale's last leg would" (seed: u64) {
   }
 }
 
-// The two tests above would pass on dull designs too.
+// The tests above would pass on dull designs too.
 test "many of the random designs are tuned, with pegs or without, and many have no room" {
   var outcomes = Map<Text, Int>()
   for seed in 0..200 {
@@ -395,4 +478,17 @@ test "many of the random designs are tuned, with pegs or without, and many have 
   }
 
   expect outcomes.size == 4 and outcomes.all((_, count) => count >= 10)
+}
+
+test "many of the random designs with side shows are tuned, and many have one that's too late" {
+  designs = List.filled_by(200, seed => with_some_side_shows(drawn(u64(seed)), u64(seed)))
+  notices = designs.filter(design => design.pegs.any(peg => peg.side_show)).map(design => {
+    var app = App.new(design)
+    app.press("T")
+    app.notice
+  })
+
+  for start in ["Tuned", "No room", late_side_show] {
+    expect notices.count(notice => notice.starts_with(start)) >= 5
+  }
 }

@@ -93,6 +93,12 @@ pub fn Run.is_sound(self) -> Bool {
   @diagnosis.failures.is_empty() and not @has_fall_out_of_turn()
 }
 
+// Returns the finales and the side shows that a leg leads to.
+pub fn Run.ends_beyond(self, leg: Size) -> List<BranchEnd> {
+  is_beyond = @design.branch_members(leg)
+  @ends.filter(end => is_beyond[end.peg])
+}
+
 pub fn Run.tiles(self) -> [Tile] { @layout.setup.tiles }
 
 // Counts the tiles that there's room for.

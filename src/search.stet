@@ -31,13 +31,13 @@ fn Site.merit(self, owed: Int) -> (Int, Int, Int) {
 // `run` is always sound.
 type Search { run: Run, target: Size, landmarks: Landmarks, effort_left: Int }
 
-// What an added peg mustn't change in the bare run: when each finale finishes, and where the last
+// What an added peg mustn't change in the bare run: when each branch finishes, and where the last
 // tile of each field stands, which says where the others do.
 data Landmarks { finishes: List<Size?>, field_ends: List<Pose> }
 
 fn Landmarks.of(bare: Run) -> Landmarks {
   Landmarks {
-    finishes: bare.finales.map(finale => finale.finish),
+    finishes: bare.ends.map(end => end.finish),
     field_ends: bare.layout.lines.filter_map(line => {
       if line.ending is :field(last) { bare.tiles()[last].pose } else { none }
     }),
@@ -45,6 +45,7 @@ fn Landmarks.of(bare: Run) -> Landmarks {
 }
 
 // Returns a sound run. If it isn't tuned, its first early finale is one that couldn't be delayed.
+// Nothing in the bare run may finish after the target.
 pub fn with_delays(bare: Run, target: Size, may_add_pegs: Bool) -> Run {
   var search = Search {
     run: bare,
@@ -71,11 +72,12 @@ pub fn with_delays(bare: Run, target: Size, may_add_pegs: Bool) -> Run {
   search.run
 }
 
-// Returns how early the last of the finales beyond a line is.
+// Returns how early the last of the ends beyond a line is. A side show needs no delay of its own,
+// but it limits a line that it shares, since it has to be down by the grand ending.
 fn Search.ticks_owed(self, line: Size) -> Int {
-  is_beyond = @run.design.branch_members(@run.layout.lines[line].end_peg)
-  finish = latest_finish(@run.finales.filter(finale => is_beyond[finale.peg]))
-  @target - (finish else panic("every line leads to a finale, and none is broken"))
+  ends = @run.ends_beyond(@run.layout.lines[line].end_peg)
+  if ends.all(end => end.is_side_show) { return 0 }
+  @target - (latest_finish(ends) else panic("no branch is broken"))
 }
 
 // Beside a fork or a corner there can be more room than there seems, so this first tries all that's

@@ -15,6 +15,7 @@ pub table Untunable | message: Str {
 
 // Returns the design with a detour on this leg that makes the last of the finales beyond it finish
 // with the last of the others. If the detour has no room, the player is left to mend its breaks.
+// The leg has to lead to a finale.
 pub fn with_matching_detour(run: Run, leg: Size) -> Design {
   design = with_detour(run.design, leg, ticks_to_match(run, leg))
   tuned = Run.of(design)
@@ -40,7 +41,7 @@ fn ticks_early(run: Run, leg: Size) -> Int {
     if is_beyond[finale.peg] { own.push(finale) } else { others.push(finale) }
   }
 
-  own_finish = latest_finish(own) else panic("every leg leads to a finale, and none is broken")
+  own_finish = latest_finish(own) else panic("this leg leads to a finale, and none is broken")
   target = latest_finish(others) else fail Untunable.shared_leg
   target - own_finish
 }

@@ -1,5 +1,5 @@
-import ./app { App }
-import ./drawings { roomy, tangled, working }
+import ./app { App, Hint }
+import ./drawings { roomy, tangled, with_some_side_shows, working }
 import ./floor { Square }
 import ./helpers { sketch }
 
@@ -122,6 +122,20 @@ fn expect_honest_tuning(design: Design, leg: Size) {
 test "on any leg, t evens the finales, shows a break or has a true reason not to" (seed: u64) {
   design = working(seed)
   for leg in 1..design.pegs.size { expect_honest_tuning(design, leg) }
+}
+
+test "t goes by the finales alone, and refuses just the legs that lead to none" (seed: u64) {
+  design = with_some_side_shows(working(seed), seed)
+  run = Run.of(design)
+  for leg in 1..design.pegs.size {
+    if last_finish(run, leg, is_beyond: true) is not none {
+      expect_honest_tuning(design, leg)
+    } else {
+      var app = on_leg(design, leg)
+      expect app.match_finales() fails Hint { message: "This leg leads to no finale." }
+      expect app.revision == 0
+    }
+  }
 }
 
 test "where there's room, t on each branch's last leg gives a grand ending" (seed: u64) {
