@@ -37,7 +37,7 @@ pub type App {
   carry: Carry? = none,
   // The trouble spot that the cursor last jumped to, until it moves on.
   pub readonly visited: Size? = none,
-  // The leg whose detour or lock was changed last. It may bow away from the cursor, so it's
+  // The leg whose detour, lock or mark was changed last. It may bow away from the cursor, so it's
   // remembered until the cursor moves.
   tuned_leg: Size? = none,
   next_visit: Size = 0,
@@ -334,6 +334,20 @@ pub fn App.toggle_lock(edit self) {
   @commit(@run.design.with_change(leg, peg => peg.locked = locked))
   @tuned_leg = leg
   @notice = if locked { "This leg is now locked." } else { "This leg can be tuned again." }
+}
+
+pub fn App.toggle_side_show(edit self) {
+  chosen = @chosen_leg()
+  end = @run.ends.first_where(each => chosen == each.peg)
+    else fail Hint { message: "Put the cursor on the last leg of a branch." }
+  (leg, side_show) = (end.peg, not end.is_side_show)
+  @commit(@run.design.with_change(leg, peg => peg.side_show = side_show))
+  @tuned_leg = leg
+  @notice = if side_show {
+    "This branch is now a side show."
+  } else {
+    "This branch is a finale again."
+  }
 }
 
 fn App.leg_to_tune(self) -> Size {

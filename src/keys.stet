@@ -22,14 +22,14 @@ pub const help: List<(Text, Text)> = [
   ("+ - d", "Lengthen or shorten this leg's detour by a tick. Flip it."),
   ("t T", "Tune this leg so that the finales coincide. Tune the whole run."),
   ("o", "Lock or unlock this leg. A locked one (■) isn't tuned."),
+  ("a", "Make this branch a side show (~), or a finale again."),
   ("n Tab", "Go to this tile's break, or to the next trouble."),
   ("r , .", "Run or pause. Step a tick back or on."),
   ("Esc", "Stand the tiles up again, or lift the pen."),
   ("z Z v", "Zoom out. Zoom in. View the whole design."),
-  ("u U", "Undo. Redo."),
   ("s", "Show the setup plan, and print it."),
   ("e", "Load an example onto an empty floor."),
-  ("q", "Quit. The design is saved as you go."),
+  ("u U q", "Undo. Redo. Quit. The design is saved as you go."),
 ]
 
 // Returns false for an event that means nothing here, such as Ctrl-C, which the library handles.
@@ -80,6 +80,7 @@ fn command(edit app: App, key: Key, mods: Mods) {
     :char('t') => app.match_finales()
     :char('T') => app.tune_all()
     :char('o') => app.toggle_lock()
+    :char('a') => app.toggle_side_show()
     :char('n') | :tab => app.visit_trouble()
     :char('r') => app.play_or_pause()
     :char('.') => app.step_playback(1)

@@ -9,7 +9,7 @@ import server/scenarios {
 }
 import ./design { Design, Detour }
 import ./example { example }
-import ./helpers { sketch, with_locks }
+import ./helpers { sketch, three_branches, with_locks, with_side_shows }
 
 fn screen(editor: HostProcess) -> Text {
   var pane = tui.Pane.new(80, 24, 0)
@@ -458,7 +458,9 @@ fn saved_after(editor: HostProcess, keys: Str) -> Design {
 }
 
 // Each of these makes one edit at most.
-const strokes: List<Text> = ["+", "+", "X", "x", "2", "f", "p", " ", "e", "H", "Lj", "u", "u", "U"]
+const strokes: List<Text> = [
+  "+", "+", "X", "x", "2", "f", "p", " ", "e", "a", "H", "Lj", "u", "u", "U",
+]
 
 type Stop = quit | hang_up | kill | power_cut
 
@@ -619,6 +621,25 @@ test "an edit is saved before T begins, since that can take longer than a save m
     editor.type_text("+T")
     _ = tasks.sleep(save_interval / 2)
     expect saved() == plain_line(detour: 1)
+  })
+}
+
+test "a side show outlasts quitting, and one u then makes it a finale" with scenarios {
+  scenarios.run(main, autostart: false, () => {
+    write_file("run.json", storage.encode(three_branches()))
+    first = open_editor()
+
+    // The cursor begins at (45, 5), and these keys take it to (30, -10).
+    press(first, "ZZZZHHHKKKa", "Finales: A 96, B 86 (10 early)")
+    quit(first)
+    expect saved() == with_side_shows(three_branches(), [3])
+    expect run_command("run.json --plan").stdout
+      .contains("The side show on line 2 finishes at tick 33")
+
+    second = open_editor()
+    expect screen(second).contains("Finales: A 96, B 86 (10 early)")
+      and screen(second).count("~") == 1
+    press(second, "u", "Finales: A 33 (63 early), B 96, C 86 (10 early)")
   })
 }
 
