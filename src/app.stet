@@ -391,7 +391,7 @@ pub fn App.flip_detour(edit self) {
 
 pub fn App.match_finales(edit self) {
   // This comes first, since it wouldn't help to unlock the leg or mend the run.
-  if @chosen_leg() is some(chosen) and @run.ends_beyond(chosen).all(end => end.is_side_show) {
+  if @chosen_leg() is some(chosen) and not @run.leads_to_finale(chosen) {
     fail Hint { message: "This leg leads to no finale." }
   }
 

@@ -99,6 +99,10 @@ pub fn Run.ends_beyond(self, leg: Size) -> List<BranchEnd> {
   @ends.filter(end => is_beyond[end.peg])
 }
 
+pub fn Run.leads_to_finale(self, leg: Size) -> Bool {
+  @ends_beyond(leg).any(end => not end.is_side_show)
+}
+
 pub fn Run.tiles(self) -> [Tile] { @layout.setup.tiles }
 
 // Counts the tiles that there's room for.

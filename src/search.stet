@@ -12,7 +12,8 @@ import ./stretch { Stretch }
 const trials = 180
 const usual_tiles = 2000
 
-// Each line gets this many, even after the others have used up the effort.
+// Each line gets this many, even after the others have used up the effort. One that a side show
+// forks from doesn't, since there may be any number of those for each finale.
 const least_trials = 3
 
 // Rounding a corner and shaping a detour take about as long as this many tiles do.
@@ -56,6 +57,7 @@ pub fn with_delays(bare: Run, target: Size, may_add_pegs: Bool) -> Run {
 
   for index, line in bare.layout.lines {
     if search.ticks_owed(index) == 0 { continue }
+    if search.effort_left <= 0 and search.forks_to_side_show(index) { continue }
 
     // The lines after a fork can make up for a shared one, so it leaves them most of the effort.
     is_shared = line.ending is :fork
@@ -78,6 +80,10 @@ fn Search.ticks_owed(self, line: Size) -> Int {
   ends = @run.ends_beyond(@run.layout.lines[line].end_peg)
   if ends.all(end => end.is_side_show) { return 0 }
   @target - (latest_finish(ends) else panic("no branch is broken"))
+}
+
+fn Search.forks_to_side_show(self, line: Size) -> Bool {
+  @run.design.branches()[@run.layout.lines[line].end_peg].any(leg => not @run.leads_to_finale(leg))
 }
 
 // Beside a fork or a corner there can be more room than there seems, so this first tries all that's

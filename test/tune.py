@@ -46,6 +46,23 @@ def wide_comb(leg_length):
     return pegs
 
 
+def thorny_comb(spacing):
+    """Twelve side shows fork from each of B to H, and H's last leg is locked."""
+    pegs = [{"at": {"x": -490, "y": -490}}]
+    spine = draw(pegs, 0, [(-480, -480)])
+    draw(pegs, spine, [(-80, -480)])
+    tips = {}
+    for y in range(-480 + spacing, -480 + 8 * spacing, spacing):
+        spine = tips[y] = draw(pegs, spine, [(-480, y)], locked=True)
+    for x in range(-468, -330, 12):
+        for y in tips:
+            tips[y] = draw(pegs, tips[y], [(x, y)], 4)
+            draw(pegs, tips[y], [(x + 3, y + 3)], side_show=True)
+    for y in tips:
+        draw(pegs, tips[y], [(-330, y)], locked=y == max(tips))
+    return pegs
+
+
 def processor_time():
     """Other scripts run beside this one, so the clock would count their work too."""
     times = os.times()
@@ -58,6 +75,7 @@ for name, pegs, has_room in [
     ("room only with pegs", comb(30, 1000), True),
     ("9,000 new tiles", wide_comb(6), True),
     ("9,000 new tiles, with pegs", wide_comb(1000), True),
+    ("84 side shows, and no room", thorny_comb(16), False),
 ]:
     with open("run.json", "w") as file:
         json.dump({"pegs": pegs}, file)
