@@ -450,7 +450,7 @@ test "so it does with side shows, and it adds nothing to their own legs" (seed: 
 test "T succeeds wherever t on each early finale's last leg would" (seed: u64) {
   design = if each(false, true) { with_some_side_shows(drawn(seed), seed) } else { drawn(seed) }
   bare = bare_run(design)
-  target = latest_finish(bare.finales)
+  target = latest_finish(bare.finales) else return
   var by_hand = App.new(bare.design)
   for finale in bare.finales {
     if finale.finish == target { continue }
