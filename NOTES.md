@@ -18,7 +18,7 @@
 11. `T` never moves or removes my pegs, moves a field, or changes a locked leg's detour.
 12. The same design always tunes the same way.
 13. Marking a side show changes no tile, and no tile's tick.
-14. Side shows make no difference to the timings, tuning or plan of a design that has none.
+14. A design with no side show has the same timings, tuning and plan as before there were side shows.
 15. `T` adds no detour or peg to a leg that leads only to side shows.
 
 A run is *sound* if it has no break and no tile falls out of turn. The *bare run* is my design with no detour on any unlocked leg, and the *target* is the tick of its last finale.

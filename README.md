@@ -21,6 +21,8 @@ Tiles that are left standing are on dark red, and a red number marks the *break*
 
 To tune one leg by hand, put the cursor on it. Each `+` makes its detour a tick longer, and `t` sizes it for you. `o` locks a leg, so that it keeps its detour, or its lack of one. Its peg is then ■.
 
+`a` on a branch's last leg makes it a *side show*, or a finale again. A side show has a `~` in place of a letter, and needn't wait for the grand ending, so `t` and `T` line up the finales without it. It does have to be down by then, or there's no ★. `T` removes its detours like any others, so lock those that you want to keep.
+
 `T` takes under two seconds for eight finales and 2,000 tiles, and longer for more. On half a million tiles it took 25 seconds to find that there was no room, and no key works until it's done.
 
 ## Your files
@@ -38,8 +40,8 @@ These hold of every `Run`, which is what the screen and the plan read.
 - If a neighbor falls on a tile's face, with nothing shielding it, that tile is down by the next tick, unless it was pinned earlier. A tile is pinned only by a blow on its edge.
 - No tile on the floor crowds a neighbor, which is any tile within 60 mm each way. A tile is left off the floor only if an earlier one on the floor crowds it.
 - Every tile that doesn't fall is traced back along its chain to a break, which is a tile that didn't fall though the one before it did.
-- Each line that doesn't fork has a finale. Its finishing tick is when its last tile falls, or the last of its field, and it has none if one of those doesn't fall.
-- The screen shows its ★, and the plan adds its line about a grand ending, just when every tile falls, there are at least two finales, all have the same finishing tick, and no tile falls after it.
+- Each line that doesn't fork ends in a side show if its last peg is marked, and otherwise in a finale. Its finishing tick is when its last tile falls, or the last of its field, and it has none if one of those doesn't fall.
+- The screen shows its ★, and the plan adds its line about a grand ending, just when every tile falls, there are at least two finales, all have the same finishing tick, and no tile falls after it, not even a side show's.
 - The color counts take in each tile on the floor once, under its own color.
 - The tiles and their timings follow from the run's design alone, so the same design always gives the same timings. They're whole numbers, and can't depend on a clock, a random number or a file.
 
@@ -50,7 +52,7 @@ The proofs cover calls that return, and don't rule out a panic. They stop at the
 ## What's checked as it runs
 - `T` checks each run that it tries, and it's proved that no other answer gets out. So it either leaves a sound run with a grand ending at the target, or changes nothing. A run that's already so is never changed. That it finds a tuning is only tested.
 - `T` keeps a peg that it adds only if no field moves, and the bare run is still sound and finishes at the same ticks.
-- A design's own rules, such as that a fork has two branches, are checked at each edit and when a file is read.
+- A design's own rules, such as that a fork has two branches and that only a branch's last peg marks a side show, are checked at each edit and when a file is read.
 - `t` checks its own answer. Unless its detour makes a break, the last finale beyond that leg finishes with the last of the others, or else it refuses.
 
 ## What's only tested
@@ -62,6 +64,8 @@ These are tried on random designs with curves, detours, fields and several forks
 - `T` succeeds wherever `t` on each early finale's last leg would tune the bare run soundly. When it refuses, it gives the first reason that applies.
 - `T` never moves or removes your pegs, moves a field or changes a locked leg's detour. The pegs that it adds are on unlocked legs, within a square of their straight course and in their color.
 - A lock changes no tile, timing or plan.
+- Marking a side show changes no tile or tick, and none of the plan's counts, gaps or places. Its `~` is where its letter would be, the finales are lettered without it, and the plan lists it with its line and its tick.
+- `T` adds no detour or peg to a leg that leads only to side shows, and `t` refuses just those legs as leading to no finale.
 - A peg that `f` or `m` adds in a detour leaves its line with as many tiles, unless it's too long even with no detour.
 - While the tiles that the plan leaves out are missing, no slip topples more tiles than the plan says. No tile that's standing then can hit one in another section.
 - The printed color counts, breaks and instructions agree with the tiles.
@@ -72,7 +76,7 @@ So is all that keeps your work, which is tried with random keys, kills, power cu
 - After reopening, `u` and `U` go through the last ten edits, however the program ended. A damaged history, or another design's, gives nothing to undo, and stops no save.
 - A design that something else wrote isn't overwritten. Another program's write can be missed only in the instant between the last look at the file and its replacement.
 
-Also only tested: that a gentle line has even gaps and falls to its end, which legs `T` prefers and how long it takes, that older files and histories open, and the keys. The model hasn't been compared with real dominoes.
+Also only tested: that a gentle line has even gaps and falls to its end, which legs `T` prefers and how long it takes, that older files and histories open, which edits keep a side show's mark, and the keys. The model hasn't been compared with real dominoes.
 
 ## Where things are
 | In src/ | What it does |
@@ -80,7 +84,7 @@ Also only tested: that a gentle line has even gaps and falls to its end, which l
 | design, picture, color, floor | What the player draws |
 | layout, curve, detour, vector | Where its tiles stand |
 | pose, setup, topple | What strikes what, and when |
-| diagnosis, finale, run, tuning | Breaks, finishing ticks and the detour that evens them |
+| diagnosis, finale, run, tuning | Breaks, finales and side shows, and the detour that evens them |
 | autotune, search, stretch, room | Tuning the whole run, and where its detours can go |
 | plan, safety | The setup plan |
 | app, keys, playback, example | The editor's state and commands |
