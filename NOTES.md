@@ -44,7 +44,7 @@ A run is *sound* if it has no break and no tile falls out of turn. The *bare run
 - If the detour that `+` or `t` needs has no room, it's still drawn. Its breaks are shown, and its notice says to look.
 - `T` starts afresh from the bare run, wherever the cursor is, and is one edit. It may use either side of any unlocked leg, share a delay among several detours, and add ordinary pegs within a square of a leg's straight course, in its color.
 - `T` prefers a shared leg, where one tile delays several finales, and a whole leg to an added peg. It may miss a tuning, but never one that `t` on each early finale's last leg would give the bare run, in letter order. Eight finales and 2,000 tiles take under two seconds, even when it fails.
-- `T` adds pegs only if it finds no tuning without any, even if that leaves a shared leg unused. They stay when the run is tuned again, so it adds none that would make the bare run unsound or change when its finales finish.
+- `T` adds pegs only if it finds no tuning without any, even if that leaves a shared leg unused. They stay when the run is tuned again, so it adds none that would make the bare run unsound or change when its finales or side shows finish.
 - `T` makes no edit if the run is already sound, with a grand ending at the target. That holds even if the bare run has a break, when the target is the last of the finales that do finish. Otherwise it refuses if there are fewer than two finales, then if the bare run isn't sound, then if one of its side shows finishes after the target, and then if it finds no room. That names a finale that it couldn't delay, and how early it is in the bare run.
 - `o` locks or unlocks the leg that `+` would act on, as one edit. `T` keeps a locked leg's detour, or its lack of one, and adds no peg to it. `+`, `-`, `d` and `t` refuse it.
 - A locked leg can still be painted or removed, and its pegs moved. When `f` or `m` splits it, both parts are locked. When `x` joins two legs, the result has the later one's lock.
