@@ -34,23 +34,23 @@ If run.json can't be saved, as when something else has changed it, your work goe
 Tiles are 48 by 24 by 8 mm, and stand about 30 mm apart. The starter falls at tick 0. A tick later, a falling tile strikes the nearest ones in its path, up to 45 mm ahead. A blow within 40 degrees of square is on the face, and topples the tile away from it. Any other is on the edge, and pins the tile upright for good. So a turn is too tight at over 40 degrees a tile, and one branch cuts off another by standing in its way, or by falling on it first.
 
 ## What's proved
-These hold of every `Run`, which is what the screen and the plan read.
+These hold for every design. A tile's *neighbors* are the tiles within 60 mm of it each way. One *shields* another if it stands in front of it and takes the blow.
 - A domino falls at most once. A tile that had no room never falls, and never strikes another.
 - The starter falls at tick 0. Any other domino falls only when a falling neighbor strikes its face, with no other neighbor shielding it, and exactly one tick after that neighbor.
 - If a neighbor falls on a tile's face, with nothing shielding it, that tile is down by the next tick, unless it was pinned earlier. A tile is pinned only by a blow on its edge.
-- No tile on the floor crowds a neighbor, which is any tile within 60 mm each way. A tile is left off the floor only if an earlier one on the floor crowds it.
+- No tile on the floor crowds a neighbor. A tile is left off the floor only if an earlier one on the floor crowds it.
 - Every tile that doesn't fall is traced back along its chain to a break, which is a tile that didn't fall though the one before it did.
 - Each line that doesn't fork ends in a side show if its last peg is marked, and otherwise in a finale. Its finishing tick is when its last tile falls, or the last of its field, and it has none if one of those doesn't fall.
-- The screen shows its ★, and the plan adds its line about a grand ending, just when every tile falls, there are at least two finales, all have the same finishing tick, and no tile falls after it, not even a side show's.
-- The color counts take in each tile on the floor once, under its own color.
+- There's a grand ending if at least two finales all finish at one tick, and every tile is down by then, even a side show's. The screen's ★ and the plan's line about it appear then, and only then.
+- Each tile on the floor is counted once, under its own color.
 - The tiles and their timings follow from the run's design alone, so the same design always gives the same timings. They're whole numbers, and can't depend on a clock, a random number or a file.
 
-`T` can read nothing but the run, so the same design always tunes the same way. The bare run that it starts from differs from the design only in its unlocked detours.
+`T` can read nothing but the run, so the same design always tunes the same way. The bare run, which sets its target, is your design with its unlocked detours removed and nothing else changed.
 
-The proofs cover calls that return, and don't rule out a panic. They stop at the geometry: what's in a tile's path, which side is hit, what counts as crowding, and that tiles farther apart than neighbors can't touch are only tested. So are where the tiles are stood and how they're grouped into lines, the reason that's given for a break, and drawing or printing any of it.
+The proofs don't rule out a crash or a hang. They stop at the geometry: what's in a tile's path, which side is hit, what counts as crowding, and that tiles farther apart than neighbors can't touch are only tested. So are where the tiles are stood and how they're grouped into lines, the reason that's given for a break, and drawing or printing any of it.
 
 ## What's checked as it runs
-- `T` checks each run that it tries, and it's proved that no other answer gets out. So it either leaves a sound run with a grand ending at the target, or changes nothing. A run that's already so is never changed. That it finds a tuning is only tested.
+- `T` either leaves a sound run with a grand ending at the target, or changes nothing. It checks its answer each time, and it's proved that it can't skip that check. It leaves alone a run that's already tuned. It's only tested that it finds a tuning, that it takes the *last* finale's tick as the target, and that what it leaves is still your drawing, with the same pegs, locks and side shows.
 - `T` keeps a peg that it adds only if no field moves, and the bare run is still sound and finishes at the same ticks.
 - A design's own rules, such as that a fork has two branches and that only a branch's last peg marks a side show, are checked at each edit and when a file is read.
 - `t` checks its own answer. Unless its detour makes a break, the last finale beyond that leg finishes with the last of the others, or else it refuses.
