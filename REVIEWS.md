@@ -31,3 +31,24 @@ These follow README.md and NOTES.md, or aren't ruled out by them, but could hurt
 - `T` on 12,000 random designs with side shows and locks. It never panicked, lost a peg or a mark, moved a field, changed a locked detour or added to a side show's own legs. Once it found no room where it did find some with no mark, which NOTES.md allows.
 - 200 random bursts of keys on each of 3,000 more designs. None panicked, `a` changed no tile or tick, and moving, forking or tuning lost no mark.
 - `T`'s time on 65 large designs. Those of about 2,000 tiles took under 0.2 s, with up to 8 finales or 45 side shows. One of 135,000 tiles took 1.9 s, and 6.7 s with four of its nine fields marked as side shows.
+
+## 2027-01-09, at 585dbc3 (a second look)
+I found no new bug. The code is the same as for the review above, so its bug is still open.
+
+### For the owner to decide
+- **One wrong key after `u` loses all that was undone.** Press `e` and `T`, and step back with `u` twice. Press Space by mistake, and `u` to take that back. `U` now brings back only the stray starter, and then says "There's nothing to redo." The 156 tiles are gone for good, even after reopening. Most editors do this, and a test expects it. But rule 7 in NOTES.md says "I never lose a design to a wrong key", and neither it nor README.md says that an edit ends redo.
+- **A wrong key that's held down can use up the ten edits that outlast quitting.** Paint a tile of a picture, hold `p` for twelve repeats, which takes under half a second, and quit. After reopening, `u` can't get back to the painted picture. Likewise, after twelve of `[`, a picture that was 31 wide comes back only 27 wide. Ten edits is the stated limit, but this too strains rule 7.
+- **Enter on the plan doesn't print it if the design has been rescued.** Open the example, have something else write another design to run.json, and press `T`, `s` and Enter. The page says "Enter quit and print", but the exit has only the message about run.json.rescued. `--plan` on that file is the way round, while `--plan` on run.json is about the other design.
+- **`T` can say that there's no room on an open floor.** Draw from (0, 0) to a fork at (10, 0), A by (15, -5) to (20, -5), and B by (15, 5) to (55, 5). `T` says "No room to delay A by 35 ticks. Move or unlock its legs." Nothing is locked, and the floor above A is bare. NOTES.md lets `T` miss a tuning, but the message doesn't hint that A's legs may be too short.
+- **The history takes less care of files than the design does.** With run.json at mode 600, a new run.json.history is 644, and it holds the whole design. A text file that's already called run.json.history is overwritten with no warning, as a damaged history would be.
+- **If run.json is replaced by a named pipe while it's open, the editor hangs at the next edit.** `q` doesn't work and nothing is rescued. That's unlikely to happen by accident. With a folder in its place, the edit is rescued.
+
+### What I tried
+- Files: names with spaces, quotes, a newline or bytes that aren't UTF-8; a hard link; a locked file; a folder that's renamed while in use; ten odd or malformed JSON files; and limits on file size, in place of a full disk. When nothing could be saved, run.json was intact and the design was printed.
+- SIGTERM, SIGHUP, SIGINT, SIGQUIT and Ctrl-C straight after an edit, and a kill during playback with a key held down. Each kept the edit.
+- The plan's page at 80 by 24, with a wide picture and a line of many colors. Long rows wrap, and nothing is cut off.
+- 20,000 cramped random designs, with legs of a few squares, and their plans. None panicked. In 52, a tile was over 45 mm from the one before it, but each of those runs showed a break. In 124, the plan gave a negative space between tiles, but never in a sound run.
+- 10,584 gentle forks, at every slope, which were all sound. A straight leg into a field was sound at every slope too, unless it was one diagonal square long.
+- `T` again from the bare run of 1,067 designs that it had tuned, 189 of them with added pegs. It always succeeded, at the same tick.
+- `T` took under 0.2 s on eight finales and 2,000 tiles with up to 1,809 pegs or many locked detours, and 0.5 s on 100 finales. Overlapping fields of 52,000 tiles, and a run with 1,589 breaks, took under a second for a key or a plan.
+- I didn't try a write-protected file in earnest either, since this session runs as root.
