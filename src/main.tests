@@ -297,6 +297,52 @@ test "a file that's deleted while it's open is made again at the next edit" with
   })
 }
 
+fn plan_of(name: Str) -> Text { run_command("{name} --plan").stdout }
+
+test "a rescue file that's deleted is made again, and one that's replaced gives way to the next"
+    with scenarios {
+  scenarios.run(main, autostart: false, () => {
+    (first, second) = (storage.encode(example()), storage.encode(three_branches()))
+    editor = open_plain_line()
+    write_file("run.json", first)
+    press(editor, "+", "Your work is rescued in run.json.rescued")
+    io.remove("run.json.rescued")
+    _ = tasks.sleep(1s)
+    expect plan_of("run.json.rescued").contains("A finishes at tick 21")
+
+    write_file("run.json.rescued", second)
+    editor.type_text("q")
+    expect editor.wait_for_exit(1s) == 1 and last_words(editor).contains("run.json.rescued-2")
+    expect read_file("run.json") == first and read_file("run.json.rescued") == second
+    expect plan_of("run.json.rescued-2").contains("A finishes at tick 21")
+  })
+}
+
+test "a file that's deleted after the last edit is made again on exit" with scenarios {
+  how = each(Stop.quit, Stop.hang_up)
+  scenarios.run(main, autostart: false, () => {
+    first = open_plain_line()
+    _ = saved_after(first, "+")
+    io.remove("run.json")
+    stop(first, how)
+    expect read_file("run.json.rescued") is none
+
+    second = open_editor()
+    press(second, "", "A 21")
+    press(second, "u", "A 20")
+  })
+}
+
+test "with no edit, a deleted file stays deleted" with scenarios {
+  scenarios.run(main, autostart: false, () => {
+    editor = open_plain_line()
+    io.remove("run.json")
+    editor.type_text("uUT-")
+    quit(editor)
+    expect read_file("run.json") is none and read_file("run.json.history") is none
+  })
+}
+
 test "a save that fails is tried again" with scenarios {
   scenarios.run(main, autostart: false, () => {
     editor = open_editor()
