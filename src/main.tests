@@ -49,6 +49,13 @@ fn open_plain_line() -> HostProcess {
   open_editor()
 }
 
+// From the last peg, + and - find the leg however far it has bowed.
+fn open_at_last_peg() -> HostProcess {
+  editor = open_plain_line()
+  editor.type_text("LL")
+  editor
+}
+
 test "a design is saved on quitting, and is there next time" with scenarios {
   scenarios.run(main, autostart: false, () => {
     first = open_editor()
@@ -127,6 +134,14 @@ test "an edit is saved while the program is suspended" with scenarios {
 
 type Departure = keys(Text) | signal(unix.SignalKind) | end_of_input
 
+fn depart(editor: HostProcess, departure: Departure) {
+  match departure {
+    :keys(keys) => editor.type_text(keys)
+    :signal(kind) => editor.signal(kind)
+    :end_of_input => editor.close_input()
+  }
+}
+
 test "however the player gets back to her shell, from any page, the last edit is saved"
     with scenarios {
   page = each("", "?", "s", "r")
@@ -146,12 +161,7 @@ test "however the player gets back to her shell, from any page, the last edit is
     editor = open_plain_line()
     editor.type_text("+{page}")
     _ = tasks.sleep(pause)
-    match departure {
-      :keys(keys) => editor.type_text(keys)
-      :signal(kind) => editor.signal(kind)
-      :end_of_input => editor.close_input()
-    }
-
+    depart(editor, departure)
     _ = tasks.sleep(1s)
     expect has_left_screen(editor) and saved() == plain_line(detour: 1)
   })
@@ -252,37 +262,117 @@ const rescue_names: List<Text> = List.filled_by(20, index => {
   if index == 0 { "run.json.rescued" } else { "run.json.rescued-{index + 1}" }
 })
 
+const design_names: List<Text> = [Text("run.json")] + rescue_names
+
 // Something else may write, lock or delete the design's file (0), or one of the first rescue files.
 type Target = Int where 0 <= it <= 3
-type Meddling = write(Target) | write_protect | delete(Target)
+
+type Meddling =
+  | write(Target)
+  | write_protect
+  | delete(Target)
+  | delete_history(Target)
+  | put_folder(Target)
+
+// `theirs` has what something else has left in each file, which is different in each round.
+fn meddle(meddling: Meddling, round: Size, edit theirs: Map<Text, Text>) {
+  match meddling {
+    :write(target) => {
+      (name, contents) = (design_names[target], storage.encode(sketch([(0, round + 1, 0)])))
+      if io.stat("./{name}")?.kind == :folder { io.remove("./{name}") }
+      write_file(name, contents)
+      theirs[name] = contents
+    }
+    :write_protect => if io.exists("run.json") { file_details.chmod("run.json", 0o444) }
+    :delete(target) => {
+      _ = theirs.swap_remove(design_names[target])
+      io.remove("./{design_names[target]}")
+    }
+    :delete_history(target) => io.remove("./{design_names[target]}.history")
+    :put_folder(target) => {
+      meddle(:delete(target), round, edit theirs)
+      io.make_folders("./{design_names[target]}")
+    }
+  }
+}
+
+fn rescue_named_in(text: Str) -> Text? { rescue_names.last_where(name => text.contains(name)) }
 
 test "whatever else happens to the files, each edit is where the screen says, and no other is lost" (
   rounds: List<Meddling?>,
 ) with scenarios {
   scenarios.run(main, autostart: false, () => {
     editor = open_plain_line()
-    names = [Text("run.json")] + rescue_names
     var theirs = Map<Text, Text>()
     for round, meddling in rounds.first_items(8) {
-      match meddling {
-        none => {}
-        some(:write(target)) => {
-          theirs[names[target]] = storage.encode(sketch([(0, round + 1, 0)]))
-          write_file(names[target], storage.encode(sketch([(0, round + 1, 0)])))
-        }
-        some(:write_protect) => if io.exists("run.json") { file_details.chmod("run.json", 0o444) }
-        some(:delete(target)) => {
-          _ = theirs.swap_remove(names[target])
-          io.remove("./{names[target]}")
-        }
-      }
-
+      if meddling is some(act) { meddle(act, round, edit theirs) }
       editor.type_text("+")
       _ = tasks.sleep(250ms)
-      shown = screen(editor)
-      mine = rescue_names.last_where(name => shown.contains(name)) else names[0]
+      mine = rescue_named_in(screen(editor)) else "run.json"
       expect read_file(mine) == storage.encode(plain_line(detour: round + 1))
       expect theirs.all((name, contents) => read_file(name) == contents)
+    }
+  })
+}
+
+type Happening = change | change_and_undo | pause | other(Meddling)
+
+const exits: List<Departure> = [
+  :keys("q"),
+  :keys("s\r"),
+  :keys("\x03"),
+  :signal(:term),
+  :signal(:hup),
+  :end_of_input,
+]
+
+test "whatever happens to the files, and whenever, the exit leaves my design where it says" (
+  happenings: List<Happening>,
+  exit: u8,
+) with scenarios {
+  scenarios.run(main, autostart: false, () => {
+    editor = open_at_last_peg()
+    var theirs = Map<Text, Text>(), detour = 0, has_edited = false
+    for round, happening in happenings.first_items(10) {
+      match happening {
+        :change => {
+          editor.type_text("+")
+          (detour, has_edited) = (detour + 1, true)
+        }
+        :change_and_undo => {
+          editor.type_text("+u")
+          has_edited = true
+        }
+        :pause => {
+          _ = tasks.sleep(1s)
+          if rescue_named_in(screen(editor)) is some(name) {
+            expect read_file(name) == storage.encode(plain_line(detour))
+          }
+        }
+        :other(meddling) => meddle(meddling, round, edit theirs)
+      }
+    }
+
+    _ = tasks.sleep(10ms)
+    names_before = io.list_names(".")
+    depart(editor, exits[exit % exits.size])
+    code = editor.wait_for_exit(6s)
+    expect code is not none and theirs.all((name, contents) => read_file(name) == contents)
+
+    rescue = rescue_named_in(last_words(editor))
+    if not has_edited {
+      expect rescue is none and io.list_names(".") == names_before
+      return
+    }
+
+    mine = rescue else "run.json"
+    expect read_file(mine) == storage.encode(plain_line(detour))
+    expect code != 0 or rescue is none
+
+    // Its history is there too.
+    if detour > 0 {
+      open_editor(mine).type_text("u")
+      expect becomes_true(1s, () => saved(mine) != plain_line(detour))
     }
   })
 }

@@ -1,7 +1,9 @@
 #!/usr/bin/env python3
-"""Closes a real terminal on work that can't be saved, in a file outside the working folder."""
+"""Closes a real terminal on work that can't be saved, in a file outside the working folder.
+Then quits after named pipes have taken the places of a design and its rescue file."""
 import json
 import os
+import signal
 from pathlib import Path
 
 from editor import Editor
@@ -21,3 +23,16 @@ editor.close_terminal()
 assert design.read_text() == plain_line + "\n"
 assert json.loads(Path("../runs/run.json.rescued").read_text())["pegs"][1]["detour"] == 1
 assert all(name.startswith("run.json") for name in os.listdir("../runs")) and not os.listdir(".")
+
+# Nothing writes to these pipes, so reading one would never end.
+design, rescue = Path("piped.json"), Path("piped.json.rescued")
+design.write_text(plain_line)
+editor = Editor(str(design))
+design.unlink()
+os.mkfifo(design)
+signal.alarm(60)
+editor.press("+", "rescued")
+rescue.unlink()
+os.mkfifo(rescue)
+assert editor.quit() == 1
+assert json.loads(Path("piped.json.rescued-2").read_text())["pegs"][1]["detour"] == 1
