@@ -20,6 +20,7 @@
 13. Marking a side show changes no tile, and no tile's tick.
 14. A design with no side show has the same timings, tuning and plan as before there were side shows.
 15. `T` adds no detour or peg to a leg that leads only to side shows.
+16. If I've edited, then after quitting my design is in its file, or the exit tells me truly where it is.
 
 A run is *sound* if it has no break and no tile falls out of turn. The *bare run* is my design with no detour on any unlocked leg, and the *target* is the tick of its last finale.
 
@@ -62,8 +63,9 @@ A run is *sound* if it has no break and no tile falls out of turn. The *bare run
 - After reopening, `u` steps back through the last ten edits that were saved, however the program ended, and `U` goes forward through all that was undone. The pen isn't kept. This history is in FILE.history, and a rescue file has its own.
 - If the history is missing or damaged, or something else has put another design in the file, it opens with nothing to undo. Trouble with the history never stops a design from being opened or saved. While it can't be written, the screen says so and it's tried again. It isn't written over a design, through a link, or where it would leave the disk too full for one.
 - A file that's deleted while it's open is made again at the next edit.
+- Once I've edited, undone or redone anything, any exit that the program can see treats the files as a further edit would, histories included. A rescue file that the screen names is put right in that way within a second.
 - A file that can't be read, or that something else has changed since it was opened, is never overwritten.
-- Whenever the design can't be saved in FILE, it's saved as promptly in the first free name of FILE.rescued, FILE.rescued-2 and so on, which the screen names. That one file is used until exit, unless something else writes to it too. Then rule 9 wins, and the next free name is taken.
-- With no edit to save, nothing is rescued, even if something else has replaced FILE.
+- Whenever the design can't be saved in FILE, it's saved as promptly in the first free name of FILE.rescued, FILE.rescued-2 and so on, which the screen names. That one file is used until exit, unless something else writes to it too, or puts something unreadable in its place. Then rule 9 wins, and the next free name is taken.
+- If I've changed nothing, nothing is written, even if something else has deleted or replaced FILE.
 - Once something else has changed FILE, it's left alone until exit, even if it's put back or deleted. After any other failure FILE is tried again, and when that works, the rescue file is left as it was.
-- If the design isn't in FILE on exit, the exit code is 1, and the message names the rescue file. If the rescue failed too, the design is printed as JSON.
+- If I've changed the design and it isn't in FILE on exit, the exit code is 1, and the message names the rescue file. If the rescue failed too, the design is printed as JSON.

@@ -28,7 +28,7 @@ To tune one leg by hand, put the cursor on it. Each `+` makes its detour a tick 
 ## Your files
 Your last ten edits are kept in run.json.history, so `u` still works after you quit, or after a crash.
 
-If run.json can't be saved, as when something else has changed it, your work goes to run.json.rescued instead. The screen says so, and it opens like any design. The program writes nothing else, apart from a rescue's own history and the hidden temporary files of a save.
+If run.json can't be saved, as when something else has changed it, your work goes to run.json.rescued instead. The screen says so, and it opens like any design. Once you've changed anything, quitting looks at the files again: it makes a deleted one again, and leaves one that something else changed for the next free name, such as run.json.rescued-2. The program writes nothing else, apart from a rescue's own history and the hidden temporary files of a save.
 
 ## The toppling model
 Tiles are 48 by 24 by 8 mm, and stand about 30 mm apart. The starter falls at tick 0. A tick later, a falling tile strikes the nearest ones in its path, up to 45 mm ahead. A blow within 40 degrees of square is on the face, and topples the tile away from it. Any other is on the edge, and pins the tile upright for good. So a turn is too tight at over 40 degrees a tile, and one branch cuts off another by standing in its way, or by falling on it first.
@@ -73,6 +73,7 @@ These are tried on random designs with curves, detours, fields and several forks
 
 So is all that keeps your work, which is tried with random keys, kills, power cuts, a failing disk and other programs changing the files.
 - An edit is saved within a quarter of a second, and before an exit, Ctrl-Z or `T`. If it can't go in its own file, it's in the one that the screen names. A very large design or a slow disk can take longer.
+- Once you've changed anything, an exit leaves your design in its file, or says truly where it is. A rescue file that the screen names is put right within a second.
 - After reopening, `u` and `U` go through the last ten edits, however the program ended. A damaged history, or another design's, gives nothing to undo, and stops no save.
 - A design that something else wrote isn't overwritten. Another program's write can be missed only in the instant between the last look at the file and its replacement.
 

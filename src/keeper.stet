@@ -30,8 +30,24 @@ pub fn Keeper.save(edit self, path: Path, timeline: Timeline) {
   @problem = Problem { cause, rescued_to: @save_rescue(path, timeline) catch _ { none } }
 }
 
-// This keeps to one file, unless something else writes to that too.
+// Saves as if there had just been an edit, since the files may not be as the last save left them.
+pub fn Keeper.save_afresh(edit self, path: Path, timeline: Timeline) {
+  @own.owe_save()
+  if edit @rescue is some(rescue) { rescue.stored.owe_save() }
+  @save(path, timeline)
+}
+
+// This keeps to one file, unless something else writes to that too, or puts what can't be read in
+// its place. It looks even if there's been no edit, since the player is told that her work is
+// there.
 fn Keeper.save_rescue(edit self, path: Path, timeline: Timeline) -> Path? {
+  if edit @rescue is some(rescue) {
+    rescue.stored.recheck(rescue.path) catch e {
+      if e.reason is not :denied | :is_folder | :not_file { fail e }
+      @rescue = none
+    }
+  }
+
   loop {
     if @rescue is none {
       @rescue = Rescue { path: free_rescue_path(path), stored: Stored.new() }

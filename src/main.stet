@@ -48,6 +48,11 @@ fn State.save(edit self, path: Path) {
   @saved_revision = @app.revision
 }
 
+// If the player has changed nothing, nothing is written.
+fn State.save_on_exit(edit self, path: Path) {
+  if @app.revision > 0 { @keeper.save_afresh(path, @app.timeline()) }
+}
+
 fn State.needs_saving(self) -> Bool {
   @app.revision != @saved_revision
     or @keeper.problem is not none
@@ -63,7 +68,8 @@ fn save_before_waits(path: Path, edit state: State) {
   })
 }
 
-// After a failure the player can work on, and the save is tried again.
+// After a failure the player can work on, and the save is tried again. That also puts right a
+// rescue file that something else has deleted or changed.
 fn autosave(path: Path, edit state: State) {
   if state.needs_saving() and ui.every("save", save_interval) { state.save(path) }
 
@@ -99,27 +105,32 @@ fn edit_design(path: Path) -> u8 {
       autosave(path, edit draft)
     })
   }) catch e {
+    state.save_on_exit(path)
+    report_unsaved(state)
     fail Failure { message: "can't use the terminal: {e}" }
   }
 
   // If a signal stopped the program, it exits by that signal once main has returned.
   if received is some(signal) { Signals.exit_with_signal(signal) }
 
-  state.save(path)
-  if state.keeper.problem is some(problem) {
-    if problem.rescued_to is some(rescue) {
-      fail Failure { message: "can't save the design, so it's in {rescue}: {problem.cause}" }
-    }
-
-    Console.print(storage.encode(state.app.run.design).trim_end())
-    fail Failure { message: "can't save the design, so it's printed above: {problem.cause}" }
-  }
-
+  state.save_on_exit(path)
+  report_unsaved(state)
   if state.app.wants_printout { print_plan(state.app.run) }
   match ending {
     :quit => 0
     :interrupted => 130  // as a shell reports Ctrl-C
   }
+}
+
+// Fails if the design isn't in its own file, and says where it is.
+fn report_unsaved(state: State) {
+  problem = state.keeper.problem else return
+  if problem.rescued_to is some(rescue) {
+    fail Failure { message: "can't save the design, so it's in {rescue}: {problem.cause}" }
+  }
+
+  Console.print(storage.encode(state.app.run.design).trim_end())
+  fail Failure { message: "can't save the design, so it's printed above: {problem.cause}" }
 }
 
 fn print_plan(run: Run) {

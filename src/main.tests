@@ -371,8 +371,9 @@ test "whatever happens to the files, and whenever, the exit leaves my design whe
 
     // Its history is there too.
     if detour > 0 {
-      open_editor(mine).type_text("u")
-      expect becomes_true(1s, () => saved(mine) != plain_line(detour))
+      reopened = open_editor(mine)
+      reopened.type_text("u")
+      expect becomes_true(1s, () => not screen(reopened).contains("A {20 + detour}"))
     }
   })
 }

@@ -76,6 +76,20 @@ pub fn Stored.holds(self, timeline: Timeline) -> Bool {
   not @is_behind and timeline == @known.timeline
 }
 
+// Has the next save look at both files, as it would after an edit.
+pub fn Stored.owe_save(edit self) { @is_behind = true }
+
+// A save is owed if something else has deleted or changed the file.
+pub fn Stored.recheck(edit self, path: Path) {
+  if current_bytes(path) != @known.bytes { @owe_save() }
+}
+
+// Something else may have put a pipe in the file's place, and reading that could hang.
+fn current_bytes(path: Path) -> List<u8>? {
+  if io.stat(path)?.kind == :pipe { fail io.error(path, :not_file) }
+  file_changes.snapshot(path).bytes
+}
+
 // This fails if someone else has changed the file, such as a second copy of this program, since
 // saving would erase their work. A file that was deleted is made again.
 pub fn Stored.save(edit self, path: Path, timeline: Timeline) {
@@ -109,7 +123,7 @@ fn Stored.save_design(edit self, path: Path, timeline: Timeline) {
 // Returns what the file holds, or fails if that's someone else's. This forgets the failed saves
 // that turn out to have had no effect.
 fn Stored.last_written(edit self, path: Path) -> Contents {
-  bytes = file_changes.snapshot(path).bytes
+  bytes = current_bytes(path)
   @unconfirmed.retain(contents => contents.bytes == bytes)
   if @unconfirmed.last() is some(contents) { return contents }
   if bytes is not none and bytes != @known.bytes { fail io.error(path, :changed) }
@@ -127,7 +141,7 @@ fn save_history(path: Path, expected: Contents, timelines: [Timeline], room_to_l
   file = history_path(path)
   free = free_bytes(path)
   io.update(file, wait: history_wait, had => {
-    if file_changes.snapshot(path).bytes != expected.bytes { fail io.error(path, :changed) }
+    if current_bytes(path) != expected.bytes { fail io.error(path, :changed) }
     if had is some(bytes) and is_design(bytes) { fail io.error(file, :exists) }
     encoded = history.encode(timelines)
     if free is some(room) and room < encoded.size + room_to_leave + spare_bytes {
