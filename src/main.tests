@@ -517,6 +517,19 @@ test "the plan is printed by Enter on its page, or later by --plan" with scenari
   })
 }
 
+test "Enter prints the plan of a design that has to be rescued" with scenarios {
+  scenarios.run(main, autostart: false, () => {
+    editor = open_plain_line()
+    _ = saved_after(editor, "+")
+    write_file("run.json", storage.encode(example()))
+    editor.type_text("s\r")
+    expect editor.wait_for_exit(1s) == 1 and saved() == example()
+    expect last_words(editor).contains("A finishes at tick 21")
+    expect last_words(editor).contains("run.json.rescued")
+    expect plan_of("run.json.rescued").contains("A finishes at tick 21")
+  })
+}
+
 test "a missing file has no plan" with scenarios {
   scenarios.run(main, autostart: false, () => {
     result = run_command("run.json --plan")
