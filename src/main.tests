@@ -530,6 +530,26 @@ test "Enter prints the plan of a design that has to be rescued" with scenarios {
   })
 }
 
+test "wherever the design ends up, Enter prints its whole plan first, and then what q would"
+    with scenarios {
+  meddling = each<Meddling?>(none, :write(0), :write_protect, :delete(0), :put_folder(0))
+  is_full = each(false, true)
+  scenarios.run(main, autostart: false, () => {
+    [after_q, after_enter] = ["q", "s\r"].map(keys => {
+      main_host().edit_disk(disk => disk.free_bytes = 1 << 20)
+      for name in io.list_names(".") { io.remove("./{name}") }
+      editor = open_plain_line()
+      var theirs = Map<Text, Text>()
+      if meddling is some(act) { meddle(act, 0, edit theirs) }
+      if is_full { main_host().edit_disk(disk => disk.free_bytes = 0) }
+      editor.type_text("+{keys}")
+      (editor.wait_for_exit(1s), last_words(editor).lines().map(line => Text(line)))
+    }) else panic("there are two")
+
+    expect after_enter == (after_q.0, plan_lines(Run.of(plain_line(detour: 1))) + after_q.1)
+  })
+}
+
 test "a missing file has no plan" with scenarios {
   scenarios.run(main, autostart: false, () => {
     result = run_command("run.json --plan")
