@@ -68,4 +68,4 @@ A run is *sound* if it has no break and no tile falls out of turn. The *bare run
 - Whenever the design can't be saved in FILE, it's saved as promptly in the first free name of FILE.rescued, FILE.rescued-2 and so on, which the screen names. That one file is used until exit, unless something else writes to it too, or puts something unreadable in its place. Then rule 9 wins, and the next free name is taken.
 - If I've changed nothing, nothing is written, even if something else has deleted or replaced FILE.
 - Once something else has changed FILE, it's left alone until exit, even if it's put back or deleted. After any other failure FILE is tried again, and when that works, the rescue file is left as it was.
-- If I've changed the design and it isn't in FILE on exit, the exit code is 1, and the message names the rescue file. If the rescue failed too, the design is printed as JSON.
+- If I've changed the design and it isn't in FILE on exit, the exit code is 1, and the message names the rescue file. If the rescue failed too, the design is printed as JSON. Enter on the plan prints the plan before either.

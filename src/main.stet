@@ -114,8 +114,8 @@ fn edit_design(path: Path) -> u8 {
   if received is some(signal) { Signals.exit_with_signal(signal) }
 
   state.save_on_exit(path)
-  report_unsaved(state)
   if state.app.wants_printout { print_plan(state.app.run) }
+  report_unsaved(state)
   match ending {
     :quit => 0
     :interrupted => 130  // as a shell reports Ctrl-C
