@@ -620,6 +620,22 @@ test "holding down u and quitting loses nothing" with scenarios {
   })
 }
 
+test "a wrong key after u loses nothing that was undone, even if I then quit" with scenarios {
+  reopens = each(false, true)
+  scenarios.run(main, autostart: false, () => {
+    var editor = open_editor()
+    press(editor, "eTuu ", " 1 tile ")
+    if reopens {
+      quit(editor)
+      editor = open_editor()
+    }
+
+    for tiles in [0, 156, 151, 0] { press(editor, "u", " {tiles} tiles") }
+    press(editor, "u", "There's nothing to undo.")
+    for tiles in [151, 156, 0, 1] { press(editor, "U", " {tiles} tile") }
+  })
+}
+
 // Types the keys, and returns what the file holds once they're saved.
 fn saved_after(editor: HostProcess, keys: Str) -> Design {
   editor.type_text(keys)

@@ -80,6 +80,13 @@ test "undo takes the pen back too, and a new edit ends redo" {
   expect after_typing(" L uJ U").notice == "There's nothing to redo."
 }
 
+test "an edit after u keeps what was undone, and the undoing is one edit" {
+  var screen = Screen { app: App.new(sketch([(20, 0, 0)])) }
+  expect screen.press("LL+++uu-").contains("A 20")
+  for tick in [21, 23, 22, 21, 20] { expect screen.press("u").contains("A {tick}") }
+  expect screen.press("u").contains("There's nothing to undo.")
+}
+
 test "f forks a line in the middle of a leg" {
   expect after_typing(" LLL HfLJ ").run.design == sketch([(10, 0, 0), (15, 0, 1), (15, 5, 1)])
   expect after_typing(" L Jf").notice == "Put the cursor on a line first."
