@@ -682,8 +682,10 @@ test "whatever was typed, and however each session ended, u and U go through the
         } else if keys == "U" {
           at = min(at + 1, designs.size - 1)
         } else if design != designs[at] {
-          designs = designs[..at + 1] + [design]
-          at += 1
+          // Any undoing counts as an edit, from the farthest design back to this one.
+          if at < designs.size - 1 { designs.push(copy designs[at]) }
+          designs.push(design)
+          at = designs.size - 1
         }
 
         expect design == designs[at]

@@ -576,6 +576,34 @@ test "every edit can be undone" (begins_with_example: Bool, choices: List<u8>) {
   expect screen.app.run.design == drawn
 }
 
+// Presses u until there's nothing to undo, and then U likewise. Returns the designs from the
+// oldest.
+fn Screen.retrace(edit self) -> List<Design> {
+  var undone = List<Design>()
+  while not @press("u").contains("There's nothing to undo.") { undone.push(@app.run.design) }
+
+  var designs: List<Design> = [@app.run.design]
+  while not @press("U").contains("There's nothing to redo.") { designs.push(@app.run.design) }
+  expect designs.first_items(undone.size) == undone.reversed()
+  designs
+}
+
+test "whatever is typed, u and U reach every design that I've had" (moves: List<(u8, u8)>) {
+  var screen = Screen {}, seen = List<Design>()
+  _ = screen.press(" L ")
+  for (choice, undos) in moves.first_items(15) {
+    for typed in ["u".repeat(undos % 4), strokes[choice % strokes.size]] {
+      _ = screen.press(typed)
+
+      // All of a carried peg's moves are one edit.
+      if not screen.app.is_carrying() { seen.push_unique(screen.app.run.design) }
+    }
+  }
+
+  reached = screen.retrace()
+  expect seen.all(design => reached.has(design))
+}
+
 test "a screen of any size can be drawn" (columns: u8, rows: u8) {
   var screen = Screen { session: ui.Session.new((Int(columns), Int(rows) / 4)) }
   for typed in ["e", "zz.", "?", "?s"] { _ = screen.press(typed) }
