@@ -60,6 +60,7 @@ A run is *sound* if it has no break and no tile falls out of turn. The *bare run
 - The floor to clear ends 6 cm beyond the outermost tiles' centers on every side, and places are measured from its corner.
 - A safety gap is 3 tiles, or all of a shorter line. There's one before each fork and each field, and at least one after every 40 tiles of a line. A field has none inside it, so the plan says how many tiles the worst slip could topple. Where two sections can reach each other, it stops a slip from jumping between them by listing single tiles to leave out, which may be in a field. The two branches of a fork begin in one section.
 - A change is saved within a quarter of a second, before Ctrl-Z suspends the program, before `T` begins, and on any exit that the program can see.
+- An edit after `u` keeps all that could be redone, and counts the undoing as one edit. So `u` takes back the new edit, then goes to the farthest design that `U` could have reached, and then steps back through the older edits. `U` retraces those steps.
 - After reopening, `u` steps back through the last ten edits that were saved, however the program ended, and `U` goes forward through all that was undone. The pen isn't kept. This history is in FILE.history, and a rescue file has its own.
 - If the history is missing or damaged, or something else has put another design in the file, it opens with nothing to undo. Trouble with the history never stops a design from being opened or saved. While it can't be written, the screen says so and it's tried again. It isn't written over a design, through a link, or where it would leave the disk too full for one.
 - A file that's deleted while it's open is made again at the next edit.

@@ -12,7 +12,7 @@ It's best on a terminal of at least 80 by 24, with 256 colors and a font that ha
 2. Press `T` to tune the whole run. It bows the rainbow's line into a *detour*, and both finish at tick 48.
 3. Press `s` for the plan, which has color counts, a map, safety gaps and the tiles' places. Enter quits and prints it.
 
-To draw your own, start with a new file. Space stands the starter, and then each Space puts down a peg and draws a *leg* to it. Corners are rounded for you. A second leg from one peg makes a fork, `p` ends a branch with a picture field, and `1` to `8` paint. `u` undoes, and `?` lists all the keys.
+To draw your own, start with a new file. Space stands the starter, and then each Space puts down a peg and draws a *leg* to it. Corners are rounded for you. A second leg from one peg makes a fork, `p` ends a branch with a picture field, and `1` to `8` paint. `u` undoes, and `?` lists all the keys. An edit after `u` loses nothing: the undoing counts as an edit, so more presses of `u` bring back what you'd undone.
 
 Tiles that are left standing are on dark red, and a red number marks the *break* where their chain failed. Where breaks are crowded, a red `*` marks the place, with its number close by. From any of them, `n` goes to that break and says what's wrong.
 
@@ -63,6 +63,7 @@ These are tried on random designs with curves, detours, fields and several forks
 - A detour adds exactly its tiles, and as many ticks unless it makes a break or tiles fall out of turn. Where there's room, `t` on each branch gives a grand ending.
 - `T` succeeds wherever `t` on each early finale's last leg would tune the bare run soundly. When it refuses, it gives the first reason that applies.
 - `T` never moves or removes your pegs, moves a field or changes a locked leg's detour. The pegs that it adds are on unlocked legs, within a square of their straight course and in their color.
+- Until you quit, `u` and `U` reach every design that you've had, whatever you type. All of a carried peg's moves are one edit.
 - A lock changes no tile, timing or plan.
 - Marking a side show changes no tile or tick, and none of the plan's counts, gaps or places. Its `~` is where its letter would be, the finales are lettered without it, and the plan lists it with its line and its tick.
 - `T` adds no detour or peg to a leg that leads only to side shows, and `t` refuses just those legs as leading to no finale.

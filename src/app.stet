@@ -170,10 +170,16 @@ fn App.commit(edit self, take design: Design) {
 // Every edit goes through here, so that it can be undone. An edit may renumber the pegs, so the pen
 // stays with its spot.
 fn App.commit_run(edit self, take run: Run) {
+  if not @future.is_empty() { @count_undoing_as_edit() }
   @past.push(@version())
-  @future.clear()
   if @pen is some(pen) { @pen = run.design.peg_at(@run.design.pegs[pen].at) }
   @show(run)
+}
+
+// Keeps all that could be redone, as if it had been, and one more edit had then led back here.
+fn App.count_undoing_as_edit(edit self) {
+  @past.push(@version())
+  while @future.pop() is some(later) { @past.push(later) }
 }
 
 pub fn App.undo(edit self) {
