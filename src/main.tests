@@ -10,6 +10,7 @@ import server/scenarios {
 import ./design { Design, Detour }
 import ./example { example }
 import ./helpers { sketch, three_branches, with_locks, with_side_shows }
+import ./picture
 
 fn screen(editor: HostProcess) -> Text {
   var pane = tui.Pane.new(80, 24, 0)
@@ -592,6 +593,31 @@ test "ten edits can be undone after reopening, unless the file has another desig
     third = open_editor()
     press(third, "u", "There's nothing to undo.")
     expect screen(third).contains("151 tiles")
+  })
+}
+
+test "after reopening, u takes ten edits singly, and then gets back to before each held key"
+    with scenarios {
+  scenarios.run(main, autostart: false, () => {
+    first = open_at_last_peg()
+    press(first, "+".repeat(40) + "-".repeat(15), "A 45")
+    quit(first)
+    second = open_editor()
+    for tick in 46..=55 { press(second, "u", "A {tick}") }
+    for tick in [60, 20] { press(second, "u", "A {tick}") }
+    press(second, "u", "There's nothing to undo.")
+  })
+}
+
+test "a painted picture outlasts a hundred presses of p and a kill" with scenarios {
+  scenarios.run(main, autostart: false, () => {
+    first = open_at_last_peg()
+    painted = saved_after(first, "pLL7")
+    expect painted.pegs[1].picture is some(shown) and not picture.samples.has(shown)
+    first.type_text("HH" + "p".repeat(100))
+    _ = tasks.sleep(500ms)
+    stop(first, :kill)
+    expect saved_after(open_editor(), "u".repeat(11)) == painted
   })
 }
 
