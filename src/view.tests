@@ -5,6 +5,7 @@ import ./design { Design, Peg }
 import ./drawings { tangled }
 import ./floor { Spot, Square }
 import ./helpers { sketch, three_branches, with_locks, with_side_shows }
+import ./history
 import ./picture { samples }
 import ./plan { plan_lines }
 import ./pose
@@ -602,6 +603,81 @@ test "whatever is typed, u and U reach every design that I've had" (moves: List<
 
   reached = screen.retrace()
   expect seen.all(design => reached.has(design))
+}
+
+// Quits and opens the design again, by way of its history's bytes.
+fn Screen.reopened(self) -> Screen {
+  timeline = @app.timeline()
+  saved = history.timeline_at(timeline.present, history.encode([timeline]))
+  Screen { app: App.resume(saved else panic("it's this design's")) }
+}
+
+// On the last peg of a line, most of these edit at every press, and r never does.
+const repeating_keys: List<Text> = ["+", "+", "-", "d", "o", "a", "p", "]", "2", "3", "r"]
+
+fn press_count(edit rng: random.Rng) -> Int {
+  if rng.chance(0.3) { rng.between(2, 15) } else { 1 }
+}
+
+test "after reopening, u takes the last ten edits, and reaches just the last ten streaks' starts" (
+  seed: u64,
+) {
+  var rng = random.new(seed), screen = Screen { app: App.new(sketch([(20, 0, 0)])) }
+
+  // The design from before each edit, and whether that edit began a streak.
+  var edits = List<(Design, Bool)>(), last_key = "", has_edited = false
+  for _ in 0..rng.between(1, 30) {
+    if rng.chance(0.1) { (screen, last_key) = (screen.reopened(), "q") }
+    key = repeating_keys[rng.below(repeating_keys.size)]
+    if key != last_key { (last_key, has_edited) = (key, false) }
+    for _ in 0..press_count(edit rng) {
+      before = screen.app.run.design
+      _ = screen.press_at(20, 0, key)
+      if screen.app.run.design == before { continue }
+      edits.push((before, not has_edited))
+      has_edited = true
+    }
+  }
+
+  all = List.filled_by(edits.size, index => index)
+  starts = all.filter(index => edits[index].1)
+  owed = all.filter(index => all.last_items(10).has(index) or starts.last_items(10).has(index))
+  var reopened = screen.reopened()
+  expect reopened.retrace() == owed.map(index => edits[index].0) + [screen.app.run.design]
+}
+
+test "one wrong key, held down or not, never costs me my design or one that I'd undone" (
+  seed: u64,
+) {
+  wrong_key = each("+", "p", "o", "m", "X", "u", "U")
+  var rng = random.new(seed), screen = Screen { app: App.new(sketch([(20, 0, 0)])) }
+  for _ in 0..rng.below(12) {
+    keys = repeating_keys + ["u", "u", "u", "U", "U", "U"]
+    _ = screen.press_at(20, 0, keys[rng.below(keys.size)].repeat(press_count(edit rng)))
+    if rng.chance(0.2) { screen = screen.reopened() }
+  }
+
+  // No two of the edits that are undone here are in one streak.
+  _ = screen.press_at(20, 0, "+r".repeat(14))
+  var mine: List<Design> = [screen.app.run.design]
+  for _ in 0..rng.below(15) {
+    _ = screen.press("u")
+    mine.push(screen.app.run.design)
+  }
+
+  _ = screen.press_at(20, 0, wrong_key.repeat(rng.between(1, 30)))
+  var reopened = screen.reopened()
+  reached = reopened.retrace()
+  expect mine.all(design => reached.has(design))
+}
+
+test "holding U from the middle of a streak doesn't lose the design that I'd gone back to" {
+  var screen = Screen { app: App.new(sketch([(20, 0, 0)])) }
+  expect screen.press("LL" + "+".repeat(30) + "u".repeat(25)).contains("A 25")
+  mine = screen.app.run.design
+  expect screen.press("U".repeat(40)).contains("A 50")
+  var reopened = screen.reopened()
+  expect reopened.retrace().has(mine)
 }
 
 test "a screen of any size can be drawn" (columns: u8, rows: u8) {
