@@ -11,7 +11,7 @@
 4. Every tile left standing is shown, along with the place where its chain failed.
 5. I can really set up what I'm shown: no two tiles stand in the same place, and a gentle line falls to its end.
 6. The plan counts every tile once, under its own color, and an accident stops at its safety gaps.
-7. I never lose a design to a wrong key, even if I then quit, or to a crash or a file that the program can't read.
+7. I never lose a design to one wrong key, even if it's held down, it comes after undoing or I then quit, or to a crash or a file that the program can't read.
 8. Every tile lands inside the floor that the plan has me clear.
 9. A design that something else wrote is never overwritten.
 10. `T` either leaves a sound run with a grand ending at the target, or changes nothing.
@@ -61,7 +61,8 @@ A run is *sound* if it has no break and no tile falls out of turn. The *bare run
 - A safety gap is 3 tiles, or all of a shorter line. There's one before each fork and each field, and at least one after every 40 tiles of a line. A field has none inside it, so the plan says how many tiles the worst slip could topple. Where two sections can reach each other, it stops a slip from jumping between them by listing single tiles to leave out, which may be in a field. The two branches of a fork begin in one section.
 - A change is saved within a quarter of a second, before Ctrl-Z suspends the program, before `T` begins, and on any exit that the program can see.
 - An edit after `u` keeps all that could be redone, and counts the undoing as one edit. So `u` takes back the new edit, then goes to the farthest design that `U` could have reached, and then steps back through the older edits. `U` retraces those steps.
-- After reopening, `u` steps back through the last ten edits that were saved, however the program ended, and `U` goes forward through all that was undone. The pen isn't kept. This history is in FILE.history, and a rescue file has its own.
+- After reopening, `u` steps back through the last ten edits that were saved, however the program ended, and `U` goes forward through all that was undone. Further presses of `u` reach the design from before each of the last ten *streaks*, which are the edits that one key makes in a row, with no other key between. A lone edit is a streak, and so is the undoing that an edit has kept. The pen isn't kept. This history is in FILE.history, and a rescue file has its own.
+- A streak that's been undone, even if it's redone, no longer counts toward the ten. The design from before it stays in the history until ten that do count come after it, and so does one from which I began to press `U`. In a history from before there were streaks, each edit is one.
 - If the history is missing or damaged, or something else has put another design in the file, it opens with nothing to undo. Trouble with the history never stops a design from being opened or saved. While it can't be written, the screen says so and it's tried again. It isn't written over a design, through a link, or where it would leave the disk too full for one.
 - A file that's deleted while it's open is made again at the next edit.
 - Once I've edited, undone or redone anything, any exit that the program can see treats the files as a further edit would, histories included. A rescue file that the screen names is put right in that way within a second.

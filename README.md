@@ -26,7 +26,7 @@ To tune one leg by hand, put the cursor on it. Each `+` makes its detour a tick 
 `T` takes under two seconds for eight finales and 2,000 tiles, and longer for more. On half a million tiles it took 25 seconds to find that there was no room, and no key works until it's done.
 
 ## Your files
-Your last ten edits are kept in run.json.history, so `u` still works after you quit, or after a crash.
+`u` still works after you quit, or after a crash, from run.json.history. A *streak* is the edits that one key makes in a row, as when it's held down, or a lone edit. The history has your last ten edits, the design from before each of your last ten streaks, and all that `U` could redo. So `u` may take a long streak's older edits in one step. A streak that you've undone doesn't count toward the ten, and is kept until ten that do count come after it.
 
 If run.json can't be saved, as when something else has changed it, your work goes to run.json.rescued instead. The screen says so, and it opens like any design. Once you've changed anything, quitting looks at the files again: it makes a deleted one again, and leaves one that something else changed for the next free name, such as run.json.rescued-2. The program writes nothing else, apart from a rescue's own history and the hidden temporary files of a save.
 
@@ -75,7 +75,7 @@ These are tried on random designs with curves, detours, fields and several forks
 So is all that keeps your work, which is tried with random keys, kills, power cuts, a failing disk and other programs changing the files.
 - An edit is saved within a quarter of a second, and before an exit, Ctrl-Z or `T`. If it can't go in its own file, it's in the one that the screen names. A very large design or a slow disk can take longer.
 - Once you've changed anything, an exit leaves your design in its file, or says truly where it is. A rescue file that the screen names is put right within a second.
-- After reopening, `u` and `U` go through the last ten edits, however the program ended. A damaged history, or another design's, gives nothing to undo, and stops no save.
+- After reopening, `u` and `U` go through the last ten edits, however the program ended, and reach the design from before each of the last ten streaks. One wrong key, even held down or after undoing, leaves within reach both the design that you had and the latest that you'd undone. A damaged history, or another design's, gives nothing to undo, and stops no save.
 - A design that something else wrote isn't overwritten. Another program's write can be missed only in the instant between the last look at the file and its replacement.
 
 Also only tested: that a gentle line has even gaps and falls to its end, which legs `T` prefers and how long it takes, that older files and histories open, which edits keep a side show's mark, and the keys. The model hasn't been compared with real dominoes.

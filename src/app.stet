@@ -1,11 +1,12 @@
 // The state of the editor, and what the player can do to it.
+import extra/tui { Key, Mods }
 import ./autotune
 import ./camera { Camera, Zoom }
 import ./color { Color }
 import ./design { Design, Peg }
 import ./example { example }
 import ./floor { Spot, Square }
-import ./history { Timeline, undo_depth }
+import ./history { Role, Step, Timeline }
 import ./layout { Part }
 import ./picture { Picture, Side }
 import ./plan { plan_lines }
@@ -14,7 +15,7 @@ import ./run { Run }
 import ./tuning
 import ./vector { Vector }
 
-data Version { design: Frozen<Design>, pen: Size? }
+data Version { step: Step, pen: Size? }
 
 // A peg that moves with the cursor. All of its moves are undone together.
 data Carry { peg: Size, has_moved: Bool = false }
@@ -46,6 +47,9 @@ pub type App {
   pub wants_printout: Bool = false,
   past: List<Version> = [],
   future: List<Version> = [],
+  last_key: (Key, Mods)? = none,
+  // That key has changed the design since any other was pressed.
+  is_in_streak: Bool = false,
   // Counts the changes to the design, including undo and redo.
   pub readonly revision: Size = 0,
 }
@@ -58,8 +62,8 @@ pub fn App.new(take design: Design) -> App { App { run: Frozen.of(Run.of(design)
 pub fn App.resume(timeline: Timeline) -> App {
   App {
     ..App.new(timeline.present.value),
-    past: timeline.past.map(design => Version { design, pen: none }),
-    future: timeline.future.map(design => Version { design, pen: none }),
+    past: timeline.past.map(step => Version { step, pen: none }),
+    future: timeline.future.map(step => Version { step, pen: none }),
   }
 }
 
@@ -67,8 +71,8 @@ pub fn App.resume(timeline: Timeline) -> App {
 pub fn App.timeline(self) -> Timeline {
   Timeline {
     present: Frozen.of(@run.design),
-    past: @past.last_items(undo_depth).map(version => version.design),
-    future: @future.map(version => version.design),
+    past: history.lasting(@past.map(version => version.step)),
+    future: @future.map(version => version.step),
   }
 }
 
@@ -148,18 +152,27 @@ pub fn App.step_playback(edit self, by_ticks: Int) {
 
 pub fn App.advance_playback(edit self) { @playback = @playback?.advanced(@run.last_tick()) }
 
-fn App.version(self) -> Version { Version { design: Frozen.of(@run.design), pen: @pen } }
+// Any other key ends a streak, even one that does nothing.
+pub fn App.note_key(edit self, key: Key, mods: Mods) {
+  if @last_key != (key, mods) { @is_in_streak = false }
+  @last_key = (key, mods)
+}
+
+fn App.version(self, role: Role) -> Version {
+  Version { step: Step { design: Frozen.of(@run.design), role }, pen: @pen }
+}
 
 fn App.show(edit self, take run: Run) {
   @run = Frozen.of(run)
   @revision += 1
+  @is_in_streak = true
   @visited = none
   @tuned_leg = none
   @playback = none
 }
 
 fn App.restore(edit self, version: Version) {
-  @show(Run.of(version.design.value))
+  @show(Run.of(version.step.design.value))
   @pen = version.pen
 }
 
@@ -171,26 +184,36 @@ fn App.commit(edit self, take design: Design) {
 // stays with its spot.
 fn App.commit_run(edit self, take run: Run) {
   if not @future.is_empty() { @count_undoing_as_edit() }
-  @past.push(@version())
+  @past.push(@version(if @is_in_streak { :repeat } else { :opens_streak }))
   if @pen is some(pen) { @pen = run.design.peg_at(@run.design.pegs[pen].at) }
   @show(run)
 }
 
 // Keeps all that could be redone, as if it had been, and one more edit had then led back here.
 fn App.count_undoing_as_edit(edit self) {
-  @past.push(@version())
-  while @future.pop() is some(later) { @past.push(later) }
+  var reached = @version(:opens_streak)
+  while @future.pop() is some(later) {
+    // A role belongs to the edit, so it stays behind with the design from before that.
+    reached.step.role = later.step.role
+    @past.push(replace(edit reached, later))
+  }
+
+  reached.step.role = :opens_streak
+  @past.push(reached)
 }
 
+// A streak that's been undone no longer counts as one of the last ten. Otherwise a wrong key that
+// brought many of them back into the past would push designs out of the saved history.
 pub fn App.undo(edit self) {
   earlier = @past.pop() else fail Hint { message: "There's nothing to undo." }
-  @future.push(@version())
+  @future.push(@version(if earlier.step.role is :repeat { :repeat } else { :landmark }))
   @restore(earlier)
 }
 
+// U may be held down by mistake, so the design that it starts from is a landmark.
 pub fn App.redo(edit self) {
   later = @future.pop() else fail Hint { message: "There's nothing to redo." }
-  @past.push(@version())
+  @past.push(@version(if @is_in_streak { later.step.role } else { :landmark }))
   @restore(later)
 }
 

@@ -3,19 +3,45 @@ import bytes { Bytes }
 import crc { crc32 }
 import ./design { Design, Peg }
 
-// How many edits can be undone after reopening.
-pub const undo_depth = 10
+// After reopening, this many edits can be undone singly, and this many streaks.
+const undo_depth = 10
+
+// A *streak* is the edits that one key makes in a row. An edit's role says how long the design from
+// before it is saved for.
+pub type Role =
+  | opens_streak  // for the last ten streaks
+  | landmark      // for as long, without counting as one of them
+  | repeat        // for the last ten edits
+
+// An edit that can be undone or redone, with the design that this leads to.
+pub data Step { design: Frozen<Design>, role: Role }
 
 // A design, with those that undo and redo lead to. In each list the nearest is last.
-pub data Timeline {
-  present: Frozen<Design>,
-  past: List<Frozen<Design>> = [],
-  future: List<Frozen<Design>> = [],
-}
+pub data Timeline { present: Frozen<Design>, past: List<Step> = [], future: List<Step> = [] }
 
 pub fn Timeline.of(take design: Design) -> Timeline { Timeline { present: Frozen.of(design) } }
 
-data SavedTimeline { present: List<Peg>, past: List<List<Peg>>, future: List<List<Peg>> }
+// Returns the steps of a past that outlast quitting.
+pub fn lasting(past: [Step]) -> List<Step> {
+  var kept = List<Step>(), streaks = 0
+  for step in reverse past {
+    if kept.size < undo_depth or step.role is not :repeat { kept.push(step) }
+    if step.role is :opens_streak { streaks += 1 }
+    if streaks == undo_depth { break }
+  }
+
+  kept.reversed()
+}
+
+// An older history has no roles, and each of its edits is a streak of its own.
+data SavedTimeline {
+  present: List<Peg>,
+  past: List<List<Peg>>,
+  future: List<List<Peg>>,
+  past_roles: List<Role> = [],
+  future_roles: List<Role> = [],
+}
+
 data SavedHistory { timelines: List<SavedTimeline> }
 
 SavedHistory is Bytes { is_saved = true }
@@ -25,8 +51,10 @@ pub fn encode(timelines: [Timeline]) -> List<u8> {
   var encoded = bytes.encode(SavedHistory {
     timelines: timelines.map(timeline => SavedTimeline {
       present: timeline.present.pegs,
-      past: timeline.past.map(design => design.pegs),
-      future: timeline.future.map(design => design.pegs),
+      past: timeline.past.map(step => step.design.pegs),
+      future: timeline.future.map(step => step.design.pegs),
+      past_roles: timeline.past.map(step => step.role),
+      future_roles: timeline.future.map(step => step.role),
     }),
   })
 
@@ -45,11 +73,17 @@ pub fn timeline_at(design: Frozen<Design>, encoded: [u8]) -> Timeline? {
   saved = try history.timelines.first_where(timeline => timeline.present == design.pegs)
   Timeline {
     present: design,
-    past: try designs_of(saved.past),
-    future: try designs_of(saved.future),
+    past: try steps_of(saved.past, saved.past_roles, older_role: :opens_streak),
+    future: try steps_of(saved.future, saved.future_roles, older_role: :landmark),
   }
 }
 
-fn designs_of(saved: [List<Peg>]) -> List<Frozen<Design>>? {
-  saved.map(pegs => Frozen.of(Design.of(pegs))) catch _ { return none }
+fn steps_of(saved: [List<Peg>], roles: [Role], older_role: Role) -> List<Step>? {
+  var steps = List<Step>()
+  for index, pegs in saved {
+    design = Design.of(pegs) catch _ { return none }
+    steps.push(Step { design: Frozen.of(design), role: roles.get(index) else older_role })
+  }
+
+  steps
 }

@@ -35,6 +35,7 @@ pub const help: List<(Text, Text)> = [
 // Returns false for an event that means nothing here, such as Ctrl-C, which the library handles.
 pub fn handle(edit app: App, event: Event) -> Bool {
   :key(key, mods) = event else return false
+  app.note_key(key, mods)
   if mods is not :plain | :shift { return false }
 
   app.notice = ""

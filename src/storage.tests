@@ -87,13 +87,17 @@ test "whatever failed before, a save works if the disk does, and stores just its
   expect io.read_text("run.json") == "shopping list"
 }
 
+fn step_to(design: Design) -> history.Step {
+  history.Step { design: Frozen.of(design), role: :opens_streak }
+}
+
 test "a design that fits on the disk is saved, though its history would take that room" (spare: u16)
     with Fs, Disk, FileInfo, FileControl = FakeDisk.new() {
   design =
     sketch([(5, 0, 0)]).with_change(1, peg => peg.picture = picture.samples[0].resized(99, 99))
   var stored = load("run.json")
   Fs.free_bytes = encode(design).size + spare
-  stored.save("run.json", Timeline { ..Timeline.of(design), past: [Frozen.of(design)] })
+  stored.save("run.json", Timeline { ..Timeline.of(design), past: [step_to(design)] })
   expect load("run.json").timeline().present.value == design
 }
 
@@ -101,7 +105,7 @@ test "an editor that's overtaken in the middle of a save leaves the other's hist
     with Fs, Disk, FileInfo, FileControl = FakeDisk.new() {
   var (slow, quick) = (load("run.json"), load("run.json"))
   found = slow.last_written("run.json")
-  theirs = Timeline { ..Timeline.of(sketch([])), past: [Frozen.of(Design.empty())] }
+  theirs = Timeline { ..Timeline.of(sketch([])), past: [step_to(Design.empty())] }
   quick.save("run.json", theirs)
   expect save_history("run.json", found, [found.timeline], room_to_leave: 0) fails io.Error {
     reason: :changed,

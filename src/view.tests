@@ -577,14 +577,20 @@ test "every edit can be undone" (begins_with_example: Bool, choices: List<u8>) {
   expect screen.app.run.design == drawn
 }
 
-// Presses u until there's nothing to undo, and then U likewise. Returns the designs from the
-// oldest.
-fn Screen.retrace(edit self) -> List<Design> {
-  var undone = List<Design>()
-  while not @press("u").contains("There's nothing to undo.") { undone.push(@app.run.design) }
+// Undoes all that it can, and then redoes all that it can. Returns the designs from the oldest.
+fn Screen.retrace(self) -> List<Design> {
+  var app = copy @app, undone = List<Design>()
+  loop {
+    app.undo() catch _ { break }
+    undone.push(app.run.design)
+  }
 
-  var designs: List<Design> = [@app.run.design]
-  while not @press("U").contains("There's nothing to redo.") { designs.push(@app.run.design) }
+  var designs: List<Design> = [app.run.design]
+  loop {
+    app.redo() catch _ { break }
+    designs.push(app.run.design)
+  }
+
   expect designs.first_items(undone.size) == undone.reversed()
   designs
 }
@@ -642,14 +648,12 @@ test "after reopening, u takes the last ten edits, and reaches just the last ten
   all = List.filled_by(edits.size, index => index)
   starts = all.filter(index => edits[index].1)
   owed = all.filter(index => all.last_items(10).has(index) or starts.last_items(10).has(index))
-  var reopened = screen.reopened()
-  expect reopened.retrace() == owed.map(index => edits[index].0) + [screen.app.run.design]
+  expect screen.reopened().retrace() == owed.map(index => edits[index].0) + [screen.app.run.design]
 }
 
 test "one wrong key, held down or not, never costs me my design or one that I'd undone" (
   seed: u64,
 ) {
-  wrong_key = each("+", "p", "o", "m", "X", "u", "U")
   var rng = random.new(seed), screen = Screen { app: App.new(sketch([(20, 0, 0)])) }
   for _ in 0..rng.below(12) {
     keys = repeating_keys + ["u", "u", "u", "U", "U", "U"]
@@ -657,7 +661,8 @@ test "one wrong key, held down or not, never costs me my design or one that I'd 
     if rng.chance(0.2) { screen = screen.reopened() }
   }
 
-  // No two of the edits that are undone here are in one streak.
+  // Each edit that's undone here is a streak of its own, so none may be merged with another.
+  if screen.app.run.design.is_locked(1) { _ = screen.press_at(20, 0, "o") }
   _ = screen.press_at(20, 0, "+r".repeat(14))
   var mine: List<Design> = [screen.app.run.design]
   for _ in 0..rng.below(15) {
@@ -665,10 +670,12 @@ test "one wrong key, held down or not, never costs me my design or one that I'd 
     mine.push(screen.app.run.design)
   }
 
-  _ = screen.press_at(20, 0, wrong_key.repeat(rng.between(1, 30)))
-  var reopened = screen.reopened()
-  reached = reopened.retrace()
-  expect mine.all(design => reached.has(design))
+  for wrong_key in ["+", "p", "o", "m", "X", "u", "U"] {
+    var slipped = Screen { app: screen.app }
+    _ = slipped.press_at(20, 0, wrong_key.repeat(rng.between(1, 30)))
+    reached = slipped.reopened().retrace()
+    expect mine.all(design => reached.has(design))
+  }
 }
 
 test "holding U from the middle of a streak doesn't lose the design that I'd gone back to" {
@@ -676,8 +683,7 @@ test "holding U from the middle of a streak doesn't lose the design that I'd gon
   expect screen.press("LL" + "+".repeat(30) + "u".repeat(25)).contains("A 25")
   mine = screen.app.run.design
   expect screen.press("U".repeat(40)).contains("A 50")
-  var reopened = screen.reopened()
-  expect reopened.retrace().has(mine)
+  expect screen.reopened().retrace().has(mine)
 }
 
 test "a screen of any size can be drawn" (columns: u8, rows: u8) {
