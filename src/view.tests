@@ -270,6 +270,18 @@ test "it isn't a grand ending if a side show goes on falling after it, or never 
   )
 }
 
+test "the screen and the plan blame a side show that outlasts finales which coincide" {
+  sentence = "The finales finish at tick 86, but a side show runs until 96."
+  var screen = Screen { app: App.new(with_side_shows(three_branches(), [8])) }
+  text = screen.press_at(25, -10, "t")
+  expect text.contains("214 tiles") and text.lines().has(sentence) and not text.contains("★")
+  expect plan_lines(screen.app.run).has("  {sentence}")
+  expect screen.press("-").lines().has("Finales: A 85 (1 early), B 86")
+  expect screen.press_at(90, 0, "umHH ")
+    .lines()
+    .has("★ A grand ending! All 2 finales finish together at tick 86.")
+}
+
 test "one finale isn't a grand ending" { expect after_typing(" L ").run.grand_ending() is none }
 
 // A fork whose upper branch is 10 ticks longer. The cursor ends in the lower one's last leg.
