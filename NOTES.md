@@ -1,8 +1,7 @@
 # Notes
 
 ## Open questions
-- May a side show go on falling after the grand ending? The ticket says only that it needn't wait for it. For now a grand ending still needs every tile to be down, so a side show that finishes after the finales means no ★, and `T` refuses if that's so in the bare run.
-- Should `T` keep a detour that I put on a side show's own leg? The ticket says only that it adds none. For now it still starts from the bare run, so it removes that detour unless the leg is locked.
+None.
 
 ## Rules that must always hold
 1. A domino falls at most once.
@@ -38,12 +37,14 @@ A run is *sound* if it has no break and no tile falls out of turn. The *bare run
 - If a tile is struck on a face and on an edge at the same tick, it falls.
 - A field falls up, down, left or right, whichever is nearest to the way that its line comes in. Its picture stays upright, and the triangle that feeds it has its leg's color.
 - A grand ending needs at least two finales, and every tile to be down when they finish, a side show's too.
+- In a run with no break, where two or more finales all finish at one tick and a side show finishes later, the finales' row says "The finales finish at tick 86, but a side show runs until 96.", with the last side show's tick. The plan has that sentence where it would have announced the grand ending.
 - Changing a detour's length moves it to the other side of its leg if there's less trouble there, or as much but with no tile falling *out of turn*, which is at any tick but the one after the tile before it.
 - A short detour beside a sharp turn isn't bowed if that would put its tiles out of each other's reach. They stand closer together instead.
 - A detour always adds exactly its tiles. Where one branch sets off another out of turn, that may not be as many ticks. Then the detour's notice says so, and `t` refuses if the finales wouldn't coincide.
 - When `f` or `m` adds a peg to a leg that has a detour, the detour stays on the later part and on its side, and is resized so that the line keeps its number of tiles. If that would take less than none or more than 999, it gets none or 999. One `u` undoes both. Moving the peg afterwards changes the length.
 - If the detour that `+` or `t` needs has no room, it's still drawn. Its breaks are shown, and its notice says to look.
 - `T` starts afresh from the bare run, wherever the cursor is, and is one edit. It may use either side of any unlocked leg, share a delay among several detours, and add ordinary pegs within a square of a leg's straight course, in its color.
+- `T` removes a side show's unlocked detours, like any others.
 - `T` prefers a shared leg, where one tile delays several finales, and a whole leg to an added peg. It may miss a tuning, but never one that `t` on each early finale's last leg would give the bare run, in letter order. Eight finales and 2,000 tiles take under two seconds, even when it fails.
 - `T` adds pegs only if it finds no tuning without any, even if that leaves a shared leg unused. They stay when the run is tuned again, so it adds none that would make the bare run unsound or change when its finales or side shows finish.
 - `T` makes no edit if the run is already sound, with a grand ending at the target. That holds even if the bare run has a break, when the target is the last of the finales that do finish. Otherwise it refuses if there are fewer than two finales, then if the bare run isn't sound, then if one of its side shows finishes after the target, and then if it finds no room. That names a finale that it couldn't delay, and how early it is in the bare run.

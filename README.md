@@ -21,7 +21,7 @@ Tiles that are left standing are on dark red, and a red number marks the *break*
 
 To tune one leg by hand, put the cursor on it. Each `+` makes its detour a tick longer, and `t` sizes it for you. `o` locks a leg, so that it keeps its detour, or its lack of one. Its peg is then ■.
 
-`a` on a branch's last leg makes it a *side show*, or a finale again. A side show has a `~` in place of a letter, and needn't wait for the grand ending, so `t` and `T` line up the finales without it. It does have to be down by then, or there's no ★. `T` removes its detours like any others, so lock those that you want to keep.
+`a` on a branch's last leg makes it a *side show*, or a finale again. A side show has a `~` in place of a letter, and needn't wait for the grand ending, so `t` and `T` line up the finales without it. It does have to be down by then, or there's no ★, and the finales' row and the plan say how long it runs. `T` removes its detours like any others, so lock those that you want to keep.
 
 `T` takes under two seconds for eight finales and 2,000 tiles, and longer for more. On half a million tiles it took 25 seconds to find that there was no room, and no key works until it's done.
 
@@ -66,6 +66,7 @@ These are tried on random designs with curves, detours, fields and several forks
 - Until you quit, `u` and `U` reach every design that you've had, whatever you type. All of a carried peg's moves are one edit.
 - A lock changes no tile, timing or plan.
 - Marking a side show changes no tile or tick, and none of the plan's counts, gaps or places. Its `~` is where its letter would be, the finales are lettered without it, and the plan lists it with its line and its tick.
+- If the finales coincide in a run with no break, and a side show finishes later, the screen and the plan say so, with the last one's tick.
 - `T` adds no detour or peg to a leg that leads only to side shows, and `t` refuses just those legs as leading to no finale.
 - A peg that `f` or `m` adds in a detour leaves its line with as many tiles, unless it's too long even with no detour.
 - While the tiles that the plan leaves out are missing, no slip topples more tiles than the plan says. No tile that's standing then can hit one in another section.

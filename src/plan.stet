@@ -111,8 +111,13 @@ fn Plan.colors(self) -> List<Text> {
 const together = "They finish together, in a grand ending."
 
 fn Plan.finales(self) -> List<Text> {
-  claim result.size == @run.finales.size + if @run.grand_ending() is none { 0 } else { 1 }
-  claim if @run.grand_ending() is not none { result[@run.finales.size] == together }
+  claim if @run.grand_ending() is not none {
+    result.size == @run.finales.size + 1 and result[@run.finales.size] == together
+  } else if @run.overrun() is some(overrun) {
+    result.size == @run.finales.size + 1 and result[@run.finales.size] == overrun.message()
+  } else {
+    result.size == @run.finales.size
+  }
 
   latest = latest_finish(@run.finales)
   lines = @run.finales.map(finale => {
@@ -123,7 +128,8 @@ fn Plan.finales(self) -> List<Text> {
     }
   })
 
-  if @run.grand_ending() is none { lines } else { lines + [together] }
+  if @run.grand_ending() is not none { return lines + [together] }
+  if @run.overrun() is some(overrun) { lines + [overrun.message()] } else { lines }
 }
 
 fn Plan.side_shows(self) -> List<Text> {

@@ -333,6 +333,7 @@ test "the plan letters the finales without the side shows, and gives each of tho
     }
   }
 
-  listed = section_of(plan, "FINALES").filter(line => line != together)
+  listed = section_of(plan, "FINALES")
+    .filter(line => line != together and not line.starts_with("The finales finish at"))
   expect listed.map(line => Text(line.cut_text(" (").0)) == finales + side_shows
 }

@@ -1,7 +1,7 @@
 // A design, with all that follows from it.
 import ./design { Design }
 import ./diagnosis { Diagnosis, diagnose, explains, find_snags }
-import ./finale { BranchEnd, are_ends_of, common_finish, find_ends, follow_marks }
+import ./finale { BranchEnd, are_ends_of, common_finish, find_ends, follow_marks, latest_finish }
 import ./floor { square }
 import ./layout { Layout }
 import ./setup { Tile }
@@ -57,6 +57,21 @@ pub fn Run.grand_ending(self) -> Size? {
   if not @diagnosis.failures.is_empty() { return none }
   finish = try common_finish(@finales)
   if @toppling.falls.all(fall => fall.tick <= finish) { finish } else { none }
+}
+
+// When the finales all finish, and the later tick at which the last side show does.
+pub data Overrun { finales: Size, side_show: Size }
+
+pub fn Overrun.message(self) -> Text {
+  "The finales finish at tick {@finales}, but a side show runs until {@side_show}."
+}
+
+// Says why there's no grand ending, if the run has no break and a side show is to blame.
+pub fn Run.overrun(self) -> Overrun? {
+  if not @diagnosis.failures.is_empty() { return none }
+  finales = try common_finish(@finales)
+  side_show = try latest_finish(@ends.filter(end => end.is_side_show))
+  if side_show > finales { Overrun { finales, side_show } } else { none }
 }
 
 // This includes the tiles that had no room, which never fall.

@@ -19,6 +19,8 @@ pub fn finales(run: Run) -> Text {
     return "★ A grand ending! All {run.finales.size} finales finish together at tick {tick}."
   }
 
+  if run.overrun() is some(overrun) { return overrun.message() }
+
   latest = latest_finish(run.finales)
   "Finales: " + run.finales.map(finale => "{finale.name} {finale.timing(latest)}").join(", ")
 }
