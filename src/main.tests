@@ -884,3 +884,30 @@ test "a file and a history from before there were side shows open with none, and
     expect saved_after(editor, "u") == drawn
   })
 }
+
+fn mode_of(name: Str) -> Int? { file_details.metadata("./{name}", follow: true)?.mode }
+
+test "a design's other files are as private as its own was when I opened it" with scenarios {
+  mode = each(0o600, 0o644)
+  has_history = each(false, true)
+  scenarios.run(main, autostart: false, () => {
+    write_file("run.json", storage.encode(plain_line()))
+    file_details.chmod("run.json", mode)
+    if has_history {
+      write_file("run.json.history", "")
+      file_details.chmod("run.json.history", 0o644)
+    }
+
+    editor = open_editor()
+    _ = saved_after(editor, "+")
+    expect mode_of("run.json.history") == mode
+
+    io.remove("run.json")
+    _ = saved_after(editor, "+")
+    expect mode_of("run.json") == mode
+
+    write_file("run.json", storage.encode(example()))
+    _ = saved_after(editor, "+")
+    expect mode_of("run.json.rescued") == mode and mode_of("run.json.rescued.history") == mode
+  })
+}
