@@ -911,3 +911,85 @@ test "a design's other files are as private as its own was when I opened it" wit
     expect mode_of("run.json.rescued") == mode and mode_of("run.json.rescued.history") == mode
   })
 }
+
+// The permissions of the group and others.
+type Access = Int where 0 <= it <= 0o77
+
+fn gives_more_than(name: Str, access: Access) -> Bool {
+  mode_of(name) is some(mode) and (mode & 0o77 & ~access) != 0
+}
+
+test "whatever happens to the files, none that's written gives more access than I opened with" (
+  access: Access,
+  is_read_only: Bool,
+  rounds: List<(Meddling?, Access?)>,
+) with scenarios {
+  scenarios.run(main, autostart: false, () => {
+    write_file("run.json", storage.encode(plain_line()))
+    file_details.chmod("run.json", access | if is_read_only { 0o400 } else { 0o600 })
+    editor = open_editor()
+    var theirs = Map<Text, Text>()
+    for round, (meddling, opened_up) in rounds.first_items(6) {
+      if meddling is some(act) { meddle(act, round, edit theirs) }
+      if opened_up is some(extra) {
+        for name in io.list_names(".") {
+          file_details.chmod("./{name}", ((mode_of(name) else 0) | extra) & 0o777)
+        }
+      }
+
+      editor.type_text("+")
+      _ = tasks.sleep(250ms)
+      mine = rescue_named_in(screen(editor)) else "run.json"
+      expect read_file(mine) == storage.encode(plain_line(detour: round + 1))
+      expect mode_of("{mine}.history") is not none and not screen(editor).contains("Undo won't")
+      expect not gives_more_than(mine, access) and not gives_more_than("{mine}.history", access)
+    }
+  })
+}
+
+test "no file of a private design is open to others, even in the middle of a save" with scenarios {
+  is_rescued = each(false, true)
+  scenarios.run(main, autostart: false, () => {
+    write_file("run.json", storage.encode(plain_line()))
+    file_details.chmod("run.json", 0o600)
+    editor = open_editor()
+    if is_rescued { write_file("run.json", "shopping list") } else { io.remove("run.json") }
+    simulate(only: [:crash], () => {
+      editor.type_text("+")
+      _ = tasks.sleep(1s)
+    })
+
+    expect not io.list_names(".").any(name => gives_more_than(name, 0))
+  })
+}
+
+test "a history that's too open is put right though my work is rescued, unless it's a design"
+    with scenarios {
+  (contents, mode) = each((Text("a history"), 0o600), (storage.encode(example()), 0o644))
+  scenarios.run(main, autostart: false, () => {
+    write_file("run.json", storage.encode(plain_line()))
+    file_details.chmod("run.json", 0o600)
+    write_file("run.json.history", contents)
+    file_details.chmod("run.json.history", 0o644)
+    editor = open_editor()
+    write_file("run.json", "shopping list")
+    press(editor, "+", "rescued")
+    expect mode_of("run.json.history") == mode and read_file("run.json.history") == contents
+  })
+}
+
+test "a new design's files follow the umask, and so do those of one that's open to all"
+    with scenarios {
+  is_new = each(true, false)
+  scenarios.run(main, autostart: false, () => {
+    if not is_new {
+      write_file("run.json", storage.encode(Design.empty()))
+      file_details.chmod("run.json", 0o777)
+    }
+
+    editor = open_editor()
+    io.remove("run.json")
+    _ = saved_after(editor, " ")
+    expect mode_of("run.json") == 0o644 and mode_of("run.json.history") == 0o644
+  })
+}
