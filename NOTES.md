@@ -20,6 +20,7 @@ None.
 14. A design with no side show has the same timings, tuning and plan as before there were side shows.
 15. `T` adds no detour or peg to a leg that leads only to side shows.
 16. If I've edited, then after quitting my design is in its file, or the exit tells me truly where it is.
+17. No file that the program writes for a design gives the group or others a permission that FILE lacked when I opened it.
 
 A run is *sound* if it has no break and no tile falls out of turn. The *bare run* is my design with no detour on any unlocked leg, and the *target* is the tick of its last finale.
 
@@ -67,6 +68,7 @@ A run is *sound* if it has no break and no tile falls out of turn. The *bare run
 - If the history is missing or damaged, or something else has put another design in the file, it opens with nothing to undo. Trouble with the history never stops a design from being opened or saved. While it can't be written, the screen says so and it's tried again. It isn't written over a design, through a link, or where it would leave the disk too full for one.
 - A file that's deleted while it's open is made again at the next edit.
 - Once I've edited, undone or redone anything, any exit that the program can see treats the files as a further edit would, histories included. A rescue file that the screen names is put right in that way within a second.
+- A history that's too open is put right at the next save, even if that ends in a rescue, unless it's really a design. FILE or a rescue file that's been opened up since I opened FILE is narrowed again when it's next written, so to share a design I change its mode while it's closed. A file that's made can be read and written by its owner, and follows the umask too. A new design's files just follow the umask.
 - A file that can't be read, or that something else has changed since it was opened, is never overwritten.
 - Whenever the design can't be saved in FILE, it's saved as promptly in the first free name of FILE.rescued, FILE.rescued-2 and so on, which the screen names. That one file is used until exit, unless something else writes to it too, or puts something unreadable in its place. Then rule 9 wins, and the next free name is taken.
 - If I've changed nothing, nothing is written, even if something else has deleted or replaced FILE.

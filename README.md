@@ -30,6 +30,8 @@ To tune one leg by hand, put the cursor on it. Each `+` makes its detour a tick 
 
 If run.json can't be saved, as when something else has changed it, your work goes to run.json.rescued instead. The screen says so, and it opens like any design. Once you've changed anything, quitting looks at the files again: it makes a deleted one again, and leaves one that something else changed for the next free name, such as run.json.rescued-2. The program writes nothing else, apart from a rescue's own history and the hidden temporary files of a save.
 
+A private design stays private. No file that's written for it gives the group or others a permission that run.json lacked when you opened it, and a history that's too open is put right at the next save. This goes by modes alone, so a file that's made gets your usual group, and not run.json's group or access list.
+
 ## The toppling model
 Tiles are 48 by 24 by 8 mm, and stand about 30 mm apart. The starter falls at tick 0. A tick later, a falling tile strikes the nearest ones in its path, up to 45 mm ahead. A blow within 40 degrees of square is on the face, and topples the tile away from it. Any other is on the edge, and pins the tile upright for good. So a turn is too tight at over 40 degrees a tile, and one branch cuts off another by standing in its way, or by falling on it first.
 
@@ -77,6 +79,7 @@ So is all that keeps your work, which is tried with random keys, kills, power cu
 - An edit is saved within a quarter of a second, and before an exit, Ctrl-Z or `T`. If it can't go in its own file, it's in the one that the screen names. A very large design or a slow disk can take longer.
 - Once you've changed anything, an exit leaves your design in its file, or says truly where it is. A rescue file that the screen names is put right within a second.
 - After reopening, `u` and `U` go through the last ten edits, however the program ended, and reach the design from before each of the last ten streaks. One wrong key, even held down or after undoing, leaves within reach both the design that you had and the latest that you'd undone. A damaged history, or another design's, gives nothing to undo, and stops no save.
+- No history, rescue or temporary file, and no run.json that's made again, has a wider mode for the group or others than the design had.
 - A design that something else wrote isn't overwritten. Another program's write can be missed only in the instant between the last look at the file and its replacement.
 
 Also only tested: that a gentle line has even gaps and falls to its end, which legs `T` prefers and how long it takes, that older files and histories open, which edits keep a side show's mark, and the keys. The model hasn't been compared with real dominoes.

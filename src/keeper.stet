@@ -50,7 +50,7 @@ fn Keeper.save_rescue(edit self, path: Path, timeline: Timeline) -> Path? {
 
   loop {
     if @rescue is none {
-      @rescue = Rescue { path: free_rescue_path(path), stored: Stored.new() }
+      @rescue = Rescue { path: free_rescue_path(path), stored: Stored.new(@own.privacy) }
     }
 
     edit rescue = @rescue else panic("one was just begun")

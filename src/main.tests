@@ -950,6 +950,7 @@ test "whatever happens to the files, none that's written gives more access than 
 test "no file of a private design is open to others, even in the middle of a save" with scenarios {
   is_rescued = each(false, true)
   scenarios.run(main, autostart: false, () => {
+    already_there = io.list_names(".")
     write_file("run.json", storage.encode(plain_line()))
     file_details.chmod("run.json", 0o600)
     editor = open_editor()
@@ -959,7 +960,8 @@ test "no file of a private design is open to others, even in the middle of a sav
       _ = tasks.sleep(1s)
     })
 
-    expect not io.list_names(".").any(name => gives_more_than(name, 0))
+    made = io.list_names(".").filter(name => not already_there.has(name))
+    expect made.filter(name => gives_more_than(name, 0)) == []
   })
 }
 

@@ -26,6 +26,38 @@ pub fn decode(bytes: [u8]) -> Design {
   }
 }
 
+// The permissions of the group and others that a design's file lacked when it was opened. No file
+// that's written for that design may have them.
+pub type Privacy { withheld: u16 }
+
+// A new design withholds nothing.
+fn Privacy.of(path: Path) -> Privacy {
+  found = file_details.metadata(path, follow: true) else return Privacy { withheld: 0 }
+  Privacy { withheld: u16(~found.mode & 0o077) }
+}
+
+// The umask may take more away.
+fn Privacy.new_file_mode(self) -> Int { 0o666 & ~Int(@withheld) }
+
+// Returns the mode that a file should have instead, if it's too open.
+fn Privacy.narrower_mode(self, path: Path) -> Int? {
+  mode = (try file_details.metadata(path, follow: true)).mode
+  if (mode & Int(@withheld)) == 0 { none } else { mode & ~Int(@withheld) }
+}
+
+// A save keeps the mode of the file that it replaces, so this has to come first. The file is opened
+// because chmod doesn't follow a link.
+fn Privacy.protect(self, path: Path) {
+  mode = @narrower_mode(path) else return
+  file_details.set_metadata(io.open_to_write(path), mode: mode)
+}
+
+// A design that has the history's name is someone else's.
+fn Privacy.protect_history(self, file: Path) {
+  mode = @narrower_mode(file) else return
+  if not is_design(io.read(file)) { file_details.chmod(file, mode) }
+}
+
 // The bytes of a design's file, which are none if it's missing, and the timeline that's at them.
 data Contents { bytes: List<u8>?, timeline: Timeline }
 
@@ -33,6 +65,7 @@ data Contents { bytes: List<u8>?, timeline: Timeline }
 // replaced the file, so it may now hold one of the `unconfirmed` contents instead.
 pub type Stored {
   known: Contents,
+  pub readonly privacy: Privacy,
   unconfirmed: List<Contents> = [],
   // A save is owed, even if the timeline is the known one.
   is_behind: Bool = false,
@@ -42,14 +75,19 @@ pub type Stored {
 
 // A missing file holds an empty design.
 pub fn load(path: Path) -> Stored {
+  privacy = Privacy.of(path)
   bytes = file_changes.snapshot(path).bytes
   design = if bytes is some(found) { decode(found) } else { Design.empty() }
-  Stored { known: Contents { bytes, timeline: Timeline.of(design) } }
+  Stored { known: Contents { bytes, timeline: Timeline.of(design) }, privacy }
 }
 
 // For a file that's yet to be made, even if the design is empty.
-pub fn Stored.new() -> Stored {
-  Stored { known: Contents { bytes: none, timeline: Timeline.of(Design.empty()) }, is_behind: true }
+pub fn Stored.new(privacy: Privacy) -> Stored {
+  Stored {
+    known: Contents { bytes: none, timeline: Timeline.of(Design.empty()) },
+    privacy,
+    is_behind: true,
+  }
 }
 
 // The player didn't name this file, so a link there isn't trusted, and a pipe could hang.
@@ -96,28 +134,44 @@ pub fn Stored.save(edit self, path: Path, timeline: Timeline) {
   if @holds(timeline) and @history_problem is none { return }
   if not @holds(timeline) { @save_design(path, timeline) }
   @history_problem = none
-  save_history(path, @known, [timeline], room_to_leave: @known.bytes?.size else 0) catch e {
+  save_history(
+    path,
+    @privacy,
+    @known,
+    [timeline],
+    room_to_leave: @known.bytes?.size else 0,
+  ) catch e {
     if e.reason is not :changed { @history_problem = e }
   }
 }
 
 fn Stored.save_design(edit self, path: Path, timeline: Timeline) {
   @is_behind = true  // until this has succeeded
+
+  // The history holds the design even if this save can't go on.
+  @privacy.protect_history(history_path(path)) catch _ {}
   found = @last_written(path)
   is_there = found.bytes is not none and found.timeline.present == timeline.present
   if is_there and @unconfirmed.is_empty() {
-    self = Stored { known: Contents { ..found, timeline } }
+    self = Stored { known: Contents { ..found, timeline }, privacy: @privacy }
     return
   }
 
   // The two files can't be replaced at once. So first the history is made to suit both designs,
   // since a crash could leave either. If that fails, the design is saved all the same.
   bytes = encode(timeline.present.value).into_bytes()
-  save_history(path, found, [timeline, found.timeline], room_to_leave: bytes.size) catch _ {}
+  save_history(
+    path,
+    @privacy,
+    found,
+    [timeline, found.timeline],
+    room_to_leave: bytes.size,
+  ) catch _ {}
 
+  @privacy.protect(path)
   @unconfirmed.push_unique(Contents { bytes, timeline })
-  Snapshot { bytes: found.bytes }.replace_if_unchanged(path, bytes)
-  self = Stored { known: Contents { bytes, timeline } }
+  Snapshot { bytes: found.bytes }.replace_if_unchanged(path, bytes, mode: @privacy.new_file_mode())
+  self = Stored { known: Contents { bytes, timeline }, privacy: @privacy }
 }
 
 // Returns what the file holds, or fails if that's someone else's. This forgets the failed saves
@@ -137,12 +191,23 @@ const spare_bytes = 64 * 1024
 
 // Another editor may have saved its design by now, and then the history is that editor's too. They
 // take turns at an update, so the design's file is looked at inside it.
-fn save_history(path: Path, expected: Contents, timelines: [Timeline], room_to_leave: Size) {
+fn save_history(
+  path: Path,
+  privacy: Privacy,
+  expected: Contents,
+  timelines: [Timeline],
+  room_to_leave: Size,
+) {
   file = history_path(path)
+
+  // An update can't be given a mode for a file that it makes, so it has to find one there.
+  if not io.exists(file) { file_details.append(file, [], mode: privacy.new_file_mode()) }
+  privacy.protect_history(file)
+
   free = free_bytes(path)
   io.update(file, wait: history_wait, had => {
     if current_bytes(path) != expected.bytes { fail io.error(path, :changed) }
-    if had is some(bytes) and is_design(bytes) { fail io.error(file, :exists) }
+    if is_design(had else fail io.error(file, :missing)) { fail io.error(file, :exists) }
     encoded = history.encode(timelines)
     if free is some(room) and room < encoded.size + room_to_leave + spare_bytes {
       fail io.error(file, :full)

@@ -1,6 +1,7 @@
 #!/usr/bin/env python3
 """Closes a real terminal on work that can't be saved, in a file outside the working folder.
-Then quits after named pipes have taken the places of a design and its rescue file."""
+Then quits after named pipes have taken the places of a design and its rescue file, and
+checks the modes of a private design's files."""
 import json
 import os
 import signal
@@ -36,3 +37,15 @@ rescue.unlink()
 os.mkfifo(rescue)
 assert editor.quit() == 1
 assert json.loads(Path("piped.json.rescued-2").read_text())["pegs"][1]["detour"] == 1
+
+# The design is private, and is reached through a link. Its old history is open to all.
+os.umask(0o022)
+design, link, history = Path("private.json"), Path("link.json"), Path("link.json.history")
+design.write_text(plain_line)
+design.chmod(0o600)
+link.symlink_to(design)
+history.touch(0o644)
+editor = Editor(str(link))
+design.chmod(0o644)
+assert editor.quit("+") == 0
+assert [path.stat().st_mode & 0o777 for path in (design, history)] == [0o600, 0o600]
