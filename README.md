@@ -96,6 +96,6 @@ Also only tested: that a gentle line has even gaps and falls to its end, which l
 | app, keys, playback, example | The editor's state and commands |
 | view, scene, labels, status, canvas, camera | The screen |
 | main | The command line, and when to save |
-| storage, history, keeper | The design's file, its history and its rescue |
+| storage, history, keeper | The design's file, its history, its rescue and who may read them |
 | proofs/topple | The invariant behind the model's proof |
 | drawings.tests | Random designs for the tests |

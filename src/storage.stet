@@ -134,13 +134,7 @@ pub fn Stored.save(edit self, path: Path, timeline: Timeline) {
   if @holds(timeline) and @history_problem is none { return }
   if not @holds(timeline) { @save_design(path, timeline) }
   @history_problem = none
-  save_history(
-    path,
-    @privacy,
-    @known,
-    [timeline],
-    room_to_leave: @known.bytes?.size else 0,
-  ) catch e {
+  @save_history(path, @known, [timeline], room_to_leave: @known.bytes?.size else 0) catch e {
     if e.reason is not :changed { @history_problem = e }
   }
 }
@@ -160,13 +154,7 @@ fn Stored.save_design(edit self, path: Path, timeline: Timeline) {
   // The two files can't be replaced at once. So first the history is made to suit both designs,
   // since a crash could leave either. If that fails, the design is saved all the same.
   bytes = encode(timeline.present.value).into_bytes()
-  save_history(
-    path,
-    @privacy,
-    found,
-    [timeline, found.timeline],
-    room_to_leave: bytes.size,
-  ) catch _ {}
+  @save_history(path, found, [timeline, found.timeline], room_to_leave: bytes.size) catch _ {}
 
   @privacy.protect(path)
   @unconfirmed.push_unique(Contents { bytes, timeline })
@@ -191,9 +179,9 @@ const spare_bytes = 64 * 1024
 
 // Another editor may have saved its design by now, and then the history is that editor's too. They
 // take turns at an update, so the design's file is looked at inside it.
-fn save_history(
+fn Stored.save_history(
+  self,
   path: Path,
-  privacy: Privacy,
   expected: Contents,
   timelines: [Timeline],
   room_to_leave: Size,
@@ -201,8 +189,11 @@ fn save_history(
   file = history_path(path)
 
   // An update can't be given a mode for a file that it makes, so it has to find one there.
-  if not io.exists(file) { file_details.append(file, [], mode: privacy.new_file_mode()) }
-  privacy.protect_history(file)
+  if not io.exists(file) {
+    file_details.append(file, [], mode: @privacy.new_file_mode())
+  }
+
+  @privacy.protect_history(file)
 
   free = free_bytes(path)
   io.update(file, wait: history_wait, had => {

@@ -107,13 +107,10 @@ test "an editor that's overtaken in the middle of a save leaves the other's hist
   found = slow.last_written("run.json")
   theirs = Timeline { ..Timeline.of(sketch([])), past: [step_to(Design.empty())] }
   quick.save("run.json", theirs)
-  expect save_history(
-    "run.json",
-    slow.privacy,
-    found,
-    [found.timeline],
-    room_to_leave: 0,
-  ) fails io.Error { reason: :changed, .. }
+  expect slow.save_history("run.json", found, [found.timeline], room_to_leave: 0) fails io.Error {
+    reason: :changed,
+    ..,
+  }
 
   var reopened = load("run.json")
   reopened.load_history("run.json")

@@ -75,7 +75,7 @@ test "a key that's refused says why, until the next key" {
   expect not screen.press("l").contains("can't") and screen.app.run.design == sketch([(5, 0, 0)])
 }
 
-test "undo takes the pen back too, and a new edit ends redo" {
+test "undo takes the pen back too, and a new edit leaves nothing to redo" {
   expect after_typing(" L L uJ ").run.design == sketch([(5, 0, 0), (10, 5, 1)])
   expect after_typing(" L L uuuUU").run.design == sketch([(5, 0, 0)])
   expect after_typing(" L uJ U").notice == "There's nothing to redo."
