@@ -1,7 +1,7 @@
 # Notes
 
 ## Open questions
-None.
+- If I open up run.json's own mode while I'm editing it, should that last? Rule 17 says "no file", so for now the next edit narrows it again to what it was when I opened it.
 
 ## Rules that must always hold
 1. A domino falls at most once.
