@@ -885,6 +885,58 @@ test "a file and a history from before there were side shows open with none, and
   })
 }
 
+// An earlier build wrote these two, after forty presses of +, fifteen of - and two of u.
+const streaks_file = Text(
+  `{"pegs":[{"at":{"x":0,"y":0},"color":"white","detour":0,"locked":false,"side_show":false},`
+)
+  + `{"at":{"x":20,"y":0},"from":0,"color":"white","detour":27,"locked":false,"side_show":false}]}`
+  + "\n"
+
+const streaks_history =
+  "81534ea1056c02c0632c9ba1a167fca207b815fe3cad42265f858e61b9a6e2e000828badf8b20000"
+    + "c064d90000e00000828badf8b21400c064d900181be062a207b815fe3cad42265f858e61b9a6e2e0"
+    + "00828badf8b20000c064d90000e00000828badf8b21400c064d9001819e0a207b815fe3cad42265f"
+    + "858e61b9a6e2e000828badf8b20000c064d90000e00000828badf8b21400c064d900181ae06cc01b"
+    + "94c01b94c0b171c0b171c0b171c0b171c0b171c0b171c0b171c0b171c0b171c0b17162c0b171c0b1"
+    + "716ca207b815fe3cad42265f858e61b9a6e2e000828badf8b20000c064d90000e00000828badf8b2"
+    + "1400c064d90000e0a207b815fe3cad42265f858e61b9a6e2e000828badf8b20000c064d90000e000"
+    + "00828badf8b21400c064d9001828e0a207b815fe3cad42265f858e61b9a6e2e000828badf8b20000"
+    + "c064d90000e00000828badf8b21400c064d9001825e0a207b815fe3cad42265f858e61b9a6e2e000"
+    + "828badf8b20000c064d90000e00000828badf8b21400c064d9001824e0a207b815fe3cad42265f85"
+    + "8e61b9a6e2e000828badf8b20000c064d90000e00000828badf8b21400c064d9001823e0a207b815"
+    + "fe3cad42265f858e61b9a6e2e000828badf8b20000c064d90000e00000828badf8b21400c064d900"
+    + "1822e0a207b815fe3cad42265f858e61b9a6e2e000828badf8b20000c064d90000e00000828badf8"
+    + "b21400c064d9001821e0a207b815fe3cad42265f858e61b9a6e2e000828badf8b20000c064d90000"
+    + "e00000828badf8b21400c064d9001820e0a207b815fe3cad42265f858e61b9a6e2e000828badf8b2"
+    + "0000c064d90000e00000828badf8b21400c064d900181fe0a207b815fe3cad42265f858e61b9a6e2"
+    + "e000828badf8b20000c064d90000e00000828badf8b21400c064d900181ee0a207b815fe3cad4226"
+    + "5f858e61b9a6e2e000828badf8b20000c064d90000e00000828badf8b21400c064d900181de0a207"
+    + "b815fe3cad42265f858e61b9a6e2e000828badf8b20000c064d90000e00000828badf8b21400c064"
+    + "d900181ce0b8243129"
+
+test "an earlier build's history opens with its streaks, and with what was undone" with scenarios {
+  scenarios.run(main, autostart: false, () => {
+    write_file("run.json", streaks_file)
+    write_file("run.json.history", codec.from_hex(streaks_history) else panic("it's in hex"))
+    editor = open_editor()
+    press(editor, "", "A 47")
+    for tick in 48..=57 { press(editor, "u", "A {tick}") }
+    for tick in [60, 20] { press(editor, "u", "A {tick}") }
+    press(editor, "U", "A 60")
+    for tick in reverse 45..=57 { press(editor, "U", "A {tick}") }
+  })
+}
+
+test "the same keys still write the same two files" with scenarios {
+  scenarios.run(main, autostart: false, () => {
+    editor = open_at_last_peg()
+    press(editor, "+".repeat(40) + "-".repeat(15) + "uu", "A 47")
+    quit(editor)
+    expect read_file("run.json") == streaks_file
+    expect scenarios.read_file_bytes("run.json.history") == codec.from_hex(streaks_history)
+  })
+}
+
 fn mode_of(name: Str) -> Int? { file_details.metadata("./{name}", follow: true)?.mode }
 
 test "a design's other files are as private as its own was when I opened it" with scenarios {
@@ -909,6 +961,19 @@ test "a design's other files are as private as its own was when I opened it" wit
     write_file("run.json", storage.encode(example()))
     _ = saved_after(editor, "+")
     expect mode_of("run.json.rescued") == mode and mode_of("run.json.rescued.history") == mode
+  })
+}
+
+test "a mode that I widen while editing lasts only if I make no edit" with scenarios {
+  (keys, mode, history_mode) = each<(Text, Int, Int?)>(("", 0o644, none), ("+", 0o600, 0o600))
+  scenarios.run(main, autostart: false, () => {
+    write_file("run.json", storage.encode(plain_line()))
+    file_details.chmod("run.json", 0o600)
+    editor = open_editor()
+    file_details.chmod("run.json", 0o644)
+    editor.type_text("LL{keys}")
+    quit(editor)
+    expect mode_of("run.json") == mode and mode_of("run.json.history") == history_mode
   })
 }
 

@@ -62,6 +62,13 @@ fn numbers_in(text: Str) -> List<Int> {
 
 const separators = ascii_set(" ,.")
 
+test "finales that coincide get no announcement if tiles that fall out of turn outlast them" {
+  design = sketch([(-3, 6, 0), (-7, 17, 1), (-4, 9, 2), (-3, 9, 1)])
+  plan = plan_lines(Run.of(design.with_change(2, peg => peg.detour = -1)))
+  expect section_of(plan, "FINALES") == ["A finishes at tick 9", "B finishes at tick 9"]
+  expect section_of(plan, "MEND THESE FIRST") == ["At (7.0, 46.6), this turn is too tight."]
+}
+
 test "the printed counts are those of the tiles on the floor" (seed: u64) {
   run = Run.of(tangled(seed))
   standing = run.tiles().filter(tile => tile.crowded_by is none)

@@ -64,6 +64,16 @@ test "Space draws a line, and tiles are stood along it" {
   expect text.contains("This white tile falls at tick 5.")
 }
 
+test "Enter draws as Space does, and Backspace and Delete remove as x does" {
+  var screen = Screen {}
+  expect screen.press("\r").contains(" 1 tile ")
+  for tiles in [6, 11] { expect screen.press("L\r").contains(" {tiles} tiles") }
+  text = screen.press("\x7f")
+  expect text.contains(" 6 tiles")
+  expect text.contains("Press Space to draw to here, or Esc to lift the pen.")
+  expect screen.press("H\x1b[3~").contains(" 1 tile ")
+}
+
 test "a second leg from a peg makes a fork" {
   expect after_typing(" LL LK HJ LJ ").run.design == sketch([(10, 0, 0), (15, -5, 1), (15, 5, 1)])
 }
@@ -97,6 +107,24 @@ test "m carries a peg, even over another, and one undo puts it back" {
   expect after_typing(" L L mHjj j").run.design == sketch([(5, 0, 0), (5, 2, 1)])
   expect after_typing(" L L mHjj u").run.design == sketch([(5, 0, 0), (10, 0, 1)])
   expect after_typing(" L mjj L ").run.design == sketch([(5, 2, 0), (10, 2, 1)])
+}
+
+test "Esc, Enter or m puts a carried peg down, and does nothing more" {
+  var screen = Screen { app: App.new(sketch([(20, 0, 0)])) }
+  expect screen.press_at(20, 0, "m")
+    .contains("The peg moves with the cursor. Press Space to put it down.")
+  _ = screen.press("ll" + each("\x1b", "\r", "m"))
+  expect screen.press("l").contains("A 22") and screen.app.run.design == sketch([(22, 0, 0)])
+  expect screen.app.pen is none and screen.press("u").contains("A 20")
+}
+
+test "another key puts a carried peg down, and then makes an edit of its own" {
+  var screen = Screen { app: App.new(sketch([(20, 0, 0)])) }
+  moved = sketch([(22, 0, 0)])
+  expect screen.press_at(20, 0, "mll2l").contains("A 22")
+  expect screen.app.run.design == moved.with_change(1, peg => peg.color = :red)
+  expect screen.press("u").contains("A 22") and screen.app.run.design == moved
+  expect screen.press("u").contains("A 20")
 }
 
 test "m bends a leg where there was no peg" {
@@ -151,6 +179,22 @@ test "n goes from a standing tile to its break, and then round the other trouble
   expect screen.press("n").contains("this turn is too tight, though the run stops before it")
   expect screen.press("n").contains("Break 1")
   expect after_typing(" L n").notice == "Nothing is wrong."
+}
+
+test "Tab goes round a break and a later tight turn, which the plan lists in that order" {
+  var screen = Screen { app: App.new(sketch([(10, 0, 0), (0, 3, 1), (10, 6, 2)])) }
+  at_break = "Break 1: the turn is too tight."
+  expect screen.press("\t").lines().has(at_break)
+  expect screen.press("\t")
+    .lines()
+    .has("Careful: this turn is too tight, though the run stops before it, at break 1.")
+  expect screen.press("\t").lines().has(at_break)
+  expect plan_lines(screen.app.run)
+    .join("\n")
+    .contains(
+      "MEND THESE FIRST\n  Break 1 at (23.1, 7.5) leaves 14 tiles standing:\n"
+        + "    the turn is too tight.\n  At (14.1, 13.4), this turn is too tight.\n\n"
+    )
 }
 
 fn Screen.wait(edit self, ticks: Int) -> Text {
@@ -230,6 +274,26 @@ test "p ends a branch with a field, and then goes through the samples" {
     and picture_after(" L ppppp") == ["WWW", "WWW", "WWW"]
   expect after_typing(" L L Hp").notice == "A picture field has to be at the end of its branch."
   expect after_typing(" L p J ").notice == "A picture field has to be at the end of its branch."
+}
+
+test "on bare floor, x, p and ] say where to put the cursor, and make no edit" {
+  (key, hint) = each(
+    ("x", "Put the cursor on a peg first."),
+    ("p", "Put the cursor on the end of a branch first."),
+    ("]", "Put the cursor on a picture field first."),
+  )
+
+  var screen = Screen { app: App.new(sketch([(20, 0, 0)])) }
+  expect screen.press_at(10, 5, key).contains(hint) and screen.app.revision == 0
+}
+
+test "] says how large the picture is, and o then finds the leg that feeds it" {
+  var screen = Screen { app: App.new(sketch([(20, 0, 0)])) }
+  expect screen.press_at(20, 0, "p").contains(" 90 tiles")
+  text = screen.press("]")
+  expect text.contains(" 104 tiles") and text.contains("The picture is 9 by 7.")
+  expect screen.press("o").contains("This leg is now locked.")
+  expect screen.press("o").contains("This leg can be tuned again.")
 }
 
 test "a digit paints one tile of a picture" {
@@ -346,6 +410,22 @@ test "+ and - change a detour by a tick, though it bows away from the cursor" {
   text = screen.press("+++++++")
   expect text.contains("B 33 (3 early)") and text.contains("This detour adds 7 ticks.")
   expect screen.press("---------").contains("B 26 (10 early)")
+}
+
+test "= lengthens a detour too, and - is no edit where there's none" {
+  var screen = Screen { app: App.new(sketch([(20, 0, 0)])) }
+  expect screen.press_at(20, 0, "=").contains("This detour adds 1 tick.")
+  for _ in 0..2 { expect screen.press("-").contains("This leg has no detour.") }
+  for tick in [21, 20] { expect screen.press("u").contains("A {tick}") }
+  expect screen.press("u").contains("There's nothing to undo.")
+}
+
+test "+ refuses to make a detour longer than 999 ticks" {
+  longest = sketch([(20, 0, 0)]).with_change(1, peg => peg.detour = 999)
+  var screen = Screen { app: App.new(longest) }
+  text = screen.press_at(20, 0, "+")
+  expect text.contains("A detour can add at most 999 ticks. Put the rest on another leg.")
+  expect text.contains("A 1019") and screen.app.run.design == longest and screen.app.revision == 0
 }
 
 test "t sizes a detour so that the finales coincide, and d flips it" {
