@@ -94,6 +94,7 @@ Also only tested: that a gentle line has even gaps and falls to its end, which l
 | autotune, search, stretch, room | Tuning the whole run, and where its detours can go |
 | plan, safety | The setup plan |
 | app, keys, playback, example | The editor's state and commands |
+| undo | Which designs are kept for `u` and `U` |
 | view, scene, labels, status, canvas, camera | The screen |
 | main | The command line, and when to save |
 | storage, history, keeper | The design's file, its history, its rescue and who may read them |

@@ -6,16 +6,14 @@ import ./color { Color }
 import ./design { Design, Peg }
 import ./example { example }
 import ./floor { Spot, Square }
-import ./history { Role, Step, Timeline }
 import ./layout { Part }
 import ./picture { Picture, Side }
 import ./plan { plan_lines }
 import ./playback { Playback }
 import ./run { Run }
 import ./tuning
+import ./undo { Edits, Step, Timeline }
 import ./vector { Vector }
-
-data Version { step: Step, pen: Size? }
 
 // A peg that moves with the cursor. All of its moves are undone together.
 data Carry { peg: Size, has_moved: Bool = false }
@@ -26,6 +24,8 @@ pub type Page = floor | help | plan(Frozen<List<Text>>)
 // The whole state is copied for each key, so its large parts are Frozen.
 pub type App {
   pub readonly run: Frozen<Run>,
+  // What can be undone and redone. Its present design is the run's.
+  edits: Edits,
   pub readonly cursor: Square = Square { x: 0, y: 0 },
   pub readonly camera: Camera = Camera {},
   // The peg that the next leg will leave from.
@@ -45,11 +45,6 @@ pub type App {
   pub page: Page = :floor,
   // The player has asked for the plan to be printed once the screen closes.
   pub wants_printout: Bool = false,
-  past: List<Version> = [],
-  future: List<Version> = [],
-  last_key: (Key, Mods)? = none,
-  // That key has changed the design since any other was pressed.
-  is_in_streak: Bool = false,
   // Counts the changes to the design, including undo and redo.
   pub readonly revision: Size = 0,
 }
@@ -57,24 +52,14 @@ pub type App {
 // A command that fails with this, a Refusal, an Untunable or an Obstacle has changed nothing.
 pub data Hint { message: Text }
 
-pub fn App.new(take design: Design) -> App { App { run: Frozen.of(Run.of(design)) } }
+pub fn App.new(take design: Design) -> App { App.resume(Timeline.of(design)) }
 
-pub fn App.resume(timeline: Timeline) -> App {
-  App {
-    ..App.new(timeline.present.value),
-    past: timeline.past.map(step => Version { step, pen: none }),
-    future: timeline.future.map(step => Version { step, pen: none }),
-  }
+pub fn App.resume(take timeline: Timeline) -> App {
+  App { run: Frozen.of(Run.of(timeline.present.value)), edits: Edits.new(timeline) }
 }
 
-// All that can be redone is kept, or holding down u and quitting would lose the latest design.
-pub fn App.timeline(self) -> Timeline {
-  Timeline {
-    present: Frozen.of(@run.design),
-    past: history.lasting(@past.map(version => version.step)),
-    future: @future.map(version => version.step),
-  }
-}
+// Returns what has to be saved.
+pub fn App.timeline(self) -> Timeline { @edits.lasting() }
 
 fn App.go_to(edit self, target: Square) {
   @cursor = target
@@ -152,28 +137,15 @@ pub fn App.step_playback(edit self, by_ticks: Int) {
 
 pub fn App.advance_playback(edit self) { @playback = @playback?.advanced(@run.last_tick()) }
 
-// Any other key ends a streak, even one that does nothing.
-pub fn App.note_key(edit self, key: Key, mods: Mods) {
-  if @last_key != (key, mods) { @is_in_streak = false }
-  @last_key = (key, mods)
-}
+pub fn App.note_key(edit self, key: Key, mods: Mods) { @edits.note_key(key, mods) }
 
-fn App.version(self, role: Role) -> Version {
-  Version { step: Step { design: Frozen.of(@run.design), role }, pen: @pen }
-}
-
-fn App.show(edit self, take run: Run) {
+// This forgets whatever was about the run before.
+fn App.replace_run(edit self, take run: Run) {
   @run = Frozen.of(run)
   @revision += 1
-  @is_in_streak = true
   @visited = none
   @tuned_leg = none
   @playback = none
-}
-
-fn App.restore(edit self, version: Version) {
-  @show(Run.of(version.step.design.value))
-  @pen = version.pen
 }
 
 fn App.commit(edit self, take design: Design) {
@@ -183,38 +155,29 @@ fn App.commit(edit self, take design: Design) {
 // Every edit goes through here, so that it can be undone. An edit may renumber the pegs, so the pen
 // stays with its spot.
 fn App.commit_run(edit self, take run: Run) {
-  if not @future.is_empty() { @count_undoing_as_edit() }
-  @past.push(@version(if @is_in_streak { :repeat } else { :opens_streak }))
+  @edits.add(run.design, @pen)
   if @pen is some(pen) { @pen = run.design.peg_at(@run.design.pegs[pen].at) }
-  @show(run)
+  @replace_run(run)
 }
 
-// Keeps all that could be redone, as if it had been, and one more edit had then led back here.
-fn App.count_undoing_as_edit(edit self) {
-  var reached = @version(:opens_streak)
-  while @future.pop() is some(later) {
-    // A role belongs to the edit, so it stays behind with the design from before that.
-    reached.step.role = later.step.role
-    @past.push(replace(edit reached, later))
-  }
-
-  reached.step.role = :opens_streak
-  @past.push(reached)
+fn App.amend_last_edit(edit self, take design: Design) {
+  @edits.amend(design)
+  @replace_run(Run.of(design))
 }
 
-// A streak that's been undone no longer counts as one of the last ten. Otherwise a wrong key that
-// brought many of them back into the past would push designs out of the saved history.
 pub fn App.undo(edit self) {
-  earlier = @past.pop() else fail Hint { message: "There's nothing to undo." }
-  @future.push(@version(if earlier.step.role is :repeat { :repeat } else { :landmark }))
+  earlier = @edits.undo(@pen) else fail Hint { message: "There's nothing to undo." }
   @restore(earlier)
 }
 
-// U may be held down by mistake, so the design that it starts from is a landmark.
 pub fn App.redo(edit self) {
-  later = @future.pop() else fail Hint { message: "There's nothing to redo." }
-  @past.push(@version(if @is_in_streak { later.step.role } else { :landmark }))
+  later = @edits.redo(@pen) else fail Hint { message: "There's nothing to redo." }
   @restore(later)
+}
+
+fn App.restore(edit self, step: Step) {
+  @replace_run(Run.of(step.design.value))
+  @pen = step.pen
 }
 
 fn App.peg_at_cursor(self) -> Size? { @run.design.peg_at(try @cursor.spot()) }
@@ -287,7 +250,7 @@ fn App.drag(edit self, carry: Carry) {
   spot = @cursor.spot() else return
   moved = @run.design.with_change(carry.peg, peg => peg.at = spot)
   pen = @pen
-  if carry.has_moved { @show(Run.of(moved)) } else { @commit(moved) }
+  if carry.has_moved { @amend_last_edit(moved) } else { @commit(moved) }
   @pen = pen
   @carry = Carry { ..carry, has_moved: true }
 }

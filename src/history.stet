@@ -1,37 +1,8 @@
-// What lets undo and redo outlast the program, and the form that it's saved in.
+// The form that timelines are saved in, so that undo and redo outlast the program.
 import bytes { Bytes }
 import crc { crc32 }
 import ./design { Design, Peg }
-
-// After reopening, this many edits can be undone singly, and this many streaks.
-const undo_depth = 10
-
-// A *streak* is the edits that one key makes in a row. An edit's role says how long the design from
-// before it is saved for.
-pub type Role =
-  | opens_streak  // for the last ten streaks
-  | landmark      // for as long, without counting as one of them
-  | repeat        // for the last ten edits
-
-// An edit that can be undone or redone, with the design that this leads to.
-pub data Step { design: Frozen<Design>, role: Role }
-
-// A design, with those that undo and redo lead to. In each list the nearest is last.
-pub data Timeline { present: Frozen<Design>, past: List<Step> = [], future: List<Step> = [] }
-
-pub fn Timeline.of(take design: Design) -> Timeline { Timeline { present: Frozen.of(design) } }
-
-// Returns the steps of a past that outlast quitting.
-pub fn lasting(past: [Step]) -> List<Step> {
-  var kept = List<Step>(), streaks = 0
-  for step in reverse past {
-    if kept.size < undo_depth or step.role is not :repeat { kept.push(step) }
-    if step.role is :opens_streak { streaks += 1 }
-    if streaks == undo_depth { break }
-  }
-
-  kept.reversed()
-}
+import ./undo { Role, Step, Timeline }
 
 // An older history has no roles, and each of its edits is a streak of its own.
 data SavedTimeline {

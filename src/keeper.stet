@@ -1,8 +1,8 @@
 // Keeps the player's work on disk: in the design's own file, or else in a rescue file beside it.
 import file_details
 import io
-import ./history { Timeline }
 import ./storage { Stored }
+import ./undo { Timeline }
 
 // Why the design isn't in its own file, and where it is instead, unless the rescue failed too.
 pub data Problem { cause: io.Error, rescued_to: Path? }

@@ -5,7 +5,8 @@ import io
 import json { Json }
 import system { Disk }
 import ./design { Design, Peg, Refusal }
-import ./history { Timeline }
+import ./history
+import ./undo { Timeline }
 
 data Saved { pegs: List<Peg> }
 

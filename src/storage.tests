@@ -87,8 +87,8 @@ test "whatever failed before, a save works if the disk does, and stores just its
   expect io.read_text("run.json") == "shopping list"
 }
 
-fn step_to(design: Design) -> history.Step {
-  history.Step { design: Frozen.of(design), role: :opens_streak }
+fn step_to(design: Design) -> undo.Step {
+  undo.Step { design: Frozen.of(design), role: :opens_streak }
 }
 
 test "a design that fits on the disk is saved, though its history would take that room" (spare: u16)

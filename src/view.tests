@@ -91,6 +91,11 @@ test "undo takes the pen back too, and a new edit leaves nothing to redo" {
   expect after_typing(" L uJ U").notice == "There's nothing to redo."
 }
 
+test "each design that an edit after u has kept comes back with its own pen" {
+  (undos, pen) = each<(Int, Size?)>((1, 1), (2, 3), (3, 2), (4, 1), (5, 0), (6, none))
+  expect after_typing(" L L L uuJ " + "u".repeat(undos)).pen == pen
+}
+
 test "an edit after u keeps what was undone, and the undoing is one edit" {
   var screen = Screen { app: App.new(sketch([(20, 0, 0)])) }
   expect screen.press("LL+++uu-").contains("A 20")
@@ -761,6 +766,14 @@ fn Screen.reopened(self) -> Screen {
   timeline = @app.timeline()
   saved = history.timeline_at(timeline.present, history.encode([timeline]))
   Screen { app: App.resume(saved else panic("it's this design's")) }
+}
+
+test "whatever is typed, the design that's saved is the one that's shown" (
+  begins_with_example: Bool,
+  choices: List<u8>,
+) {
+  app = after_strokes(begins_with_example, choices).app
+  expect app.timeline().present.value == app.run.design
 }
 
 // On the last peg of a line, most of these edit at every press, and r never does.
