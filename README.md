@@ -97,6 +97,7 @@ Also only tested: that a gentle line has even gaps and falls to its end, which l
 | undo | Which designs are kept for `u` and `U` |
 | view, scene, labels, status, canvas, camera | The screen |
 | main | The command line, and when to save |
-| storage, history, keeper | The design's file, its history, its rescue and who may read them |
+| keeper, storage | The design's file, its history and its rescue |
+| design_json, history, privacy | What those files hold, and who may read them |
 | proofs/topple | The invariant behind the model's proof |
 | drawings.tests | Random designs for the tests |

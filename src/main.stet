@@ -8,10 +8,11 @@ import terminal
 import extra/term_ui as ui
 import extra/tui { Style }
 import ./app { App }
+import ./design_json { Unreadable }
 import ./keeper { Keeper }
 import ./plan { plan_lines }
 import ./run { Run }
-import ./storage { Stored, Unreadable }
+import ./storage { Stored }
 import ./view
 
 // Designs a domino run. FILE is made if it's missing, and is saved as you work.
@@ -129,7 +130,7 @@ fn report_unsaved(state: State) {
     fail Failure { message: "can't save the design, so it's in {rescue}: {problem.cause}" }
   }
 
-  Console.print(storage.encode(state.app.run.design).trim_end())
+  Console.print(design_json.encode(state.app.run.design).trim_end())
   fail Failure { message: "can't save the design, so it's printed above: {problem.cause}" }
 }
 

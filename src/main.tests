@@ -8,6 +8,7 @@ import server/scenarios {
   HostProcess, becomes_true, main_host, read_file, run_command, start_command, write_file,
 }
 import ./design { Design, Detour }
+import ./design_json
 import ./example { example }
 import ./helpers { sketch, three_branches, with_locks, with_side_shows }
 import ./picture
@@ -33,7 +34,7 @@ fn open_editor(name: Str = "run.json") -> HostProcess {
 // Returns whether the editor has given the terminal's usual screen back.
 fn has_left_screen(editor: HostProcess) -> Bool { editor.terminal_output().contains("\x1b[?1049l") }
 
-fn saved(name: Str = "run.json") -> Design? { storage.decode(try read_file(name)) }
+fn saved(name: Str = "run.json") -> Design? { design_json.decode(try read_file(name)) }
 
 // Returns what the editor printed once it had given the screen back.
 fn last_words(editor: HostProcess) -> Text {
@@ -46,7 +47,7 @@ fn plain_line(detour: Detour = 0) -> Design {
 
 // The cursor begins in the middle of the line.
 fn open_plain_line() -> HostProcess {
-  write_file("run.json", storage.encode(plain_line()))
+  write_file("run.json", design_json.encode(plain_line()))
   open_editor()
 }
 
@@ -201,7 +202,7 @@ test "two editors of one file don't erase each other's work" with scenarios {
 test "once something else has changed the file, my work goes to the first free rescue file"
     with scenarios {
   scenarios.run(main, autostart: false, () => {
-    (theirs, earlier) = (storage.encode(plain_line()) + "\n", storage.encode(sketch([])))
+    (theirs, earlier) = (design_json.encode(plain_line()) + "\n", design_json.encode(sketch([])))
     write_file("run.json.rescued", earlier)
     editor = open_plain_line()
     write_file("run.json", theirs)
@@ -228,7 +229,8 @@ test "the exit names the rescue file, and prints the design only if that has fai
     editor.type_text("+q")
     expect editor.wait_for_exit(1s) == 1 and read_file("run.json") == "shopping list"
     expect last_words(editor).contains("run.json.rescued") == not is_full
-    expect last_words(editor).contains(storage.encode(plain_line(detour: 1)).trim_end()) == is_full
+    expect last_words(editor).contains(design_json.encode(plain_line(detour: 1)).trim_end())
+      == is_full
     expect saved("run.json.rescued") == if is_full { none } else { plain_line(detour: 1) }
   })
 }
@@ -241,7 +243,7 @@ test "a rescue goes on until exit, even if the file is put back or the floor is 
     press(editor, "HHX", "Your work is rescued in run.json.rescued")
     expect saved("run.json.rescued") == Design.empty()
 
-    write_file("run.json", storage.encode(plain_line()))
+    write_file("run.json", design_json.encode(plain_line()))
     editor.type_text("uq")
     expect editor.wait_for_exit(1s) == 1 and saved("run.json.rescued") == plain_line()
   })
@@ -279,7 +281,7 @@ type Meddling =
 fn meddle(meddling: Meddling, round: Size, edit theirs: Map<Text, Text>) {
   match meddling {
     :write(target) => {
-      (name, contents) = (design_names[target], storage.encode(sketch([(0, round + 1, 0)])))
+      (name, contents) = (design_names[target], design_json.encode(sketch([(0, round + 1, 0)])))
       if io.stat("./{name}")?.kind == :folder { io.remove("./{name}") }
       write_file(name, contents)
       theirs[name] = contents
@@ -310,7 +312,7 @@ test "whatever else happens to the files, each edit is where the screen says, an
       editor.type_text("+")
       _ = tasks.sleep(250ms)
       mine = rescue_named_in(screen(editor)) else "run.json"
-      expect read_file(mine) == storage.encode(plain_line(detour: round + 1))
+      expect read_file(mine) == design_json.encode(plain_line(detour: round + 1))
       expect theirs.all((name, contents) => read_file(name) == contents)
     }
   })
@@ -347,7 +349,7 @@ test "whatever happens to the files, and whenever, the exit leaves my design whe
         :pause => {
           _ = tasks.sleep(1s)
           if rescue_named_in(screen(editor)) is some(name) {
-            expect read_file(name) == storage.encode(plain_line(detour))
+            expect read_file(name) == design_json.encode(plain_line(detour))
           }
         }
         :other(meddling) => meddle(meddling, round, edit theirs)
@@ -367,7 +369,7 @@ test "whatever happens to the files, and whenever, the exit leaves my design whe
     }
 
     mine = rescue else "run.json"
-    expect read_file(mine) == storage.encode(plain_line(detour))
+    expect read_file(mine) == design_json.encode(plain_line(detour))
     expect code != 0 or rescue is none
 
     // Its history is there too.
@@ -394,7 +396,7 @@ fn plan_of(name: Str) -> Text { run_command("{name} --plan").stdout }
 test "a rescue file that's deleted is made again, and one that's replaced gives way to the next"
     with scenarios {
   scenarios.run(main, autostart: false, () => {
-    (first, second) = (storage.encode(example()), storage.encode(three_branches()))
+    (first, second) = (design_json.encode(example()), design_json.encode(three_branches()))
     editor = open_plain_line()
     write_file("run.json", first)
     press(editor, "+", "Your work is rescued in run.json.rescued")
@@ -470,7 +472,7 @@ test "a crash or a failing disk leaves the old design or the new, and an exit lo
     with scenarios {
   scenarios.run(main, autostart: false, () => {
     (before, after) = (sketch([]), sketch([(5, 0, 0)]))
-    write_file("run.json", storage.encode(before))
+    write_file("run.json", design_json.encode(before))
     editor = open_editor()
     simulate(() => {
       editor.type_text(" L ")
@@ -484,7 +486,7 @@ test "a crash or a failing disk leaves the old design or the new, and an exit lo
     if editor.exit_code() == 1 and last_words(editor).contains("run.json.rescued") {
       expect saved("run.json.rescued") == after
     } else if editor.exit_code() == 1 {
-      expect editor.terminal_output().contains(storage.encode(after).trim_end())
+      expect editor.terminal_output().contains(design_json.encode(after).trim_end())
     }
   })
 }
@@ -522,7 +524,7 @@ test "Enter prints the plan of a design that has to be rescued" with scenarios {
   scenarios.run(main, autostart: false, () => {
     editor = open_plain_line()
     _ = saved_after(editor, "+")
-    write_file("run.json", storage.encode(example()))
+    write_file("run.json", design_json.encode(example()))
     editor.type_text("s\r")
     expect editor.wait_for_exit(1s) == 1 and saved() == example()
     expect last_words(editor).contains("A finishes at tick 21")
@@ -589,7 +591,7 @@ test "ten edits can be undone after reopening, unless the file has another desig
     press(second, "u".repeat(10), "A 22")
     quit(second)
 
-    write_file("run.json", storage.encode(example()))
+    write_file("run.json", design_json.encode(example()))
     third = open_editor()
     press(third, "u", "There's nothing to undo.")
     expect screen(third).contains("151 tiles")
@@ -624,8 +626,8 @@ test "a painted picture outlasts a hundred presses of p and a kill" with scenari
 test "an earlier save that's put back has nothing to undo, but a blank line changes nothing"
     with scenarios {
   (contents, after_undo) = each(
-    (storage.encode(plain_line(detour: 1)), "There's nothing to undo."),
-    (storage.encode(plain_line(detour: 2)) + "\n", "A 21"),
+    (design_json.encode(plain_line(detour: 1)), "There's nothing to undo."),
+    (design_json.encode(plain_line(detour: 2)) + "\n", "A 21"),
   )
 
   scenarios.run(main, autostart: false, () => {
@@ -759,8 +761,8 @@ test "whatever is wrong with the history, the design opens and is saved on time"
     first.type_text("+".repeat(10))
     quit(first)
 
-    (name, theirs) = ("run.json.history", storage.encode(example()))
-    design_size = storage.encode(plain_line(detour: 11)).size
+    (name, theirs) = ("run.json.history", design_json.encode(example()))
+    design_size = design_json.encode(plain_line(detour: 11)).size
     io.remove("run.json.history")
     match trouble {
       :garbage => write_file(name, "shopping list")
@@ -802,7 +804,7 @@ test "a history that couldn't be saved is tried again" with scenarios {
 test "locks outlast quitting, and keep T and + from a leg until they're undone" with scenarios {
   scenarios.run(main, autostart: false, () => {
     the_y = sketch([(10, 0, 0), (20, -10, 1), (60, -10, 2), (20, 10, 1), (40, 10, 4)])
-    write_file("run.json", storage.encode(the_y))
+    write_file("run.json", design_json.encode(the_y))
     plan = run_command("run.json --plan").stdout
 
     // The cursor begins at (30, 0), and these keys take it to (20, 10) and on to (40, 10).
@@ -840,7 +842,7 @@ test "an edit is saved before T begins, since that can take longer than a save m
 
 test "a side show outlasts quitting, and one u then makes it a finale" with scenarios {
   scenarios.run(main, autostart: false, () => {
-    write_file("run.json", storage.encode(three_branches()))
+    write_file("run.json", design_json.encode(three_branches()))
     first = open_editor()
 
     // The cursor begins at (45, 5), and these keys take it to (30, -10).
@@ -943,7 +945,7 @@ test "a design's other files are as private as its own was when I opened it" wit
   mode = each(0o600, 0o644)
   has_history = each(false, true)
   scenarios.run(main, autostart: false, () => {
-    write_file("run.json", storage.encode(plain_line()))
+    write_file("run.json", design_json.encode(plain_line()))
     file_details.chmod("run.json", mode)
     if has_history {
       write_file("run.json.history", "")
@@ -958,7 +960,7 @@ test "a design's other files are as private as its own was when I opened it" wit
     _ = saved_after(editor, "+")
     expect mode_of("run.json") == mode
 
-    write_file("run.json", storage.encode(example()))
+    write_file("run.json", design_json.encode(example()))
     _ = saved_after(editor, "+")
     expect mode_of("run.json.rescued") == mode and mode_of("run.json.rescued.history") == mode
   })
@@ -967,7 +969,7 @@ test "a design's other files are as private as its own was when I opened it" wit
 test "a mode that I widen while editing lasts only if I make no edit" with scenarios {
   (keys, mode, history_mode) = each<(Text, Int, Int?)>(("", 0o644, none), ("+", 0o600, 0o600))
   scenarios.run(main, autostart: false, () => {
-    write_file("run.json", storage.encode(plain_line()))
+    write_file("run.json", design_json.encode(plain_line()))
     file_details.chmod("run.json", 0o600)
     editor = open_editor()
     file_details.chmod("run.json", 0o644)
@@ -990,7 +992,7 @@ test "whatever happens to the files, none that's written gives more access than 
   rounds: List<(Meddling?, Access?)>,
 ) with scenarios {
   scenarios.run(main, autostart: false, () => {
-    write_file("run.json", storage.encode(plain_line()))
+    write_file("run.json", design_json.encode(plain_line()))
     file_details.chmod("run.json", access | if is_read_only { 0o400 } else { 0o600 })
     editor = open_editor()
     var theirs = Map<Text, Text>()
@@ -1005,7 +1007,7 @@ test "whatever happens to the files, none that's written gives more access than 
       editor.type_text("+")
       _ = tasks.sleep(250ms)
       mine = rescue_named_in(screen(editor)) else "run.json"
-      expect read_file(mine) == storage.encode(plain_line(detour: round + 1))
+      expect read_file(mine) == design_json.encode(plain_line(detour: round + 1))
       expect mode_of("{mine}.history") is not none and not screen(editor).contains("Undo won't")
       expect not gives_more_than(mine, access) and not gives_more_than("{mine}.history", access)
     }
@@ -1016,7 +1018,7 @@ test "no file of a private design is open to others, even in the middle of a sav
   is_rescued = each(false, true)
   scenarios.run(main, autostart: false, () => {
     already_there = io.list_names(".")
-    write_file("run.json", storage.encode(plain_line()))
+    write_file("run.json", design_json.encode(plain_line()))
     file_details.chmod("run.json", 0o600)
     editor = open_editor()
     if is_rescued { write_file("run.json", "shopping list") } else { io.remove("run.json") }
@@ -1032,9 +1034,9 @@ test "no file of a private design is open to others, even in the middle of a sav
 
 test "a history that's too open is put right though my work is rescued, unless it's a design"
     with scenarios {
-  (contents, mode) = each((Text("a history"), 0o600), (storage.encode(example()), 0o644))
+  (contents, mode) = each((Text("a history"), 0o600), (design_json.encode(example()), 0o644))
   scenarios.run(main, autostart: false, () => {
-    write_file("run.json", storage.encode(plain_line()))
+    write_file("run.json", design_json.encode(plain_line()))
     file_details.chmod("run.json", 0o600)
     write_file("run.json.history", contents)
     file_details.chmod("run.json.history", 0o644)
@@ -1050,7 +1052,7 @@ test "a new design's files follow the umask, and so do those of one that's open 
   is_new = each(true, false)
   scenarios.run(main, autostart: false, () => {
     if not is_new {
-      write_file("run.json", storage.encode(Design.empty()))
+      write_file("run.json", design_json.encode(Design.empty()))
       file_details.chmod("run.json", 0o777)
     }
 

@@ -1,63 +1,13 @@
-// Keeps a design in a JSON file, and its history in a file beside that.
+// Reads and writes a design's two files: its own, and the history beside that.
 import file_changes { Snapshot }
 import file_details
 import io
-import json { Json }
 import system { Disk }
-import ./design { Design, Peg, Refusal }
+import ./design { Design }
+import ./design_json { is_design }
 import ./history
+import ./privacy { Privacy }
 import ./undo { Timeline }
-
-data Saved { pegs: List<Peg> }
-
-Saved is Json { is_saved = true }
-
-pub data Unreadable { reason: LogLine }
-
-pub fn encode(design: Design) -> Text { json.encode(Saved { pegs: design.pegs }) + "\n" }
-
-pub fn decode(bytes: [u8]) -> Design {
-  Design.of(json.decode_saved<Saved>(bytes).pegs) catch e {
-    fail Unreadable {
-      reason: match e {
-        json.Error(problem) => "{problem}"
-        Refusal(refusal) => "its pegs break a rule ({refusal.name})"
-      },
-    }
-  }
-}
-
-// The permissions of the group and others that a design's file lacked when it was opened. No file
-// that's written for that design may have them.
-pub type Privacy { withheld: u16 }
-
-// A new design withholds nothing.
-fn Privacy.of(path: Path) -> Privacy {
-  found = file_details.metadata(path, follow: true) else return Privacy { withheld: 0 }
-  Privacy { withheld: u16(~found.mode & 0o077) }
-}
-
-// The umask may take more away.
-fn Privacy.new_file_mode(self) -> Int { 0o666 & ~Int(@withheld) }
-
-// Returns the mode that a file should have instead, if it's too open.
-fn Privacy.narrower_mode(self, path: Path) -> Int? {
-  mode = (try file_details.metadata(path, follow: true)).mode
-  if (mode & Int(@withheld)) == 0 { none } else { mode & ~Int(@withheld) }
-}
-
-// A save keeps the mode of the file that it replaces, so this has to come first. The file is opened
-// because chmod doesn't follow a link.
-fn Privacy.protect(self, path: Path) {
-  mode = @narrower_mode(path) else return
-  file_details.set_metadata(io.open_to_write(path), mode: mode)
-}
-
-// A design that has the history's name is someone else's.
-fn Privacy.protect_history(self, file: Path) {
-  mode = @narrower_mode(file) else return
-  if not is_design(io.read(file)) { file_details.chmod(file, mode) }
-}
 
 // The bytes of a design's file, which are none if it's missing, and the timeline that's at them.
 data Contents { bytes: List<u8>?, timeline: Timeline }
@@ -76,9 +26,9 @@ pub type Stored {
 
 // A missing file holds an empty design.
 pub fn load(path: Path) -> Stored {
-  privacy = Privacy.of(path)
+  privacy = Privacy.of(mode_of(path))
   bytes = file_changes.snapshot(path).bytes
-  design = if bytes is some(found) { decode(found) } else { Design.empty() }
+  design = if bytes is some(found) { design_json.decode(found) } else { Design.empty() }
   Stored { known: Contents { bytes, timeline: Timeline.of(design) }, privacy }
 }
 
@@ -144,7 +94,7 @@ fn Stored.save_design(edit self, path: Path, timeline: Timeline) {
   @is_behind = true  // until this has succeeded
 
   // The history holds the design even if this save can't go on.
-  @privacy.protect_history(history_path(path)) catch _ {}
+  @narrow_history(history_path(path)) catch _ {}
   found = @last_written(path)
   is_there = found.bytes is not none and found.timeline.present == timeline.present
   if is_there and @unconfirmed.is_empty() {
@@ -154,10 +104,14 @@ fn Stored.save_design(edit self, path: Path, timeline: Timeline) {
 
   // The two files can't be replaced at once. So first the history is made to suit both designs,
   // since a crash could leave either. If that fails, the design is saved all the same.
-  bytes = encode(timeline.present.value).into_bytes()
+  bytes = design_json.encode(timeline.present.value).into_bytes()
   @save_history(path, found, [timeline, found.timeline], room_to_leave: bytes.size) catch _ {}
 
-  @privacy.protect(path)
+  // The new file gets the old one's mode. That's opened because chmod doesn't follow a link.
+  if @privacy.narrower_mode(mode_of(path)) is some(mode) {
+    file_details.set_metadata(io.open_to_write(path), mode: mode)
+  }
+
   @unconfirmed.push_unique(Contents { bytes, timeline })
   Snapshot { bytes: found.bytes }.replace_if_unchanged(path, bytes, mode: @privacy.new_file_mode())
   self = Stored { known: Contents { bytes, timeline }, privacy: @privacy }
@@ -171,6 +125,12 @@ fn Stored.last_written(edit self, path: Path) -> Contents {
   if @unconfirmed.last() is some(contents) { return contents }
   if bytes is not none and bytes != @known.bytes { fail io.error(path, :changed) }
   Contents { ..@known, bytes }
+}
+
+// A design that has the history's name is someone else's.
+fn Stored.narrow_history(self, file: Path) {
+  mode = @privacy.narrower_mode(mode_of(file)) else return
+  if not is_design(io.read(file)) { file_details.chmod(file, mode) }
 }
 
 // The history mustn't take the time or the room that the design needs. A disk rounds each file up
@@ -194,7 +154,7 @@ fn Stored.save_history(
     file_details.append(file, [], mode: @privacy.new_file_mode())
   }
 
-  @privacy.protect_history(file)
+  @narrow_history(file)
 
   free = free_bytes(path)
   io.update(file, wait: history_wait, had => {
@@ -209,10 +169,7 @@ fn Stored.save_history(
   })
 }
 
-fn is_design(bytes: [u8]) -> Bool {
-  _ = decode(bytes) catch _ { return false }
-  true
-}
+fn mode_of(path: Path) -> Int? { file_details.metadata(path, follow: true)?.mode }
 
 // Some disks don't say.
 fn free_bytes(path: Path) -> Int? {

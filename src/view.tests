@@ -2,6 +2,7 @@
 import random
 import extra/tui { Frame }
 import ./design { Design, Peg }
+import ./design_json
 import ./drawings { tangled }
 import ./floor { Coordinate, Spot, Square }
 import ./helpers { sketch, three_branches, with_locks, with_side_shows }
@@ -10,7 +11,6 @@ import ./picture { samples }
 import ./plan { plan_lines }
 import ./pose
 import ./run as runs
-import ./storage
 
 type Screen { app: App = App.new(Design.empty()), session: ui.Session = ui.Session.new((80, 24)) }
 
@@ -708,7 +708,7 @@ test "whatever is drawn can be set up, and has the same timings after it's saved
     )
   }
 
-  reopened = runs.Run.of(storage.decode(storage.encode(run.design)))
+  reopened = runs.Run.of(design_json.decode(design_json.encode(run.design)))
   expect reopened.design == run.design and reopened.toppling.falls == run.toppling.falls
   expect plan_lines(reopened) == plan_lines(run)
 }
