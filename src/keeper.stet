@@ -7,42 +7,40 @@ import ./undo { Timeline }
 // Why the design isn't in its own file, and where it is instead, unless the rescue failed too.
 pub data Problem { cause: io.Error, rescued_to: Path? }
 
-type Rescue { path: Path, stored: Stored }
-
 // `problem` is that of the last save.
-pub type Keeper { own: Stored, rescue: Rescue? = none, pub readonly problem: Problem? = none }
+pub type Keeper { own: Stored, rescue: Stored? = none, pub readonly problem: Problem? = none }
 
 pub fn Keeper.new(take own: Stored) -> Keeper { Keeper { own } }
 
 // Returns why the file that has the design has no history.
 pub fn Keeper.history_problem(self) -> io.Error? {
-  if @problem is none { @own.history_problem } else { @rescue?.stored.history_problem }
+  if @problem is none { @own.history_problem } else { @rescue?.history_problem }
 }
 
 // The design's own file is tried first each time, until something else has changed it.
-pub fn Keeper.save(edit self, path: Path, timeline: Timeline) {
+pub fn Keeper.save(edit self, timeline: Timeline) {
   if @problem?.cause.reason is not :changed {
     @problem = none
-    @own.save(path, timeline) catch cause { @problem = Problem { cause, rescued_to: none } }
+    @own.save(timeline) catch cause { @problem = Problem { cause, rescued_to: none } }
   }
 
   cause = copy (@problem else return).cause
-  @problem = Problem { cause, rescued_to: @save_rescue(path, timeline) catch _ { none } }
+  @problem = Problem { cause, rescued_to: @save_rescue(timeline) catch _ { none } }
 }
 
 // Saves as if there had just been an edit, since the files may not be as the last save left them.
-pub fn Keeper.save_afresh(edit self, path: Path, timeline: Timeline) {
+pub fn Keeper.save_afresh(edit self, timeline: Timeline) {
   @own.owe_save()
-  if edit @rescue is some(rescue) { rescue.stored.owe_save() }
-  @save(path, timeline)
+  if edit @rescue is some(rescue) { rescue.owe_save() }
+  @save(timeline)
 }
 
 // This keeps to one file, unless something else writes to that too, or puts what can't be read in
 // its place. It looks even if there's been no edit, since the player is told that her work is
 // there.
-fn Keeper.save_rescue(edit self, path: Path, timeline: Timeline) -> Path? {
+fn Keeper.save_rescue(edit self, timeline: Timeline) -> Path? {
   if edit @rescue is some(rescue) {
-    rescue.stored.recheck(rescue.path) catch e {
+    rescue.recheck() catch e {
       if e.reason is not :denied | :is_folder | :not_file { fail e }
       @rescue = none
     }
@@ -50,11 +48,11 @@ fn Keeper.save_rescue(edit self, path: Path, timeline: Timeline) -> Path? {
 
   loop {
     if @rescue is none {
-      @rescue = Rescue { path: free_rescue_path(path), stored: Stored.new(@own.privacy) }
+      @rescue = Stored.new(free_rescue_path(@own.path), @own.privacy)
     }
 
     edit rescue = @rescue else panic("one was just begun")
-    rescue.stored.save(rescue.path, timeline) catch io.Error { reason: :changed, .. } {
+    rescue.save(timeline) catch io.Error { reason: :changed, .. } {
       @rescue = none
       continue
     }

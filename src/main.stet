@@ -44,14 +44,14 @@ fn load(path: Path) -> Stored {
   }
 }
 
-fn State.save(edit self, path: Path) {
-  @keeper.save(path, @app.timeline())
+fn State.save(edit self) {
+  @keeper.save(@app.timeline())
   @saved_revision = @app.revision
 }
 
 // If the player has changed nothing, nothing is written.
-fn State.save_on_exit(edit self, path: Path) {
-  if @app.revision > 0 { @keeper.save_afresh(path, @app.timeline()) }
+fn State.save_on_exit(edit self) {
+  if @app.revision > 0 { @keeper.save_afresh(@app.timeline()) }
 }
 
 fn State.needs_saving(self) -> Bool {
@@ -62,17 +62,17 @@ fn State.needs_saving(self) -> Bool {
 
 // No timer runs while the program is suspended, or while T searches. This has to see those keys
 // before the view does, and passes them on.
-fn save_before_waits(path: Path, edit state: State) {
+fn save_before_waits(edit state: State) {
   ui.intercept_keys(event => {
-    if event is :key(:char('z'), :ctrl) | :key(:char('T'), _) { state.save(path) }
+    if event is :key(:char('z'), :ctrl) | :key(:char('T'), _) { state.save() }
     false
   })
 }
 
 // After a failure the player can work on, and the save is tried again. That also puts right a
 // rescue file that something else has deleted or changed.
-fn autosave(path: Path, edit state: State) {
-  if state.needs_saving() and ui.every("save", save_interval) { state.save(path) }
+fn autosave(edit state: State) {
+  if state.needs_saving() and ui.every("save", save_interval) { state.save() }
 
   show_problems(state.keeper)
 }
@@ -93,7 +93,7 @@ fn show_problems(keeper: Keeper) {
 
 fn edit_design(path: Path) -> u8 {
   var stored = load(path)
-  stored.load_history(path)
+  stored.load_history()
   var state = State { app: App.resume(stored.timeline()), keeper: Keeper.new(stored) }
 
   // There's no use for the mouse, or for Alt, which would swallow a key that's typed just after
@@ -101,12 +101,12 @@ fn edit_design(path: Path) -> u8 {
   options = ui.Options { uses_mouse: false, uses_alt: false }
   (ending, received) = terminal.full_screen(time_to_stop, screen => with ScreenIo = screen.io() {
     ui.run(edit state, options, (edit draft, edit provider) => with ui.View = edit provider {
-      save_before_waits(path, edit draft)
+      save_before_waits(edit draft)
       view.show(edit draft.app)
-      autosave(path, edit draft)
+      autosave(edit draft)
     })
   }) catch e {
-    state.save_on_exit(path)
+    state.save_on_exit()
     report_unsaved(state)
     fail Failure { message: "can't use the terminal: {e}" }
   }
@@ -114,7 +114,7 @@ fn edit_design(path: Path) -> u8 {
   // If a signal stopped the program, it exits by that signal once main has returned.
   if received is some(signal) { Signals.exit_with_signal(signal) }
 
-  state.save_on_exit(path)
+  state.save_on_exit()
   if state.app.wants_printout { print_plan(state.app.run) }
   report_unsaved(state)
   match ending {

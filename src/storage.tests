@@ -26,7 +26,7 @@ test "whatever failed before, a save works if the disk does, and stores just its
     }
 
     is_saved = {
-      stored.save("run.json", timeline)
+      stored.save(timeline)
       true
     } catch _ {
       false
@@ -40,10 +40,7 @@ test "whatever failed before, a save works if the disk does, and stores just its
 
   // Nor does an earlier failure let it erase what someone else wrote.
   io.save("run.json", "shopping list")
-  expect stored.save("run.json", Timeline.of(sketch([(9, 0, 0)]))) fails io.Error {
-    reason: :changed,
-    ..,
-  }
+  expect stored.save(Timeline.of(sketch([(9, 0, 0)]))) fails io.Error { reason: :changed, .. }
 
   expect io.read_text("run.json") == "shopping list"
 }
@@ -58,22 +55,35 @@ test "a design that fits on the disk is saved, though its history would take tha
     sketch([(5, 0, 0)]).with_change(1, peg => peg.picture = picture.samples[0].resized(99, 99))
   var stored = load("run.json")
   Fs.free_bytes = design_json.encode(design).size + spare
-  stored.save("run.json", Timeline { ..Timeline.of(design), past: [step_to(design)] })
+  stored.save(Timeline { ..Timeline.of(design), past: [step_to(design)] })
   expect load("run.json").timeline().present.value == design
 }
 
 test "an editor that's overtaken in the middle of a save leaves the other's history alone"
     with Fs, Disk, FileInfo, FileControl = FakeDisk.new() {
   var (slow, quick) = (load("run.json"), load("run.json"))
-  found = slow.last_written("run.json")
+  found = slow.last_written()
   theirs = Timeline { ..Timeline.of(sketch([])), past: [step_to(Design.empty())] }
-  quick.save("run.json", theirs)
-  expect slow.save_history("run.json", found, [found.timeline], room_to_leave: 0) fails io.Error {
+  quick.save(theirs)
+  expect slow.write_history(found, [found.timeline], room_to_leave: 0) fails io.Error {
     reason: :changed,
     ..,
   }
 
   var reopened = load("run.json")
-  reopened.load_history("run.json")
+  reopened.load_history()
   expect reopened.timeline() == theirs
+}
+
+test "whichever call fails, a private design isn't written to a history that's too open"
+    with Fs, Disk, FileInfo, FileControl = FakeDisk.new() {
+  io.save("run.json", design_json.encode(sketch([])))
+  file_details.chmod("run.json", 0o600)
+  io.save("run.json.history", "a history")
+  file_details.chmod("run.json.history", 0o644)
+  var stored = load("run.json")
+  Fs.failing_calls = [each(0..40)]
+  stored.save(Timeline.of(sketch([(5, 0, 0)]))) catch _ {}
+  Fs.failing_calls = []
+  expect mode_of("run.json.history") == 0o600 or io.read("run.json.history") == "a history".bytes
 }
