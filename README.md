@@ -96,8 +96,8 @@ Also only tested: that a gentle line has even gaps and falls to its end, which l
 | app, keys, playback, example | The editor's state and commands |
 | undo | Which designs are kept for `u` and `U` |
 | view, scene, labels, status, canvas, camera | The screen |
-| main | The command line, and when to save |
-| keeper, storage | The design's file, its history and its rescue |
+| main | The command line, and the timer for saves |
+| keeper, storage | When a save is owed and where it goes, and how it's made |
 | design_json, history, privacy | What those files hold, and who may read them |
 | proofs/topple | The invariant behind the model's proof |
 | drawings.tests | Random designs for the tests |

@@ -31,7 +31,7 @@ const save_interval = 150ms
 
 type Failure { message: LogLine }
 
-type State { app: App, keeper: Keeper, saved_revision: Size = 0 }
+type State { app: App, keeper: Keeper }
 
 fn load(path: Path) -> Stored {
   storage.load(path) catch e {
@@ -44,21 +44,9 @@ fn load(path: Path) -> Stored {
   }
 }
 
-fn State.save(edit self) {
-  @keeper.save(@app.timeline())
-  @saved_revision = @app.revision
-}
+fn State.save(edit self) { @keeper.save(@app.revision, @app.timeline()) }
 
-// If the player has changed nothing, nothing is written.
-fn State.save_on_exit(edit self) {
-  if @app.revision > 0 { @keeper.save_afresh(@app.timeline()) }
-}
-
-fn State.needs_saving(self) -> Bool {
-  @app.revision != @saved_revision
-    or @keeper.problem is not none
-    or @keeper.history_problem() is not none
-}
+fn State.save_on_exit(edit self) { @keeper.save_on_exit(@app.revision, @app.timeline()) }
 
 // No timer runs while the program is suspended, or while T searches. This has to see those keys
 // before the view does, and passes them on.
@@ -69,10 +57,11 @@ fn save_before_waits(edit state: State) {
   })
 }
 
-// After a failure the player can work on, and the save is tried again. That also puts right a
-// rescue file that something else has deleted or changed.
+// After a failure the player can work on.
 fn autosave(edit state: State) {
-  if state.needs_saving() and ui.every("save", save_interval) { state.save() }
+  if state.keeper.is_save_owed(state.app.revision) and ui.every("save", save_interval) {
+    state.save()
+  }
 
   show_problems(state.keeper)
 }

@@ -1,4 +1,5 @@
-// Reads and writes a design's two files: its own, and the history beside that.
+// Reads and writes a design's two files: its own, and the history beside that. It's for the keeper
+// to say when.
 import file_changes { Snapshot }
 import file_details
 import io
@@ -20,8 +21,8 @@ pub type Stored {
   pub readonly privacy: Privacy,
   known: Contents,
   unconfirmed: List<Contents> = [],
-  // A save is owed, even if the timeline is the known one.
-  is_behind: Bool = false,
+  // The last save of the design failed.
+  pub readonly has_failed: Bool = false,
   // Why the design was last saved without its history.
   pub readonly history_problem: io.Error? = none,
 }
@@ -34,14 +35,9 @@ pub fn load(path: Path) -> Stored {
   Stored { path, privacy, known: Contents { bytes, timeline: Timeline.of(design) } }
 }
 
-// For a file that's yet to be made, even if the design is empty.
+// For a file that's yet to be made.
 pub fn Stored.new(path: Path, privacy: Privacy) -> Stored {
-  Stored {
-    path,
-    privacy,
-    known: Contents { bytes: none, timeline: Timeline.of(Design.empty()) },
-    is_behind: true,
-  }
+  Stored { path, privacy, known: Contents { bytes: none, timeline: Timeline.of(Design.empty()) } }
 }
 
 // The player didn't name this file, so a link there isn't trusted, and a pipe could hang.
@@ -64,17 +60,8 @@ pub fn Stored.exists(self) -> Bool { @known.bytes is not none }
 
 pub fn Stored.timeline(self) -> read Timeline { @known.timeline }
 
-pub fn Stored.holds(self, timeline: Timeline) -> Bool {
-  not @is_behind and timeline == @known.timeline
-}
-
-// Has the next save look at both files, as it would after an edit.
-pub fn Stored.owe_save(edit self) { @is_behind = true }
-
-// A save is owed if something else has deleted or changed the file.
-pub fn Stored.recheck(edit self) {
-  if @current_bytes() != @known.bytes { @owe_save() }
-}
+// Looks at whether something else has deleted or changed the design's file.
+pub fn Stored.has_changed(self) -> Bool { @current_bytes() != @known.bytes }
 
 // Something else may have put a pipe in the file's place, and reading that could hang.
 fn Stored.current_bytes(self) -> List<u8>? {
@@ -85,18 +72,16 @@ fn Stored.current_bytes(self) -> List<u8>? {
 // This fails if someone else has changed the file, such as a second copy of this program, since
 // saving would erase their work. A file that was deleted is made again.
 pub fn Stored.save(edit self, timeline: Timeline) {
-  if @holds(timeline) and @history_problem is none { return }
-
   // This comes first, since the history holds the design even if the save can't go on.
   narrowing_problem = @narrow_history()
-  if not @holds(timeline) {
-    @is_behind = true  // until this has succeeded
-    @write_design(timeline, is_history_private: narrowing_problem is none)
-    @is_behind = false
-  }
-
+  @has_failed = true  // until the design is in its file
+  @write_design(timeline, is_history_private: narrowing_problem is none)
+  @has_failed = false
   @finish_history(narrowing_problem)
 }
+
+// For a design that was saved without its history.
+pub fn Stored.retry_history(edit self) { @finish_history(@narrow_history()) }
 
 // Returns why the history may still be too open. Then nothing may be written to it, since a file
 // keeps its mode when it's replaced. A design that has the history's name is someone else's.
