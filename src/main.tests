@@ -41,6 +41,25 @@ fn last_words(editor: HostProcess) -> Text {
   editor.terminal_output().cut_text("\x1b[?1049l").1 else ""
 }
 
+fn plan_of(name: Str) -> Text { run_command("{name} --plan").stdout }
+
+type Exit = keys(Text) | signal(unix.SignalKind) | end_of_input | power_cut
+
+// Returns the exit code, or none if the editor hasn't ended within a second.
+fn leave(editor: HostProcess, how: Exit) -> Int? {
+  match how {
+    :keys(keys) => editor.type_text(keys)
+    :signal(kind) => editor.signal(kind)
+    :end_of_input => editor.close_input()
+    :power_cut => {
+      main_host().power_loss()
+      main_host().start()
+    }
+  }
+
+  editor.wait_for_exit(1s)
+}
+
 fn plain_line(detour: Detour = 0) -> Design {
   sketch([(20, 0, 0)]).with_change(1, peg => peg.detour = detour)
 }
@@ -61,8 +80,7 @@ fn open_at_last_peg() -> HostProcess {
 test "a design is saved on quitting, and is there next time" with scenarios {
   scenarios.run(main, autostart: false, () => {
     first = open_editor()
-    first.type_text(" LL q")
-    expect first.wait_for_exit(1s) == 0 and saved() == sketch([(10, 0, 0)])
+    expect leave(first, :keys(" LL q")) == 0 and saved() == sketch([(10, 0, 0)])
     expect has_left_screen(first)
     press(open_editor(), "", "11 tiles")
   })
@@ -71,18 +89,16 @@ test "a design is saved on quitting, and is there next time" with scenarios {
 test "Ctrl-C isn't a success, but it saves" with scenarios {
   scenarios.run(main, autostart: false, () => {
     editor = open_editor()
-    editor.type_text(" L \x03")
-    expect editor.wait_for_exit(1s) == 130 and saved() == sketch([(5, 0, 0)])
+    expect leave(editor, :keys(" L \x03")) == 130 and saved() == sketch([(5, 0, 0)])
   })
 }
 
 test "SIGTERM and a hangup save the last edit" with scenarios {
-  signal = each(true, false)
+  signal = each<unix.SignalKind>(:term, :hup)
   scenarios.run(main, autostart: false, () => {
     editor = open_editor()
     press(editor, " L ", "6 tiles")
-    editor.signal(if signal { :term } else { :hup })
-    _ = editor.wait_for_exit(6s)
+    _ = leave(editor, :signal(signal))
     expect saved() == sketch([(5, 0, 0)]) and has_left_screen(editor)
   })
 }
@@ -94,7 +110,7 @@ test "a kill loses only the last moment's work" with scenarios {
     _ = tasks.sleep(1s)
     press(editor, "L ", "11 tiles")
     _ = tasks.sleep(50ms * each(0..8))
-    editor.signal(:kill)
+    _ = leave(editor, :signal(:kill))
     expect saved() == sketch([(5, 0, 0)]) or saved() == sketch([(5, 0, 0), (10, 0, 1)])
   })
 }
@@ -104,7 +120,7 @@ test "an edit outlasts a kill that comes 300 ms later" with scenarios {
     editor = open_plain_line()
     editor.type_text("+")
     _ = tasks.sleep(300ms)
-    editor.signal(:kill)
+    _ = leave(editor, :signal(:kill))
     expect saved() == plain_line(detour: 1)
   })
 }
@@ -134,37 +150,26 @@ test "an edit is saved while the program is suspended" with scenarios {
   })
 }
 
-type Departure = keys(Text) | signal(unix.SignalKind) | end_of_input
-
-fn depart(editor: HostProcess, departure: Departure) {
-  match departure {
-    :keys(keys) => editor.type_text(keys)
-    :signal(kind) => editor.signal(kind)
-    :end_of_input => editor.close_input()
-  }
-}
-
 test "however the player gets back to her shell, from any page, the last edit is saved"
     with scenarios {
   page = each("", "?", "s", "r")
   pause = each(1ms, 100ms)
-  departure = each(
-    Departure.keys("qq"),
-    Departure.keys("\x03"),
-    Departure.keys("\x1a"),
-    Departure.signal(:term),
-    Departure.signal(:hup),
-    Departure.signal(:int),
-    Departure.signal(:quit),
-    Departure.end_of_input,
+  how = each<Exit>(
+    :keys("qq"),
+    :keys("\x03"),
+    :keys("\x1a"),
+    :signal(:term),
+    :signal(:hup),
+    :signal(:int),
+    :signal(:quit),
+    :end_of_input,
   )
 
   scenarios.run(main, autostart: false, () => {
     editor = open_plain_line()
     editor.type_text("+{page}")
     _ = tasks.sleep(pause)
-    depart(editor, departure)
-    _ = tasks.sleep(1s)
+    _ = leave(editor, how)
     expect has_left_screen(editor) and saved() == plain_line(detour: 1)
   })
 }
@@ -193,7 +198,7 @@ test "two editors of one file don't erase each other's work" with scenarios {
       editor = open_editor(name)
       press(editor, "u", "1 tile ")
       editor.type_text("U")
-      quit(editor)
+      expect leave(editor, :keys("q")) == 0
       expect saved(name) == drawn
     }
   })
@@ -211,11 +216,10 @@ test "once something else has changed the file, my work goes to the first free r
       _ = tasks.sleep(pause)
     }
 
-    editor.signal(:hup)
-    _ = editor.wait_for_exit(6s)
+    _ = leave(editor, :signal(:hup))
     expect read_file("run.json") == theirs and read_file("run.json.rescued") == earlier
     expect read_file("run.json.rescued-3") is none
-    expect run_command("run.json.rescued-2 --plan").stdout.contains("A finishes at tick 22")
+    expect plan_of("run.json.rescued-2").contains("A finishes at tick 22")
   })
 }
 
@@ -226,8 +230,7 @@ test "the exit names the rescue file, and prints the design only if that has fai
     editor = open_plain_line()
     write_file("run.json", "shopping list")
     if is_full { main_host().edit_disk(disk => disk.free_bytes = 0) }
-    editor.type_text("+q")
-    expect editor.wait_for_exit(1s) == 1 and read_file("run.json") == "shopping list"
+    expect leave(editor, :keys("+q")) == 1 and read_file("run.json") == "shopping list"
     expect last_words(editor).contains("run.json.rescued") == not is_full
     expect last_words(editor).contains(design_json.encode(plain_line(detour: 1)).trim_end())
       == is_full
@@ -244,8 +247,7 @@ test "a rescue goes on until exit, even if the file is put back or the floor is 
     expect saved("run.json.rescued") == Design.empty()
 
     write_file("run.json", design_json.encode(plain_line()))
-    editor.type_text("uq")
-    expect editor.wait_for_exit(1s) == 1 and saved("run.json.rescued") == plain_line()
+    expect leave(editor, :keys("uq")) == 1 and saved("run.json.rescued") == plain_line()
   })
 }
 
@@ -320,7 +322,7 @@ test "whatever else happens to the files, each edit is where the screen says, an
 
 type Happening = change | change_and_undo | pause | other(Meddling)
 
-const exits: List<Departure> = [
+const exits: List<Exit> = [
   :keys("q"),
   :keys("s\r"),
   :keys("\x03"),
@@ -358,8 +360,7 @@ test "whatever happens to the files, and whenever, the exit leaves my design whe
 
     _ = tasks.sleep(10ms)
     names_before = io.list_names(".")
-    depart(editor, exits[exit % exits.size])
-    code = editor.wait_for_exit(6s)
+    code = leave(editor, exits[exit % exits.size])
     expect code is not none and theirs.all((name, contents) => read_file(name) == contents)
 
     rescue = rescue_named_in(last_words(editor))
@@ -385,13 +386,10 @@ test "a file that's deleted while it's open is made again at the next edit" with
   scenarios.run(main, autostart: false, () => {
     editor = open_plain_line()
     io.remove("run.json")
-    editor.type_text("+q")
-    expect editor.wait_for_exit(1s) == 0 and read_file("run.json.rescued") is none
-    expect run_command("run.json --plan").stdout.contains("A finishes at tick 21")
+    expect leave(editor, :keys("+q")) == 0 and read_file("run.json.rescued") is none
+    expect plan_of("run.json").contains("A finishes at tick 21")
   })
 }
-
-fn plan_of(name: Str) -> Text { run_command("{name} --plan").stdout }
 
 test "a rescue file that's deleted is made again, and one that's replaced gives way to the next"
     with scenarios {
@@ -405,21 +403,20 @@ test "a rescue file that's deleted is made again, and one that's replaced gives 
     expect plan_of("run.json.rescued").contains("A finishes at tick 21")
 
     write_file("run.json.rescued", second)
-    editor.type_text("q")
-    expect editor.wait_for_exit(1s) == 1 and last_words(editor).contains("run.json.rescued-2")
+    expect leave(editor, :keys("q")) == 1 and last_words(editor).contains("run.json.rescued-2")
     expect read_file("run.json") == first and read_file("run.json.rescued") == second
     expect plan_of("run.json.rescued-2").contains("A finishes at tick 21")
   })
 }
 
 test "a file that's deleted after the last edit is made again on exit" with scenarios {
-  how = each(Stop.quit, Stop.hang_up)
+  how = each<Exit>(:keys("q"), :signal(:hup))
   scenarios.run(main, autostart: false, () => {
     first = open_plain_line()
     _ = saved_after(first, "+")
     io.remove("run.json")
-    stop(first, how)
-    expect read_file("run.json.rescued") is none
+    code = leave(first, how)
+    expect (code == 0 or how is :signal(_)) and read_file("run.json.rescued") is none
 
     second = open_editor()
     press(second, "", "A 21")
@@ -432,7 +429,7 @@ test "with no edit, a deleted file stays deleted" with scenarios {
     editor = open_plain_line()
     io.remove("run.json")
     editor.type_text("uUT-")
-    quit(editor)
+    expect leave(editor, :keys("q")) == 0
     expect read_file("run.json") is none and read_file("run.json.history") is none
   })
 }
@@ -463,8 +460,7 @@ test "a save that fails once the file is replaced doesn't block the next one, or
     main_host().edit_disk(disk => disk.syncs_before_failure = none)
     expect saved() == sketch([(5, 0, 0)])
 
-    editor.type_text(keys)
-    expect editor.wait_for_exit(1s) == 0 and saved() == expected
+    expect leave(editor, :keys(keys)) == 0 and saved() == expected
   })
 }
 
@@ -511,8 +507,7 @@ test "the plan is printed by Enter on its page, or later by --plan" with scenari
   scenarios.run(main, autostart: false, () => {
     editor = open_editor()
     press(editor, "2 LL s", "SETUP PLAN")
-    editor.type_text("\r")
-    expect editor.wait_for_exit(1s) == 0
+    expect leave(editor, :keys("\r")) == 0
     expect last_words(editor).contains("11 red (R)")
 
     result = run_command("run.json --plan")
@@ -525,8 +520,7 @@ test "Enter prints the plan of a design that has to be rescued" with scenarios {
     editor = open_plain_line()
     _ = saved_after(editor, "+")
     write_file("run.json", design_json.encode(example()))
-    editor.type_text("s\r")
-    expect editor.wait_for_exit(1s) == 1 and saved() == example()
+    expect leave(editor, :keys("s\r")) == 1 and saved() == example()
     expect last_words(editor).contains("A finishes at tick 21")
     expect last_words(editor).contains("run.json.rescued")
     expect plan_of("run.json.rescued").contains("A finishes at tick 21")
@@ -545,8 +539,8 @@ test "wherever the design ends up, Enter prints its whole plan first, and then w
       var theirs = Map<Text, Text>()
       if meddling is some(act) { meddle(act, 0, edit theirs) }
       if is_full { main_host().edit_disk(disk => disk.free_bytes = 0) }
-      editor.type_text("+{keys}")
-      (editor.wait_for_exit(1s), last_words(editor).lines().map(line => Text(line)))
+      code = leave(editor, :keys("+{keys}"))
+      (code, last_words(editor).lines().map(line => Text(line)))
     }) else panic("there are two")
 
     expect after_enter == (after_q.0, plan_lines(Run.of(plain_line(detour: 1))) + after_q.1)
@@ -560,20 +554,15 @@ test "a missing file has no plan" with scenarios {
   })
 }
 
-fn quit(editor: HostProcess) {
-  editor.type_text("q")
-  expect editor.wait_for_exit(1s) == 0
-}
-
 test "a wrong key can be undone after quitting or a kill, even two sessions later" with scenarios {
   is_killed = each(false, true)
   scenarios.run(main, autostart: false, () => {
     first = open_plain_line()
     first.type_text("HHX")
     _ = tasks.sleep(500ms)
-    if is_killed { first.signal(:kill) } else { quit(first) }
+    if is_killed { _ = leave(first, :signal(:kill)) } else { expect leave(first, :keys("q")) == 0 }
     expect saved() == Design.empty()
-    quit(open_editor())
+    expect leave(open_editor(), :keys("q")) == 0
 
     third = open_editor()
     press(third, "u", "21 tiles")
@@ -586,10 +575,10 @@ test "ten edits can be undone after reopening, unless the file has another desig
   scenarios.run(main, autostart: false, () => {
     first = open_plain_line()
     press(first, "+".repeat(12), "A 32")
-    quit(first)
+    expect leave(first, :keys("q")) == 0
     second = open_editor()
     press(second, "u".repeat(10), "A 22")
-    quit(second)
+    expect leave(second, :keys("q")) == 0
 
     write_file("run.json", design_json.encode(example()))
     third = open_editor()
@@ -603,7 +592,7 @@ test "after reopening, u takes ten edits singly, and then gets back to before ea
   scenarios.run(main, autostart: false, () => {
     first = open_at_last_peg()
     press(first, "+".repeat(40) + "-".repeat(15), "A 45")
-    quit(first)
+    expect leave(first, :keys("q")) == 0
     second = open_editor()
     for tick in 46..=55 { press(second, "u", "A {tick}") }
     for tick in [60, 20] { press(second, "u", "A {tick}") }
@@ -618,7 +607,7 @@ test "a painted picture outlasts a hundred presses of p and a kill" with scenari
     expect painted.pegs[1].picture is some(shown) and not picture.samples.has(shown)
     first.type_text("HH" + "p".repeat(100))
     _ = tasks.sleep(500ms)
-    stop(first, :kill)
+    _ = leave(first, :signal(:kill))
     expect saved_after(open_editor(), "u".repeat(11)) == painted
   })
 }
@@ -633,7 +622,7 @@ test "an earlier save that's put back has nothing to undo, but a blank line chan
   scenarios.run(main, autostart: false, () => {
     editor = open_plain_line()
     for _ in 0..2 { _ = saved_after(editor, "+") }
-    quit(editor)
+    expect leave(editor, :keys("q")) == 0
     write_file("run.json", contents)
     press(open_editor(), "u", after_undo)
   })
@@ -643,7 +632,7 @@ test "holding down u and quitting loses nothing" with scenarios {
   scenarios.run(main, autostart: false, () => {
     editor = open_plain_line()
     editor.type_text("+".repeat(25) + "u".repeat(30))
-    quit(editor)
+    expect leave(editor, :keys("q")) == 0
     press(open_editor(), "U".repeat(25), "A 45")
   })
 }
@@ -654,7 +643,7 @@ test "a wrong key after u loses nothing that was undone, even if I then quit" wi
     var editor = open_editor()
     press(editor, "eTuu ", " 1 tile ")
     if reopens {
-      quit(editor)
+      expect leave(editor, :keys("q")) == 0
       editor = open_editor()
     }
 
@@ -676,31 +665,17 @@ const strokes: List<Text> = [
   "+", "+", "X", "x", "2", "f", "p", " ", "e", "a", "H", "Lj", "u", "u", "U",
 ]
 
-type Stop = quit | hang_up | kill | power_cut
-
-fn stop(editor: HostProcess, how: Stop) {
-  match how {
-    :quit => quit(editor)
-    :hang_up => editor.signal(:hup)
-    :kill => editor.signal(:kill)
-    :power_cut => {
-      main_host().power_loss()
-      main_host().start()
-    }
-  }
-
-  _ = editor.wait_for_exit(6s)
-}
+const session_ends: List<Exit> = [:keys("q"), :signal(:hup), :signal(:kill), :power_cut]
 
 test "whatever was typed, and however each session ended, u and U go through the saved designs" (
-  sessions: List<(List<u8>, Stop)>,
+  sessions: List<(List<u8>, u8)>,
 ) with scenarios {
   scenarios.run(main, autostart: false, () => {
     var editor = open_plain_line()
 
     // The designs that u and U have to reach, and the position of the one in the file.
     var designs: List<Design> = [plain_line()], at = 0
-    for (choices, how) in sessions.first_items(3) {
+    for (choices, ending) in sessions.first_items(3) {
       for choice in choices.first_items(20) {
         keys = strokes[choice % strokes.size]
         if keys == "u" and at == 0 { continue }
@@ -719,7 +694,8 @@ test "whatever was typed, and however each session ended, u and U go through the
         expect design == designs[at]
       }
 
-      stop(editor, how)
+      how = session_ends[ending % session_ends.size]
+      expect leave(editor, how) == 0 or how is not :keys(_)
       editor = open_editor()
       designs.remove_range(0, max(at - 10, 0))
       at = min(at, 10)
@@ -742,7 +718,7 @@ test "a kill or a power cut at any point of a save leaves the file with its own 
       }
     })
 
-    stop(first, :kill)
+    _ = leave(first, :signal(:kill))
     second = open_editor()
     some(design) = saved() else panic("the file is missing")
     expect design.pegs[1].detour >= 1
@@ -759,7 +735,7 @@ test "whatever is wrong with the history, the design opens and is saved on time"
   scenarios.run(main, autostart: false, () => {
     first = open_plain_line()
     first.type_text("+".repeat(10))
-    quit(first)
+    expect leave(first, :keys("q")) == 0
 
     (name, theirs) = ("run.json.history", design_json.encode(example()))
     design_size = design_json.encode(plain_line(detour: 11)).size
@@ -783,7 +759,7 @@ test "whatever is wrong with the history, the design opens and is saved on time"
     _ = tasks.sleep(1s)
     expect screen(second).contains("Undo won't outlast") == (trouble is not :garbage | :emptied)
     expect not screen(second).contains("Not saved")
-    quit(second)
+    expect leave(second, :keys("q")) == 0
     expect read_file("elsewhere") is none
     if trouble is :other_design { expect read_file(name) == theirs }
   })
@@ -796,7 +772,7 @@ test "a history that couldn't be saved is tried again" with scenarios {
     press(editor, "HHX", "Undo won't outlast quitting")
     io.remove("run.json.history")
     expect becomes_true(1s, () => not screen(editor).contains("Undo won't"))
-    stop(editor, :kill)
+    _ = leave(editor, :signal(:kill))
     press(open_editor(), "u", "21 tiles")
   })
 }
@@ -805,14 +781,14 @@ test "locks outlast quitting, and keep T and + from a leg until they're undone" 
   scenarios.run(main, autostart: false, () => {
     the_y = sketch([(10, 0, 0), (20, -10, 1), (60, -10, 2), (20, 10, 1), (40, 10, 4)])
     write_file("run.json", design_json.encode(the_y))
-    plan = run_command("run.json --plan").stdout
+    plan = plan_of("run.json")
 
     // The cursor begins at (30, 0), and these keys take it to (20, 10) and on to (40, 10).
     (to_elbow, to_end) = ("ZZHHJJ", "LLLL")
     first = open_editor()
     press(first, "", "A 63, B 43 (20 early)")
     first.type_text("{to_elbow}o{to_end}o")
-    quit(first)
+    expect leave(first, :keys("q")) == 0
     expect saved() == with_locks(the_y, [4, 5])
     locked = read_file("run.json")
 
@@ -824,7 +800,7 @@ test "locks outlast quitting, and keep T and + from a leg until they're undone" 
     }
 
     _ = tasks.sleep(1s)
-    expect read_file("run.json") == locked and run_command("run.json --plan").stdout == plan
+    expect read_file("run.json") == locked and plan_of("run.json") == plan
     expect saved_after(second, "u") == with_locks(the_y, [4])
     press(second, "T", "★ A grand ending! All 2 finales finish together at tick 63.")
   })
@@ -847,10 +823,9 @@ test "a side show outlasts quitting, and one u then makes it a finale" with scen
 
     // The cursor begins at (45, 5), and these keys take it to (30, -10).
     press(first, "ZZZZHHHKKKa", "Finales: A 96, B 86 (10 early)")
-    quit(first)
+    expect leave(first, :keys("q")) == 0
     expect saved() == with_side_shows(three_branches(), [3])
-    expect run_command("run.json --plan").stdout
-      .contains("The side show on line 2 finishes at tick 33")
+    expect plan_of("run.json").contains("The side show on line 2 finishes at tick 33")
 
     second = open_editor()
     expect screen(second).contains("Finales: A 96, B 86 (10 early)")
@@ -933,7 +908,7 @@ test "the same keys still write the same two files" with scenarios {
   scenarios.run(main, autostart: false, () => {
     editor = open_at_last_peg()
     press(editor, "+".repeat(40) + "-".repeat(15) + "uu", "A 47")
-    quit(editor)
+    expect leave(editor, :keys("q")) == 0
     expect read_file("run.json") == streaks_file
     expect scenarios.read_file_bytes("run.json.history") == codec.from_hex(streaks_history)
   })
@@ -974,7 +949,7 @@ test "a mode that I widen while editing lasts only if I make no edit" with scena
     editor = open_editor()
     file_details.chmod("run.json", 0o644)
     editor.type_text("LL{keys}")
-    quit(editor)
+    expect leave(editor, :keys("q")) == 0
     expect mode_of("run.json") == mode and mode_of("run.json.history") == history_mode
   })
 }
