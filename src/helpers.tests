@@ -1,5 +1,5 @@
 // Shorthand that several modules' tests share.
-import ./design { Design, Peg }
+import ./design { Design, Detour, Peg }
 import ./floor { Coordinate, Spot }
 import ./pose { Pose, Way }
 import ./setup { Setup }
@@ -41,6 +41,11 @@ pub fn scatter(tiles: [Scattered]) -> Setup {
 pub fn sketch(pegs: [(Coordinate, Coordinate, Size)]) -> Design {
   starter = Peg { at: Spot { x: 0, y: 0 }, from: none }
   Design.of([starter] + pegs.map(((x, y, from)) => Peg { at: Spot { x, y }, from }))
+}
+
+// One leg, which finishes at tick 20 with no detour.
+pub fn plain_line(detour: Detour = 0) -> Design {
+  sketch([(20, 0, 0)]).with_change(1, peg => peg.detour = detour)
 }
 
 pub fn with_locks(design: Design, legs: [Size]) -> Design {

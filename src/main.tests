@@ -1,84 +1,26 @@
-// These tests run the real main on a simulated machine, where waiting takes no time.
+// The command line, and when a change is saved.
 import codec
 import file_details
 import tasks
 import unix
-import extra/tui
 import server/scenarios {
-  HostProcess, becomes_true, main_host, read_file, run_command, start_command, write_file,
+  becomes_true, main_host, read_file, read_file_bytes, run_command, write_file,
 }
-import ./design { Design, Detour }
-import ./design_json
+import ./design { Design }
+import ./editor {
+  Exit, has_left_screen, last_words, leave, open_at_last_peg, open_editor, open_plain_line, plan_of,
+  press, saved, saved_after, screen,
+}
 import ./example { example }
-import ./helpers { sketch, three_branches, with_locks, with_side_shows }
+import ./helpers { plain_line, sketch, three_branches, with_locks, with_side_shows }
+import ./meddling { Meddling, meddle, rescue_named_in }
 import ./picture
 
-fn screen(editor: HostProcess) -> Text {
-  var pane = tui.Pane.new(80, 24, 0)
-  _ = pane.push(editor.terminal_output().bytes)
-  pane.frame(0).text()
-}
-
-// Types the keys, and waits for the screen to show the text.
-fn press(editor: HostProcess, keys: Str, expected: Str) {
-  editor.type_text(keys)
-  expect becomes_true(2s, () => screen(editor).contains(expected))
-}
-
-fn open_editor(name: Str = "run.json") -> HostProcess {
-  editor = start_command(name, has_terminal: true)
-  press(editor, "", "Domino Run Designer")
-  editor
-}
-
-// Returns whether the editor has given the terminal's usual screen back.
-fn has_left_screen(editor: HostProcess) -> Bool { editor.terminal_output().contains("\x1b[?1049l") }
-
-fn saved(name: Str = "run.json") -> Design? { design_json.decode(try read_file(name)) }
-
-// Returns what the editor printed once it had given the screen back.
-fn last_words(editor: HostProcess) -> Text {
-  editor.terminal_output().cut_text("\x1b[?1049l").1 else ""
-}
-
-fn plan_of(name: Str) -> Text { run_command("{name} --plan").stdout }
-
-type Exit = keys(Text) | signal(unix.SignalKind) | end_of_input | power_cut
-
-// Returns the exit code, or none if the editor hasn't ended within a second.
-fn leave(editor: HostProcess, how: Exit) -> Int? {
-  match how {
-    :keys(keys) => editor.type_text(keys)
-    :signal(kind) => editor.signal(kind)
-    :end_of_input => editor.close_input()
-    :power_cut => {
-      main_host().power_loss()
-      main_host().start()
-    }
-  }
-
-  editor.wait_for_exit(1s)
-}
-
-fn plain_line(detour: Detour = 0) -> Design {
-  sketch([(20, 0, 0)]).with_change(1, peg => peg.detour = detour)
-}
-
-// The cursor begins in the middle of the line.
-fn open_plain_line() -> HostProcess {
-  write_file("run.json", design_json.encode(plain_line()))
-  open_editor()
-}
-
-// From the last peg, + and - find the leg however far it has bowed.
-fn open_at_last_peg() -> HostProcess {
-  editor = open_plain_line()
-  editor.type_text("LL")
-  editor
-}
+// Runs a scene on a simulated machine that has the real main, where waiting takes no time.
+pub fn play(scene: fn()) { scenarios.run(main, autostart: false, scene) }
 
 test "a design is saved on quitting, and is there next time" with scenarios {
-  scenarios.run(main, autostart: false, () => {
+  play(() => {
     first = open_editor()
     expect leave(first, :keys(" LL q")) == 0 and saved() == sketch([(10, 0, 0)])
     expect has_left_screen(first)
@@ -87,7 +29,7 @@ test "a design is saved on quitting, and is there next time" with scenarios {
 }
 
 test "Ctrl-C isn't a success, but it saves" with scenarios {
-  scenarios.run(main, autostart: false, () => {
+  play(() => {
     editor = open_editor()
     expect leave(editor, :keys(" L \x03")) == 130 and saved() == sketch([(5, 0, 0)])
   })
@@ -95,7 +37,7 @@ test "Ctrl-C isn't a success, but it saves" with scenarios {
 
 test "SIGTERM and a hangup save the last edit" with scenarios {
   signal = each<unix.SignalKind>(:term, :hup)
-  scenarios.run(main, autostart: false, () => {
+  play(() => {
     editor = open_editor()
     press(editor, " L ", "6 tiles")
     _ = leave(editor, :signal(signal))
@@ -104,7 +46,7 @@ test "SIGTERM and a hangup save the last edit" with scenarios {
 }
 
 test "a kill loses only the last moment's work" with scenarios {
-  scenarios.run(main, autostart: false, () => {
+  play(() => {
     editor = open_editor()
     press(editor, " L ", "6 tiles")
     _ = tasks.sleep(1s)
@@ -116,7 +58,7 @@ test "a kill loses only the last moment's work" with scenarios {
 }
 
 test "an edit outlasts a kill that comes 300 ms later" with scenarios {
-  scenarios.run(main, autostart: false, () => {
+  play(() => {
     editor = open_plain_line()
     editor.type_text("+")
     _ = tasks.sleep(300ms)
@@ -127,7 +69,7 @@ test "an edit outlasts a kill that comes 300 ms later" with scenarios {
 
 test "each edit is saved within a quarter of a second, however fast they come" with scenarios {
   pause = each(10ms, 50ms, 125ms, 250ms)
-  scenarios.run(main, autostart: false, () => {
+  play(() => {
     editor = open_plain_line()
     for typed in 1..=30 {
       editor.type_text("+")
@@ -139,7 +81,7 @@ test "each edit is saved within a quarter of a second, however fast they come" w
 }
 
 test "an edit is saved while the program is suspended" with scenarios {
-  scenarios.run(main, autostart: false, () => {
+  play(() => {
     editor = open_plain_line()
     editor.type_text("+\x1a")
     _ = tasks.sleep(1s)
@@ -165,7 +107,7 @@ test "however the player gets back to her shell, from any page, the last edit is
     :end_of_input,
   )
 
-  scenarios.run(main, autostart: false, () => {
+  play(() => {
     editor = open_plain_line()
     editor.type_text("+{page}")
     _ = tasks.sleep(pause)
@@ -176,7 +118,7 @@ test "however the player gets back to her shell, from any page, the last edit is
 
 test "two editors of one file don't erase each other's work" with scenarios {
   lag = 8ms * each(0..16)
-  scenarios.run(main, autostart: false, () => {
+  play(() => {
     (first, second) = (open_editor(), open_editor())
     first.type_text(" L ")
     _ = tasks.sleep(lag)
@@ -206,7 +148,7 @@ test "two editors of one file don't erase each other's work" with scenarios {
 
 test "once something else has changed the file, my work goes to the first free rescue file"
     with scenarios {
-  scenarios.run(main, autostart: false, () => {
+  play(() => {
     (theirs, earlier) = (design_json.encode(plain_line()) + "\n", design_json.encode(sketch([])))
     write_file("run.json.rescued", earlier)
     editor = open_plain_line()
@@ -226,7 +168,7 @@ test "once something else has changed the file, my work goes to the first free r
 test "the exit names the rescue file, and prints the design only if that has failed too"
     with scenarios {
   is_full = each(false, true)
-  scenarios.run(main, autostart: false, () => {
+  play(() => {
     editor = open_plain_line()
     write_file("run.json", "shopping list")
     if is_full { main_host().edit_disk(disk => disk.free_bytes = 0) }
@@ -240,7 +182,7 @@ test "the exit names the rescue file, and prints the design only if that has fai
 
 test "a rescue goes on until exit, even if the file is put back or the floor is emptied"
     with scenarios {
-  scenarios.run(main, autostart: false, () => {
+  play(() => {
     editor = open_plain_line()
     write_file("run.json", "shopping list")
     press(editor, "HHX", "Your work is rescued in run.json.rescued")
@@ -253,7 +195,7 @@ test "a rescue goes on until exit, even if the file is put back or the floor is 
 
 test "a folder or a broken link takes up a rescue file's name, in the design's own folder"
     with scenarios {
-  scenarios.run(main, autostart: false, () => {
+  play(() => {
     io.make_folders("/tmp/runs/run.json.rescued")
     file_details.make_symlink("nowhere", "/tmp/runs/run.json.rescued-2")
     editor = open_editor("/tmp/runs/run.json")
@@ -263,50 +205,10 @@ test "a folder or a broken link takes up a rescue file's name, in the design's o
   })
 }
 
-const rescue_names: List<Text> = List.filled_by(20, index => {
-  if index == 0 { "run.json.rescued" } else { "run.json.rescued-{index + 1}" }
-})
-
-const design_names: List<Text> = [Text("run.json")] + rescue_names
-
-// Something else may write, lock or delete the design's file (0), or one of the first rescue files.
-type Target = Int where 0 <= it <= 3
-
-type Meddling =
-  | write(Target)
-  | write_protect
-  | delete(Target)
-  | delete_history(Target)
-  | put_folder(Target)
-
-// `theirs` has what something else has left in each file, which is different in each round.
-fn meddle(meddling: Meddling, round: Size, edit theirs: Map<Text, Text>) {
-  match meddling {
-    :write(target) => {
-      (name, contents) = (design_names[target], design_json.encode(sketch([(0, round + 1, 0)])))
-      if io.stat("./{name}")?.kind == :folder { io.remove("./{name}") }
-      write_file(name, contents)
-      theirs[name] = contents
-    }
-    :write_protect => if io.exists("run.json") { file_details.chmod("run.json", 0o444) }
-    :delete(target) => {
-      _ = theirs.swap_remove(design_names[target])
-      io.remove("./{design_names[target]}")
-    }
-    :delete_history(target) => io.remove("./{design_names[target]}.history")
-    :put_folder(target) => {
-      meddle(:delete(target), round, edit theirs)
-      io.make_folders("./{design_names[target]}")
-    }
-  }
-}
-
-fn rescue_named_in(text: Str) -> Text? { rescue_names.last_where(name => text.contains(name)) }
-
 test "whatever else happens to the files, each edit is where the screen says, and no other is lost" (
   rounds: List<Meddling?>,
 ) with scenarios {
-  scenarios.run(main, autostart: false, () => {
+  play(() => {
     editor = open_plain_line()
     var theirs = Map<Text, Text>()
     for round, meddling in rounds.first_items(8) {
@@ -335,7 +237,7 @@ test "whatever happens to the files, and whenever, the exit leaves my design whe
   happenings: List<Happening>,
   exit: u8,
 ) with scenarios {
-  scenarios.run(main, autostart: false, () => {
+  play(() => {
     editor = open_at_last_peg()
     var theirs = Map<Text, Text>(), detour = 0, has_edited = false
     for round, happening in happenings.first_items(10) {
@@ -383,7 +285,7 @@ test "whatever happens to the files, and whenever, the exit leaves my design whe
 }
 
 test "a file that's deleted while it's open is made again at the next edit" with scenarios {
-  scenarios.run(main, autostart: false, () => {
+  play(() => {
     editor = open_plain_line()
     io.remove("run.json")
     expect leave(editor, :keys("+q")) == 0 and read_file("run.json.rescued") is none
@@ -393,7 +295,7 @@ test "a file that's deleted while it's open is made again at the next edit" with
 
 test "a rescue file that's deleted is made again, and one that's replaced gives way to the next"
     with scenarios {
-  scenarios.run(main, autostart: false, () => {
+  play(() => {
     (first, second) = (design_json.encode(example()), design_json.encode(three_branches()))
     editor = open_plain_line()
     write_file("run.json", first)
@@ -411,7 +313,7 @@ test "a rescue file that's deleted is made again, and one that's replaced gives 
 
 test "a file that's deleted after the last edit is made again on exit" with scenarios {
   how = each<Exit>(:keys("q"), :signal(:hup))
-  scenarios.run(main, autostart: false, () => {
+  play(() => {
     first = open_plain_line()
     _ = saved_after(first, "+")
     io.remove("run.json")
@@ -425,7 +327,7 @@ test "a file that's deleted after the last edit is made again on exit" with scen
 }
 
 test "with no edit, a deleted file stays deleted" with scenarios {
-  scenarios.run(main, autostart: false, () => {
+  play(() => {
     editor = open_plain_line()
     io.remove("run.json")
     editor.type_text("uUT-")
@@ -435,7 +337,7 @@ test "with no edit, a deleted file stays deleted" with scenarios {
 }
 
 test "a save that fails is tried again" with scenarios {
-  scenarios.run(main, autostart: false, () => {
+  play(() => {
     editor = open_editor()
     main_host().edit_disk(disk => disk.free_bytes = 0)
     press(editor, " L ", "Not saved")
@@ -448,7 +350,7 @@ test "a save that fails is tried again" with scenarios {
 test "a save that fails once the file is replaced doesn't block the next one, or hide an undo"
     with scenarios {
   (keys, expected) = each(("L q", sketch([(5, 0, 0), (10, 0, 1)])), ("uq", sketch([])))
-  scenarios.run(main, autostart: false, () => {
+  play(() => {
     editor = open_editor()
     editor.type_text(" ")
     expect becomes_true(1s, () => saved() == sketch([]))
@@ -466,7 +368,7 @@ test "a save that fails once the file is replaced doesn't block the next one, or
 
 test "a crash or a failing disk leaves the old design or the new, and an exit loses neither"
     with scenarios {
-  scenarios.run(main, autostart: false, () => {
+  play(() => {
     (before, after) = (sketch([]), sketch([(5, 0, 0)]))
     write_file("run.json", design_json.encode(before))
     editor = open_editor()
@@ -488,7 +390,7 @@ test "a crash or a failing disk leaves the old design or the new, and an exit lo
 }
 
 test "a file that isn't a design is left alone" with scenarios {
-  scenarios.run(main, autostart: false, () => {
+  play(() => {
     write_file("run.json", "shopping list")
     result = run_command("run.json")
     expect result.exit_code == 1 and result.stderr.contains("that file doesn't hold a design")
@@ -497,14 +399,14 @@ test "a file that isn't a design is left alone" with scenarios {
 }
 
 test "it says so if there's no terminal" with scenarios {
-  scenarios.run(main, autostart: false, () => {
+  play(() => {
     result = run_command("run.json")
     expect result.exit_code == 1 and result.stderr.contains("can't use the terminal")
   })
 }
 
 test "the plan is printed by Enter on its page, or later by --plan" with scenarios {
-  scenarios.run(main, autostart: false, () => {
+  play(() => {
     editor = open_editor()
     press(editor, "2 LL s", "SETUP PLAN")
     expect leave(editor, :keys("\r")) == 0
@@ -516,7 +418,7 @@ test "the plan is printed by Enter on its page, or later by --plan" with scenari
 }
 
 test "Enter prints the plan of a design that has to be rescued" with scenarios {
-  scenarios.run(main, autostart: false, () => {
+  play(() => {
     editor = open_plain_line()
     _ = saved_after(editor, "+")
     write_file("run.json", design_json.encode(example()))
@@ -531,7 +433,7 @@ test "wherever the design ends up, Enter prints its whole plan first, and then w
     with scenarios {
   meddling = each<Meddling?>(none, :write(0), :write_protect, :delete(0), :put_folder(0))
   is_full = each(false, true)
-  scenarios.run(main, autostart: false, () => {
+  play(() => {
     [after_q, after_enter] = ["q", "s\r"].map(keys => {
       main_host().edit_disk(disk => disk.free_bytes = 1 << 20)
       for name in io.list_names(".") { io.remove("./{name}") }
@@ -548,7 +450,7 @@ test "wherever the design ends up, Enter prints its whole plan first, and then w
 }
 
 test "a missing file has no plan" with scenarios {
-  scenarios.run(main, autostart: false, () => {
+  play(() => {
     result = run_command("run.json --plan")
     expect result.exit_code == 1 and result.stderr.contains("no such file")
   })
@@ -556,7 +458,7 @@ test "a missing file has no plan" with scenarios {
 
 test "a wrong key can be undone after quitting or a kill, even two sessions later" with scenarios {
   is_killed = each(false, true)
-  scenarios.run(main, autostart: false, () => {
+  play(() => {
     first = open_plain_line()
     first.type_text("HHX")
     _ = tasks.sleep(500ms)
@@ -572,7 +474,7 @@ test "a wrong key can be undone after quitting or a kill, even two sessions late
 }
 
 test "ten edits can be undone after reopening, unless the file has another design" with scenarios {
-  scenarios.run(main, autostart: false, () => {
+  play(() => {
     first = open_plain_line()
     press(first, "+".repeat(12), "A 32")
     expect leave(first, :keys("q")) == 0
@@ -589,7 +491,7 @@ test "ten edits can be undone after reopening, unless the file has another desig
 
 test "after reopening, u takes ten edits singly, and then gets back to before each held key"
     with scenarios {
-  scenarios.run(main, autostart: false, () => {
+  play(() => {
     first = open_at_last_peg()
     press(first, "+".repeat(40) + "-".repeat(15), "A 45")
     expect leave(first, :keys("q")) == 0
@@ -601,7 +503,7 @@ test "after reopening, u takes ten edits singly, and then gets back to before ea
 }
 
 test "a painted picture outlasts a hundred presses of p and a kill" with scenarios {
-  scenarios.run(main, autostart: false, () => {
+  play(() => {
     first = open_at_last_peg()
     painted = saved_after(first, "pLL7")
     expect painted.pegs[1].picture is some(shown) and not picture.samples.has(shown)
@@ -619,7 +521,7 @@ test "an earlier save that's put back has nothing to undo, but a blank line chan
     (design_json.encode(plain_line(detour: 2)) + "\n", "A 21"),
   )
 
-  scenarios.run(main, autostart: false, () => {
+  play(() => {
     editor = open_plain_line()
     for _ in 0..2 { _ = saved_after(editor, "+") }
     expect leave(editor, :keys("q")) == 0
@@ -629,7 +531,7 @@ test "an earlier save that's put back has nothing to undo, but a blank line chan
 }
 
 test "holding down u and quitting loses nothing" with scenarios {
-  scenarios.run(main, autostart: false, () => {
+  play(() => {
     editor = open_plain_line()
     editor.type_text("+".repeat(25) + "u".repeat(30))
     expect leave(editor, :keys("q")) == 0
@@ -639,7 +541,7 @@ test "holding down u and quitting loses nothing" with scenarios {
 
 test "a wrong key after u loses nothing that was undone, even if I then quit" with scenarios {
   reopens = each(false, true)
-  scenarios.run(main, autostart: false, () => {
+  play(() => {
     var editor = open_editor()
     press(editor, "eTuu ", " 1 tile ")
     if reopens {
@@ -653,13 +555,6 @@ test "a wrong key after u loses nothing that was undone, even if I then quit" wi
   })
 }
 
-// Types the keys, and returns what the file holds once they're saved.
-fn saved_after(editor: HostProcess, keys: Str) -> Design {
-  editor.type_text(keys)
-  _ = tasks.sleep(250ms)
-  saved() else panic("the file is missing")
-}
-
 // Each of these makes one edit at most.
 const strokes: List<Text> = [
   "+", "+", "X", "x", "2", "f", "p", " ", "e", "a", "H", "Lj", "u", "u", "U",
@@ -670,7 +565,7 @@ const session_ends: List<Exit> = [:keys("q"), :signal(:hup), :signal(:kill), :po
 test "whatever was typed, and however each session ended, u and U go through the saved designs" (
   sessions: List<(List<u8>, u8)>,
 ) with scenarios {
-  scenarios.run(main, autostart: false, () => {
+  play(() => {
     var editor = open_plain_line()
 
     // The designs that u and U have to reach, and the position of the one in the file.
@@ -708,7 +603,7 @@ test "whatever was typed, and however each session ended, u and U go through the
 
 test "a kill or a power cut at any point of a save leaves the file with its own history"
     with scenarios {
-  scenarios.run(main, autostart: false, () => {
+  play(() => {
     first = open_plain_line()
     _ = saved_after(first, "+")
     simulate(only: [:crash, :power_loss], () => {
@@ -732,7 +627,7 @@ type HistoryTrouble = garbage | emptied | folder | unreadable | link | no_room |
 
 test "whatever is wrong with the history, the design opens and is saved on time" with scenarios {
   trouble = each(HistoryTrouble.all)
-  scenarios.run(main, autostart: false, () => {
+  play(() => {
     first = open_plain_line()
     first.type_text("+".repeat(10))
     expect leave(first, :keys("q")) == 0
@@ -766,7 +661,7 @@ test "whatever is wrong with the history, the design opens and is saved on time"
 }
 
 test "a history that couldn't be saved is tried again" with scenarios {
-  scenarios.run(main, autostart: false, () => {
+  play(() => {
     io.make_folders("run.json.history")
     editor = open_plain_line()
     press(editor, "HHX", "Undo won't outlast quitting")
@@ -778,7 +673,7 @@ test "a history that couldn't be saved is tried again" with scenarios {
 }
 
 test "locks outlast quitting, and keep T and + from a leg until they're undone" with scenarios {
-  scenarios.run(main, autostart: false, () => {
+  play(() => {
     the_y = sketch([(10, 0, 0), (20, -10, 1), (60, -10, 2), (20, 10, 1), (40, 10, 4)])
     write_file("run.json", design_json.encode(the_y))
     plan = plan_of("run.json")
@@ -808,7 +703,7 @@ test "locks outlast quitting, and keep T and + from a leg until they're undone" 
 
 // Time stands still here while T works, so this looks before the timer would have saved.
 test "an edit is saved before T begins, since that can take longer than a save may" with scenarios {
-  scenarios.run(main, autostart: false, () => {
+  play(() => {
     editor = open_plain_line()
     editor.type_text("+T")
     _ = tasks.sleep(save_interval / 2)
@@ -817,7 +712,7 @@ test "an edit is saved before T begins, since that can take longer than a save m
 }
 
 test "a side show outlasts quitting, and one u then makes it a finale" with scenarios {
-  scenarios.run(main, autostart: false, () => {
+  play(() => {
     write_file("run.json", design_json.encode(three_branches()))
     first = open_editor()
 
@@ -850,7 +745,7 @@ const old_history =
 
 test "a file and a history from before there were side shows open with none, and can be undone"
     with scenarios {
-  scenarios.run(main, autostart: false, () => {
+  play(() => {
     write_file("run.json", old_file)
     write_file("run.json.history", codec.from_hex(old_history) else panic("it's in hex"))
     editor = open_editor()
@@ -892,7 +787,7 @@ const streaks_history =
     + "d900181ce0b8243129"
 
 test "an earlier build's history opens with its streaks, and with what was undone" with scenarios {
-  scenarios.run(main, autostart: false, () => {
+  play(() => {
     write_file("run.json", streaks_file)
     write_file("run.json.history", codec.from_hex(streaks_history) else panic("it's in hex"))
     editor = open_editor()
@@ -905,12 +800,12 @@ test "an earlier build's history opens with its streaks, and with what was undon
 }
 
 test "the same keys still write the same two files" with scenarios {
-  scenarios.run(main, autostart: false, () => {
+  play(() => {
     editor = open_at_last_peg()
     press(editor, "+".repeat(40) + "-".repeat(15) + "uu", "A 47")
     expect leave(editor, :keys("q")) == 0
     expect read_file("run.json") == streaks_file
-    expect scenarios.read_file_bytes("run.json.history") == codec.from_hex(streaks_history)
+    expect read_file_bytes("run.json.history") == codec.from_hex(streaks_history)
   })
 }
 
@@ -919,7 +814,7 @@ fn mode_of(name: Str) -> Int? { file_details.metadata("./{name}", follow: true)?
 test "a design's other files are as private as its own was when I opened it" with scenarios {
   mode = each(0o600, 0o644)
   has_history = each(false, true)
-  scenarios.run(main, autostart: false, () => {
+  play(() => {
     write_file("run.json", design_json.encode(plain_line()))
     file_details.chmod("run.json", mode)
     if has_history {
@@ -943,7 +838,7 @@ test "a design's other files are as private as its own was when I opened it" wit
 
 test "a mode that I widen while editing lasts only if I make no edit" with scenarios {
   (keys, mode, history_mode) = each<(Text, Int, Int?)>(("", 0o644, none), ("+", 0o600, 0o600))
-  scenarios.run(main, autostart: false, () => {
+  play(() => {
     write_file("run.json", design_json.encode(plain_line()))
     file_details.chmod("run.json", 0o600)
     editor = open_editor()
@@ -966,7 +861,7 @@ test "whatever happens to the files, none that's written gives more access than 
   is_read_only: Bool,
   rounds: List<(Meddling?, Access?)>,
 ) with scenarios {
-  scenarios.run(main, autostart: false, () => {
+  play(() => {
     write_file("run.json", design_json.encode(plain_line()))
     file_details.chmod("run.json", access | if is_read_only { 0o400 } else { 0o600 })
     editor = open_editor()
@@ -991,7 +886,7 @@ test "whatever happens to the files, none that's written gives more access than 
 
 test "no file of a private design is open to others, even in the middle of a save" with scenarios {
   is_rescued = each(false, true)
-  scenarios.run(main, autostart: false, () => {
+  play(() => {
     already_there = io.list_names(".")
     write_file("run.json", design_json.encode(plain_line()))
     file_details.chmod("run.json", 0o600)
@@ -1010,7 +905,7 @@ test "no file of a private design is open to others, even in the middle of a sav
 test "a history that's too open is put right though my work is rescued, unless it's a design"
     with scenarios {
   (contents, mode) = each((Text("a history"), 0o600), (design_json.encode(example()), 0o644))
-  scenarios.run(main, autostart: false, () => {
+  play(() => {
     write_file("run.json", design_json.encode(plain_line()))
     file_details.chmod("run.json", 0o600)
     write_file("run.json.history", contents)
@@ -1025,7 +920,7 @@ test "a history that's too open is put right though my work is rescued, unless i
 test "a new design's files follow the umask, and so do those of one that's open to all"
     with scenarios {
   is_new = each(true, false)
-  scenarios.run(main, autostart: false, () => {
+  play(() => {
     if not is_new {
       write_file("run.json", design_json.encode(Design.empty()))
       file_details.chmod("run.json", 0o777)
