@@ -1,5 +1,5 @@
 import random
-import ./app { App }
+import ./app { App, on_leg, place_cursor }
 import ./design { Design, Peg }
 import ./drawings { roomy, sprawling, tangled, with_some_side_shows, working }
 import ./example { example }
@@ -12,11 +12,6 @@ import ./status
 
 fn App.press(edit self, typed: Str) {
   for key in typed.chars { _ = keys.handle(edit self, :key(:char(key), :plain)) }
-}
-
-fn App.go_to_peg(edit self, peg: Size) {
-  at = @run.design.pegs[peg].at
-  @move_cursor(at.x - @cursor.x, at.y - @cursor.y)
 }
 
 // Presses T, and expects a grand ending.
@@ -50,12 +45,11 @@ test "the example is tuned as one edit, and only once" {
 
 test "a detour on the longest branch is removed, unless it's locked" {
   detour = each(7, -7)
-  var app = App.new(the_y().with_change(3, peg => peg.detour = detour))
+  var app = on_leg(the_y().with_change(3, peg => peg.detour = detour), 3)
   expect status.finales(app.run).contains("A 70")
   app.expect_tuning(tick: 63, tiles: 121)
   expect app.run.design.pegs[3].detour == 0
 
-  app.go_to_peg(3)
   app.press("uo")
   app.expect_tuning(tick: 70, tiles: 135)
   expect app.run.design.pegs[3].detour == detour
@@ -182,7 +176,7 @@ test "a leg that leaves a fork gets a peg, where t would break the run" {
   var app = App.new(design)
   expect app.run.tile_count() == 82 and status.finales(app.run).contains("A 60, B 27 (33 early)")
   if each(false, true) {
-    app.go_to_peg(3)
+    place_cursor(edit app, design.pegs[3].at.square())
     app.press("t")
     expect not app.run.diagnosis.failures.is_empty()
   }
@@ -212,7 +206,7 @@ test "a branch that's hemmed in on both sides winds along its leg" {
   )
   tuned = tune(Run.of(design))
   expect tuned.design.pegs.count(peg => peg.detour != 0) >= 4
-  expect_honest_tuning(design)
+  expect_honest_run_tuning(design)
 }
 
 test "a delay that's too long for its only leg is split at a peg" {
@@ -227,13 +221,13 @@ test "a delay that's too long for its only leg is split at a peg" {
   ])
   locked = with_locks(design, [6])
   expect tune(Run.of(locked)).design.pegs.any(peg => peg.detour.abs() == 999)
-  expect_honest_tuning(locked)
+  expect_honest_run_tuning(locked)
 }
 
 test "no peg is added where it would turn a field" {
   // B's leg is on the diagonal or near it, so a slight bend could change which way its field falls.
   design = sketch([(10, 0, 0), (70, -5, 1), (each(22..28), each(12..18), 1)])
-  expect_honest_tuning(design.with_change(3, peg => peg.picture = picture.samples[4]))
+  expect_honest_run_tuning(design.with_change(3, peg => peg.picture = picture.samples[4]))
 }
 
 test "a detour that the run needs has to be locked first" {
@@ -270,7 +264,7 @@ test "T or t lines up the finales, and leaves a side show as it was" {
     app.press("T")
     expect app.notice == "Tuned 2 finales to tick 96."
   } else {
-    app.go_to_peg(10)
+    place_cursor(edit app, design.pegs[10].at.square())
     app.press("t")
   }
 
@@ -401,7 +395,7 @@ fn expect_drawing_kept(design: Design, tuned: Design) {
 
 fn has_late_side_show(run: Run) -> Bool { latest_finish(run.ends) != latest_finish(run.finales) }
 
-fn expect_honest_tuning(design: Design) {
+fn expect_honest_run_tuning(design: Design) {
   bare = bare_run(design)
   target = latest_finish(bare.finales)
   var app = App.new(design)
@@ -440,11 +434,11 @@ fn expect_honest_tuning(design: Design) {
 }
 
 test "T gives a sound grand ending at the target, or changes nothing and says why" (seed: u64) {
-  expect_honest_tuning(drawn(seed))
+  expect_honest_run_tuning(drawn(seed))
 }
 
 test "so it does with side shows, and it adds nothing to their own legs" (seed: u64) {
-  expect_honest_tuning(with_some_side_shows(drawn(seed), seed))
+  expect_honest_run_tuning(with_some_side_shows(drawn(seed), seed))
 }
 
 test "T succeeds wherever t on each early finale's last leg would" (seed: u64) {
@@ -454,7 +448,7 @@ test "T succeeds wherever t on each early finale's last leg would" (seed: u64) {
   var by_hand = App.new(bare.design)
   for finale in bare.finales {
     if finale.finish == target { continue }
-    by_hand.go_to_peg(finale.peg)
+    place_cursor(edit by_hand, bare.design.pegs[finale.peg].at.square())
     by_hand.press("t")
   }
 

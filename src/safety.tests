@@ -4,7 +4,6 @@ import ./floor { Coordinate }
 import ./helpers { Scattered, chain, pose_at, scatter, sections_of, sketch, slip }
 import ./picture
 import ./pose { Pose }
-import ./topple { topple }
 
 fn gaps_of(design: Design) -> List<(Size, Size)> {
   safety_gaps(Layout.of(design)).map(gap => (gap.first, gap.last))
@@ -40,35 +39,24 @@ test "two branches that can reach each other are still two sections" {
   expect worst_of(sketch(long + [(14, 0, 1)])) == 19
 }
 
-fn with_gaps_open(setup: Setup, gaps: [Gap]) -> Setup {
+// Returns the tiles that are up while the gaps are open.
+fn up_with_gaps_open(setup: Setup, gaps: [Gap]) -> List<Size> {
   carriers = assess(setup, gaps).carriers
-  var up = List<Pose>()
+  var up = List<Size>()
   for index, tile in setup.tiles {
     is_left_out = carriers.has(index) or gaps.any(gap => gap.first <= index <= gap.last)
-    if tile.is_on_floor() and not is_left_out { up.push(tile.pose) }
+    if tile.is_on_floor() and not is_left_out { up.push(index) }
   }
 
-  chain(up)
-}
-
-// Pushes one tile, by standing it first and facing it the way of the push.
-fn accident(setup: Setup, pushed: Size, way: Way) -> Size {
-  var rest = Setup.new()
-  pose = setup.tiles[pushed].pose
-  _ = rest.add(Pose { at: pose.at, heading: pose.direction(way) }, :white, none)
-  for index, tile in setup.tiles {
-    if index != pushed { _ = rest.add(tile.pose, :white, 0) }
-  }
-
-  topple(rest).falls.size
+  up
 }
 
 test "no slip topples more than the worst accident" (scattered: List<Scattered>, way: Way) {
   setup = scatter(scattered.first_items(30))
   gaps: List<Gap> = if setup.tiles.size > 4 { [Gap { line: 0, first: 2, last: 4 }] } else { [] }
-  open = with_gaps_open(setup, gaps)
+  up = up_with_gaps_open(setup, gaps)
   worst = worst_accident(setup, gaps)
-  for pushed in 0..open.tiles.size { expect accident(open, pushed, way) <= worst }
+  for pushed in up { expect slip(setup, up, pushed, way).size <= worst }
 }
 
 test "no slip topples more while only some of the tiles are up" (
@@ -76,20 +64,21 @@ test "no slip topples more while only some of the tiles are up" (
   way: Way,
 ) {
   setup = scatter(scattered.first_items(30).map(each => each.0))
-  var up = List<Pose>()
+  var up = List<Size>()
   for index, tile in setup.tiles {
-    if tile.is_on_floor() and scattered[index].1 { up.push(tile.pose) }
+    if tile.is_on_floor() and scattered[index].1 { up.push(index) }
   }
 
-  for pushed in 0..up.size {
-    expect accident(chain(up), pushed, way) <= worst_accident(setup, [])
+  for pushed in up {
+    expect slip(setup, up, pushed, way).size <= worst_accident(setup, [])
   }
 }
 
 test "a tile that would be shielded counts, since its shield may not be up yet" {
-  up = [pose_at(19, 11, 202), pose_at(57, 11, 44), pose_at(57, 33, 22)]
-  worst = worst_accident(chain(up + [pose_at(19, 33, 44)]), [])
-  expect accident(chain(up), each(0..3), :backward) <= worst
+  setup =
+    chain([pose_at(19, 11, 202), pose_at(57, 11, 44), pose_at(57, 33, 22), pose_at(19, 33, 44)])
+  expect slip(setup, up: [0, 1, 2], pushed: each(0..3), way: :backward).size
+    <= worst_accident(setup, [])
 }
 
 fn sections_between(layout: Layout, gaps: [Gap]) -> List<Size?> {

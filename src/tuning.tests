@@ -1,4 +1,4 @@
-import ./app { App, Hint }
+import ./app { App, Hint, on_leg, place_cursor }
 import ./drawings { roomy, tangled, with_some_side_shows, working }
 import ./floor { Square }
 import ./helpers { sketch }
@@ -11,13 +11,6 @@ test "a last leg that doubles back, and so has no tiles, can be tuned" {
 
 fn leads_to(design: Design, leg: Size, peg: Size) -> Bool {
   peg == leg or (design.pegs[peg].from is some(from) and leads_to(design, leg, from))
-}
-
-// Opens the design with the cursor on this leg's peg.
-fn on_leg(design: Design, leg: Size) -> App {
-  var app = App.new(design)
-  app.move_cursor(design.pegs[leg].at.x, design.pegs[leg].at.y)
-  app
 }
 
 fn without_detour(design: Design, leg: Size) -> Run {
@@ -98,7 +91,7 @@ fn last_finish(run: Run, leg: Size, is_beyond: Bool) -> Size? {
     .max()
 }
 
-fn expect_honest_tuning(design: Design, leg: Size) {
+fn expect_honest_leg_tuning(design: Design, leg: Size) {
   var app = on_leg(design, leg)
   app.match_finales() catch Untunable(reason) {
     expect app.run.design == design
@@ -121,7 +114,7 @@ fn expect_honest_tuning(design: Design, leg: Size) {
 
 test "on any leg, t evens the finales, shows a break or has a true reason not to" (seed: u64) {
   design = working(seed)
-  for leg in 1..design.pegs.size { expect_honest_tuning(design, leg) }
+  for leg in 1..design.pegs.size { expect_honest_leg_tuning(design, leg) }
 }
 
 test "t goes by the finales alone, and refuses just the legs that lead to none" (seed: u64) {
@@ -129,7 +122,7 @@ test "t goes by the finales alone, and refuses just the legs that lead to none" 
   run = Run.of(design)
   for leg in 1..design.pegs.size {
     if last_finish(run, leg, is_beyond: true) is not none {
-      expect_honest_tuning(design, leg)
+      expect_honest_leg_tuning(design, leg)
     } else {
       var app = on_leg(design, leg)
       expect app.match_finales() fails Hint { message: "This leg leads to no finale." }
@@ -219,7 +212,7 @@ test "a peg that's added anywhere in a detour leaves its line as long, if any de
   for tile in 0..before.tiles().size by 7 {
     var app = copy opened
     at = Square.under(before.tiles()[tile].pose.at)
-    app.move_cursor(at.x, at.y)
+    place_cursor(edit app, at)
     leg = before.layout.origins[app.tile_at_cursor() else panic("it's on a tile")].leg
     detour = before.design.pegs[leg].detour
     if detour == 0 { continue }

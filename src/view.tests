@@ -1,6 +1,7 @@
 // A Session runs the view with no terminal.
 import random
 import extra/tui { Frame }
+import ./app { place_cursor }
 import ./design { Design, Peg }
 import ./design_json
 import ./drawings { tangled }
@@ -517,8 +518,7 @@ test "a lock changes no tile, timing or plan, and each description has room for 
   expect plan_lines(app.run) == plan_lines(plain)
 
   for tile in plain.tiles() {
-    at = Square.under(tile.pose.at)
-    app.move_cursor(at.x - app.cursor.x, at.y - app.cursor.y)
+    place_cursor(edit app, Square.under(tile.pose.at))
     described = app.tile_at_cursor() else panic("it's on a tile")
     text = status.at_cursor(app)
     expect text.contains("locked") == (described > 0) and text.char_count() <= 80
@@ -530,8 +530,7 @@ test "a lock changes no tile, timing or plan, and each description has room for 
 
 fn Screen.press_at(edit self, x: Int, y: Int, typed: Str) -> Text {
   _ = @frame()
-  @app.zoom_to(:normal)
-  @app.move_cursor(x - @app.cursor.x, y - @app.cursor.y)
+  place_cursor(edit @app, Square { x, y })
   @press(typed)
 }
 
