@@ -1,4 +1,4 @@
-// A Session runs the view with no terminal.
+// What the screen shows of the floor, and its other pages.
 import random
 import extra/tui { Frame }
 import ./app { place_cursor }
@@ -12,79 +12,7 @@ import ./picture { samples }
 import ./plan { plan_lines }
 import ./pose
 import ./run as runs
-
-type Screen { app: App = App.new(Design.empty()), session: ui.Session = ui.Session.new((80, 24)) }
-
-fn Screen.frame(edit self) -> Frame {
-  @session.render((edit provider) => with ui.View = edit provider { show(edit @app) })
-}
-
-// Types the keys, and returns the text on the screen.
-fn Screen.press(edit self, typed: Str) -> Text {
-  _ = @frame()
-  @session.send_keys(typed, uses_alt: false)
-  @frame().text()
-}
-
-fn after_typing(typed: Str) -> App {
-  var screen = Screen {}
-  _ = screen.press(typed)
-  screen.app
-}
-
-test "letters and arrows move the cursor, and leap with Shift" {
-  expect after_typing("llj\x1b[A\x1b[A").cursor == Square { x: 2, y: -1 }
-  expect after_typing("H\x1b[1;2B").cursor == Square { x: -5, y: 5 }
-}
-
-test "the cursor takes longer steps from far away" {
-  expect after_typing("zzzl").cursor == Square { x: 8, y: 0 }
-  expect after_typing("zzzzzzzzl").cursor == Square { x: 64, y: 0 }
-  expect after_typing("zZZZl").cursor == Square { x: 1, y: 0 }
-}
-
-// Takes the cursor from the middle of the floor to the east wall.
-const to_wall = "zzz" + "L".repeat(13) + "ZZZ"
-
-test "the cursor stops at the wall, or at the last tile beyond it, where no peg can go" {
-  expect after_typing(to_wall + "l").cursor == Square { x: 500, y: 0 }
-
-  // The field has a row of 2, and then three rows of 3.
-  field = to_wall + "H L ppppp"
-  expect after_typing(field + "LL").cursor == Square { x: 504, y: 0 }
-  expect picture_after(field + "Lk2") == ["WWR", "WWW", "WWW"]
-  expect after_typing(field + "HfLLJ ").notice == "That's beyond the wall, where a peg can't go."
-  expect after_typing(field + "mll ").run.design == after_typing(field).run.design
-}
-
-test "Space draws a line, and tiles are stood along it" {
-  var screen = Screen {}
-  expect screen.press("").contains("Press Space to stand the starter,")
-  text = screen.press(" L ")
-  expect text.contains("►⡆ ⡆ ⡆ ⡆ ⡆●⡆") and text.contains("6 tiles")
-  expect text.contains("This white tile falls at tick 5.")
-}
-
-test "Enter draws as Space does, and Backspace and Delete remove as x does" {
-  var screen = Screen {}
-  expect screen.press("\r").contains(" 1 tile ")
-  for tiles in [6, 11] { expect screen.press("L\r").contains(" {tiles} tiles") }
-  text = screen.press("\x7f")
-  expect text.contains(" 6 tiles")
-  expect text.contains("Press Space to draw to here, or Esc to lift the pen.")
-  expect screen.press("H\x1b[3~").contains(" 1 tile ")
-}
-
-test "a second leg from a peg makes a fork" {
-  expect after_typing(" LL LK HJ LJ ").run.design == sketch([(10, 0, 0), (15, -5, 1), (15, 5, 1)])
-}
-
-test "a key that's refused says why, until the next key" {
-  var screen = Screen {}
-  expect screen.press(" L \x1bJ ").contains("First press Space on the peg")
-  expect screen.press("KH J ").contains("The starter can't be a fork.")
-  expect not screen.press("l").contains("can't") and screen.app.run.design == sketch([(5, 0, 0)])
-}
+import ./screen { Screen, after_typing, uneven, zigzag }
 
 test "undo takes the pen back too, and a new edit leaves nothing to redo" {
   expect after_typing(" L L uJ ").run.design == sketch([(5, 0, 0), (10, 5, 1)])
@@ -103,54 +31,6 @@ test "an edit after u keeps what was undone, and the undoing is one edit" {
   for tick in [21, 23, 22, 21, 20] { expect screen.press("u").contains("A {tick}") }
   expect screen.press("u").contains("There's nothing to undo.")
 }
-
-test "f forks a line in the middle of a leg" {
-  expect after_typing(" LLL HfLJ ").run.design == sketch([(10, 0, 0), (15, 0, 1), (15, 5, 1)])
-  expect after_typing(" L Jf").notice == "Put the cursor on a line first."
-}
-
-test "m carries a peg, even over another, and one undo puts it back" {
-  expect after_typing(" L L mHjj j").run.design == sketch([(5, 0, 0), (5, 2, 1)])
-  expect after_typing(" L L mHjj u").run.design == sketch([(5, 0, 0), (10, 0, 1)])
-  expect after_typing(" L mjj L ").run.design == sketch([(5, 2, 0), (10, 2, 1)])
-}
-
-test "Esc, Enter or m puts a carried peg down, and does nothing more" {
-  var screen = Screen { app: App.new(sketch([(20, 0, 0)])) }
-  expect screen.press_at(20, 0, "m")
-    .contains("The peg moves with the cursor. Press Space to put it down.")
-  _ = screen.press("ll" + each("\x1b", "\r", "m"))
-  expect screen.press("l").contains("A 22") and screen.app.run.design == sketch([(22, 0, 0)])
-  expect screen.app.pen is none and screen.press("u").contains("A 20")
-}
-
-test "another key puts a carried peg down, and then makes an edit of its own" {
-  var screen = Screen { app: App.new(sketch([(20, 0, 0)])) }
-  moved = sketch([(22, 0, 0)])
-  expect screen.press_at(20, 0, "mll2l").contains("A 22")
-  expect screen.app.run.design == moved.with_change(1, peg => peg.color = :red)
-  expect screen.press("u").contains("A 22") and screen.app.run.design == moved
-  expect screen.press("u").contains("A 20")
-}
-
-test "m bends a leg where there was no peg" {
-  expect after_typing(" LL Hmkk ").run.design == sketch([(5, -2, 0), (10, 0, 1)])
-}
-
-test "x removes a peg and X a branch, and drawing goes on from the right peg" {
-  expect after_typing(" L L xJ ").run.design == sketch([(5, 0, 0), (10, 5, 1)])
-  expect after_typing(" L L HxLL ").run.design == sketch([(10, 0, 0), (15, 0, 1)])
-  cut = after_typing(" L L L HhhX")
-  expect cut.run.design == sketch([(5, 0, 0)]) and cut.pen is none
-}
-
-test "a digit paints the leg under the cursor, and the legs that are drawn next" {
-  expect after_typing("6 L L 2L ").run.design.pegs.map(peg => peg.color)
-    == [:blue, :blue, :red, :red]
-}
-
-// A line with two hairpins.
-const zigzag = " LL HHjjj LLjjj \x1b"
 
 fn is_flagged(frame: Frame, at: (Int, Int)) -> Bool {
   var column = 0
@@ -203,34 +83,6 @@ test "Tab goes round a break and a later tight turn, which the plan lists in tha
     )
 }
 
-fn Screen.wait(edit self, ticks: Int) -> Text {
-  for _ in 0..ticks {
-    @session.advance(playback.tick_time)
-    _ = @frame()
-  }
-
-  @frame().text()
-}
-
-test "r plays the run a tick at a time, and stops at its end" {
-  var screen = Screen {}
-  expect screen.press(" L r").contains("██ ⡆ ⡆ ⡆ ⡆ ⡆")
-  expect screen.wait(2).contains("██████ ⡆ ⡆ ⡆")
-  _ = screen.press("r")
-  expect screen.wait(9).contains("Tick 2 of 5: 3 down.")
-  _ = screen.press("r")
-  expect screen.wait(9).contains("Tick 5 of 5: 6 down.")
-    and screen.app.playback?.is_playing == false
-  expect screen.press("").contains("██████████▒▒")
-  expect screen.press("\x1b").contains("►⡆ ⡆ ⡆ ⡆ ⡆●⡆")
-}
-
-test "the comma and the period step through the ticks, and an edit stands the tiles up" {
-  expect after_typing(" L ...,").playback?.tick == 1
-  expect after_typing(" L ,..").playback?.tick == 5
-  expect after_typing(" L .L ").playback is none
-}
-
 test "v shows the whole design" {
   app = after_typing(" LLLLLLLLLLLL JJJJJ v")
   expect app.camera.zoom is :room and app.run.tiles().all(tile => app.camera.shows(tile.pose.at))
@@ -269,51 +121,6 @@ test "v shows the break at the far end of a long run" {
   _ = screen.press("v")
   [failure] = screen.app.run.diagnosis.failures else panic("the hairpin is too tight")
   expect screen.app.camera.shows(screen.app.run.tiles()[failure.tile].pose.at)
-}
-
-fn picture_after(typed: Str) -> List<Text> {
-  after_typing(typed).run.design.pegs.last()?.picture?.lines() else []
-}
-
-test "p ends a branch with a field, and then goes through the samples" {
-  expect picture_after(" L p")[0] == "WRRWRRW"
-    and picture_after(" L ppppp") == ["WWW", "WWW", "WWW"]
-  expect after_typing(" L L Hp").notice == "A picture field has to be at the end of its branch."
-  expect after_typing(" L p J ").notice == "A picture field has to be at the end of its branch."
-}
-
-test "on bare floor, x, p and ] say where to put the cursor, and make no edit" {
-  (key, hint) = each(
-    ("x", "Put the cursor on a peg first."),
-    ("p", "Put the cursor on the end of a branch first."),
-    ("]", "Put the cursor on a picture field first."),
-  )
-
-  var screen = Screen { app: App.new(sketch([(20, 0, 0)])) }
-  expect screen.press_at(10, 5, key).contains(hint) and screen.app.revision == 0
-}
-
-test "] says how large the picture is, and o then finds the leg that feeds it" {
-  var screen = Screen { app: App.new(sketch([(20, 0, 0)])) }
-  expect screen.press_at(20, 0, "p").contains(" 90 tiles")
-  text = screen.press("]")
-  expect text.contains(" 104 tiles") and text.contains("The picture is 9 by 7.")
-  expect screen.press("o").contains("This leg is now locked.")
-  expect screen.press("o").contains("This leg can be tuned again.")
-}
-
-test "a digit paints one tile of a picture" {
-  expect picture_after(" L pppppllk2ljj6") == ["RWW", "WWW", "WBW"]
-}
-
-test "brackets and braces resize a picture, within its limits" {
-  expect picture_after(" L ppppp]]}}\{") == List.filled(5, Text("WWWWWWW"))
-  expect after_typing(" L ppppp[").notice == "Each side of a picture has from 3 to 99 tiles."
-}
-
-test "on a field, x removes just the field and m carries it" {
-  expect after_typing(" L pLx").run.design == sketch([(5, 0, 0)])
-  expect after_typing(" L pLmjj ").run.design.pegs.map(peg => peg.at.y) == [0, 2]
 }
 
 test "the finales say when they finish, and whether that's together" {
@@ -406,9 +213,6 @@ test "finales that coincide get a star, or the reason for none, on the screen an
 }
 
 test "one finale isn't a grand ending" { expect after_typing(" L ").run.grand_ending() is none }
-
-// A fork whose upper branch is 10 ticks longer. The cursor ends in the lower one's last leg.
-const uneven = " LL LK LLLL HHHHHJ LJ LL \x1bH"
 
 test "+ and - change a detour by a tick, though it bows away from the cursor" {
   var screen = Screen {}
@@ -528,12 +332,6 @@ test "a lock changes no tile, timing or plan, and each description has room for 
   }
 }
 
-fn Screen.press_at(edit self, x: Int, y: Int, typed: Str) -> Text {
-  _ = @frame()
-  place_cursor(edit @app, Square { x, y })
-  @press(typed)
-}
-
 fn with_short_side_show() -> Screen {
   Screen { app: App.new(with_side_shows(three_branches(), [3])) }
 }
@@ -543,6 +341,7 @@ fn Screen.side_show_ticks(self) -> List<Size?> {
 }
 
 const three_finales = "Finales: A 33 (63 early), B 96, C 86 (10 early)"
+
 const two_finales = "Finales: A 96, B 86 (10 early)"
 
 test "a makes a branch a side show or a finale again, as one edit, locked or not" {
