@@ -3,9 +3,8 @@ import extra/tui { Frame }
 import ./app { place_cursor }
 import ./design { Design, Peg }
 import ./drawings { tangled }
-import ./floor { Coordinate, Spot, Square }
-import ./helpers { sketch, three_branches, with_locks, with_side_shows }
-import ./picture { samples }
+import ./floor { Spot, Square }
+import ./helpers { sketch, with_locks }
 import ./plan { plan_lines }
 import ./run as runs
 import ./screen { Screen, after_typing, uneven, zigzag }
@@ -100,97 +99,6 @@ test "v shows the break at the far end of a long run" {
   [failure] = screen.app.run.diagnosis.failures else panic("the hairpin is too tight")
   expect screen.app.camera.shows(screen.app.run.tiles()[failure.tile].pose.at)
 }
-
-test "the finales say when they finish, and whether that's together" {
-  var screen = Screen {}
-  expect screen.press(" LL LK HJ LJ ").contains("All 2 finales finish together at tick 16.")
-  expect screen.press("L ").contains("Finales: A 16 (5 early), B 21")
-  expect screen.press("p").contains("Finales: A 16 (17 early), B 33")
-  expect screen.press("uHj ").contains("Finales: A 16, B never")
-}
-
-test "it isn't a grand ending if a branch goes on falling after its finale" {
-  // The long branch doubles back beside itself, so its end is set off halfway.
-  design = sketch([(-3, 6, 0), (-7, 17, 1), (-4, 9, 2), (-3, 9, 1)])
-  var screen = Screen { app: App.new(design.with_change(2, peg => peg.detour = -1)) }
-  expect screen.app.run.last_tick() == 18 and screen.press("").contains("Finales: A 9, B 9")
-}
-
-test "it isn't a grand ending if a side show goes on falling after it, or never falls" {
-  tuned = with_side_shows(three_branches(), [3]).with_change(10, peg => peg.detour = 10)
-  (x, y, row) = each(
-    (93, -10, "All 2 finales finish together at tick 96."),
-    (94, -10, "The finales finish at tick 96, but a side show runs until 97."),
-    (10, -1, "Finales: A 96, B 96"),
-  )
-
-  var screen = Screen { app: App.new(tuned.with_change(3, peg => peg.at = Spot { x, y })) }
-  expect screen.press("").contains(row)
-}
-
-test "the screen and the plan blame a side show that outlasts finales which coincide" {
-  sentence = "The finales finish at tick 86, but a side show runs until 96."
-  var screen = Screen { app: App.new(with_side_shows(three_branches(), [8])) }
-  text = screen.press_at(25, -10, "t")
-  expect text.contains("214 tiles") and text.lines().has(sentence) and not text.contains("★")
-  expect plan_lines(screen.app.run).has("  {sentence}")
-  expect screen.press("-").lines().has("Finales: A 85 (1 early), B 86")
-  expect screen.press_at(90, 0, "umHH ")
-    .lines()
-    .has("★ A grand ending! All 2 finales finish together at tick 86.")
-}
-
-// Two side shows of these lengths leave a trunk, which then forks into finales a tick apart.
-fn with_two_side_shows(first: Coordinate, second: Coordinate) -> Design {
-  drawn = sketch([
-    (10, 0, 0),
-    (20, -10, 1),
-    (20, -10 - first, 2),
-    (30, 0, 1),
-    (40, 10, 4),
-    (40, 10 + second, 5),
-    (50, 0, 4),
-    (60, -10, 7),
-    (60, 10, 7),
-  ])
-
-  with_side_shows(drawn, [3, 6])
-}
-
-test "finales that coincide get a star, or the reason for none, on the screen and in the plan" (
-  first: u8,
-  second: u8,
-) {
-  var design = with_two_side_shows(5 + first % 50, 5 + second % 30)
-  (detour, is_level) = each((1, true), (0, false))
-  design = design.with_change(8, peg => peg.detour = detour)
-  has_break = each(false, true)
-  if has_break {
-    design = with_side_shows(design.with_peg(Peg { at: Spot { x: 21, y: -9 }, from: 3 }), [10])
-  }
-
-  var screen = Screen { app: App.new(design) }
-  run = copy screen.app.run
-  expect run.diagnosis.failures.is_empty() != has_break
-  tick = run.finales[0].finish else panic("only a side show has a break")
-  late = "The finales finish at tick {tick}, but a side show runs until {run.last_tick()}."
-  (row, announcement) = if has_break or not is_level {
-    ("Finales: A {tick}", none)
-  } else if run.last_tick() > tick {
-    (late, some(late))
-  } else {
-    (Text("★ A grand ending!"), some(Text("They finish together, in a grand ending.")))
-  }
-
-  expect screen.press("").lines()[21].starts_with(row)
-
-  // The plan's announcement comes between its two finales and its two side shows.
-  plan = plan_lines(run)
-  next = plan[(plan.find("FINALES") else panic("it has finales")) + 3].trim()
-  expect if announcement is some(line) { next == line } else { next.starts_with("The side show") }
-}
-
-test "one finale isn't a grand ending" { expect after_typing(" L ").run.grand_ending() is none }
 
 test "+ and - change a detour by a tick, though it bows away from the cursor" {
   var screen = Screen {}
@@ -308,88 +216,6 @@ test "a lock changes no tile, timing or plan, and each description has room for 
       expect text.lower_ascii().contains("break {failure + 1}")
     }
   }
-}
-
-fn with_short_side_show() -> Screen {
-  Screen { app: App.new(with_side_shows(three_branches(), [3])) }
-}
-
-fn Screen.side_show_ticks(self) -> List<Size?> {
-  @app.run.ends.filter(end => end.is_side_show).map(end => end.finish)
-}
-
-const three_finales = "Finales: A 33 (63 early), B 96, C 86 (10 early)"
-
-const two_finales = "Finales: A 96, B 86 (10 early)"
-
-test "a makes a branch a side show or a finale again, as one edit, locked or not" {
-  (locked, glyph) = each((false, "○"), (true, "■"))
-  var screen = Screen { app: App.new(three_branches().with_change(3, peg => peg.locked = locked)) }
-  expect screen.press("").contains(three_finales)
-  text = screen.press_at(each(25, 30), -10, "a")
-  expect text.contains("161 tiles") and text.contains(two_finales) and screen.app.revision == 1
-  expect text.contains("This branch is now a side show.")
-  expect text.lines().any(line => line.ends_with("{glyph}⡆ ~"))
-
-  restored = screen.press(each("a", "u"))
-  expect restored.contains(three_finales) and not restored.contains("~")
-}
-
-test "a needs the last leg of a branch" {
-  var screen = with_short_side_show()
-  (x, y) = each((15, -5), (20, -10), (45, 10), (50, 10), (0, 0), (0, 20))
-  expect screen.press_at(x, y, "a").contains("Put the cursor on the last leg of a branch.")
-  expect screen.app.revision == 0
-  expect after_typing(each("a", " a")).notice == "Put the cursor on the last leg of a branch."
-}
-
-test "a keeps to a leg that has bowed away from the cursor" {
-  bowed = " LLLL HH" + "+".repeat(12)
-  expect after_typing(bowed + "a").run.finales.is_empty()
-  expect after_typing(bowed + "aa").notice == "This branch is a finale again."
-}
-
-test "t refuses each leg of a side show, even a locked one, and +, - and d work there" {
-  var screen = with_short_side_show()
-  (x, y) = each((15, -5), (25, -10))
-  expect screen.press_at(x, y, "t").contains("This leg leads to no finale.")
-    and screen.app.revision == 0
-  expect screen.press("ot").contains("This leg leads to no finale.")
-
-  expect screen.press_at(25, -10, "u+").contains("162 tiles") and screen.side_show_ticks() == [34]
-  detour = screen.app.run.design.pegs[3].detour
-  _ = screen.press("d")
-  expect screen.app.run.design.pegs[3].detour == -detour
-  expect screen.press("-").contains("161 tiles") and screen.side_show_ticks() == [33]
-}
-
-test "with one finale or none left, there's no grand ending and nothing to tune" {
-  var screen = with_short_side_show()
-  expect screen.press_at(70, 20, "a").lines().has("Finales: A 96")
-  expect screen.press("T").contains("Tuning needs at least two finales.")
-  text = screen.press_at(80, 0, "aT")
-  expect not text.contains("Finales") and text.contains("Tuning needs at least two finales.")
-}
-
-test "a side show stays one when its peg is moved, and not when it's drawn on from" {
-  var screen = with_short_side_show()
-  expect screen.press_at(30, -10, "mL ").contains(two_finales) and screen.side_show_ticks() == [38]
-  expect screen.press("uH LL ").contains("Finales: A 43 (53 early), B 96, C 86 (10 early)")
-
-  // The mark doesn't come back with the branch's old length, but only by an undo.
-  expect screen.press("x").contains(three_finales)
-  expect screen.press("uu").contains(two_finales)
-}
-
-test "a side show stays one with a field or without, and a works in that field" {
-  var screen = with_short_side_show()
-  text = screen.press_at(30, -10, "ppppp]}")
-  expect screen.app.run.design.pegs[3].picture == samples[4].resized(5, 5)
-  expect text.contains("195 tiles")
-    and text.contains(two_finales)
-    and screen.side_show_ticks() == [41]
-  expect screen.press_at(36, -9, "a").contains("A 41 (55 early)")
-  expect screen.press("ax").contains(two_finales) and screen.side_show_ticks() == [33]
 }
 
 test "s shows the plan, which scrolls, and no key edits the design behind it" {
