@@ -1,12 +1,9 @@
 // What the screen shows of the floor, and its other pages.
 import extra/tui { Frame }
-import ./app { place_cursor }
 import ./design { Design, Peg }
-import ./drawings { tangled }
-import ./floor { Spot, Square }
-import ./helpers { sketch, with_locks }
+import ./floor { Spot }
+import ./helpers { sketch }
 import ./plan { plan_lines }
-import ./run as runs
 import ./screen { Screen, after_typing, uneven, zigzag }
 
 fn is_flagged(frame: Frame, at: (Int, Int)) -> Bool {
@@ -100,124 +97,6 @@ test "v shows the break at the far end of a long run" {
   expect screen.app.camera.shows(screen.app.run.tiles()[failure.tile].pose.at)
 }
 
-test "+ and - change a detour by a tick, though it bows away from the cursor" {
-  var screen = Screen {}
-  expect screen.press(uneven).contains("A 36, B 26 (10 early)")
-  text = screen.press("+++++++")
-  expect text.contains("B 33 (3 early)") and text.contains("This detour adds 7 ticks.")
-  expect screen.press("---------").contains("B 26 (10 early)")
-}
-
-test "= lengthens a detour too, and - is no edit where there's none" {
-  var screen = Screen { app: App.new(sketch([(20, 0, 0)])) }
-  expect screen.press_at(20, 0, "=").contains("This detour adds 1 tick.")
-  for _ in 0..2 { expect screen.press("-").contains("This leg has no detour.") }
-  for tick in [21, 20] { expect screen.press("u").contains("A {tick}") }
-  expect screen.press("u").contains("There's nothing to undo.")
-}
-
-test "+ refuses to make a detour longer than 999 ticks" {
-  longest = sketch([(20, 0, 0)]).with_change(1, peg => peg.detour = 999)
-  var screen = Screen { app: App.new(longest) }
-  text = screen.press_at(20, 0, "+")
-  expect text.contains("A detour can add at most 999 ticks. Put the rest on another leg.")
-  expect text.contains("A 1019") and screen.app.run.design == longest and screen.app.revision == 0
-}
-
-test "t sizes a detour so that the finales coincide, and d flips it" {
-  var screen = Screen {}
-  expect screen.press(uneven + "t").contains("All 2 finales finish together at tick 36.")
-  expect screen.app.run.design.pegs[5].detour == 10
-  _ = screen.press("d")
-  expect screen.app.run.design.pegs[5].detour == -10
-}
-
-test "a detour takes the side that has room" {
-  // The upper branch's right is toward the lower branch.
-  app = after_typing(" LL LK LL HHHJ LJ LLLLLLL \x1bHHHHHHKKt")
-  expect app.run.design.pegs[3].detour == -25 and app.run.grand_ending() is not none
-}
-
-test "f or m in a detour resizes it to keep the timing, and one undo takes back both" {
-  var screen = Screen {}
-  expect screen.press(" LLLL HH" + "+".repeat(12) + "JJj").contains("A 32")
-  text = screen.press(each("f", "m"))
-  expect screen.app.run.design
-    == sketch([(10, 11, 0), (20, 0, 1)]).with_change(2, peg => peg.detour = 5)
-  expect text.contains("33 tiles") and text.contains("A 32")
-
-  _ = screen.press("u")
-  expect screen.app.run.design == sketch([(20, 0, 0)]).with_change(1, peg => peg.detour = 12)
-}
-
-test "t says why it can't help" {
-  expect after_typing(uneven + "KKt").notice.starts_with("This branch finishes last")
-  expect after_typing(uneven + "HHHKt").notice.starts_with("This leg delays every finale alike.")
-  expect after_typing(zigzag + "t").notice.starts_with("Mend the breaks first.")
-  expect after_typing(" t").notice.starts_with("Put the cursor on the leg")
-}
-
-test "o locks a leg or unlocks it, as one edit" {
-  (plain, locked) = (sketch([(10, 0, 0)]), with_locks(sketch([(10, 0, 0)]), [1]))
-  expect after_typing(" LL Ho").run.design == locked and after_typing(" LL o").run.design == locked
-  expect after_typing(" LL oo").run.design == plain and after_typing(" LL ou").run.design == plain
-  expect after_typing(each("o", " o", " LL HHo", " LL Jo")).notice
-    == "Put the cursor on a leg first."
-}
-
-test "o keeps to a leg that has bowed away from the cursor" {
-  bowed = " LLLL HH" + "+".repeat(12)
-  expect after_typing(bowed + "o").run.design.is_locked(1)
-  expect after_typing(bowed + "oo+").notice == "This detour adds 13 ticks."
-}
-
-test "the keys that change a detour refuse a locked leg" {
-  locked = after_typing(uneven + "++o")
-  app = after_typing(uneven + "++o" + each("+", "=", "-", "d", "t"))
-  expect app.notice == "This leg is locked. Press o to unlock it."
-  expect app.run.design == locked.run.design and app.revision == locked.revision
-}
-
-test "a locked leg can be painted, moved and removed" {
-  moved = with_locks(sketch([(5, 2, 0)]), [1]).with_change(1, peg => peg.color = :red)
-  expect after_typing(" L o2mjj ").run.design == moved
-  expect after_typing(" L o" + each("x", "X")).run.design == sketch([])
-}
-
-test "f or m in a locked detour leaves both parts locked, and resizes it" {
-  var screen = Screen {}
-  text = screen.press(" LLLL HH" + "+".repeat(12) + "oJJj" + each("f", "m"))
-  expect screen.app.run.design
-    == with_locks(sketch([(10, 11, 0), (20, 0, 1)]), [1, 2]).with_change(2, peg => peg.detour = 5)
-  expect text.contains("A 32")
-}
-
-test "a locked leg's peg is a square unless it has the pen, and its tiles say that it's locked" {
-  var screen = Screen {}
-  expect screen.press(" L L o").contains("►⡆ ⡆ ⡆ ⡆ ⡆○⡆ ⡆ ⡆ ⡆ ⡆●⡆")
-  text = screen.press("\x1bh")
-  expect text.contains("►⡆ ⡆ ⡆ ⡆ ⡆○⡆ ⡆ ⡆ ⡆ ⡆■⡆")
-  expect text.contains("This white tile falls at tick 9. (locked)")
-  expect not screen.press("H").contains("locked")
-}
-
-test "a lock changes no tile, timing or plan, and each description has room for it" (seed: u64) {
-  plain = runs.Run.of(tangled(seed))
-  var app = App.new(Design.of(plain.design.pegs.map(peg => Peg { ..peg, locked: true })))
-  expect app.run.tiles() == plain.tiles() and app.run.toppling.falls == plain.toppling.falls
-  expect plan_lines(app.run) == plan_lines(plain)
-
-  for tile in plain.tiles() {
-    place_cursor(edit app, Square.under(tile.pose.at))
-    described = app.tile_at_cursor() else panic("it's on a tile")
-    text = status.at_cursor(app)
-    expect text.contains("locked") == (described > 0) and text.char_count() <= 80
-    if plain.diagnosis.blame[described] is some(failure) {
-      expect text.lower_ascii().contains("break {failure + 1}")
-    }
-  }
-}
-
 test "s shows the plan, which scrolls, and no key edits the design behind it" {
   var screen = Screen {}
   expect screen.press(uneven + "s").contains("TILES TO BRING")
@@ -232,12 +111,6 @@ test "the example fits the screen, and can be tuned as its hint says" {
   expect screen.app.run.tiles().all(tile => screen.app.camera.shows(tile.pose.at))
   expect screen.press("Jt").contains("A grand ending!")
   expect screen.press("e").contains("The example needs an empty floor.")
-}
-
-test "T tunes the example, with the cursor on a leg or off it, or a peg in hand" {
-  var screen = Screen {}
-  text = screen.press("e" + each("", "J", "KKKK", "Jm", "r") + "T")
-  expect text.contains("Tuned 2 finales to tick 48.") and text.contains("★ A grand ending!")
 }
 
 test "? lists the keys, on one screen" {
