@@ -1,7 +1,10 @@
 """Runs the built program on a terminal of its own, for the scripts here."""
+import json
 import os
 import pty
 import termios
+
+PLAIN_LINE = json.dumps({"pegs": [{"at": {"x": 0, "y": 0}}, {"at": {"x": 20, "y": 0}, "from": 0}]})
 
 
 class Editor:
