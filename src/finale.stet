@@ -7,8 +7,16 @@ import ./topple { Toppling }
 // What a side show has in place of a finale's letter.
 pub const side_show_sign = "~"
 
-// `finish` is the tick at which the last of its tiles falls, or none if any doesn't.
-pub data BranchEnd { name: Text, peg: Size, last_tile: Size, finish: Size?, is_side_show: Bool }
+// `line` is the position in the layout of the line that it ends. `finish` is the tick at which the
+// last of its tiles falls, or none if any doesn't.
+pub data BranchEnd {
+  name: Text,
+  line: Size,
+  peg: Size,
+  last_tile: Size,
+  finish: Size?,
+  is_side_show: Bool,
+}
 
 spec fn tick_of(run: Toppling, tile: Int) -> Size? {
   if run.fates.get(tile) is some(:fell(position)) { run.falls.get(position)?.tick } else { none }
@@ -46,7 +54,7 @@ pub fn find_ends(design: Design, layout: Layout, run: Toppling) -> List<BranchEn
   claim follow_marks(design, result)
 
   var ends = List<BranchEnd>(), finale_count: Size = 0
-  for line in layout.lines {
+  for position, line in layout.lines {
     last_tile = match line.ending {
       :fork => continue
       :stop => line.last
@@ -56,6 +64,7 @@ pub fn find_ends(design: Design, layout: Layout, run: Toppling) -> List<BranchEn
     is_side_show = design.pegs[line.end_peg].side_show
     ends.push(BranchEnd {
       name: if is_side_show { side_show_sign } else { letters(finale_count) },
+      line: position,
       peg: line.end_peg,
       last_tile,
       finish: finish_of(run, line.last, last_tile),

@@ -4,7 +4,7 @@ import ./camera { Camera, Zoom }
 import ./canvas { Canvas }
 import ./color { Color }
 import ./diagnosis { snag_at }
-import ./finale { BranchEnd, latest_finish, side_show_sign }
+import ./finale { latest_finish, side_show_sign }
 import ./floor { square }
 import ./labels { Sheet }
 import ./layout { Line }
@@ -113,7 +113,7 @@ const together = "They finish together, in a grand ending."
 fn Plan.finales(self) -> List<Text> {
   claim if @run.grand_ending() is not none {
     result.size == @run.finales.size + 1 and result[@run.finales.size] == together
-  } else if @run.overrun() is some(overrun) {
+  } else if @run.conclusion() is :overrun(overrun) {
     result.size == @run.finales.size + 1 and result[@run.finales.size] == overrun.message()
   } else {
     result.size == @run.finales.size
@@ -128,15 +128,17 @@ fn Plan.finales(self) -> List<Text> {
     }
   })
 
-  if @run.grand_ending() is not none { return lines + [together] }
-  if @run.overrun() is some(overrun) { lines + [overrun.message()] } else { lines }
+  match @run.conclusion() {
+    :grand(_) => lines + [together]
+    :overrun(overrun) => lines + [overrun.message()]
+    :plain => lines
+  }
 }
 
 fn Plan.side_shows(self) -> List<Text> {
-  @run.ends.filter(end => end.is_side_show).map(end => {
-    number = @run.layout.lines.partition_point(line => line.first <= end.last_tile)
+  @run.side_shows().map(end => {
     timing = if end.finish is some(tick) { "finishes at tick {tick}" } else { "never finishes" }
-    "The side show on line {number} {timing}"
+    "The side show on line {end.line + 1} {timing}"
   })
 }
 
@@ -236,7 +238,12 @@ fn Plan.color_runs(self, first: Size, last: Size) -> Text {
 }
 
 fn Plan.lines(self) -> List<Text> {
-  var lines = List<Text>(), ends_seen = 0
+  var destinations = List.filled(@run.layout.lines.size, Text("a fork"))
+  for end in @run.ends {
+    destinations[end.line] = if end.is_side_show { "a side show" } else { "finale {end.name}" }
+  }
+
+  var lines = List<Text>()
   for number, line in @run.layout.lines {
     from = if @run.tiles()[line.first].feeder is some(feeder) {
       "the fork of line {@run.layout.lines.partition_point(earlier => earlier.last < feeder) + 1}"
@@ -244,19 +251,13 @@ fn Plan.lines(self) -> List<Text> {
       "the starter"
     }
 
-    to = if line.ending is :fork { "a fork" } else { destination(@run.ends[ends_seen]) }
-    if line.ending is not :fork { ends_seen += 1 }
-
+    to = destinations[number]
     if number > 0 { lines.push("") }
     lines.push("Line {number + 1}, from {from} to {to}: {@color_runs(line.first, line.last)}")
     for detail in @marks(line) + @field(line) { lines.push("  {detail}") }
   }
 
   lines
-}
-
-fn destination(end: BranchEnd) -> Text {
-  if end.is_side_show { "a side show" } else { "finale {end.name}" }
 }
 
 fn Plan.marks(self, line: Line) -> List<Text> {

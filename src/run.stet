@@ -40,6 +40,29 @@ pub fn Run.of(take design: Design) -> Run uses nothing {
   Run { snags: find_snags(layout.setup), design, layout, toppling, diagnosis, ends, finales }
 }
 
+// When the finales all finish, and the later tick at which the last side show does.
+pub data Overrun { finales: Size, side_show: Size }
+
+pub fn Overrun.message(self) -> Text {
+  "The finales finish at tick {@finales}, but a side show runs until {@side_show}."
+}
+
+// How a run ends. For the first two, it has no break and its finales finish together.
+pub type Conclusion =
+  | grand(Size)       // Nothing is left to fall after this tick.
+  | overrun(Overrun)  // A side show finishes later.
+  | plain
+
+pub fn Run.conclusion(self) -> Conclusion {
+  if not @diagnosis.failures.is_empty() { return :plain }
+  finish = common_finish(@finales) else return :plain
+  if @toppling.falls.all(fall => fall.tick <= finish) { return :grand(finish) }
+
+  // What outlasts the finales may be no side show, but tiles that fall out of turn.
+  side_show = latest_finish(@side_shows()) else return :plain
+  if side_show > finish { :overrun(Overrun { finales: finish, side_show }) } else { :plain }
+}
+
 // Returns the tick of the grand ending, if every tile falls and the finales finish together, with
 // nothing left to fall.
 pub fn Run.grand_ending(self) -> Size? {
@@ -54,24 +77,7 @@ pub fn Run.grand_ending(self) -> Size? {
     if @finales[0].finish is some(tick) and @is_over_by(tick) { result == tick }
   }
 
-  if not @diagnosis.failures.is_empty() { return none }
-  finish = try common_finish(@finales)
-  if @toppling.falls.all(fall => fall.tick <= finish) { finish } else { none }
-}
-
-// When the finales all finish, and the later tick at which the last side show does.
-pub data Overrun { finales: Size, side_show: Size }
-
-pub fn Overrun.message(self) -> Text {
-  "The finales finish at tick {@finales}, but a side show runs until {@side_show}."
-}
-
-// Says why there's no grand ending, if the run has no break and a side show is to blame.
-pub fn Run.overrun(self) -> Overrun? {
-  if not @diagnosis.failures.is_empty() { return none }
-  finales = try common_finish(@finales)
-  side_show = try latest_finish(@ends.filter(end => end.is_side_show))
-  if side_show > finales { Overrun { finales, side_show } } else { none }
+  if @conclusion() is :grand(tick) { tick } else { none }
 }
 
 // This includes the tiles that had no room, which never fall.
@@ -107,6 +113,8 @@ pub fn Run.is_sound(self) -> Bool {
 
   @diagnosis.failures.is_empty() and not @has_fall_out_of_turn()
 }
+
+pub fn Run.side_shows(self) -> List<BranchEnd> { @ends.filter(end => end.is_side_show) }
 
 // Returns the finales and the side shows that a leg leads to.
 pub fn Run.ends_beyond(self, leg: Size) -> List<BranchEnd> {

@@ -15,14 +15,15 @@ pub fn finales(run: Run) -> Text {
   claim result.starts_with("★") == (run.grand_ending() is not none)
 
   if run.finales.is_empty() { return "" }
-  if run.grand_ending() is some(tick) {
-    return "★ A grand ending! All {run.finales.size} finales finish together at tick {tick}."
+  match run.conclusion() {
+    :grand(tick) =>
+      "★ A grand ending! All {run.finales.size} finales finish together at tick {tick}."
+    :overrun(overrun) => overrun.message()
+    :plain => {
+      latest = latest_finish(run.finales)
+      "Finales: " + run.finales.map(finale => "{finale.name} {finale.timing(latest)}").join(", ")
+    }
   }
-
-  if run.overrun() is some(overrun) { return overrun.message() }
-
-  latest = latest_finish(run.finales)
-  "Finales: " + run.finales.map(finale => "{finale.name} {finale.timing(latest)}").join(", ")
 }
 
 // Describes what's under the cursor, or else says what to do next.
