@@ -342,15 +342,15 @@ pub fn App.toggle_side_show(edit self) {
   }
 }
 
+fn App.leg_for_detour(self) -> Size {
+  @chosen_leg() else fail Hint { message: "Put the cursor on the leg that should have the detour." }
+}
+
 fn App.leg_to_tune(self) -> Size {
   claim if succeeds { not @run.design.is_locked(result) }
 
-  leg = @chosen_leg()
-    else fail Hint { message: "Put the cursor on the leg that should have the detour." }
-  if @run.design.is_locked(leg) {
-    fail Hint { message: "This leg is locked. Press o to unlock it." }
-  }
-
+  leg = @leg_for_detour()
+  tuning.check_unlocked(@run.design, leg)
   leg
 }
 
@@ -382,12 +382,7 @@ pub fn App.flip_detour(edit self) {
 }
 
 pub fn App.match_finales(edit self) {
-  // This comes first, since it wouldn't help to unlock the leg or mend the run.
-  if @chosen_leg() is some(chosen) and not @run.leads_to_finale(chosen) {
-    fail Hint { message: "This leg leads to no finale." }
-  }
-
-  leg = @leg_to_tune()
+  leg = @leg_for_detour()
   @commit_detour(leg, tuning.with_matching_detour(@run, leg))
 }
 

@@ -72,7 +72,7 @@ fn is_tuned(run: Run, target: Size) -> Bool { run.is_sound() and run.grand_endin
 fn by_last_legs(bare: Run, target: Size) -> Run {
   var run = bare, sound = bare
   for finale in bare.finales {
-    if finale.finish == target or bare.design.is_locked(finale.peg) { continue }
+    if finale.finish == target { continue }
     design = with_matching_detour(run, finale.peg) catch _ { continue }
     run = Run.of(design)
     if run.is_sound() { sound = run }

@@ -122,9 +122,11 @@ pub fn Run.ends_beyond(self, leg: Size) -> List<BranchEnd> {
   @ends.filter(end => is_beyond[end.peg])
 }
 
-pub fn Run.leads_to_finale(self, leg: Size) -> Bool {
-  @ends_beyond(leg).any(end => not end.is_side_show)
+pub fn Run.finales_beyond(self, leg: Size) -> List<BranchEnd> {
+  @ends_beyond(leg).filter(end => not end.is_side_show)
 }
+
+pub fn Run.leads_to_finale(self, leg: Size) -> Bool { not @finales_beyond(leg).is_empty() }
 
 pub fn Run.tiles(self) -> [Tile] { @layout.setup.tiles }
 

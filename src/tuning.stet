@@ -1,11 +1,13 @@
 // Works out the detour that makes a branch finish with the others, or keeps it to its time.
 import ./design { Design, Detour, longest_detour }
-import ./finale { BranchEnd, latest_finish }
+import ./finale { latest_finish }
 import ./floor { Spot }
 import ./layout { Layout }
 import ./run { Run }
 
 pub table Untunable | message: Str {
+  no_finale         | "This leg leads to no finale."
+  locked            | "This leg is locked. Press o to unlock it."
   shared_leg        | "This leg delays every finale alike. Pick one that's after a fork."
   broken            | "Mend the breaks first. Press n to find them."
   too_late          | "This branch finishes last, even with no detour here. Tune the others."
@@ -13,10 +15,22 @@ pub table Untunable | message: Str {
   out_of_turn       | "Tiles fall out of turn, so a detour can't time this. Spread the lines out."
 }
 
+pub fn check_unlocked(design: Design, leg: Size) {
+  claim if succeeds { not design.is_locked(leg) }
+
+  if design.is_locked(leg) { fail Untunable.locked }
+}
+
 // Returns the design with a detour on this leg that makes the last of the finales beyond it finish
 // with the last of the others. If the detour has no room, the player is left to mend its breaks.
-// The leg has to lead to a finale.
 pub fn with_matching_detour(run: Run, leg: Size) -> Design {
+  claim if succeeds { not run.design.is_locked(leg) }
+
+  // This comes first, since it wouldn't help to unlock the leg or mend the run.
+  if not run.leads_to_finale(leg) { fail Untunable.no_finale }
+  check_unlocked(run.design, leg)
+  if not run.diagnosis.failures.is_empty() { fail Untunable.broken }
+
   design = with_detour(run.design, leg, ticks_to_match(run, leg))
   tuned = Run.of(design)
   if tuned.diagnosis.failures.is_empty() and ticks_early(tuned, leg) != 0 {
@@ -27,7 +41,6 @@ pub fn with_matching_detour(run: Run, leg: Size) -> Design {
 }
 
 fn ticks_to_match(run: Run, leg: Size) -> Int {
-  if not run.diagnosis.failures.is_empty() { fail Untunable.broken }
   ticks = run.design.pegs[leg].detour.abs() + ticks_early(run, leg)
   if ticks < 0 { fail Untunable.too_late }
   ticks
@@ -35,12 +48,9 @@ fn ticks_to_match(run: Run, leg: Size) -> Int {
 
 // Returns how long before the last of the other finales the last of those beyond this leg finishes.
 fn ticks_early(run: Run, leg: Size) -> Int {
-  is_beyond = run.design.branch_members(leg)
-  var own = List<BranchEnd>(), others = List<BranchEnd>()
-  for finale in run.finales {
-    if is_beyond[finale.peg] { own.push(finale) } else { others.push(finale) }
-  }
-
+  own = run.finales_beyond(leg)
+  own_pegs = Set.of(own.map(finale => finale.peg))
+  others = run.finales.filter(finale => not own_pegs.has(finale.peg))
   own_finish = latest_finish(own) else panic("this leg leads to a finale, and none is broken")
   target = latest_finish(others) else fail Untunable.shared_leg
   target - own_finish

@@ -1,7 +1,7 @@
-import ./app { App, Hint, on_leg, place_cursor }
+import ./app { App, on_leg, place_cursor }
 import ./drawings { roomy, tangled, with_some_side_shows, working }
 import ./floor { Square }
-import ./helpers { sketch }
+import ./helpers { sketch, with_locks, with_side_shows }
 
 test "a last leg that doubles back, and so has no tiles, can be tuned" {
   run = Run.of(sketch([(8, 0, 0), (34, -8, 1), (14, 5, 1), (24, 5, 3), (22, 5, 4)]))
@@ -101,7 +101,8 @@ fn expect_honest_leg_tuning(design: Design, leg: Size) {
       :too_late => expect others is some(target) and own - design.pegs[leg].detour.abs() > target
       :out_of_turn => expect app.run.has_fall_out_of_turn()
         or Run.of(with_detour(design, leg, ticks_to_match(app.run, leg))).has_fall_out_of_turn()
-      :broken | :too_long => panic("a small design that works was refused: {reason.message}")
+      :no_finale | :locked | :broken | :too_long =>
+        panic("a small design that works was refused: {reason.message}")
     }
 
     return
@@ -125,10 +126,22 @@ test "t goes by the finales alone, and refuses just the legs that lead to none" 
       expect_honest_leg_tuning(design, leg)
     } else {
       var app = on_leg(design, leg)
-      expect app.match_finales() fails Hint { message: "This leg leads to no finale." }
+      expect app.match_finales() fails :no_finale
       expect app.revision == 0
     }
   }
+}
+
+test "a leg that leads to no finale is refused for that, even if it's locked or has a break" {
+  hairpin = with_side_shows(sketch([(10, 0, 0), (0, 1, 1)]), [2])
+  design =
+    each(hairpin, with_locks(hairpin, [2]), with_side_shows(sketch([(5, 0, 0), (9, 0, 1)]), [2]))
+  expect with_matching_detour(Run.of(design), 2) fails :no_finale
+}
+
+test "a locked leg is refused for that, even if the run has a break" {
+  hairpin = with_locks(sketch([(10, 0, 0), (0, 1, 1)]), [2])
+  expect with_matching_detour(Run.of(hairpin), 2) fails :locked
 }
 
 test "where there's room, t on each branch's last leg gives a grand ending" (seed: u64) {
