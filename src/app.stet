@@ -40,7 +40,7 @@ pub type App {
   pub readonly visited: Size? = none,
   // The leg whose detour, lock or mark was changed last. It may bow away from the cursor, so it's
   // remembered until the cursor moves.
-  tuned_leg: Size? = none,
+  remembered_leg: Size? = none,
   next_visit: Size = 0,
   pub page: Page = :floor,
   // The player has asked for the plan to be printed once the screen closes.
@@ -49,7 +49,7 @@ pub type App {
   pub readonly revision: Size = 0,
 }
 
-// A command that fails with this, a Refusal, an Untunable or an Obstacle has changed nothing.
+// A command that fails, with this or with another module's refusal, has changed nothing.
 pub data Hint { message: Text }
 
 pub fn App.new(take design: Design) -> App { App.resume(Timeline.of(design)) }
@@ -64,7 +64,7 @@ pub fn App.timeline(self) -> Timeline { @edits.lasting() }
 fn App.go_to(edit self, target: Square) {
   @cursor = target
   @visited = none
-  @tuned_leg = none
+  @remembered_leg = none
 }
 
 fn App.bounds(self) -> (Vector, Vector) { @run.bounds() else (@cursor.center(), @cursor.center()) }
@@ -144,7 +144,7 @@ fn App.replace_run(edit self, take run: Run) {
   @run = Frozen.of(run)
   @revision += 1
   @visited = none
-  @tuned_leg = none
+  @remembered_leg = none
   @playback = none
 }
 
@@ -317,14 +317,14 @@ pub fn App.resize_field(edit self, wider: Int, taller: Int) {
 }
 
 fn App.chosen_leg(self) -> Size? {
-  if (@tuned_leg else @leg_at_cursor()) is some(leg) and leg > 0 { leg } else { none }
+  if (@remembered_leg else @leg_at_cursor()) is some(leg) and leg > 0 { leg } else { none }
 }
 
 pub fn App.toggle_lock(edit self) {
   leg = @chosen_leg() else fail Hint { message: "Put the cursor on a leg first." }
   locked = not @run.design.is_locked(leg)
   @commit(@run.design.with_change(leg, peg => peg.locked = locked))
-  @tuned_leg = leg
+  @remembered_leg = leg
   @notice = if locked { "This leg is now locked." } else { "This leg can be tuned again." }
 }
 
@@ -334,7 +334,7 @@ pub fn App.toggle_side_show(edit self) {
     else fail Hint { message: "Put the cursor on the last leg of a branch." }
   (leg, side_show) = (end.peg, not end.is_side_show)
   @commit(@run.design.with_change(leg, peg => peg.side_show = side_show))
-  @tuned_leg = leg
+  @remembered_leg = leg
   @notice = if side_show {
     "This branch is now a side show."
   } else {
@@ -357,13 +357,13 @@ fn App.leg_to_tune(self) -> Size {
 fn App.commit_detour(edit self, leg: Size, take design: Design) {
   ticks = design.pegs[leg].detour.abs()
   @commit(design)
-  @tuned_leg = leg
+  @remembered_leg = leg
   tiles = ticks.with_noun("tile", "tiles")
   @notice = if ticks == 0 {
     "This leg has no detour."
   } else if @run.has_fall_out_of_turn() {
     "This detour adds {tiles}. Some fall out of turn, so check the finales."
-  } else if not @run.diagnosis.failures.is_empty() {
+  } else if not @run.diagnosis.breaks.is_empty() {
     "This detour adds {tiles}, but the run has a break. Press n to find it."
   } else {
     "This detour adds {ticks.with_noun("tick", "ticks")}."

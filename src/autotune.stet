@@ -6,10 +6,15 @@ import ./run { Run }
 import ./search
 import ./tuning { with_matching_detour }
 
-// `no_room` has a finale that couldn't be delayed, and how early it is in the bare run.
-pub type Obstacle = too_few_finales | unsound | late_side_show | no_room(finale: Text, ticks: Int)
+// Why T refuses. `no_room` has a finale that couldn't be delayed, and how early it is in the bare
+// run.
+pub type UntunableRun =
+  | too_few_finales
+  | unsound
+  | late_side_show
+  | no_room(finale: Text, ticks: Int)
 
-pub fn Obstacle.message(self) -> Text {
+pub fn UntunableRun.message(self) -> Text {
   match self {
     :too_few_finales => "Tuning needs at least two finales."
     :unsound => "Mend the run first, or lock the detours that it needs."
@@ -40,12 +45,12 @@ pub fn tune(run: Run) -> Run uses nothing {
   // It doesn't refuse a run that needs nothing, or disturb it.
   claim if is_tuning_of(run.design, run) { succeeds and result.design == run.design }
 
-  if run.finales.size < 2 { fail Obstacle.too_few_finales }
+  if run.finales.size < 2 { fail UntunableRun.too_few_finales }
   bare = Run.of(run.design.bare())
-  target = latest_finish(bare.finales) else fail Obstacle.unsound
+  target = latest_finish(bare.finales) else fail UntunableRun.unsound
   if is_tuned(run, target) { return run }
-  if not bare.is_sound() { fail Obstacle.unsound }
-  if bare.last_tick() > target { fail Obstacle.late_side_show }
+  if not bare.is_sound() { fail UntunableRun.unsound }
+  if bare.last_tick() > target { fail UntunableRun.late_side_show }
 
   // The finale to blame is the one that stopped the attempt that got farthest.
   var farthest = 0
@@ -62,7 +67,7 @@ pub fn tune(run: Run) -> Run uses nothing {
   }
 
   stuck = bare.finales[farthest]
-  fail Obstacle.no_room(stuck.name, target - (stuck.finish else panic("the bare run is sound")))
+  fail UntunableRun.no_room(stuck.name, target - (stuck.finish else panic("the bare run is sound")))
 }
 
 fn is_tuned(run: Run, target: Size) -> Bool { run.is_sound() and run.grand_ending() == target }

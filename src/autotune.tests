@@ -178,7 +178,7 @@ test "a leg that leaves a fork gets a peg, where t would break the run" {
   if each(false, true) {
     place_cursor(edit app, design.pegs[3].at.square())
     app.press("t")
-    expect not app.run.diagnosis.failures.is_empty()
+    expect not app.run.diagnosis.breaks.is_empty()
   }
 
   before = copy app.run.design
@@ -246,7 +246,7 @@ test "a run has to be sound, and have two finales" {
   // One of these branches sets off the other, though nothing breaks.
   out_of_turn = sketch([(-3, 6, 0), (-7, 17, 1), (-4, 9, 2), (-3, 9, 1)])
     .with_change(2, peg => (peg.detour, peg.locked) = (-1, true))
-  expect Run.of(out_of_turn).diagnosis.failures.is_empty()
+  expect Run.of(out_of_turn).diagnosis.breaks.is_empty()
   expect_no_edit(out_of_turn, "Mend the run first, or lock the detours that it needs.")
 
   hairpin = sketch([(10, 0, 0), (0, 1, 1)])
@@ -465,8 +465,8 @@ test "many of the random designs are tuned, with pegs or without, and many have 
     outcomes.increment(
       {
         if tune(Run.of(design)).design.pegs.size > design.pegs.size { "pegs" } else { "no pegs" }
-      } catch Obstacle(obstacle) {
-        if obstacle is :no_room(_, _) { "no room" } else { "refused" }
+      } catch UntunableRun(reason) {
+        if reason is :no_room(_, _) { "no room" } else { "refused" }
       }
     )
   }

@@ -13,10 +13,10 @@ pub type Reason =
   | missed             // This tile wasn't in the feeder's path.
 
 // A place where a chain failed. `tile` didn't fall, though its feeder did.
-pub data Failure { tile: Size, reason: Reason }
+pub data Break { tile: Size, reason: Reason }
 
-// `blame` has, for each tile that didn't fall, a position in `failures`.
-pub data Diagnosis { failures: List<Failure>, blame: List<Size?> }
+// `blame` has, for each tile that didn't fall, a position in `breaks`.
+pub data Diagnosis { breaks: List<Break>, blame: List<Size?> }
 
 // A tile that gets in the way of one this few places along its own chain is a sign of a hairpin,
 // and not of another branch.
@@ -36,10 +36,10 @@ spec fn first_unfallen(setup: Setup, run: Toppling, tile: Int) -> Int {
 
 // Says that a tile has no blame if it fell, and otherwise that of the place where its chain failed.
 spec fn is_explained(setup: Setup, run: Toppling, diagnosis: Diagnosis, tile: Int) -> Bool {
-  if diagnosis.blame[tile] is some(failure) {
+  if diagnosis.blame[tile] is some(position) {
     not run.has_fallen(tile)
-      and failure < diagnosis.failures.size
-      and diagnosis.failures[failure].tile == first_unfallen(setup, run, tile)
+      and position < diagnosis.breaks.size
+      and diagnosis.breaks[position].tile == first_unfallen(setup, run, tile)
   } else {
     run.has_fallen(tile)
   }
@@ -59,7 +59,7 @@ pub spec fn explains(setup: Setup, run: Toppling, diagnosis: Diagnosis) -> Bool 
     // Every tile left standing has a place where its chain failed.
     and (every tile in 0..setup.tiles.size { is_explained(setup, run, diagnosis, tile) })
     // The player is never sent to a place that worked, or that the run never reached.
-    and (every failure in diagnosis.failures { stops_at(setup, run, failure.tile) })
+    and (every found in diagnosis.breaks { stops_at(setup, run, found.tile) })
 }
 
 pub fn diagnose(setup: Setup, run: Toppling) -> Diagnosis {
@@ -68,7 +68,7 @@ pub fn diagnose(setup: Setup, run: Toppling) -> Diagnosis {
 
   claim explains(setup, run, result)
 
-  var diagnosis = Diagnosis { failures: [], blame: [] }
+  var diagnosis = Diagnosis { breaks: [], blame: [] }
   for index, tile in setup.tiles {
     if run.has_fallen(index) {
       diagnosis.blame.push(none)
@@ -77,11 +77,8 @@ pub fn diagnose(setup: Setup, run: Toppling) -> Diagnosis {
 
     feeder = tile.feeder else panic("the starter always falls")
     if run.has_fallen(feeder) {
-      diagnosis.blame.push(diagnosis.failures.size)
-      diagnosis.failures.push(Failure {
-        tile: index,
-        reason: reason_for(setup, run, index, feeder),
-      })
+      diagnosis.blame.push(diagnosis.breaks.size)
+      diagnosis.breaks.push(Break { tile: index, reason: reason_for(setup, run, index, feeder) })
     } else {
       diagnosis.blame.push(diagnosis.blame[feeder])
     }

@@ -6,13 +6,13 @@ import ./topple { topple }
 fn diagnosis_of(setup: Setup) -> Diagnosis { diagnose(setup, topple(setup)) }
 
 fn reasons(design: Design) -> List<Reason> {
-  diagnosis_of(Layout.of(design).setup).failures.map(failure => failure.reason)
+  diagnosis_of(Layout.of(design).setup).breaks.map(found => found.reason)
 }
 
 test "all the tiles beyond a wide gap are blamed on that gap" {
   found = diagnosis_of(chain([pose_at(0, 0), pose_at(30, 0), pose_at(90, 0), pose_at(120, 0)]))
   expect found
-    == Diagnosis { failures: [Failure { tile: 2, reason: :missed }], blame: [none, none, 0, 0] }
+    == Diagnosis { breaks: [Break { tile: 2, reason: :missed }], blame: [none, none, 0, 0] }
 }
 
 test "a hairpin is too tight, however it goes wrong" {
@@ -22,7 +22,7 @@ test "a hairpin is too tight, however it goes wrong" {
 
 test "a second tight turn is found though the run stops at the first" {
   setup = Layout.of(sketch([(10, 0, 0), (0, 3, 1), (10, 6, 2)])).setup
-  expect diagnosis_of(setup).failures.size == 1
+  expect diagnosis_of(setup).breaks.size == 1
     and find_snags(setup).map(tile => snag_at(setup, tile)) == [:tight_turn, :tight_turn]
 }
 
@@ -40,7 +40,7 @@ test "a crossing is found though the run stops before it" {
     (2, 12, 4),
     (2, -8, 5),
   ])).setup
-  expect diagnosis_of(setup).failures.size == 1
+  expect diagnosis_of(setup).breaks.size == 1
   expect find_snags(setup).map(tile => snag_at(setup, tile)) == [:tight_turn, :crossing, :crossing]
 }
 
@@ -73,13 +73,13 @@ test "a tile that its feeder would have missed anyway isn't cut off by what the 
 test "the obstacle that's named for a break is really there" (scattered: List<Scattered>) {
   setup = scatter(scattered)
   run = topple(setup)
-  for failure in diagnose(setup, run).failures {
-    tile = setup.tiles[failure.tile]
+  for found in diagnose(setup, run).breaks {
+    tile = setup.tiles[found.tile]
     feeder = tile.feeder else panic("the starter always falls")
     fall = run.fall_of(feeder) else panic("a break's feeder fell")
     striker = setup.tiles[feeder].pose
     distance = striker.distance_to_hit(fall.way, tile.pose)
-    match obstacle(setup, run, failure.tile, feeder) {
+    match obstacle(setup, run, found.tile, feeder) {
       :too_tight => panic("a turn isn't an obstacle")
       :no_room(other) => expect setup.tiles[other].pose.crowds(tile.pose)
       :pinned(other) => expect run.fall_of(other) is some(pin)

@@ -12,7 +12,7 @@ pub fn working(seed: u64) -> Design {
   var rng = random.new(seed), design = sketch([(rng.between(3, 12), rng.between(-6, 6), 0)])
   for _ in 0..60 {
     longer = with_leg(design, edit rng) else continue
-    if Run.of(longer).diagnosis.failures.is_empty() { design = longer }
+    if Run.of(longer).diagnosis.breaks.is_empty() { design = longer }
   }
 
   design
@@ -127,7 +127,7 @@ test "the drawings have several forks, detours and fields, and the tangled ones 
   expect runs.count(run => run.finales.size >= 3) >= 10
   expect runs.count(run => run.design.pegs.count(peg => peg.detour != 0) >= 2) >= 10
   expect runs.count(run => run.design.pegs.any(peg => peg.picture is not none)) >= 10
-  expect seeds.count(seed => Run.of(tangled(seed)).diagnosis.failures.size >= 3) >= 10
+  expect seeds.count(seed => Run.of(tangled(seed)).diagnosis.breaks.size >= 3) >= 10
 }
 
 test "the cornered drawings have tiles well beyond the wall" {

@@ -78,7 +78,7 @@ test "finales that coincide get a star, or the reason for none, on the screen an
 
   var screen = Screen { app: App.new(design) }
   run = copy screen.app.run
-  expect run.diagnosis.failures.is_empty() != has_break
+  expect run.diagnosis.breaks.is_empty() != has_break
   tick = run.finales[0].finish else panic("only a side show has a break")
   late = "The finales finish at tick {tick}, but a side show runs until {run.last_tick()}."
   (row, announcement) = if has_break or not is_level {

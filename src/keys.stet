@@ -2,10 +2,10 @@
 import extra/term_ui as ui
 import extra/tui { Event, Key, Mods }
 import ./app { App, Hint }
-import ./autotune { Obstacle }
+import ./autotune { UntunableRun }
 import ./color { Color }
 import ./design { Refusal }
-import ./tuning { Untunable }
+import ./tuning { UntunableLeg }
 
 // How many steps the cursor takes with Shift.
 const leap = 5
@@ -43,8 +43,8 @@ pub fn handle(edit app: App, event: Event) -> Bool {
     app.notice = match e {
       Hint(hint) => hint.message
       Refusal(refusal) => refusal.message
-      Untunable(reason) => reason.message
-      Obstacle(obstacle) => obstacle.message()
+      UntunableLeg(reason) => reason.message
+      UntunableRun(reason) => reason.message()
     }
   }
 

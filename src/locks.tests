@@ -64,8 +64,8 @@ test "a lock changes no tile, timing or plan, and each description has room for 
     described = app.tile_at_cursor() else panic("it's on a tile")
     text = status.at_cursor(app)
     expect text.contains("locked") == (described > 0) and text.char_count() <= 80
-    if plain.diagnosis.blame[described] is some(failure) {
-      expect text.lower_ascii().contains("break {failure + 1}")
+    if plain.diagnosis.blame[described] is some(position) {
+      expect text.lower_ascii().contains("break {position + 1}")
     }
   }
 }

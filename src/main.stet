@@ -29,14 +29,15 @@ const time_to_stop = 5s
 // A change has to be saved within a quarter of a second, and writing it takes some of that.
 const save_interval = 150ms
 
-type Failure { message: LogLine }
+// What the program says when it exits with 1.
+type ExitMessage { text: LogLine }
 
 type State { app: App, keeper: Keeper }
 
 fn load(path: Path) -> Stored {
   storage.load(path) catch e {
-    fail Failure {
-      message: match e {
+    fail ExitMessage {
+      text: match e {
         io.Error(problem) => "can't read the design: {problem}"
         Unreadable(problem) => "that file doesn't hold a design: {problem.reason}"
       },
@@ -97,7 +98,7 @@ fn edit_design(path: Path) -> u8 {
   }) catch e {
     state.save_on_exit()
     report_unsaved(state)
-    fail Failure { message: "can't use the terminal: {e}" }
+    fail ExitMessage { text: "can't use the terminal: {e}" }
   }
 
   // If a signal stopped the program, it exits by that signal once main has returned.
@@ -116,11 +117,11 @@ fn edit_design(path: Path) -> u8 {
 fn report_unsaved(state: State) {
   problem = state.keeper.problem else return
   if problem.rescued_to is some(rescue) {
-    fail Failure { message: "can't save the design, so it's in {rescue}: {problem.cause}" }
+    fail ExitMessage { text: "can't save the design, so it's in {rescue}: {problem.cause}" }
   }
 
   Console.print(design_json.encode(state.app.run.design).trim_end())
-  fail Failure { message: "can't save the design, so it's printed above: {problem.cause}" }
+  fail ExitMessage { text: "can't save the design, so it's printed above: {problem.cause}" }
 }
 
 fn print_plan(run: Run) {
@@ -130,7 +131,7 @@ fn print_plan(run: Run) {
 fn print_saved_plan(path: Path) -> u8 {
   stored = load(path)
   if not stored.exists() {
-    fail Failure { message: "can't read the design: {io.error(path, :missing)}" }
+    fail ExitMessage { text: "can't read the design: {io.error(path, :missing)}" }
   }
 
   print_plan(Run.of(stored.timeline().present.value))
@@ -140,7 +141,7 @@ fn print_saved_plan(path: Path) -> u8 {
 fn main() -> u8 {
   options = cli.read<Options>("dominoes") catch e { return cli.report(e) }
   path = options.file.path()
-  (if options.plan { print_saved_plan(path) } else { edit_design(path) }) catch failure {
-    io.report(1, "dominoes: {failure.message}")
+  (if options.plan { print_saved_plan(path) } else { edit_design(path) }) catch message {
+    io.report(1, "dominoes: {message.text}")
   }
 }

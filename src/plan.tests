@@ -85,7 +85,7 @@ test "the plan lists each break, and the tiles that they leave standing add up" 
   run = Run.of(tangled(seed))
   breaks = section_of(plan_lines(run), "MEND THESE FIRST").filter(line => line.starts_with("Break"))
   expect breaks.map(line => numbers_in(line)[0])
-    == List.filled_by(run.diagnosis.failures.size, position => position + 1)
+    == List.filled_by(run.diagnosis.breaks.size, position => position + 1)
   expect breaks.sum(line => numbers_in(line).last() else panic("it ends with a count"))
     == run.tile_count() - run.toppling.falls.size
 }

@@ -54,7 +54,7 @@ pub type Conclusion =
   | plain
 
 pub fn Run.conclusion(self) -> Conclusion {
-  if not @diagnosis.failures.is_empty() { return :plain }
+  if not @diagnosis.breaks.is_empty() { return :plain }
   finish = common_finish(@finales) else return :plain
   if @toppling.falls.all(fall => fall.tick <= finish) { return :grand(finish) }
 
@@ -111,7 +111,7 @@ pub fn Run.is_sound(self) -> Bool {
     }
   }
 
-  @diagnosis.failures.is_empty() and not @has_fall_out_of_turn()
+  @diagnosis.breaks.is_empty() and not @has_fall_out_of_turn()
 }
 
 pub fn Run.side_shows(self) -> List<BranchEnd> { @ends.filter(end => end.is_side_show) }
@@ -143,19 +143,19 @@ pub fn Run.tile_at(self, point: Vector) -> Size? {
   if @tiles()[nearest].pose.at.minus(point).length() < square { nearest } else { none }
 }
 
-// Returns, for each failure, how many tiles it leaves standing.
+// Returns, for each break, how many tiles it leaves standing.
 pub fn Run.stranded_counts(self) -> List<Size> {
-  var counts = List.filled(@diagnosis.failures.size, Size(0))
+  var counts = List.filled(@diagnosis.breaks.size, Size(0))
   for index, tile in @tiles() {
-    if @diagnosis.blame[index] is some(failure) and tile.is_on_floor() { counts[failure] += 1 }
+    if @diagnosis.blame[index] is some(position) and tile.is_on_floor() { counts[position] += 1 }
   }
 
   counts
 }
 
-// Says why a chain failed, in words for the player.
-pub fn Run.explain(self, failure: Size) -> Text {
-  match @diagnosis.failures[failure].reason {
+// Says why the chain failed at one of the breaks, in words for the player.
+pub fn Run.explain(self, position: Size) -> Text {
+  match @diagnosis.breaks[position].reason {
     :too_tight => "the turn is too tight"
     :no_room(other) => "cut off by the {@color_name(other)} line, which is in the way"
     :pinned(other) => "cut off by the {@color_name(other)} line, which falls on it first"
@@ -167,10 +167,10 @@ pub fn Run.explain(self, failure: Size) -> Text {
 
 fn Run.color_name(self, tile: Size) -> Str { @tiles()[tile].color.name }
 
-// Returns the tiles that need the player's attention: the failures in their order, and then the
+// Returns the tiles that need the player's attention: the breaks in their order, and then the
 // other snags.
 pub fn Run.trouble_spots(self) -> List<Size> {
-  failed = @diagnosis.failures.map(failure => failure.tile)
+  failed = @diagnosis.breaks.map(found => found.tile)
   already_listed = Set.of(failed)
   failed + @snags.filter(tile => not already_listed.has(tile))
 }

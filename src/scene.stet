@@ -14,7 +14,7 @@ pub fn draw(edit frame: Frame, app: App) {
   draw_tiles(edit canvas, app.run, app.playback?.tick)
   marks =
     app.run.trouble_spots().map(tile => app.camera.character_at(app.run.tiles()[tile].pose.at))
-  break_count = app.run.diagnosis.failures.size
+  break_count = app.run.diagnosis.breaks.size
   (breaks, snags) = (marks[..break_count], marks[break_count..])
 
   // The guide is drawn afterward, so that it doesn't push a name aside.

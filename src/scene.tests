@@ -62,7 +62,7 @@ fn place_of(app: App, tile: Size) -> (Int, Int)? {
   if app.camera.shows(at) { app.camera.character_at(at) } else { none }
 }
 
-fn breaks(app: App) -> List<Size> { app.run.diagnosis.failures.map(failure => failure.tile) }
+fn breaks(app: App) -> List<Size> { app.run.diagnosis.breaks.map(found => found.tile) }
 
 // A character is flagged just when it holds a tile that's left standing, unless a break is there.
 fn expect_flags(app: App) {

@@ -30,14 +30,14 @@ fn Site.merit(self, owed: Int) -> (Int, Int, Int) {
 }
 
 // `run` is always sound.
-type Search { run: Run, target: Size, landmarks: Landmarks, effort_left: Int }
+type Search { run: Run, target: Size, baseline: Baseline, effort_left: Int }
 
 // What an added peg mustn't change in the bare run: when each branch finishes, and where the last
 // tile of each field stands, which says where the others do.
-data Landmarks { finishes: List<Size?>, field_ends: List<Pose> }
+data Baseline { finishes: List<Size?>, field_ends: List<Pose> }
 
-fn Landmarks.of(bare: Run) -> Landmarks {
-  Landmarks {
+fn Baseline.of(bare: Run) -> Baseline {
+  Baseline {
     finishes: bare.ends.map(end => end.finish),
     field_ends: bare.layout.lines.filter_map(line => {
       if line.ending is :field(last) { bare.tiles()[last].pose } else { none }
@@ -51,7 +51,7 @@ pub fn with_delays(bare: Run, target: Size, may_add_pegs: Bool) -> Run {
   var search = Search {
     run: bare,
     target,
-    landmarks: Landmarks.of(bare),
+    baseline: Baseline.of(bare),
     effort_left: trials * max(bare.tiles().size, usual_tiles),
   }
 
@@ -174,7 +174,7 @@ fn Search.try_detour(edit self, site: Site, ticks: Int) -> Trial {
   // Added pegs stay when the run is next tuned, so they mustn't spoil the bare run either.
   if design.pegs.size > @run.design.pegs.size {
     bare = @work_out(design.bare())
-    if not bare.is_sound() or Landmarks.of(bare) != @landmarks { return :harmful_pegs }
+    if not bare.is_sound() or Baseline.of(bare) != @baseline { return :harmful_pegs }
   }
 
   @run = run

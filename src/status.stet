@@ -6,8 +6,8 @@ import ./run { Run }
 
 pub fn summary(run: Run) -> Text {
   tiles = run.tile_count().with_noun("tile", "tiles")
-  if run.diagnosis.failures.is_empty() { return tiles }
-  breaks = run.diagnosis.failures.size.with_noun("break", "breaks")
+  if run.diagnosis.breaks.is_empty() { return tiles }
+  breaks = run.diagnosis.breaks.size.with_noun("break", "breaks")
   "{tiles}, {run.stranded_counts().sum()} left standing, {breaks}"
 }
 
@@ -53,8 +53,8 @@ fn describe(run: Run, tile: Size) -> Text {
 
   // Neither the lock nor the break's number may be cut off.
   full = "{fate} (locked)"
-  if full.size > columns and run.diagnosis.blame[tile] is some(failure) {
-    return "Never falls. Press n for break {failure + 1}. (locked)"
+  if full.size > columns and run.diagnosis.blame[tile] is some(position) {
+    return "Never falls. Press n for break {position + 1}. (locked)"
   }
 
   full
@@ -63,13 +63,13 @@ fn describe(run: Run, tile: Size) -> Text {
 fn describe_fate(run: Run, tile: Size) -> Text {
   color = run.tiles()[tile].color.name
   blame = run.diagnosis.blame[tile]
-  if blame is some(failure) and run.diagnosis.failures[failure].tile == tile {
-    return "Break {failure + 1}: {run.explain(failure)}."
+  if blame is some(position) and run.diagnosis.breaks[position].tile == tile {
+    return "Break {position + 1}: {run.explain(position)}."
   }
 
   if snag_at(run.layout.setup, tile) is some(snag) {
-    stop = if blame is some(failure) {
-      ", though the run stops before it, at break {failure + 1}"
+    stop = if blame is some(position) {
+      ", though the run stops before it, at break {position + 1}"
     } else {
       ""
     }
@@ -77,8 +77,8 @@ fn describe_fate(run: Run, tile: Size) -> Text {
     return "Careful: {snag.message}{stop}."
   }
 
-  if blame is some(failure) {
-    return "Never falls. Break {failure + 1}: {run.explain(failure)}."
+  if blame is some(position) {
+    return "Never falls. Break {position + 1}: {run.explain(position)}."
   }
 
   fall = run.toppling.fall_of(tile) else panic("a tile with no blame has fallen")

@@ -5,20 +5,21 @@ import ./floor { Spot }
 import ./layout { Layout }
 import ./run { Run }
 
-pub table Untunable | message: Str {
-  no_finale         | "This leg leads to no finale."
-  locked            | "This leg is locked. Press o to unlock it."
-  shared_leg        | "This leg delays every finale alike. Pick one that's after a fork."
-  broken            | "Mend the breaks first. Press n to find them."
-  too_late          | "This branch finishes last, even with no detour here. Tune the others."
-  too_long          | "A detour can add at most 999 ticks. Put the rest on another leg."
-  out_of_turn       | "Tiles fall out of turn, so a detour can't time this. Spread the lines out."
+// Why t refuses a leg, or another key that changes its detour does.
+pub table UntunableLeg | message: Str {
+  no_finale            | "This leg leads to no finale."
+  locked               | "This leg is locked. Press o to unlock it."
+  shared_leg           | "This leg delays every finale alike. Pick one that's after a fork."
+  broken               | "Mend the breaks first. Press n to find them."
+  too_late             | "This branch finishes last, even with no detour here. Tune the others."
+  too_long             | "A detour can add at most 999 ticks. Put the rest on another leg."
+  out_of_turn          | "Tiles fall out of turn, so a detour can't time this. Spread the lines out."
 }
 
 pub fn check_unlocked(design: Design, leg: Size) {
   claim if succeeds { not design.is_locked(leg) }
 
-  if design.is_locked(leg) { fail Untunable.locked }
+  if design.is_locked(leg) { fail UntunableLeg.locked }
 }
 
 // Returns the design with a detour on this leg that makes the last of the finales beyond it finish
@@ -27,14 +28,14 @@ pub fn with_matching_detour(run: Run, leg: Size) -> Design {
   claim if succeeds { not run.design.is_locked(leg) }
 
   // This comes first, since it wouldn't help to unlock the leg or mend the run.
-  if not run.leads_to_finale(leg) { fail Untunable.no_finale }
+  if not run.leads_to_finale(leg) { fail UntunableLeg.no_finale }
   check_unlocked(run.design, leg)
-  if not run.diagnosis.failures.is_empty() { fail Untunable.broken }
+  if not run.diagnosis.breaks.is_empty() { fail UntunableLeg.broken }
 
   design = with_detour(run.design, leg, ticks_to_match(run, leg))
   tuned = Run.of(design)
-  if tuned.diagnosis.failures.is_empty() and ticks_early(tuned, leg) != 0 {
-    fail Untunable.out_of_turn
+  if tuned.diagnosis.breaks.is_empty() and ticks_early(tuned, leg) != 0 {
+    fail UntunableLeg.out_of_turn
   }
 
   design
@@ -42,7 +43,7 @@ pub fn with_matching_detour(run: Run, leg: Size) -> Design {
 
 fn ticks_to_match(run: Run, leg: Size) -> Int {
   ticks = run.design.pegs[leg].detour.abs() + ticks_early(run, leg)
-  if ticks < 0 { fail Untunable.too_late }
+  if ticks < 0 { fail UntunableLeg.too_late }
   ticks
 }
 
@@ -52,7 +53,7 @@ fn ticks_early(run: Run, leg: Size) -> Int {
   own_pegs = Set.of(own.map(finale => finale.peg))
   others = run.finales.filter(finale => not own_pegs.has(finale.peg))
   own_finish = latest_finish(own) else panic("this leg leads to a finale, and none is broken")
-  target = latest_finish(others) else fail Untunable.shared_leg
+  target = latest_finish(others) else fail UntunableLeg.shared_leg
   target - own_finish
 }
 
@@ -62,7 +63,7 @@ pub fn with_detour(design: Design, leg: Size, ticks: Int) -> Design {
   require ticks >= 0
 
   side = if design.pegs[leg].detour < 0 { -1 } else { 1 }
-  detour = Detour.of(ticks * side) else fail Untunable.too_long
+  detour = Detour.of(ticks * side) else fail UntunableLeg.too_long
   same_side = design.with_change(leg, peg => peg.detour = detour)
   trouble = trouble_in(same_side)
   if trouble == (0, false) { return same_side }

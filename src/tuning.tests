@@ -18,7 +18,7 @@ fn without_detour(design: Design, leg: Size) -> Run {
 }
 
 fn is_in_order(run: Run) -> Bool {
-  run.diagnosis.failures.is_empty() and not run.has_fall_out_of_turn()
+  run.diagnosis.breaks.is_empty() and not run.has_fall_out_of_turn()
 }
 
 // Says that the finales beyond the leg finish exactly this much later, and the others no later.
@@ -93,7 +93,7 @@ fn last_finish(run: Run, leg: Size, is_beyond: Bool) -> Size? {
 
 fn expect_honest_leg_tuning(design: Design, leg: Size) {
   var app = on_leg(design, leg)
-  app.match_finales() catch Untunable(reason) {
+  app.match_finales() catch UntunableLeg(reason) {
     expect app.run.design == design
     (own, others) = (last_finish(app.run, leg, true) else 0, last_finish(app.run, leg, false))
     match reason {
@@ -109,7 +109,7 @@ fn expect_honest_leg_tuning(design: Design, leg: Size) {
   }
 
   expect app.run.design.with_change(leg, peg => peg.detour = design.pegs[leg].detour) == design
-  expect not app.run.diagnosis.failures.is_empty()
+  expect not app.run.diagnosis.breaks.is_empty()
     or last_finish(app.run, leg, true) == last_finish(app.run, leg, false)
 }
 

@@ -24,7 +24,7 @@ test "the tiles left standing are flagged, and the place where they failed is nu
   for index, tile in run.tiles() {
     at = screen.app.camera.character_at(tile.pose.at)
     glyph = frame.text().lines()[at.1 + 1].char_list()[at.0]
-    if index == run.diagnosis.failures[0].tile {
+    if index == run.diagnosis.breaks[0].tile {
       expect glyph == '1'
     } else if glyph is not '1' | '!' and tile.is_on_floor() {
       expect is_flagged(frame, at) == not run.toppling.has_fallen(index)
@@ -93,8 +93,8 @@ fn expect_all_shown(design: Design) {
 test "v shows the break at the far end of a long run" {
   var screen = Screen { app: App.new(sketch([(0, 400, 0), (3, 0, 1)])) }
   _ = screen.press("v")
-  [failure] = screen.app.run.diagnosis.failures else panic("the hairpin is too tight")
-  expect screen.app.camera.shows(screen.app.run.tiles()[failure.tile].pose.at)
+  [found] = screen.app.run.diagnosis.breaks else panic("the hairpin is too tight")
+  expect screen.app.camera.shows(screen.app.run.tiles()[found.tile].pose.at)
 }
 
 test "s shows the plan, which scrolls, and no key edits the design behind it" {
