@@ -81,19 +81,24 @@ pub fn App.move_cursor(edit self, right: Int, down: Int) {
 // is nearer.
 pub fn App.tile_at_cursor(self) -> Size? { @visited else @run.tile_at(@cursor.center()) }
 
+// If the tile under the cursor is left standing, returns the one where its chain failed.
+fn App.break_for_cursor(self) -> Size? {
+  position = try @run.diagnosis.blame[try @tile_at_cursor()]
+  @run.diagnosis.breaks[position].tile
+}
+
 // From a tile that's left standing, jumps to where its chain failed. Otherwise this goes round the
 // trouble spots in turn.
 pub fn App.visit_trouble(edit self) {
   spots = @run.trouble_spots()
   if spots.is_empty() { fail Hint { message: "Nothing is wrong." } }
 
-  blame = if @visited is none and @run.tile_at(@cursor.center()) is some(tile) {
-    @run.diagnosis.blame[tile]
+  position = if @visited is none and @break_for_cursor() is some(tile) {
+    spots.find(tile) else panic("every break is a trouble spot")
   } else {
-    none
+    @next_visit % spots.size
   }
 
-  position = blame else (@next_visit % spots.size)
   @go_to(Square.under(@run.tiles()[spots[position]].pose.at))
   @visited = spots[position]
   @next_visit = position + 1

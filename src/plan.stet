@@ -145,16 +145,15 @@ fn Plan.side_shows(self) -> List<Text> {
 fn Plan.trouble(self) -> List<Text> {
   stranded = @run.stranded_counts()
   var lines = List<Text>()
-  for position, tile in @run.trouble_spots() {
-    if stranded.get(position) is some(count) {
-      lines.push(
-        "Break {position + 1} at {@place(tile)} leaves {count.with_noun("tile", "tiles")} standing:"
-      )
-      lines.push("  {@run.explain(position)}.")
-    } else {
-      snag = snag_at(@run.layout.setup, tile) else panic("the other trouble spots are snags")
-      lines.push("At {@place(tile)}, {snag.message}.")
-    }
+  for position, tile in @run.break_tiles() {
+    tiles = stranded[position].with_noun("tile", "tiles")
+    lines.push("Break {position + 1} at {@place(tile)} leaves {tiles} standing:")
+    lines.push("  {@run.explain(position)}.")
+  }
+
+  for tile in @run.other_snags() {
+    snag = snag_at(@run.layout.setup, tile) else panic("it was listed for its snag")
+    lines.push("At {@place(tile)}, {snag.message}.")
   }
 
   lines

@@ -13,7 +13,7 @@ pub type Run {
   pub readonly layout: Layout,
   pub readonly toppling: Toppling,
   pub readonly diagnosis: Diagnosis,
-  pub readonly snags: List<Size>,
+  snags: List<Size>,
   // The finales and the side shows, in the order of their lines.
   pub readonly ends: List<BranchEnd>,
   pub readonly finales: List<BranchEnd>,
@@ -167,13 +167,16 @@ pub fn Run.explain(self, position: Size) -> Text {
 
 fn Run.color_name(self, tile: Size) -> Str { @tiles()[tile].color.name }
 
-// Returns the tiles that need the player's attention: the breaks in their order, and then the
-// other snags.
-pub fn Run.trouble_spots(self) -> List<Size> {
-  failed = @diagnosis.breaks.map(found => found.tile)
-  already_listed = Set.of(failed)
-  failed + @snags.filter(tile => not already_listed.has(tile))
+pub fn Run.break_tiles(self) -> List<Size> { @diagnosis.breaks.map(found => found.tile) }
+
+// Returns the tiles that have a snag and aren't breaks already.
+pub fn Run.other_snags(self) -> List<Size> {
+  breaks = Set.of(@break_tiles())
+  @snags.filter(tile => not breaks.has(tile))
 }
+
+// Returns the tiles that need the player's attention, in the order that n visits them.
+pub fn Run.trouble_spots(self) -> List<Size> { @break_tiles() + @other_snags() }
 
 // Returns the tick of the last fall.
 pub fn Run.last_tick(self) -> Size { @toppling.falls.last()?.tick else 0 }

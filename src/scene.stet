@@ -12,13 +12,11 @@ const guide_shade: u8 = 244
 pub fn draw(edit frame: Frame, app: App) {
   var canvas = Canvas.new(app.camera)
   draw_tiles(edit canvas, app.run, app.playback?.tick)
-  marks =
-    app.run.trouble_spots().map(tile => app.camera.character_at(app.run.tiles()[tile].pose.at))
-  break_count = app.run.diagnosis.breaks.size
-  (breaks, snags) = (marks[..break_count], marks[break_count..])
+  breaks = places_of(app, app.run.break_tiles())
+  snags = places_of(app, app.run.other_snags())
 
   // The guide is drawn afterward, so that it doesn't push a name aside.
-  (numbers, names) = find_labels(canvas, app, breaks, marks)
+  (numbers, names) = find_labels(canvas, app, breaks, snags)
   if app.playback is none { draw_guide(edit canvas, app) }
 
   canvas.paint(edit frame)
@@ -29,15 +27,19 @@ pub fn draw(edit frame: Frame, app: App) {
   for name in names { name.put(edit frame, Style { color: :green, bold: true }) }
 }
 
+fn places_of(app: App, tiles: [Size]) -> List<Place> {
+  tiles.map(tile => app.camera.character_at(app.run.tiles()[tile].pose.at))
+}
+
 // Returns the breaks' numbers, which come first and may hide a peg or the cursor, and then the
 // names of the branches' ends.
 fn find_labels(
   canvas: Canvas,
   app: App,
   breaks: [Place],
-  marks: [Place],
+  snags: [Place],
 ) -> (List<Label>, List<Label>) {
-  var sheet = Sheet.new(canvas, marks)
+  var sheet = Sheet.new(canvas, breaks + snags)
   numbers = sheet.number(breaks)
   (column, row) = first_character(app.camera, app.cursor)
   sheet.mark([(column, row), (column + 1, row)])

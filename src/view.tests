@@ -1,7 +1,9 @@
 // What the screen shows of the floor, and its other pages.
 import extra/tui { Frame }
+import ./app { place_cursor }
 import ./design { Design, Peg }
-import ./floor { Spot }
+import ./drawings { tangled }
+import ./floor { Spot, Square }
 import ./helpers { sketch }
 import ./plan { plan_lines }
 import ./screen { Screen, after_typing, uneven, zigzag }
@@ -39,6 +41,26 @@ test "n goes from a standing tile to its break, and then round the other trouble
   expect screen.press("n").contains("this turn is too tight, though the run stops before it")
   expect screen.press("n").contains("Break 1")
   expect after_typing(" L n").notice == "Nothing is wrong."
+}
+
+test "from any tile that's left standing, n goes to its own break and then on to the next trouble" (
+  seed: u64,
+  choice: u16,
+) {
+  var app = App.new(tangled(seed))
+  run = copy app.run
+  standing = run.tiles().filter_map(tile => {
+    at = Square.under(tile.pose.at)
+    (at, try run.diagnosis.blame[try run.tile_at(at.center())])
+  })
+
+  if standing.is_empty() { return }
+  (at, position) = standing[choice % standing.size]
+  place_cursor(edit app, at)
+  app.visit_trouble()
+  expect app.visited == run.diagnosis.breaks[position].tile
+  app.visit_trouble()
+  expect app.visited == run.trouble_spots()[(position + 1) % run.trouble_spots().size]
 }
 
 test "Tab goes round a break and a later tight turn, which the plan lists in that order" {
