@@ -55,7 +55,7 @@ FILE is the design's own file. README.md says what a *sound* run, the *bare run*
 - On a leg that leads only to side shows, `t` says that it leads to no finale, even if it's locked or the run has a break.
 - A detour on a leg that a finale and a side show share delays both. `T` never delays a side show past the target, but `t` and `+` may.
 - A side show's mark belongs to the branch's last peg, and goes only when that peg is removed or drawn on from. It stays even if that peg becomes the starter.
-- In the file, a peg has `"locked": true` for a lock and `"side_show": true` for a mark, and has neither unless it says so. A file that marks a peg which doesn't end a branch is refused.
+- In the file, a peg has `"locked": true` for a lock and `"side_show": true` for a mark. A file or a history from before there were these opens with none. A file that marks a peg which doesn't end a branch is refused.
 
 ### Undo
 - All of a carried peg's moves are one edit. `u` takes the pen back too, but the history doesn't keep the pen.
@@ -66,8 +66,8 @@ FILE is the design's own file. README.md says what a *sound* run, the *bare run*
 
 ### Saving
 - If I've changed nothing, nothing is written, even if something else has deleted or replaced FILE.
-- An edit, an undo or a redo is saved within a quarter of a second, and before Ctrl-Z suspends the program or `T` begins. After one, any exit that the program can see saves again, histories included. A save makes a deleted file again.
+- An edit, an undo or a redo is saved within a quarter of a second, and before Ctrl-Z suspends the program or `T` begins. Once I've made one, any exit that the program can see treats the files as a further edit would, histories included. A file that's been deleted is made again then, or at the next edit.
 - A file that can't be read is never overwritten. Once something else has changed FILE, it's left alone until exit, even if it's put back or deleted. After any other failure FILE is tried again, and when that works, the rescue file is left as it was.
-- Whenever the design can't be saved in FILE, it's saved as promptly in the first free name of FILE.rescued, FILE.rescued-2 and so on, with a history of its own. That one file is used until exit, and is made again within a second if it's deleted while the screen names it. If something else writes to it too, or puts something unreadable in its place, rule 9 wins, and the next free name is taken as soon.
+- Whenever the design can't be saved in FILE, it's saved as promptly in the first free name of FILE.rescued, FILE.rescued-2 and so on, with a history of its own. That one file is used until exit, unless something else writes to it too, or puts something unreadable in its place. Then rule 9 wins, and the next free name is taken. While the screen names a rescue file, a deleted or changed one is noticed within a second.
 - If I've changed the design and it isn't in FILE on exit, the exit code is 1, and the message names the rescue file. If the rescue failed too, the design is printed as JSON. Enter on the plan prints the plan before either.
 - A mode that's wider than rule 16 allows, even one that I widen while editing, is narrowed when its file is next saved, so to share a design I change its mode while it's closed. A history is narrowed even by a save that ends in a rescue, unless it's really a design. A file that's made can be read and written by its owner, and follows the umask too. A new design's files just follow the umask.

@@ -1,103 +1,106 @@
 # Domino Run Designer
-A full-screen terminal program for trying out a domino run before you set it up. You draw lines, forks and picture fields, and it stands the tiles, shows when each falls and where a chain fails, and prints a setup plan.
+Setting up dominoes takes an afternoon, so this program lets you try a run first. You draw lines, forks and picture fields in a terminal. It stands tiles along them, shows when each one falls and where a chain fails, and helps you time the branches to finish together. Then it prints a plan for setting them up.
 
     stet build
-    tmp/main run.json           # edits run.json, which is made if it's missing and saved as you go
-    tmp/main run.json --plan    # prints its setup plan
+    tmp/main run.json
 
-It's best on a terminal of at least 80 by 24, with 256 colors and a font that has Braille.
+That opens run.json, or starts a new design if there's no such file, and saves as you go. The program is best on a terminal of at least 80 by 24, with 256 colors and a font that has Braille. `?` lists all the keys, `u` undoes, `U` redoes and `q` quits.
 
-## A first run
-1. Press `e` for an example, and `r` to watch it fall. The rainbow finishes 5 ticks before the heart.
-2. Press `T` to tune the whole run. It bows the rainbow's line into a *detour*, and both finish at tick 48.
-3. Press `s` for the plan, which has color counts, a map, safety gaps and the tiles' places. Enter quits and prints it.
+## Draw a run
+The arrow keys move the cursor, and so do `h`, `j`, `k` and `l`, whose capitals take five steps. Space puts down a *peg*, and draws a *leg* to it from the last one. Try this in a new file:
 
-To draw your own, start with a new file. Space stands the starter, and then each Space puts down a peg and draws a *leg* to it. Corners are rounded for you. A second leg from one peg makes a fork, `p` ends a branch with a picture field, and `1` to `8` paint. `u` undoes, and `?` lists all the keys. An edit after `u` loses nothing: the undoing counts as an edit, so more presses of `u` bring back what you'd undone.
+1. Press Space to stand the starter, and then `LL` and Space to draw a leg.
+2. Press `LK` and Space, and then `LLLL` and Space. The corners are rounded for you.
+3. Press `HHHHHJ` to go back to the second peg, and Space to draw from there.
+4. Press `LJ` and Space, and then `LL` and Space. That peg is now a fork.
+5. Press `r` to watch the run fall.
 
-Tiles that are left standing are on dark red, and a red number marks the *break* where their chain failed. Where breaks are crowded, a red `*` marks the place, with its number close by. From any of them, `n` goes to that break and says what's wrong.
+The end of each branch is a *finale*. The screen says "Finales: A 36, B 26 (10 early)", so B finishes ten *ticks* before A. A tick is the time that one tile takes to topple the next.
 
-## Tuning
-`T` starts afresh from the *bare run*, which has no detour on any unlocked leg. Its *target* is the tick of that run's last finale. It adds detours, and pegs if it finds no other way, until the run has a grand ending at the target and is *sound*, with no break and no tile that falls out of turn. If it can't, it changes nothing and says why. One `u` undoes all that it did.
+You can also end a branch with a picture field by `p`, paint with `1` to `8`, or load an example onto an empty floor with `e`. Tiles that would be left standing are on dark red, and a red number marks the *break* where their chain failed. `n` goes to that break and says what's wrong.
 
-To tune one leg by hand, put the cursor on it. Each `+` makes its detour a tick longer, and `t` sizes it for you. `o` locks a leg, so that it keeps its detour, or its lack of one. Its peg is then ■.
+## Tune it
+Press `T`. It bows B's line into a *detour*, and says "Tuned 2 finales to tick 36." The ★ shows a *grand ending*, where two or more finales finish together and no tile falls later.
 
-`a` on a branch's last leg makes it a *side show*, or a finale again. A side show has a `~` in place of a letter, and needn't wait for the grand ending, so `t` and `T` line up the finales without it. It does have to be down by then, or there's no ★, and the finales' row and the plan say how long it runs. `T` removes its detours like any others, so lock those that you want to keep.
+`T` starts afresh from the *bare run*, which is your design with no detour on any unlocked leg. Its *target* is the tick of that run's last finale. It adds detours, and pegs if it has to, until there's a grand ending at the target and the run is *sound*. That means that it has no break, and that no tile falls *out of turn*, as when one branch sets off another. If `T` can't do that, it changes nothing and says why. One `u` undoes all that it did.
 
-`T` takes under two seconds for eight finales and 2,000 tiles, and longer for more. On half a million tiles it took 25 seconds to find that there was no room, and no key works until it's done.
+To tune one leg by hand, put the cursor on it. Each `+` makes its detour a tick longer, `t` sizes the detour for you, and `o` locks the leg so that `T` leaves it alone. `a` on a branch's last leg makes it a *side show*, marked `~`, which may finish early but has to be down by the grand ending. `T` removes a side show's detours too, so lock those that you want to keep.
+
+## Print the plan
+Press `s` to read the plan, and Enter to quit and print it. You can print it again later:
+
+    $ tmp/main run.json --plan
+    DOMINO RUN SETUP PLAN
+    Clear 117.0 by 65.0 cm of floor, for tiles of 48 by 24 by 8 mm.
+    A place is (right, down) in cm, from the top left corner to a tile's center.
+
+    TILES TO BRING
+         67 white (W)
+         67 in all
+
+    FINALES
+      A finishes at tick 36
+      B finishes at tick 36
+      They finish together, in a grand ending.
+
+It goes on with a map, the safety gaps to leave open while you build, and the tiles' places.
 
 ## Your files
-`u` still works after you quit, or after a crash, from run.json.history. A *streak* is the edits that one key makes in a row, as when it's held down, or a lone edit. The history has your last ten edits, the design from before each of your last ten streaks, and all that `U` could redo. So `u` may take a long streak's older edits in one step. A streak that you've undone doesn't count toward the ten, and is kept until ten that do count come after it.
+`u` still works after you quit or after a crash, thanks to run.json.history. That keeps your last ten edits, the design from before each of your last ten *streaks*, and all that `U` could redo. A streak is a lone edit, or the edits that one key makes in a row, so `u` may take a long streak's older edits in one step.
 
-If run.json can't be saved, as when something else has changed it, your work goes to run.json.rescued instead. The screen says so, and it opens like any design. Once you've changed anything, quitting looks at the files again: it makes a deleted one again, and leaves one that something else changed for the next free name, such as run.json.rescued-2. The program writes nothing else, apart from a rescue's own history and the hidden temporary files of a save.
+If run.json can't be saved, as when something else has changed it, your work goes to a file such as run.json.rescued. The screen names it, and it opens like any design. The program writes nothing else, apart from that file's history and the hidden temporary files of a save. If run.json is private when you open it, they're all private too.
 
-A private design stays private. No file that's written for it gives the group or others a permission that run.json lacked when you opened it, and a history that's too open is put right at the next save. This goes by modes alone, so a file that's made gets your usual group, and not run.json's group or access list.
-
-## The toppling model
-Tiles are 48 by 24 by 8 mm, and stand about 30 mm apart. The starter falls at tick 0. A tick later, a falling tile strikes the nearest ones in its path, up to 45 mm ahead. A blow within 40 degrees of square is on the face, and topples the tile away from it. Any other is on the edge, and pins the tile upright for good. So a turn is too tight at over 40 degrees a tile, and one branch cuts off another by standing in its way, or by falling on it first.
+## Limits
+- The toppling model is simple, and hasn't been compared with real dominoes. Tiles stand about 30 mm apart, and a falling one strikes the nearest in its path, up to 45 mm ahead. A blow within 40 degrees of square is on the face, and topples the tile. Any other is on the edge, and *pins* it upright for good. So a turn of over 40 degrees a tile is too tight, and lines can't cross.
+- `T` can miss a tuning. It may say "No room" on an open floor, when a branch's legs are short.
+- `T` takes under two seconds for eight finales and 2,000 tiles, even when it fails, and longer for more. On half a million tiles it took 25 seconds to find no room, and no key works until it's done.
+- Finales can coincide with no ★ and no reason given, when tiles that fall out of turn outlast them.
+- A label on the screen or the map is left out if there's no room for it nearby.
+- A history belongs to the name that you opened, so edits made through a link can't be undone by opening the file itself. It replaces any ordinary file of its name that isn't a design.
+- An edit is saved within a quarter of a second, but a very large design or a slow disk can take longer. Another program's write can be missed in the instant between the last look at a file and its replacement.
+- Privacy goes by modes alone. A file that's made gets your usual group, and not run.json's group or access list.
 
 ## What's proved
-These hold for every design. A tile's *neighbors* are the tiles within 60 mm of it each way. One *shields* another if it stands in front of it and takes the blow.
-- A domino falls at most once. A tile that had no room never falls, and never strikes another.
-- The starter falls at tick 0. Any other domino falls only when a falling neighbor strikes its face, with no other neighbor shielding it, and exactly one tick after that neighbor.
-- If a neighbor falls on a tile's face, with nothing shielding it, that tile is down by the next tick, unless it was pinned earlier. A tile is pinned only by a blow on its edge.
-- No tile on the floor crowds a neighbor. A tile is left off the floor only if an earlier one on the floor crowds it.
+These hold for every design. A tile's *neighbors* are the tiles within 60 mm of it each way, and one *shields* another by standing in front of it.
+- A domino falls at most once. The starter falls at tick 0. Any other falls only when a falling neighbor strikes its face with no other neighbor shielding it, and exactly one tick after that neighbor.
+- If a neighbor falls on a tile's face with nothing shielding it, that tile is down by the next tick, unless a blow on its edge pinned it earlier.
+- No tile on the floor crowds a neighbor. A tile is left off the floor only if an earlier one crowds it, and then it never falls or strikes another.
 - Every tile that doesn't fall is traced back along its chain to a break, which is a tile that didn't fall though the one before it did.
-- Each line that doesn't fork ends in a side show if its last peg is marked, and otherwise in a finale. Its finishing tick is when its last tile falls, or the last of its field, and it has none if one of those doesn't fall.
-- There's a grand ending if at least two finales all finish at one tick, and every tile is down by then, even a side show's. The screen's ★ and the plan's line about it appear then, and only then.
+- Each line that doesn't fork ends in a side show if it's marked, and otherwise in a finale. It finishes when its last tile, or the last of its field, falls.
+- The screen's ★, and the plan's line about a grand ending, appear when there is one and only then.
 - Each tile on the floor is counted once, under its own color.
-- The tiles and their timings follow from the run's design alone, so the same design always gives the same timings. They're whole numbers, and can't depend on a clock, a random number or a file.
+- The same design always gives the same timings, in whole ticks, and always tunes the same way.
 
-`T` can read nothing but the run, so the same design always tunes the same way. The bare run, which sets its target, is your design with its unlocked detours removed and nothing else changed.
+The proofs don't rule out a crash or a hang, and they stop at the geometry. What's in a tile's path, which side is hit, what counts as crowding, and that only neighbors can touch are only tested.
 
-The proofs don't rule out a crash or a hang. They stop at the geometry: what's in a tile's path, which side is hit, what counts as crowding, and that tiles farther apart than neighbors can't touch are only tested. So are where the tiles are stood and how they're grouped into lines, the reason that's given for a break, and drawing or printing any of it.
-
-## What's checked as it runs
-- `T` either leaves a sound run with a grand ending at the target, or changes nothing. It checks its answer each time, and it's proved that it can't skip that check. It leaves alone a run that's already tuned. It's only tested that it finds a tuning, that it takes the *last* finale's tick as the target, and that what it leaves is still your drawing, with the same pegs, locks and side shows.
-- `T` keeps a peg that it adds only if no field moves, and the bare run is still sound and finishes at the same ticks.
-- A design's own rules, such as that a fork has two branches and that only a branch's last peg marks a side show, are checked at each edit and when a file is read.
-- `t` checks its own answer. Unless its detour makes a break, the last finale beyond that leg finishes with the last of the others, or else it refuses.
+Some rules are checked on every call instead. `T` checks that it leaves a sound run with a grand ending at the target, and it's proved that it can't skip that check, though working out the target's tick is only tested. `t` checks its own answer, unless its detour makes a break. `T` checks that a peg which it adds moves no field and doesn't spoil the bare run. A design's own rules, such as that a fork has two branches, are checked at each edit and when a file is read.
 
 ## What's only tested
-These are tried on random designs with curves, detours, fields and several forks.
-- At each zoom, before and during the run, every tile on the screen that's left standing is flagged, and every break on it is marked and numbered. `n` reaches every break, even beyond the wall.
-- `v` shows the whole design. Each finale's letter, and each label on the plan's map, can be read once, unless there's no room for it.
-- Each tile of a line is within reach of the next.
-- A detour adds exactly its tiles, and as many ticks unless it makes a break or tiles fall out of turn. Where there's room, `t` on each branch gives a grand ending.
-- `T` succeeds wherever `t` on each early finale's last leg would tune the bare run soundly. When it refuses, it gives the first reason that applies.
-- `T` never moves or removes your pegs, moves a field or changes a locked leg's detour. The pegs that it adds are on unlocked legs, within a square of their straight course and in their color.
-- Until you quit, `u` and `U` reach every design that you've had, whatever you type. All of a carried peg's moves are one edit.
-- A lock changes no tile, timing or plan.
-- Marking a side show changes no tile or tick, and none of the plan's counts, gaps or places. Its `~` is where its letter would be, the finales are lettered without it, and the plan lists it with its line and its tick.
-- If the finales coincide in a run with no break, and a side show finishes later, the screen and the plan say so, with the last one's tick.
-- `T` adds no detour or peg to a leg that leads only to side shows, and `t` refuses just those legs as leading to no finale.
-- A peg that `f` or `m` adds in a detour leaves its line with as many tiles, unless it's too long even with no detour.
-- While the tiles that the plan leaves out are missing, no slip topples more tiles than the plan says. No tile that's standing then can hit one in another section.
-- The printed color counts, breaks and instructions agree with the tiles.
-- Whichever way a tile falls, it lands on the floor that the plan says to clear.
+Everything else is only tested, mostly on random designs and random keys:
+- Tests check where the tiles are stood and how they form lines, that a gentle line falls to its end, and the reason that's given for a break.
+- They check what the keys do and what the screen shows, including that every tile left standing is flagged and every break is marked.
+- They check the printed plan against the tiles, that no slip gets past its safety gaps, and that every tile lands on the floor that it says to clear.
+- They check that a detour adds exactly its tiles, that `T` finds tunings in time and keeps your pegs, fields, locks and side shows, and that a lock or a side show changes no tile or tick.
+- They check undo, saving, rescues and privacy under simulated kills, power cuts, a failing disk and other programs' changes, and that older files still open.
 
-So is all that keeps your work, which is tried with random keys, kills, power cuts, a failing disk and other programs changing the files.
-- An edit is saved within a quarter of a second, and before an exit, Ctrl-Z or `T`. If it can't go in its own file, it's in the one that the screen names. A very large design or a slow disk can take longer.
-- Once you've changed anything, an exit leaves your design in its file, or says truly where it is. A rescue file that the screen names is put right within a second.
-- After reopening, `u` and `U` go through the last ten edits, however the program ended, and reach the design from before each of the last ten streaks. One wrong key, even held down or after undoing, leaves within reach both the design that you had and the latest that you'd undone. A damaged history, or another design's, gives nothing to undo, and stops no save.
-- No history, rescue or temporary file, and no run.json that's made again, has a wider mode for the group or others than the design had.
-- A design that something else wrote isn't overwritten. Another program's write can be missed only in the instant between the last look at the file and its replacement.
-
-Also only tested: that a gentle line has even gaps and falls to its end, which legs `T` prefers and how long it takes, that older files and histories open, which edits keep a side show's mark, and the keys. The model hasn't been compared with real dominoes.
+`stet prove` checks the proofs, and `stet test --scripts` runs the tests.
 
 ## Where things are
+NOTES.md has the rules that must always hold, and the finer points of each feature.
+
 | In src/ | What it does |
 |-|-|
 | design, picture, color, floor | What the player draws |
 | layout, curve, detour, vector | Where its tiles stand |
-| pose, setup, topple | What strikes what, and when |
+| pose, setup, topple, proofs/topple | What strikes what, and when |
 | diagnosis, finale, run, tuning | Breaks, finales and side shows, and the detour that evens them |
 | autotune, search, stretch, room | Tuning the whole run, and where its detours can go |
 | plan, safety | The setup plan |
 | app, keys, playback, example | The editor's state and commands |
-| undo | Which designs are kept for `u` and `U` |
+| undo | Which designs are kept for `u` and `U`, and why |
 | view, scene, labels, status, canvas, camera | The screen |
 | main | The command line, and the timer for saves |
 | keeper, storage | When a save is owed and where it goes, and how it's made |
-| design_json, history, privacy | What those files hold, and who may read them |
-| proofs/topple | The invariant behind the model's proof |
-| drawings.tests | Random designs for the tests |
+| design_json, history, privacy | What the files hold, and who may read them |
+
+Each .tests file there is named for the module or the feature that it checks, except that app, drawings, editor, helpers, meddling and screen hold what the tests share. The scripts in test/ run the built program.

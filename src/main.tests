@@ -4,7 +4,7 @@ import unix
 import server/scenarios { main_host, read_file, run_command, write_file }
 import ./editor {
   Exit, has_left_screen, last_words, leave, open_editor, open_plain_line, plan_of, press, saved,
-  saved_after,
+  saved_after, screen,
 }
 import ./example { example }
 import ./helpers { plain_line, sketch }
@@ -184,5 +184,35 @@ test "a missing file has no plan" with scenarios {
   play(() => {
     result = run_command("run.json --plan")
     expect result.exit_code == 1 and result.stderr.contains("no such file")
+  })
+}
+
+test "the example in README.md runs as shown" with scenarios {
+  play(() => {
+    editor = open_editor()
+    press(
+      editor,
+      " LL " + "LK LLLL " + "HHHHHJ " + "LJ LL " + "r",
+      "Finales: A 36, B 26 (10 early)",
+    )
+    press(editor, "T", "Tuned 2 finales to tick 36.")
+    expect screen(editor).contains("★") and leave(editor, :keys("s\r")) == 0
+
+    plan = plan_of("run.json")
+    expect last_words(editor).lines() == plan.lines()
+    expect plan.lines().first_items(12) == [
+      "DOMINO RUN SETUP PLAN",
+      "Clear 117.0 by 65.0 cm of floor, for tiles of 48 by 24 by 8 mm.",
+      "A place is (right, down) in cm, from the top left corner to a tile's center.",
+      "",
+      "TILES TO BRING",
+      "     67 white (W)",
+      "     67 in all",
+      "",
+      "FINALES",
+      "  A finishes at tick 36",
+      "  B finishes at tick 36",
+      "  They finish together, in a grand ending.",
+    ]
   })
 }
